@@ -1,0 +1,69 @@
+// Who is calling, and which rows they may reach. Everyone who's signed in may read the building's
+// data. A statement takes each table from one of these functions, so a handler can only write to an
+// officer's table if it has an Officer to pass.
+
+import json { Json }
+import keys
+import sql { Row }
+import server/auth
+import server/http { SignedIn }
+import server/owned
+import server/tables
+
+// ## Callers
+
+pub type User = SignedIn<Text>
+
+// The library's word for the privileged role is "staff", which here means everyone else.
+pub type Officer = http.Staff<Text>
+
+// In order of rank, since the library knows a role by its number.
+pub type Role = staff | officer
+pub Role is Json
+pub Role is Row
+
+// The first migration adds this account, which is an officer.
+const admin_id: Str = "1"
+
+data TokenOwner is Row { id: Int, role: Role }
+
+// The admin's token is a setting. Every other is stored, as its hash.
+pub fn sign_in(request: http.SignInRequest, admin_token: keys.Key) -> auth.SignIn<Text> {
+  proof = auth.verify_key("ADMIN_TOKEN", request.bearer(), admin_token) catch e {
+    return auth.key_unavailable(e)
+  }
+
+  if proof is not none {
+    return auth.by_proof_lookup(proof, _ => :found(copy admin_id, Int(Role.officer)))
+  }
+
+  auth.by_hash(request.bearer(), hash => {
+    owner = Accounts.whole().find_by_token<TokenOwner>("token_hash", hash) else return :unknown
+    :found("{owner.id}", Int(owner.role))
+  })
+}
+
+// ## Tables
+
+// A list's `after` and `limit`, from the query string.
+pub type Paging = owned.Wanted<100>
+
+pub type Accounts {}
+
+Accounts is tables.OfMember {
+  name = "account"
+  member_column = "id"
+}
+
+pub fn accounts_for_officer(officer: Officer) -> sql.Writable<Accounts, sql.Everyone> {
+  Accounts.whole().for_staff(officer)
+}
+
+pub type Locations {}
+Locations is tables.Shared { name = "location" }
+
+pub fn locations() -> sql.Rows<Locations> { Locations.rows().read_only() }
+
+pub fn locations_for_officer(_: Officer) -> sql.Writable<Locations, sql.Everyone> {
+  Locations.rows()
+}

@@ -1,0 +1,41 @@
+// Steps that the scenes share. A scene runs the real server beside an empty database, on a
+// simulated network and a clock that starts just after 09:00 UTC on 2027-03-01.
+import json
+import keys { FakeKeys }
+import server/db { Schema }
+import server/scenarios { Reply, TestClient, as_user }
+import server/test_db
+import ./database
+import ./main
+
+const admin_token: Str = "the admin's token for tests"
+
+// The test database accepts any client, so its password is empty.
+pub fn server_keys() -> FakeKeys {
+  FakeKeys.with_keys([("DATABASE_URL", "".bytes), ("ADMIN_TOKEN", admin_token.bytes)])
+}
+
+pub fn with_server(scene: fn()) { test_db.run(main.main, database.Migrations.steps, scene) }
+
+fn with_token(name: Str, token: Str) -> TestClient {
+  as_user(name).with_header("authorization", "Bearer {token}")
+}
+
+pub fn officer() -> TestClient { with_token("admin", admin_token) }
+
+pub fn new_staff(name: Str) -> TestClient {
+  body = json.object().put("name", name).put("role", "staff").finish()
+  id = officer().post("/accounts", body).int_at("id")
+  with_token(name, officer().post("/accounts/{id}/token", "").text_at("token"))
+}
+
+pub const building = 1
+
+pub fn post_location(parent_id: Int, level: Str, name: Str) -> Reply {
+  body = json.object().put("parent_id", parent_id).put("level", level).put("name", name)
+  officer().post("/locations", body.finish())
+}
+
+pub fn new_location(parent_id: Int, level: Str, name: Str) -> Int {
+  post_location(parent_id, level, name).int_at("id")
+}
