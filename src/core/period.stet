@@ -1,0 +1,30 @@
+import sql { Row }
+
+// It includes `from` and not `until`, so what leaves a cabinet at noon never meets what arrives at
+// noon. With no `until`, it never ends.
+pub data Period { from: Moment, until: Moment? = none } where is_before(from, until)
+
+pub Period is Row {
+  from as "starts_at"
+  until as "ends_at"
+}
+
+pub fn is_before(at: Moment, until: Moment?) -> Bool {
+  if until is some(end) { at < end } else { true }
+}
+
+pub fn Period.covers(self, at: Moment) -> Bool { @from <= at and is_before(at, @until) }
+
+// Returns none if there's no time between the two.
+pub fn Period.between(from: Moment, until: Moment?) -> Period? {
+  if is_before(from, until) { Period { from, until } } else { none }
+}
+
+pub fn Period.overlap(self, other: Period) -> Period? {
+  claim every at: Moment {
+    (result is some(both) and both.covers(at)) == (@covers(at) and other.covers(at))
+  }
+
+  until = if @until is some(end) and is_before(end, other.until) { @until } else { other.until }
+  Period.between(max(@from, other.from), until)
+}

@@ -1,0 +1,149 @@
+// How a total rises and falls over time, and when it's over a limit.
+import ./period { Period, is_before }
+import ./quantity { Amount }
+
+// An amount that's there for a period.
+pub data Span { period: Period, amount: Amount }
+
+pub spec fn total_at(spans: [Span], at: Moment) -> Int {
+  spans.sum(span => if span.period.covers(at) { span.amount } else { 0 })
+}
+
+data Change { at: Moment, by_amount: Amount }
+
+spec fn changed_by(changes: [Change], at: Moment) -> Int {
+  changes.sum(change => if change.at <= at { change.by_amount } else { 0 })
+}
+
+fn changes_in_order(spans: [Span]) -> List<Change> {
+  claim every at: Moment { changed_by(result, at) == total_at(spans, at) }
+  claim every i in 0..result.size {
+    every j in i..result.size { result[i].at <= result[j].at }
+  }
+
+  var changes = List<Change>()
+  for index, span in spans {
+    invariant every at: Moment { changed_by(changes, at) == total_at(spans[..index], at) }
+
+    changes.push(Change { at: span.period.from, by_amount: span.amount })
+    if span.period.until is some(end) { changes.push(Change { at: end, by_amount: -span.amount }) }
+  }
+
+  changes.sort_by_int(change => change.at.micros())
+  changes
+}
+
+spec fn is_total(step: Span, spans: [Span], window: Period) -> Bool {
+  every at: Moment {
+    if step.period.covers(at) { window.covers(at) and step.amount == total_at(spans, at) }
+  }
+}
+
+// Cuts the window wherever a span starts or ends, and returns the total in each piece, in order.
+fn steps(spans: [Span], window: Period) -> List<Span> {
+  claim every step in result { is_total(step, spans, window) }
+  claim every at: Moment {
+    if window.covers(at) {
+      any step in result { step.period.covers(at) }
+    }
+  }
+
+  changes = changes_in_order(spans)
+  var done = List<Span>(), from = window.from, total: Amount = 0
+  var next = 0
+  while next < changes.size and is_before(changes[next].at, window.until) {
+    invariant 0 <= next <= changes.size and window.covers(from)
+    invariant total == changes[..next].sum(change => change.by_amount)
+    invariant every i in 0..next { changes[i].at <= from }
+    invariant every step in done { is_total(step, spans, window) }
+    invariant every at: Moment {
+      if window.from <= at < from {
+        any step in done { step.period.covers(at) }
+      }
+    }
+
+    change = changes[next]
+    if change.at > from {
+      prove every at: Moment {
+        if from <= at < change.at { total == total_at(spans, at) }
+      } by {
+        only_earlier_changes_count(changes, next, at)
+      }
+
+      done.push(Span { period: Period { from, until: change.at }, amount: total })
+      from = change.at
+    }
+
+    total += change.by_amount
+    next += 1
+  }
+
+  rest = Period { from, until: window.until }
+  prove every at: Moment {
+    if rest.covers(at) { total == total_at(spans, at) }
+  } by {
+    only_earlier_changes_count(changes, next, at)
+  }
+
+  done.push(Span { period: rest, amount: total })
+  done
+}
+
+proof fn only_earlier_changes_count(changes: [Change], count: Int, at: Moment) {
+  require 0 <= count <= changes.size
+  claim if every i in 0..changes.size { (changes[i].at <= at) == (i < count) } {
+    changed_by(changes, at) == changes[..count].sum(change => change.by_amount)
+  }
+}
+
+pub data Peak { at: Moment, amount: Amount }
+
+// The highest total in the window, and when it was first reached.
+pub fn peak(spans: [Span], window: Period) -> Peak {
+  claim window.covers(result.at) and result.amount == total_at(spans, result.at)
+  claim every at: Moment {
+    if window.covers(at) { total_at(spans, at) <= result.amount }
+  }
+
+  totals = steps(spans, window)
+  highest = totals.max_by(step => step.amount) else panic("a window has at least one step")
+  Peak { at: highest.period.from, amount: highest.amount }
+}
+
+// An unbroken time over a limit, and the highest total in it.
+pub data Spell { period: Period, peak: Amount }
+
+pub fn spells_over(spans: [Span], window: Period, most: Amount) -> List<Spell> {
+  claim every at: Moment {
+    (any spell in result { spell.period.covers(at) })
+      == (window.covers(at) and total_at(spans, at) > most)
+  }
+
+  join_touching(steps(spans, window).filter(step => step.amount > most))
+}
+
+fn join_touching(pieces: [Span]) -> List<Spell> {
+  claim every at: Moment {
+    (any spell in result { spell.period.covers(at) })
+      == (any piece in pieces { piece.period.covers(at) })
+  }
+
+  var spells = List<Spell>()
+  for index, piece in pieces {
+    invariant every at: Moment {
+      (any spell in spells { spell.period.covers(at) })
+        == (any i in 0..index { pieces[i].period.covers(at) })
+    }
+
+    if spells.last() is some(last) and last.period.until == piece.period.from {
+      spells[spells.size - 1] = Spell {
+        period: Period { from: last.period.from, until: piece.period.until },
+        peak: max(last.peak, piece.amount),
+      }
+    } else {
+      spells.push(Spell { period: piece.period, peak: piece.amount })
+    }
+  }
+
+  spells
+}
