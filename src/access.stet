@@ -17,6 +17,11 @@ pub type User = SignedIn<Text>
 // The library's word for the privileged role is "staff", which here means everyone else.
 pub type Officer = http.Staff<Text>
 
+// The library keeps a caller's id as text.
+pub fn account_id(caller_id: Str) -> Int {
+  caller_id.to_int() else panic("sign_in only gives out account numbers")
+}
+
 // In order of rank, since the library knows a role by its number.
 pub type Role = staff | officer
 pub Role is Json
@@ -48,6 +53,8 @@ pub fn sign_in(request: http.SignInRequest, admin_token: keys.Key) -> auth.SignI
 // A list's `after` and `limit`, from the query string.
 pub type Paging = owned.Wanted<100>
 
+pub type Writable<T: sql.Named> = sql.Writable<T, sql.Everyone>
+
 pub type Accounts {}
 
 Accounts is tables.OfMember {
@@ -55,7 +62,7 @@ Accounts is tables.OfMember {
   member_column = "id"
 }
 
-pub fn accounts_for_officer(officer: Officer) -> sql.Writable<Accounts, sql.Everyone> {
+pub fn accounts_for_officer(officer: Officer) -> Writable<Accounts> {
   Accounts.whole().for_staff(officer)
 }
 
@@ -63,7 +70,19 @@ pub type Locations {}
 Locations is tables.Shared { name = "location" }
 
 pub fn locations() -> sql.Rows<Locations> { Locations.rows().read_only() }
+pub fn locations_for_officer(_: Officer) -> Writable<Locations> { Locations.rows() }
 
-pub fn locations_for_officer(_: Officer) -> sql.Writable<Locations, sql.Everyone> {
-  Locations.rows()
+pub type Classes {}
+Classes is tables.Shared { name = "class" }
+
+pub fn classes() -> sql.Rows<Classes> { Classes.rows().read_only() }
+pub fn classes_for_officer(_: Officer) -> Writable<Classes> { Classes.rows() }
+
+pub type CountingChanges {}
+CountingChanges is tables.Shared { name = "counting_change" }
+
+pub fn counting_changes() -> sql.Rows<CountingChanges> { CountingChanges.rows().read_only() }
+
+pub fn counting_changes_for_officer(_: Officer) -> Writable<CountingChanges> {
+  CountingChanges.rows()
 }

@@ -38,5 +38,24 @@ pub Migrations is db.Schema {
         values ('building', 'Building', 'building', array[]::bigint[])
         """,
     ),
+    // A rule's row is never edited. It holds from `starts_at` until the next change to that rule.
+    db.step(
+      "create_class",
+      """
+        create table class (
+          id bigserial primary key,
+          name text not null,
+          name_key text not null unique,
+          measure text not null);
+        create table counting_change (
+          id bigserial primary key,
+          class_id bigint not null references class,
+          open_percent integer not null,
+          waste_percent integer not null,
+          empty_percent integer not null,
+          starts_at timestamptz not null,
+          set_by bigint not null references account)
+        """,
+    ),
   ]
 }

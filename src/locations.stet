@@ -9,7 +9,7 @@ import server/http { Created }
 import server/verbs { Verbs }
 import ./access { Officer, Paging, User }
 import ./core/place { Level, Location, LocationId }
-import ./names { Name }
+import ./inputs { Name }
 
 pub fn add_routes(edit router: http.Router<Text>) {
   router.read("GET /locations", list_locations)

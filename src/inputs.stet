@@ -1,0 +1,25 @@
+// The names and times that requests carry.
+import error
+import unicode
+
+pub type Name = Text
+  where it.char_count() <= 100 and not unicode.trim(it).is_empty(), "must have 1 to 100 characters"
+
+pub const earliest = Moment.epoch()
+const year_10000 = Moment.from_seconds(253_402_300_800)
+
+pub type Time = Moment where earliest <= it < year_10000, "must be in the years 1970 to 9999"
+
+// A rule starts now or later, so that changing one can't hide or invent a past breach.
+pub fn start_of_rule(requested: Moment?, now: Moment) -> Moment {
+  claim if succeeds { result >= now }
+
+  from = requested else now
+  if from < now { fail invalid("from", "can't be in the past") }
+  from
+}
+
+// A 400 that names one of the request's fields.
+pub fn invalid(field: Str, take problem: error.Sentence) -> error.Error {
+  error.with_field(error.bad_request(problem), field)
+}
