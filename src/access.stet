@@ -86,3 +86,18 @@ pub fn counting_changes() -> sql.Rows<CountingChanges> { CountingChanges.rows().
 pub fn counting_changes_for_officer(_: Officer) -> Writable<CountingChanges> {
   CountingChanges.rows()
 }
+
+pub type LimitChanges {}
+LimitChanges is tables.Shared { name = "limit_change" }
+
+pub fn limit_changes() -> sql.Rows<LimitChanges> { LimitChanges.rows().read_only() }
+pub fn limit_changes_for_officer(_: Officer) -> Writable<LimitChanges> { LimitChanges.rows() }
+
+pub type SeparationChanges {}
+SeparationChanges is tables.Shared { name = "separation_change" }
+
+pub fn separation_changes() -> sql.Rows<SeparationChanges> { SeparationChanges.rows().read_only() }
+
+pub fn separation_changes_for_officer(_: Officer) -> Writable<SeparationChanges> {
+  SeparationChanges.rows()
+}

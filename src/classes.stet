@@ -8,7 +8,7 @@ import server/http { Created }
 import server/row
 import server/verbs { Verbs }
 import ./access { Officer, Paging, User }
-import ./core/quantity { Measure }
+import ./core/quantity { Measure, Quantity }
 import ./core/stock { ClassId, Counting }
 import ./inputs { Name, Time }
 
@@ -20,6 +20,12 @@ pub fn add_routes(edit router: http.Router<Text>) {
 }
 
 pub data Class is Json, Row { id: ClassId, name: Text, measure: Measure }
+
+pub fn Class.check_measure(self, field: Str, given: Quantity) {
+  if given.unit.measure != @measure {
+    fail inputs.invalid(field, "must be a {@measure}, as its class is")
+  }
+}
 
 fn list_classes(_: User, paging: Paging) -> Page<Class> {
   db.page<Class>(access.classes(), "id", paging.page())

@@ -57,5 +57,26 @@ pub Migrations is db.Schema {
           set_by bigint not null references account)
         """,
     ),
+    // A null in `most` or `level` lifts the rule.
+    db.step(
+      "create_limit_and_separation",
+      """
+        create table limit_change (
+          id bigserial primary key,
+          location_id bigint not null references location,
+          class_id bigint not null references class,
+          scope text not null,
+          most text,
+          starts_at timestamptz not null,
+          set_by bigint not null references account);
+        create table separation_change (
+          id bigserial primary key,
+          class_id bigint not null references class,
+          other_class_id bigint not null references class check (class_id < other_class_id),
+          level text,
+          starts_at timestamptz not null,
+          set_by bigint not null references account)
+        """,
+    ),
   ]
 }

@@ -14,12 +14,14 @@ import ./access { Role }
 import ./accounts
 import ./classes
 import ./database
+import ./limits
 import ./locations
 
 fn add_routes(edit router: http.Router<Text>) {
   accounts.add_routes(edit router)
   locations.add_routes(edit router)
   classes.add_routes(edit router)
+  limits.add_routes(edit router)
   router.health("/healthz", () => true)
 }
 

@@ -39,3 +39,28 @@ pub fn post_location(parent_id: Int, level: Str, name: Str) -> Reply {
 pub fn new_location(parent_id: Int, level: Str, name: Str) -> Int {
   post_location(parent_id, level, name).int_at("id")
 }
+
+// The ids in `with_workshop`. Both rooms are on the ground floor, and both cabinets are in the
+// store.
+pub const ground = 2
+pub const store = 3
+pub const yellow_cabinet = 4
+pub const red_cabinet = 5
+pub const spray_room = 6
+pub const solvent = 1
+pub const aerosol = 2
+
+// Runs a scene in a small building that has no rules yet, and passes it a member of staff.
+pub fn with_workshop(scene: fn(TestClient)) {
+  with_server(() => {
+    expect new_location(building, "floor", "Ground") == ground
+    expect new_location(ground, "room", "Store") == store
+    expect new_location(store, "cabinet", "Yellow") == yellow_cabinet
+    expect new_location(store, "cabinet", "Red") == red_cabinet
+    expect new_location(ground, "room", "Spray room") == spray_room
+    expect officer().post("/classes", `{"name":"Solvent","measure":"volume"}`).int_at("id")
+      == solvent
+    expect officer().post("/classes", `{"name":"Aerosol","measure":"mass"}`).int_at("id") == aerosol
+    scene(new_staff("ann"))
+  })
+}

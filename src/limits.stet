@@ -1,0 +1,121 @@
+// The safety officer sets limits, and says which classes must be kept apart.
+import error
+import json { Json }
+import sql { Row }
+import server/db { Page, Tx }
+import server/http { Created }
+import server/row
+import server/verbs { Verbs }
+import ./access { Officer, Paging, User }
+import ./classes
+import ./core/place { Level, LocationId }
+import ./core/quantity { Quantity }
+import ./core/rules { Scope }
+import ./core/stock { ClassId }
+import ./inputs { Time }
+import ./locations
+
+pub fn add_routes(edit router: http.Router<Text>) {
+  router.read("GET /limits", list_limit_changes)
+  router.change("POST /limits", change_limit)
+  router.read("GET /separations", list_separation_changes)
+  router.change("POST /separations", change_separation)
+}
+
+data LimitChange {
+  id: Int,
+  location_id: LocationId,
+  class_id: ClassId,
+  scope: Scope,
+  most: Quantity?,
+  from: Moment,
+  set_by: Int,
+}
+
+LimitChange is Json {
+  writes_null = true
+  most as "max"
+}
+
+LimitChange is Row { from as "starts_at" }
+
+data LimitFilter is http.Query { location_id: LocationId? }
+
+fn list_limit_changes(_: User, filter: LimitFilter, paging: Paging) -> Page<LimitChange> {
+  var rows = access.limit_changes()
+  if filter.location_id is some(id) { rows = rows.where("location_id = {id}") }
+  db.page<LimitChange>(rows, "id", paging.page())
+}
+
+// A null `max` lifts the limit. It has to be sent, so that forgetting it doesn't.
+data NewLimit {
+  location_id: LocationId,
+  class_id: ClassId,
+  scope: Scope = :total,
+  most: Quantity??,
+  from: Time?,
+}
+
+NewLimit is Json { most as "max" }
+
+fn change_limit(officer: Officer, edit tx: Tx, new: NewLimit) -> Created<LimitChange> {
+  location = locations.named_by(edit tx, "location_id", new.location_id)
+  class = classes.named_by(edit tx, "class_id", new.class_id)
+  most = error.check_field("max", new.most, "is needed")
+  if most is some(given) { class.check_measure("max", given) }
+  from = inputs.start_of_rule(new.from, Clock.now())
+
+  Created(row.required(tx.execute_one<LimitChange>("""
+    insert into {access.limit_changes_for_officer(officer)}
+      (location_id, class_id, scope, most, starts_at, set_by)
+    values ({location.id}, {class.id}, {new.scope}, {most}, {from}, {access.account_id(officer.id)})
+    returning *
+    """)))
+}
+
+data SeparationChange {
+  id: Int,
+  class_id: ClassId,
+  other_class_id: ClassId,
+  level: Level?,
+  from: Moment,
+  set_by: Int,
+}
+
+SeparationChange is Json { writes_null = true }
+SeparationChange is Row { from as "starts_at" }
+
+fn list_separation_changes(_: User, paging: Paging) -> Page<SeparationChange> {
+  db.page<SeparationChange>(access.separation_changes(), "id", paging.page())
+}
+
+// The two classes may not share a location of this `level`. A null lifts the rule.
+data NewSeparation is Json {
+  class_id: ClassId,
+  other_class_id: ClassId,
+  level: Level??,
+  from: Time?,
+}
+
+fn change_separation(
+  officer: Officer,
+  edit tx: Tx,
+  new: NewSeparation,
+) -> Created<SeparationChange> {
+  one = classes.named_by(edit tx, "class_id", new.class_id).id
+  other = classes.named_by(edit tx, "other_class_id", new.other_class_id).id
+  if one == other {
+    fail inputs.invalid("other_class_id", "must be a different class")
+  }
+
+  level = error.check_field("level", new.level, "is needed")
+  from = inputs.start_of_rule(new.from, Clock.now())
+
+  // The lower id goes first, so that a pair has one rule whichever way round it's given.
+  Created(row.required(tx.execute_one<SeparationChange>("""
+    insert into {access.separation_changes_for_officer(officer)}
+      (class_id, other_class_id, level, starts_at, set_by)
+    values ({min(one, other)}, {max(one, other)}, {level}, {from}, {access.account_id(officer.id)})
+    returning *
+    """)))
+}
