@@ -7,6 +7,10 @@ pub type ClassId = distinct Int
 pub ClassId is Json
 pub ClassId is Row
 
+pub type Condition = sealed | open | waste | empty
+pub Condition is Json
+pub Condition is Row
+
 // How much of its size a container adds to its class's total, once it's no longer sealed.
 pub data Counting {
   open_percent: Percent = 100,
