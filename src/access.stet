@@ -101,3 +101,27 @@ pub fn separation_changes() -> sql.Rows<SeparationChanges> { SeparationChanges.r
 pub fn separation_changes_for_officer(_: Officer) -> Writable<SeparationChanges> {
   SeparationChanges.rows()
 }
+
+pub type Containers {}
+Containers is tables.Shared { name = "container" }
+
+pub fn containers() -> sql.Rows<Containers> { Containers.rows().read_only() }
+pub fn containers_for_user(_: User) -> Writable<Containers> { Containers.rows() }
+
+pub type Events {}
+Events is tables.Shared { name = "event" }
+
+pub fn events() -> sql.Rows<Events> { Events.rows().read_only() }
+pub fn events_for_user(_: User) -> Writable<Events> { Events.rows() }
+
+pub type EventContainers {}
+EventContainers is tables.Shared { name = "event_container" }
+
+pub fn event_containers() -> sql.Rows<EventContainers> { EventContainers.rows().read_only() }
+pub fn event_containers_for_user(_: User) -> Writable<EventContainers> { EventContainers.rows() }
+
+pub type Stays {}
+Stays is tables.Shared { name = "stay" }
+
+pub fn stays() -> sql.Rows<Stays> { Stays.rows().read_only() }
+pub fn stays_for_user(_: User) -> Writable<Stays> { Stays.rows() }

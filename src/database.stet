@@ -78,5 +78,37 @@ pub Migrations is db.Schema {
           set_by bigint not null references account)
         """,
     ),
+    db.step(
+      "create_container_and_event",
+      """
+        create table container (
+          id bigserial primary key,
+          product text not null,
+          class_id bigint not null references class,
+          size text not null);
+        create table event (
+          id bigserial primary key,
+          action text not null,
+          at timestamptz not null,
+          location_id bigint references location,
+          recorded_by bigint not null references account,
+          recorded_at timestamptz not null default now(),
+          check ((action in ('delivered', 'moved')) = (location_id is not null)));
+        create table event_container (
+          event_id bigint not null references event,
+          container_id bigint not null references container,
+          primary key (container_id, event_id));
+        create index event_container_by_event on event_container (event_id);
+        create table stay (
+          container_id bigint not null references container,
+          location_id bigint not null references location,
+          condition text not null,
+          starts_at timestamptz not null,
+          ends_at timestamptz check (ends_at > starts_at),
+          primary key (container_id, starts_at));
+        create index stay_by_end on stay (ends_at);
+        create unique index in_one_place_now on stay (container_id) where ends_at is null
+        """,
+    ),
   ]
 }

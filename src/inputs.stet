@@ -1,9 +1,14 @@
-// The names and times that requests carry.
+// The names, sizes and times that requests carry.
 import error
 import unicode
+import ./core/quantity { Quantity }
 
 pub type Name = Text
   where it.char_count() <= 100 and not unicode.trim(it).is_empty(), "must have 1 to 100 characters"
+
+pub const max_containers = 1_000  // in one request
+pub type Count = Int where 1 <= it <= max_containers
+pub type ContainerSize = Quantity where it.value > 0, "must be more than 0"
 
 pub const earliest = Moment.epoch()
 const year_10000 = Moment.from_seconds(253_402_300_800)
@@ -17,6 +22,15 @@ pub fn start_of_rule(requested: Moment?, now: Moment) -> Moment {
   from = requested else now
   if from < now { fail invalid("from", "can't be in the past") }
   from
+}
+
+// How far ahead a scanner's or a phone's clock may be, before its record is taken for a mistake.
+const clock_tolerance = 5m
+
+pub fn time_of_event(given: Moment?, now: Moment) -> Moment {
+  at = given else now
+  if at > now + clock_tolerance { fail invalid("at", "can't be in the future") }
+  min(at, now)
 }
 
 // A 400 that names one of the request's fields.

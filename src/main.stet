@@ -13,7 +13,9 @@ import server/http
 import ./access { Role }
 import ./accounts
 import ./classes
+import ./containers
 import ./database
+import ./events
 import ./limits
 import ./locations
 
@@ -22,6 +24,8 @@ fn add_routes(edit router: http.Router<Text>) {
   locations.add_routes(edit router)
   classes.add_routes(edit router)
   limits.add_routes(edit router)
+  containers.add_routes(edit router)
+  events.add_routes(edit router)
   router.health("/healthz", () => true)
 }
 

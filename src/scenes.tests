@@ -64,3 +64,16 @@ pub fn with_workshop(scene: fn(TestClient)) {
     scene(new_staff("ann"))
   })
 }
+
+pub fn delivery(count: Int, size: Str, class_id: Int, location_id: Int) -> json.Writer {
+  json.object()
+    .put("product", "Thinner")
+    .put("class_id", class_id)
+    .put("size", size)
+    .put("count", count)
+    .put("location_id", location_id)
+}
+
+pub fn deliver(by: TestClient, count: Int, size: Str, class_id: Int, location_id: Int) -> Reply {
+  by.post("/deliveries", delivery(count, size, class_id, location_id).finish())
+}

@@ -1,0 +1,58 @@
+// Staff record what has happened to containers.
+import json { Json }
+import server/db { Tx }
+import server/http { Created }
+import server/row
+import server/verbs { Verbs }
+import ./access { User }
+import ./classes
+import ./containers
+import ./core/history { ContainerId, Event }
+import ./core/place { LocationId }
+import ./core/stock { ClassId }
+import ./inputs { ContainerSize, Count, Name, Time }
+import ./locations
+
+pub fn add_routes(edit router: http.Router<Text>) {
+  router.change("POST /deliveries", record_delivery)
+}
+
+data Receipt is Json { event_id: Int, at: Moment, container_ids: List<ContainerId> }
+
+data NewDelivery {
+  product: Name,
+  class_id: ClassId,
+  size: ContainerSize,
+  count: Count = 1,
+  location_id: LocationId,
+  at: Time?,
+}
+
+NewDelivery is Json
+
+fn record_delivery(user: User, edit tx: Tx, new: NewDelivery) -> Created<Receipt> {
+  classes.named_by(edit tx, "class_id", new.class_id).check_measure("size", new.size)
+  location = locations.named_by(edit tx, "location_id", new.location_id)
+  at = inputs.time_of_event(new.at, Clock.now())
+
+  ids = tx.execute_all<ContainerId>("""
+    insert into {access.containers_for_user(user)} (product, class_id, size)
+    select {new.product}, {new.class_id}, {new.size} from generate_series(1, {new.count})
+    returning id
+    """)
+  Created(save(user, edit tx, Event { action: :delivered, at, location_id: location.id }, ids))
+}
+
+fn save(user: User, edit tx: Tx, event: Event, ids: [ContainerId]) -> Receipt {
+  event_id = row.required(tx.execute_one<Int>("""
+    insert into {access.events_for_user(user)} (action, at, location_id, recorded_by)
+    values ({event.action}, {event.at}, {event.location_id}, {access.account_id(user.id)})
+    returning id
+    """))
+  tx.execute("""
+    insert into {access.event_containers_for_user(user)} (event_id, container_id)
+    select {event_id}, unnest({ids}::bigint[])
+    """)
+  containers.rebuild_stays(user, edit tx, ids)
+  Receipt { event_id, at: event.at, container_ids: copy ids }
+}
