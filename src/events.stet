@@ -7,7 +7,7 @@ import server/verbs { Verbs }
 import ./access { User }
 import ./classes
 import ./containers
-import ./core/history { ContainerId, Event }
+import ./core/history { Action, ContainerId, Event }
 import ./core/place { LocationId }
 import ./core/stock { ClassId }
 import ./inputs { ContainerSize, Count, Name, Time }
@@ -15,6 +15,11 @@ import ./locations
 
 pub fn add_routes(edit router: http.Router<Text>) {
   router.change("POST /deliveries", record_delivery)
+  router.change("POST /moves", record_move)
+  router.change("POST /openings", record_opening)
+  router.change("POST /empties", record_empty)
+  router.change("POST /waste", record_waste)
+  router.change("POST /removals", record_removal)
 }
 
 data Receipt is Json { event_id: Int, at: Moment, container_ids: List<ContainerId> }
@@ -41,6 +46,43 @@ fn record_delivery(user: User, edit tx: Tx, new: NewDelivery) -> Created<Receipt
     returning id
     """)
   Created(save(user, edit tx, Event { action: :delivered, at, location_id: location.id }, ids))
+}
+
+type Selection = List<ContainerId> where 1 <= it.size <= inputs.max_containers
+
+data NewMove is Json { container_ids: Selection, location_id: LocationId, at: Time? }
+
+fn record_move(user: User, edit tx: Tx, new: NewMove) -> Created<Receipt> {
+  containers.check_ids(edit tx, "container_ids", new.container_ids)
+  location = locations.named_by(edit tx, "location_id", new.location_id)
+  at = inputs.time_of_event(new.at, Clock.now())
+  Created(
+    save(user, edit tx, Event { action: :moved, at, location_id: location.id }, new.container_ids)
+  )
+}
+
+data NewEvent is Json { container_ids: Selection, at: Time? }
+
+fn record_opening(user: User, edit tx: Tx, new: NewEvent) -> Created<Receipt> {
+  record(user, edit tx, :opened, new)
+}
+
+fn record_empty(user: User, edit tx: Tx, new: NewEvent) -> Created<Receipt> {
+  record(user, edit tx, :emptied, new)
+}
+
+fn record_waste(user: User, edit tx: Tx, new: NewEvent) -> Created<Receipt> {
+  record(user, edit tx, :made_waste, new)
+}
+
+fn record_removal(user: User, edit tx: Tx, new: NewEvent) -> Created<Receipt> {
+  record(user, edit tx, :removed, new)
+}
+
+fn record(user: User, edit tx: Tx, action: Action, new: NewEvent) -> Created<Receipt> {
+  containers.check_ids(edit tx, "container_ids", new.container_ids)
+  at = inputs.time_of_event(new.at, Clock.now())
+  Created(save(user, edit tx, Event { action, at }, new.container_ids))
 }
 
 fn save(user: User, edit tx: Tx, event: Event, ids: [ContainerId]) -> Receipt {

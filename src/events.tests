@@ -1,6 +1,10 @@
 import keys
+import tasks
 import server/scenarios
-import ./scenes { aerosol, deliver, delivery, solvent, store, with_workshop, yellow_cabinet }
+import ./scenes {
+  aerosol, deliver, delivery, move_to, post_event, red_cabinet, skip, solvent, store, today_at,
+  with_workshop, yellow_cabinet,
+}
 
 with scenarios
 with Keys, keys.KeyChecks = scenes.server_keys()
@@ -37,5 +41,59 @@ test "a retry doesn't deliver twice, even if a reply is lost" {
     _ = simulate(only: [:lost_reply], () => deliver(retrying, 1, "5 l", solvent, store))
     expect deliver(retrying, 1, "5 l", solvent, store).status() == 201
     expect ann.get("/containers").int_at("items.size") == 1
+  })
+}
+
+test "a container is moved, opened, emptied, filled with waste and taken away" {
+  with_workshop(ann => {
+    _ = deliver(ann, 1, "5 l", solvent, store)
+    expect move_to(ann, [1], red_cabinet).status() == 201
+    for (path, condition) in [("/openings", "open"), ("/empties", "empty"), ("/waste", "waste")] {
+      expect post_event(ann, path, [1]).status() == 201
+      expect ann.get("/containers?condition={condition}").int_at("items.0.location_id")
+        == red_cabinet
+    }
+
+    expect post_event(ann, "/removals", [1]).status() == 201
+    expect ann.get("/containers").int_at("items.size") == 0
+    expect ann.get("/containers/1/events").int_at("items.size") == 6
+    expect ann.get("/containers/2/events").status() == 404
+    expect move_to(ann, [1, 2], store).text_at("field") == "container_ids"
+    expect move_to(ann, [1, 1], store).text_at("field") == "container_ids"
+  })
+}
+
+test "a move that's entered late doesn't undo a later one" {
+  with_workshop(ann => {
+    skip(8h)
+    _ = deliver(ann, 1, "5 l", solvent, store, "10:00")
+    _ = move_to(ann, [1], red_cabinet, "12:00")
+    expect move_to(ann, [1], yellow_cabinet, "11:00").status() == 201
+    expect ann.get("/containers").int_at("items.0.location_id") == red_cabinet
+    expect ann.get("/containers/1/events").text_at("items.1.at") == today_at("11:00")
+  })
+}
+
+test "a move from a clock that's a little fast is recorded as happening now" {
+  with_workshop(ann => {
+    _ = deliver(ann, 1, "5 l", solvent, store)
+    expect move_to(ann, [1], red_cabinet, "09:04").text_at("at") < today_at("09:01")
+  })
+}
+
+test "when people handle one container at once, nothing that they record is lost" {
+  with_workshop(ann => {
+    _ = deliver(ann, 1, "5 l", solvent, store)
+    statuses = tasks.map_index(4, i => {
+      if i == 0 {
+        post_event(ann, "/openings", [1]).status()
+      } else {
+        move_to(ann, [1], red_cabinet).status()
+      }
+    })
+
+    expect statuses.all(status => status == 201)
+    expect ann.get("/containers/1/events").int_at("items.size") == 5
+    expect ann.get("/containers?condition=open").int_at("items.0.location_id") == red_cabinet
   })
 }

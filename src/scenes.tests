@@ -3,7 +3,7 @@
 import json
 import keys { FakeKeys }
 import server/db { Schema }
-import server/scenarios { Reply, TestClient, as_user }
+import server/scenarios { Reply, TestClient, as_user, kill, start, wait }
 import server/test_db
 import ./database
 import ./main
@@ -74,6 +74,38 @@ pub fn delivery(count: Int, size: Str, class_id: Int, location_id: Int) -> json.
     .put("location_id", location_id)
 }
 
-pub fn deliver(by: TestClient, count: Int, size: Str, class_id: Int, location_id: Int) -> Reply {
-  by.post("/deliveries", delivery(count, size, class_id, location_id).finish())
+pub fn deliver(
+  by: TestClient,
+  count: Int,
+  size: Str,
+  class_id: Int,
+  location_id: Int,
+  at: Str? = none,
+) -> Reply {
+  by.post("/deliveries", dated(delivery(count, size, class_id, location_id), at))
+}
+
+// A time on the scene's first day, given as "10:30", in the form that replies have.
+pub fn today_at(clock: Str) -> Text { "2027-03-01T{clock}:00.000Z" }
+
+// Time passes quickest while the server is off.
+pub fn skip(time: Duration) {
+  kill()
+  wait(time)
+  start([])
+}
+
+fn dated(take body: json.Writer, at: Str?) -> Text {
+  if at is some(clock) { body.put("at", today_at(clock)).finish() } else { body.finish() }
+}
+
+pub fn move_to(by: TestClient, ids: [Int], location_id: Int, at: Str? = none) -> Reply {
+  by.post(
+    "/moves",
+    dated(json.object().put("container_ids", ids).put("location_id", location_id), at),
+  )
+}
+
+pub fn post_event(by: TestClient, path: Str, ids: [Int], at: Str? = none) -> Reply {
+  by.post(path, dated(json.object().put("container_ids", ids), at))
 }
