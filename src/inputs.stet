@@ -1,6 +1,7 @@
 // The names, sizes and times that requests carry.
 import error
 import unicode
+import ./core/period { Period }
 import ./core/quantity { Quantity }
 
 pub type Name = Text
@@ -14,6 +15,10 @@ pub const earliest = Moment.epoch()
 const year_10000 = Moment.from_seconds(253_402_300_800)
 
 pub type Time = Moment where earliest <= it < year_10000, "must be in the years 1970 to 9999"
+
+pub fn period_of(from: Moment, until: Moment?) -> Period {
+  Period.between(from, until) else fail invalid("until", "must be after the start")
+}
 
 // A rule starts now or later, so that changing one can't hide or invent a past breach.
 pub fn start_of_rule(requested: Moment?, now: Moment) -> Moment {

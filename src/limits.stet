@@ -10,8 +10,7 @@ import ./access { Officer, Paging, User }
 import ./classes
 import ./core/place { Level, LocationId }
 import ./core/quantity { Quantity }
-import ./core/rules { Scope }
-import ./core/stock { ClassId }
+import ./core/stock { ClassId, Scope }
 import ./inputs { Time }
 import ./locations
 

@@ -18,6 +18,7 @@ import ./database
 import ./events
 import ./limits
 import ./locations
+import ./reports
 
 fn add_routes(edit router: http.Router<Text>) {
   accounts.add_routes(edit router)
@@ -26,6 +27,7 @@ fn add_routes(edit router: http.Router<Text>) {
   limits.add_routes(edit router)
   containers.add_routes(edit router)
   events.add_routes(edit router)
+  reports.add_routes(edit router)
   router.health("/healthz", () => true)
 }
 

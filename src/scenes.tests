@@ -109,3 +109,26 @@ pub fn move_to(by: TestClient, ids: [Int], location_id: Int, at: Str? = none) ->
 pub fn post_event(by: TestClient, path: Str, ids: [Int], at: Str? = none) -> Reply {
   by.post(path, dated(json.object().put("container_ids", ids), at))
 }
+
+pub fn set_limit(
+  location_id: Int,
+  class_id: Int,
+  most: Str,
+  scope: Str = "total",
+  from: Str? = none,
+) {
+  var body = json.object()
+    .put("location_id", location_id)
+    .put("class_id", class_id)
+    .put("scope", scope)
+    .put("max", most)
+  if from is some(clock) { body = body.put("from", today_at(clock)) }
+  expect officer().post("/limits", body.finish()).status() == 201
+}
+
+// A line for each item of one of the reply's lists, with the values of some of its fields.
+pub fn table_of(reply: Reply, list: Str, fields: Str) -> List<Text> {
+  List.filled_by(reply.int_at("{list}.size"), index => {
+    fields.words().map(field => reply.json_at("{list}.{index}.{field}").replace(`"`, "")).join(" ")
+  })
+}

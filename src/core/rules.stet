@@ -1,8 +1,23 @@
-// The officer's rules.
-import json { Json }
+// The officer's rules. Each has the period for which it stood unchanged.
 import sql { Row }
+import ./period { Period }
+import ./place { LocationId }
+import ./quantity { Measure, Quantity }
+import ./stock { ClassId, Counting, Scope, Tally }
 
-// Which of a class's containers a limit is on.
-pub type Scope = total | open | waste
-pub Scope is Json
-pub Scope is Row
+pub data ClassRule { class_id: ClassId, measure: Measure, counting: Counting, period: Period }
+pub ClassRule is Row
+
+pub fn ClassRule.tally(self, location_id: LocationId, scope: Scope) -> Tally {
+  Tally { location_id, class_id: @class_id, scope, counting: @counting }
+}
+
+pub data Limit {
+  location_id: LocationId,
+  class_id: ClassId,
+  scope: Scope,
+  most: Quantity,
+  period: Period,
+}
+
+pub Limit is Row

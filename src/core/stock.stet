@@ -1,7 +1,10 @@
 // What's stored, and how much each container counts for.
 import json { Json }
 import sql { Row }
-import ./quantity { Percent }
+import ./period { Period }
+import ./place { LocationId }
+import ./quantity { Percent, Quantity }
+import ./timeline { Span }
 
 pub type ClassId = distinct Int
 pub ClassId is Json
@@ -20,3 +23,67 @@ pub data Counting {
 
 pub Counting is Json
 pub Counting is Row
+
+// Containers that are alike, and are in one place for the same period.
+pub data Lot {
+  location_id: LocationId,
+  inside: List<LocationId>,  // The locations around that one.
+  class_id: ClassId,
+  condition: Condition,
+  size: Quantity,
+  count: Int,
+  period: Period,
+}
+
+pub Lot is Row
+
+pub fn Lot.is_in(self, location_id: LocationId) -> Bool {
+  @location_id == location_id or @inside.has(location_id)
+}
+
+// Which of a class's containers are added up.
+pub type Scope = total | open | waste
+pub Scope is Json
+pub Scope is Row
+
+// One sum that a limit can be put on.
+pub data Tally { location_id: LocationId, class_id: ClassId, scope: Scope, counting: Counting }
+
+// A class's Counting only applies to its total. A sum of what's open, or of waste, takes full
+// sizes.
+fn Tally.percent(self, condition: Condition) -> Percent {
+  match (@scope, condition) {
+    (:total, :sealed) | (:open, :open) | (:waste, :waste) => 100
+    (:total, :open) => @counting.open_percent
+    (:total, :waste) => @counting.waste_percent
+    (:total, :empty) => @counting.empty_percent
+    (:open | :waste, _) => 0
+  }
+}
+
+pub spec fn counted(tally: Tally, lots: [Lot], at: Moment) -> Int {
+  lots.sum(lot => {
+    if lot.class_id == tally.class_id and lot.is_in(tally.location_id) and lot.period.covers(at) {
+      lot.size.percent(tally.percent(lot.condition)) * lot.count
+    } else {
+      0
+    }
+  })
+}
+
+pub fn Tally.spans(self, lots: [Lot]) -> List<Span> {
+  claim every at: Moment { timeline.total_at(result, at) == counted(self, lots, at) }
+
+  var spans = List<Span>()
+  for index, lot in lots {
+    invariant every at: Moment {
+      timeline.total_at(spans, at) == counted(self, lots[..index], at)
+    }
+
+    if lot.class_id != @class_id or not lot.is_in(@location_id) { continue }
+    amount = lot.size.percent(@percent(lot.condition)) * lot.count
+    if amount != 0 { spans.push(Span { period: lot.period, amount }) }
+  }
+
+  spans
+}

@@ -1,0 +1,71 @@
+// What the building holds, and what it has held.
+import json { Json }
+import server/db
+import server/http { Request }
+import server/verbs { Verbs }
+import ./access { User }
+import ./core/period { Period }
+import ./core/place { LocationId }
+import ./core/quantity { Quantity }
+import ./core/site { Reading }
+import ./core/stock { ClassId, Scope }
+import ./inputs { Time }
+import ./sites
+
+pub fn add_routes(edit router: http.Router<Text>) {
+  router.read("GET /totals", list_totals)
+  router.read("GET /peaks", list_peaks)
+}
+
+data Total {
+  location_id: LocationId,
+  class_id: ClassId,
+  scope: Scope,
+  at: Moment,
+  amount: Text,
+  most: Quantity?,
+}
+
+Total is Json {
+  writes_null = true
+  most as "max"
+}
+
+data Totals is Json { items: List<Total> }
+
+fn Total.of(reading: Reading) -> Total {
+  Total {
+    location_id: reading.tally.location_id,
+    class_id: reading.tally.class_id,
+    scope: reading.tally.scope,
+    at: reading.peak.at,
+    amount: reading.measure.show(reading.peak.amount),
+    most: reading.most,
+  }
+}
+
+data Instant is http.Query { at: Time? }
+
+// A total is the peak of the shortest window there is.
+fn list_totals(_: User, request: Request, instant: Instant) -> Totals {
+  at = instant.at else Clock.now()
+  peaks_in(request, Period { from: at, until: at + 1us })
+}
+
+data Window is http.Query { from: Time = inputs.earliest, until: Time? }
+
+// The part of the window that has happened, which includes this instant.
+fn Window.up_to(self, now: Moment) -> Period {
+  asked = inputs.period_of(@from, @until)
+  asked.overlap(Period { from: inputs.earliest, until: now + 1us })
+    else fail inputs.invalid("from", "can't be in the future")
+}
+
+fn list_peaks(_: User, request: Request, window: Window) -> Totals {
+  peaks_in(request, window.up_to(Clock.now()))
+}
+
+fn peaks_in(request: Request, window: Period) -> Totals {
+  recorded = db.snapshot(tx => sites.recorded(edit tx, window))
+  request.compute(() => Totals { items: recorded.peaks(window).map(Total.of) })
+}

@@ -1,0 +1,72 @@
+import keys
+import server/scenarios
+import ./scenes {
+  aerosol, building, deliver, ground, move_to, officer, post_event, red_cabinet, set_limit, skip,
+  solvent, spray_room, store, table_of, today_at, with_workshop, yellow_cabinet,
+}
+
+with scenarios
+with Keys, keys.KeyChecks = scenes.server_keys()
+
+test "each class is totaled exactly, at every level" {
+  with_workshop(ann => {
+    set_limit(red_cabinet, solvent, "10 us_gal")
+    _ = deliver(ann, 2, "1 us_gal", solvent, yellow_cabinet)
+    _ = deliver(ann, 1, "500 ml", solvent, store)
+    _ = deliver(ann, 3, "400 g", aerosol, spray_room)
+    expect table_of(ann.get("/totals"), "items", "location_id class_id amount max") == [
+      "{building} {solvent} 8.070823568 l null",
+      "{building} {aerosol} 1.2 kg null",
+      "{ground} {solvent} 8.070823568 l null",
+      "{ground} {aerosol} 1.2 kg null",
+      "{store} {solvent} 8.070823568 l null",
+      "{yellow_cabinet} {solvent} 7.570823568 l null",
+      "{red_cabinet} {solvent} 0 l 10 us_gal",
+      "{spray_room} {aerosol} 1.2 kg null",
+    ]
+  })
+}
+
+test "open containers, waste and empties count by the rule of the time" {
+  with_workshop(ann => {
+    _ = deliver(ann, 4, "10 l", solvent, building)
+    for index, path in ["/openings", "/waste", "/empties"] {
+      _ = post_event(ann, path, [index + 1])
+    }
+
+    skip(2h)
+    counting = `{"class_id":1,"counting":{"open_percent":200,"waste_percent":50,"empty_percent":1}}`
+    expect officer().post("/counting-rules", counting).status() == 201
+
+    expect table_of(ann.get("/totals"), "items", "scope amount")
+      == ["total 35.1 l", "open 10 l", "waste 10 l"]
+    expect ann.get("/totals?at={today_at("10:00")}").text_at("items.0.amount") == "30 l"
+    expect ann.get("/peaks?from={today_at("10:00")}").text_at("items.0.amount") == "35.1 l"
+    expect ann.get("/peaks").text_at("items.0.amount") == "40 l"  // They all came sealed.
+  })
+}
+
+test "a peak shows between two counts that both miss it" {
+  with_workshop(ann => {
+    skip(8h)
+    _ = deliver(ann, 1, "20 l", solvent, store, "09:30")
+    _ = deliver(ann, 1, "200 l", solvent, spray_room, "09:30")
+    _ = move_to(ann, [2], store, "12:00")
+    _ = move_to(ann, [2], spray_room, "12:01")
+
+    (morning, evening) = (today_at("10:00"), today_at("16:00"))
+    for at in [morning, evening] {
+      expect table_of(ann.get("/totals?at={at}"), "items", "location_id amount").has("{store} 20 l")
+    }
+
+    peaks = ann.get("/peaks?from={morning}&until={evening}")
+    expect table_of(peaks, "items", "location_id amount at") == [
+      "{building} 220 l {morning}",
+      "{ground} 220 l {morning}",
+      "{store} 220 l {today_at("12:00")}",
+      "{spray_room} 200 l {morning}",
+    ]
+    expect ann.get("/peaks?from={evening}&until={morning}").text_at("field") == "until"
+    expect ann.get("/peaks?from={today_at("23:00")}").text_at("field") == "from"
+  })
+}

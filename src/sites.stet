@@ -1,0 +1,63 @@
+// Reads the rules and the stock for a window of time, for core/ to work on.
+import server/db { Tx }
+import ./access
+import ./core/period { Period }
+import ./core/place { Location }
+import ./core/rules { ClassRule, Limit }
+import ./core/site { Site }
+import ./core/stock { Lot }
+
+// What was recorded. Whatever is on site now has no end.
+pub fn recorded(edit tx: Tx, window: Period) -> Site {
+  Site {
+    locations: tx.all<Location>("select * from {access.locations()} order by id"),
+    classes: class_rules(edit tx, window),
+    limits: limits(edit tx, window),
+    lots: stored_lots(edit tx, window),
+  }
+}
+
+// A rule ends where the next change to it starts. Of two that start together, the later entry wins,
+// since the other is left with an empty range, which overlaps nothing.
+fn class_rules(edit tx: Tx, window: Period) -> List<ClassRule> {
+  tx.all<ClassRule>("""
+    select version.*, class.measure
+    from (
+      select *, lead(starts_at) over (partition by class_id order by starts_at, id) as ends_at
+      from {access.counting_changes()}
+    ) version
+    join {access.classes()} on class.id = version.class_id
+    where tstzrange(starts_at, ends_at) && tstzrange({window.from}, {window.until})
+    order by class_id, starts_at
+    """)
+}
+
+fn limits(edit tx: Tx, window: Period) -> List<Limit> {
+  tx.all<Limit>("""
+    select * from (
+      select *,
+        lead(starts_at) over (partition by location_id, class_id, scope order by starts_at, id)
+          as ends_at
+      from {access.limit_changes()}
+    ) version
+    where most is not null
+      and tstzrange(starts_at, ends_at) && tstzrange({window.from}, {window.until})
+    order by class_id, scope, starts_at
+    """)
+}
+
+fn stored_lots(edit tx: Tx, window: Period) -> List<Lot> {
+  tx.all<Lot>("""
+    select lot.*, location.inside
+    from (
+      select location_id, class_id, condition, size,
+        greatest(starts_at, {window.from}) as starts_at, least(ends_at, {window.until}) as ends_at,
+        count(*)
+      from {access.stays()} join {access.containers()} on container.id = container_id
+      where (ends_at is null or ends_at > {window.from})
+        and starts_at < coalesce({window.until}::timestamptz, 'infinity')
+      group by 1, 2, 3, 4, 5, 6
+    ) lot
+    join {access.locations()} on location.id = lot.location_id
+    """)
+}
