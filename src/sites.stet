@@ -3,7 +3,7 @@ import server/db { Tx }
 import ./access
 import ./core/period { Period }
 import ./core/place { Location }
-import ./core/rules { ClassRule, Limit }
+import ./core/rules { ClassRule, Limit, Separation }
 import ./core/site { Site }
 import ./core/stock { Lot }
 
@@ -13,6 +13,7 @@ pub fn recorded(edit tx: Tx, window: Period) -> Site {
     locations: tx.all<Location>("select * from {access.locations()} order by id"),
     classes: class_rules(edit tx, window),
     limits: limits(edit tx, window),
+    separations: separations(edit tx, window),
     lots: stored_lots(edit tx, window),
   }
 }
@@ -43,6 +44,19 @@ fn limits(edit tx: Tx, window: Period) -> List<Limit> {
     where most is not null
       and tstzrange(starts_at, ends_at) && tstzrange({window.from}, {window.until})
     order by class_id, scope, starts_at
+    """)
+}
+
+fn separations(edit tx: Tx, window: Period) -> List<Separation> {
+  tx.all<Separation>("""
+    select * from (
+      select *,
+        lead(starts_at) over (partition by class_id, other_class_id order by starts_at, id) as ends_at
+      from {access.separation_changes()}
+    ) version
+    where level is not null
+      and tstzrange(starts_at, ends_at) && tstzrange({window.from}, {window.until})
+    order by class_id, other_class_id, starts_at
     """)
 }
 

@@ -1,7 +1,7 @@
 // The officer's rules. Each has the period for which it stood unchanged.
 import sql { Row }
 import ./period { Period }
-import ./place { LocationId }
+import ./place { Level, LocationId }
 import ./quantity { Measure, Quantity }
 import ./stock { ClassId, Counting, Scope, Tally }
 
@@ -21,3 +21,7 @@ pub data Limit {
 }
 
 pub Limit is Row
+
+// The two classes may not share a location of this level, anywhere in the building.
+pub data Separation { class_id: ClassId, other_class_id: ClassId, level: Level, period: Period }
+pub Separation is Row

@@ -2,7 +2,7 @@
 import ./period { Period }
 import ./place { Location }
 import ./quantity { Measure, Quantity }
-import ./rules { ClassRule, Limit }
+import ./rules { ClassRule, Limit, Separation }
 import ./stock { Lot, Scope, Tally }
 import ./timeline { Peak }
 
@@ -10,6 +10,7 @@ pub data Site {
   locations: List<Location>,
   classes: List<ClassRule>,  // By class, and then by time.
   limits: List<Limit>,
+  separations: List<Separation>,
   lots: List<Lot>,
 }
 

@@ -147,3 +147,27 @@ fn join_touching(pieces: [Span]) -> List<Spell> {
 
   spells
 }
+
+pub spec fn is_in_any(periods: [Period], at: Moment) -> Bool {
+  any time in periods { time.covers(at) }
+}
+
+// The unbroken times in the window that are in a period from each list.
+pub fn times_in_both(one: [Period], other: [Period], window: Period) -> List<Period> {
+  claim every at: Moment {
+    is_in_any(result, at) == (window.covers(at) and is_in_any(one, at) and is_in_any(other, at))
+  }
+
+  gaps(gaps(one, window) + gaps(other, window), window)
+}
+
+fn gaps(periods: [Period], window: Period) -> List<Period> {
+  claim every at: Moment {
+    is_in_any(result, at) == (window.covers(at) and not is_in_any(periods, at))
+  }
+
+  // Each period takes 1 from the total, so it's only over -1 where there are none.
+  spans = periods.map(time => Span { period: time, amount: -1 })
+  prove every at: Moment { (total_at(spans, at) > -1) == not is_in_any(periods, at) }
+  spells_over(spans, window, -1).map(spell => spell.period)
+}
