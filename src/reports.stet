@@ -4,6 +4,8 @@ import server/db
 import server/http { Request }
 import server/verbs { Verbs }
 import ./access { User }
+import ./breach_views { BreachView }
+import ./core/incidents
 import ./core/period { Period }
 import ./core/place { LocationId }
 import ./core/quantity { Quantity }
@@ -15,6 +17,7 @@ import ./sites
 pub fn add_routes(edit router: http.Router<Text>) {
   router.read("GET /totals", list_totals)
   router.read("GET /peaks", list_peaks)
+  router.read("GET /breaches", list_breaches)
 }
 
 data Total {
@@ -68,4 +71,16 @@ fn list_peaks(_: User, request: Request, window: Window) -> Totals {
 fn peaks_in(request: Request, window: Period) -> Totals {
   recorded = db.snapshot(tx => sites.recorded(edit tx, window))
   request.compute(() => Totals { items: recorded.peaks(window).map(Total.of) })
+}
+
+data Breaches is Json { items: List<BreachView> }
+
+fn list_breaches(_: User, request: Request, asked: Window) -> Breaches {
+  now = Clock.now()
+  window = asked.up_to(now)
+  recorded = db.snapshot(tx => sites.recorded(edit tx, window))
+  request.compute(() => {
+    found = incidents.at_locations(recorded, recorded.locations, window)
+    Breaches { items: found.map(breach => BreachView.so_far(breach, now)) }
+  })
 }

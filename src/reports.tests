@@ -1,8 +1,8 @@
 import keys
 import server/scenarios
 import ./scenes {
-  aerosol, building, deliver, ground, move_to, officer, post_event, red_cabinet, set_limit, skip,
-  solvent, spray_room, store, table_of, today_at, with_workshop, yellow_cabinet,
+  aerosol, building, deliver, ground, keep_apart, move_to, officer, post_event, red_cabinet,
+  set_limit, skip, solvent, spray_room, store, table_of, today_at, with_workshop, yellow_cabinet,
 }
 
 with scenarios
@@ -68,5 +68,68 @@ test "a peak shows between two counts that both miss it" {
     ]
     expect ann.get("/peaks?from={evening}&until={morning}").text_at("field") == "until"
     expect ann.get("/peaks?from={today_at("23:00")}").text_at("field") == "from"
+  })
+}
+
+test "a breach is reported with its start, its end and its peak" {
+  with_workshop(ann => {
+    set_limit(store, solvent, "20 l")
+    skip(8h)
+    _ = deliver(ann, 4, "5 l", solvent, yellow_cabinet, "10:00")
+    _ = deliver(ann, 1, "1 us_fl_oz", solvent, red_cabinet, "11:00")
+    _ = deliver(ann, 1, "1 l", solvent, store, "11:10")
+    _ = post_event(ann, "/empties", [1], "12:30")
+
+    expect ann.get("/breaches").json_at("items")
+      == `[{"location_id":3,"from":"2027-03-01T11:00:00.000Z","until":"2027-03-01T12:30:00.000Z",`
+        + `"seconds":5400,"rule":{"kind":"limit","class_id":1,"scope":"total","max":"20 l",`
+        + `"peak":"21.0295735295625 l"}}]`
+    expect table_of(ann.get("/breaches?from={today_at("12:00")}"), "items", "seconds") == ["1800"]
+    expect ann.get("/breaches?until={today_at("11:00")}").int_at("items.size") == 0
+  })
+}
+
+test "changing a limit leaves the past as it was" {
+  with_workshop(ann => {
+    set_limit(store, solvent, "20 l", from: "12:00")
+    set_limit(store, solvent, "25 l", from: "11:00")
+    set_limit(store, solvent, "1 l", from: "13:00")
+    set_limit(store, solvent, "30 l", from: "13:00")  // This replaces the line above.
+    _ = deliver(ann, 1, "30 l", solvent, store)
+    skip(8h)
+    expect officer().post("/limits", `{"location_id":3,"class_id":1,"max":null}`).status() == 201
+    _ = deliver(ann, 1, "30 l", solvent, store)
+
+    expect table_of(ann.get("/breaches"), "items", "from until rule.max")
+      == ["{today_at("11:00")} {today_at("13:00")} 20 l"]
+  })
+}
+
+test "open containers and waste have limits of their own, and a breach may still be going on" {
+  with_workshop(ann => {
+    set_limit(store, solvent, "5 l", "open")
+    set_limit(ground, solvent, "0 l", "waste")
+    skip(8h)
+    _ = deliver(ann, 9, "5 l", solvent, red_cabinet, "10:00")
+    _ = post_event(ann, "/openings", [1, 2], "11:00")
+    _ = post_event(ann, "/waste", [2], "16:00")
+
+    report = ann.get("/breaches")
+    expect table_of(report, "items", "location_id rule.scope rule.peak until")
+      == ["{store} open 10 l {today_at("16:00")}", "{ground} waste 5 l null"]
+    expect report.int_at("items.1.seconds") / 60 == 60
+  })
+}
+
+test "classes that were together are reported until their separation is lifted" {
+  with_workshop(ann => {
+    keep_apart("room")
+    lifted = `{"class_id":2,"other_class_id":1,"level":null,"from":"2027-03-01T14:00:00Z"}`
+    expect officer().post("/separations", lifted).status() == 201
+    skip(8h)
+    _ = deliver(ann, 1, "5 l", solvent, red_cabinet, "10:00")
+    _ = deliver(ann, 1, "400 g", aerosol, yellow_cabinet, "13:00")
+    expect table_of(ann.get("/breaches"), "items", "location_id rule.kind seconds")
+      == ["{store} separation 3600"]
   })
 }

@@ -132,3 +132,8 @@ pub fn table_of(reply: Reply, list: Str, fields: Str) -> List<Text> {
     fields.words().map(field => reply.json_at("{list}.{index}.{field}").replace(`"`, "")).join(" ")
   })
 }
+
+pub fn keep_apart(level: Str) {
+  body = json.object().put("class_id", solvent).put("other_class_id", aerosol).put("level", level)
+  expect officer().post("/separations", body.finish()).status() == 201
+}
