@@ -8,3 +8,7 @@ limits src/main.stet
   // One file says which rows a statement can reach. Plain SQL can reach any (stet doc POSTGRES).
   only src/access may use server/tables
   nobody may use db.unchecked
+
+  // The code that records an event can't read the rules, so it can't refuse one for breaking them.
+  only src/limits, src/sites may use src/access.limit_changes, src/access.separation_changes
+  only src/receipts, src/reports may use src/sites.stet

@@ -1,7 +1,7 @@
 // Staff record what has happened to containers.
 import json { Json }
 import server/db { Tx }
-import server/http { Created }
+import server/http
 import server/row
 import server/verbs { Verbs }
 import ./access { User }
@@ -12,17 +12,19 @@ import ./core/place { LocationId }
 import ./core/stock { ClassId }
 import ./inputs { ContainerSize, Count, Name, Time }
 import ./locations
+import ./receipts { Saved, receipt }
 
 pub fn add_routes(edit router: http.Router<Text>) {
-  router.change("POST /deliveries", record_delivery)
-  router.change("POST /moves", record_move)
-  router.change("POST /openings", record_opening)
-  router.change("POST /empties", record_empty)
-  router.change("POST /waste", record_waste)
-  router.change("POST /removals", record_removal)
+  router.change_then("POST /deliveries", record_delivery, receipt)
+  router.change_then("POST /moves", record_move, receipt)
+  router.change_then("POST /openings", record_opening, receipt)
+  router.change_then("POST /empties", record_empty, receipt)
+  router.change_then("POST /waste", record_waste, receipt)
+  router.change_then("POST /removals", record_removal, receipt)
 }
 
-data Receipt is Json { event_id: Int, at: Moment, container_ids: List<ContainerId> }
+// What `change_then` commits, and then passes to `receipt`. The event is its own audit note.
+type Outcome = http.Noted<db.NoNote, Saved>
 
 data NewDelivery {
   product: Name,
@@ -35,7 +37,7 @@ data NewDelivery {
 
 NewDelivery is Json
 
-fn record_delivery(user: User, edit tx: Tx, new: NewDelivery) -> Created<Receipt> {
+fn record_delivery(user: User, edit tx: Tx, new: NewDelivery) -> Outcome {
   classes.named_by(edit tx, "class_id", new.class_id).check_measure("size", new.size)
   location = locations.named_by(edit tx, "location_id", new.location_id)
   at = inputs.time_of_event(new.at, Clock.now())
@@ -45,47 +47,45 @@ fn record_delivery(user: User, edit tx: Tx, new: NewDelivery) -> Created<Receipt
     select {new.product}, {new.class_id}, {new.size} from generate_series(1, {new.count})
     returning id
     """)
-  Created(save(user, edit tx, Event { action: :delivered, at, location_id: location.id }, ids))
+  save(user, edit tx, Event { action: :delivered, at, location_id: location.id }, ids)
 }
 
 type Selection = List<ContainerId> where 1 <= it.size <= inputs.max_containers
 
 data NewMove is Json { container_ids: Selection, location_id: LocationId, at: Time? }
 
-fn record_move(user: User, edit tx: Tx, new: NewMove) -> Created<Receipt> {
+fn record_move(user: User, edit tx: Tx, new: NewMove) -> Outcome {
   containers.check_ids(edit tx, "container_ids", new.container_ids)
   location = locations.named_by(edit tx, "location_id", new.location_id)
   at = inputs.time_of_event(new.at, Clock.now())
-  Created(
-    save(user, edit tx, Event { action: :moved, at, location_id: location.id }, new.container_ids)
-  )
+  save(user, edit tx, Event { action: :moved, at, location_id: location.id }, new.container_ids)
 }
 
 data NewEvent is Json { container_ids: Selection, at: Time? }
 
-fn record_opening(user: User, edit tx: Tx, new: NewEvent) -> Created<Receipt> {
+fn record_opening(user: User, edit tx: Tx, new: NewEvent) -> Outcome {
   record(user, edit tx, :opened, new)
 }
 
-fn record_empty(user: User, edit tx: Tx, new: NewEvent) -> Created<Receipt> {
+fn record_empty(user: User, edit tx: Tx, new: NewEvent) -> Outcome {
   record(user, edit tx, :emptied, new)
 }
 
-fn record_waste(user: User, edit tx: Tx, new: NewEvent) -> Created<Receipt> {
+fn record_waste(user: User, edit tx: Tx, new: NewEvent) -> Outcome {
   record(user, edit tx, :made_waste, new)
 }
 
-fn record_removal(user: User, edit tx: Tx, new: NewEvent) -> Created<Receipt> {
+fn record_removal(user: User, edit tx: Tx, new: NewEvent) -> Outcome {
   record(user, edit tx, :removed, new)
 }
 
-fn record(user: User, edit tx: Tx, action: Action, new: NewEvent) -> Created<Receipt> {
+fn record(user: User, edit tx: Tx, action: Action, new: NewEvent) -> Outcome {
   containers.check_ids(edit tx, "container_ids", new.container_ids)
   at = inputs.time_of_event(new.at, Clock.now())
-  Created(save(user, edit tx, Event { action, at }, new.container_ids))
+  save(user, edit tx, Event { action, at }, new.container_ids)
 }
 
-fn save(user: User, edit tx: Tx, event: Event, ids: [ContainerId]) -> Receipt {
+fn save(user: User, edit tx: Tx, event: Event, ids: [ContainerId]) -> Outcome {
   event_id = row.required(tx.execute_one<Int>("""
     insert into {access.events_for_user(user)} (action, at, location_id, recorded_by)
     values ({event.action}, {event.at}, {event.location_id}, {access.account_id(user.id)})
@@ -96,5 +96,5 @@ fn save(user: User, edit tx: Tx, event: Event, ids: [ContainerId]) -> Receipt {
     select {event_id}, unnest({ids}::bigint[])
     """)
   containers.rebuild_stays(user, edit tx, ids)
-  Receipt { event_id, at: event.at, container_ids: copy ids }
+  http.Noted { note: (), reply: Saved { event_id, at: event.at, container_ids: copy ids } }
 }

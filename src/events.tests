@@ -1,9 +1,9 @@
 import keys
 import tasks
-import server/scenarios
+import server/scenarios { becomes_true }
 import ./scenes {
-  aerosol, deliver, delivery, move_to, post_event, red_cabinet, skip, solvent, store, today_at,
-  with_workshop, yellow_cabinet,
+  aerosol, deliver, delivery, ground, keep_apart, move_to, post_event, red_cabinet, set_limit, skip,
+  solvent, spray_room, store, table_of, today_at, with_workshop, yellow_cabinet,
 }
 
 with scenarios
@@ -95,5 +95,48 @@ test "when people handle one container at once, nothing that they record is lost
     expect statuses.all(status => status == 201)
     expect ann.get("/containers/1/events").int_at("items.size") == 5
     expect ann.get("/containers?condition=open").int_at("items.0.location_id") == red_cabinet
+  })
+}
+
+test "a move that breaks every rule is recorded, and its reply says which" {
+  with_workshop(ann => {
+    keep_apart("cabinet")
+    for location in [red_cabinet, store, ground] { set_limit(location, solvent, "5 l") }
+    expect deliver(ann, 1, "400 g", aerosol, red_cabinet).int_at("breaches.size") == 0
+    expect table_of(deliver(ann, 1, "20 l", solvent, spray_room), "breaches", "location_id")
+      == ["{ground}"]
+
+    moved = move_to(ann, [2], red_cabinet)
+    expect moved.status() == 201
+    expect table_of(moved, "breaches", "location_id rule.kind until") == [
+      "{ground} limit null",
+      "{store} limit null",
+      "{red_cabinet} limit null",
+      "{red_cabinet} separation null",
+    ]
+    expect ann.get("/containers?location_id={red_cabinet}").int_at("items.size") == 2
+  })
+}
+
+test "a late entry's reply shows the breach that it brings to light" {
+  with_workshop(ann => {
+    set_limit(yellow_cabinet, solvent, "1 l")
+    skip(8h)
+    _ = deliver(ann, 1, "5 l", solvent, store, "10:00")
+    _ = move_to(ann, [1], red_cabinet, "12:00")
+    expect table_of(move_to(ann, [1], yellow_cabinet, "11:00"), "breaches", "seconds") == ["3600"]
+  })
+}
+
+test "a move that's sent again after a failure is recorded once" {
+  set_time_limit(5m)
+  with_workshop(ann => {
+    set_limit(red_cabinet, solvent, "1 l")
+    _ = deliver(ann, 1, "5 l", solvent, store)
+    retrying = ann.with_header("idempotency-key", "k")
+    _ = simulate(() => move_to(retrying, [1], red_cabinet))
+    expect becomes_true(1m, () => move_to(retrying, [1], red_cabinet).end is :status(201))
+    expect table_of(ann.get("/containers/1/events"), "items", "action") == ["delivered", "moved"]
+    expect ann.get("/containers").int_at("items.0.location_id") == red_cabinet
   })
 }
