@@ -3,7 +3,7 @@ import server/db { Tx }
 import ./access
 import ./core/period { Period }
 import ./core/place { Location }
-import ./core/rules { ClassRule, Limit, Separation }
+import ./core/rules { ClassRule, Limit, Rulebook, Separation }
 import ./core/site { Site }
 import ./core/stock { Lot }
 
@@ -11,9 +11,11 @@ import ./core/stock { Lot }
 pub fn recorded(edit tx: Tx, window: Period) -> Site {
   Site {
     locations: tx.all<Location>("select * from {access.locations()} order by id"),
-    classes: class_rules(edit tx, window),
-    limits: limits(edit tx, window),
-    separations: separations(edit tx, window),
+    book: Rulebook {
+      classes: class_rules(edit tx, window),
+      limits: limits(edit tx, window),
+      separations: separations(edit tx, window),
+    },
     lots: stored_lots(edit tx, window),
   }
 }

@@ -2,8 +2,7 @@
 import ./period { Period }
 import ./place { Level, Location, LocationId }
 import ./quantity { Amount, Quantity }
-import ./rules { ClassRule, Limit, Separation }
-import ./site { Site }
+import ./rules { ClassRule, Limit, Rulebook, Separation }
 import ./stock { ClassId, Lot, Scope }
 import ./timeline
 
@@ -14,13 +13,10 @@ pub data Pair { class_id: ClassId, other_class_id: ClassId }
 
 // ## What it means to comply
 
-pub spec fn complies(building: Site, location: Location, at: Moment) -> Bool {
-  (every limit in building.limits {
-    every class in building.classes { not is_exceeded(limit, class, building.lots, location, at) }
-  })
-    and (every separation in building.separations {
-      not is_mixed(separation, building.lots, location, at)
-    })
+pub spec fn complies(book: Rulebook, lots: [Lot], location: Location, at: Moment) -> Bool {
+  (every limit in book.limits {
+    every class in book.classes { not is_exceeded(limit, class, lots, location, at) }
+  }) and (every separation in book.separations { not is_mixed(separation, lots, location, at) })
 }
 
 pub spec fn is_exceeded(
@@ -71,17 +67,13 @@ pub spec fn in_breach(found: [Breach], at: Moment) -> Bool {
 
 // The breaches of this location's own rules, cut to the window. One also ends when its rule
 // changes.
-pub fn breaches(building: Site, location: Location, window: Period) -> List<Breach> {
+pub fn breaches(book: Rulebook, lots: [Lot], location: Location, window: Period) -> List<Breach> {
   claim every at: Moment {
-    in_breach(result, at) == (window.covers(at) and not complies(building, location, at))
+    in_breach(result, at) == (window.covers(at) and not complies(book, lots, location, at))
   }
 
-  over = building.limits.flat_map(
-    limit => excesses(limit, building.classes, building.lots, location, window)
-  )
-  mixed = building.separations.flat_map(
-    separation => mixings(separation, building.lots, location, window)
-  )
+  over = book.limits.flat_map(limit => excesses(limit, book.classes, lots, location, window))
+  mixed = book.separations.flat_map(separation => mixings(separation, lots, location, window))
   over + mixed
 }
 

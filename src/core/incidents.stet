@@ -6,7 +6,11 @@ import ./site { Site }
 import ./stock { ClassId, Scope }
 
 pub fn at_locations(building: Site, locations: [Location], window: Period) -> List<Breach> {
-  joined(locations.flat_map(location => compliance.breaches(building, location, window)))
+  joined(
+    locations.flat_map(
+      location => compliance.breaches(building.book, building.lots, location, window)
+    )
+  )
 }
 
 // Joins the breaches of one rule that follow each other with no gap. The earliest comes first.

@@ -25,3 +25,9 @@ pub Limit is Row
 // The two classes may not share a location of this level, anywhere in the building.
 pub data Separation { class_id: ClassId, other_class_id: ClassId, level: Level, period: Period }
 pub Separation is Row
+
+pub data Rulebook {
+  classes: List<ClassRule>,  // By class, and then by time.
+  limits: List<Limit>,
+  separations: List<Separation>,
+}

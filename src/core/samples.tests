@@ -3,7 +3,7 @@ import ./hours { during }
 import ./period { Period }
 import ./place { Level, Location, LocationId }
 import ./quantity { Quantity, Value }
-import ./rules { ClassRule, Limit, Separation }
+import ./rules { ClassRule, Limit, Rulebook, Separation }
 import ./site { Site }
 import ./stock { ClassId, Counting, Lot }
 
@@ -27,15 +27,19 @@ pub const right = Location {
 pub const paint = ClassId(1)
 pub const hardener = ClassId(2)
 
-pub fn empty_site() -> Site {
+pub fn site_with(
+  limits: List<Limit> = [],
+  separations: List<Separation> = [],
+  lots: List<Lot> = [],
+) -> Site {
+  classes = [paint, hardener].map(class_id => {
+    ClassRule { class_id, measure: :volume, counting: Counting {}, period: during(0) }
+  })
+
   Site {
     locations: [floor, room, left, right],
-    classes: [paint, hardener].map(class_id => {
-      ClassRule { class_id, measure: :volume, counting: Counting {}, period: during(0) }
-    }),
-    limits: [],
-    separations: [],
-    lots: [],
+    book: Rulebook { classes, limits, separations },
+    lots,
   }
 }
 

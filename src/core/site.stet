@@ -2,17 +2,11 @@
 import ./period { Period }
 import ./place { Location }
 import ./quantity { Measure, Quantity }
-import ./rules { ClassRule, Limit, Separation }
+import ./rules { Rulebook }
 import ./stock { Lot, Scope, Tally }
 import ./timeline { Peak }
 
-pub data Site {
-  locations: List<Location>,
-  classes: List<ClassRule>,  // By class, and then by time.
-  limits: List<Limit>,
-  separations: List<Separation>,
-  lots: List<Lot>,
-}
+pub data Site { locations: List<Location>, book: Rulebook, lots: List<Lot> }
 
 // `most` is the limit that applied at the peak.
 pub data Reading { tally: Tally, measure: Measure, peak: Peak, most: Quantity? }
@@ -23,7 +17,7 @@ pub fn Site.peaks(self, window: Period) -> List<Reading> {
   var readings = List<Reading>()
   for location in @locations {
     lots = @lots.filter(lot => lot.is_in(location.id))
-    for versions in @classes.chunks_by(class => class.class_id) {
+    for versions in @book.classes.chunks_by(class => class.class_id) {
       for scope in Scope.all {
         peaks = versions.filter_map(class => {
           tally = class.tally(location.id, scope)
@@ -42,7 +36,7 @@ pub fn Site.peaks(self, window: Period) -> List<Reading> {
 }
 
 fn Site.limit_on(self, tally: Tally, at: Moment) -> Quantity? {
-  @limits.first_where(limit => {
+  @book.limits.first_where(limit => {
     limit.location_id == tally.location_id
       and limit.class_id == tally.class_id
       and limit.scope == tally.scope
