@@ -27,3 +27,8 @@ pub data Location {
 
 pub Location is Json
 pub Location is Row
+
+pub fn Location.is_in(self, id: LocationId) -> Bool { @id == id or @inside.has(id) }
+
+// Something can be recorded anywhere, such as in a floor's corridor, but is never sent there.
+pub fn Location.is_for_storage(self) -> Bool { @level is :room | :cabinet }

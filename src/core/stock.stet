@@ -31,7 +31,7 @@ pub data Lot {
   class_id: ClassId,
   condition: Condition,
   size: Quantity,
-  count: Int,
+  count: Size,
   period: Period,
 }
 

@@ -1,0 +1,133 @@
+// Where there's room for something.
+import ./compliance { Breach }
+import ./period { Period }
+import ./place { Location }
+import ./quantity { Quantity }
+import ./rules { ClassRule, Limit, Separation }
+import ./site { Site }
+import ./stock { ClassId, Condition, Lot }
+
+// Containers that need somewhere to stay.
+pub data Load {
+  class_id: ClassId,
+  condition: Condition,
+  size: Quantity,
+  count: Size,
+  period: Period,
+}
+
+pub fn Load.put_in(self, location: Location) -> Lot {
+  Lot {
+    location_id: location.id,
+    inside: location.inside,
+    class_id: @class_id,
+    condition: @condition,
+    size: @size,
+    count: @count,
+    period: @period,
+  }
+}
+
+// With the load added, the location and each one around it comply at every moment of the stay.
+pub spec fn fits(building: Site, load: Load, location: Location) -> Bool {
+  every around in building.locations {
+    every at: Moment {
+      if location.is_in(around.id) and load.period.covers(at) {
+        compliance.complies(building.book, building.lots + [load.put_in(location)], around, at)
+      }
+    }
+  }
+}
+
+// The breaches that there would be during the stay, whether or not the load is their cause.
+pub fn obstacles(building: Site, load: Load, location: Location) -> List<Breach> {
+  claim result.is_empty() == fits(building, load, location)
+
+  lots = building.lots + [load.put_in(location)]
+  building.locations
+    .filter(around => location.is_in(around.id))
+    .flat_map(around => compliance.breaches(building.book, lots, around, load.period))
+}
+
+pub data Verdict { location: Location, obstacles: List<Breach> }
+
+// Tries the load in every room and cabinet.
+pub fn survey(building: Site, load: Load) -> List<Verdict> {
+  claim every verdict in result {
+    verdict.obstacles.is_empty() == fits(building, load, verdict.location)
+  }
+
+  claim every location in building.locations {
+    if location.level is :room | :cabinet {
+      any verdict in result { verdict.location == location }
+    }
+  }
+
+  building.locations
+    .filter(location => location.is_for_storage())
+    .map(location => Verdict { location, obstacles: obstacles(building, load, location) })
+}
+
+// ## The harm that a fit rules out
+
+// However the officer counts other containers, a delivery never takes the sealed stock over a
+// limit.
+pub proof fn never_overfills(
+  building: Site,
+  load: Load,
+  location: Location,
+  limit: Limit,
+  class: ClassRule,
+  at: Moment,
+) {
+  require fits(building, load, location) and load.condition == :sealed and load.period.covers(at)
+  require building.book.classes.has(class)
+    and class.class_id == load.class_id
+    and class.period.covers(at)
+  require building.book.limits.has(limit) and limit.class_id == load.class_id
+  require limit.scope == :total and limit.period.covers(at)
+  require limit.location_id == location.id or location.inside.has(limit.location_id)
+  require any around in building.locations { around.id == limit.location_id }
+  claim sealed_under(limit, building.lots, at) + load.size.amount() * load.count
+    <= limit.most.amount()
+
+  spec tally = class.tally(limit.location_id, :total)
+  prove sealed_under(limit, building.lots, at) <= stock.counted(tally, building.lots, at)
+  prove stock.counted(tally, building.lots + [load.put_in(location)], at) <= limit.most.amount()
+}
+
+spec fn sealed_under(limit: Limit, lots: [Lot], at: Moment) -> Int {
+  lots.sum(lot => {
+    is_there = lot.location_id == limit.location_id or lot.inside.has(limit.location_id)
+    if is_there
+        and lot.class_id == limit.class_id
+        and lot.condition == :sealed
+        and lot.period.covers(at) {
+      lot.size.amount() * lot.count
+    } else {
+      0
+    }
+  })
+}
+
+// Nothing is sent to a cabinet that holds a class that it may not share one with.
+pub proof fn never_mixes(
+  building: Site,
+  load: Load,
+  cabinet: Location,
+  rule: Separation,
+  other: Lot,
+  at: Moment,
+) {
+  require fits(building, load, cabinet) and building.locations.has(cabinet)
+  require building.book.separations.has(rule) and rule.level == :cabinet and rule.period.covers(at)
+  require (rule.class_id == load.class_id and rule.other_class_id == other.class_id)
+    or (rule.class_id == other.class_id and rule.other_class_id == load.class_id)
+  require load.condition != :empty and load.period.covers(at)
+  require building.lots.has(other) and other.condition != :empty and other.period.covers(at)
+  claim other.location_id != cabinet.id
+
+  spec lots = building.lots + [load.put_in(cabinet)]
+  prove lots.has(other) and lots.has(load.put_in(cabinet))
+  prove not compliance.is_mixed(rule, lots, cabinet, at)
+}
