@@ -70,7 +70,7 @@ data NewCounting is Json { class_id: ClassId, counting: Counting, from: Time? }
 
 fn change_counting(officer: Officer, edit tx: Tx, new: NewCounting) -> Created<CountingChange> {
   class = named_by(edit tx, "class_id", new.class_id)
-  from = inputs.start_of_rule(new.from, Clock.now())
+  from = inputs.not_backdated(new.from, Clock.now())
   Created(save_counting(officer, edit tx, class.id, new.counting, from))
 }
 

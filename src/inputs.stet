@@ -20,13 +20,17 @@ pub fn period_of(from: Moment, until: Moment?) -> Period {
   Period.between(from, until) else fail invalid("until", "must be after the start")
 }
 
-// A rule starts now or later, so that changing one can't hide or invent a past breach.
-pub fn start_of_rule(requested: Moment?, now: Moment) -> Moment {
+// A rule or a plan starts now or later. So a new rule can't hide a past breach, or invent one.
+pub fn not_backdated(requested: Moment?, now: Moment) -> Moment {
   claim if succeeds { result >= now }
 
   from = requested else now
   if from < now { fail invalid("from", "can't be in the past") }
   from
+}
+
+pub fn planned_stay(from: Moment?, until: Moment?, now: Moment) -> Period {
+  period_of(not_backdated(from, now), until)
 }
 
 // How far ahead a scanner's or a phone's clock may be, before its record is taken for a mistake.

@@ -62,7 +62,7 @@ fn change_limit(officer: Officer, edit tx: Tx, new: NewLimit) -> Created<LimitCh
   class = classes.named_by(edit tx, "class_id", new.class_id)
   most = error.check_field("max", new.most, "is needed")
   if most is some(given) { class.check_measure("max", given) }
-  from = inputs.start_of_rule(new.from, Clock.now())
+  from = inputs.not_backdated(new.from, Clock.now())
 
   Created(row.required(tx.execute_one<LimitChange>("""
     insert into {access.limit_changes_for_officer(officer)}
@@ -108,7 +108,7 @@ fn change_separation(
   }
 
   level = error.check_field("level", new.level, "is needed")
-  from = inputs.start_of_rule(new.from, Clock.now())
+  from = inputs.not_backdated(new.from, Clock.now())
 
   // The lower id goes first, so that a pair has one rule whichever way round it's given.
   Created(row.required(tx.execute_one<SeparationChange>("""

@@ -19,6 +19,7 @@ import ./events
 import ./limits
 import ./locations
 import ./reports
+import ./suggestions
 
 fn add_routes(edit router: http.Router<Text>) {
   accounts.add_routes(edit router)
@@ -28,6 +29,7 @@ fn add_routes(edit router: http.Router<Text>) {
   containers.add_routes(edit router)
   events.add_routes(edit router)
   reports.add_routes(edit router)
+  suggestions.add_routes(edit router)
   router.health("/healthz", () => true)
 }
 

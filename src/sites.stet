@@ -1,6 +1,7 @@
 // Reads the rules and the stock for a window of time, for core/ to work on.
 import server/db { Tx }
 import ./access
+import ./core/history { ContainerId }
 import ./core/period { Period }
 import ./core/place { Location }
 import ./core/rules { ClassRule, Limit, Rulebook, Separation }
@@ -8,7 +9,7 @@ import ./core/site { Site }
 import ./core/stock { Lot }
 
 // What was recorded. Whatever is on site now has no end.
-pub fn recorded(edit tx: Tx, window: Period) -> Site {
+pub fn recorded(edit tx: Tx, window: Period, without: ContainerId? = none) -> Site {
   Site {
     locations: tx.all<Location>("select * from {access.locations()} order by id"),
     book: Rulebook {
@@ -16,7 +17,7 @@ pub fn recorded(edit tx: Tx, window: Period) -> Site {
       limits: limits(edit tx, window),
       separations: separations(edit tx, window),
     },
-    lots: stored_lots(edit tx, window),
+    lots: stored_lots(edit tx, window, without),
   }
 }
 
@@ -62,7 +63,7 @@ fn separations(edit tx: Tx, window: Period) -> List<Separation> {
     """)
 }
 
-fn stored_lots(edit tx: Tx, window: Period) -> List<Lot> {
+fn stored_lots(edit tx: Tx, window: Period, without: ContainerId?) -> List<Lot> {
   tx.all<Lot>("""
     select lot.*, location.inside
     from (
@@ -72,6 +73,7 @@ fn stored_lots(edit tx: Tx, window: Period) -> List<Lot> {
       from {access.stays()} join {access.containers()} on container.id = container_id
       where (ends_at is null or ends_at > {window.from})
         and starts_at < coalesce({window.until}::timestamptz, 'infinity')
+        and container_id is distinct from {without}
       group by 1, 2, 3, 4, 5, 6
     ) lot
     join {access.locations()} on location.id = lot.location_id

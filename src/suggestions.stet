@@ -1,0 +1,90 @@
+// Finds room for a delivery, or checks a move before it's made. Nothing is held by asking.
+import error
+import json { Json }
+import sql { Row }
+import server/db
+import server/http { Request }
+import server/verbs { Verbs }
+import ./access { User }
+import ./breach_views { BreachView }
+import ./classes
+import ./core/history { ContainerId }
+import ./core/incidents
+import ./core/place { Location }
+import ./core/placement { Load }
+import ./core/quantity { Quantity }
+import ./core/site { Site }
+import ./core/stock { ClassId, Condition }
+import ./inputs { ContainerSize, Count, Time }
+import ./sites
+
+pub fn add_routes(edit router: http.Router<Text>) {
+  router.read("GET /suggestions", suggest_for_delivery)
+  router.read("GET /containers/:id/suggestions", suggest_for_move)
+}
+
+data Suggestions is Json { suggested: List<Location>, ruled_out: List<RuledOut> }
+data RuledOut { location: Location, breaches: List<BreachView> }
+
+data Goods is http.Query { class_id: ClassId, size: ContainerSize, count: Count = 1 }
+data Stay is http.Query { from: Time?, until: Time? }
+
+fn suggest_for_delivery(_: User, request: Request, goods: Goods, stay: Stay) -> Suggestions {
+  window = inputs.planned_stay(stay.from, stay.until, Clock.now())
+  expected = db.snapshot(tx => {
+    classes.named_by(edit tx, "class_id", goods.class_id).check_measure("size", goods.size)
+    sites.recorded(edit tx, window)
+  })
+
+  load = Load {
+    class_id: goods.class_id,
+    condition: :sealed,
+    size: goods.size,
+    count: goods.count,
+    period: window,
+  }
+
+  request.compute(() => suggest(expected, load))
+}
+
+data Moving is Row { class_id: ClassId, size: Quantity, condition: Condition }
+
+fn suggest_for_move(_: User, request: Request, id: ContainerId, stay: Stay) -> Suggestions {
+  window = inputs.planned_stay(stay.from, stay.until, Clock.now())
+  (moving, expected) = db.snapshot(tx => {
+    on_site = tx.one<Moving>("""
+      select class_id, size, condition
+      from {access.containers()} join {access.stays()} on stay.container_id = container.id
+      where container.id = {id} and stay.ends_at is null
+      """)
+    (error.found(on_site), sites.recorded(edit tx, window, without: id))
+  })
+
+  load = Load {
+    class_id: moving.class_id,
+    condition: moving.condition,
+    size: moving.size,
+    count: 1,
+    period: window,
+  }
+
+  request.compute(() => suggest(expected, load))
+}
+
+fn suggest(building: Site, load: Load) -> Suggestions {
+  claim every location in result.suggested { placement.fits(building, load, location) }
+  claim every location in building.locations {
+    if location.level is :room | :cabinet and placement.fits(building, load, location) {
+      result.suggested.has(location)
+    }
+  }
+
+  verdicts = placement.survey(building, load)
+  Suggestions {
+    suggested: verdicts.filter(each => each.obstacles.is_empty()).map(each => each.location),
+    ruled_out: verdicts.filter(each => not each.obstacles.is_empty()).map(each => RuledOut {
+      location: each.location,
+      breaches: incidents.joined(each.obstacles).map(BreachView.of),
+    }),
+  }
+}
