@@ -11,4 +11,4 @@ limits src/main.stet
 
   // The code that records an event can't read the rules, so it can't refuse one for breaking them.
   only src/limits, src/sites may use src/access.limit_changes, src/access.separation_changes
-  only src/receipts, src/reports, src/suggestions may use src/sites.stet
+  only src/plans, src/receipts, src/reports, src/suggestions may use src/sites.stet

@@ -125,3 +125,9 @@ Stays is tables.Shared { name = "stay" }
 
 pub fn stays() -> sql.Rows<Stays> { Stays.rows().read_only() }
 pub fn stays_for_user(_: User) -> Writable<Stays> { Stays.rows() }
+
+pub type Plans {}
+Plans is tables.Shared { name = "plan" }
+
+pub fn plans() -> sql.Rows<Plans> { Plans.rows().read_only() }
+pub fn plans_for_user(_: User) -> Writable<Plans> { Plans.rows() }

@@ -110,5 +110,22 @@ pub Migrations is db.Schema {
         create unique index in_one_place_now on stay (container_id) where ends_at is null
         """,
     ),
+    db.step(
+      "create_plan",
+      """
+        create table plan (
+          id bigserial primary key,
+          product text not null,
+          class_id bigint not null references class,
+          size text not null,
+          count integer not null check (count > 0),
+          location_id bigint not null references location,
+          starts_at timestamptz not null,
+          ends_at timestamptz check (ends_at > starts_at),
+          status text not null default 'waiting' check (status in ('waiting', 'delivered', 'canceled')),
+          planned_by bigint not null references account);
+        create index waiting_plan on plan (id) where status = 'waiting'
+        """,
+    ),
   ]
 }

@@ -12,6 +12,7 @@ import ./core/place { LocationId }
 import ./core/stock { ClassId }
 import ./inputs { ContainerSize, Count, Name, Time }
 import ./locations
+import ./plans
 import ./receipts { Saved, receipt }
 
 pub fn add_routes(edit router: http.Router<Text>) {
@@ -33,6 +34,7 @@ data NewDelivery {
   count: Count = 1,
   location_id: LocationId,
   at: Time?,
+  plan_id: Int?,
 }
 
 NewDelivery is Json
@@ -41,6 +43,7 @@ fn record_delivery(user: User, edit tx: Tx, new: NewDelivery) -> Outcome {
   classes.named_by(edit tx, "class_id", new.class_id).check_measure("size", new.size)
   location = locations.named_by(edit tx, "location_id", new.location_id)
   at = inputs.time_of_event(new.at, Clock.now())
+  if new.plan_id is some(id) { plans.mark_delivered(user, edit tx, id, new.class_id) }
 
   ids = tx.execute_all<ContainerId>("""
     insert into {access.containers_for_user(user)} (product, class_id, size)

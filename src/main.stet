@@ -18,6 +18,7 @@ import ./database
 import ./events
 import ./limits
 import ./locations
+import ./plans
 import ./reports
 import ./suggestions
 
@@ -30,6 +31,7 @@ fn add_routes(edit router: http.Router<Text>) {
   events.add_routes(edit router)
   reports.add_routes(edit router)
   suggestions.add_routes(edit router)
+  plans.add_routes(edit router)
   router.health("/healthz", () => true)
 }
 

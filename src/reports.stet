@@ -1,4 +1,4 @@
-// What the building holds, and what it has held.
+// What the building holds, what it has held, and what it's heading for.
 import json { Json }
 import server/db
 import server/http { Request }
@@ -18,6 +18,7 @@ pub fn add_routes(edit router: http.Router<Text>) {
   router.read("GET /totals", list_totals)
   router.read("GET /peaks", list_peaks)
   router.read("GET /breaches", list_breaches)
+  router.read("GET /forecast", list_expected_breaches)
 }
 
 data Total {
@@ -82,5 +83,16 @@ fn list_breaches(_: User, request: Request, asked: Window) -> Breaches {
   request.compute(() => {
     found = incidents.at_locations(recorded, recorded.locations, window)
     Breaches { items: found.map(breach => BreachView.so_far(breach, now)) }
+  })
+}
+
+// A plan fitted when it was made, but a later delivery, move or rule may have taken its room.
+fn list_expected_breaches(_: User, request: Request) -> Breaches {
+  window = Period { from: Clock.now() }
+  expected = db.snapshot(tx => sites.expected(edit tx, window))
+  request.compute(() => {
+    Breaches {
+      items: incidents.at_locations(expected, expected.locations, window).map(BreachView.of),
+    }
   })
 }

@@ -137,3 +137,17 @@ pub fn keep_apart(level: Str) {
   body = json.object().put("class_id", solvent).put("other_class_id", aerosol).put("level", level)
   expect officer().post("/separations", body.finish()).status() == 201
 }
+
+pub fn plan_for(
+  by: TestClient,
+  size: Str,
+  class_id: Int,
+  location_id: Int,
+  from: Str,
+  until: Str,
+) -> Reply {
+  body = delivery(1, size, class_id, location_id)
+    .put("from", today_at(from))
+    .put("until", today_at(until))
+  by.post("/plans", body.finish())
+}

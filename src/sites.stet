@@ -21,6 +21,18 @@ pub fn recorded(edit tx: Tx, window: Period, without: ContainerId? = none) -> Si
   }
 }
 
+// What has to be allowed for: that all of today's stock stays, and every planned delivery comes.
+pub fn expected(edit tx: Tx, window: Period, without: ContainerId? = none) -> Site {
+  var building = recorded(edit tx, window, without)
+  building.lots += tx.all<Lot>("""
+    select location_id, inside, class_id, 'sealed' as condition, size, count, starts_at, ends_at
+    from {access.plans()} join {access.locations()} on location.id = plan.location_id
+    where status = 'waiting'
+      and tstzrange(starts_at, ends_at) && tstzrange({window.from}, {window.until})
+    """)
+  building
+}
+
 // A rule ends where the next change to it starts. Of two that start together, the later entry wins,
 // since the other is left with an empty range, which overlaps nothing.
 fn class_rules(edit tx: Tx, window: Period) -> List<ClassRule> {

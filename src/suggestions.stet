@@ -33,7 +33,7 @@ fn suggest_for_delivery(_: User, request: Request, goods: Goods, stay: Stay) -> 
   window = inputs.planned_stay(stay.from, stay.until, Clock.now())
   expected = db.snapshot(tx => {
     classes.named_by(edit tx, "class_id", goods.class_id).check_measure("size", goods.size)
-    sites.recorded(edit tx, window)
+    sites.expected(edit tx, window)
   })
 
   load = Load {
@@ -57,7 +57,7 @@ fn suggest_for_move(_: User, request: Request, id: ContainerId, stay: Stay) -> S
       from {access.containers()} join {access.stays()} on stay.container_id = container.id
       where container.id = {id} and stay.ends_at is null
       """)
-    (error.found(on_site), sites.recorded(edit tx, window, without: id))
+    (error.found(on_site), sites.expected(edit tx, window, without: id))
   })
 
   load = Load {

@@ -1,0 +1,122 @@
+// A plan holds room for a delivery, until that arrives, the plan is canceled or its stay ends.
+import error
+import json { Json }
+import sql { Row }
+import server/db { Page, Tx }
+import server/http { Created }
+import server/row
+import server/verbs { Verbs }
+import ./access { Paging, User }
+import ./classes
+import ./core/place { Location, LocationId }
+import ./core/placement { Load }
+import ./core/quantity { Quantity }
+import ./core/stock { ClassId }
+import ./inputs { ContainerSize, Count, Name, Time }
+import ./locations
+import ./sites
+
+pub fn add_routes(edit router: http.Router<Text>) {
+  router.read("GET /plans", list_plans)
+  router.change("POST /plans", add_plan)
+  router.change("DELETE /plans/:id", cancel_plan)
+}
+
+data Plan {
+  id: Int,
+  product: Text,
+  class_id: ClassId,
+  size: Quantity,
+  count: Int,
+  location_id: LocationId,
+  from: Moment,
+  until: Moment?,
+  planned_by: Int,
+}
+
+Plan is Json { writes_null = true }
+
+Plan is Row {
+  from as "starts_at"
+  until as "ends_at"
+}
+
+fn list_plans(_: User, paging: Paging) -> Page<Plan> {
+  holding =
+    access.plans().where("status = 'waiting' and (ends_at is null or ends_at > {Clock.now()})")
+  db.page<Plan>(holding, "id", paging.page())
+}
+
+data NewPlan {
+  product: Name,
+  class_id: ClassId,
+  size: ContainerSize,
+  count: Count = 1,
+  location_id: LocationId,
+  from: Time?,
+  until: Time?,
+}
+
+NewPlan is Json
+
+data Added is Json, Row { id: Int }
+
+// Transactions are serializable, so of two plans that race for the same room, one sees the other.
+fn add_plan(user: User, edit tx: Tx, new: NewPlan) -> Created<Added> {
+  claim before save_plan(_, _, _, held, held_in) {
+    any placement.obstacles(_, tried, tried_in) returned found {
+      tried == held and tried_in == held_in and found.is_empty()
+    }
+  }
+
+  classes.named_by(edit tx, "class_id", new.class_id).check_measure("size", new.size)
+  location = locations.named_by(edit tx, "location_id", new.location_id)
+  if not location.is_for_storage() {
+    fail inputs.invalid("location_id", "must be a room or a cabinet")
+  }
+
+  stay = inputs.planned_stay(new.from, new.until, Clock.now())
+  load = Load {
+    class_id: new.class_id,
+    condition: :sealed,
+    size: new.size,
+    count: new.count,
+    period: stay,
+  }
+
+  if placement.obstacles(sites.expected(edit tx, stay), load, location).first() is some(breach) {
+    fail error.conflict(
+      "location {Int(breach.location_id)} would break a rule from {breach.period.from}",
+      code: "no_room",
+    )
+  }
+
+  Created(save_plan(user, edit tx, new.product, load, location))
+}
+
+fn save_plan(user: User, edit tx: Tx, product: Str, load: Load, location: Location) -> Added {
+  row.required(tx.execute_one<Added>("""
+    insert into {access.plans_for_user(user)}
+      (product, class_id, size, count, location_id, starts_at, ends_at, planned_by)
+    values ({product}, {load.class_id}, {load.size}, {load.count}, {location.id},
+      {load.period.from}, {load.period.until}, {access.account_id(user.id)})
+    returning id
+    """))
+}
+
+fn cancel_plan(user: User, edit tx: Tx, id: Int) {
+  tx.must_change("""
+    update {access.plans_for_user(user)} set status = 'canceled'
+    where id = {id} and status = 'waiting'
+    """)
+}
+
+// Goods may turn up for a plan that has already ended, so that's no reason to refuse them.
+pub fn mark_delivered(user: User, edit tx: Tx, id: Int, class_id: ClassId) {
+  planned = tx.one<ClassId>("select class_id from {access.plans()} where id = {id}")
+  if planned != class_id {
+    fail inputs.invalid("plan_id", "isn't a plan for this class")
+  }
+
+  tx.execute("update {access.plans_for_user(user)} set status = 'delivered' where id = {id}")
+}
