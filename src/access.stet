@@ -102,32 +102,29 @@ pub fn separation_changes_for_officer(_: Officer) -> Writable<SeparationChanges>
   SeparationChanges.rows()
 }
 
+// Staff and officers alike write to the rest.
+
 pub type Containers {}
 Containers is tables.Shared { name = "container" }
 
-pub fn containers() -> sql.Rows<Containers> { Containers.rows().read_only() }
-pub fn containers_for_user(_: User) -> Writable<Containers> { Containers.rows() }
+pub fn containers() -> Writable<Containers> { Containers.rows() }
 
 pub type Events {}
 Events is tables.Shared { name = "event" }
 
-pub fn events() -> sql.Rows<Events> { Events.rows().read_only() }
-pub fn events_for_user(_: User) -> Writable<Events> { Events.rows() }
+pub fn events() -> Writable<Events> { Events.rows() }
 
 pub type EventContainers {}
 EventContainers is tables.Shared { name = "event_container" }
 
-pub fn event_containers() -> sql.Rows<EventContainers> { EventContainers.rows().read_only() }
-pub fn event_containers_for_user(_: User) -> Writable<EventContainers> { EventContainers.rows() }
+pub fn event_containers() -> Writable<EventContainers> { EventContainers.rows() }
 
 pub type Stays {}
 Stays is tables.Shared { name = "stay" }
 
-pub fn stays() -> sql.Rows<Stays> { Stays.rows().read_only() }
-pub fn stays_for_user(_: User) -> Writable<Stays> { Stays.rows() }
+pub fn stays() -> Writable<Stays> { Stays.rows() }
 
 pub type Plans {}
 Plans is tables.Shared { name = "plan" }
 
-pub fn plans() -> sql.Rows<Plans> { Plans.rows().read_only() }
-pub fn plans_for_user(_: User) -> Writable<Plans> { Plans.rows() }
+pub fn plans() -> Writable<Plans> { Plans.rows() }

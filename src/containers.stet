@@ -1,12 +1,11 @@
 // Containers, and where each has been. The `stay` table is only ever worked out from the events.
-import error
 import json { Json }
 import sql { Row }
 import server/db { Page, Tx }
 import server/http
 import server/verbs { Verbs }
 import ./access { Paging, User }
-import ./core/history { Action, ContainerId, Event, Stay }
+import ./core/history { ContainerId, Event, Stay }
 import ./core/place { LocationId }
 import ./core/quantity { Quantity }
 import ./core/stock { ClassId, Condition }
@@ -14,7 +13,6 @@ import ./inputs
 
 pub fn add_routes(edit router: http.Router<Text>) {
   router.read("GET /containers", list_containers)
-  router.query("GET /containers/:id/events", list_events)
 }
 
 data OnSite {
@@ -43,31 +41,14 @@ fn list_containers(_: User, filter: Filter, paging: Paging) -> Page<OnSite> {
   db.page<OnSite>(rows, "id", paging.page())
 }
 
-data LogEntry {
-  id: Int,
-  action: Action,
-  at: Moment,
-  location_id: LocationId?,
-  recorded_by: Int,
-  recorded_at: Moment,
-}
-
-LogEntry is Json
-LogEntry is Row
-
-fn list_events(_: User, edit tx: Tx, id: ContainerId, paging: Paging) -> Page<LogEntry> {
-  _ = error.found(tx.one<ContainerId>("select id from {access.containers()} where id = {id}"))
-  rows = access.events().where("""
-    id in (select link.event_id from {access.event_containers()} link where link.container_id = {id})
-    """)
-  tx.page<LogEntry>(rows, "at, id", paging.page())
-}
-
 // Fails with 400, naming the request's `field`, unless each id is a different container's.
 pub fn check_ids(edit tx: Tx, field: Str, ids: [ContainerId]) {
-  known = tx.all<ContainerId>("select id from {access.containers()} where id = any({ids})")
+  known = tx.all<ContainerId>("""
+    select container_id from {access.event_containers()} join {access.events()} on event.id = event_id
+    where container_id = any({ids}) and action = 'delivered' and voided_at is null
+    """)
   if known.size != ids.size {
-    fail inputs.invalid(field, "must be containers, each listed once")
+    fail inputs.invalid(field, "must be delivered containers, each listed once")
   }
 }
 
@@ -75,21 +56,23 @@ data ContainerEvent is Row { container_id: ContainerId, event: Event }
 data ContainerStay is Row { container_id: ContainerId, stay: Stay }
 
 // Call this in any transaction that changes these containers' events.
-pub fn rebuild_stays(user: User, edit tx: Tx, ids: [ContainerId]) {
+pub fn rebuild_stays(edit tx: Tx, ids: [ContainerId]) {
   recorded = tx.all<ContainerEvent>("""
     select container_id, action, at, location_id
     from {access.event_containers()} join {access.events()} on event.id = event_id
-    where container_id = any({ids})
+    where container_id = any({ids}) and voided_at is null
     order by container_id, event_id
     """)
 
   var stays = List<ContainerStay>()
   for rows in recorded.chunks_by(row => row.container_id) {
+    // If its delivery is void, there never was such a container.
+    if not rows.any(row => row.event.action == :delivered) { continue }
     for stay in history.stays(rows.map(row => row.event)) {
       stays.push(ContainerStay { container_id: rows[0].container_id, stay })
     }
   }
 
-  tx.execute("delete from {access.stays_for_user(user)} where container_id = any({ids})")
-  _ = tx.insert_all(access.stays_for_user(user), stays)
+  tx.execute("delete from {access.stays()} where container_id = any({ids})")
+  _ = tx.insert_all(access.stays(), stays)
 }

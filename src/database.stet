@@ -127,5 +127,14 @@ pub Migrations is db.Schema {
         create index waiting_plan on plan (id) where status = 'waiting'
         """,
     ),
+    db.step(
+      "void_events",
+      """
+        alter table event
+          add voided_by bigint references account,
+          add voided_at timestamptz,
+          add void_reason text
+        """,
+    ),
   ]
 }

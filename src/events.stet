@@ -43,10 +43,10 @@ fn record_delivery(user: User, edit tx: Tx, new: NewDelivery) -> Outcome {
   classes.named_by(edit tx, "class_id", new.class_id).check_measure("size", new.size)
   location = locations.named_by(edit tx, "location_id", new.location_id)
   at = inputs.time_of_event(new.at, Clock.now())
-  if new.plan_id is some(id) { plans.mark_delivered(user, edit tx, id, new.class_id) }
+  if new.plan_id is some(id) { plans.mark_delivered(edit tx, id, new.class_id) }
 
   ids = tx.execute_all<ContainerId>("""
-    insert into {access.containers_for_user(user)} (product, class_id, size)
+    insert into {access.containers()} (product, class_id, size)
     select {new.product}, {new.class_id}, {new.size} from generate_series(1, {new.count})
     returning id
     """)
@@ -90,14 +90,14 @@ fn record(user: User, edit tx: Tx, action: Action, new: NewEvent) -> Outcome {
 
 fn save(user: User, edit tx: Tx, event: Event, ids: [ContainerId]) -> Outcome {
   event_id = row.required(tx.execute_one<Int>("""
-    insert into {access.events_for_user(user)} (action, at, location_id, recorded_by)
+    insert into {access.events()} (action, at, location_id, recorded_by)
     values ({event.action}, {event.at}, {event.location_id}, {access.account_id(user.id)})
     returning id
     """))
   tx.execute("""
-    insert into {access.event_containers_for_user(user)} (event_id, container_id)
+    insert into {access.event_containers()} (event_id, container_id)
     select {event_id}, unnest({ids}::bigint[])
     """)
-  containers.rebuild_stays(user, edit tx, ids)
+  containers.rebuild_stays(edit tx, ids)
   http.Noted { note: (), reply: Saved { event_id, at: event.at, container_ids: copy ids } }
 }

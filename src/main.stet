@@ -15,6 +15,7 @@ import ./accounts
 import ./classes
 import ./containers
 import ./database
+import ./event_log
 import ./events
 import ./limits
 import ./locations
@@ -32,6 +33,7 @@ fn add_routes(edit router: http.Router<Text>) {
   reports.add_routes(edit router)
   suggestions.add_routes(edit router)
   plans.add_routes(edit router)
+  event_log.add_routes(edit router)
   router.health("/healthz", () => true)
 }
 

@@ -96,7 +96,7 @@ fn add_plan(user: User, edit tx: Tx, new: NewPlan) -> Created<Added> {
 
 fn save_plan(user: User, edit tx: Tx, product: Str, load: Load, location: Location) -> Added {
   row.required(tx.execute_one<Added>("""
-    insert into {access.plans_for_user(user)}
+    insert into {access.plans()}
       (product, class_id, size, count, location_id, starts_at, ends_at, planned_by)
     values ({product}, {load.class_id}, {load.size}, {load.count}, {location.id},
       {load.period.from}, {load.period.until}, {access.account_id(user.id)})
@@ -104,19 +104,19 @@ fn save_plan(user: User, edit tx: Tx, product: Str, load: Load, location: Locati
     """))
 }
 
-fn cancel_plan(user: User, edit tx: Tx, id: Int) {
+fn cancel_plan(_: User, edit tx: Tx, id: Int) {
   tx.must_change("""
-    update {access.plans_for_user(user)} set status = 'canceled'
+    update {access.plans()} set status = 'canceled'
     where id = {id} and status = 'waiting'
     """)
 }
 
 // Goods may turn up for a plan that has already ended, so that's no reason to refuse them.
-pub fn mark_delivered(user: User, edit tx: Tx, id: Int, class_id: ClassId) {
+pub fn mark_delivered(edit tx: Tx, id: Int, class_id: ClassId) {
   planned = tx.one<ClassId>("select class_id from {access.plans()} where id = {id}")
   if planned != class_id {
     fail inputs.invalid("plan_id", "isn't a plan for this class")
   }
 
-  tx.execute("update {access.plans_for_user(user)} set status = 'delivered' where id = {id}")
+  tx.execute("update {access.plans()} set status = 'delivered' where id = {id}")
 }

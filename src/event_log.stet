@@ -1,0 +1,75 @@
+// Everything that was recorded. An officer can void a mistake, which then stays here but isn't
+// counted.
+import error
+import json { Json }
+import sql { Row }
+import server/db { Page, Tx }
+import server/http
+import server/verbs { Verbs }
+import ./access { Officer, Paging, User }
+import ./containers
+import ./core/history { Action, ContainerId }
+import ./core/place { LocationId }
+import ./inputs { Time }
+
+pub fn add_routes(edit router: http.Router<Text>) {
+  router.read("GET /events", list_events)
+  router.query("GET /containers/:id/events", list_container_events)
+  router.change("POST /events/:id/void", void_event)
+}
+
+data Entry {
+  id: Int,
+  action: Action,
+  at: Moment,
+  location_id: LocationId?,
+  container_ids: List<ContainerId>,
+  recorded_by: Int,
+  recorded_at: Moment,
+  voided_by: Int?,
+  voided_at: Moment?,
+  void_reason: Text?,
+}
+
+Entry is Json
+Entry is Row
+
+fn entries() -> sql.Rows<Entry> {
+  """
+    select event.*, array(
+      select link.container_id from {access.event_containers()} link
+      where link.event_id = event.id order by 1
+    ) as container_ids
+    from {access.events()}
+    """
+}
+
+data Since is http.Query { from: Time = inputs.earliest }
+
+fn list_events(_: User, since: Since, paging: Paging) -> Page<Entry> {
+  db.page<Entry>(entries().where("at >= {since.from}"), "at, id", paging.page())
+}
+
+fn list_container_events(_: User, edit tx: Tx, id: ContainerId, paging: Paging) -> Page<Entry> {
+  _ = error.found(tx.one<ContainerId>("select id from {access.containers()} where id = {id}"))
+  rows = entries().where("""
+    id in (
+      select link.event_id from {access.event_containers()} link where link.container_id = {id})
+    """)
+  tx.page<Entry>(rows, "at, id", paging.page())
+}
+
+type Reason = Text where 1 <= it.char_count() <= 1_000
+data Voiding is Json { reason: Reason }
+
+fn void_event(officer: Officer, edit tx: Tx, id: Int, voiding: Voiding) {
+  entry = error.found(tx.find<Entry>(entries(), id))
+  if entry.voided_at is not none { fail error.conflict(code: "already_void") }
+
+  tx.must_change("""
+    update {access.events()}
+    set voided_by = {access.account_id(officer.id)}, voided_at = now(), void_reason = {voiding.reason}
+    where id = {id}
+    """)
+  containers.rebuild_stays(edit tx, entry.container_ids)
+}
