@@ -1,0 +1,143 @@
+#!/usr/bin/env python3
+"""Runs two copies of the built server on one database, with a large building and many callers."""
+import json
+import os
+import random
+import subprocess
+import time
+import urllib.error
+import urllib.request
+from concurrent.futures import ThreadPoolExecutor
+from contextlib import ExitStack
+from fractions import Fraction
+
+TOKEN = "the-admin-token-for-this-script"
+PORTS = [int(os.environ["PORT"]), int(os.environ["PORT"]) + 1]
+LITERS = {"l": Fraction(1), "us_fl_oz": Fraction("3.785411784") / 128, "imp_gal": Fraction("4.54609")}
+
+
+def send(path, body=None):
+    request = urllib.request.Request(
+        f"http://127.0.0.1:{random.choice(PORTS)}{path}",
+        data=None if body is None else json.dumps(body).encode(),
+        headers={"authorization": f"Bearer {TOKEN}", "content-type": "application/json"},
+    )
+    try:
+        with urllib.request.urlopen(request, timeout=60) as reply:
+            return reply.status, json.load(reply)
+    except urllib.error.HTTPError as refusal:
+        return refusal.code, json.load(refusal)
+
+
+def get(path):
+    status, reply = send(path)
+    assert status == 200, (path, status, reply)
+    return reply
+
+
+def post(path, **body):
+    status, reply = send(path, body)
+    assert status == 201, (path, status, reply)
+    return reply
+
+
+def at_once(call, items):
+    with ThreadPoolExecutor(16) as pool:
+        return list(pool.map(call, items))
+
+
+def start(port, cleanup):
+    log = cleanup.enter_context(open(f"{port}.log", "w"))
+    settings = {**os.environ, "PORT": str(port), "ADMIN_TOKEN": TOKEN}
+    server = cleanup.enter_context(subprocess.Popen([os.environ["PROGRAM"]], env=settings, stderr=log))
+    cleanup.callback(server.terminate)
+    for _ in range(300):
+        try:
+            return urllib.request.urlopen(f"http://127.0.0.1:{port}/healthz", timeout=5).close()
+        except OSError:
+            time.sleep(0.1)
+    raise AssertionError("the server didn't start")
+
+
+def add_inside(parents, level, count):
+    return [
+        post("/locations", parent_id=parent, level=level, name=f"{level} {n}")["id"]
+        for parent in parents
+        for n in range(count)
+    ]
+
+
+def building_total(class_id):
+    for total in get("/totals")["items"]:
+        if (total["location_id"], total["class_id"], total["scope"]) == (1, class_id, "total"):
+            return Fraction(total["amount"].removesuffix(" l"))
+
+
+def mixed_units_add_up_exactly(class_id, cabinets):
+    draw = random.Random(1)
+    loads = [
+        (f"{draw.randint(1, 20)}.{draw.randrange(10**6):06}", draw.choice(list(LITERS)), cabinet)
+        for cabinet in cabinets * 2
+    ]
+
+    def deliver(load):
+        value, unit, cabinet = load
+        goods = dict(product="Paint", class_id=class_id, size=f"{value} {unit}", count=10)
+        return post("/deliveries", **goods, location_id=cabinet)["container_ids"][0]
+
+    containers = at_once(deliver, loads)
+    assert building_total(class_id) == sum(10 * Fraction(value) * LITERS[unit] for value, unit, _ in loads)
+    return containers
+
+
+def racing_moves_are_all_recorded(container, cabinets):
+    at_once(lambda cabinet: post("/moves", container_ids=[container], location_id=cabinet), cabinets)
+    assert len(get(f"/containers/{container}/events")["items"]) == len(cabinets) + 1
+
+
+def racing_plans_never_share_room(class_id, cabinets):
+    post("/limits", location_id=1, class_id=class_id, max="50 l")
+    goods = dict(product="Thinner", class_id=class_id, size="10 l")
+    statuses = at_once(lambda cabinet: send("/plans", {**goods, "location_id": cabinet})[0], cabinets)
+    assert sorted(statuses) == [201] * 5 + [409] * (len(cabinets) - 5), statuses
+
+
+def the_largest_requests_work(class_id, cabinets):
+    goods = dict(product="é" * 100, class_id=class_id, size="1000000 imp_gal", count=1000)
+    ids = post("/deliveries", **goods, location_id=cabinets[0], at="1970-01-01T00:00:00Z")["container_ids"]
+    assert len(post("/moves", container_ids=ids, location_id=cabinets[1])["breaches"]) == 3
+    post("/counting-rules", class_id=class_id, counting={"open_percent": 1000})
+    post("/openings", container_ids=ids)
+    assert building_total(class_id) == 10**10 * LITERS["imp_gal"]
+
+    end = "9999-12-31T23:59:59.999999Z"
+    assert get(f"/suggestions?class_id={class_id}&size=1000000imp_gal&count=1000&until={end}")["suggested"] == []
+    assert get(f"/containers/{ids[0]}/suggestions")["suggested"] == []
+    assert send("/plans", {**goods, "location_id": cabinets[-1], "until": end})[0] == 409
+    for path in ["/breaches", "/peaks", "/forecast", f"/totals?at={end}"]:
+        assert get(path)["items"]
+    for path in ["/waste", "/empties", "/removals"]:
+        post(path, container_ids=ids)
+    assert get("/forecast")["items"] == []
+
+
+def main():
+    with ExitStack() as cleanup:
+        for port in PORTS:
+            start(port, cleanup)
+        floors = add_inside([1], "floor", 4)
+        rooms = add_inside(floors, "room", 10)
+        cabinets = add_inside(rooms, "cabinet", 4)
+        classes = [post("/classes", name=f"Class {n}", measure="volume")["id"] for n in range(3)]
+        for class_id in classes:
+            for location in floors + rooms + cabinets:
+                post("/limits", location_id=location, class_id=class_id, max="1000000 l")
+
+        containers = mixed_units_add_up_exactly(classes[0], cabinets)
+        racing_moves_are_all_recorded(containers[0], cabinets[:64])
+        racing_plans_never_share_room(classes[1], cabinets[:32])
+        the_largest_requests_work(classes[2], cabinets)
+
+
+if __name__ == "__main__":
+    main()
