@@ -55,8 +55,9 @@ pub fn check_ids(edit tx: Tx, field: Str, ids: [ContainerId]) {
 data ContainerEvent is Row { container_id: ContainerId, event: Event }
 data ContainerStay is Row { container_id: ContainerId, stay: Stay }
 
-// Call this in any transaction that changes these containers' events.
-pub fn rebuild_stays(edit tx: Tx, ids: [ContainerId]) {
+// Call this in any transaction that changes these containers' events. A stay that ended before the
+// changed event, at `since`, can't have changed, and isn't written again.
+pub fn rebuild_stays(edit tx: Tx, ids: [ContainerId], since: Moment) {
   recorded = tx.all<ContainerEvent>("""
     select container_id, action, at, location_id
     from {access.event_containers()} join {access.events()} on event.id = event_id
@@ -69,10 +70,14 @@ pub fn rebuild_stays(edit tx: Tx, ids: [ContainerId]) {
     // If its delivery is void, there never was such a container.
     if not rows.any(row => row.event.action == :delivered) { continue }
     for stay in history.stays(rows.map(row => row.event)) {
+      if stay.period.until is some(end) and end < since { continue }
       stays.push(ContainerStay { container_id: rows[0].container_id, stay })
     }
   }
 
-  tx.execute("delete from {access.stays()} where container_id = any({ids})")
+  tx.execute("""
+    delete from {access.stays()}
+    where container_id = any({ids}) and (ends_at is null or ends_at >= {since})
+    """)
   _ = tx.insert_all(access.stays(), stays)
 }

@@ -71,5 +71,7 @@ fn void_event(officer: Officer, edit tx: Tx, id: Int, voiding: Voiding) {
     set voided_by = {access.account_id(officer.id)}, voided_at = now(), void_reason = {voiding.reason}
     where id = {id}
     """)
-  containers.rebuild_stays(edit tx, entry.container_ids)
+
+  // A void delivery also takes away the stays from any move that's dated before it.
+  containers.rebuild_stays(edit tx, entry.container_ids, since: inputs.earliest)
 }

@@ -98,6 +98,6 @@ fn save(user: User, edit tx: Tx, event: Event, ids: [ContainerId]) -> Outcome {
     insert into {access.event_containers()} (event_id, container_id)
     select {event_id}, unnest({ids}::bigint[])
     """)
-  containers.rebuild_stays(edit tx, ids)
+  containers.rebuild_stays(edit tx, ids, since: event.at)
   http.Noted { note: (), reply: Saved { event_id, at: event.at, container_ids: copy ids } }
 }

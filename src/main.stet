@@ -23,17 +23,23 @@ import ./plans
 import ./reports
 import ./suggestions
 
+// A report, or the reply to a very late entry, may have years of history to go through.
+const for_long_histories = http.Options { cpu: 10s, memory: 1 << 30 }
+
 fn add_routes(edit router: http.Router<Text>) {
   accounts.add_routes(edit router)
   locations.add_routes(edit router)
   classes.add_routes(edit router)
   limits.add_routes(edit router)
   containers.add_routes(edit router)
-  events.add_routes(edit router)
-  reports.add_routes(edit router)
-  suggestions.add_routes(edit router)
-  plans.add_routes(edit router)
-  event_log.add_routes(edit router)
+  router.with(for_long_histories, group => {
+    events.add_routes(edit group)
+    event_log.add_routes(edit group)
+    reports.add_routes(edit group)
+    suggestions.add_routes(edit group)
+    plans.add_routes(edit group)
+  })
+
   router.health("/healthz", () => true)
 }
 

@@ -10,14 +10,18 @@ import ./core/stock { Lot }
 
 // What was recorded. Whatever is on site now has no end.
 pub fn recorded(edit tx: Tx, window: Period, without: ContainerId? = none) -> Site {
+  book = Rulebook {
+    classes: class_rules(edit tx, window),
+    limits: limits(edit tx, window),
+    separations: separations(edit tx, window),
+  }
+
+  // Where empties count for nothing, nobody need record their removal, so they pile up for years.
+  with_empties = book.classes.any(class => class.counting.empty_percent > 0)
   Site {
     locations: tx.all<Location>("select * from {access.locations()} order by id"),
-    book: Rulebook {
-      classes: class_rules(edit tx, window),
-      limits: limits(edit tx, window),
-      separations: separations(edit tx, window),
-    },
-    lots: stored_lots(edit tx, window, without),
+    book,
+    lots: stored_lots(edit tx, window, without, with_empties),
   }
 }
 
@@ -75,7 +79,12 @@ fn separations(edit tx: Tx, window: Period) -> List<Separation> {
     """)
 }
 
-fn stored_lots(edit tx: Tx, window: Period, without: ContainerId?) -> List<Lot> {
+fn stored_lots(
+  edit tx: Tx,
+  window: Period,
+  without: ContainerId?,
+  with_empties: Bool,
+) -> List<Lot> {
   tx.all<Lot>("""
     select lot.*, location.inside
     from (
@@ -86,6 +95,7 @@ fn stored_lots(edit tx: Tx, window: Period, without: ContainerId?) -> List<Lot> 
       where (ends_at is null or ends_at > {window.from})
         and starts_at < coalesce({window.until}::timestamptz, 'infinity')
         and container_id is distinct from {without}
+        and (condition <> 'empty' or {with_empties})
       group by 1, 2, 3, 4, 5, 6
     ) lot
     join {access.locations()} on location.id = lot.location_id

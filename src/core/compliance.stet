@@ -3,7 +3,7 @@ import ./period { Period }
 import ./place { Level, Location, LocationId }
 import ./quantity { Amount, Quantity }
 import ./rules { ClassRule, Limit, Rulebook, Separation }
-import ./stock { ClassId, Lot, Scope }
+import ./stock { ClassId, Lot, Scope, Tally }
 import ./timeline
 
 pub data Breach { location_id: LocationId, period: Period, cause: Cause }
@@ -72,9 +72,44 @@ pub fn breaches(book: Rulebook, lots: [Lot], location: Location, window: Period)
     in_breach(result, at) == (window.covers(at) and not complies(book, lots, location, at))
   }
 
-  over = book.limits.flat_map(limit => excesses(limit, book.classes, lots, location, window))
-  mixed = book.separations.flat_map(separation => mixings(separation, lots, location, window))
+  claim every breach in result {
+    window.covers(breach.period.from) and not complies(book, lots, location, breach.period.from)
+  }
+
+  // Each rule goes through the lots, so first drop those that are elsewhere.
+  here = lots_in(lots, location)
+  over = book.limits.flat_map(limit => excesses(limit, book.classes, here, location, window))
+  mixed = book.separations.flat_map(separation => mixings(separation, here, location, window))
+  prove every at: Moment {
+    in_breach(over + mixed, at) == (window.covers(at) and not complies(book, here, location, at))
+  }
+
   over + mixed
+}
+
+fn lots_in(lots: [Lot], location: Location) -> List<Lot> {
+  claim every book: Rulebook {
+    every at: Moment {
+      complies(book, result, location, at) == complies(book, lots, location, at)
+    }
+  }
+
+  here = lots.filter(lot => lot.is_in(location.id))
+  prove every tally: Tally {
+    every at: Moment {
+      if tally.location_id == location.id {
+        stock.counted(tally, here, at) == stock.counted(tally, lots, at)
+      }
+    }
+  }
+
+  prove every separation: Separation {
+    every at: Moment {
+      is_mixed(separation, here, location, at) == is_mixed(separation, lots, location, at)
+    }
+  }
+
+  here
 }
 
 fn excesses(

@@ -44,9 +44,18 @@ pub fn obstacles(building: Site, load: Load, location: Location) -> List<Breach>
   claim result.is_empty() == fits(building, load, location)
 
   lots = building.lots + [load.put_in(location)]
-  building.locations
-    .filter(around => location.is_in(around.id))
-    .flat_map(around => compliance.breaches(building.book, lots, around, load.period))
+  enclosing = building.locations.filter(around => location.is_in(around.id))
+  found =
+    enclosing.flat_map(around => compliance.breaches(building.book, lots, around, load.period))
+
+  // A breach's first moment shows that the load doesn't fit.
+  prove if found.size > 0 {
+    load.period.covers(found[0].period.from) and any around in enclosing {
+      not compliance.complies(building.book, lots, around, found[0].period.from)
+    }
+  }
+
+  found
 }
 
 pub data Verdict { location: Location, obstacles: List<Breach> }
