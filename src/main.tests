@@ -4,8 +4,8 @@ import server/scenarios { TestClient, anonymous }
 import server/test_db
 import ./model { Booking, Day }
 import ./scenes {
-  deliver, move_to, new_staff, officer, plan_for, post_event, set_limit, skip, solvent, spray_room,
-  store, table_of, today_at, with_server, with_workshop,
+  deliver, keep_apart, move_to, new_location, new_staff, officer, plan_for, post_event, set_limit,
+  skip, solvent, spray_room, store, table_of, today_at, with_server, with_workshop,
 }
 
 with scenarios
@@ -90,10 +90,24 @@ test "breaches, suggestions and plans agree with a plain model" (day: Day) {
 fn set_up_staff(name: Str) -> Customer {
   member = new_staff(name)
   id = deliver(member, 1, "5 l", solvent, store).int_at("container_ids.0")
-  _ = move_to(member, [id], spray_room)
+  mistake = move_to(member, [id], new_location(spray_room, "cabinet", name)).int_at("event_id")
+  _ = officer().post("/events/{mistake}/void", `{"reason":"wrong can"}`)
   for path in ["/openings", "/empties", "/waste"] { _ = post_event(member, path, [id]) }
   _ = member.get("/suggestions?class_id={solvent}&size=5l")
-  _ = plan_for(member, "5 l", solvent, store, "18:00", "20:00")
+
+  // With two rows in each list, it has a second page to try.
+  for _ in 0..2 {
+    set_limit(store, solvent, "1000 l")
+    keep_apart("cabinet")
+    _ = deliver(member, 1, "5 l", solvent, store)
+    _ = plan_for(member, "5 l", solvent, store, "18:00", "20:00")
+  }
+
+  lists = "locations classes counting-rules limits separations containers events plans"
+  for list in "{lists} containers/{id}/events".words() {
+    next = member.get("/{list}?limit=1").text_at("next")
+    expect member.get("/{list}?after={next}").int_at("items.size") > 0
+  }
 
   Customer {
     people: [member],
