@@ -15,3 +15,21 @@
 5. Every time that a limit was exceeded is reported, with how long it lasted, however brief it was.
 6. A container is counted in one place at a time, and at every level above that place.
 7. Only a safety officer changes the rules, and changing one never rewrites the past.
+
+## Other rules that a user would notice
+- A total that equals its limit is allowed. What leaves at noon is never added to what arrives at noon.
+- A class is measured by volume or by mass, and a size in the other measure is refused.
+- Limits on what's open and on waste take containers at their full size. The counting rule only applies to the total.
+- Classes that may not share a cabinet may not both stand loose in one room or corridor either. Empties needn't be kept apart, but waste must.
+- A new rule starts now or later, and lasts until the next change to it. Of two that start together, the one entered last wins. A class's first counting rule also covers the past.
+- Events can be entered late, back to 1970, and in any order. They count by their `at`, and then by the order of entry. One that's dated up to five minutes ahead is taken as now, and one further ahead is refused.
+- Containers can be recorded directly on a floor or in the building, but are only suggested or planned for rooms and cabinets.
+- Moving a removed container brings it back. A move that's dated before its delivery counts, and the delivery doesn't undo it.
+- Opening waste leaves it waste. An empty that's opened or made waste counts again, as if it had been refilled.
+- A record's reply lists all breaches since its `at`, in and around the places where its containers have been since then, whatever caused them.
+- A void event stays in the log, but leaves every report. Voiding a delivery means that its containers never existed, and doesn't reopen its plan.
+- A planned delivery is counted as sealed. Its plan holds room even if it's late. A delivery that names the plan ends all of it, so name it only with the last part.
+- A breach is cut to the report's window, and its `seconds` are rounded up. One that outlasts a change to its rule is reported once, with the `max` and `peak` from when it was furthest over.
+- Totals and peaks leave out a zero that has no limit. `/containers?location_id=` lists only what's directly in that location.
+- A size or a limit is at most 1,000,000 of its unit, a percentage at most 1,000, and a request has at most 1,000 containers.
+- Locations and classes can't be renamed, moved or deleted. Their names are unique whatever their case, a location's within its parent.

@@ -1,3 +1,74 @@
 # How Much One Room Holds
 
-An HTTP service, on Postgres, that checks deliveries and moves of paints and solvents against a building's storage limits.
+An HTTP service, on Postgres, that checks deliveries and moves of paints and solvents against a building's storage limits. The safety officer enters the limits and the classes to keep apart, and staff record what happens to each container. It totals each class in every cabinet, room and floor, finds room for planned deliveries, and reports when limits were exceeded and for how long.
+
+## Running it
+Build it with `stet build`. Give it a database, and a token of at least 16 bytes for the first officer:
+
+    export ADMIN_TOKEN=$(openssl rand -hex 16)
+    DATABASE_URL=postgres://user:password@localhost/rooms tmp/main
+
+To try it on a development database instead, run `kit/bin/with-database tmp/main`. It listens on HOST and PORT, or else on 127.0.0.1:8080. Several copies can share a database.
+
+The building is location 1. This adds a room with a limit, overfills it, and asks for the report:
+
+    call() { curl -s "127.0.0.1:8080$1" -H "Authorization: Bearer $ADMIN_TOKEN" ${2:+--json "$2"}; echo; }
+    call /locations '{"parent_id":1,"level":"floor","name":"Ground"}'
+    call /locations '{"parent_id":2,"level":"room","name":"Store"}'
+    call /classes '{"name":"Solvent","measure":"volume"}'
+    call /limits '{"location_id":3,"class_id":1,"max":"50 l"}'
+    call '/suggestions?class_id=1&size=5us_gal&count=2'
+    call /deliveries '{"product":"Thinner","class_id":1,"size":"5 us_gal","count":3,"location_id":3}'
+    call /empties '{"container_ids":[1]}'
+    call /breaches
+
+## Routes
+Send a bearer token and JSON. Fields in brackets are optional, and times are RFC 3339. A size is a number with up to six places and a unit: `ml`, `l`, `us_fl_oz`, `us_pt`, `us_qt`, `us_gal`, `imp_fl_oz`, `imp_pt`, `imp_qt`, `imp_gal`, `g`, `kg`, `oz` or `lb`. Give a write an `Idempotency-Key` header, and it's safe to retry.
+
+| An officer posts to | With | |
+|-|-|-|
+| `/accounts` | name, role | The role is `staff` or `officer`. |
+| `/accounts/:id/token` | | Returns a new token, and ends the last. |
+| `/locations` | parent_id, level, name | The level is `floor`, `room` or `cabinet`. |
+| `/classes` | name, measure, [counting] | The measure is `volume` or `mass`. |
+| `/counting-rules` | class_id, counting, [from] | How much of its size a container adds to the total. The default is `{"open_percent":100,"waste_percent":100,"empty_percent":0}`. |
+| `/limits` | location_id, class_id, max, [scope, from] | The scope is `total` (the default), `open` or `waste`. A null max lifts the limit. |
+| `/separations` | class_id, other_class_id, level, [from] | The two may not share a `cabinet`, `room`, `floor` or `building`. A null level lifts the rule. |
+| `/events/:id/void` | reason | Stops a mistaken record from counting. |
+
+| Anyone signed in posts to | With | |
+|-|-|-|
+| `/deliveries` | product, class_id, size, location_id, [count, at, plan_id] | Each of these six replies with the containers' ids and any `breaches`. |
+| `/moves` | container_ids, location_id, [at] | |
+| `/openings`, `/empties`, `/waste`, `/removals` | container_ids, [at] | A removal takes them out of the building. |
+| `/plans` | product, class_id, size, location_id, [count, from, until] | Holds the room, or gets 409 `no_room`. `DELETE /plans/:id` cancels it. |
+
+| Anyone signed in gets | With | |
+|-|-|-|
+| `/totals` | [at] | Each class at every location, in liters or kilograms, beside its limit. |
+| `/peaks` | [from, until] | The highest of each total, and when it was first reached. |
+| `/breaches` | [from, until] | Each past breach, with its `seconds`. Its `until` is null if it's still going on. |
+| `/forecast` | | The breaches to come, if all stock stays and every plan arrives. |
+| `/suggestions` | class_id, size, [count, from, until] | The rooms and cabinets where a delivery fits, and why the others don't. |
+| `/containers/:id/suggestions` | [from, until] | The same, to check a move before it's made. |
+| `/containers` | [location_id, class_id, condition] | Those on site. |
+| `/events`, `/containers/:id/events` | [from], for the first | What was recorded, and by whom. |
+| `/plans`, `/locations`, `/classes`, `/counting-rules`, `/limits`, `/separations` | | The last three list every change. An officer also gets `/accounts`. |
+
+The lists in the last three rows come 100 at a time. Pass a reply's `next` as `after` for more.
+
+## What's proved, and what's tested
+These are proved of the calculations, for any rules and stock that are read from the database:
+- A room or cabinet is suggested exactly when, with the goods added, it and every location around it keep all of their limits and separations at every moment of the stay. So a suggested delivery never takes sealed stock over a limit, or joins a class that it may not share a cabinet with. A plan is only saved after the same check has passed.
+- The breaches that are found for a location cover exactly the moments when it broke a rule.
+- Each unit has the size that its legal definition gives, and converting, counting and adding sizes rounds nothing.
+- The stays that are worked out for a container never overlap.
+
+The rest is only tested, by examples, against a plain model, with simulated crashes, and on two real servers:
+- The SQL, including which rules, stock and plans apply to a time, and reading and printing sizes.
+- The terms that the proofs share with the code: what's inside a location, what a period includes, which percentage a container counts for, and what it is to share a room.
+- Where a container is after each event, the peaks and lengths in the reports, and the joining of a breach's pieces.
+- A move is recorded once whatever it breaks, and plans that race can't both have the same room.
+- Only an officer changes a rule, and not for the past.
+
+With 100,000 containers over five years, 205 locations and 2,460 limits, a move or a suggestion took about 0.2 s, and a report on the whole history 3.5 s and 150 MB.
