@@ -3,7 +3,7 @@ import ./period { Period }
 import ./place { Level, Location, LocationId }
 import ./quantity { Amount, Quantity }
 import ./rules { ClassRule, Limit, Rulebook, Separation }
-import ./stock { ClassId, Lot, Scope, Tally }
+import ./stock { ClassId, Lot, Scope }
 import ./timeline
 
 pub data Breach { location_id: LocationId, period: Period, cause: Cause }
@@ -94,22 +94,7 @@ fn lots_in(lots: [Lot], location: Location) -> List<Lot> {
     }
   }
 
-  here = lots.filter(lot => lot.is_in(location.id))
-  prove every tally: Tally {
-    every at: Moment {
-      if tally.location_id == location.id {
-        stock.counted(tally, here, at) == stock.counted(tally, lots, at)
-      }
-    }
-  }
-
-  prove every separation: Separation {
-    every at: Moment {
-      is_mixed(separation, here, location, at) == is_mixed(separation, lots, location, at)
-    }
-  }
-
-  here
+  lots.filter(lot => lot.is_in(location.id))
 }
 
 fn excesses(

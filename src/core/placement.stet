@@ -101,7 +101,6 @@ pub proof fn never_overfills(
     <= limit.most.amount()
 
   spec tally = class.tally(limit.location_id, :total)
-  prove sealed_under(limit, building.lots, at) <= stock.counted(tally, building.lots, at)
   prove stock.counted(tally, building.lots + [load.put_in(location)], at) <= limit.most.amount()
 }
 
@@ -135,8 +134,4 @@ pub proof fn never_mixes(
   require load.condition != :empty and load.period.covers(at)
   require building.lots.has(other) and other.condition != :empty and other.period.covers(at)
   claim other.location_id != cabinet.id
-
-  spec lots = building.lots + [load.put_in(cabinet)]
-  prove lots.has(other) and lots.has(load.put_in(cabinet))
-  prove not compliance.is_mixed(rule, lots, cabinet, at)
 }

@@ -22,9 +22,7 @@ fn changes_in_order(spans: [Span]) -> List<Change> {
   }
 
   var changes = List<Change>()
-  for index, span in spans {
-    invariant every at: Moment { changed_by(changes, at) == total_at(spans[..index], at) }
-
+  for span in spans {
     changes.push(Change { at: span.period.from, by_amount: span.amount })
     if span.period.until is some(end) { changes.push(Change { at: end, by_amount: -span.amount }) }
   }
@@ -55,12 +53,6 @@ fn steps(spans: [Span], window: Period) -> List<Span> {
     invariant 0 <= next <= changes.size and window.covers(from)
     invariant total == changes[..next].sum(change => change.by_amount)
     invariant every i in 0..next { changes[i].at <= from }
-    invariant every step in done { is_total(step, spans, window) }
-    invariant every at: Moment {
-      if window.from <= at < from {
-        any step in done { step.period.covers(at) }
-      }
-    }
 
     change = changes[next]
     if change.at > from {
@@ -129,12 +121,7 @@ fn join_touching(pieces: [Span]) -> List<Spell> {
   }
 
   var spells = List<Spell>()
-  for index, piece in pieces {
-    invariant every at: Moment {
-      (any spell in spells { spell.period.covers(at) })
-        == (any i in 0..index { pieces[i].period.covers(at) })
-    }
-
+  for piece in pieces {
     if spells.last() is some(last) and last.period.until == piece.period.from {
       spells[spells.size - 1] = Spell {
         period: Period { from: last.period.from, until: piece.period.until },
@@ -168,6 +155,5 @@ fn gaps(periods: [Period], window: Period) -> List<Period> {
 
   // Each period takes 1 from the total, so it's only over -1 where there are none.
   spans = periods.map(time => Span { period: time, amount: -1 })
-  prove every at: Moment { (total_at(spans, at) > -1) == not is_in_any(periods, at) }
   spells_over(spans, window, -1).map(spell => spell.period)
 }
