@@ -3,13 +3,25 @@ import ./period { Period }
 import ./place { Level, Location, LocationId }
 import ./quantity { Amount, Quantity }
 import ./rules { ClassRule, Limit, Rulebook, Separation }
-import ./stock { ClassId, Lot, Scope }
+import ./stock { ClassId, Lot, Scope, Tally }
 import ./timeline
+
+part proofs/compliance
 
 pub data Breach { location_id: LocationId, period: Period, cause: Cause }
 pub type Cause = over_limit(Excess) | not_apart(Pair)
 pub data Excess { class_id: ClassId, scope: Scope, most: Quantity, peak: Amount }
 pub data Pair { class_id: ClassId, other_class_id: ClassId }
+
+// A limit or a separation at one location, through all of the changes to it.
+pub type Rule = limit(LocationId, ClassId, Scope) | separation(LocationId, ClassId, ClassId)
+
+pub fn Breach.rule(self) -> Rule {
+  match @cause {
+    :over_limit(excess) => :limit(@location_id, excess.class_id, excess.scope)
+    :not_apart(pair) => :separation(@location_id, pair.class_id, pair.other_class_id)
+  }
+}
 
 // ## What it means to comply
 
@@ -59,8 +71,144 @@ fn shares(lot: Lot, location: Location, level: Level) -> Bool {
   Int(location.level) < Int(level) and lot.location_id == location.id
 }
 
+// ## What it means for a list of breaches to be right
+
 pub spec fn in_breach(found: [Breach], at: Moment) -> Bool {
   any breach in found { breach.period.covers(at) }
+}
+
+pub spec fn is_broken(
+  rule: Rule,
+  book: Rulebook,
+  lots: [Lot],
+  location: Location,
+  at: Moment,
+) -> Bool {
+  (any limit in book.limits {
+    rule == :limit(location.id, limit.class_id, limit.scope)
+      and any class in book.classes { is_exceeded(limit, class, lots, location, at) }
+  })
+    or (any separation in book.separations {
+      rule == :separation(location.id, separation.class_id, separation.other_class_id)
+        and is_mixed(separation, lots, location, at)
+    })
+}
+
+// At this moment, the limit was the excess's `most`, and the total was its `peak`.
+pub spec fn is_reached(
+  excess: Excess,
+  book: Rulebook,
+  lots: [Lot],
+  location: Location,
+  at: Moment,
+) -> Bool {
+  any limit in book.limits {
+    any class in book.classes { is_reached_under(excess, limit, class, lots, location, at) }
+  }
+}
+
+spec fn is_reached_under(
+  excess: Excess,
+  limit: Limit,
+  class: ClassRule,
+  lots: [Lot],
+  location: Location,
+  at: Moment,
+) -> Bool {
+  is_exceeded(limit, class, lots, location, at)
+    and (excess.class_id, excess.scope, excess.most) == (limit.class_id, limit.scope, limit.most)
+    and excess.peak == stock.counted(class.tally(location.id, limit.scope), lots, at)
+}
+
+// Its rule was broken for the whole of its period, and its peak was reached in that time.
+pub spec fn is_real(breach: Breach, book: Rulebook, lots: [Lot], locations: [Location]) -> Bool {
+  (every at: Moment {
+    if breach.period.covers(at) {
+      any location in locations { is_broken(breach.rule(), book, lots, location, at) }
+    }
+  })
+    and if breach.cause is :over_limit(excess) {
+      any location in locations {
+        location.id == breach.location_id and any at: Moment {
+          breach.period.covers(at) and is_reached(excess, book, lots, location, at)
+        }
+      }
+    } else {
+      true
+    }
+}
+
+// Each rule that's broken at this moment has a breach in the list, whose peak is at least as far
+// over.
+pub spec fn misses_nothing(
+  found: [Breach],
+  book: Rulebook,
+  lots: [Lot],
+  location: Location,
+  at: Moment,
+) -> Bool {
+  has_excesses(found, book, lots, location, at) and has_mixings(found, book, lots, location, at)
+}
+
+spec fn has_excesses(
+  found: [Breach],
+  book: Rulebook,
+  lots: [Lot],
+  location: Location,
+  at: Moment,
+) -> Bool {
+  every limit in book.limits {
+    every class in book.classes { has_excess(found, limit, class, lots, location, at) }
+  }
+}
+
+spec fn has_mixings(
+  found: [Breach],
+  book: Rulebook,
+  lots: [Lot],
+  location: Location,
+  at: Moment,
+) -> Bool {
+  every separation in book.separations { has_mixing(found, separation, lots, location, at) }
+}
+
+spec fn has_excess(
+  found: [Breach],
+  limit: Limit,
+  class: ClassRule,
+  lots: [Lot],
+  location: Location,
+  at: Moment,
+) -> Bool {
+  over_by = stock.counted(class.tally(location.id, limit.scope), lots, at) - limit.most.amount()
+  not is_exceeded(limit, class, lots, location, at)
+    or is_listed(found, :limit(location.id, limit.class_id, limit.scope), over_by, at)
+}
+
+spec fn has_mixing(
+  found: [Breach],
+  separation: Separation,
+  lots: [Lot],
+  location: Location,
+  at: Moment,
+) -> Bool {
+  not is_mixed(separation, lots, location, at)
+    or is_listed(
+      found,
+      :separation(location.id, separation.class_id, separation.other_class_id),
+      0,
+      at,
+    )
+}
+
+pub spec fn is_listed(found: [Breach], rule: Rule, over_by: Int, at: Moment) -> Bool {
+  any breach in found {
+    breach.rule() == rule and breach.period.covers(at) and breach.cause.over_by() >= over_by
+  }
+}
+
+pub spec fn Cause.over_by(self) -> Int {
+  if self is :over_limit(excess) { excess.peak - excess.most.amount() } else { 0 }
 }
 
 // ## Finding the breaches
@@ -76,15 +224,53 @@ pub fn breaches(book: Rulebook, lots: [Lot], location: Location, window: Period)
     window.covers(breach.period.from) and not complies(book, lots, location, breach.period.from)
   }
 
+  claim every breach in result { is_real(breach, book, lots, [location]) }
+  claim every at: Moment {
+    if window.covers(at) { misses_nothing(result, book, lots, location, at) }
+  }
+
   // Each rule goes through the lots, so first drop those that are elsewhere.
   here = lots_in(lots, location)
-  over = book.limits.flat_map(limit => excesses(limit, book.classes, here, location, window))
-  mixed = book.separations.flat_map(separation => mixings(separation, here, location, window))
+  over = all_excesses(book, here, location, window)
+  mixed = all_mixings(book, here, location, window)
   prove every at: Moment {
     in_breach(over + mixed, at) == (window.covers(at) and not complies(book, here, location, at))
   }
 
+  proof real_among_all(over + mixed, book, here, lots, location)
+  proof listed_among_all(over, mixed, book, here, lots, location)
   over + mixed
+}
+
+fn all_excesses(book: Rulebook, lots: [Lot], location: Location, window: Period) -> List<Breach> {
+  claim every at: Moment {
+    in_breach(result, at)
+      == (window.covers(at) and any limit in book.limits {
+        any class in book.classes { is_exceeded(limit, class, lots, location, at) }
+      })
+  }
+
+  claim every breach in result { is_real(breach, book, lots, [location]) }
+  claim every at: Moment {
+    if window.covers(at) { has_excesses(result, book, lots, location, at) }
+  }
+
+  book.limits.flat_map(limit => excesses(limit, book.classes, lots, location, window))
+}
+
+fn all_mixings(book: Rulebook, lots: [Lot], location: Location, window: Period) -> List<Breach> {
+  claim every at: Moment {
+    in_breach(result, at)
+      == (window.covers(at)
+        and any separation in book.separations { is_mixed(separation, lots, location, at) })
+  }
+
+  claim every breach in result { is_real(breach, book, lots, [location]) }
+  claim every at: Moment {
+    if window.covers(at) { has_mixings(result, book, lots, location, at) }
+  }
+
+  book.separations.flat_map(separation => mixings(separation, lots, location, window))
 }
 
 fn lots_in(lots: [Lot], location: Location) -> List<Lot> {
@@ -93,6 +279,8 @@ fn lots_in(lots: [Lot], location: Location) -> List<Lot> {
       complies(book, result, location, at) == complies(book, lots, location, at)
     }
   }
+
+  claim look_the_same(result, lots, location)
 
   lots.filter(lot => lot.is_in(location.id))
 }
@@ -110,8 +298,35 @@ fn excesses(
         and any class in classes { is_exceeded(limit, class, lots, location, at) })
   }
 
+  claim every breach in result {
+    any class in classes { is_excess_under(breach, limit, class, lots, location) }
+  }
+
+  claim every at: Moment {
+    if window.covers(at) {
+      every class in classes { has_excess(result, limit, class, lots, location, at) }
+    }
+  }
+
   if limit.location_id != location.id { return [] }
   classes.flat_map(class => excesses_under(limit, class, lots, location, window))
+}
+
+spec fn is_excess_under(
+  breach: Breach,
+  limit: Limit,
+  class: ClassRule,
+  lots: [Lot],
+  location: Location,
+) -> Bool {
+  breach.rule() == :limit(location.id, limit.class_id, limit.scope)
+    and (every at: Moment {
+      if breach.period.covers(at) { is_exceeded(limit, class, lots, location, at) }
+    })
+    and breach.cause is :over_limit(excess)
+    and any at: Moment {
+      breach.period.covers(at) and is_reached_under(excess, limit, class, lots, location, at)
+    }
 }
 
 fn excesses_under(
@@ -124,6 +339,12 @@ fn excesses_under(
   require limit.location_id == location.id
   claim every at: Moment {
     in_breach(result, at) == (window.covers(at) and is_exceeded(limit, class, lots, location, at))
+  }
+
+  claim every breach in result { is_excess_under(breach, limit, class, lots, location) }
+
+  claim every at: Moment {
+    if window.covers(at) { has_excess(result, limit, class, lots, location, at) }
   }
 
   if limit.class_id != class.class_id { return [] }
@@ -150,6 +371,14 @@ fn mixings(
 ) -> List<Breach> {
   claim every at: Moment {
     in_breach(result, at) == (window.covers(at) and is_mixed(separation, lots, location, at))
+  }
+
+  claim every breach in result {
+    breach.rule() == :separation(location.id, separation.class_id, separation.other_class_id)
+  }
+
+  claim every at: Moment {
+    if window.covers(at) { has_mixing(result, separation, lots, location, at) }
   }
 
   checked = separation.period.overlap(window) else return []

@@ -15,6 +15,13 @@ pub fn is_before(at: Moment, until: Moment?) -> Bool {
 
 pub fn Period.covers(self, at: Moment) -> Bool { @from <= at and is_before(at, @until) }
 
+// There's some time between its end and `at`.
+pub fn Period.ends_before(self, at: Moment) -> Bool { @until is some(end) and end < at }
+
+pub spec fn Period.includes(self, other: Period) -> Bool {
+  @from <= other.from and if @until is some(end) { not is_before(end, other.until) } else { true }
+}
+
 // Returns none if there's no time between the two.
 pub fn Period.between(from: Moment, until: Moment?) -> Period? {
   if is_before(from, until) { Period { from, until } } else { none }

@@ -111,6 +111,21 @@ pub fn spells_over(spans: [Span], window: Period, most: Amount) -> List<Spell> {
       == (window.covers(at) and total_at(spans, at) > most)
   }
 
+  // Each peak was reached during its spell, and no higher total goes unmentioned.
+  claim every spell in result {
+    any at: Moment {
+      spell.period.covers(at) and total_at(spans, at) == spell.peak
+    }
+  }
+
+  claim every at: Moment {
+    if window.covers(at) and total_at(spans, at) > most {
+      any spell in result {
+        spell.period.covers(at) and total_at(spans, at) <= spell.peak
+      }
+    }
+  }
+
   join_touching(steps(spans, window).filter(step => step.amount > most))
 }
 
@@ -118,6 +133,18 @@ fn join_touching(pieces: [Span]) -> List<Spell> {
   claim every at: Moment {
     (any spell in result { spell.period.covers(at) })
       == (any piece in pieces { piece.period.covers(at) })
+  }
+
+  claim every spell in result {
+    any piece in pieces {
+      spell.period.includes(piece.period) and piece.amount == spell.peak
+    }
+  }
+
+  claim every piece in pieces {
+    any spell in result {
+      spell.period.includes(piece.period) and piece.amount <= spell.peak
+    }
   }
 
   var spells = List<Spell>()

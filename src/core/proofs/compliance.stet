@@ -1,0 +1,46 @@
+// Why a location's breaches can be found from its own lots alone.
+part of compliance
+
+spec fn look_the_same(here: [Lot], lots: [Lot], location: Location) -> Bool {
+  (every tally: Tally {
+    every at: Moment {
+      if tally.location_id == location.id {
+        stock.counted(tally, here, at) == stock.counted(tally, lots, at)
+      }
+    }
+  })
+    and every separation: Separation {
+      every at: Moment {
+        is_mixed(separation, here, location, at) == is_mixed(separation, lots, location, at)
+      }
+    }
+}
+
+proof fn real_among_all(
+  found: [Breach],
+  book: Rulebook,
+  here: [Lot],
+  lots: [Lot],
+  location: Location,
+) {
+  require look_the_same(here, lots, location)
+  require every breach in found { is_real(breach, book, here, [location]) }
+  claim every breach in found { is_real(breach, book, lots, [location]) }
+}
+
+proof fn listed_among_all(
+  over: [Breach],
+  mixed: [Breach],
+  book: Rulebook,
+  here: [Lot],
+  lots: [Lot],
+  location: Location,
+) {
+  require look_the_same(here, lots, location)
+  claim every at: Moment {
+    if has_excesses(over, book, here, location, at)
+        and has_mixings(mixed, book, here, location, at) {
+      misses_nothing(over + mixed, book, lots, location, at)
+    }
+  }
+}
