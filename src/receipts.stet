@@ -6,7 +6,6 @@ import server/http { Created }
 import ./access { User }
 import ./breach_views { BreachView }
 import ./core/history { ContainerId }
-import ./core/incidents
 import ./core/period { Period }
 import ./core/place { LocationId }
 import ./sites
@@ -40,7 +39,6 @@ pub fn receipt(_: User, edit tx: Tx, saved: Saved) -> Created<Receipt>? {
     event_id: saved.event_id,
     at: saved.at,
     container_ids: saved.container_ids,
-    breaches: incidents.at_locations(recorded, checked, window)
-      .map(breach => BreachView.so_far(breach, now)),
+    breaches: breach_views.report(recorded, checked, window, now),
   })
 }

@@ -60,6 +60,12 @@ data Window is http.Query { from: Time = inputs.earliest, until: Time? }
 
 // The part of the window that has happened, which includes this instant.
 fn Window.up_to(self, now: Moment) -> Period {
+  claim every at: Time {
+    if succeeds {
+      result.covers(at) == (@from <= at <= now and period.is_before(at, @until))
+    }
+  }
+
   asked = inputs.period_of(@from, @until)
   asked.overlap(Period { from: inputs.earliest, until: now + 1us })
     else fail inputs.invalid("from", "can't be in the future")
@@ -77,12 +83,25 @@ fn peaks_in(request: Request, window: Period) -> Totals {
 data Breaches is Json { items: List<BreachView> }
 
 fn list_breaches(_: User, request: Request, asked: Window) -> Breaches {
+  // The reply is the report on every location, from all that was recorded in the window that's
+  // asked for.
+  claim before breach_views.report(building, locations, during, _) {
+    locations == building.locations
+      and (any Window.up_to(given, _) returned cut { given == asked and cut == during })
+      and any sites.recorded(_, read_for, without) returned loaded {
+        loaded == building and read_for == during and without is none
+      }
+  }
+
+  claim if succeeds {
+    any breach_views.report returned items { result.items == items }
+  }
+
   now = Clock.now()
   window = asked.up_to(now)
   recorded = db.snapshot(tx => sites.recorded(edit tx, window))
   request.compute(() => {
-    found = incidents.at_locations(recorded, recorded.locations, window)
-    Breaches { items: found.map(breach => BreachView.so_far(breach, now)) }
+    Breaches { items: breach_views.report(recorded, recorded.locations, window, now) }
   })
 }
 

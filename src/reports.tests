@@ -133,3 +133,14 @@ test "classes that were together are reported until their separation is lifted" 
       == ["{store} separation 3600"]
   })
 }
+
+test "a breach of a microsecond is reported, and as lasting a second" {
+  with_workshop(ann => {
+    set_limit(store, solvent, "1 l")
+    skip(8h)
+    _ = deliver(ann, 1, "5 l", solvent, store, "10:00")
+    _ = ann.post("/removals", `{"container_ids":[1],"at":"2027-03-01T10:00:00.000001Z"}`)
+    expect table_of(ann.get("/breaches"), "items", "until seconds")
+      == ["2027-03-01T10:00:00.000001Z 1"]
+  })
+}
