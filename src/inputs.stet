@@ -29,7 +29,13 @@ pub fn not_backdated(requested: Moment?, now: Moment) -> Moment {
   from
 }
 
+pub spec fn is_stay_asked_for(stay: Period, from: Moment?, until: Moment?) -> Bool {
+  (from is none or from == stay.from) and stay.until == until
+}
+
 pub fn planned_stay(from: Moment?, until: Moment?, now: Moment) -> Period {
+  claim if succeeds { result.from == (from else now) and result.until == until }
+
   period_of(not_backdated(from, now), until)
 }
 

@@ -23,6 +23,9 @@ import ./plans
 import ./reports
 import ./suggestions
 
+// Nothing saves a plan without the check that add_plan's claims describe.
+claim never uses plans.save_plan except [plans.add_plan]
+
 // A report, or the reply to a very late entry, may have years of history to go through.
 const for_long_histories = http.Options { cpu: 10s, memory: 1 << 30 }
 

@@ -63,11 +63,24 @@ data Added is Json, Row { id: Int }
 
 // Transactions are serializable, so of two plans that race for the same room, one sees the other.
 fn add_plan(user: User, edit tx: Tx, new: NewPlan) -> Created<Added> {
+  // It fits beside all of the stock and the other plans, as they were read for its whole stay.
   claim before save_plan(_, _, _, held, held_in) {
-    any placement.obstacles(_, tried, tried_in) returned found {
-      tried == held and tried_in == held_in and found.is_empty()
+    any sites.expected(_, window, without) returned building {
+      window == held.period and without is none and placement.fits(building, held, held_in)
     }
   }
+
+  // What's checked and held is what was asked for.
+  claim before save_plan(_, _, _, held, held_in) {
+    (held.class_id, held.size, held.count) == (new.class_id, new.size, new.count)
+      and held.condition == :sealed
+      and inputs.is_stay_asked_for(held.period, new.from, new.until)
+      and any locations.named_by(_, _, id) returned named {
+        id == new.location_id and named == held_in
+      }
+  }
+
+  claim if succeeds { save_plan returned _ }
 
   classes.named_by(edit tx, "class_id", new.class_id).check_measure("size", new.size)
   location = locations.named_by(edit tx, "location_id", new.location_id)

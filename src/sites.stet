@@ -10,6 +10,17 @@ import ./core/stock { Lot }
 
 // What was recorded. Whatever is on site now has no end.
 pub fn recorded(edit tx: Tx, window: Period, without: ContainerId? = none) -> Site {
+  claim if succeeds {
+    (any class_rules(_, asked) returned rows { asked == window and result.book.classes == rows })
+      and (any limits(_, asked) returned rows { asked == window and result.book.limits == rows })
+      and (any separations(_, asked) returned rows {
+        asked == window and result.book.separations == rows
+      })
+      and any stored_lots(_, asked, left_out, _) returned rows {
+        asked == window and left_out == without and result.lots == rows
+      }
+  }
+
   book = Rulebook {
     classes: class_rules(edit tx, window),
     limits: limits(edit tx, window),
@@ -27,14 +38,37 @@ pub fn recorded(edit tx: Tx, window: Period, without: ContainerId? = none) -> Si
 
 // What has to be allowed for: that all of today's stock stays, and every planned delivery comes.
 pub fn expected(edit tx: Tx, window: Period, without: ContainerId? = none) -> Site {
+  claim if succeeds {
+    any recorded(_, asked, left_out) returned today {
+      asked == window
+        and left_out == without
+        and result.locations == today.locations
+        and result.book == today.book
+        and any planned_lots(_, during) returned planned {
+          during == window and result.lots == today.lots + planned
+        }
+    }
+  }
+
   var building = recorded(edit tx, window, without)
-  building.lots += tx.all<Lot>("""
+  building.lots += planned_lots(edit tx, window)
+  building
+}
+
+// For a handler's claims: this is the very site that `expected` gave it for this window.
+pub spec fn was_expected(building: Site, window: Period, without: ContainerId?) -> Bool {
+  any expected(_, asked, left_out) returned loaded {
+    loaded == building and asked == window and left_out == without
+  }
+}
+
+fn planned_lots(edit tx: Tx, window: Period) -> List<Lot> {
+  tx.all<Lot>("""
     select location_id, inside, class_id, 'sealed' as condition, size, count, starts_at, ends_at
     from {access.plans()} join {access.locations()} on location.id = plan.location_id
     where status = 'waiting'
       and tstzrange(starts_at, ends_at) && tstzrange({window.from}, {window.until})
     """)
-  building
 }
 
 // A rule ends where the next change to it starts. Of two that start together, the later entry wins,

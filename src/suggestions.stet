@@ -30,6 +30,17 @@ data Goods is http.Query { class_id: ClassId, size: ContainerSize, count: Count 
 data Stay is http.Query { from: Time?, until: Time? }
 
 fn suggest_for_delivery(_: User, request: Request, goods: Goods, stay: Stay) -> Suggestions {
+  claim before suggest(building, tried) {
+    sites.was_expected(building, tried.period, none)
+      and inputs.is_stay_asked_for(tried.period, stay.from, stay.until)
+      and (tried.class_id, tried.size, tried.count) == (goods.class_id, goods.size, goods.count)
+      and tried.condition == :sealed
+  }
+
+  claim if succeeds {
+    any suggest returned found { result.suggested == found.suggested }
+  }
+
   window = inputs.planned_stay(stay.from, stay.until, Clock.now())
   expected = db.snapshot(tx => {
     classes.named_by(edit tx, "class_id", goods.class_id).check_measure("size", goods.size)
@@ -50,6 +61,15 @@ fn suggest_for_delivery(_: User, request: Request, goods: Goods, stay: Stay) -> 
 data Moving is Row { class_id: ClassId, size: Quantity, condition: Condition }
 
 fn suggest_for_move(_: User, request: Request, id: ContainerId, stay: Stay) -> Suggestions {
+  claim before suggest(building, tried) {
+    sites.was_expected(building, tried.period, id)
+      and inputs.is_stay_asked_for(tried.period, stay.from, stay.until)
+  }
+
+  claim if succeeds {
+    any suggest returned found { result.suggested == found.suggested }
+  }
+
   window = inputs.planned_stay(stay.from, stay.until, Clock.now())
   (moving, expected) = db.snapshot(tx => {
     on_site = tx.one<Moving>("""

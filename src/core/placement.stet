@@ -30,12 +30,19 @@ pub fn Load.put_in(self, location: Location) -> Lot {
 
 // With the load added, the location and each one around it comply at every moment of the stay.
 pub spec fn fits(building: Site, load: Load, location: Location) -> Bool {
-  every around in building.locations {
+  knows_all_around(building, location) and every around in building.locations {
     every at: Moment {
       if location.is_in(around.id) and load.period.covers(at) {
         compliance.complies(building.book, building.lots + [load.put_in(location)], around, at)
       }
     }
+  }
+}
+
+// A room that was missing from the site would have its limits skipped.
+spec fn knows_all_around(building: Site, location: Location) -> Bool {
+  every id in location.inside + [location.id] {
+    any around in building.locations { around.id == id }
   }
 }
 
@@ -45,6 +52,11 @@ pub fn obstacles(building: Site, load: Load, location: Location) -> List<Breach>
 
   lots = building.lots + [load.put_in(location)]
   enclosing = building.locations.filter(around => location.is_in(around.id))
+  is_whole = (location.inside + [location.id]).all(id => enclosing.any(around => around.id == id))
+  if not is_whole {
+    panic("a site has every location that's around one of its own")
+  }
+
   found =
     enclosing.flat_map(around => compliance.breaches(building.book, lots, around, load.period))
 
@@ -96,7 +108,6 @@ pub proof fn never_overfills(
   require building.book.limits.has(limit) and limit.class_id == load.class_id
   require limit.scope == :total and limit.period.covers(at)
   require limit.location_id == location.id or location.inside.has(limit.location_id)
-  require any around in building.locations { around.id == limit.location_id }
   claim sealed_under(limit, building.lots, at) + load.size.amount() * load.count
     <= limit.most.amount()
 

@@ -1,3 +1,5 @@
+import sim
+import tasks
 import ./hours { during }
 import ./samples {
   apart_by, can, floor, hardener, left, liters, paint, paint_limit, right, room, site_with,
@@ -32,4 +34,14 @@ test "a stay with no end has to fit a limit that starts far in the future" {
 test "a load isn't sent to where another class will be" {
   building = site_with(separations: [apart_by(:cabinet)], lots: [can(hardener, 1, left, during(5))])
   expect room_for(building, during(0, 6)) == ["Store", "Right"]
+}
+
+test "a cabinet isn't judged if its room is missing from the site" {
+  building = Site {
+    ..site_with(limits: [paint_limit(1, room, during(0))]),
+    locations: [floor, left],
+  }
+
+  sim.allow_panics(1)
+  expect tasks.isolated(() => room_for(building, during(0))) fails tasks.StopReport { .. }
 }
