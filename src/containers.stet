@@ -56,7 +56,8 @@ data ContainerEvent is Row { container_id: ContainerId, event: Event }
 data ContainerStay is Row { container_id: ContainerId, stay: Stay }
 
 // Call this in any transaction that changes these containers' events. A stay that ended before the
-// changed event, at `since`, can't have changed, and isn't written again.
+// changed event, at `since`, can't have changed (history.earlier_stays_are_final), and isn't
+// written again.
 pub fn rebuild_stays(edit tx: Tx, ids: [ContainerId], since: Moment) {
   recorded = tx.all<ContainerEvent>("""
     select container_id, action, at, location_id
@@ -70,7 +71,7 @@ pub fn rebuild_stays(edit tx: Tx, ids: [ContainerId], since: Moment) {
     // If its delivery is void, there never was such a container.
     if not rows.any(row => row.event.action == :delivered) { continue }
     for stay in history.stays(rows.map(row => row.event)) {
-      if stay.period.until is some(end) and end < since { continue }
+      if stay.period.ends_before(since) { continue }
       stays.push(ContainerStay { container_id: rows[0].container_id, stay })
     }
   }

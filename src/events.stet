@@ -89,6 +89,13 @@ fn record(user: User, edit tx: Tx, action: Action, new: NewEvent) -> Outcome {
 }
 
 fn save(user: User, edit tx: Tx, event: Event, ids: [ContainerId]) -> Outcome {
+  // The saved stays are worked out again, from no later than the event.
+  claim if succeeds {
+    any containers.rebuild_stays(_, rebuilt, since) returned _ {
+      rebuilt == ids and since <= event.at
+    }
+  }
+
   event_id = row.required(tx.execute_one<Int>("""
     insert into {access.events()} (action, at, location_id, recorded_by)
     values ({event.action}, {event.at}, {event.location_id}, {access.account_id(user.id)})
