@@ -1,5 +1,6 @@
 // The tables. `stet test` checks every statement in the program against them.
 import server/db
+import server/db_rules
 import server/idempotency_sql
 
 pub type Migrations {}
@@ -136,5 +137,42 @@ pub Migrations is db.Schema {
           add void_reason text
         """,
     ),
+    // Only some of a container's stays are rewritten, so the new ones have to fit those that are
+    // kept.
+    db_rules.on_insert(
+      "stays_never_overlap",
+      "stay",
+      """
+        not exists (
+          select 1 from stay other
+          where other.container_id = new.container_id and other.starts_at <> new.starts_at
+            and tstzrange(other.starts_at, other.ends_at) && tstzrange(new.starts_at, new.ends_at))
+        """,
+    ).ignorable(),
+    db_rules.on_update("stay_is_never_edited", "stay", "false").ignorable(),
+    // The proofs take `inside` on trust. A room that it left out wouldn't count its cabinet's
+    // stock.
+    db_rules.on_insert(
+      "location_lists_all_around",
+      "location",
+      """
+        exists (select 1 from location parent where parent.inside || parent.id = new.inside)
+        """,
+    ).ignorable(),
+    db_rules.on_update(
+      "location_never_moves",
+      "location",
+      "new.inside = old.inside and new.id = old.id",
+    ).ignorable(),
+    db_rules.on_delete("location_never_goes", "location", "false").ignorable(),
+    // A limit is only checked while its class has a counting rule.
+    db_rules.always(
+      "class_is_always_counted",
+      "class",
+      """
+        exists (
+          select 1 from counting_change where class_id = class.id and starts_at = to_timestamp(0))
+        """,
+    ).ignorable(),
   ]
 }

@@ -98,6 +98,27 @@ test "when people handle one container at once, nothing that they record is lost
   })
 }
 
+// With no stay to replace, these writes don't wait for each other's locks.
+test "when people bring back a removed container at once, every move is recorded" {
+  with_workshop(ann => {
+    skip(8h)
+    _ = deliver(ann, 1, "5 l", solvent, store, "10:00")
+    _ = post_event(ann, "/removals", [1], "11:00")
+    places = [red_cabinet, yellow_cabinet, spray_room]
+    statuses = simulate(
+      only: [],
+      () => tasks.map_index(3, i => move_to(ann, [1], places[i], "{12 + i}:00").status()),
+    )
+
+    expect statuses == [201, 201, 201]
+    for i, place in places {
+      totals =
+        table_of(ann.get("/totals?at={today_at("{12 + i}:30")}"), "items", "location_id amount")
+      expect totals.first() == "1 5 l" and totals.last() == "{place} 5 l"
+    }
+  })
+}
+
 test "a move that breaks every rule is recorded, and its reply says which" {
   with_workshop(ann => {
     keep_apart("cabinet")

@@ -1,0 +1,53 @@
+import keys
+import sql
+import server/scenarios
+import server/test_db
+import ./scenes { deliver, move_to, red_cabinet, skip, solvent, store, with_workshop }
+
+with scenarios
+with Keys, keys.KeyChecks = scenes.server_keys()
+
+// Sends a statement that no route would, and returns why the database refused it.
+fn refusal(statement: Sql) -> Text {
+  with db.Pool = db.new_pool(), db.Db = test_db.of_scene() {
+    db.transaction(tx => tx.execute(db.unchecked(statement))) catch e { return "{e}" }
+  }
+
+  "it was saved"
+}
+
+test "the database refuses a stay that overlaps another, however that is" {
+  with_workshop(ann => {
+    skip(8h)
+    _ = deliver(ann, 1, "5 l", solvent, store, "10:00")
+    _ = move_to(ann, [1], red_cabinet, "12:00")
+    for (from, until) in [("09:00", "10:01"), ("10:30", "11:00"), ("13:00", "14:00")] {
+      expect add_stay(from, until).contains("stays_never_overlap")
+    }
+
+    expect refusal("update stay set ends_at = now() where ends_at is not null")
+      .contains("stay_is_never_edited")
+    expect add_stay("09:00", "10:00") == "it was saved"
+  })
+}
+
+fn add_stay(from: Str, until: Str) -> Text {
+  refusal("""
+    insert into stay
+    values (1, 1, 'sealed', {scenes.today_at(from)}::timestamptz, {scenes.today_at(until)}::timestamptz)
+    """)
+}
+
+test "the database refuses what would let a limit go unchecked" {
+  with_workshop(_ => {
+    expect refusal("insert into location values (9, 'cabinet', 'Lost', 'lost', array[1, 3])")
+      .contains("location_lists_all_around")
+    expect refusal("update location set inside = array[1] where id = 4")
+      .contains("location_never_moves")
+    expect refusal("delete from location where id = 3").contains("location_never_goes")
+    expect refusal("insert into class values (9, 'Glue', 'glue', 'mass')")
+      .contains("class_is_always_counted")
+    expect refusal("update counting_change set starts_at = now()")
+      .contains("class_is_always_counted")
+  })
+}
