@@ -26,11 +26,12 @@ pub BrokenLimit is Json { most as "max" }
 
 pub data BrokenSeparation { class_id: ClassId, other_class_id: ClassId }
 
-// It has the breach's place, start and rule.
+// It has the breach's place, start, rule and peak.
 spec fn BreachView.describes(self, breach: Breach) -> Bool {
   @location_id == breach.location_id and @from == breach.period.from and match breach.cause {
     :over_limit(excess) => @rule is :limit(shown)
       and (shown.class_id, shown.scope, shown.most) == (excess.class_id, excess.scope, excess.most)
+      and excess.most.unit.measure.is_shown(excess.peak, shown.peak)
     :not_apart(pair) => @rule is :separation(shown)
       and (shown.class_id, shown.other_class_id) == (pair.class_id, pair.other_class_id)
   }

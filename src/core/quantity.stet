@@ -60,6 +60,13 @@ pub Quantity is FromText {
   misfit = "must be a number from 0 to 1000000 with up to 6 places, and a unit, as in 2.5 l"
 
   fn read(text: Str) -> Quantity? {
+    // All of the text is used. Number.read refuses a number that it would have to round.
+    claim if result is some(quantity) {
+      text.slice(0, text.size - quantity.unit.name.size) is some(written)
+        and Number.read(written.trim()) == quantity.value
+        and text[written.size..].lower_ascii() == quantity.unit.name
+    }
+
     unit_at = try text.bytes.find_where(byte => byte.is_letter())
     number = try Number.read(text[..unit_at].trim())
     Quantity {
@@ -69,15 +76,69 @@ pub Quantity is FromText {
   }
 }
 
+// Nothing in range is refused, at least when it's written with all six places.
+pub proof fn every_size_is_read(quantity: Quantity, text: Str) {
+  require text == fixed_point_text(quantity.value.units, 6) + " " + quantity.unit.name
+  claim Quantity.read(text) == quantity
+
+  spec number = fixed_point_text(quantity.value.units, 6)
+  prove every byte in number { byte == '.' or '0' <= byte <= '9' }
+  prove text.bytes.find_where(byte => byte.is_letter()) == number.size + 1
+  prove text.bytes[..number.size + 1].trim() == number
+  prove text.bytes[number.size + 1..] == quantity.unit.name
+}
+
+// It's digits, with or without a point, and is worth exactly this amount.
+spec fn spells(number: [u8], amount: Amount) -> Bool {
+  point = number.find_or_end('.')
+  fraction = number[min(point + 1, number.size)..]
+  digits = number[..point] + fraction + repeated_byte('0', amount_places - fraction.size)
+  point > 0
+    and fraction.size <= amount_places
+    and (every byte in digits { '0' <= byte <= '9' })
+    and value_of_digits(digits, 10) == amount
+}
+
+pub spec fn Measure.is_shown(self, amount: Amount, text: [u8]) -> Bool {
+  space = text.size - @base_unit.size - 1
+  space >= 0 and spells(text[..space], amount) and text[space..] == " " + @base_unit
+}
+
 // Writes every digit of an amount, in liters or kilograms.
 pub fn Measure.show(self, amount: Amount) -> Text {
   require amount >= 0
+  claim @is_shown(amount, result)
 
-  digits = amount.text().pad_start(amount_places + 1, '0')
-  point = digits.size - amount_places
-  number = "{digits[..point]}.{digits[point..]}"
-  "{number.without_trailing_zeros()} {@base_unit}"
+  "{in_decimal(amount)} {@base_unit}"
 }
+
+fn in_decimal(amount: Amount) -> Text {
+  require amount >= 0
+  claim spells(result, amount)
+
+  written = amount.text()
+  zeros = max(amount_places + 1 - written.size, 0)
+  digits = "0".repeat(zeros) + written
+  prove digits == repeated_byte('0', zeros) + decimal(amount)
+  proof decimal_back(amount)
+  proof leading_zeros_add_nothing(decimal(amount), zeros)
+  prove value_of_digits(digits, 10) == amount
+  prove every byte in digits.bytes { '0' <= byte <= '9' }
+
+  point = digits.size - amount_places
+  fraction = digits[point..].trim_end_chars("0")
+  prove digits.bytes
+    == digits.bytes[..point] + fraction.bytes + repeated_byte('0', amount_places - fraction.size)
+  if fraction.is_empty() { digits[..point] } else { "{digits[..point]}.{fraction}" }
+}
+
+proof fn leading_zeros_add_nothing(digits: [u8], count: Int) {
+  claim value_of_digits(repeated_byte('0', count) + digits, 10) == value_of_digits(digits, 10)
+}
+
+// A liter or a kilogram is printed as 1.
+claim Quantity { value: 1, unit: :l }.amount() == 10.power(amount_places)
+claim Quantity { value: 1, unit: :kg }.amount() == 10.power(amount_places)
 
 // Each unit is what its legal definition says.
 claim Unit.l.size == 10.power(13) and Unit.l.size == 1_000 * Unit.ml.size
