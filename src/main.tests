@@ -1,8 +1,7 @@
-import json
 import server/access_test { Customer }
 import server/scenarios { TestClient, anonymous }
 import server/test_db
-import ./model { Booking, Day }
+import ./busy_day
 import ./scenes {
   deliver, keep_apart, move_to, new_location, new_staff, officer, plan_for, post_event, set_limit,
   skip, solvent, spray_room, store, table_of, today_at, with_server, with_workshop,
@@ -23,68 +22,9 @@ test "only an officer hands out tokens, and a new token ends the last one" {
   })
 }
 
-fn enter_rules(day: Day) {
-  for cap in day.caps {
-    set_limit(cap.place, solvent, "{cap.liters} l", cap.kind.name, "{cap.hour}:00")
-  }
-
-  counting = json.object()
-    .put("open_percent", day.recount.open_times * 100)
-    .put("waste_percent", day.recount.waste_times * 100)
-  body = json.object()
-    .put("class_id", solvent)
-    .put("from", today_at("{day.recount.hour}:00"))
-    .object("counting", counting)
-  expect officer().post("/counting-rules", body.finish()).status() == 201
-}
-
-fn enter_events(day: Day, by: TestClient) {
-  for can in 1..=3 { _ = deliver(by, 1, "{can}000 ml", solvent, store, "10:00") }
-  for happening in day.happenings {
-    at = "{happening.hour}:00"
-    reply = match happening.deed {
-      :move(to) => move_to(by, [happening.can], to, at)
-      :remove => post_event(by, "/removals", [happening.can], at)
-      :open => post_event(by, "/openings", [happening.can], at)
-      :empty => post_event(by, "/empties", [happening.can], at)
-      :discard => post_event(by, "/waste", [happening.can], at)
-    }
-
-    expect reply.status() == 201
-  }
-}
-
-test "breaches, suggestions and plans agree with a plain model" (day: Day) {
+test "a busy day agrees with a plain model" (seed: u64) {
   set_time_limit(10m)
-  with_workshop(ann => {
-    enter_rules(day)
-    skip(8h)
-    enter_events(day, ann)
-
-    report = ann.get("/breaches?until={today_at("16:00")}")
-    expected = day.breaches().map(((place, kind, hour, length)) => {
-      "{place} {kind.name} {today_at("{hour}:00")} {length * 3600}"
-    })
-
-    expect table_of(report, "items", "location_id rule.scope from seconds").sorted()
-      == expected.sorted()
-
-    var so_far = Day { ..copy day, bookings: [] }
-    for booking in day.bookings {
-      (size, from, until) = ("{booking.liters}l", "{booking.hour}:00", "{booking.hour + 2}:00")
-      reply =
-        ann.get("/suggestions?class_id=1&size={size}&from={today_at(from)}&until={today_at(until)}")
-      for place in store..=spray_room {
-        expect table_of(reply, "suggested", "id").has("{place}")
-          == so_far.has_room_for(Booking { ..booking, place })
-      }
-
-      has_room = so_far.has_room_for(booking)
-      expect plan_for(ann, size, solvent, booking.place, from, until).status()
-        == if has_room { 201 } else { 409 }
-      if has_room { so_far.bookings.push(booking) }
-    }
-  })
+  with_workshop(ann => busy_day.play(seed, ann))
 }
 
 fn set_up_staff(name: Str) -> Customer {

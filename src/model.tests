@@ -1,95 +1,254 @@
-// A slow, plain version of one day's solvent in the workshop, in whole liters and hours. It uses
-// nothing of the server's. The day's events are all before 16:00, and its plans after 17:00.
+// A slow, plain version of one day in the workshop, in whole hours. It uses nothing of the
+// server's, and gives its answers as lines of text, to compare with a reply's.
 import ./scenes { building, ground, red_cabinet, spray_room, store, yellow_cabinet }
 
-pub type Place = Int where building <= it <= spray_room
-pub type Storage = Int where store <= it <= spray_room
-pub type Hour = Int where 10 <= it <= 21
-pub type PastHour = Int where 10 <= it <= 15
-pub type FutureHour = Int where 18 <= it <= 21
-pub type Liters = Int where 1 <= it <= 9
-pub type Doubling = Int where 0 <= it <= 2
+// The workshop gets a second floor, with one room, and a third class.
+pub const upstairs = 7
+pub const attic = 8
+pub const hardener = 3
 
-// Can 1 holds a liter, can 2 two and can 3 three. They all come to the store at 10:00.
-pub type Can = Int where 1 <= it <= 3
+pub const places = [
+  building,
+  ground,
+  store,
+  yellow_cabinet,
+  red_cabinet,
+  spray_room,
+  upstairs,
+  attic,
+]
 
-pub type Kind = total | open | waste
-pub type Deed = move(Place) | remove | open | empty | discard
+pub const storage = [store, yellow_cabinet, red_cabinet, spray_room, attic]
+pub const classes = [scenes.solvent, scenes.aerosol, hardener]
 
-pub data Cap { place: Place, kind: Kind, liters: Liters, hour: Hour }
-pub data Recount { open_times: Doubling, waste_times: Doubling, hour: Hour }
-pub data Happening { can: Can, deed: Deed, hour: PastHour }
-pub data Booking { place: Storage, liters: Liters, hour: FutureHour }  // It stays for two hours.
+// Nothing happens before the first hour, and nothing changes from the last on.
+pub const first_hour = 6
+pub const last_hour = 22
 
-pub data Day {
-  caps: List<Cap>,
-  recount: Recount,
-  happenings: List<Happening>,
-  bookings: List<Booking>,
-} where caps.size <= 12, happenings.size <= 12, bookings.size <= 6
+pub fn clock(hour: Int) -> Text { "{hour.zero_pad(2)}:00" }
 
-fn is_within(place: Int, outer: Int) -> Bool {
-  if outer == store and (place == yellow_cabinet or place == red_cabinet) { return true }
-  place == outer or outer == building or (outer == ground and place != building)
+pub type Level = building | floor | room | cabinet
+
+// From the building down to the place itself.
+fn path_to(place: Int) -> List<Int> {
+  if place == building { return [building] }
+  if place == ground or place == upstairs { return [building, place] }
+  if place == attic { return [building, upstairs, attic] }
+  if place == store or place == spray_room { return [building, ground, place] }
+  [building, ground, store, place]
 }
 
-fn Day.can_adds(self, can: Int, outer: Int, kind: Kind, hour: Int) -> Int {
-  var place: Int? = store, state: Str = "sealed"
-  for past in 10..=hour {
-    for happening in @happenings.filter(each => each.can == can and each.hour == past) {
+// `nanos` are billionths of a liter or a kilogram.
+pub data Measured { text: Text, nanos: Int }
+
+// Some are exactly twice others, so that totals often land on a limit.
+pub fn sizes_of(class: Int) -> List<Measured> {
+  sizes = if class == scenes.aerosol {
+    [
+      ("8oz", 226_796_185),
+      ("1lb", 453_592_370),
+      ("453.5923g", 453_592_300),
+      ("1.5kg", 1_500_000_000),
+    ]
+  } else {
+    [
+      ("1us_pt", 473_176_473),
+      ("1us_qt", 946_352_946),
+      ("946.3529ml", 946_352_900),
+      ("0.5imp_gal", 2_273_045_000),
+    ]
+  }
+
+  sizes.map(((text, nanos)) => Measured { text, nanos })
+}
+
+// Amounts count hundredths of a nano, since they're multiplied by a percentage.
+fn shown(class: Int, amount: Int) -> Text {
+  number = "{amount / 100_000_000_000}.{(amount % 100_000_000_000).zero_pad(11)}"
+  "{number.without_trailing_zeros()} {if class == scenes.aerosol { "kg" } else { "l" }}"
+}
+
+pub type Kind = total | open | waste
+pub type State = sealed | open | waste | empty
+pub type Deed = deliver(Int) | move(Int) | remove | open | empty | discard
+
+pub data Goods { class: Int, size: Measured, count: Int = 1, state: State = :sealed }
+pub data Cap { place: Int, class: Int, kind: Kind, most: Measured?, hour: Int }
+pub data Recount { class: Int, open: Int = 100, waste: Int = 100, empty: Int = 0, hour: Int = 0 }
+pub data Apart { class: Int, other: Int, level: Level?, hour: Int }
+pub data Happening { cans: List<Int>, deed: Deed, hour: Int, is_void: Bool = false }
+pub data Booking { goods: Goods, place: Int, from: Int, until: Int }
+
+pub data Day {
+  now: Int = 9,
+  caps: List<Cap> = [],
+  recounts: List<Recount> = [],
+  aparts: List<Apart> = [],
+  cans: Map<Int, Goods> = Map(),
+  happenings: Map<Int, Happening> = Map(),
+  bookings: Map<Int, Booking> = Map(),
+}
+
+// ## One hour
+
+pub data Placed { goods: Goods, place: Int }
+
+pub fn Day.can_at(self, can: Int, hour: Int) -> Placed? {
+  own = @happenings.values().filter(each => each.cans.has(can) and not each.is_void)
+  if not own.any(each => each.deed is :deliver(_)) { return none }
+
+  var goods = @cans[can], place: Int? = none, was_moved = false
+  for past in first_hour..=hour {
+    for happening in own {
+      if happening.hour != past { continue }
       match happening.deed {
-        :move(to) => place = to
-        :remove => place = none
-        :open => if state != "waste" { state = "open" }
-        :empty => state = "empty"
-        :discard => state = "waste"
+        :deliver(to) => if not was_moved { place = to }
+        :move(to) => (place, was_moved) = (to, true)
+        :remove => (place, was_moved) = (none, true)
+        :open => if goods.state != :waste { goods.state = :open }
+        :empty => goods.state = :empty
+        :discard => goods.state = :waste
       }
     }
   }
 
-  if not (place is some(here) and is_within(here, outer)) or state == "empty" { return 0 }
-  if kind != :total {
-    return if state == kind.name { can } else { 0 }
-  }
-
-  if state == "sealed" or hour < @recount.hour { return can }
-  can * if state == "open" { @recount.open_times } else { @recount.waste_times }
+  Placed { goods, place: try place }
 }
 
-pub fn Day.is_over(self, place: Int, kind: Kind, hour: Int) -> Bool {
-  caps = @caps.filter(each => each.place == place and each.kind == kind and each.hour <= hour)
-  cap = caps.sorted_by(each => each.hour).last() else return false
-  planned = @bookings.filter(booking => {
-    kind == :total and is_within(booking.place, place) and booking.hour <= hour < booking.hour + 2
+fn Day.stock(self, hour: Int) -> List<Placed> { @cans.keys().filter_map(can => @can_at(can, hour)) }
+
+fn Day.booked(self, hour: Int) -> List<Placed> {
+  @bookings.values()
+    .filter(booking => booking.from <= hour < booking.until)
+    .map(booking => Placed { goods: booking.goods, place: booking.place })
+}
+
+fn Day.total(self, stock: [Placed], place: Int, class: Int, kind: Kind, hour: Int) -> Int {
+  recounts =
+    @recounts.filter(each => each.class == class and each.hour <= hour).sorted_by(each => each.hour)
+  recount = copy recounts.last() else Recount { class }
+  stock.filter(each => each.goods.class == class and path_to(each.place).has(place)).sum(each => {
+    percent = match (kind, each.goods.state) {
+      (:total, :open) => recount.open
+      (:total, :waste) => recount.waste
+      (:total, :empty) => recount.empty
+      (_, state) => if kind == :total or kind.name == state.name { 100 } else { 0 }
+    }
+
+    each.goods.size.nanos * each.goods.count * percent
   })
-
-  stored = [1, 2, 3].sum(can => @can_adds(can, place, kind, hour))
-  stored + planned.sum(booking => booking.liters) > cap.liters
 }
 
-pub fn Day.has_room_for(self, booking: Booking) -> Bool {
-  booked = Day { ..copy self, bookings: @bookings + [booking] }
-  @caps.filter(cap => is_within(booking.place, cap.place)).all(cap => {
-    [booking.hour, booking.hour + 1].all(hour => not booked.is_over(cap.place, cap.kind, hour))
-  })
+fn Day.cap(self, place: Int, class: Int, kind: Kind, hour: Int) -> Measured? {
+  caps = @caps.filter(
+    each => (each.place, each.class, each.kind) == (place, class, kind) and each.hour <= hour
+  )
+  (try caps.sorted_by(each => each.hour).last()).most
 }
 
-// Each run of hours over a limit before 16:00, as its place, kind, first hour and length.
-pub fn Day.breaches(self) -> List<(Int, Kind, Int, Int)> {
-  var found = List<(Int, Kind, Int, Int)>()
-  for place in building..=spray_room {
-    for kind in Kind.all {
-      var length = 0
-      for hour in 10..=16 {
-        if hour < 16 and @is_over(place, kind, hour) {
-          length += 1
-        } else if length > 0 {
-          found.push((place, kind, hour - length, length))
-          length = 0
+fn Day.is_mixed(self, stock: [Placed], place: Int, class: Int, other: Int, hour: Int) -> Bool {
+  aparts = @aparts.filter(
+    each => [each.class, each.other].sorted() == [class, other] and each.hour <= hour
+  )
+  level = (aparts.sorted_by(each => each.hour).last() else return false).level else return false
+
+  // What isn't inside any location of that level is judged where it stands.
+  sharing = stock.filter(
+    each => each.goods.state != :empty
+      and (path_to(each.place).get(Int(level)) else each.place) == place
+  )
+  [class, other].all(wanted => sharing.any(each => each.goods.class == wanted))
+}
+
+data Fault { place: Int, rule: Text, over_by: Int = 0, detail: Text = "" }
+
+fn Day.faults(self, stock: [Placed], hour: Int) -> List<Fault> {
+  var found = List<Fault>()
+  for place in places {
+    for class in classes {
+      for kind in Kind.all {
+        most = @cap(place, class, kind, hour) else continue
+        total = @total(stock, place, class, kind, hour)
+        over_by = total - most.nanos * 100
+        detail = " {most.text} {shown(class, total)}"
+        if over_by > 0 {
+          found.push(Fault { place, rule: "{place} {class} {kind.name}", over_by, detail })
+        }
+      }
+
+      for other in class + 1..=hardener {
+        if @is_mixed(stock, place, class, other, hour) {
+          found.push(Fault { place, rule: "{place} {class} {other}" })
         }
       }
     }
   }
 
   found
+}
+
+// ## Answers
+
+// Each run of hours with the same fault, as its rule, its worst figures and its hours. One that
+// reaches `open_end` has no end.
+fn runs(from: Int, until: Int, open_end: Int, faults_at: fn(Int) -> List<Fault>) -> List<Text> {
+  var lines = List<Text>(), running = Map<Text, (Int, Fault)>()
+  for hour in from..=until {
+    faults = if hour < until { faults_at(hour) } else { [] }
+    for rule, (start, worst) in running {
+      if faults.any(fault => fault.rule == rule) { continue }
+      lines.push(
+        "{rule}{worst.detail} {clock(start)}-{if hour == open_end { "" } else { clock(hour) }}"
+      )
+    }
+
+    running.retain((rule, _) => faults.any(fault => fault.rule == rule))
+    for fault in faults {
+      edit run = running.get_or_insert(fault.rule, (hour, fault))
+      if fault.over_by > run.1.over_by { run.1 = fault }
+    }
+  }
+
+  lines.sorted()
+}
+
+pub fn Day.breaches(self, from: Int, until: Int) -> List<Text> {
+  runs(from, until, @now + 1, hour => @faults(@stock(hour), hour))
+}
+
+pub fn Day.peaks(self, from: Int, until: Int) -> List<Text> {
+  stocks = List.filled_by(until - from, index => (from + index, @stock(from + index)))
+  var lines = List<Text>()
+  for place in places {
+    for class in classes {
+      for kind in Kind.all {
+        var peak = 0, reached = from
+        for (hour, stock) in stocks {
+          total = @total(stock, place, class, kind, hour)
+          if total > peak { (peak, reached) = (total, hour) }
+        }
+
+        most = @cap(place, class, kind, reached)
+        if peak == 0 and most is none { continue }
+        lines.push(
+          "{place} {class} {kind.name} {shown(class, peak)} {clock(reached)} {most?.text else "null"}"
+        )
+      }
+    }
+  }
+
+  lines
+}
+
+pub fn Day.room_for(self, goods: Goods, from: Int, until: Int) -> List<Int> {
+  var left = copy storage[..]
+  for hour in from..until {
+    expected = @stock(hour) + @booked(hour)
+    left.retain(place => {
+      not @faults(expected + [Placed { goods, place }], hour)
+        .any(fault => path_to(place).has(fault.place))
+    })
+  }
+
+  left
 }

@@ -1,0 +1,249 @@
+// Plays a random day on the server and on the model, and expects the same answers from both.
+import json
+import random { Rng }
+import server/scenarios { Reply, TestClient }
+import ./model {
+  Apart, Booking, Cap, Day, Deed, Goods, Happening, Kind, Level, Measured, Recount, clock,
+}
+import ./scenes { officer, table_of, today_at }
+
+type Play { rng: Rng, staff: TestClient, day: Day = Day {} }
+
+// Rules can only start later, so each round enters some, lets time pass, and then keeps staff busy.
+pub fn play(seed: u64, staff: TestClient) {
+  expect scenes.new_location(scenes.building, "floor", "Upstairs") == model.upstairs
+  expect scenes.new_location(model.upstairs, "room", "Attic") == model.attic
+  expect officer().post("/classes", `{"name":"Hardener","measure":"volume"}`).int_at("id")
+    == model.hardener
+
+  var game = Play { rng: random.new(seed), staff }
+  for _ in 0..3 {
+    for _ in 0..6 { game.change_a_rule() }
+    scenes.skip(2h)
+    game.day.now += 2
+    for _ in 0..14 { game.act() }
+    game.compare_reports()
+  }
+}
+
+fn Play.act(edit self) {
+  match @rng.below(12) {
+    0..=2 => @deliver()
+    3..=7 => @handle()
+    8 => @void_one()
+    else => @plan()
+  }
+}
+
+// ## Drawing
+
+fn Play.one_of<T: Copy + Owned>(edit self, choices: [T]) -> T { choices[@rng.below(choices.size)] }
+
+fn Play.one_in(edit self, times: Int) -> Bool { @rng.below(times) == 0 }
+
+fn Play.some_goods(edit self, class: Int) -> Goods {
+  size = @one_of(model.sizes_of(class))
+  Goods { class, size, count: 1 + @rng.below(2) }
+}
+
+fn Play.past_hour(edit self) -> Int { @day.now - @rng.below(5) }
+
+fn time_of(hour: Int) -> Text { today_at(clock(hour)) }
+
+// ## The officer
+
+fn Play.change_a_rule(edit self) {
+  hour = @day.now + @one_of([1, 1, 2, 2, 3, 5])
+  class = @one_of(model.classes)
+  match @rng.below(4) {
+    0 => @recount(class, hour)
+    1 => @keep_apart(class, hour)
+    else => @limit(class, hour)
+  }
+}
+
+fn post_rule(path: Str, class: Int, hour: Int, take body: json.Writer) {
+  expect officer()
+      .post(path, body.put("class_id", class).put("from", time_of(hour)).finish())
+      .status()
+    == 201
+}
+
+fn Play.recount(edit self, class: Int, hour: Int) {
+  open = @one_of([0, 50, 200])
+  waste = @one_of([0, 100, 133])
+  empty = @one_of([0, 1, 100])
+  counting =
+    json.object().put("open_percent", open).put("waste_percent", waste).put("empty_percent", empty)
+  post_rule("/counting-rules", class, hour, json.object().object("counting", counting))
+  @day.recounts.push(Recount { class, open, waste, empty, hour })
+}
+
+fn Play.keep_apart(edit self, class: Int, hour: Int) {
+  other = @one_of(model.classes.filter(each => each != class))
+  level = @one_of<Level?>([none, :cabinet, :cabinet, :room, :room, :floor, :building])
+  post_rule(
+    "/separations",
+    class,
+    hour,
+    json.object().put("other_class_id", other).put("level", level?.name),
+  )
+  @day.aparts.push(Apart { class, other, level, hour })
+}
+
+fn Play.limit(edit self, class: Int, hour: Int) {
+  var cap = Cap { place: @one_of(model.places), class, kind: :total, most: none, hour }
+
+  // It's often a change to an earlier limit, or differs from one only in its scope.
+  if not @day.caps.is_empty() and @one_in(2) {
+    cap = Cap { ..@one_of(@day.caps), most: none, hour }
+  }
+
+  if @one_in(2) { cap.kind = @one_of(Kind.all) }
+
+  nothing = Measured { text: if cap.class == scenes.aerosol { "0kg" } else { "0l" }, nanos: 0 }
+  if not @one_in(6) { cap.most = @one_of(model.sizes_of(cap.class) + [nothing]) }
+  body = json.object()
+    .put("location_id", cap.place)
+    .put("scope", cap.kind.name)
+    .put("max", cap.most?.text)
+  post_rule("/limits", cap.class, hour, body)
+  @day.caps.push(cap)
+}
+
+fn Play.void_one(edit self) {
+  if @day.happenings.is_empty() { return }
+  id = @one_of(@day.happenings.keys())
+  expect officer().post("/events/{id}/void", `{"reason":"a mistake"}`).status()
+    == if @day.happenings[id].is_void { 409 } else { 204 }
+  @day.happenings[id].is_void = true
+}
+
+// ## Staff
+
+fn Play.deliver(edit self) {
+  class = @one_of(model.classes)
+  goods = @some_goods(class)
+  place = @one_of(model.places)
+  hour = @past_hour()
+  reply = scenes.deliver(@staff, goods.count, goods.size.text, class, place, clock(hour))
+  cans = json.decode<List<Int>>(reply.json_at("container_ids"))
+  expect cans.size == goods.count
+  for can in cans { @day.cans[can] = Goods { ..copy goods, count: 1 } }
+  @note(Happening { cans, deed: :deliver(place), hour }, reply)
+}
+
+fn Play.handle(edit self) {
+  if @day.cans.is_empty() { return }
+  cans = Set.of([@one_of(@day.cans.keys()), @one_of(@day.cans.keys())]).keys()
+  place = @one_of(model.places)
+  hour = @past_hour()
+  (deed, path) = @one_of<(Deed, Text)>([
+    (:move(place), "/moves"),
+    (:move(place), "/moves"),
+    (:remove, "/removals"),
+    (:open, "/openings"),
+    (:empty, "/empties"),
+    (:discard, "/waste"),
+  ])
+
+  reply = if deed is :move(_) {
+    scenes.move_to(@staff, cans, place, clock(hour))
+  } else {
+    scenes.post_event(@staff, path, cans, clock(hour))
+  }
+
+  never_came = @day.happenings.values()
+    .filter(each => each.is_void and each.deed is :deliver(_))
+    .flat_map(each => each.cans)
+  if cans.any(can => never_came.has(can)) {
+    expect reply.status() == 400
+  } else {
+    @note(Happening { cans, deed, hour }, reply)
+  }
+}
+
+fn Play.note(edit self, happening: Happening, reply: Reply) {
+  expect reply.status() == 201
+  @day.happenings[reply.int_at("event_id")] = happening
+}
+
+fn Play.plan(edit self) {
+  class = @one_of(model.classes)
+  goods = @some_goods(class)
+  from = @day.now + 1 + @rng.below(3)
+  until = from + 1 + @rng.below(3)
+  room = @day.room_for(goods, from, until)
+  asked = "class_id={class}&size={goods.size.text}&count={goods.count}"
+  expect suggested_by(
+    @staff.get("/suggestions?{asked}&from={time_of(from)}&until={time_of(until)}")
+  ) == room
+
+  place = @one_of(model.storage)
+  body = scenes.delivery(goods.count, goods.size.text, class, place)
+  reply =
+    @staff.post("/plans", body.put("from", time_of(from)).put("until", time_of(until)).finish())
+  expect reply.status() == if room.has(place) { 201 } else { 409 }
+  if room.has(place) {
+    @day.bookings[reply.int_at("id")] = Booking { goods, place, from, until }
+  }
+}
+
+// ## Replies, in the model's words
+
+fn Play.compare_reports(edit self) {
+  end = @day.now + 1
+  expect breaches_in(@staff.get("/breaches"), "items") == @day.breaches(model.first_hour, end)
+  for hour in model.first_hour..end {
+    expect totals_in(@staff.get("/totals?at={time_of(hour)}")) == @day.peaks(hour, hour + 1)
+  }
+
+  from = @past_hour() - 1
+  until = from + 1 + @rng.below(end - from)
+  window = "from={time_of(from)}&until={time_of(until)}"
+  expect breaches_in(@staff.get("/breaches?{window}"), "items") == @day.breaches(from, until)
+  expect totals_in(@staff.get("/peaks?{window}")) == @day.peaks(from, until)
+
+  expect table_of(@staff.get("/containers"), "items", "id location_id condition")
+    == @day.cans.keys().filter_map(can => {
+      placed = try @day.can_at(can, @day.now)
+      "{can} {placed.place} {placed.goods.state.name}"
+    })
+}
+
+fn suggested_by(reply: Reply) -> List<Int> {
+  List.filled_by(reply.int_at("suggested.size"), index => reply.int_at("suggested.{index}.id"))
+}
+
+// A scene takes under a minute in all, so this gives "now" as a whole hour.
+fn clock_in(moment: json.Node) -> Text { moment.opt_text().map(text => copy text[11..16]) else "" }
+
+fn max_in(item: json.Node) -> Text { (item.at("max").opt_text() else "null").replace(" ", "") }
+
+fn totals_in(reply: Reply) -> List<Text> {
+  json.parse(reply.body).at("items").items().map(item => {
+    tally = "{item.at("location_id").int()} {item.at("class_id").int()} {item.at("scope").text()}"
+    "{tally} {item.at("amount").text()} {clock_in(item.at("at"))} {max_in(item)}"
+  })
+}
+
+fn breaches_in(reply: Reply, list: Str) -> List<Text> {
+  lines = json.parse(reply.body).at(list).items().map(item => {
+    rule = item.at("rule")
+    detail = if rule.at("kind").text() == "limit" {
+      "{rule.at("scope").text()} {max_in(rule)} {rule.at("peak").text()}"
+    } else {
+      "{rule.at("other_class_id").int()}"
+    }
+
+    if item.at("until").opt_text() is not none {
+      length = item.at("until").decode<Moment>() - item.at("from").decode<Moment>()
+      expect item.at("seconds").int() == length.micros().ceil_div(1_000_000)
+    }
+
+    hours = "{clock_in(item.at("from"))}-{clock_in(item.at("until"))}"
+    "{item.at("location_id").int()} {rule.at("class_id").int()} {detail} {hours}"
+  })
+
+  lines.sorted()
+}
