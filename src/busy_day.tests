@@ -7,7 +7,12 @@ import ./model {
 }
 import ./scenes { officer, table_of, today_at }
 
-type Play { rng: Rng, staff: TestClient, day: Day = Day {} }
+type Play {
+  rng: Rng,
+  staff: TestClient,
+  day: Day = Day {},
+  plans: List<(Int, Int)> = [],  // The id and class of each that was ever made.
+}
 
 // Rules can only start later, so each round enters some, lets time pass, and then keeps staff busy.
 pub fn play(seed: u64, staff: TestClient) {
@@ -21,16 +26,18 @@ pub fn play(seed: u64, staff: TestClient) {
     for _ in 0..6 { game.change_a_rule() }
     scenes.skip(2h)
     game.day.now += 2
-    for _ in 0..14 { game.act() }
+    for _ in 0..18 { game.act() }
     game.compare_reports()
   }
 }
 
 fn Play.act(edit self) {
-  match @rng.below(12) {
+  match @rng.below(16) {
     0..=2 => @deliver()
     3..=7 => @handle()
     8 => @void_one()
+    9 => @cancel()
+    10 | 11 => @ask_about_a_move()
     else => @plan()
   }
 }
@@ -47,6 +54,11 @@ fn Play.some_goods(edit self, class: Int) -> Goods {
 }
 
 fn Play.past_hour(edit self) -> Int { @day.now - @rng.below(5) }
+
+fn Play.some_stay(edit self) -> (Int, Int) {
+  from = @day.now + @rng.below(4)
+  (from, if @one_in(3) { model.no_end } else { from + 1 + @rng.below(3) })
+}
 
 fn time_of(hour: Int) -> Text { today_at(clock(hour)) }
 
@@ -122,11 +134,14 @@ fn Play.void_one(edit self) {
 // ## Staff
 
 fn Play.deliver(edit self) {
-  class = @one_of(model.classes)
+  plan: (Int, Int)? = if not @plans.is_empty() and @one_in(3) { @one_of(@plans) } else { none }
+  class = plan?.1 else @one_of(model.classes)
   goods = @some_goods(class)
   place = @one_of(model.places)
   hour = @past_hour()
-  reply = scenes.deliver(@staff, goods.count, goods.size.text, class, place, clock(hour))
+  body = scenes.delivery(goods.count, goods.size.text, class, place)
+  reply = @staff.post("/deliveries", body.put("at", time_of(hour)).put("plan_id", plan?.0).finish())
+  if plan is some((id, _)) { _ = @day.bookings.swap_remove(id) }
   cans = json.decode<List<Int>>(reply.json_at("container_ids"))
   expect cans.size == goods.count
   for can in cans { @day.cans[can] = Goods { ..copy goods, count: 1 } }
@@ -166,27 +181,55 @@ fn Play.handle(edit self) {
 fn Play.note(edit self, happening: Happening, reply: Reply) {
   expect reply.status() == 201
   @day.happenings[reply.int_at("event_id")] = happening
+  expect breaches_in(reply, "breaches") == @day.breaches_after(happening)
 }
 
 fn Play.plan(edit self) {
   class = @one_of(model.classes)
   goods = @some_goods(class)
-  from = @day.now + 1 + @rng.below(3)
-  until = from + 1 + @rng.below(3)
+  (from, until) = @some_stay()
   room = @day.room_for(goods, from, until)
   asked = "class_id={class}&size={goods.size.text}&count={goods.count}"
-  expect suggested_by(
-    @staff.get("/suggestions?{asked}&from={time_of(from)}&until={time_of(until)}")
-  ) == room
+  expect suggested_by(@staff.get("/suggestions?{asked}&{@stay_query(from, until)}")) == room
 
   place = @one_of(model.storage)
-  body = scenes.delivery(goods.count, goods.size.text, class, place)
-  reply =
-    @staff.post("/plans", body.put("from", time_of(from)).put("until", time_of(until)).finish())
+  var body = scenes.delivery(goods.count, goods.size.text, class, place)
+  for (name, at) in @stay_fields(from, until) { body = body.put(name, at) }
+  reply = @staff.post("/plans", body.finish())
   expect reply.status() == if room.has(place) { 201 } else { 409 }
-  if room.has(place) {
-    @day.bookings[reply.int_at("id")] = Booking { goods, place, from, until }
+  if not room.has(place) { return }
+  @day.bookings[reply.int_at("id")] = Booking { goods, place, from, until }
+  @plans.push((reply.int_at("id"), class))
+}
+
+fn Play.cancel(edit self) {
+  if @plans.is_empty() { return }
+  (id, _) = @one_of(@plans)
+  was_waiting = @day.bookings.swap_remove(id) is not none
+  expect @staff.delete("/plans/{id}").status() == if was_waiting { 204 } else { 404 }
+}
+
+fn Play.ask_about_a_move(edit self) {
+  if @day.cans.is_empty() { return }
+  can = @one_of(@day.cans.keys())
+  (from, until) = @some_stay()
+  reply = @staff.get("/containers/{can}/suggestions?{@stay_query(from, until)}")
+  match @day.room_for_can(can, from, until) {
+    some(room) => expect suggested_by(reply) == room
+    none => expect reply.status() == 404
   }
+}
+
+// A request leaves out a start that's now, and an end that never comes.
+fn Play.stay_fields(self, from: Int, until: Int) -> List<(Text, Text)> {
+  var fields = List<(Text, Text)>()
+  if from != @day.now { fields.push(("from", time_of(from))) }
+  if until != model.no_end { fields.push(("until", time_of(until))) }
+  fields
+}
+
+fn Play.stay_query(self, from: Int, until: Int) -> Text {
+  @stay_fields(from, until).map(((name, at)) => "{name}={at}").join("&")
 }
 
 // ## Replies, in the model's words
@@ -203,6 +246,10 @@ fn Play.compare_reports(edit self) {
   window = "from={time_of(from)}&until={time_of(until)}"
   expect breaches_in(@staff.get("/breaches?{window}"), "items") == @day.breaches(from, until)
   expect totals_in(@staff.get("/peaks?{window}")) == @day.peaks(from, until)
+
+  expect breaches_in(@staff.get("/forecast"), "items") == @day.forecast()
+  holding = @day.bookings.keys().filter(id => @day.bookings[id].until > @day.now).sorted()
+  expect table_of(@staff.get("/plans"), "items", "id") == holding.map(id => "{id}")
 
   expect table_of(@staff.get("/containers"), "items", "id location_id condition")
     == @day.cans.keys().filter_map(can => {

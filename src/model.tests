@@ -21,9 +21,9 @@ pub const places = [
 pub const storage = [store, yellow_cabinet, red_cabinet, spray_room, attic]
 pub const classes = [scenes.solvent, scenes.aerosol, hardener]
 
-// Nothing happens before the first hour, and nothing changes from the last on.
+// Nothing happens before the first hour, and nothing changes from the hour before `no_end` on.
 pub const first_hour = 6
-pub const last_hour = 22
+pub const no_end = 23
 
 pub fn clock(hour: Int) -> Text { "{hour.zero_pad(2)}:00" }
 
@@ -216,6 +216,27 @@ pub fn Day.breaches(self, from: Int, until: Int) -> List<Text> {
   runs(from, until, @now + 1, hour => @faults(@stock(hour), hour))
 }
 
+// What a record's reply lists: the breaches since then, wherever its cans have been.
+pub fn Day.breaches_after(self, happening: Happening) -> List<Text> {
+  var visited = Set<Int>()
+  for hour in happening.hour..=@now {
+    for can in happening.cans {
+      visited.extend(path_to((@can_at(can, hour) else continue).place))
+    }
+  }
+
+  runs(
+    happening.hour,
+    @now + 1,
+    @now + 1,
+    hour => @faults(@stock(hour), hour).filter(fault => visited.has(fault.place)),
+  )
+}
+
+pub fn Day.forecast(self) -> List<Text> {
+  runs(@now, no_end, no_end, hour => @faults(@stock(hour) + @booked(hour), hour))
+}
+
 pub fn Day.peaks(self, from: Int, until: Int) -> List<Text> {
   stocks = List.filled_by(until - from, index => (from + index, @stock(from + index)))
   var lines = List<Text>()
@@ -238,6 +259,12 @@ pub fn Day.peaks(self, from: Int, until: Int) -> List<Text> {
   }
 
   lines
+}
+
+pub fn Day.room_for_can(self, can: Int, from: Int, until: Int) -> List<Int>? {
+  var others = copy self
+  others.cans.retain((id, _) => id != can)
+  others.room_for((try @can_at(can, @now)).goods, from, until)
 }
 
 pub fn Day.room_for(self, goods: Goods, from: Int, until: Int) -> List<Int> {
