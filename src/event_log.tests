@@ -1,7 +1,9 @@
 import keys
 import server/scenarios
+import server/test_db
 import ./scenes {
-  deliver, move_to, officer, red_cabinet, set_limit, solvent, store, table_of, with_workshop,
+  deliver, move_to, officer, post_event, red_cabinet, set_limit, solvent, store, table_of,
+  with_workshop,
 }
 
 with scenarios
@@ -36,5 +38,37 @@ test "a void delivery's containers never existed, even if they were moved" {
     expect officer().post("/events/{id}/void", mistake).status() == 204
     expect ann.get("/peaks").int_at("items.size") == 0
     expect move_to(ann, [1], store).text_at("field") == "container_ids"
+  })
+}
+
+fn saved_history() -> List<List<Text?>> {
+  test_db.rows("select * from event order by id")
+    + test_db.rows("select * from stay order by container_id, starts_at")
+}
+
+// The access test can't compare rows around a request that only works once.
+test "only an officer voids an event, whatever it is and whoever recorded it" {
+  with_workshop(ann => {
+    _ = deliver(ann, 1, "5 l", solvent, store)
+    _ = move_to(ann, [1], red_cabinet)
+    for path in ["/openings", "/empties", "/waste", "/removals"] { _ = post_event(ann, path, [1]) }
+
+    (bo, deputy) = (scenes.new_staff("bo"), scenes.new_account("cy", "officer"))
+    for id in reverse 1..7 {
+      before = saved_history()
+      path = "/events/{id}/void"
+      expect ann.post(path, mistake).status() == 403 and bo.post(path, mistake).status() == 403
+      expect scenarios.anonymous().post(path, mistake).status() == 401
+      expect saved_history() == before
+
+      expect deputy.post(path, mistake).status() == 204
+      voided = saved_history()
+      expect voided != before
+      expect ann.post(path, `{"reason":"another"}`).status() == 403
+      expect officer().post(path, `{"reason":"another"}`).status() == 409
+      expect saved_history() == voided
+    }
+
+    expect table_of(ann.get("/events"), "items", "voided_by") == ["4", "4", "4", "4", "4", "4"]
   })
 }

@@ -30,7 +30,8 @@ test "a busy day agrees with a plain model" (seed: u64) {
 fn set_up_staff(name: Str) -> Customer {
   member = new_staff(name)
   id = deliver(member, 1, "5 l", solvent, store).int_at("container_ids.0")
-  mistake = move_to(member, [id], new_location(spray_room, "cabinet", name)).int_at("event_id")
+  room = new_location(new_location(scenes.building, "floor", name), "room", name)
+  mistake = move_to(member, [id], new_location(room, "cabinet", name)).int_at("event_id")
   _ = officer().post("/events/{mistake}/void", `{"reason":"wrong can"}`)
   for path in ["/openings", "/empties", "/waste"] { _ = post_event(member, path, [id]) }
   _ = member.get("/suggestions?class_id={solvent}&size=5l")

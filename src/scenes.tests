@@ -23,8 +23,10 @@ fn with_token(name: Str, token: Str) -> TestClient {
 
 pub fn officer() -> TestClient { with_token("admin", admin_token) }
 
-pub fn new_staff(name: Str) -> TestClient {
-  body = json.object().put("name", name).put("role", "staff").finish()
+pub fn new_staff(name: Str) -> TestClient { new_account(name, "staff") }
+
+pub fn new_account(name: Str, role: Str) -> TestClient {
+  body = json.object().put("name", name).put("role", role).finish()
   id = officer().post("/accounts", body).int_at("id")
   with_token(name, officer().post("/accounts/{id}/token", "").text_at("token"))
 }
