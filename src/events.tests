@@ -1,4 +1,5 @@
 import keys
+import sim { FaultKind }
 import tasks
 import server/scenarios { becomes_true }
 import ./scenes {
@@ -149,15 +150,31 @@ test "a late entry's reply shows the breach that it brings to light" {
   })
 }
 
-test "a move that's sent again after a failure is recorded once" {
-  set_time_limit(5m)
+// A simulation only tries about 150 faults, so the tests below share the kinds between them.
+fn expect_one_move_despite(only: [FaultKind] = FaultKind.all, except: [FaultKind] = []) {
   with_workshop(ann => {
     set_limit(red_cabinet, solvent, "1 l")
     _ = deliver(ann, 1, "5 l", solvent, store)
     retrying = ann.with_header("idempotency-key", "k")
-    _ = simulate(() => move_to(retrying, [1], red_cabinet))
+    _ = simulate(only: only, except: except, () => move_to(retrying, [1], red_cabinet))
     expect becomes_true(1m, () => move_to(retrying, [1], red_cabinet).end is :status(201))
     expect table_of(ann.get("/containers/1/events"), "items", "action") == ["delivered", "moved"]
     expect ann.get("/containers").int_at("items.0.location_id") == red_cabinet
+    expect table_of(ann.get("/breaches"), "items", "location_id rule.peak") == ["{red_cabinet} 5 l"]
   })
+}
+
+test "a move that's sent again after a lost or slow request is recorded once" {
+  set_time_limit(5m)
+  expect_one_move_despite(only: [:lost_request, :slow])
+}
+
+test "a move that's sent again after a lost reply is recorded once" {
+  set_time_limit(5m)
+  expect_one_move_despite(only: [:lost_reply, :cut_short])
+}
+
+test "a move that's sent again after any other failure is recorded once" {
+  set_time_limit(5m)
+  expect_one_move_despite(except: [:lost_request, :slow, :lost_reply, :cut_short])
 }
