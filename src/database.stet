@@ -174,5 +174,12 @@ pub Migrations is db.Schema {
           select 1 from counting_change where class_id = class.id and starts_at = to_timestamp(0))
         """,
     ).ignorable(),
+    // Editing or deleting a change to a rule would rewrite past breaches.
+    db_rules.on_update("counting_change_is_final", "counting_change", "false").ignorable(),
+    db_rules.on_delete("counting_change_is_kept", "counting_change", "false").ignorable(),
+    db_rules.on_update("limit_change_is_final", "limit_change", "false").ignorable(),
+    db_rules.on_delete("limit_change_is_kept", "limit_change", "false").ignorable(),
+    db_rules.on_update("separation_change_is_final", "separation_change", "false").ignorable(),
+    db_rules.on_delete("separation_change_is_kept", "separation_change", "false").ignorable(),
   ]
 }

@@ -51,3 +51,20 @@ test "the database refuses what would let a limit go unchecked" {
       .contains("class_is_always_counted")
   })
 }
+
+test "the database refuses to edit or delete a change to a rule" {
+  with_workshop(_ => {
+    scenes.set_limit(store, solvent, "5 l")
+    scenes.keep_apart("room")
+    expect scenes.officer().post("/counting-rules", `{"class_id":1,"counting":{}}`).status() == 201
+
+    expect refusal("update limit_change set most = null").contains("limit_change_is_final")
+    expect refusal("delete from limit_change").contains("limit_change_is_kept")
+    expect refusal("update separation_change set level = null")
+      .contains("separation_change_is_final")
+    expect refusal("delete from separation_change").contains("separation_change_is_kept")
+    expect refusal("update counting_change set open_percent = 0")
+      .contains("counting_change_is_final")
+    expect refusal("delete from counting_change where id = 3").contains("counting_change_is_kept")
+  })
+}
