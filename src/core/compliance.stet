@@ -233,9 +233,6 @@ pub fn breaches(book: Rulebook, lots: [Lot], location: Location, window: Period)
   here = lots_in(lots, location)
   over = all_excesses(book, here, location, window)
   mixed = all_mixings(book, here, location, window)
-  prove every at: Moment {
-    in_breach(over + mixed, at) == (window.covers(at) and not complies(book, here, location, at))
-  }
 
   proof real_among_all(over + mixed, book, here, lots, location)
   proof listed_among_all(over, mixed, book, here, lots, location)

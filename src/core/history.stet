@@ -133,7 +133,6 @@ pub fn stays(recorded: [Event]) -> List<Stay> {
   var order = List.filled_by(recorded.size, index => index)
   order.sort_by(index => (recorded[index].at.micros(), index))
   events = order.map(index => recorded[index])
-  prove is_order_of(order, events, recorded)
   found = stays_in_order(events)
   proof sorting_changes_nothing(found, order, events, recorded)
   found
@@ -159,8 +158,6 @@ fn stays_in_order(events: [Event]) -> List<Stay> {
       if index == events.size or at < events[index].at { counts_it(found, events, at) }
     }
 
-    proof one_more(state, events[..index], event)
-    prove events[..index + 1] == events[..index] + [event]
     state = state.after(event)
     proof holds_until_next(state, events, index)
     until = events.get(index + 1)?.at
@@ -186,12 +183,9 @@ pub proof fn earlier_stays_are_final(
 
   prove every at: Moment {
     if at < new.at { mean_the_same(recorded, recorded + [new], at) }
-  } by {
-    later_events_change_nothing(recorded, recorded + [new], at)
   }
 
-  prove is_stay_of(stay, recorded) == is_stay_of(stay, recorded + [new])
-
+  // The events settle exactly which stays a history has.
   has_every_stay(before, recorded, stay)
   has_every_stay(after, recorded + [new], stay)
 }

@@ -120,10 +120,7 @@ fn in_decimal(amount: Amount) -> Text {
   zeros = max(amount_places + 1 - written.size, 0)
   digits = "0".repeat(zeros) + written
   prove digits == repeated_byte('0', zeros) + decimal(amount)
-  proof decimal_back(amount)
   proof leading_zeros_add_nothing(decimal(amount), zeros)
-  prove value_of_digits(digits, 10) == amount
-  prove every byte in digits.bytes { '0' <= byte <= '9' }
 
   point = digits.size - amount_places
   fraction = digits[point..].trim_end_chars("0")

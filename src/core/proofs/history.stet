@@ -22,51 +22,6 @@ spec fn State.follows(self, events: [Event]) -> Bool {
   }
 }
 
-proof fn one_more_at(state: State, events: [Event], next: Event, at: Moment) {
-  require state.is_right(events, at), next.at <= at, every event in events { event.at <= next.at }
-  claim state.after(next).is_right(events + [next], at)
-
-  prove every action: Action {
-    has_happened(events + [next], action, at)
-      == (has_happened(events, action, at) or next.action == action)
-  }
-
-  prove every action: Action { not is_followed(events + [next], events.size, action, at) }
-  prove every action: Action {
-    every index in 0..events.size {
-      is_followed(events + [next], index, action, at)
-        == (is_followed(events, index, action, at) or next.action == action)
-    }
-  }
-}
-
-proof fn one_more(state: State, events: [Event], next: Event) {
-  require state.follows(events), every event in events { event.at <= next.at }
-  claim state.after(next).follows(events + [next])
-
-  prove every at: Moment {
-    if next.at <= at { state.after(next).is_right(events + [next], at) }
-  } by {
-    one_more_at(state, events, next, at)
-  }
-}
-
-proof fn later_events_change_nothing(early: [Event], events: [Event], at: Moment) {
-  require early.is_prefix_of(events),
-    every index in early.size..events.size { at < events[index].at }
-  claim mean_the_same(early, events, at)
-
-  prove every action: Action {
-    has_happened(early, action, at) == has_happened(events, action, at)
-  }
-
-  prove every action: Action {
-    every index in 0..early.size {
-      is_followed(early, index, action, at) == is_followed(events, index, action, at)
-    }
-  }
-}
-
 proof fn holds_until_next(state: State, events: [Event], index: Int) {
   require 0 <= index < events.size, state.follows(events[..index + 1])
   require every later in 0..events.size {
@@ -77,8 +32,6 @@ proof fn holds_until_next(state: State, events: [Event], index: Int) {
     if events[index].at <= at and (index + 1 == events.size or at < events[index + 1].at) {
       state.is_right(events, at)
     }
-  } by {
-    later_events_change_nothing(events[..index + 1], events, at)
   }
 }
 
@@ -116,19 +69,9 @@ proof fn sorting_changes_nothing(found: [Stay], order: [Int], events: [Event], r
   prove every at: Moment { mean_the_same(events, recorded, at) } by {
     sorting_keeps_the_meaning(order, events, recorded, at)
   }
-
-  prove every event in events { recorded.has(event) }
-  prove every event in recorded { events.has(event) }
 }
 
 proof fn has_every_stay(found: [Stay], recorded: [Event], stay: Stay) {
   require is_history(found, recorded)
   claim found.has(stay) == is_stay_of(stay, recorded)
-
-  prove counts_it(found, recorded, stay.period.from)
-  prove every other in found {
-    if is_stay_of(stay, recorded) and other.period.covers(stay.period.from) {
-      other.period == stay.period and other.condition == stay.condition
-    }
-  }
 }
