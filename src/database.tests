@@ -34,7 +34,8 @@ test "the database refuses a stay that overlaps another, however that is" {
 fn add_stay(from: Str, until: Str) -> Text {
   refusal("""
     insert into stay
-    values (1, 1, 'sealed', {scenes.today_at(from)}::timestamptz, {scenes.today_at(until)}::timestamptz)
+    values (1, 1, 'sealed',
+      {scenes.today_at(from)}::timestamptz, {scenes.today_at(until)}::timestamptz)
     """)
 }
 
