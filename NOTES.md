@@ -13,7 +13,7 @@
 3. Container sizes are converted exactly before they're added. Nothing is ever rounded.
 4. A move that has really happened is always recorded, once, even when it breaks a limit.
 5. Every time that a limit was exceeded is reported, with how long it lasted, however brief it was.
-6. A container is counted in one place at a time, and at every level above that place.
+6. A container that's on site is counted in exactly one place at a time, and at every level above that place.
 7. Only a safety officer changes the rules, and changing one never rewrites the past.
 
 ## Other rules that a user would notice

@@ -58,17 +58,23 @@ Send a bearer token and JSON. Fields in brackets are optional, and times are RFC
 The lists in the last three rows come 100 at a time. Pass a reply's `next` as `after` for more.
 
 ## What's proved, and what's tested
-These are proved of the calculations, for any rules and stock that are read from the database:
-- A room or cabinet is suggested exactly when, with the goods added, it and every location around it keep all of their limits and separations at every moment of the stay. So a suggested delivery never takes sealed stock over a limit, or joins a class that it may not share a cabinet with. A plan is only saved after the same check has passed.
-- The breaches that are found for a location cover exactly the moments when it broke a rule.
-- Each unit has the size that its legal definition gives, and converting, counting and adding sizes rounds nothing.
-- The stays that are worked out for a container never overlap.
+These are proved, for any rules, stock and events that are read from the database:
+- **Room.** A room or cabinet is suggested exactly when, with the goods added, it and every location around it keep all of their limits and separations at every moment of the stay. So a suggested delivery never takes sealed stock over a limit, or joins a class that it may not share a cabinet with. A plan is only saved if it passes the same check. Both are judged against the stock and the plans that were read for the stay that was asked for.
+- **Breaches.** `/breaches` has every moment in its window when a rule was broken, rule by rule, and no other. No breach is split in two or cut short. Its peak was really reached, and is the furthest that it went over. Its `seconds` are its length, rounded up. The forecast and a record's reply use the same calculation, but which locations and times they give it is only tested.
+- **Containers.** From a container's events, in whatever order they were entered, it's counted in exactly one place whenever it's on site, and nowhere otherwise. That place and its condition are the ones that the events give it. A new event leaves alone the stays that ended before it, so only the rest need saving again.
+- **Sizes.** Each unit has the size that its legal definition gives. Reading, converting, counting and adding sizes rounds nothing, and a total is printed with exactly its value. The digits of a size are read by Stet's own decimal reader, whose word is taken.
 
-The rest is only tested, by examples, against a plain model, with simulated crashes, and on two real servers:
-- The SQL, including which rules, stock and plans apply to a time, and reading and printing sizes.
+These are checked as it runs, and a request that would break one fails with 500:
+- A location isn't judged unless every location around it was read too.
+- The database refuses two stays of one container that overlap, a location that doesn't list all those around it, and a class with no counting rule for some time.
+- It also refuses to edit or delete a change to a rule, or to move or delete a location.
+
+The rest is only tested, by examples, on random days against a plain model, with simulated failures, and on two real servers:
+- The SQL, including which rules, stock, plans and events are read, which stays are saved, and voiding.
+- Saving a size or a limit as text, so that it reads back the same, and writing replies as JSON.
 - The terms that the proofs share with the code: what's inside a location, what a period includes, which percentage a container counts for, and what it is to share a room.
-- Where a container is after each event, the peaks and lengths in the reports, and the joining of a breach's pieces.
-- A move is recorded once whatever it breaks, and plans that race can't both have the same room.
-- Only an officer changes a rule, and not for the past.
+- Which rows `/totals` and `/peaks` list, with their times and limits, and the reasons that are given for ruling a location out.
+- A move is recorded whatever it breaks, and only once if it's sent again after any single failure. Plans that race can't both have the same room.
+- Only an officer changes a rule or voids an event, and a new rule can't start in the past.
 
 With 100,000 containers over five years, 205 locations and 2,460 limits, a move or a suggestion took about 0.2 s, and a report on the whole history 3.5 s and 150 MB.
