@@ -95,6 +95,16 @@ def racing_moves_are_all_recorded(container, cabinets):
     assert len(get(f"/containers/{container}/events")["items"]) == len(cabinets) + 1
 
 
+def racing_returns_are_all_recorded(class_id, containers, cabinets):
+    """A removed container has no stay to lock, so only a retry keeps its new ones from overlapping."""
+    total = building_total(class_id)
+    post("/removals", container_ids=containers)
+    for container in containers:
+        at_once(lambda cabinet: post("/moves", container_ids=[container], location_id=cabinet), cabinets)
+        assert len(get(f"/containers/{container}/events")["items"]) == len(cabinets) + 2
+    assert building_total(class_id) == total
+
+
 def racing_plans_never_share_room(class_id, cabinets):
     post("/limits", location_id=1, class_id=class_id, max="50 l")
     goods = dict(product="Thinner", class_id=class_id, size="10 l")
@@ -135,6 +145,7 @@ def main():
 
         containers = mixed_units_add_up_exactly(classes[0], cabinets)
         racing_moves_are_all_recorded(containers[0], cabinets[:64])
+        racing_returns_are_all_recorded(classes[0], containers[1:21], cabinets[:8])
         racing_plans_never_share_room(classes[1], cabinets[:32])
         the_largest_requests_work(classes[2], cabinets)
 
