@@ -24,7 +24,7 @@ def send(path, body=None):
     )
     try:
         with urllib.request.urlopen(request, timeout=60) as reply:
-            return reply.status, json.load(reply)
+            return reply.status, json.loads(reply.read() or "null")
     except urllib.error.HTTPError as refusal:
         return refusal.code, json.load(refusal)
 
@@ -131,6 +131,39 @@ def the_largest_requests_work(class_id, cabinets):
     assert get("/forecast")["items"] == []
 
 
+def void(event_id):
+    status, reply = send(f"/events/{event_id}/void", {"reason": "a mistake"})
+    assert status == 204, (event_id, status, reply)
+
+
+def well_used_trolley(class_id, cabinets):
+    """Fifty cans, moved twice a day for two years. Sending each move would take minutes."""
+    goods = dict(product="Paint", class_id=class_id, size="1 l", count=50)
+    delivery = post("/deliveries", **goods, location_id=cabinets[0], at="2020-01-01T00:00:00Z")
+    first, ids = delivery["event_id"], delivery["container_ids"]
+    history = f"""
+        insert into event (action, at, location_id, recorded_by)
+        select 'moved', timestamptz '2020-01-01Z' + n * interval '12h', (array{cabinets[:2]})[n % 2 + 1], 1
+        from generate_series(1, 1500) n;
+        insert into event_container select id, unnest(array{ids}) from event where id > {first};
+        alter table stay disable trigger user;
+        delete from stay where container_id = any(array{ids});
+        insert into stay
+        select unnest(array{ids}), location_id, 'sealed', at, lead(at) over (order by at)
+        from event where id >= {first};
+        alter table stay enable trigger user;
+        analyze event, event_container, stay"""
+    subprocess.run(["psql", os.environ["DATABASE_URL"], "--quiet", "--command", history], check=True)
+    return delivery
+
+
+def a_long_history_can_be_corrected(class_id, cabinets):
+    ids = well_used_trolley(class_id, cabinets)["container_ids"]
+    post("/moves", container_ids=ids, location_id=cabinets[2], at="2020-01-01T01:00:00Z")
+    void(post("/moves", container_ids=ids, location_id=cabinets[2])["event_id"])
+    assert len(get(f"/containers?class_id={class_id}&location_id={cabinets[0]}")["items"]) == 50
+
+
 def main():
     with ExitStack() as cleanup:
         for port in PORTS:
@@ -138,7 +171,7 @@ def main():
         floors = add_inside([1], "floor", 4)
         rooms = add_inside(floors, "room", 10)
         cabinets = add_inside(rooms, "cabinet", 4)
-        classes = [post("/classes", name=f"Class {n}", measure="volume")["id"] for n in range(3)]
+        classes = [post("/classes", name=f"Class {n}", measure="volume")["id"] for n in range(4)]
         for class_id in classes:
             for location in floors + rooms + cabinets:
                 post("/limits", location_id=location, class_id=class_id, max="1000000 l")
@@ -148,6 +181,7 @@ def main():
         racing_returns_are_all_recorded(classes[0], containers[1:21], cabinets[:8])
         racing_plans_never_share_room(classes[1], cabinets[:32])
         the_largest_requests_work(classes[2], cabinets)
+        a_long_history_can_be_corrected(classes[3], cabinets)
 
 
 if __name__ == "__main__":
