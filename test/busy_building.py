@@ -158,10 +158,18 @@ def well_used_trolley(class_id, cabinets):
 
 
 def a_long_history_can_be_corrected(class_id, cabinets):
-    ids = well_used_trolley(class_id, cabinets)["container_ids"]
+    delivery = well_used_trolley(class_id, cabinets)
+    ids = delivery["container_ids"]
     post("/moves", container_ids=ids, location_id=cabinets[2], at="2020-01-01T01:00:00Z")
     void(post("/moves", container_ids=ids, location_id=cabinets[2])["event_id"])
     assert len(get(f"/containers?class_id={class_id}&location_id={cabinets[0]}")["items"]) == 50
+
+    # These change every stay that follows them, or just one.
+    for path, condition in [("/openings", "open"), ("/empties", "empty"), ("/waste", "waste"), ("/removals", "waste")]:
+        post(path, container_ids=ids, at="2020-01-01T02:00:00Z")
+        assert len(get(f"/containers?class_id={class_id}&condition={condition}")["items"]) == 50
+    void(delivery["event_id"])
+    assert get(f"/containers?class_id={class_id}")["items"] == []
 
 
 def main():
