@@ -56,8 +56,7 @@ data ContainerEvent is Row { container_id: ContainerId, event: Event }
 data ContainerStay is Row { container_id: ContainerId, stay: Stay }
 
 // Call this in any transaction that changes these containers' events. A stay that ended before the
-// changed event, at `since`, can't have changed (history.earlier_stays_are_final), and isn't
-// written again.
+// changed event, at `since`, can't have changed (history.earlier_stays_are_final).
 pub fn rebuild_stays(edit tx: Tx, ids: [ContainerId], since: Moment) {
   recorded = tx.all<ContainerEvent>("""
     select container_id, action, at, location_id
@@ -76,9 +75,27 @@ pub fn rebuild_stays(edit tx: Tx, ids: [ContainerId], since: Moment) {
     }
   }
 
-  tx.execute("""
-    delete from {access.stays()}
+  saved = tx.all<ContainerStay>("""
+    select * from {access.stays()}
     where container_id = any({ids}) and (ends_at is null or ends_at >= {since})
     """)
-  _ = tx.insert_all(access.stays(), stays)
+  replace_stays(edit tx, saved, stays)
+}
+
+// A late entry may have years of stays after it, and change only one. So this writes what differs.
+fn replace_stays(edit tx: Tx, saved: [ContainerStay], wanted: [ContainerStay]) {
+  stale = without(saved, wanted)
+  tx.execute("""
+    delete from {access.stays()}
+    where (container_id, starts_at) in (
+      select * from unnest(
+        {stale.map(row => row.container_id)}::bigint[],
+        {stale.map(row => row.stay.period.from)}::timestamptz[]))
+    """)
+  _ = tx.insert_all(access.stays(), without(wanted, saved))
+}
+
+fn without(rows: [ContainerStay], others: [ContainerStay]) -> List<ContainerStay> {
+  left_out = Set.of(others)
+  rows.filter(row => not left_out.has(row))
 }

@@ -181,5 +181,22 @@ pub Migrations is db.Schema {
     db_rules.on_delete("limit_change_is_kept", "limit_change", "false").ignorable(),
     db_rules.on_update("separation_change_is_final", "separation_change", "false").ignorable(),
     db_rules.on_delete("separation_change_is_kept", "separation_change", "false").ignorable(),
+    // If any two of a container's stays overlap, so do two neighbors. Checking only those takes no
+    // longer as its history grows.
+    db_rules.on_insert(
+      "stays_never_overlap_neighbors",
+      "stay",
+      """
+        new.starts_at >= all (
+          select coalesce(other.ends_at, 'infinity') from stay other
+          where other.container_id = new.container_id and other.starts_at < new.starts_at
+          order by other.starts_at desc limit 1)
+        and coalesce(new.ends_at, 'infinity') <= all (
+          select other.starts_at from stay other
+          where other.container_id = new.container_id and other.starts_at > new.starts_at
+          order by other.starts_at limit 1)
+        """,
+    ).ignorable(),
+    db_rules.drop("stays_never_overlap").ignorable(),
   ]
 }

@@ -31,6 +31,25 @@ test "the database refuses a stay that overlaps another, however that is" {
   })
 }
 
+test "the database takes a stay exactly if it fits in a gap between the others" {
+  set_time_limit(5m)
+  with_workshop(ann => {
+    skip(10h)
+    _ = deliver(ann, 1, "5 l", solvent, store, "11:00")
+    _ = scenes.post_event(ann, "/removals", [1], "13:00")
+    _ = move_to(ann, [1], red_cabinet, "15:00")
+    _ = move_to(ann, [1], store, "17:00")
+    for from in [10, 12, 13, 14, 16, 18] {
+      for until in from + 1..=19 {
+        fits = until <= 11 or (13 <= from and until <= 15)
+        expect add_stay("{from}:00", "{until}:00")
+          .contains(if fits { "it was saved" } else { "stays_never_overlap" })
+        _ = refusal("delete from stay where location_id = 1")
+      }
+    }
+  })
+}
+
 fn add_stay(from: Str, until: Str) -> Text {
   refusal("""
     insert into stay
