@@ -1,4 +1,6 @@
+import tasks
 import server/access_test { Customer }
+import server/db
 import server/scenarios { TestClient, anonymous }
 import server/test_db
 import ./busy_day
@@ -25,6 +27,38 @@ test "only an officer hands out tokens, and a new token ends the last one" {
 test "a busy day agrees with a plain model" (seed: u64) {
   set_time_limit(10m)
   with_workshop(ann => busy_day.play(seed, ann))
+}
+
+// Sends each request 20 times at once, and keeps them all slow by locking a table that they read.
+// A move that's sent meanwhile has to be saved before any of them ends.
+fn expect_move_saved_during(paths: [Str]) {
+  with_workshop(ann => {
+    _ = deliver(ann, 1, "5 l", solvent, store)
+    with db.Pool = db.new_pool(), db.Db = test_db.of_scene() {
+      (moves_saved, statuses, moved) = tasks.all(
+        () => db.transaction_no_retry(tx => {
+          _ = tx.execute_and_count(db.unchecked("lock table limit_change"))
+          _ = tasks.sleep(2s)
+          test_db.rows("select id from event where action = 'moved'").size
+        }),
+        () => {
+          _ = tasks.sleep(500ms)
+          tasks.map_index(20 * paths.size, i => officer().get(paths[i % paths.size]).status())
+        },
+        () => {
+          _ = tasks.sleep(1s)
+          move_to(ann, [1], spray_room).status()
+        },
+      )
+
+      expect moves_saved == 1 and moved == 201
+      expect statuses.all(status => status == 200)
+    }
+  })
+}
+
+test "a move is recorded while many slow reports on breaches are waiting" {
+  expect_move_saved_during(["/breaches"])
 }
 
 fn set_up_staff(name: Str) -> Customer {
