@@ -10,6 +10,7 @@ import system
 import server/config
 import server/db { Db, Tx }
 import server/http
+import server/slots
 import ./access { Role }
 import ./accounts
 import ./classes
@@ -20,11 +21,19 @@ import ./events
 import ./limits
 import ./locations
 import ./plans
+import ./receipts
 import ./reports
+import ./sites
 import ./suggestions
 
 // Nothing saves a plan without the check that add_plan's claims describe.
 claim never uses plans.save_plan except [plans.add_plan]
+
+// Reading the building's stock takes a connection for a while, so only a few requests do it at
+// once. The exceptions are writes, which mustn't wait behind reports.
+claim before sites.recorded(_, _, _) inside slots.run_when_free, plans.add_plan, receipts.receipt {
+  true
+}
 
 // A report, or the reply to a very late entry, may have years of history to go through.
 const for_long_histories = http.Options { cpu: 10s, memory: 1 << 30 }

@@ -57,8 +57,15 @@ fn expect_move_saved_during(paths: [Str]) {
   })
 }
 
-test "a move is recorded while many slow reports on breaches are waiting" {
-  expect_move_saved_during(["/breaches"])
+test "a move is recorded while many slow reports of every kind are waiting" {
+  expect_move_saved_during([
+    "/breaches",
+    "/peaks",
+    "/totals",
+    "/forecast",
+    "/suggestions?class_id={solvent}&size=1l",
+    "/containers/1/suggestions",
+  ])
 }
 
 fn set_up_staff(name: Str) -> Customer {
