@@ -31,5 +31,6 @@
 - A planned delivery is counted as sealed. Its plan holds room even if it's late. A delivery that names the plan ends all of it, so name it only with the last part.
 - A breach is cut to the report's window, and its `seconds` are rounded up. One that outlasts a change to its rule is reported once, with the `max` and `peak` from when it was furthest over.
 - Totals and peaks leave out a zero that has no limit. `/containers?location_id=` lists only what's directly in that location.
+- Reports take turns, so that they can't hold up a move. Each copy works on four requests for `/breaches` or `/peaks` at a time, and four for totals, forecasts or suggestions. One that has waited 25 s gets 503 `busy`.
 - A size or a limit is at most 1,000,000 of its unit, a percentage at most 1,000, and a request has at most 1,000 containers.
 - Locations and classes can't be renamed, moved or deleted. Their names are unique whatever their case, a location's within its parent.

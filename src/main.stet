@@ -38,6 +38,10 @@ claim before sites.recorded(_, _, _) inside slots.run_when_free, plans.add_plan,
 // A report, or the reply to a very late entry, may have years of history to go through.
 const for_long_histories = http.Options { cpu: 10s, memory: 1 << 30 }
 
+// With a time limit of its own, a report that waits for its turn doesn't take a short request's
+// place.
+const for_waiting = http.Options { time_limit: 1m }
+
 fn add_routes(edit router: http.Router<Text>) {
   accounts.add_routes(edit router)
   locations.add_routes(edit router)
@@ -47,9 +51,11 @@ fn add_routes(edit router: http.Router<Text>) {
   router.with(for_long_histories, group => {
     events.add_routes(edit group)
     event_log.add_routes(edit group)
-    reports.add_routes(edit group)
-    suggestions.add_routes(edit group)
     plans.add_routes(edit group)
+    group.with(for_waiting, queued => {
+      reports.add_routes(edit queued)
+      suggestions.add_routes(edit queued)
+    })
   })
 
   router.health("/healthz", () => true)
@@ -78,16 +84,18 @@ pub fn main() {
   // Up to four cores serve requests. They share what's created above, and the database's
   // connections. Each has its own copy of anything that's created inside this call
   // (`stet doc SERVICE.cores`).
-  cores.each(config.core_count(port), _ => {
-    with Db = opened {
-      http.serve(
-        host,
-        port,
-        http_config,
-        request => access.sign_in(request, admin_token),
-        http.json_errors,
-        add_routes,
-      )
-    }
-  })
+  with slots.Slots = slots.SlotTable.new() {
+    cores.each(config.core_count(port), _ => {
+      with Db = opened {
+        http.serve(
+          host,
+          port,
+          http_config,
+          request => access.sign_in(request, admin_token),
+          http.json_errors,
+          add_routes,
+        )
+      }
+    })
+  }
 }

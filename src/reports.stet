@@ -13,6 +13,7 @@ import ./core/site { Reading }
 import ./core/stock { ClassId, Scope }
 import ./inputs { Time }
 import ./sites
+import ./turns
 
 pub fn add_routes(edit router: http.Router<Text>) {
   router.read("GET /totals", list_totals)
@@ -52,8 +53,10 @@ data Instant is http.Query { at: Time? }
 
 // A total is the peak of the shortest window there is.
 fn list_totals(_: User, request: Request, instant: Instant) -> Totals {
-  at = instant.at else Clock.now()
-  peaks_in(request, Period { from: at, until: at + 1us })
+  turns.wait_for(:stock, () => {
+    at = instant.at else Clock.now()
+    peaks_in(request, Period { from: at, until: at + 1us })
+  })
 }
 
 data Window is http.Query { from: Time = inputs.earliest, until: Time? }
@@ -72,7 +75,7 @@ fn Window.up_to(self, now: Moment) -> Period {
 }
 
 fn list_peaks(_: User, request: Request, window: Window) -> Totals {
-  peaks_in(request, window.up_to(Clock.now()))
+  turns.wait_for(:history, () => peaks_in(request, window.up_to(Clock.now())))
 }
 
 fn peaks_in(request: Request, window: Period) -> Totals {
@@ -97,21 +100,25 @@ fn list_breaches(_: User, request: Request, asked: Window) -> Breaches {
     any breach_views.report returned items { result.items == items }
   }
 
-  now = Clock.now()
-  window = asked.up_to(now)
-  recorded = db.snapshot(tx => sites.recorded(edit tx, window))
-  request.compute(() => {
-    Breaches { items: breach_views.report(recorded, recorded.locations, window, now) }
+  turns.wait_for(:history, () => {
+    now = Clock.now()
+    window = asked.up_to(now)
+    recorded = db.snapshot(tx => sites.recorded(edit tx, window))
+    request.compute(() => {
+      Breaches { items: breach_views.report(recorded, recorded.locations, window, now) }
+    })
   })
 }
 
 // A plan fitted when it was made, but a later delivery, move or rule may have taken its room.
 fn list_expected_breaches(_: User, request: Request) -> Breaches {
-  window = Period { from: Clock.now() }
-  expected = db.snapshot(tx => sites.expected(edit tx, window))
-  request.compute(() => {
-    Breaches {
-      items: incidents.at_locations(expected, expected.locations, window).map(BreachView.of),
-    }
+  turns.wait_for(:stock, () => {
+    window = Period { from: Clock.now() }
+    expected = db.snapshot(tx => sites.expected(edit tx, window))
+    request.compute(() => {
+      Breaches {
+        items: incidents.at_locations(expected, expected.locations, window).map(BreachView.of),
+      }
+    })
   })
 }

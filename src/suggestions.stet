@@ -17,6 +17,7 @@ import ./core/site { Site }
 import ./core/stock { ClassId, Condition }
 import ./inputs { ContainerSize, Count, Time }
 import ./sites
+import ./turns
 
 pub fn add_routes(edit router: http.Router<Text>) {
   router.read("GET /suggestions", suggest_for_delivery)
@@ -41,21 +42,23 @@ fn suggest_for_delivery(_: User, request: Request, goods: Goods, stay: Stay) -> 
     any suggest returned found { result.suggested == found.suggested }
   }
 
-  window = inputs.planned_stay(stay.from, stay.until, Clock.now())
-  expected = db.snapshot(tx => {
-    classes.named_by(edit tx, "class_id", goods.class_id).check_measure("size", goods.size)
-    sites.expected(edit tx, window)
+  turns.wait_for(:stock, () => {
+    window = inputs.planned_stay(stay.from, stay.until, Clock.now())
+    expected = db.snapshot(tx => {
+      classes.named_by(edit tx, "class_id", goods.class_id).check_measure("size", goods.size)
+      sites.expected(edit tx, window)
+    })
+
+    load = Load {
+      class_id: goods.class_id,
+      condition: :sealed,
+      size: goods.size,
+      count: goods.count,
+      period: window,
+    }
+
+    request.compute(() => suggest(expected, load))
   })
-
-  load = Load {
-    class_id: goods.class_id,
-    condition: :sealed,
-    size: goods.size,
-    count: goods.count,
-    period: window,
-  }
-
-  request.compute(() => suggest(expected, load))
 }
 
 data Moving is Row { class_id: ClassId, size: Quantity, condition: Condition }
@@ -70,25 +73,27 @@ fn suggest_for_move(_: User, request: Request, id: ContainerId, stay: Stay) -> S
     any suggest returned found { result.suggested == found.suggested }
   }
 
-  window = inputs.planned_stay(stay.from, stay.until, Clock.now())
-  (moving, expected) = db.snapshot(tx => {
-    on_site = tx.one<Moving>("""
-      select class_id, size, condition
-      from {access.containers()} join {access.stays()} on stay.container_id = container.id
-      where container.id = {id} and stay.ends_at is null
-      """)
-    (error.found(on_site), sites.expected(edit tx, window, without: id))
+  turns.wait_for(:stock, () => {
+    window = inputs.planned_stay(stay.from, stay.until, Clock.now())
+    (moving, expected) = db.snapshot(tx => {
+      on_site = tx.one<Moving>("""
+        select class_id, size, condition
+        from {access.containers()} join {access.stays()} on stay.container_id = container.id
+        where container.id = {id} and stay.ends_at is null
+        """)
+      (error.found(on_site), sites.expected(edit tx, window, without: id))
+    })
+
+    load = Load {
+      class_id: moving.class_id,
+      condition: moving.condition,
+      size: moving.size,
+      count: 1,
+      period: window,
+    }
+
+    request.compute(() => suggest(expected, load))
   })
-
-  load = Load {
-    class_id: moving.class_id,
-    condition: moving.condition,
-    size: moving.size,
-    count: 1,
-    period: window,
-  }
-
-  request.compute(() => suggest(expected, load))
 }
 
 fn suggest(building: Site, load: Load) -> Suggestions {
