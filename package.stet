@@ -12,3 +12,6 @@ limits src/main.stet
   // The code that records an event can't read the rules, so it can't refuse one for breaking them.
   only src/limits, src/sites may use src/access.limit_changes, src/access.separation_changes
   only src/plans, src/receipts, src/reports, src/suggestions may use src/sites.stet
+
+  // Copies' clocks disagree, so the only time that may be saved or compared is the database's.
+  only deps/server may use Clock.now

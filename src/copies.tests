@@ -2,7 +2,10 @@
 import keys
 import server/scenarios { TestClient }
 import server/test_db
-import ./scenes { deliver, move_to, red_cabinet, solvent, store, with_workshop, yellow_cabinet }
+import ./scenes {
+  deliver, move_to, officer, plan_for, post_event, red_cabinet, solvent, spray_room, store,
+  table_of, today_at, with_workshop, yellow_cabinet,
+}
 
 with scenarios
 with Keys, keys.KeyChecks = scenes.server_keys()
@@ -22,5 +25,51 @@ test "a move counts, though the last one went to a copy whose clock is ahead" {
     expect move_to(ann.with_host("other"), [1], yellow_cabinet).status() == 201
     expect move_to(ann, [1], red_cabinet).status() == 201
     expect ann.get("/containers").int_at("items.0.location_id") == red_cabinet
+  })
+}
+
+test "records, rules, plans and reports all keep one time, whichever copy they go to" {
+  ahead = each(-1h, -2s, 2s, 1h)
+  first_is_other = each(false, true)
+  with_workshop(ann => {
+    start_other_copy(ahead)
+    (one, two) = if first_is_other { ("other", "server") } else { ("server", "other") }
+    for (copy_name, most, level, percent) in [
+      (one, "9 l", "room", 50),
+      (two, "5 l", "cabinet", 200),
+    ] {
+      for (path, fields) in [
+        ("/limits", `"location_id":3,"max":"` + most + `"`),
+        ("/separations", `"other_class_id":2,"level":"` + level + `"`),
+        ("/counting-rules", `"counting":{"open_percent":` + "{percent}}"),
+      ] {
+        changed = officer().with_host(copy_name).post(path, `{"class_id":1,` + fields + "}")
+        expect changed.text_at("from").starts_with("2027-03-01T09:00:0")
+      }
+    }
+
+    (first, second) = (ann.with_host(one), ann.with_host(two))
+    _ = deliver(first, 1, "4 l", solvent, store)
+    _ = post_event(first, "/empties", [1])
+    expect table_of(post_event(second, "/openings", [1]), "breaches", "rule.peak") == ["8 l"]
+    for client in [first, second] {
+      for path in ["/totals", "/peaks"] {
+        expect table_of(client.get(path), "items", "location_id amount max").has("{store} 8 l 5 l")
+      }
+
+      for path in ["/breaches", "/forecast"] {
+        expect table_of(client.get(path), "items", "rule.max until") == ["5 l null"]
+        expect client.get(path).text_at("items.0.from").starts_with("2027-03-01T09:00:0")
+      }
+
+      for path in ["/suggestions?class_id=1&size=1l&", "/containers/1/suggestions?"] {
+        expect table_of(client.get("{path}from={today_at("09:01")}"), "suggested", "name")
+          == ["Spray room"]
+        expect client.get("{path}from={today_at("08:59")}").text_at("field") == "from"
+      }
+
+      id = plan_for(client, "1 l", solvent, spray_room, "09:01", "09:02").int_at("id")
+      expect table_of(client.get("/plans"), "items", "id").has("{id}")
+    }
   })
 }
