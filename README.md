@@ -8,7 +8,7 @@ Build it with `stet build`. Give it a database, and a token of at least 16 bytes
     export ADMIN_TOKEN=$(openssl rand -hex 16)
     DATABASE_URL=postgres://user:password@localhost/rooms tmp/main
 
-To try it on a development database instead, run `kit/bin/with-database tmp/main`. It listens on HOST and PORT, or else on 127.0.0.1:8080. Several copies can share a database.
+To try it on a development database instead, run `kit/bin/with-database tmp/main`. It listens on HOST and PORT, or else on 127.0.0.1:8080. Several copies can share a database, and they all go by its clock.
 
 The building is location 1. This adds a room with a limit, overfills it, and asks for the report:
 

@@ -10,6 +10,7 @@ import server/verbs { Verbs }
 import ./access { Officer, Paging, User }
 import ./core/quantity { Measure, Quantity }
 import ./core/stock { ClassId, Counting }
+import ./database
 import ./inputs { Name, Time }
 
 pub fn add_routes(edit router: http.Router<Text>) {
@@ -70,7 +71,7 @@ data NewCounting is Json { class_id: ClassId, counting: Counting, from: Time? }
 
 fn change_counting(officer: Officer, edit tx: Tx, new: NewCounting) -> Created<CountingChange> {
   class = named_by(edit tx, "class_id", new.class_id)
-  from = inputs.not_backdated(new.from, Clock.now())
+  from = inputs.not_backdated(new.from, database.now(edit tx))
   Created(save_counting(officer, edit tx, class.id, new.counting, from))
 }
 

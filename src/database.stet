@@ -1,7 +1,14 @@
-// The tables. `stet test` checks every statement in the program against them.
-import server/db
+// The tables and the clock. `stet test` checks every statement in the program against the tables.
+import server/db { Tx }
 import server/db_rules
 import server/idempotency_sql
+import server/row
+
+// Every copy goes by the database's clock. By their own, a later move could be dated first.
+pub fn now(edit tx: Tx) -> Moment { row.required(tx.one<Moment>("select now()")) }
+
+// The same, outside a transaction.
+pub fn read_now() -> Moment { row.required(db.one<Moment>("select now()")) }
 
 pub type Migrations {}
 

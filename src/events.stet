@@ -10,6 +10,7 @@ import ./containers
 import ./core/history { Action, ContainerId, Event }
 import ./core/place { LocationId }
 import ./core/stock { ClassId }
+import ./database
 import ./inputs { ContainerSize, Count, Name, Time }
 import ./locations
 import ./plans
@@ -42,7 +43,7 @@ NewDelivery is Json
 fn record_delivery(user: User, edit tx: Tx, new: NewDelivery) -> Outcome {
   classes.named_by(edit tx, "class_id", new.class_id).check_measure("size", new.size)
   location = locations.named_by(edit tx, "location_id", new.location_id)
-  at = inputs.time_of_event(new.at, Clock.now())
+  at = inputs.time_of_event(new.at, database.now(edit tx))
   if new.plan_id is some(id) { plans.mark_delivered(edit tx, id, new.class_id) }
 
   ids = tx.execute_all<ContainerId>("""
@@ -60,7 +61,7 @@ data NewMove is Json { container_ids: Selection, location_id: LocationId, at: Ti
 fn record_move(user: User, edit tx: Tx, new: NewMove) -> Outcome {
   containers.check_ids(edit tx, "container_ids", new.container_ids)
   location = locations.named_by(edit tx, "location_id", new.location_id)
-  at = inputs.time_of_event(new.at, Clock.now())
+  at = inputs.time_of_event(new.at, database.now(edit tx))
   save(user, edit tx, Event { action: :moved, at, location_id: location.id }, new.container_ids)
 }
 
@@ -84,7 +85,7 @@ fn record_removal(user: User, edit tx: Tx, new: NewEvent) -> Outcome {
 
 fn record(user: User, edit tx: Tx, action: Action, new: NewEvent) -> Outcome {
   containers.check_ids(edit tx, "container_ids", new.container_ids)
-  at = inputs.time_of_event(new.at, Clock.now())
+  at = inputs.time_of_event(new.at, database.now(edit tx))
   save(user, edit tx, Event { action, at }, new.container_ids)
 }
 

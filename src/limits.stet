@@ -11,6 +11,7 @@ import ./classes
 import ./core/place { Level, LocationId }
 import ./core/quantity { Quantity }
 import ./core/stock { ClassId, Scope }
+import ./database
 import ./inputs { Time }
 import ./locations
 
@@ -62,7 +63,7 @@ fn change_limit(officer: Officer, edit tx: Tx, new: NewLimit) -> Created<LimitCh
   class = classes.named_by(edit tx, "class_id", new.class_id)
   most = error.check_field("max", new.most, "is needed")
   if most is some(given) { class.check_measure("max", given) }
-  from = inputs.not_backdated(new.from, Clock.now())
+  from = inputs.not_backdated(new.from, database.now(edit tx))
 
   Created(row.required(tx.execute_one<LimitChange>("""
     insert into {access.limit_changes_for_officer(officer)}
@@ -108,7 +109,7 @@ fn change_separation(
   }
 
   level = error.check_field("level", new.level, "is needed")
-  from = inputs.not_backdated(new.from, Clock.now())
+  from = inputs.not_backdated(new.from, database.now(edit tx))
 
   // The lower id goes first, so that a pair has one rule whichever way round it's given.
   Created(row.required(tx.execute_one<SeparationChange>("""

@@ -12,6 +12,7 @@ import ./core/place { Location, LocationId }
 import ./core/placement { Load }
 import ./core/quantity { Quantity }
 import ./core/stock { ClassId }
+import ./database
 import ./inputs { ContainerSize, Count, Name, Time }
 import ./locations
 import ./sites
@@ -42,8 +43,7 @@ Plan is Row {
 }
 
 fn list_plans(_: User, paging: Paging) -> Page<Plan> {
-  holding =
-    access.plans().where("status = 'waiting' and (ends_at is null or ends_at > {Clock.now()})")
+  holding = access.plans().where("status = 'waiting' and (ends_at is null or ends_at > now())")
   db.page<Plan>(holding, "id", paging.page())
 }
 
@@ -88,7 +88,7 @@ fn add_plan(user: User, edit tx: Tx, new: NewPlan) -> Created<Added> {
     fail inputs.invalid("location_id", "must be a room or a cabinet")
   }
 
-  stay = inputs.planned_stay(new.from, new.until, Clock.now())
+  stay = inputs.planned_stay(new.from, new.until, database.now(edit tx))
   load = Load {
     class_id: new.class_id,
     condition: :sealed,

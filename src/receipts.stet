@@ -8,6 +8,7 @@ import ./breach_views { BreachView }
 import ./core/history { ContainerId }
 import ./core/period { Period }
 import ./core/place { LocationId }
+import ./database
 import ./sites
 
 pub data Saved is Json { event_id: Int, at: Moment, container_ids: List<ContainerId> }
@@ -22,7 +23,7 @@ pub data Receipt {
 pub Receipt is Json
 
 pub fn receipt(_: User, edit tx: Tx, saved: Saved) -> Created<Receipt>? {
-  now = max(Clock.now(), saved.at)  // A repeat may reach a copy whose clock is behind.
+  now = max(database.now(edit tx), saved.at)  // The clock may have been set back.
   window = Period { from: saved.at, until: now + 1us }
   visited = tx.all<LocationId>("""
     select around.id from {access.locations()} around

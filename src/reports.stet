@@ -11,6 +11,7 @@ import ./core/place { LocationId }
 import ./core/quantity { Quantity }
 import ./core/site { Reading }
 import ./core/stock { ClassId, Scope }
+import ./database
 import ./inputs { Time }
 import ./sites
 import ./turns
@@ -54,7 +55,7 @@ data Instant is http.Query { at: Time? }
 // A total is the peak of the shortest window there is.
 fn list_totals(_: User, request: Request, instant: Instant) -> Totals {
   turns.wait_for(:stock, () => {
-    at = instant.at else Clock.now()
+    at = instant.at else database.read_now()
     peaks_in(request, Period { from: at, until: at + 1us })
   })
 }
@@ -75,7 +76,7 @@ fn Window.up_to(self, now: Moment) -> Period {
 }
 
 fn list_peaks(_: User, request: Request, window: Window) -> Totals {
-  turns.wait_for(:history, () => peaks_in(request, window.up_to(Clock.now())))
+  turns.wait_for(:history, () => peaks_in(request, window.up_to(database.read_now())))
 }
 
 fn peaks_in(request: Request, window: Period) -> Totals {
@@ -101,7 +102,7 @@ fn list_breaches(_: User, request: Request, asked: Window) -> Breaches {
   }
 
   turns.wait_for(:history, () => {
-    now = Clock.now()
+    now = database.read_now()
     window = asked.up_to(now)
     recorded = db.snapshot(tx => sites.recorded(edit tx, window))
     request.compute(() => {
@@ -113,7 +114,7 @@ fn list_breaches(_: User, request: Request, asked: Window) -> Breaches {
 // A plan fitted when it was made, but a later delivery, move or rule may have taken its room.
 fn list_expected_breaches(_: User, request: Request) -> Breaches {
   turns.wait_for(:stock, () => {
-    window = Period { from: Clock.now() }
+    window = Period { from: database.read_now() }
     expected = db.snapshot(tx => sites.expected(edit tx, window))
     request.compute(() => {
       Breaches {

@@ -15,6 +15,7 @@ import ./core/placement { Load }
 import ./core/quantity { Quantity }
 import ./core/site { Site }
 import ./core/stock { ClassId, Condition }
+import ./database
 import ./inputs { ContainerSize, Count, Time }
 import ./sites
 import ./turns
@@ -43,7 +44,7 @@ fn suggest_for_delivery(_: User, request: Request, goods: Goods, stay: Stay) -> 
   }
 
   turns.wait_for(:stock, () => {
-    window = inputs.planned_stay(stay.from, stay.until, Clock.now())
+    window = inputs.planned_stay(stay.from, stay.until, database.read_now())
     expected = db.snapshot(tx => {
       classes.named_by(edit tx, "class_id", goods.class_id).check_measure("size", goods.size)
       sites.expected(edit tx, window)
@@ -74,7 +75,7 @@ fn suggest_for_move(_: User, request: Request, id: ContainerId, stay: Stay) -> S
   }
 
   turns.wait_for(:stock, () => {
-    window = inputs.planned_stay(stay.from, stay.until, Clock.now())
+    window = inputs.planned_stay(stay.from, stay.until, database.read_now())
     (moving, expected) = db.snapshot(tx => {
       on_site = tx.one<Moving>("""
         select class_id, size, condition
