@@ -24,6 +24,12 @@ test "only an officer hands out tokens, and a new token ends the last one" {
   })
 }
 
+test "the admin isn't given a second token, since that couldn't end ADMIN_TOKEN" {
+  with_server(() => {
+    expect scenes.new_account("bo", "officer").post("/accounts/1/token", "").status() == 409
+  })
+}
+
 test "a busy day agrees with a plain model" (seed: u64) {
   set_time_limit(10m)
   with_workshop(ann => busy_day.play(seed, ann))
