@@ -30,6 +30,27 @@ test "the admin isn't given a second token, since that couldn't end ADMIN_TOKEN"
   })
 }
 
+test "every account has exactly one token that works, however often it's replaced" {
+  id = each(1, 2, 3)
+  with_server(() => {
+    holders = [officer(), new_staff("ann"), scenes.new_account("bo", "officer")]
+    deputy = scenes.new_account("cy", "officer")
+    var tokens: List<TestClient> = [holders[id - 1]]
+    for _ in 0..2 {
+      reply = deputy.post("/accounts/{id}/token", "")
+      if reply.status() == 201 {
+        tokens.push(scenes.with_token("new", reply.text_at("token")))
+      }
+
+      for index, holder in tokens {
+        expect holder.get("/locations").status() == if index == tokens.size - 1 { 200 } else { 401 }
+      }
+    }
+
+    expect id == 1 or tokens.size == 3
+  })
+}
+
 test "a busy day agrees with a plain model" (seed: u64) {
   set_time_limit(10m)
   with_workshop(ann => busy_day.play(seed, ann))
