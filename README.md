@@ -28,7 +28,7 @@ Send a bearer token and JSON. Fields in brackets are optional, and times are RFC
 | An officer posts to | With | |
 |-|-|-|
 | `/accounts` | name, role | The role is `staff` or `officer`. |
-| `/accounts/:id/token` | | Returns a new token, and ends the last. |
+| `/accounts/:id/token` | | Returns a new token, and ends the last. Account 1 is refused, since its token is ADMIN_TOKEN. |
 | `/locations` | parent_id, level, name | The level is `floor`, `room` or `cabinet`. |
 | `/classes` | name, measure, [counting] | The measure is `volume` or `mass`. |
 | `/counting-rules` | class_id, counting, [from] | How much of its size a container adds to the total. The default is `{"open_percent":100,"waste_percent":100,"empty_percent":0}`. |

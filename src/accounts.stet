@@ -1,4 +1,5 @@
 // A safety officer adds accounts, and hands out their tokens.
+import error
 import json { Json }
 import sql { Row }
 import server/auth
@@ -35,6 +36,10 @@ fn add_account(officer: Officer, edit tx: Tx, new: NewAccount) -> Created<Added>
 
 // The account's last token stops working. `must_change` fails with 404 if no row matches.
 fn replace_token(officer: Officer, edit tx: Tx, id: Int) -> http.Response {
+  if id == access.admin_id {
+    fail error.conflict("change ADMIN_TOKEN to replace the admin's token", code: "set_at_startup")
+  }
+
   token = auth.new_token()
   tx.must_change(
     "update {access.accounts_for_officer(officer)} set token_hash = {token.hash} where id = {id}"

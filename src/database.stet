@@ -205,5 +205,13 @@ pub Migrations is db.Schema {
         """,
     ).ignorable(),
     db_rules.drop("stays_never_overlap").ignorable(),
+    // The admin's only token is ADMIN_TOKEN, so that changing it shuts out whoever had the last.
+    db.step(
+      "admin_has_no_saved_token",
+      """
+        update account set token_hash = null where id = 1;
+        alter table account add constraint admin_has_no_saved_token check (id <> 1 or token_hash is null)
+        """,
+    ).ignorable(),
   ]
 }

@@ -2,6 +2,7 @@ import keys
 import sql
 import server/scenarios
 import server/test_db
+import ./main
 import ./scenes { deliver, move_to, red_cabinet, skip, solvent, store, with_workshop }
 
 with scenarios
@@ -86,5 +87,16 @@ test "the database refuses to edit or delete a change to a rule" {
     expect refusal("update counting_change set open_percent = 0")
       .contains("counting_change_is_final")
     expect refusal("delete from counting_change where id = 3").contains("counting_change_is_kept")
+  })
+}
+
+test "an upgrade ends a token that was saved for the admin, and keeps the others" {
+  tokens: Sql = """
+    update account set token_hash = 'a';
+    insert into account (name, role, token_hash) values ('ann', 'staff', 'b')
+    """
+  test_db.run(main.main, Migrations.steps[..23], inserts: [tokens], () => {
+    expect scenes.officer().get("/accounts").int_at("items.size") == 2
+    expect test_db.rows("select name from account where token_hash is not null") == [["ann"]]
   })
 }
