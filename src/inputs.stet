@@ -22,15 +22,15 @@ pub fn period_of(from: Moment, until: Moment?) -> Period {
 
 // A rule or a plan starts now or later. So a new rule can't hide a past breach, or invent one.
 pub fn not_backdated(requested: Moment?, now: Moment) -> Moment {
-  claim if succeeds { result >= now }
+  claim if succeeds { result >= now and result == (requested else now) }
 
   from = requested else now
   if from < now { fail invalid("from", "can't be in the past") }
   from
 }
 
-pub spec fn is_stay_asked_for(stay: Period, from: Moment?, until: Moment?) -> Bool {
-  (from is none or from == stay.from) and stay.until == until
+pub spec fn is_stay_asked_for(stay: Period, from: Moment?, until: Moment?, now: Moment) -> Bool {
+  stay.from == (from else now) and stay.until == until
 }
 
 pub fn planned_stay(from: Moment?, until: Moment?, now: Moment) -> Period {

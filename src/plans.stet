@@ -74,7 +74,9 @@ fn add_plan(user: User, edit tx: Tx, new: NewPlan) -> Created<Added> {
   claim before save_plan(_, _, _, held, held_in) {
     (held.class_id, held.size, held.count) == (new.class_id, new.size, new.count)
       and held.condition == :sealed
-      and inputs.is_stay_asked_for(held.period, new.from, new.until)
+      and (any database.now(_) returned now {
+        inputs.is_stay_asked_for(held.period, new.from, new.until, now)
+      })
       and any locations.named_by(_, _, id) returned named {
         id == new.location_id and named == held_in
       }

@@ -89,9 +89,12 @@ data Breaches is Json { items: List<BreachView> }
 fn list_breaches(_: User, request: Request, asked: Window) -> Breaches {
   // The reply is the report on every location, from all that was recorded in the window that's
   // asked for.
-  claim before breach_views.report(building, locations, during, _) {
+  claim before breach_views.report(building, locations, during, as_of) {
     locations == building.locations
-      and (any Window.up_to(given, _) returned cut { given == asked and cut == during })
+      and (any database.read_now() returned time { time == as_of })
+      and (any Window.up_to(given, end) returned cut {
+        given == asked and end == as_of and cut == during
+      })
       and any sites.recorded(_, read_for, without) returned loaded {
         loaded == building and read_for == during and without is none
       }

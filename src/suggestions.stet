@@ -2,7 +2,7 @@
 import error
 import json { Json }
 import sql { Row }
-import server/db
+import server/db { Tx }
 import server/http { Request }
 import server/verbs { Verbs }
 import ./access { User }
@@ -10,6 +10,7 @@ import ./breach_views { BreachView }
 import ./classes
 import ./core/history { ContainerId }
 import ./core/incidents
+import ./core/period { Period }
 import ./core/place { Location }
 import ./core/placement { Load }
 import ./core/quantity { Quantity }
@@ -31,10 +32,14 @@ data RuledOut { location: Location, breaches: List<BreachView> }
 data Goods is http.Query { class_id: ClassId, size: ContainerSize, count: Count = 1 }
 data Stay is http.Query { from: Time?, until: Time? }
 
+spec fn Stay.is_asked_for(self, period: Period) -> Bool {
+  any database.read_now() returned now { inputs.is_stay_asked_for(period, @from, @until, now) }
+}
+
 fn suggest_for_delivery(_: User, request: Request, goods: Goods, stay: Stay) -> Suggestions {
   claim before suggest(building, tried) {
     sites.was_expected(building, tried.period, none)
-      and inputs.is_stay_asked_for(tried.period, stay.from, stay.until)
+      and stay.is_asked_for(tried.period)
       and (tried.class_id, tried.size, tried.count) == (goods.class_id, goods.size, goods.count)
       and tried.condition == :sealed
   }
@@ -64,10 +69,24 @@ fn suggest_for_delivery(_: User, request: Request, goods: Goods, stay: Stay) -> 
 
 data Moving is Row { class_id: ClassId, size: Quantity, condition: Condition }
 
+fn on_site(edit tx: Tx, id: ContainerId) -> Moving {
+  error.found(tx.one<Moving>("""
+    select class_id, size, condition
+    from {access.containers()} join {access.stays()} on stay.container_id = container.id
+    where container.id = {id} and stay.ends_at is null
+    """))
+}
+
 fn suggest_for_move(_: User, request: Request, id: ContainerId, stay: Stay) -> Suggestions {
   claim before suggest(building, tried) {
     sites.was_expected(building, tried.period, id)
-      and inputs.is_stay_asked_for(tried.period, stay.from, stay.until)
+      and stay.is_asked_for(tried.period)
+      and tried.count == 1
+      and any on_site(_, asked) returned found {
+        asked == id
+          and (tried.class_id, tried.size, tried.condition)
+            == (found.class_id, found.size, found.condition)
+      }
   }
 
   claim if succeeds {
@@ -76,14 +95,8 @@ fn suggest_for_move(_: User, request: Request, id: ContainerId, stay: Stay) -> S
 
   turns.wait_for(:stock, () => {
     window = inputs.planned_stay(stay.from, stay.until, database.read_now())
-    (moving, expected) = db.snapshot(tx => {
-      on_site = tx.one<Moving>("""
-        select class_id, size, condition
-        from {access.containers()} join {access.stays()} on stay.container_id = container.id
-        where container.id = {id} and stay.ends_at is null
-        """)
-      (error.found(on_site), sites.expected(edit tx, window, without: id))
-    })
+    (moving, expected) =
+      db.snapshot(tx => (on_site(edit tx, id), sites.expected(edit tx, window, without: id)))
 
     load = Load {
       class_id: moving.class_id,
@@ -98,7 +111,10 @@ fn suggest_for_move(_: User, request: Request, id: ContainerId, stay: Stay) -> S
 }
 
 fn suggest(building: Site, load: Load) -> Suggestions {
-  claim every location in result.suggested { placement.fits(building, load, location) }
+  claim every location in result.suggested {
+    location.level is :room | :cabinet and placement.fits(building, load, location)
+  }
+
   claim every location in building.locations {
     if location.level is :room | :cabinet and placement.fits(building, load, location) {
       result.suggested.has(location)

@@ -75,7 +75,8 @@ pub data Verdict { location: Location, obstacles: List<Breach> }
 // Tries the load in every room and cabinet.
 pub fn survey(building: Site, load: Load) -> List<Verdict> {
   claim every verdict in result {
-    verdict.obstacles.is_empty() == fits(building, load, verdict.location)
+    verdict.location.level is :room | :cabinet
+      and verdict.obstacles.is_empty() == fits(building, load, verdict.location)
   }
 
   claim every location in building.locations {
