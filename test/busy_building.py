@@ -136,6 +136,25 @@ def void(event_id):
     assert status == 204, (event_id, status, reply)
 
 
+def racing_late_entries_are_all_recorded(class_id, cabinets, seeds):
+    """Each batch overlaps the others, and changes different stays of the containers that they share."""
+    goods = dict(product="Paint", class_id=class_id, size="1 l", count=6)
+    ids = post("/deliveries", **goods, location_id=cabinets[0], at="2020-01-01T00:00:00Z")["container_ids"]
+
+    def enter(seed):
+        draw = random.Random(seed)
+        at = f"2021-01-{draw.randint(1, 28):02}T0{seed % 4}:00:00Z"
+        entry = dict(container_ids=draw.sample(ids, draw.randint(1, 4)), at=at)
+        if seed % 2:
+            return post("/moves", **entry, location_id=draw.choice(cabinets))
+        reply = post(draw.choice(["/openings", "/empties", "/waste", "/removals"]), **entry)
+        if seed % 3 == 0:
+            void(reply["event_id"])
+
+    at_once(enter, seeds)
+    post("/removals", container_ids=ids)
+
+
 def well_used_trolley(class_id, cabinets):
     """Fifty cans, moved twice a day for two years. Sending each move would take minutes."""
     goods = dict(product="Paint", class_id=class_id, size="1 l", count=50)
@@ -189,6 +208,8 @@ def main():
         racing_returns_are_all_recorded(classes[0], containers[1:21], cabinets[:8])
         racing_plans_never_share_room(classes[1], cabinets[:32])
         the_largest_requests_work(classes[2], cabinets)
+        for first in range(0, 2000, 100):
+            racing_late_entries_are_all_recorded(classes[3], cabinets, range(first, first + 100))
         a_long_history_can_be_corrected(classes[3], cabinets)
 
 
