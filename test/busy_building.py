@@ -41,6 +41,19 @@ def post(path, **body):
     return reply
 
 
+def sql(statements):
+    return subprocess.check_output(["psql", os.environ["DATABASE_URL"], "-Atqc", statements], text=True)
+
+
+def count_deadlocks():
+    return int(sql("select deadlocks from pg_stat_database where datname = current_database()"))
+
+
+def no_deadlocks_since(count):
+    """A deadlock is retried, but it holds everyone up for a second, and some may then be refused."""
+    assert count_deadlocks() == count, "two requests locked rows in different orders"
+
+
 def at_once(call, items):
     with ThreadPoolExecutor(16) as pool:
         return list(pool.map(call, items))
@@ -172,7 +185,7 @@ def well_used_trolley(class_id, cabinets):
         from event where id >= {first};
         alter table stay enable trigger user;
         analyze event, event_container, stay"""
-    subprocess.run(["psql", os.environ["DATABASE_URL"], "--quiet", "--command", history], check=True)
+    sql(history)
     return delivery
 
 
@@ -193,6 +206,7 @@ def a_long_history_can_be_corrected(class_id, cabinets):
 
 def main():
     with ExitStack() as cleanup:
+        cleanup.callback(no_deadlocks_since, count_deadlocks())  # This runs once the servers have stopped.
         for port in PORTS:
             start(port, cleanup)
         floors = add_inside([1], "floor", 4)
