@@ -58,6 +58,12 @@ data ContainerStay is Row { container_id: ContainerId, stay: Stay }
 // Call this in any transaction that changes these containers' events. A stay that ended before the
 // changed event, at `since`, can't have changed (history.earlier_stays_are_final).
 pub fn rebuild_stays(edit tx: Tx, ids: [ContainerId], since: Moment) {
+  // Two entries may write the same stays in different orders, so they take turns, or could
+  // deadlock.
+  _ = tx.execute_all<ContainerId>(
+    "select id from {access.containers()} where id = any({ids}) order by id for no key update"
+  )
+
   recorded = tx.all<ContainerEvent>("""
     select container_id, action, at, location_id
     from {access.event_containers()} join {access.events()} on event.id = event_id
