@@ -6,6 +6,10 @@
 - **When will today's stock be gone?** Nobody can know, so a suggestion supposes that it all stays, even if it came under a plan with an end. That may miss room that will be free, but never counts on room that won't be.
 - **Does another class's breach rule a location out?** Yes. A location is only suggested if every rule of its cabinet, room, floor and building holds, whatever the class.
 - **May a class go where it has no limit?** Yes. To keep a class out of a location, the officer sets a limit of 0.
+- **Should part of a delivery, or a mistaken one, end its plan?** Today it does. If one can of ten arrives and names the plan, or the delivery is voided, the room for the rest can be promised again. The plan could instead hold what hasn't come, but then a short delivery would hold room until someone cancels it.
+- **Should a plan leave room for its cans to be opened?** Today it's checked as sealed, so if open cans count for more than their size, opening one can break the limit during the stay. The check could use the class's highest percentage, and would then turn more deliveries away.
+- **May a move or a removal be dated before its delivery?** Today it may, in case the delivery was booked in late. So a removal with the wrong year takes its containers, and their breaches, out of all history until an officer voids it. Refusing it would also refuse some real ones.
+- **Should a garbled record be saved anyway?** Today a move gets 400, and has to be sent again, if it lists a container twice, names an unknown one or is dated over five minutes ahead. It could instead be saved for the known containers, as of now.
 
 ## Rules that must always hold
 1. A location that's suggested, or held for a plan, is within the limits of its cabinet, room, floor and building for the whole stay, and puts nothing beside a class that it must be kept from.
@@ -24,7 +28,7 @@
 - A new rule starts now or later, and lasts until the next change to it. Of two that start together, the one entered last wins. A class's first counting rule also covers the past.
 - Events can be entered late, back to 1970, and in any order. They count by their `at`, and then by the order of entry. One that's dated up to five minutes ahead is taken as now, and one further ahead is refused.
 - Containers can be recorded directly on a floor or in the building, but are only suggested or planned for rooms and cabinets.
-- Moving a removed container brings it back. A move that's dated before its delivery counts, and the delivery doesn't undo it.
+- Moving a removed container brings it back. A move or a removal that's dated before its delivery counts, and the delivery doesn't undo it.
 - Opening waste leaves it waste. An empty that's opened or made waste counts again, as if it had been refilled.
 - A record's reply lists all breaches since its `at`, in and around the places where its containers have been since then, whatever caused them.
 - A void event stays in the log, but leaves every report. Voiding a delivery means that its containers never existed, and doesn't reopen its plan.

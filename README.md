@@ -59,7 +59,7 @@ The lists in the last three rows come 100 at a time. Pass a reply's `next` as `a
 
 ## What's proved, and what's tested
 These are proved, for any rules, stock and events that are read from the database:
-- **Room.** A room or cabinet is suggested exactly when, with the goods added, it and every location around it keep all of their limits and separations at every moment of the stay. So a suggested delivery never takes sealed stock over a limit, or joins a class that it may not share a cabinet with. A plan is only saved if it passes the same check. Both are judged against the stock and the plans that were read for the stay that was asked for.
+- **Room.** A room or cabinet is suggested exactly when, with the goods added, it and every location around it keep all of their limits and separations at every moment of the stay. So a suggested delivery never takes sealed stock over a limit, or joins a class that it may not share a cabinet with. A plan is only saved if it passes the same check. Both are judged against the stock and the plans that were read for the stay that was asked for, which starts now unless it says otherwise. That a plan which fits is accepted is only tested.
 - **Breaches.** `/breaches` has every moment in its window when a rule was broken, rule by rule, and no other. No breach is split in two or cut short. Its peak was really reached, and is the furthest that it went over. Its `seconds` are its length, rounded up. The forecast and a record's reply use the same calculation, but which locations and times they give it is only tested.
 - **Containers.** From a container's events, in whatever order they were entered, it's counted in exactly one place whenever it's on site, and nowhere otherwise. That place and its condition are the ones that the events give it. A new event leaves alone the stays that ended before it, so only the rest need saving again.
 - **Sizes.** Each unit has the size that its legal definition gives. Reading, converting, counting and adding sizes rounds nothing, and a total is printed with exactly its value. The digits of a size are read by Stet's own decimal reader, whose word is taken.
@@ -73,8 +73,10 @@ The rest is only tested, by examples, on random days against a plain model, with
 - The SQL, including which rules, stock, plans and events are read, which stays are saved, and voiding.
 - Saving a size or a limit as text, so that it reads back the same, and writing replies as JSON.
 - The terms that the proofs share with the code: what's inside a location, what a period includes, which percentage a container counts for, and what it is to share a room.
-- Which rows `/totals` and `/peaks` list, with their times and limits, and the reasons that are given for ruling a location out.
-- A move is recorded whatever it breaks, and only once if it's sent again after any single failure. Plans that race can't both have the same room.
-- Only an officer changes a rule or voids an event, and a new rule can't start in the past.
+- What `/totals` and `/peaks` list, including that each amount is the right one for its row, and the reasons that are given for ruling a location out.
+- A move is recorded whatever it breaks, even beside many slow reports, and only once if it's sent again after any single failure. Copies whose clocks disagree keep records in order. Plans that race can't both have the same room.
+- Only an officer changes a rule or voids an event, and a new rule can't start in the past. Each account has one token that works.
 
-With 100,000 containers over five years, 205 locations and 2,460 limits, a move or a suggestion took about 0.2 s, and a report on the whole history 3.5 s and 150 MB.
+With 100,000 containers over five years, 205 locations and 2,460 limits, a move or a suggestion took about 0.2 s, and a report on the whole history 1 to 3.5 s and 150 MB. These can still be slow:
+- The reply to an entry that's years late reads that much history, and takes about 1 s. It doesn't wait its turn as a report does, and 150 at once held up other moves for 26 s.
+- A late opening, emptying or waste entry, or a void, rewrites every stay that it changes. For fifty cans that have each been moved 1,500 times since, that took 7 s, and got 503 while other moves came every second. A late move changes few stays, and took 0.3 s.
