@@ -67,6 +67,21 @@ pub fn with_workshop(scene: fn(TestClient)) {
   })
 }
 
+pub const shop = 4
+
+// Runs a scene on one floor with just the store and the shop, which may each hold 50 l of solvent.
+pub fn with_two_rooms(scene: fn(TestClient)) {
+  with_server(() => {
+    expect new_location(building, "floor", "Ground") == ground
+    expect new_location(ground, "room", "Store") == store
+    expect new_location(ground, "room", "Shop") == shop
+    expect officer().post("/classes", `{"name":"Solvent","measure":"volume"}`).int_at("id")
+      == solvent
+    for room in [store, shop] { set_limit(room, solvent, "50 l") }
+    scene(new_staff("ann"))
+  })
+}
+
 pub fn delivery(count: Int, size: Str, class_id: Int, location_id: Int) -> json.Writer {
   json.object()
     .put("product", "Thinner")
