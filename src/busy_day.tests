@@ -14,32 +14,54 @@ type Play {
   plans: List<(Int, Int)> = [],  // The id and class of each that was ever made.
 }
 
+pub type Work = everything | mostly_plans
+
 // Rules can only start later, so each round enters some, lets time pass, and then keeps staff busy.
-pub fn play(seed: u64, staff: TestClient) {
+pub fn play(seed: u64, staff: TestClient, work: Work = :everything) {
   expect scenes.new_location(scenes.building, "floor", "Upstairs") == model.upstairs
   expect scenes.new_location(model.upstairs, "room", "Attic") == model.attic
   expect officer().post("/classes", `{"name":"Hardener","measure":"volume"}`).int_at("id")
     == model.hardener
 
   var game = Play { rng: random.new(seed), staff }
+  if work == :mostly_plans { game.make_room_scarce() }
   for _ in 0..3 {
-    for _ in 0..6 { game.change_a_rule() }
+    for _ in 0..if work == :everything { 6 } else { 1 } { game.change_a_rule() }
     scenes.skip(2h)
     game.day.now += 2
-    for _ in 0..18 { game.act() }
+    for _ in 0..18 {
+      if work == :everything { game.act() } else { game.act_on_plans() }
+    }
+
     game.compare_reports()
   }
 }
 
 fn Play.act(edit self) {
   match @rng.below(16) {
-    0..=2 => @deliver()
+    0..=2 => @deliver(if not @plans.is_empty() and @one_in(3) { @one_of(@plans) } else { none })
     3..=7 => @handle()
-    8 => @void_one()
+    8 => if not @day.happenings.is_empty() { @void(@one_of(@day.happenings.keys())) }
     9 => @cancel()
     10 | 11 => @ask_about_a_move()
-    else => @plan()
+    else => @plan(@one_of(model.classes))
   }
+}
+
+// A few plans for solvent get many deliveries, of which many are soon voided.
+fn Play.act_on_plans(edit self) {
+  if @plans.is_empty() { return @plan(scenes.solvent) }
+  plan = @one_of(copy @plans.last_items(3))
+  arrivals = @day.bookings[plan.0].arrivals.keys()
+  match @rng.below(12) {
+    0..=2 => @plan(scenes.solvent)
+    3 => @cancel()
+    4 => @handle()
+    5..=8 if not arrivals.is_empty() => @void(@one_of(arrivals))
+    else => @deliver(plan)
+  }
+
+  @compare_plans()
 }
 
 // ## Drawing
@@ -115,33 +137,41 @@ fn Play.limit(edit self, class: Int, hour: Int) {
 
   nothing = Measured { text: if cap.class == scenes.aerosol { "0kg" } else { "0l" }, nanos: 0 }
   if not @one_in(6) { cap.most = @one_of(model.sizes_of(cap.class) + [nothing]) }
+  @set_cap(cap)
+}
+
+fn Play.make_room_scarce(edit self) {
+  most = Measured { text: "5l", nanos: 5_000_000_000 }
+  for place in [scenes.store, scenes.spray_room, model.upstairs] {
+    @set_cap(Cap { place, class: scenes.solvent, kind: :total, most, hour: @day.now + 1 })
+  }
+}
+
+fn Play.set_cap(edit self, cap: Cap) {
   body = json.object()
     .put("location_id", cap.place)
     .put("scope", cap.kind.name)
     .put("max", cap.most?.text)
-  post_rule("/limits", cap.class, hour, body)
+  post_rule("/limits", cap.class, cap.hour, body)
   @day.caps.push(cap)
 }
 
-fn Play.void_one(edit self) {
-  if @day.happenings.is_empty() { return }
-  id = @one_of(@day.happenings.keys())
+fn Play.void(edit self, id: Int) {
   expect officer().post("/events/{id}/void", `{"reason":"a mistake"}`).status()
     == if @day.happenings[id].is_void { 409 } else { 204 }
-  @day.happenings[id].is_void = true
+  @day.void(id)
 }
 
 // ## Staff
 
-fn Play.deliver(edit self) {
-  plan: (Int, Int)? = if not @plans.is_empty() and @one_in(3) { @one_of(@plans) } else { none }
+fn Play.deliver(edit self, plan: (Int, Int)?) {
   class = plan?.1 else @one_of(model.classes)
   goods = @some_goods(class)
   place = @one_of(model.places)
   hour = @past_hour()
   body = scenes.delivery(goods.count, goods.size.text, class, place)
   reply = @staff.post("/deliveries", body.put("at", time_of(hour)).put("plan_id", plan?.0).finish())
-  if plan is some((id, _)) { _ = @day.bookings.swap_remove(id) }
+  if plan is some((id, _)) { @day.bookings[id].arrivals[reply.int_at("event_id")] = goods }
   cans = json.decode<List<Int>>(reply.json_at("container_ids"))
   expect cans.size == goods.count
   for can in cans { @day.cans[can] = Goods { ..copy goods, count: 1 } }
@@ -184,8 +214,7 @@ fn Play.note(edit self, happening: Happening, reply: Reply) {
   expect breaches_in(reply, "breaches") == @day.breaches_after(happening)
 }
 
-fn Play.plan(edit self) {
-  class = @one_of(model.classes)
+fn Play.plan(edit self, class: Int) {
   goods = @some_goods(class)
   (from, until) = @some_stay()
   room = @day.room_for(goods, from, until)
@@ -205,7 +234,8 @@ fn Play.plan(edit self) {
 fn Play.cancel(edit self) {
   if @plans.is_empty() { return }
   (id, _) = @one_of(@plans)
-  was_waiting = @day.bookings.swap_remove(id) is not none
+  was_waiting = @day.bookings[id].rest() is not none
+  if was_waiting { @day.bookings[id].is_canceled = true }
   expect @staff.delete("/plans/{id}").status() == if was_waiting { 204 } else { 404 }
 }
 
@@ -248,14 +278,17 @@ fn Play.compare_reports(edit self) {
   expect totals_in(@staff.get("/peaks?{window}")) == @day.peaks(from, until)
 
   expect breaches_in(@staff.get("/forecast"), "items") == @day.forecast()
-  holding = @day.bookings.keys().filter(id => @day.bookings[id].until > @day.now).sorted()
-  expect table_of(@staff.get("/plans"), "items", "id") == holding.map(id => "{id}")
+  @compare_plans()
 
   expect table_of(@staff.get("/containers"), "items", "id location_id condition")
     == @day.cans.keys().filter_map(can => {
       placed = try @day.can_at(can, @day.now)
       "{can} {placed.place} {placed.goods.state.name}"
     })
+}
+
+fn Play.compare_plans(self) {
+  expect table_of(@staff.get("/plans"), "items", "id count outstanding") == @day.plans()
 }
 
 fn suggested_by(reply: Reply) -> List<Int> {

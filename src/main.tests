@@ -56,6 +56,11 @@ test "a busy day agrees with a plain model" (seed: u64) {
   with_workshop(ann => busy_day.play(seed, ann))
 }
 
+test "a day of part deliveries and voids agrees with the model" (seed: u64) {
+  set_time_limit(10m)
+  with_workshop(ann => busy_day.play(seed, ann, :mostly_plans))
+}
+
 // Sends each request 20 times at once, and keeps them all slow by locking a table that they read.
 // A move that's sent meanwhile has to be saved before any of them ends.
 fn expect_move_saved_during(paths: [Str]) {

@@ -77,7 +77,24 @@ pub data Cap { place: Int, class: Int, kind: Kind, most: Measured?, hour: Int }
 pub data Recount { class: Int, open: Int = 100, waste: Int = 100, empty: Int = 0, hour: Int = 0 }
 pub data Apart { class: Int, other: Int, level: Level?, hour: Int }
 pub data Happening { cans: List<Int>, deed: Deed, hour: Int, is_void: Bool = false }
-pub data Booking { goods: Goods, place: Int, from: Int, until: Int }
+
+pub data Booking {
+  goods: Goods,
+  place: Int,
+  from: Int,
+  until: Int,
+  arrivals: Map<Int, Goods> = Map(),  // The deliveries that count against it, by their events' ids.
+  is_canceled: Bool = false,
+}
+
+fn Goods.nanos(self) -> Int { @size.nanos * @count }
+
+// What's still to come, as if it were all in one can.
+pub fn Booking.rest(self) -> Goods? {
+  nanos = @goods.nanos() - @arrivals.values().sum(each => each.nanos())
+  if @is_canceled or nanos <= 0 { return none }
+  Goods { class: @goods.class, size: Measured { text: "the rest", nanos } }
+}
 
 pub data Day {
   now: Int = 9,
@@ -120,7 +137,7 @@ fn Day.stock(self, hour: Int) -> List<Placed> { @cans.keys().filter_map(can => @
 fn Day.booked(self, hour: Int) -> List<Placed> {
   @bookings.values()
     .filter(booking => booking.from <= hour < booking.until)
-    .map(booking => Placed { goods: booking.goods, place: booking.place })
+    .filter_map(booking => Placed { goods: try booking.rest(), place: booking.place })
 }
 
 fn Day.total(self, stock: [Placed], place: Int, class: Int, kind: Kind, hour: Int) -> Int {
@@ -135,7 +152,7 @@ fn Day.total(self, stock: [Placed], place: Int, class: Int, kind: Kind, hour: In
       (_, state) => if kind == :total or kind.name == state.name { 100 } else { 0 }
     }
 
-    each.goods.size.nanos * each.goods.count * percent
+    each.goods.nanos() * percent
   })
 }
 
@@ -278,4 +295,29 @@ pub fn Day.room_for(self, goods: Goods, from: Int, until: Int) -> List<Int> {
   }
 
   left
+}
+
+pub fn Day.plans(self) -> List<Text> {
+  @bookings.filter_map((id, booking) => {
+    if booking.until <= @now { return none }
+    rest = try booking.rest()
+    "{id} {booking.goods.count} {shown(rest.class, rest.nanos() * 100)}"
+  })
+}
+
+// A delivery's booking gets it back, if a new booking for all of the rest would be accepted.
+pub fn Day.void(edit self, event: Int) {
+  if @happenings[event].is_void { return }
+  @happenings[event].is_void = true
+
+  id = copy @bookings.keys().first_where(each => @bookings[each].arrivals.has(event)) else return
+  var enlarged = @bookings[id], others = copy self
+  _ = enlarged.arrivals.swap_remove(event)
+  _ = others.bookings.swap_remove(id)
+  if enlarged.rest() is some(rest)
+      and not others.room_for(rest, max(enlarged.from, @now), enlarged.until).has(enlarged.place) {
+    return
+  }
+
+  @bookings[id] = enlarged
 }
