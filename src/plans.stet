@@ -71,8 +71,9 @@ fn add_plan(user: User, edit tx: Tx, new: NewPlan) -> Created<Added> {
   }
 
   // What's checked and held is what was asked for.
-  claim before save_plan(_, _, _, held, held_in) {
-    (held.class_id, held.size, held.count) == (new.class_id, new.size, new.count)
+  claim before save_plan(_, _, asked, held, held_in) {
+    asked == new
+      and (held.class_id, held.bulk) == (new.class_id, new.size.times(new.count))
       and held.condition == :sealed
       and (any database.now(_) returned now {
         inputs.is_stay_asked_for(held.period, new.from, new.until, now)
@@ -94,8 +95,7 @@ fn add_plan(user: User, edit tx: Tx, new: NewPlan) -> Created<Added> {
   load = Load {
     class_id: new.class_id,
     condition: :sealed,
-    size: new.size,
-    count: new.count,
+    bulk: new.size.times(new.count),
     period: stay,
   }
 
@@ -106,14 +106,14 @@ fn add_plan(user: User, edit tx: Tx, new: NewPlan) -> Created<Added> {
     )
   }
 
-  Created(save_plan(user, edit tx, new.product, load, location))
+  Created(save_plan(user, edit tx, new, load, location))
 }
 
-fn save_plan(user: User, edit tx: Tx, product: Str, load: Load, location: Location) -> Added {
+fn save_plan(user: User, edit tx: Tx, new: NewPlan, load: Load, location: Location) -> Added {
   row.required(tx.execute_one<Added>("""
     insert into {access.plans()}
       (product, class_id, size, count, location_id, starts_at, ends_at, planned_by)
-    values ({product}, {load.class_id}, {load.size}, {load.count}, {location.id},
+    values ({new.product}, {load.class_id}, {new.size}, {new.count}, {location.id},
       {load.period.from}, {load.period.until}, {access.account_id(user.id)})
     returning id
     """))

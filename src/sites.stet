@@ -1,12 +1,14 @@
 // Reads the rules and the stock for a window of time, for core/ to work on.
+import sql { Row }
 import server/db { Tx }
 import ./access
 import ./core/history { ContainerId }
 import ./core/period { Period }
-import ./core/place { Location }
+import ./core/place { Location, LocationId }
+import ./core/quantity { Quantity }
 import ./core/rules { ClassRule, Limit, Rulebook, Separation }
 import ./core/site { Site }
-import ./core/stock { Lot }
+import ./core/stock { ClassId, Condition, Lot }
 
 // What was recorded. Whatever is on site now has no end.
 pub fn recorded(edit tx: Tx, window: Period, without: ContainerId? = none) -> Site {
@@ -62,13 +64,35 @@ pub spec fn was_expected(building: Site, window: Period, without: ContainerId?) 
   }
 }
 
+data LotRow is Row {
+  location_id: LocationId,
+  inside: List<LocationId>,
+  class_id: ClassId,
+  condition: Condition,
+  size: Quantity,
+  count: Size,
+  period: Period,
+}
+
+fn LotRow.lot(self) -> Lot {
+  Lot {
+    location_id: @location_id,
+    inside: @inside,
+    class_id: @class_id,
+    condition: @condition,
+    bulk: @size.times(@count),
+    period: @period,
+  }
+}
+
 fn planned_lots(edit tx: Tx, window: Period) -> List<Lot> {
-  tx.all<Lot>("""
+  rows = tx.all<LotRow>("""
     select location_id, inside, class_id, 'sealed' as condition, size, count, starts_at, ends_at
     from {access.plans()} join {access.locations()} on location.id = plan.location_id
     where status = 'waiting'
       and tstzrange(starts_at, ends_at) && tstzrange({window.from}, {window.until})
     """)
+  rows.map(row => row.lot())
 }
 
 // A rule ends where the next change to it starts. Of two that start together, the later entry wins,
@@ -119,7 +143,7 @@ fn stored_lots(
   without: ContainerId?,
   with_empties: Bool,
 ) -> List<Lot> {
-  tx.all<Lot>("""
+  rows = tx.all<LotRow>("""
     select lot.*, location.inside
     from (
       select location_id, class_id, condition, size,
@@ -134,4 +158,5 @@ fn stored_lots(
     ) lot
     join {access.locations()} on location.id = lot.location_id
     """)
+  rows.map(row => row.lot())
 }

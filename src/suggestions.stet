@@ -40,7 +40,7 @@ fn suggest_for_delivery(_: User, request: Request, goods: Goods, stay: Stay) -> 
   claim before suggest(building, tried) {
     sites.was_expected(building, tried.period, none)
       and stay.is_asked_for(tried.period)
-      and (tried.class_id, tried.size, tried.count) == (goods.class_id, goods.size, goods.count)
+      and (tried.class_id, tried.bulk) == (goods.class_id, goods.size.times(goods.count))
       and tried.condition == :sealed
   }
 
@@ -58,8 +58,7 @@ fn suggest_for_delivery(_: User, request: Request, goods: Goods, stay: Stay) -> 
     load = Load {
       class_id: goods.class_id,
       condition: :sealed,
-      size: goods.size,
-      count: goods.count,
+      bulk: goods.size.times(goods.count),
       period: window,
     }
 
@@ -81,11 +80,10 @@ fn suggest_for_move(_: User, request: Request, id: ContainerId, stay: Stay) -> S
   claim before suggest(building, tried) {
     sites.was_expected(building, tried.period, id)
       and stay.is_asked_for(tried.period)
-      and tried.count == 1
       and any on_site(_, asked) returned found {
         asked == id
-          and (tried.class_id, tried.size, tried.condition)
-            == (found.class_id, found.size, found.condition)
+          and (tried.class_id, tried.bulk, tried.condition)
+            == (found.class_id, found.size.times(1), found.condition)
       }
   }
 
@@ -101,8 +99,7 @@ fn suggest_for_move(_: User, request: Request, id: ContainerId, stay: Stay) -> S
     load = Load {
       class_id: moving.class_id,
       condition: moving.condition,
-      size: moving.size,
-      count: 1,
+      bulk: moving.size.times(1),
       period: window,
     }
 

@@ -2,19 +2,13 @@
 import ./compliance { Breach }
 import ./period { Period }
 import ./place { Location }
-import ./quantity { Quantity }
+import ./quantity { Bulk }
 import ./rules { ClassRule, Limit, Separation }
 import ./site { Site }
 import ./stock { ClassId, Condition, Lot }
 
 // Containers that need somewhere to stay.
-pub data Load {
-  class_id: ClassId,
-  condition: Condition,
-  size: Quantity,
-  count: Size,
-  period: Period,
-}
+pub data Load { class_id: ClassId, condition: Condition, bulk: Bulk, period: Period }
 
 pub fn Load.put_in(self, location: Location) -> Lot {
   Lot {
@@ -22,8 +16,7 @@ pub fn Load.put_in(self, location: Location) -> Lot {
     inside: location.inside,
     class_id: @class_id,
     condition: @condition,
-    size: @size,
-    count: @count,
+    bulk: @bulk,
     period: @period,
   }
 }
@@ -109,8 +102,7 @@ pub proof fn never_overfills(
   require building.book.limits.has(limit) and limit.class_id == load.class_id
   require limit.scope == :total and limit.period.covers(at)
   require limit.location_id == location.id or location.inside.has(limit.location_id)
-  claim sealed_under(limit, building.lots, at) + load.size.amount() * load.count
-    <= limit.most.amount()
+  claim sealed_under(limit, building.lots, at) + load.bulk.amount() <= limit.most.amount()
 
   spec tally = class.tally(limit.location_id, :total)
   prove stock.counted(tally, building.lots + [load.put_in(location)], at) <= limit.most.amount()
@@ -123,7 +115,7 @@ spec fn sealed_under(limit: Limit, lots: [Lot], at: Moment) -> Int {
         and lot.class_id == limit.class_id
         and lot.condition == :sealed
         and lot.period.covers(at) {
-      lot.size.amount() * lot.count
+      lot.bulk.units * 100
     } else {
       0
     }

@@ -7,7 +7,7 @@ import ./samples {
 
 // Where two 5 l cans of paint could go.
 fn room_for(building: Site, stay: Period) -> List<Text> {
-  load = Load { class_id: paint, condition: :sealed, size: liters(5), count: 2, period: stay }
+  load = Load { class_id: paint, condition: :sealed, bulk: liters(5).times(2), period: stay }
   survey(building, load).filter(each => each.obstacles.is_empty()).map(each => each.location.name)
 }
 

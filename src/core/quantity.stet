@@ -52,6 +52,15 @@ pub fn Quantity.percent(self, percent: Percent) -> Amount {
 
 pub fn Quantity.amount(self) -> Amount { @percent(100) }
 
+// What any containers hold between them when they're full, whatever their sizes. It counts 10^-19
+// liters or kilograms, so each Percent of it is a whole Amount.
+pub data Bulk { units: i128 } where units >= 0
+
+pub fn Quantity.times(self, count: Size) -> Bulk { Bulk { units: @percent(1) * count } }
+
+pub fn Bulk.percent(self, percent: Percent) -> Amount { @units * percent }
+pub fn Bulk.amount(self) -> Amount { @percent(100) }
+
 pub Quantity is Shown {
   fn text(self) -> Text { "{@value.text().without_trailing_zeros()} {@unit.name}" }
 }
@@ -155,4 +164,9 @@ claim Unit.lb.size * 100_000_000 == 45_359_237 * Unit.kg.size and Unit.lb.size =
 pub proof fn nothing_is_rounded(quantity: Quantity, percent: Percent) {
   claim quantity.amount() == quantity.value.units * quantity.unit.size * 100
   claim quantity.percent(percent) * 100 == quantity.amount() * percent
+}
+
+pub proof fn a_bulk_is_its_containers(size: Quantity, count: Size, percent: Percent) {
+  claim size.times(count).percent(percent) == size.percent(percent) * count
+  claim size.times(count).amount() == size.amount() * count
 }

@@ -80,7 +80,7 @@ test "a size that's typed, saved, counted and printed agrees with long multiplic
     }
 
     saved = "{try Quantity.read("{typed} {unit.name}")}"
-    printed = unit.measure.show((try Quantity.read(saved)).percent(percent) * count)
+    printed = unit.measure.show((try Quantity.read(saved)).times(count).percent(percent))
     expect Unbounded.read(try printed.strip_suffix(" {base}"))
       == try Unbounded.read("{digits}e-{places}")
   }

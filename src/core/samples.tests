@@ -51,8 +51,7 @@ pub fn can(class_id: ClassId, size: Value, location: Location, time: Period) -> 
     inside: location.inside,
     class_id,
     condition: :sealed,
-    size: liters(size),
-    count: 1,
+    bulk: liters(size).times(1),
     period: time,
   }
 }

@@ -3,7 +3,7 @@ import json { Json }
 import sql { Row }
 import ./period { Period }
 import ./place { LocationId }
-import ./quantity { Percent, Quantity }
+import ./quantity { Bulk, Percent }
 import ./timeline { Span }
 
 pub type ClassId = distinct Int
@@ -24,18 +24,15 @@ pub data Counting {
 pub Counting is Json
 pub Counting is Row
 
-// Containers that are alike, and are in one place for the same period.
+// Containers of one class and condition, which are in one place for the same period.
 pub data Lot {
   location_id: LocationId,
   inside: List<LocationId>,  // The locations around that one.
   class_id: ClassId,
   condition: Condition,
-  size: Quantity,
-  count: Size,
+  bulk: Bulk,
   period: Period,
 }
-
-pub Lot is Row
 
 pub fn Lot.is_in(self, location_id: LocationId) -> Bool {
   @location_id == location_id or @inside.has(location_id)
@@ -64,7 +61,7 @@ fn Tally.percent(self, condition: Condition) -> Percent {
 pub spec fn counted(tally: Tally, lots: [Lot], at: Moment) -> Int {
   lots.sum(lot => {
     if lot.class_id == tally.class_id and lot.is_in(tally.location_id) and lot.period.covers(at) {
-      lot.size.percent(tally.percent(lot.condition)) * lot.count
+      lot.bulk.units * tally.percent(lot.condition)
     } else {
       0
     }
@@ -81,7 +78,7 @@ pub fn Tally.spans(self, lots: [Lot]) -> List<Span> {
     }
 
     if lot.class_id != @class_id or not lot.is_in(@location_id) { continue }
-    amount = lot.size.percent(@percent(lot.condition)) * lot.count
+    amount = lot.bulk.percent(@percent(lot.condition))
     if amount != 0 { spans.push(Span { period: lot.period, amount }) }
   }
 

@@ -1,5 +1,5 @@
 import ./hours { during }
-import ./quantity { Measure }
+import ./quantity { Measure, Quantity }
 
 test "a tally counts its own class, inside its own location, by its scope" {
   (room, cabinet, paint) = (LocationId(1), LocationId(2), ClassId(1))
@@ -8,8 +8,7 @@ test "a tally counts its own class, inside its own location, by its scope" {
     inside: [room],
     class_id: paint,
     condition: :open,
-    size: Quantity { value: 5, unit: :l },
-    count: 3,
+    bulk: Quantity { value: 5, unit: :l }.times(3),
     period: during(0),
   }
 
