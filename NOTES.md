@@ -6,14 +6,13 @@
 - **When will today's stock be gone?** Nobody can know, so a suggestion supposes that it all stays, even if it came under a plan with an end. That may miss room that will be free, but never counts on room that won't be.
 - **Does another class's breach rule a location out?** Yes. A location is only suggested if every rule of its cabinet, room, floor and building holds, whatever the class.
 - **May a class go where it has no limit?** Yes. To keep a class out of a location, the officer sets a limit of 0.
-- **Should part of a delivery, or a mistaken one, end its plan?** Today it does. If one can of ten arrives and names the plan, or the delivery is voided, the room for the rest can be promised again. The plan could instead hold what hasn't come, but then a short delivery would hold room until someone cancels it.
 - **Should a plan leave room for its cans to be opened?** Today it's checked as sealed, so if open cans count for more than their size, opening one can break the limit during the stay. The check could use the class's highest percentage, and would then turn more deliveries away.
 - **May a move or a removal be dated before its delivery?** Today it may, in case the delivery was booked in late. So a removal with the wrong year takes its containers, and their breaches, out of all history until an officer voids it. Refusing it would also refuse some real ones.
 - **Should a garbled record be saved anyway?** Today a move gets 400, and has to be sent again, if it lists a container twice, names an unknown one or is dated over five minutes ahead. It could instead be saved for the known containers, as of now.
 
 ## Rules that must always hold
 1. A location that's suggested, or held for a plan, is within the limits of its cabinet, room, floor and building for the whole stay, and puts nothing beside a class that it must be kept from.
-2. The same room is never promised to two planned deliveries.
+2. Room stays held for whatever part of a plan is still to come, and the same room is never promised twice.
 3. Container sizes are converted exactly before they're added. Nothing is ever rounded.
 4. A move that has really happened is always recorded, once, even when it breaks a limit.
 5. Every time that a limit was exceeded is reported, with how long it lasted, however brief it was.
@@ -31,8 +30,11 @@
 - Moving a removed container brings it back. A move or a removal that's dated before its delivery counts, and the delivery doesn't undo it.
 - Opening waste leaves it waste. An empty that's opened or made waste counts again, as if it had been refilled.
 - A record's reply lists all breaches since its `at`, in and around the places where its containers have been since then, whatever caused them.
-- A void event stays in the log, but leaves every report. Voiding a delivery means that its containers never existed, and doesn't reopen its plan.
-- A planned delivery is counted as sealed. Its plan holds room even if it's late. A delivery that names the plan ends all of it, so name it only with the last part.
+- A void event stays in the log, but leaves every report. Voiding a delivery means that its containers never existed.
+- A planned delivery is counted as sealed. Its plan holds room even if it's late.
+- A plan holds its planned amount, less that of the deliveries that name it, whatever their size and wherever they're put. It ends when nothing is outstanding, so a short delivery holds room until the plan is canceled or its stay is over. A delivery is recorded even if it brings too much, or its plan has ended.
+- Voiding a delivery gives its amount back to its plan, even a complete one, if the enlarged plan passes a new plan's check for the rest of its stay. Any excess that came is set against it first. If the check fails, or the plan was canceled or its stay is over, the void succeeds, and that amount is never given back.
+- A plan that ended before plans had an `outstanding` stays ended.
 - A breach is cut to the report's window, and its `seconds` are rounded up. One that outlasts a change to its rule is reported once, with the `max` and `peak` from when it was furthest over.
 - Totals and peaks leave out a zero that has no limit. `/containers?location_id=` lists only what's directly in that location.
 - Reports take turns, so that they can't hold up a move. Each copy works on four requests for `/breaches` or `/peaks` at a time, and four for totals, forecasts or suggestions. One that has waited 25 s gets 503 `busy`.

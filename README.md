@@ -41,7 +41,7 @@ Send a bearer token and JSON. Fields in brackets are optional, and times are RFC
 | `/deliveries` | product, class_id, size, location_id, [count, at, plan_id] | Each of these six replies with the containers' ids and any `breaches`. |
 | `/moves` | container_ids, location_id, [at] | |
 | `/openings`, `/empties`, `/waste`, `/removals` | container_ids, [at] | A removal takes them out of the building. |
-| `/plans` | product, class_id, size, location_id, [count, from, until] | Holds the room, or gets 409 `no_room`. `DELETE /plans/:id` cancels it. |
+| `/plans` | product, class_id, size, location_id, [count, from, until] | Holds the room, or gets 409 `no_room`. Each delivery that names it takes its own amount off what's held. `DELETE /plans/:id` cancels it. |
 
 | Anyone signed in gets | With | |
 |-|-|-|
@@ -53,9 +53,10 @@ Send a bearer token and JSON. Fields in brackets are optional, and times are RFC
 | `/containers/:id/suggestions` | [from, until] | The same, to check a move before it's made. |
 | `/containers` | [location_id, class_id, condition] | Those on site. |
 | `/events`, `/containers/:id/events` | [from], for the first | What was recorded, and by whom. |
-| `/plans`, `/locations`, `/classes`, `/counting-rules`, `/limits`, `/separations` | | The last three list every change. An officer also gets `/accounts`. |
+| `/plans` | | Those that hold room, with the amount that's `outstanding`. `size` and `count` are as planned. |
+| `/locations`, `/classes`, `/counting-rules`, `/limits`, `/separations` | | The last three list every change. An officer also gets `/accounts`. |
 
-The lists in the last three rows come 100 at a time. Pass a reply's `next` as `after` for more.
+The lists in the last four rows come 100 at a time. Pass a reply's `next` as `after` for more.
 
 ## What's proved, and what's tested
 These are proved, for any rules, stock and events that are read from the database:

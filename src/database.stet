@@ -213,5 +213,16 @@ pub Migrations is db.Schema {
         alter table account add constraint admin_has_no_saved_token check (id <> 1 or token_hash is null)
         """,
     ).ignorable(),
+    // `delivered` is a quantity.Bulk, and plans.Status says what each status means.
+    db.step(
+      "plan_counts_its_deliveries",
+      """
+        alter table plan
+          add delivered numeric(39) not null default 0 check (delivered >= 0),
+          drop constraint plan_status_check,
+          add check (status in ('waiting', 'complete', 'canceled', 'delivered'))
+        """,
+    ),
+    db.step("delivery_names_its_plan", "alter table event add plan_id bigint references plan"),
   ]
 }

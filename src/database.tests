@@ -100,3 +100,24 @@ test "an upgrade ends a token that was saved for the admin, and keeps the others
     expect test_db.rows("select name from account where token_hash is not null") == [["ann"]]
   })
 }
+
+test "after an upgrade, a plan that had ended stays ended, and one that was waiting holds it all" {
+  old_rows: Sql = """
+    insert into location values (2, 'floor', 'Ground', 'ground', array[1]);
+    insert into location values (3, 'room', 'Store', 'store', array[1, 2]);
+    with added as (insert into class values (1, 'Solvent', 'solvent', 'volume'))
+    insert into counting_change values (1, 1, 100, 100, 0, to_timestamp(0), 1);
+    insert into plan (product, class_id, size, count, location_id, starts_at, status, planned_by)
+    select 'Thinner', 1, '5 us_gal', 2, 3, now(), unnest(array['delivered', 'canceled', 'waiting']), 1
+    """
+  test_db.run(main.main, Migrations.steps[..24], inserts: [old_rows], () => {
+    admin = scenes.officer()
+    for id in 1..=3 {
+      expect scenes.table_of(admin.get("/plans"), "items", "id outstanding") == ["3 37.85411784 l"]
+      body = scenes.delivery(1, "5 l", solvent, store).put("plan_id", id).finish()
+      event_id = admin.post("/deliveries", body).int_at("event_id")
+      expect scenes.table_of(admin.get("/plans"), "items", "id") == ["3"]
+      expect admin.post("/events/{event_id}/void", `{"reason":"a mistake"}`).status() == 204
+    }
+  })
+}

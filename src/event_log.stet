@@ -10,7 +10,9 @@ import ./access { Officer, Paging, User }
 import ./containers
 import ./core/history { Action, ContainerId }
 import ./core/place { LocationId }
+import ./core/quantity { Quantity }
 import ./inputs { Time }
+import ./plans
 
 pub fn add_routes(edit router: http.Router<Text>) {
   router.read("GET /events", list_events)
@@ -74,4 +76,20 @@ fn void_event(officer: Officer, edit tx: Tx, id: Int, voiding: Voiding) {
 
   // A void delivery also takes away the stays from any move that's dated before it.
   containers.rebuild_stays(edit tx, entry.container_ids, since: inputs.earliest)
+  if planned_delivery(edit tx, id) is some(delivery) {
+    plans.give_back(edit tx, delivery.plan_id, delivery.size.times(delivery.count))
+  }
+}
+
+data PlannedDelivery is Row { plan_id: Int, size: Quantity, count: Size }
+
+fn planned_delivery(edit tx: Tx, event_id: Int) -> PlannedDelivery? {
+  tx.one<PlannedDelivery>("""
+    select plan_id, size, count(*)
+    from {access.events()}
+    join {access.event_containers()} on event_id = event.id
+    join {access.containers()} on container.id = container_id
+    where event.id = {event_id} and plan_id is not null
+    group by plan_id, size
+    """)
 }

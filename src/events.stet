@@ -44,14 +44,16 @@ fn record_delivery(user: User, edit tx: Tx, new: NewDelivery) -> Outcome {
   classes.named_by(edit tx, "class_id", new.class_id).check_measure("size", new.size)
   location = locations.named_by(edit tx, "location_id", new.location_id)
   at = inputs.time_of_event(new.at, database.now(edit tx))
-  if new.plan_id is some(id) { plans.mark_delivered(edit tx, id, new.class_id) }
+  if new.plan_id is some(id) {
+    plans.count_delivery(edit tx, id, new.class_id, new.size.times(new.count))
+  }
 
   ids = tx.execute_all<ContainerId>("""
     insert into {access.containers()} (product, class_id, size)
     select {new.product}, {new.class_id}, {new.size} from generate_series(1, {new.count})
     returning id
     """)
-  save(user, edit tx, Event { action: :delivered, at, location_id: location.id }, ids)
+  save(user, edit tx, Event { action: :delivered, at, location_id: location.id }, ids, new.plan_id)
 }
 
 type Selection = List<ContainerId> where 1 <= it.size <= inputs.max_containers
@@ -89,7 +91,13 @@ fn record(user: User, edit tx: Tx, action: Action, new: NewEvent) -> Outcome {
   save(user, edit tx, Event { action, at }, new.container_ids)
 }
 
-fn save(user: User, edit tx: Tx, event: Event, ids: [ContainerId]) -> Outcome {
+fn save(
+  user: User,
+  edit tx: Tx,
+  event: Event,
+  ids: [ContainerId],
+  plan_id: Int? = none,
+) -> Outcome {
   // The saved stays are worked out again, from no later than the event.
   claim if succeeds {
     any containers.rebuild_stays(_, rebuilt, since) returned _ {
@@ -98,8 +106,9 @@ fn save(user: User, edit tx: Tx, event: Event, ids: [ContainerId]) -> Outcome {
   }
 
   event_id = row.required(tx.execute_one<Int>("""
-    insert into {access.events()} (action, at, location_id, recorded_by)
-    values ({event.action}, {event.at}, {event.location_id}, {access.account_id(user.id)})
+    insert into {access.events()} (action, at, location_id, plan_id, recorded_by)
+    values ({event.action}, {event.at}, {event.location_id}, {plan_id},
+      {access.account_id(user.id)})
     returning id
     """))
   tx.execute("""

@@ -26,12 +26,16 @@ import ./reports
 import ./sites
 import ./suggestions
 
-// Nothing saves a plan without the check that add_plan's claims describe.
+// Nothing saves a plan, or changes how much it holds, except as these functions' claims describe.
 claim never uses plans.save_plan except [plans.add_plan]
+claim never uses plans.save_order except [plans.count_delivery, plans.give_back]
 
 // Reading the building's stock takes a connection for a while, so only a few requests do it at
 // once. The exceptions are writes, which mustn't wait behind reports.
-claim before sites.recorded(_, _, _) inside slots.run_when_free, plans.add_plan, receipts.receipt {
+claim before sites.recorded(_, _, _) inside slots.run_when_free,
+    plans.add_plan,
+    plans.give_back,
+    receipts.receipt {
   true
 }
 

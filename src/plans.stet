@@ -1,4 +1,4 @@
-// A plan holds room for a delivery, until that arrives, the plan is canceled or its stay ends.
+// A plan holds room for what's still to come of a delivery, until it's canceled or its stay ends.
 import error
 import json { Json }
 import sql { Row }
@@ -8,9 +8,11 @@ import server/row
 import server/verbs { Verbs }
 import ./access { Paging, User }
 import ./classes
+import ./core/order { Order }
+import ./core/period { Period }
 import ./core/place { Location, LocationId }
 import ./core/placement { Load }
-import ./core/quantity { Quantity }
+import ./core/quantity { Bulk, Measure, Quantity }
 import ./core/stock { ClassId }
 import ./database
 import ./inputs { ContainerSize, Count, Name, Time }
@@ -23,28 +25,64 @@ pub fn add_routes(edit router: http.Router<Text>) {
   router.change("DELETE /plans/:id", cancel_plan)
 }
 
-data Plan {
+type Status =
+  | waiting
+  | complete  // Nothing is outstanding, unless a delivery is voided.
+  | canceled
+  | delivered  // It was ended for good, by a build that didn't count its deliveries.
+
+Status is Row
+
+data Plan is Row {
+  id: Int,
+  product: Text,
+  class_id: ClassId,
+  measure: Measure,
+  order: Order,
+  location_id: LocationId,
+  period: Period,
+  status: Status,
+  planned_by: Int,
+}
+
+fn all_plans() -> sql.Rows<Plan> {
+  "select plan.*, measure from {access.plans()} join {access.classes()} on class.id = class_id"
+}
+
+data PlanView {
   id: Int,
   product: Text,
   class_id: ClassId,
   size: Quantity,
   count: Int,
+  outstanding: Text,
   location_id: LocationId,
   from: Moment,
   until: Moment?,
   planned_by: Int,
 }
 
-Plan is Json { writes_null = true }
+PlanView is Json { writes_null = true }
 
-Plan is Row {
-  from as "starts_at"
-  until as "ends_at"
+fn PlanView.of(plan: Plan) -> PlanView {
+  PlanView {
+    id: plan.id,
+    product: plan.product,
+    class_id: plan.class_id,
+    size: plan.order.size,
+    count: plan.order.count,
+    outstanding: plan.measure.show(plan.order.outstanding().amount()),
+    location_id: plan.location_id,
+    from: plan.period.from,
+    until: plan.period.until,
+    planned_by: plan.planned_by,
+  }
 }
 
-fn list_plans(_: User, paging: Paging) -> Page<Plan> {
-  holding = access.plans().where("status = 'waiting' and (ends_at is null or ends_at > now())")
-  db.page<Plan>(holding, "id", paging.page())
+fn list_plans(_: User, paging: Paging) -> Page<PlanView> {
+  holding = all_plans().where("status = 'waiting' and (ends_at is null or ends_at > now())")
+  page = db.page<Plan>(holding, "id", paging.page())
+  Page { items: page.items.map(PlanView.of), next: page.next }
 }
 
 data NewPlan {
@@ -126,12 +164,78 @@ fn cancel_plan(_: User, edit tx: Tx, id: Int) {
     """)
 }
 
+// ## Deliveries that name a plan
+
+fn find_plan(edit tx: Tx, id: Int) -> Plan? { tx.find<Plan>(all_plans(), id) }
+
+fn Plan.has_ended_for_good(self) -> Bool { @status is :canceled | :delivered }
+
 // Goods may turn up for a plan that has already ended, so that's no reason to refuse them.
-pub fn mark_delivered(edit tx: Tx, id: Int, class_id: ClassId) {
-  planned = tx.one<ClassId>("select class_id from {access.plans()} where id = {id}")
-  if planned != class_id {
-    fail inputs.invalid("plan_id", "isn't a plan for this class")
+pub fn count_delivery(edit tx: Tx, id: Int, class_id: ClassId, brought: Bulk) {
+  // The plan gives up the room for what came, and no more.
+  claim before save_order(_, saved_id, saved) {
+    saved_id == id and any find_plan(_, asked) returned some(found) {
+      asked == id and saved.to_come() == max(found.order.to_come() - brought.units, 0)
+    }
   }
 
-  tx.execute("update {access.plans()} set status = 'delivered' where id = {id}")
+  if find_plan(edit tx, id) is some(plan) and plan.class_id == class_id {
+    if not plan.has_ended_for_good() { save_order(edit tx, id, plan.order.after_delivery(brought)) }
+  } else {
+    fail inputs.invalid("plan_id", "isn't a plan for this class")
+  }
+}
+
+// Call this once a void delivery has left the stock, or it would be in its own plan's way.
+pub fn give_back(edit tx: Tx, id: Int, brought: Bulk) {
+  // Whatever the plan gains fits, for the rest of its stay, beside the stock and all that's held.
+  claim before save_order(_, saved_id, saved) {
+    saved_id == id and any find_plan(_, asked) returned some(found) {
+      asked == id
+        and saved.delivered.units == found.order.delivered.units - brought.units
+        and (saved.to_come() == found.order.to_come()
+          or any has_room(_, checked, more) returned true {
+            checked == found and saved.to_come() == found.order.to_come() + more.units
+          })
+    }
+  }
+
+  plan = find_plan(edit tx, id) else panic("a delivery's plan is never deleted")
+  if plan.has_ended_for_good() { return }
+
+  enlarged = plan.order.after_void(brought)
+  extra = Bulk { units: enlarged.outstanding().units - plan.order.outstanding().units }
+  if extra.units == 0 or has_room(edit tx, plan, extra) { save_order(edit tx, id, enlarged) }
+}
+
+// A new plan's check, for the rest of this one's stay. What it holds already is among what's
+// expected.
+fn has_room(edit tx: Tx, plan: Plan, extra: Bulk) -> Bool {
+  claim if succeeds and result {
+    any placement.obstacles(building, tried, tried_in) returned _ {
+      placement.fits(building, tried, tried_in)
+        and sites.was_expected(building, tried.period, none)
+        and (tried.class_id, tried.bulk) == (plan.class_id, extra)
+        and tried.condition == :sealed
+        and (any database.now(_) returned now {
+          tried.period.from == max(plan.period.from, now)
+            and tried.period.until == plan.period.until
+        })
+        and any locations.named_by(_, _, id) returned named {
+          id == plan.location_id and named == tried_in
+        }
+    }
+  }
+
+  rest = plan.period.overlap(Period { from: database.now(edit tx) }) else return false
+  load = Load { class_id: plan.class_id, condition: :sealed, bulk: extra, period: rest }
+  location = locations.named_by(edit tx, "location_id", plan.location_id)
+  placement.obstacles(sites.expected(edit tx, rest), load, location).is_empty()
+}
+
+fn save_order(edit tx: Tx, id: Int, saved: Order) {
+  status: Status = if saved.outstanding().units > 0 { :waiting } else { :complete }
+  tx.must_change(
+    "update {access.plans()} set delivered = {saved.delivered}, status = {status} where id = {id}"
+  )
 }

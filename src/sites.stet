@@ -3,6 +3,7 @@ import sql { Row }
 import server/db { Tx }
 import ./access
 import ./core/history { ContainerId }
+import ./core/order { Order }
 import ./core/period { Period }
 import ./core/place { Location, LocationId }
 import ./core/quantity { Quantity }
@@ -64,35 +65,29 @@ pub spec fn was_expected(building: Site, window: Period, without: ContainerId?) 
   }
 }
 
-data LotRow is Row {
+data PlannedLot is Row {
   location_id: LocationId,
   inside: List<LocationId>,
   class_id: ClassId,
-  condition: Condition,
-  size: Quantity,
-  count: Size,
+  order: Order,
   period: Period,
 }
 
-fn LotRow.lot(self) -> Lot {
-  Lot {
-    location_id: @location_id,
-    inside: @inside,
-    class_id: @class_id,
-    condition: @condition,
-    bulk: @size.times(@count),
-    period: @period,
-  }
-}
-
 fn planned_lots(edit tx: Tx, window: Period) -> List<Lot> {
-  rows = tx.all<LotRow>("""
-    select location_id, inside, class_id, 'sealed' as condition, size, count, starts_at, ends_at
+  rows = tx.all<PlannedLot>("""
+    select location_id, inside, class_id, size, count, delivered, starts_at, ends_at
     from {access.plans()} join {access.locations()} on location.id = plan.location_id
     where status = 'waiting'
       and tstzrange(starts_at, ends_at) && tstzrange({window.from}, {window.until})
     """)
-  rows.map(row => row.lot())
+  rows.map(row => Lot {
+    location_id: row.location_id,
+    inside: row.inside,
+    class_id: row.class_id,
+    condition: :sealed,
+    bulk: row.order.outstanding(),
+    period: row.period,
+  })
 }
 
 // A rule ends where the next change to it starts. Of two that start together, the later entry wins,
@@ -137,13 +132,23 @@ fn separations(edit tx: Tx, window: Period) -> List<Separation> {
     """)
 }
 
+data StoredLot is Row {
+  location_id: LocationId,
+  inside: List<LocationId>,
+  class_id: ClassId,
+  condition: Condition,
+  size: Quantity,
+  count: Size,
+  period: Period,
+}
+
 fn stored_lots(
   edit tx: Tx,
   window: Period,
   without: ContainerId?,
   with_empties: Bool,
 ) -> List<Lot> {
-  rows = tx.all<LotRow>("""
+  rows = tx.all<StoredLot>("""
     select lot.*, location.inside
     from (
       select location_id, class_id, condition, size,
@@ -158,5 +163,12 @@ fn stored_lots(
     ) lot
     join {access.locations()} on location.id = lot.location_id
     """)
-  rows.map(row => row.lot())
+  rows.map(row => Lot {
+    location_id: row.location_id,
+    inside: row.inside,
+    class_id: row.class_id,
+    condition: row.condition,
+    bulk: row.size.times(row.count),
+    period: row.period,
+  })
 }

@@ -56,6 +56,13 @@ pub fn Quantity.amount(self) -> Amount { @percent(100) }
 // liters or kilograms, so each Percent of it is a whole Amount.
 pub data Bulk { units: i128 } where units >= 0
 
+pub Bulk is StandIn {
+  fn stand_in(self) -> i128 { @units }
+  fn from_stand_in(take units: i128) -> Bulk? {
+    if units >= 0 { Bulk { units } } else { none }
+  }
+}
+
 pub fn Quantity.times(self, count: Size) -> Bulk { Bulk { units: @percent(1) * count } }
 
 pub fn Bulk.percent(self, percent: Percent) -> Amount { @units * percent }
