@@ -4,7 +4,7 @@ import tasks
 import server/scenarios { becomes_true }
 import ./scenes {
   aerosol, deliver, delivery, ground, keep_apart, move_to, post_event, red_cabinet, set_limit, skip,
-  solvent, spray_room, store, table_of, today_at, with_workshop, yellow_cabinet,
+  solvent, spray_room, store, table_of, today_at, with_two_rooms, with_workshop, yellow_cabinet,
 }
 
 with scenarios
@@ -79,6 +79,40 @@ test "a move from a clock that's a little fast is recorded as happening now" {
   with_workshop(ann => {
     _ = deliver(ann, 1, "5 l", solvent, store)
     expect move_to(ann, [1], red_cabinet, "09:04").text_at("at") < today_at("09:01")
+  })
+}
+
+test "a removal with the wrong year is refused, and its breach stays" {
+  with_two_rooms(ann => {
+    delivered_at = deliver(ann, 2, "30 l", solvent, store).text_at("at")
+    early = ann.post("/removals", `{"container_ids":[1,2],"at":"2026-03-01T09:00:00Z"}`)
+    expect table_of(ann.get("/breaches"), "items", "location_id rule.peak until")
+      == ["{store} 60 l null"]
+    expect early.status() == 400 and early.text_at("field") == "at"
+    expect early.text_at("error")
+      == "at: can't be before container 1 was delivered, at {delivered_at}"
+    expect table_of(ann.get("/containers"), "items", "id") == ["1", "2"]
+    expect table_of(ann.get("/events"), "items", "action") == ["delivered"]
+
+    removal = post_event(ann, "/removals", [1, 2])
+    expect removal.status() == 201
+    expect table_of(ann.get("/breaches"), "items", "location_id rule.peak until")
+      == ["{store} 60 l {removal.text_at("at")}"]
+  })
+}
+
+test "a removal may be as early as its last delivery, and a move may be earlier" {
+  with_workshop(ann => {
+    skip(8h)
+    for at in ["10:00", "12:00", "11:00"] { _ = deliver(ann, 1, "5 l", solvent, store, at) }
+    expect move_to(ann, [2], spray_room, "09:30").status() == 201
+    expect table_of(ann.get("/totals?at={today_at("09:30")}"), "items", "location_id amount")
+      .has("{spray_room} 5 l")
+
+    early = ann.post("/removals", `{"container_ids":[1,2,3],"at":"2027-03-01T11:59:59.999999Z"}`)
+    expect early.contains("container 2 was delivered, at {today_at("12:00")}")
+    expect post_event(ann, "/removals", [1, 2, 3], "12:00").status() == 201
+    expect ann.get("/containers").int_at("items.size") == 0
   })
 }
 
