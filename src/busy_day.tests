@@ -201,8 +201,13 @@ fn Play.handle(edit self) {
   never_came = @day.happenings.values()
     .filter(each => each.is_void and each.deed is :deliver(_))
     .flat_map(each => each.cans)
+  came_later = @day.happenings.values()
+    .filter(each => each.hour > hour and each.deed is :deliver(_))
+    .flat_map(each => each.cans)
   if cans.any(can => never_came.has(can)) {
     expect reply.status() == 400
+  } else if deed == :remove and cans.any(can => came_later.has(can)) {
+    expect reply.status() == 400 and reply.text_at("field") == "at"
   } else {
     @note(Happening { cans, deed, hour }, reply)
   }
