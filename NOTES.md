@@ -7,7 +7,7 @@
 - **Does another class's breach rule a location out?** Yes. A location is only suggested if every rule of its cabinet, room, floor and building holds, whatever the class.
 - **May a class go where it has no limit?** Yes. To keep a class out of a location, the officer sets a limit of 0.
 - **Should a plan leave room for its cans to be opened?** Today it's checked as sealed, so if open cans count for more than their size, opening one can break the limit during the stay. The check could use the class's highest percentage, and would then turn more deliveries away.
-- **May a move or a removal be dated before its delivery?** Today it may, in case the delivery was booked in late. So a removal with the wrong year takes its containers, and their breaches, out of all history until an officer voids it. Refusing it would also refuse some real ones.
+- **Should an emptying that's dated before its delivery be refused, as a removal is?** Today it's accepted, and so is such an opening or waste entry. The container then arrives in that condition, so where that counts for less, a wrong year hides its breaches until an officer voids the record.
 - **Should a garbled record be saved anyway?** Today a move gets 400, and has to be sent again, if it lists a container twice, names an unknown one or is dated over five minutes ahead. It could instead be saved for the known containers, as of now.
 
 ## Rules that must always hold
@@ -27,7 +27,8 @@
 - A new rule starts now or later, and lasts until the next change to it. Of two that start together, the one entered last wins. A class's first counting rule also covers the past.
 - Events can be entered late, back to 1970, and in any order. They count by their `at`, and then by the order of entry. One that's dated up to five minutes ahead is taken as now, and one further ahead is refused.
 - Containers can be recorded directly on a floor or in the building, but are only suggested or planned for rooms and cabinets.
-- Moving a removed container brings it back. A move or a removal that's dated before its delivery counts, and the delivery doesn't undo it.
+- Moving a removed container brings it back. A move that's dated before its delivery counts, and the delivery doesn't undo it.
+- A removal that's dated before the delivery of any of its containers gets 400 on `at`, which gives the one that came last, and when. One at that very time is accepted. An earlier one that's already saved counts until it's voided.
 - Opening waste leaves it waste. An empty that's opened or made waste counts again, as if it had been refilled.
 - A record's reply lists all breaches since its `at`, in and around the places where its containers have been since then, whatever caused them.
 - A void event stays in the log, but leaves every report. Voiding a delivery means that its containers never existed.

@@ -41,15 +41,21 @@ fn list_containers(_: User, filter: Filter, paging: Paging) -> Page<OnSite> {
   db.page<OnSite>(rows, "id", paging.page())
 }
 
+pub data Delivered { container_id: ContainerId, at: Moment }
+Delivered is Row
+
 // Fails with 400, naming the request's `field`, unless each id is a different container's.
-pub fn check_ids(edit tx: Tx, field: Str, ids: [ContainerId]) {
-  known = tx.all<ContainerId>("""
-    select container_id from {access.event_containers()} join {access.events()} on event.id = event_id
+pub fn named_by(edit tx: Tx, field: Str, ids: [ContainerId]) -> List<Delivered> {
+  known = tx.all<Delivered>("""
+    select container_id, at
+    from {access.event_containers()} join {access.events()} on event.id = event_id
     where container_id = any({ids}) and action = 'delivered' and voided_at is null
     """)
   if known.size != ids.size {
     fail inputs.invalid(field, "must be delivered containers, each listed once")
   }
+
+  known
 }
 
 data ContainerEvent is Row { container_id: ContainerId, event: Event }

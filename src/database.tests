@@ -101,16 +101,19 @@ test "an upgrade ends a token that was saved for the admin, and keeps the others
   })
 }
 
+const old_store: Sql = """
+  insert into location values (2, 'floor', 'Ground', 'ground', array[1]);
+  insert into location values (3, 'room', 'Store', 'store', array[1, 2]);
+  with added as (insert into class values (1, 'Solvent', 'solvent', 'volume'))
+  insert into counting_change values (1, 1, 100, 100, 0, to_timestamp(0), 1)
+  """
+
 test "after an upgrade, a plan that had ended stays ended, and one that was waiting holds it all" {
-  old_rows: Sql = """
-    insert into location values (2, 'floor', 'Ground', 'ground', array[1]);
-    insert into location values (3, 'room', 'Store', 'store', array[1, 2]);
-    with added as (insert into class values (1, 'Solvent', 'solvent', 'volume'))
-    insert into counting_change values (1, 1, 100, 100, 0, to_timestamp(0), 1);
+  old_plans: Sql = """
     insert into plan (product, class_id, size, count, location_id, starts_at, status, planned_by)
     select 'Thinner', 1, '5 us_gal', 2, 3, now(), unnest(array['delivered', 'canceled', 'waiting']), 1
     """
-  test_db.run(main.main, Migrations.steps[..24], inserts: [old_rows], () => {
+  test_db.run(main.main, Migrations.steps[..24], inserts: [old_store, old_plans], () => {
     admin = scenes.officer()
     for id in 1..=3 {
       expect scenes.table_of(admin.get("/plans"), "items", "id outstanding") == ["3 37.85411784 l"]
@@ -119,5 +122,21 @@ test "after an upgrade, a plan that had ended stays ended, and one that was wait
       expect scenes.table_of(admin.get("/plans"), "items", "id") == ["3"]
       expect admin.post("/events/{event_id}/void", `{"reason":"a mistake"}`).status() == 204
     }
+  })
+}
+
+test "an old removal that's dated before its delivery still counts, until it's voided" {
+  old_removal: Sql = """
+    insert into container (product, class_id, size) values ('Thinner', 1, '5 l');
+    insert into event (action, at, location_id, recorded_by)
+    values ('delivered', now(), 3, 1), ('removed', now() - interval '1 year', null, 1);
+    insert into event_container values (1, 1), (2, 1)
+    """
+  test_db.run(main.main, Migrations.steps[..24], inserts: [old_store, old_removal], () => {
+    admin = scenes.officer()
+    expect scenes.post_event(admin, "/openings", [1]).status() == 201
+    expect admin.get("/peaks").int_at("items.size") == 0
+    expect admin.post("/events/2/void", `{"reason":"wrong year"}`).status() == 204
+    expect scenes.table_of(admin.get("/containers"), "items", "id condition") == ["1 open"]
   })
 }

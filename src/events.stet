@@ -61,7 +61,7 @@ type Selection = List<ContainerId> where 1 <= it.size <= inputs.max_containers
 data NewMove is Json { container_ids: Selection, location_id: LocationId, at: Time? }
 
 fn record_move(user: User, edit tx: Tx, new: NewMove) -> Outcome {
-  containers.check_ids(edit tx, "container_ids", new.container_ids)
+  _ = containers.named_by(edit tx, "container_ids", new.container_ids)
   location = locations.named_by(edit tx, "location_id", new.location_id)
   at = inputs.time_of_event(new.at, database.now(edit tx))
   save(user, edit tx, Event { action: :moved, at, location_id: location.id }, new.container_ids)
@@ -82,11 +82,28 @@ fn record_waste(user: User, edit tx: Tx, new: NewEvent) -> Outcome {
 }
 
 fn record_removal(user: User, edit tx: Tx, new: NewEvent) -> Outcome {
-  record(user, edit tx, :removed, new)
+  // One that came before a delivery would take that container, and its breaches, out of all
+  // history.
+  claim before save(_, _, removal, removed, _) {
+    any containers.named_by(_, _, asked) returned found {
+      asked == removed and every delivery in found { delivery.at <= removal.at }
+    }
+  }
+
+  delivered = containers.named_by(edit tx, "container_ids", new.container_ids)
+  at = inputs.time_of_event(new.at, database.now(edit tx))
+  if delivered.max_by(each => each.at) is some(last) and at < last.at {
+    fail inputs.invalid(
+      "at",
+      "can't be before container {Int(last.container_id)} was delivered, at {last.at}",
+    )
+  }
+
+  save(user, edit tx, Event { action: :removed, at }, new.container_ids)
 }
 
 fn record(user: User, edit tx: Tx, action: Action, new: NewEvent) -> Outcome {
-  containers.check_ids(edit tx, "container_ids", new.container_ids)
+  _ = containers.named_by(edit tx, "container_ids", new.container_ids)
   at = inputs.time_of_event(new.at, database.now(edit tx))
   save(user, edit tx, Event { action, at }, new.container_ids)
 }

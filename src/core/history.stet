@@ -1,5 +1,5 @@
 // Where a container has been, worked out from what staff recorded. Events can be entered late and
-// in any order, and every list of them has a meaning, so none ever has to be refused for clashing.
+// in any order, and every list of them has a meaning, even one that a route would now refuse.
 import json { Json }
 import sql { Row }
 import ./period { Period }
