@@ -32,3 +32,49 @@ test "a list's next page keeps its filters, and a write ignores its query" {
       == ["102"]
   })
 }
+
+const fields_taken: List<(Text, Text)> = [
+  ("/totals", "at"),
+  ("/peaks", "from until"),
+  ("/breaches", "from until"),
+  ("/forecast", ""),
+  ("/suggestions", "class_id size count from until"),
+  ("/containers/1/suggestions", "from until"),
+  ("/containers", "location_id class_id condition after limit"),
+  ("/events", "from after limit"),
+  ("/containers/1/events", "after limit"),
+  ("/plans", "after limit"),
+  ("/locations", "after limit"),
+  ("/classes", "after limit"),
+  ("/counting-rules", "after limit"),
+  ("/limits", "location_id after limit"),
+  ("/separations", "after limit"),
+  ("/accounts", "after limit"),
+]
+
+test "every GET takes its own fields, and refuses any other by its name" {
+  with_two_rooms(ann => {
+    _ = deliver(ann, 1, "5 l", solvent, store)
+    for (path, names) in fields_taken {
+      from = scenes.today_at(if path.ends_with("suggestions") { "10:00" } else { "08:00" })
+      pairs = """
+        at={from} from={from} until=2030-01-01T00:00:00Z class_id=1 size=5l count=2 location_id=3
+        condition=open after= limit=5 id=1 Count=2 count[]=2 counts= counts paging=1 größe=5l
+        """
+      is_taken = pairs.words().list().group_by(pair => names.words().has(pair.cut('=').0))
+      own = is_taken.get(true)?.join("&") else ""
+      expect scenes.officer().get("{path}?{own}").status() == 200
+      for pair in is_taken[false] {
+        sent = pair.replace("öß", "öß".percent_encode())
+        for query in ["{own}&{sent}", "{sent}&{own}"] {
+          reply = scenes.officer().get("{path}?{query}")
+          expect reply.status() == 400 and reply.text_at("field") == pair.cut('=').0
+        }
+      }
+
+      expect scenarios.anonymous().get("{path}?counts=2").status() == 401
+    }
+
+    expect ann.get("/accounts?counts=2").status() == 403
+  })
+}
