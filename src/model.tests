@@ -311,6 +311,8 @@ pub fn Day.void(edit self, event: Int) {
   @happenings[event].is_void = true
 
   id = copy @bookings.keys().first_where(each => @bookings[each].arrivals.has(event)) else return
+  if @bookings[id].until <= @now { return }
+
   var enlarged = @bookings[id], others = copy self
   _ = enlarged.arrivals.swap_remove(event)
   _ = others.bookings.swap_remove(id)
