@@ -23,7 +23,7 @@ The building is location 1. This adds a room with a limit, overfills it, and ask
     call /breaches
 
 ## Routes
-Send a bearer token and JSON. Fields in brackets are optional, and times are RFC 3339. A size is a number with up to six places and a unit: `ml`, `l`, `us_fl_oz`, `us_pt`, `us_qt`, `us_gal`, `imp_fl_oz`, `imp_pt`, `imp_qt`, `imp_gal`, `g`, `kg`, `oz` or `lb`. Give a write an `Idempotency-Key` header, and it's safe to retry.
+Send a bearer token and JSON. Fields in brackets are optional, and times are RFC 3339. A size is a number with up to six places and a unit: `ml`, `l`, `us_fl_oz`, `us_pt`, `us_qt`, `us_gal`, `imp_fl_oz`, `imp_pt`, `imp_qt`, `imp_gal`, `g`, `kg`, `oz` or `lb`. Give a write an `Idempotency-Key` header, and it's safe to retry. A GET refuses a query field that it doesn't take, with 400 and that name as `field`. A write ignores its query string.
 
 | An officer posts to | With | |
 |-|-|-|
@@ -54,9 +54,9 @@ Send a bearer token and JSON. Fields in brackets are optional, and times are RFC
 | `/containers` | [location_id, class_id, condition] | Those on site. |
 | `/events`, `/containers/:id/events` | [from], for the first | What was recorded, and by whom. |
 | `/plans` | | Those that hold room, with the amount that's `outstanding`. `size` and `count` are as planned. |
-| `/locations`, `/classes`, `/counting-rules`, `/limits`, `/separations` | | The last three list every change. An officer also gets `/accounts`. |
+| `/locations`, `/classes`, `/counting-rules`, `/limits`, `/separations` | [location_id], for `/limits` | The last three list every change. An officer also gets `/accounts`. |
 
-The lists in the last four rows come 100 at a time. Pass a reply's `next` as `after` for more.
+The lists in the last four rows come 100 at a time, or fewer with `limit`. Pass a reply's `next` as `after` for more, beside the same filters.
 
 ## What's proved, and what's tested
 These are proved, for any rules, stock and events that are read from the database:

@@ -13,5 +13,8 @@ limits src/main.stet
   only src/limits, src/sites may use src/access.limit_changes, src/access.separation_changes
   only src/plans, src/receipts, src/reports, src/suggestions may use src/sites.stet
 
+  // A GET is added by reads.add, since the library's own would skip a misspelled query field.
+  nobody may use verbs.Verbs.read, verbs.Verbs.query
+
   // Copies' clocks disagree, so the only time that may be saved or compared is the database's.
   only deps/server may use Clock.now

@@ -9,9 +9,10 @@ import server/row
 import server/verbs { Verbs }
 import ./access { Officer, Paging, Role }
 import ./inputs { Name }
+import ./reads
 
 pub fn add_routes(edit router: http.Router<Text>) {
-  router.read("GET /accounts", list_accounts)
+  reads.add(edit router, "GET /accounts", list_accounts)
   router.change("POST /accounts", add_account)
 
   // A token is never stored, so a retry can't be sent the same one. It gets a new one.

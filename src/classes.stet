@@ -12,11 +12,12 @@ import ./core/quantity { Measure, Quantity }
 import ./core/stock { ClassId, Counting }
 import ./database
 import ./inputs { Name, Time }
+import ./reads
 
 pub fn add_routes(edit router: http.Router<Text>) {
-  router.read("GET /classes", list_classes)
+  reads.add(edit router, "GET /classes", list_classes)
   router.change("POST /classes", add_class)
-  router.read("GET /counting-rules", list_counting_changes)
+  reads.add(edit router, "GET /counting-rules", list_counting_changes)
   router.change("POST /counting-rules", change_counting)
 }
 

@@ -3,16 +3,16 @@ import json { Json }
 import sql { Row }
 import server/db { Page, Tx }
 import server/http
-import server/verbs { Verbs }
 import ./access { Paging, User }
 import ./core/history { ContainerId, Event, Stay }
 import ./core/place { LocationId }
 import ./core/quantity { Quantity }
 import ./core/stock { ClassId, Condition }
 import ./inputs
+import ./reads
 
 pub fn add_routes(edit router: http.Router<Text>) {
-  router.read("GET /containers", list_containers)
+  reads.add(edit router, "GET /containers", list_containers)
 }
 
 data OnSite {

@@ -13,10 +13,11 @@ import ./core/place { LocationId }
 import ./core/quantity { Quantity }
 import ./inputs { Time }
 import ./plans
+import ./reads
 
 pub fn add_routes(edit router: http.Router<Text>) {
-  router.read("GET /events", list_events)
-  router.query("GET /containers/:id/events", list_container_events)
+  reads.add(edit router, "GET /events", list_events)
+  reads.add(edit router, "GET /containers/:id/events", list_container_events)
   router.change("POST /events/:id/void", void_event)
 }
 
@@ -52,13 +53,13 @@ fn list_events(_: User, since: Since, paging: Paging) -> Page<Entry> {
   db.page<Entry>(entries().where("at >= {since.from}"), "at, id", paging.page())
 }
 
-fn list_container_events(_: User, edit tx: Tx, id: ContainerId, paging: Paging) -> Page<Entry> {
-  _ = error.found(tx.one<ContainerId>("select id from {access.containers()} where id = {id}"))
+fn list_container_events(_: User, id: ContainerId, paging: Paging) -> Page<Entry> {
+  _ = error.found(db.one<ContainerId>("select id from {access.containers()} where id = {id}"))
   rows = entries().where("""
     id in (
       select link.event_id from {access.event_containers()} link where link.container_id = {id})
     """)
-  tx.page<Entry>(rows, "at, id", paging.page())
+  db.page<Entry>(rows, "at, id", paging.page())
 }
 
 type Reason = Text where 1 <= it.char_count() <= 1_000

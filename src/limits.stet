@@ -14,11 +14,12 @@ import ./core/stock { ClassId, Scope }
 import ./database
 import ./inputs { Time }
 import ./locations
+import ./reads
 
 pub fn add_routes(edit router: http.Router<Text>) {
-  router.read("GET /limits", list_limit_changes)
+  reads.add(edit router, "GET /limits", list_limit_changes)
   router.change("POST /limits", change_limit)
-  router.read("GET /separations", list_separation_changes)
+  reads.add(edit router, "GET /separations", list_separation_changes)
   router.change("POST /separations", change_separation)
 }
 

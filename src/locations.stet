@@ -10,9 +10,10 @@ import server/verbs { Verbs }
 import ./access { Officer, Paging, User }
 import ./core/place { Level, Location, LocationId }
 import ./inputs { Name }
+import ./reads
 
 pub fn add_routes(edit router: http.Router<Text>) {
-  router.read("GET /locations", list_locations)
+  reads.add(edit router, "GET /locations", list_locations)
   router.change("POST /locations", add_location)
 }
 

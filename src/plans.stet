@@ -17,10 +17,11 @@ import ./core/stock { ClassId }
 import ./database
 import ./inputs { ContainerSize, Count, Name, Time }
 import ./locations
+import ./reads
 import ./sites
 
 pub fn add_routes(edit router: http.Router<Text>) {
-  router.read("GET /plans", list_plans)
+  reads.add(edit router, "GET /plans", list_plans)
   router.change("POST /plans", add_plan)
   router.change("DELETE /plans/:id", cancel_plan)
 }

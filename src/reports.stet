@@ -2,7 +2,6 @@
 import json { Json }
 import server/db
 import server/http { Request }
-import server/verbs { Verbs }
 import ./access { User }
 import ./breach_views { BreachView }
 import ./core/incidents
@@ -13,14 +12,15 @@ import ./core/site { Reading }
 import ./core/stock { ClassId, Scope }
 import ./database
 import ./inputs { Time }
+import ./reads
 import ./sites
 import ./turns
 
 pub fn add_routes(edit router: http.Router<Text>) {
-  router.read("GET /totals", list_totals)
-  router.read("GET /peaks", list_peaks)
-  router.read("GET /breaches", list_breaches)
-  router.read("GET /forecast", list_expected_breaches)
+  reads.add(edit router, "GET /totals", list_totals)
+  reads.add(edit router, "GET /peaks", list_peaks)
+  reads.add(edit router, "GET /breaches", list_breaches)
+  reads.add(edit router, "GET /forecast", list_expected_breaches)
 }
 
 data Total {

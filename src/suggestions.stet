@@ -4,7 +4,6 @@ import json { Json }
 import sql { Row }
 import server/db { Tx }
 import server/http { Request }
-import server/verbs { Verbs }
 import ./access { User }
 import ./breach_views { BreachView }
 import ./classes
@@ -18,12 +17,13 @@ import ./core/site { Site }
 import ./core/stock { ClassId, Condition }
 import ./database
 import ./inputs { ContainerSize, Count, Time }
+import ./reads
 import ./sites
 import ./turns
 
 pub fn add_routes(edit router: http.Router<Text>) {
-  router.read("GET /suggestions", suggest_for_delivery)
-  router.read("GET /containers/:id/suggestions", suggest_for_move)
+  reads.add(edit router, "GET /suggestions", suggest_for_delivery)
+  reads.add(edit router, "GET /containers/:id/suggestions", suggest_for_move)
 }
 
 data Suggestions is Json { suggested: List<Location>, ruled_out: List<RuledOut> }
