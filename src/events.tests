@@ -3,8 +3,9 @@ import sim { FaultKind }
 import tasks
 import server/scenarios { becomes_true }
 import ./scenes {
-  aerosol, deliver, delivery, ground, keep_apart, move_to, post_event, red_cabinet, set_limit, skip,
-  solvent, spray_room, store, table_of, today_at, with_two_rooms, with_workshop, yellow_cabinet,
+  aerosol, deliver, delivery, ground, keep_apart, move_to, post_event, red_cabinet, set_limit, shop,
+  skip, solvent, spray_room, store, table_of, today_at, with_two_rooms, with_workshop,
+  yellow_cabinet,
 }
 
 with scenarios
@@ -60,7 +61,34 @@ test "a container is moved, opened, emptied, filled with waste and taken away" {
     expect ann.get("/containers/1/events").int_at("items.size") == 6
     expect ann.get("/containers/2/events").status() == 404
     expect move_to(ann, [1, 2], store).text_at("field") == "container_ids"
-    expect move_to(ann, [1, 1], store).text_at("field") == "container_ids"
+  })
+}
+
+test "a can that's scanned twice is moved once, and unknown ones are named" {
+  with_two_rooms(ann => {
+    _ = deliver(ann, 2, "5 l", solvent, store)
+    moved = ann.post("/moves?source=scanner", `{"container_ids":[1,2,1],"location_id":4}`)
+    expect moved.status() == 201 and moved.json_at("container_ids") == "[1,2]"
+    expect ann.get("/events").json_at("items.1.container_ids") == "[1,2]"
+    expect table_of(ann.get("/totals"), "items", "location_id amount").has("{shop} 10 l")
+
+    refused = move_to(ann, [1, 998, 999], store)
+    expect refused.status() == 400 and refused.text_at("field") == "container_ids"
+    expect refused.text_at("error") == "container_ids: has unknown containers: 998, 999"
+    expect table_of(ann.get("/containers"), "items", "location_id") == ["{shop}", "{shop}"]
+  })
+}
+
+test "a record has up to 1,000 ids as they're sent, and its error can name them all" {
+  with_two_rooms(ann => {
+    _ = deliver(ann, 1, "5 l", solvent, store)
+    expect move_to(ann, List.filled(1_001, 1), shop).text_at("field") == "container_ids"
+    expect move_to(ann, List.filled(1_000, 1), shop).json_at("container_ids") == "[1]"
+
+    unknown = List.filled_by(1_000, index => Int.min_value() + index)
+    expect move_to(ann, unknown, shop)
+      .text_at("error")
+      .ends_with(unknown.map(id => "{id}").join(", "))
   })
 }
 
