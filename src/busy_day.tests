@@ -180,7 +180,9 @@ fn Play.deliver(edit self, plan: (Int, Int)?) {
 
 fn Play.handle(edit self) {
   if @day.cans.is_empty() { return }
-  cans = Set.of([@one_of(@day.cans.keys()), @one_of(@day.cans.keys())]).keys()
+  picked = [@one_of(@day.cans.keys()), @one_of(@day.cans.keys())]
+  cans = Set.of(picked).keys()
+  scanned = picked + List.filled_by(@rng.below(3), _ => @one_of(picked))
   place = @one_of(model.places)
   hour = @past_hour()
   (deed, path) = @one_of<(Deed, Text)>([
@@ -193,9 +195,9 @@ fn Play.handle(edit self) {
   ])
 
   reply = if deed is :move(_) {
-    scenes.move_to(@staff, cans, place, clock(hour))
+    scenes.move_to(@staff, scanned, place, clock(hour))
   } else {
-    scenes.post_event(@staff, path, cans, clock(hour))
+    scenes.post_event(@staff, path, scanned, clock(hour))
   }
 
   never_came = @day.happenings.values()
@@ -204,8 +206,9 @@ fn Play.handle(edit self) {
   came_later = @day.happenings.values()
     .filter(each => each.hour > hour and each.deed is :deliver(_))
     .flat_map(each => each.cans)
-  if cans.any(can => never_came.has(can)) {
-    expect reply.status() == 400
+  unknown = cans.filter(can => never_came.has(can)).map(can => "{can}")
+  if not unknown.is_empty() {
+    expect reply.status() == 400 and reply.text_at("error").ends_with(": {unknown.join(", ")}")
   } else if deed == :remove and cans.any(can => came_later.has(can)) {
     expect reply.status() == 400 and reply.text_at("field") == "at"
   } else {
@@ -215,6 +218,7 @@ fn Play.handle(edit self) {
 
 fn Play.note(edit self, happening: Happening, reply: Reply) {
   expect reply.status() == 201
+  expect reply.json_at("container_ids") == json.encode(happening.cans)
   @day.happenings[reply.int_at("event_id")] = happening
   expect breaches_in(reply, "breaches") == @day.breaches_after(happening)
 }
@@ -284,6 +288,9 @@ fn Play.compare_reports(edit self) {
 
   expect breaches_in(@staff.get("/forecast"), "items") == @day.forecast()
   @compare_plans()
+
+  expect table_of(@staff.get("/events"), "items", "id container_ids").sorted()
+    == @day.happenings.map((id, each) => "{id} {json.encode(each.cans.sorted())}").sorted()
 
   expect table_of(@staff.get("/containers"), "items", "id location_id condition")
     == @day.cans.keys().filter_map(can => {
