@@ -8,13 +8,12 @@
 - **May a class go where it has no limit?** Yes. To keep a class out of a location, the officer sets a limit of 0.
 - **Should a plan leave room for its cans to be opened?** Today it's checked as sealed, so if open cans count for more than their size, opening one can break the limit during the stay. The check could use the class's highest percentage, and would then turn more deliveries away.
 - **Should an emptying that's dated before its delivery be refused, as a removal is?** Today it's accepted, and so is such an opening or waste entry. The container then arrives in that condition, so where that counts for less, a wrong year hides its breaches until an officer voids the record.
-- **Should a garbled record be saved anyway?** Today a move gets 400, and has to be sent again, if it lists a container twice, names an unknown one or is dated over five minutes ahead. It could instead be saved for the known containers, as of now.
 
 ## Rules that must always hold
 1. A location that's suggested, or held for a plan, is within the limits of its cabinet, room, floor and building for the whole stay, and puts nothing beside a class that it must be kept from.
 2. Room stays held for whatever part of a plan is still to come, and the same room is never promised twice.
 3. Container sizes are converted exactly before they're added. Nothing is ever rounded.
-4. A move that has really happened is always recorded, once, even when it breaks a limit.
+4. A move of known containers that has really happened is always recorded, once, however often they were scanned, and even when it breaks a limit.
 5. Every time that a limit was exceeded is reported, with how long it lasted, however brief it was.
 6. A container that's on site is counted in exactly one place at a time, and at every level above that place.
 7. Only a safety officer changes the rules, and changing one never rewrites the past.
@@ -26,6 +25,7 @@
 - Classes that may not share a cabinet may not both stand loose in one room or corridor either. Empties needn't be kept apart, but waste must.
 - A new rule starts now or later, and lasts until the next change to it. Of two that start together, the one entered last wins. A class's first counting rule also covers the past.
 - Events can be entered late, back to 1970, and in any order. They count by their `at`, and then by the order of entry. One that's dated up to five minutes ahead is taken as now, and one further ahead is refused.
+- A container that a record lists twice counts once, and is listed once in the reply and the log. A record with unknown containers is refused whole, and its error names them. Those of a void delivery are unknown.
 - Containers can be recorded directly on a floor or in the building, but are only suggested or planned for rooms and cabinets.
 - Moving a removed container brings it back. A move that's dated before its delivery counts, and the delivery doesn't undo it.
 - A removal that's dated before the delivery of any of its containers gets 400 on `at`, which gives the one that came last, and when. One at that very time is accepted. An earlier one that's already saved counts until it's voided.
@@ -39,5 +39,5 @@
 - A breach is cut to the report's window, and its `seconds` are rounded up. One that outlasts a change to its rule is reported once, with the `max` and `peak` from when it was furthest over.
 - Totals and peaks leave out a zero that has no limit. `/containers?location_id=` lists only what's directly in that location.
 - Reports take turns, so that they can't hold up a move. Each copy works on four requests for `/breaches` or `/peaks` at a time, and four for totals, forecasts or suggestions. One that has waited 25 s gets 503 `busy`.
-- A size or a limit is at most 1,000,000 of its unit, a percentage at most 1,000, and a request has at most 1,000 containers.
+- A size or a limit is at most 1,000,000 of its unit, a percentage at most 1,000, and a request has at most 1,000 containers, counting repeats.
 - Locations and classes can't be renamed, moved or deleted. Their names are unique whatever their case, a location's within its parent.

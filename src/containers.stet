@@ -1,4 +1,5 @@
 // Containers, and where each has been. The `stay` table is only ever worked out from the events.
+import error
 import json { Json }
 import sql { Row }
 import server/db { Page, Tx }
@@ -44,18 +45,30 @@ fn list_containers(_: User, filter: Filter, paging: Paging) -> Page<OnSite> {
 pub data Delivered { container_id: ContainerId, at: Moment }
 Delivered is Row
 
-// Fails with 400, naming the request's `field`, unless each id is a different container's.
+// Returns each container once, in the order that they're first listed. Fails with 400, naming the
+// request's `field`, if any of them is unknown.
 pub fn named_by(edit tx: Tx, field: Str, ids: [ContainerId]) -> List<Delivered> {
-  known = tx.all<Delivered>("""
+  rows = tx.all<Delivered>("""
     select container_id, at
     from {access.event_containers()} join {access.events()} on event.id = event_id
     where container_id = any({ids}) and action = 'delivered' and voided_at is null
     """)
-  if known.size != ids.size {
-    fail inputs.invalid(field, "must be delivered containers, each listed once")
+  known = Map.of(rows, row => (row.container_id, row))
+  named = Set.of(ids).keys()
+  unknown = named.filter(id => not known.has(id))
+  if not unknown.is_empty() {
+    fail inputs.invalid(field, "has unknown containers: {listed(unknown)}")
   }
 
-  known
+  named.map(id => known[id])
+}
+
+fn listed(ids: [ContainerId]) -> error.Sentence {
+  require not ids.is_empty()
+
+  var list: error.Sentence = "{Int(ids[0])}"
+  for id in ids[1..] { list = "{list}, {Int(id)}" }
+  list
 }
 
 data ContainerEvent is Row { container_id: ContainerId, event: Event }

@@ -6,7 +6,7 @@ import server/row
 import server/verbs { Verbs }
 import ./access { User }
 import ./classes
-import ./containers
+import ./containers { Delivered }
 import ./core/history { Action, ContainerId, Event }
 import ./core/place { LocationId }
 import ./core/stock { ClassId }
@@ -58,13 +58,15 @@ fn record_delivery(user: User, edit tx: Tx, new: NewDelivery) -> Outcome {
 
 type Selection = List<ContainerId> where 1 <= it.size <= inputs.max_containers
 
+fn ids_of(named: [Delivered]) -> List<ContainerId> { named.map(each => each.container_id) }
+
 data NewMove is Json { container_ids: Selection, location_id: LocationId, at: Time? }
 
 fn record_move(user: User, edit tx: Tx, new: NewMove) -> Outcome {
-  _ = containers.named_by(edit tx, "container_ids", new.container_ids)
+  named = containers.named_by(edit tx, "container_ids", new.container_ids)
   location = locations.named_by(edit tx, "location_id", new.location_id)
   at = inputs.time_of_event(new.at, database.now(edit tx))
-  save(user, edit tx, Event { action: :moved, at, location_id: location.id }, new.container_ids)
+  save(user, edit tx, Event { action: :moved, at, location_id: location.id }, ids_of(named))
 }
 
 data NewEvent is Json { container_ids: Selection, at: Time? }
@@ -85,27 +87,28 @@ fn record_removal(user: User, edit tx: Tx, new: NewEvent) -> Outcome {
   // One that came before a delivery would take that container, and its breaches, out of all
   // history.
   claim before save(_, _, removal, removed, _) {
-    any containers.named_by(_, _, asked) returned found {
-      asked == removed and every delivery in found { delivery.at <= removal.at }
+    any containers.named_by returned found {
+      removed == found.map(each => each.container_id)
+        and every delivery in found { delivery.at <= removal.at }
     }
   }
 
-  delivered = containers.named_by(edit tx, "container_ids", new.container_ids)
+  named = containers.named_by(edit tx, "container_ids", new.container_ids)
   at = inputs.time_of_event(new.at, database.now(edit tx))
-  if delivered.max_by(each => each.at) is some(last) and at < last.at {
+  if named.max_by(each => each.at) is some(last) and at < last.at {
     fail inputs.invalid(
       "at",
       "can't be before container {Int(last.container_id)} was delivered, at {last.at}",
     )
   }
 
-  save(user, edit tx, Event { action: :removed, at }, new.container_ids)
+  save(user, edit tx, Event { action: :removed, at }, ids_of(named))
 }
 
 fn record(user: User, edit tx: Tx, action: Action, new: NewEvent) -> Outcome {
-  _ = containers.named_by(edit tx, "container_ids", new.container_ids)
+  named = containers.named_by(edit tx, "container_ids", new.container_ids)
   at = inputs.time_of_event(new.at, database.now(edit tx))
-  save(user, edit tx, Event { action, at }, new.container_ids)
+  save(user, edit tx, Event { action, at }, ids_of(named))
 }
 
 fn save(
