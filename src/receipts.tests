@@ -1,0 +1,32 @@
+import keys
+import server/scenarios { Reply, TestClient }
+import ./scenes { delivery, skip, solvent, store, table_of, with_two_rooms }
+
+with scenarios
+with Keys, keys.KeyChecks = scenes.server_keys()
+
+// It's then just after 09:00 on 2027-06-09, and 31 days before that is 2027-05-09.
+fn after_100_days(scene: fn(TestClient)) {
+  with_two_rooms(ann => {
+    skip(24h * 100)
+    scene(ann)
+  })
+}
+
+fn overfill_store(by: TestClient, at: Str) -> Reply {
+  by.post("/deliveries", delivery(2, "30 l", solvent, store).put("at", at).finish())
+}
+
+test "a late entry's reply goes back 31 days, and /breaches has the rest" {
+  after_100_days(ann => {
+    late = overfill_store(ann, "2027-04-10T09:00:00.000Z")
+    expect late.text_at("breaches.0.from").starts_with("2027-05-09T09:00:0")
+    expect table_of(late, "breaches", "from until seconds")
+      == ["{late.text_at("breaches_from")} null {31 * 86_400}"]
+    expect late.text_at("at") == "2027-04-10T09:00:00.000Z"
+    expect table_of(ann.get("/breaches"), "items", "from") == ["2027-04-10T09:00:00.000Z"]
+
+    yesterday = "2027-06-08T09:00:00.000Z"
+    expect overfill_store(ann, yesterday).text_at("breaches_from") == yesterday
+  })
+}
