@@ -23,6 +23,15 @@ pub data Receipt {
 pub Receipt is Json
 
 pub fn receipt(_: User, edit tx: Tx, saved: Saved) -> Created<Receipt>? {
+  // A reply doesn't wait its turn, so it reads just what's since its event and in the last 31 days.
+  claim before sites.recorded(_, read_for, _) {
+    any database.now(_) returned time {
+      every at: Moment {
+        read_for.covers(at) == (saved.at <= at and time - 24h * 31 <= at <= max(time, saved.at))
+      }
+    }
+  }
+
   now = max(database.now(edit tx), saved.at)  // The clock may have been set back.
   window = Period { from: saved.at, until: now + 1us }
   visited = tx.all<LocationId>("""
