@@ -30,7 +30,7 @@
 - Moving a removed container brings it back. A move that's dated before its delivery counts, and the delivery doesn't undo it.
 - A removal that's dated before the delivery of any of its containers gets 400 on `at`, which gives the one that came last, and when. One at that very time is accepted. An earlier one that's already saved counts until it's voided.
 - Opening waste leaves it waste. An empty that's opened or made waste counts again, as if it had been refilled.
-- A record's reply lists all breaches since its `at`, in and around the places where its containers have been since then, whatever caused them.
+- A record's reply lists all breaches from its `breaches_from` on, whatever caused them, and cuts them to that window as a report does. It covers the places where its containers have been since its `at`, however long ago, and those around them.
 - A void event stays in the log, but leaves every report. Voiding a delivery means that its containers never existed.
 - A planned delivery is counted as sealed. Its plan holds room even if it's late.
 - A plan holds its planned amount, less that of the deliveries that name it, whatever their size and wherever they're put. It ends when nothing is outstanding, so a short delivery holds room until the plan is canceled or its stay is over. A delivery is recorded even if it brings too much, or its plan has ended.

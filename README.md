@@ -38,7 +38,7 @@ Send a bearer token and JSON. Fields in brackets are optional, and times are RFC
 
 | Anyone signed in posts to | With | |
 |-|-|-|
-| `/deliveries` | product, class_id, size, location_id, [count, at, plan_id] | Each of these six replies with the containers' ids and any `breaches`. |
+| `/deliveries` | product, class_id, size, location_id, [count, at, plan_id] | Each of these six replies with the containers' ids, and any `breaches` since `breaches_from`. That's its `at`, or 31 days ago if that's later. |
 | `/moves` | container_ids, location_id, [at] | |
 | `/openings`, `/empties`, `/waste`, `/removals` | container_ids, [at] | A removal takes them out of the building. |
 | `/plans` | product, class_id, size, location_id, [count, from, until] | Holds the room, or gets 409 `no_room`. Each delivery that names it takes its own amount off what's held. `DELETE /plans/:id` cancels it. |

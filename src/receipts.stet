@@ -9,6 +9,7 @@ import ./core/history { ContainerId }
 import ./core/period { Period }
 import ./core/place { LocationId }
 import ./database
+import ./inputs { Time }
 import ./sites
 
 pub data Saved is Json { event_id: Int, at: Moment, container_ids: List<ContainerId> }
@@ -17,23 +18,37 @@ pub data Receipt {
   event_id: Int,
   at: Moment,
   container_ids: List<ContainerId>,
-  breaches: List<BreachView>,  // Since the event, wherever its containers have been since then.
+  breaches_from: Moment,
+  breaches: List<BreachView>,  // From then on, wherever its containers have been since the event.
 }
 
 pub Receipt is Json
+
+const longest_look_back = 24h * 31
 
 pub fn receipt(_: User, edit tx: Tx, saved: Saved) -> Created<Receipt>? {
   // A reply doesn't wait its turn, so it reads just what's since its event and in the last 31 days.
   claim before sites.recorded(_, read_for, _) {
     any database.now(_) returned time {
-      every at: Moment {
+      every at: Time {
         read_for.covers(at) == (saved.at <= at and time - 24h * 31 <= at <= max(time, saved.at))
       }
     }
   }
 
+  // It reports on all of the time that was read, and says when that starts.
+  claim if succeeds {
+    result is some(reply) and any breach_views.report(building, _, during, _) returned found {
+      reply.value.breaches == found
+        and reply.value.breaches_from == during.from
+        and any sites.recorded(_, read_for, without) returned loaded {
+          loaded == building and read_for == during and without is none
+        }
+    }
+  }
+
   now = max(database.now(edit tx), saved.at)  // The clock may have been set back.
-  window = Period { from: saved.at, until: now + 1us }
+  window = Period { from: max(saved.at, now - longest_look_back), until: now + 1us }
   visited = tx.all<LocationId>("""
     select around.id from {access.locations()} around
     where around.id in (
@@ -49,6 +64,7 @@ pub fn receipt(_: User, edit tx: Tx, saved: Saved) -> Created<Receipt>? {
     event_id: saved.event_id,
     at: saved.at,
     container_ids: saved.container_ids,
+    breaches_from: window.from,
     breaches: breach_views.report(recorded, checked, window, now),
   })
 }

@@ -30,3 +30,34 @@ test "a late entry's reply goes back 31 days, and /breaches has the rest" {
     expect overfill_store(ann, yesterday).text_at("breaches_from") == yesterday
   })
 }
+
+test "every kind of record's reply says where its breaches start" {
+  after_100_days(ann => {
+    _ = overfill_store(ann, "2020-01-01T00:00:00Z")
+    for path in ["/moves", "/openings", "/empties", "/waste", "/removals"] {
+      body = `{"container_ids":[1],"at":null`
+        + if path == "/moves" { `,"location_id":4}` } else { "}" }
+      current = ann.post(path, body)
+      expect current.text_at("breaches_from") == current.text_at("at")
+      for (at, start) in [
+        ("2021-01-01T00:00:00Z", "2027-05-09T09:00:0"),
+        ("2027-05-09T08:59:00Z", "2027-05-09T09:00:0"),
+        ("2027-05-09T09:01:00Z", "2027-05-09T09:01:00.000Z"),
+      ] {
+        late = ann.post(path, body.replace("null", json.quote(at)))
+        expect late.text_at("breaches_from").starts_with(start)
+      }
+    }
+  })
+}
+
+test "a late reply leaves out an old breach, but not a place that its containers left long ago" {
+  after_100_days(ann => {
+    _ = overfill_store(ann, "2027-04-01T00:00:00Z")
+    _ = ann.post("/removals", `{"container_ids":[1,2],"at":"2027-04-03T00:00:00Z"}`)
+    _ = overfill_store(ann, "2027-06-01T00:00:00Z")
+    late = ann.post("/openings", `{"container_ids":[1],"at":"2027-04-02T00:00:00Z"}`)
+    expect table_of(late, "breaches", "from") == ["2027-06-01T00:00:00.000Z"]
+    expect ann.get("/breaches").int_at("items.size") == 2
+  })
+}
