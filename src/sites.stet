@@ -163,12 +163,20 @@ fn stored_lots(
     ) lot
     join {access.locations()} on location.id = lot.location_id
     """)
-  rows.map(row => Lot {
-    location_id: row.location_id,
-    inside: row.inside,
-    class_id: row.class_id,
-    condition: row.condition,
-    bulk: row.size.times(row.count),
-    period: row.period,
-  })
+
+  // There may be years of these, and `map` would copy each one's `inside`.
+  var lots = List<Lot>()
+  lots.reserve(rows.size)
+  for row in take rows {
+    lots.push(Lot {
+      location_id: row.location_id,
+      inside: take row.inside,
+      class_id: row.class_id,
+      condition: row.condition,
+      bulk: row.size.times(row.count),
+      period: row.period,
+    })
+  }
+
+  lots
 }
