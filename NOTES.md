@@ -24,7 +24,7 @@
 - Limits on what's open and on waste take containers at their full size. The counting rule only applies to the total.
 - Classes that may not share a cabinet may not both stand loose in one room or corridor either. Empties needn't be kept apart, but waste must.
 - A new rule starts now or later, and lasts until the next change to it. Of two that start together, the one entered last wins. A class's first counting rule also covers the past.
-- Events can be entered late, back to 1970, and in any order. They count by their `at`, and then by the order of entry. One that's dated up to five minutes ahead is taken as now, and one further ahead is refused.
+- Events can be entered late, back to 1970, and in any order. They count by their `at`, and then by the order of entry. One that's dated up to five minutes ahead is taken as now, and one further ahead is refused, with an error that says to leave out `at`.
 - A container that a record lists twice counts once, and is listed once in the reply and the log. A record with unknown containers is refused whole, and its error names them. Those of a void delivery are unknown.
 - Containers can be recorded directly on a floor or in the building, but are only suggested or planned for rooms and cabinets.
 - Moving a removed container brings it back. A move that's dated before its delivery counts, and the delivery doesn't undo it.

@@ -110,6 +110,15 @@ test "a move from a clock that's a little fast is recorded as happening now" {
   })
 }
 
+test "a move from a clock that's over five minutes fast is refused, and told what to do" {
+  with_workshop(ann => {
+    _ = deliver(ann, 1, "5 l", solvent, store)
+    refused = move_to(ann, [1], red_cabinet, "09:06")
+    expect refused.status() == 400 and refused.text_at("field") == "at"
+    expect refused.text_at("error").ends_with("leave out `at` to record it as of now")
+  })
+}
+
 test "a removal with the wrong year is refused, and its breach stays" {
   with_two_rooms(ann => {
     delivered_at = deliver(ann, 2, "30 l", solvent, store).text_at("at")

@@ -44,7 +44,10 @@ const clock_tolerance = 5m
 
 pub fn time_of_event(given: Moment?, now: Moment) -> Moment {
   at = given else now
-  if at > now + clock_tolerance { fail invalid("at", "can't be in the future") }
+  if at > now + clock_tolerance {
+    fail invalid("at", "can't be in the future; leave out `at` to record it as of now")
+  }
+
   min(at, now)
 }
 
