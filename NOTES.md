@@ -1,12 +1,6 @@
 # Notes
 
 ## Open questions for the owner
-- **What are the "own rules" of open containers and waste?** Fire codes differ, so the officer enters them: for each class, the percentage of its size that an open, waste or empty container counts for, and for each location, separate limits on what's open and on waste. Until then, open and waste containers count in full, and empties not at all.
-- **Are stock counts entered?** SPEC.md doesn't list them among what staff record, so they aren't. "The peaks between counts" are worked out from the records, between any two moments.
-- **When will today's stock be gone?** Nobody can know, so a suggestion supposes that it all stays, even if it came under a plan with an end. That may miss room that will be free, but never counts on room that won't be.
-- **Does another class's breach rule a location out?** Yes. A location is only suggested if every rule of its cabinet, room, floor and building holds, whatever the class.
-- **May a class go where it has no limit?** Yes. To keep a class out of a location, the officer sets a limit of 0.
-- **Should a plan leave room for its cans to be opened?** Today it's checked as sealed, so if open cans count for more than their size, opening one can break the limit during the stay. The check could use the class's highest percentage, and would then turn more deliveries away.
 - **Should an emptying that's dated before its delivery be refused, as a removal is?** Today it's accepted, and so is such an opening or waste entry. The container then arrives in that condition, so where that counts for less, a wrong year hides its breaches until an officer voids the record.
 
 ## Rules that must always hold
@@ -21,9 +15,12 @@
 ## Other rules that a user would notice
 - A total that equals its limit is allowed. What leaves at noon is never added to what arrives at noon.
 - A class is measured by volume or by mass, and a size in the other measure is refused.
+- The officer enters the "own rules" of open containers and waste: for each class, the percentage of its size that an open, waste or empty container counts for, and for each location, separate limits on what's open and on waste. Until then, open and waste containers count in full, and empties not at all.
 - Limits on what's open and on waste take containers at their full size. The counting rule only applies to the total.
+- A class may go where it has no limit. To keep it out of a location, the officer sets a limit of 0.
 - Classes that may not share a cabinet may not both stand loose in one room or corridor either. Empties needn't be kept apart, but waste must.
 - A new rule starts now or later, and lasts until the next change to it. Of two that start together, the one entered last wins. A class's first counting rule also covers the past.
+- Stock counts aren't entered. "The peaks between counts" are worked out from the records, between any two moments.
 - Events can be entered late, back to 1970, and in any order. They count by their `at`, and then by the order of entry. One that's dated up to five minutes ahead is taken as now, and one further ahead is refused, with an error that says to leave out `at`.
 - A container that a record lists twice counts once, and is listed once in the reply and the log. A record with unknown containers is refused whole, and its error names them. Those of a void delivery are unknown.
 - Containers can be recorded directly on a floor or in the building, but are only suggested or planned for rooms and cabinets.
@@ -32,7 +29,9 @@
 - Opening waste leaves it waste. An empty that's opened or made waste counts again, as if it had been refilled.
 - A record's reply lists all breaches from its `breaches_from` on, whatever caused them, and cuts them to that window as a report does. It covers the places where its containers have been since its `at`, however long ago, and those around them.
 - A void event stays in the log, but leaves every report. Voiding a delivery means that its containers never existed.
-- A planned delivery is counted as sealed. Its plan holds room even if it's late.
+- A suggestion supposes that all of today's stock stays, even if it came under a plan with an end.
+- A location is only suggested if every rule of its cabinet, room, floor and building holds, whatever the class.
+- A plan is checked and counted as sealed, even if its cans would count for more once they're open. It holds room even if it's late.
 - A plan holds its planned amount, less that of the deliveries that name it, whatever their size and wherever they're put. It ends when nothing is outstanding, so a short delivery holds room until the plan is canceled or its stay is over. A delivery is recorded even if it brings too much, or its plan has ended.
 - Voiding a delivery gives its amount back to its plan, even a complete one, if the enlarged plan passes a new plan's check for the rest of its stay. Any excess that came is set against it first. If the check fails, or the plan was canceled or its stay is over, the void succeeds, and that amount is never given back.
 - A plan that ended before plans had an `outstanding` stays ended.
