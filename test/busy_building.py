@@ -149,6 +149,46 @@ def void(event_id):
     assert status == 204, (event_id, status, reply)
 
 
+def outstanding(class_id):
+    plans = [plan for plan in get("/plans")["items"] if plan["class_id"] == class_id]
+    return sum(Fraction(plan["outstanding"].removesuffix(" l")) for plan in plans)
+
+
+def racing_voids_and_plans_never_share_room(class_id, cabinet, elsewhere):
+    post("/limits", location_id=cabinet, class_id=class_id, max="20 l")
+    goods = dict(product="Thinner", class_id=class_id, size="1 l")
+    plan = post("/plans", **goods, count=20, location_id=cabinet)["id"]
+    parts = at_once(lambda _: post("/deliveries", **goods, location_id=elsewhere, plan_id=plan), range(16))
+    assert outstanding(class_id) == 4
+
+    def ask_for_a_liter(n):
+        if n % 2:
+            return void(parts[n // 2]["event_id"])
+        assert send("/plans", {**goods, "location_id": cabinet})[0] in (201, 409)
+
+    at_once(ask_for_a_liter, range(32))
+    assert outstanding(class_id) == 20
+
+
+def the_largest_plan_is_counted_exactly(class_id, cabinet):
+    goods = dict(product="Paint", class_id=class_id, size="1000000 imp_gal", count=1000, location_id=cabinet)
+    plan = post("/plans", **goods)["id"]
+    post("/deliveries", **{**goods, "size": "0.000001 us_fl_oz", "count": 1}, plan_id=plan)
+    whole = post("/deliveries", **goods, plan_id=plan)
+    assert outstanding(class_id) == 0
+    void(whole["event_id"])
+    assert outstanding(class_id) == 10**9 * LITERS["imp_gal"] - LITERS["us_fl_oz"] / 10**6
+
+
+def the_largest_mistakes_are_named(cabinet):
+    unknown = [2**63 - 1 - n for n in range(1000)]
+    status, reply = send("/moves", dict(container_ids=unknown, location_id=cabinet))
+    assert status == 400 and reply["error"].endswith(", ".join(map(str, unknown))), reply
+    for query, field in [("at=&" * 2000 + "x", "x"), ("x" * 8000, "x" * 8000)]:
+        status, reply = send(f"/totals?{query}")
+        assert (status, reply["field"]) == (400, field), reply
+
+
 def racing_late_entries_are_all_recorded(class_id, cabinets, seeds):
     """Each batch overlaps the others, and changes different stays of the containers that they share."""
     goods = dict(product="Paint", class_id=class_id, size="1 l", count=6)
@@ -222,6 +262,10 @@ def main():
         racing_returns_are_all_recorded(classes[0], containers[1:21], cabinets[:8])
         racing_plans_never_share_room(classes[1], cabinets[:32])
         the_largest_requests_work(classes[2], cabinets)
+        scarce, unlimited = [post("/classes", name=name, measure="volume")["id"] for name in ["Scarce", "Unlimited"]]
+        racing_voids_and_plans_never_share_room(scarce, *cabinets[:2])
+        the_largest_plan_is_counted_exactly(unlimited, cabinets[0])
+        the_largest_mistakes_are_named(cabinets[0])
         for first in range(0, 2000, 100):
             racing_late_entries_are_all_recorded(classes[3], cabinets, range(first, first + 100))
         a_long_history_can_be_corrected(classes[3], cabinets)
