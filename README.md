@@ -61,8 +61,9 @@ The lists in the last four rows come 100 at a time, or fewer with `limit`. Pass 
 ## What's proved, and what's tested
 These are proved, for any rules, stock and events that are read from the database:
 - **Room.** A room or cabinet is suggested exactly when, with the goods added, it and every location around it keep all of their limits and separations at every moment of the stay. So a suggested delivery never takes sealed stock over a limit, or joins a class that it may not share a cabinet with. A plan is only saved if it passes the same check. Both are judged against the stock and the plans that were read for the stay that was asked for, which starts now unless it says otherwise. That a plan which fits is accepted is only tested.
-- **Breaches.** `/breaches` has every moment in its window when a rule was broken, rule by rule, and no other. No breach is split in two or cut short. Its peak was really reached, and is the furthest that it went over. Its `seconds` are its length, rounded up. The forecast and a record's reply use the same calculation, but which locations and times they give it is only tested.
-- **Containers.** From a container's events, in whatever order they were entered, it's counted in exactly one place whenever it's on site, and nowhere otherwise. That place and its condition are the ones that the events give it. A new event leaves alone the stays that ended before it, so only the rest need saving again.
+- **Plans.** What's outstanding is exactly what was planned less what's saved as delivered, and never less than nothing. If a delivery changes its plan, it's by its own amount. A void only enlarges a plan if what it gives back fits for the rest of the stay, beside the stock and the plans that were read. That every delivery does count, that a void which fits is given back, and finding its amount, are only tested.
+- **Breaches.** `/breaches` has every moment in its window when a rule was broken, rule by rule, and no other. No breach is split in two or cut short. Its peak was really reached, and is the furthest that it went over. Its `seconds` are its length, rounded up. A record's reply is the same report, from its `at` or 31 days ago until now, but which locations it covers is only tested. The forecast uses the same calculation, but which locations and times it gives it is only tested.
+- **Containers.** From a container's events, in whatever order they were entered, it's counted in exactly one place whenever it's on site, and nowhere otherwise. That place and its condition are the ones that the events give it. A new event leaves alone the stays that ended before it, so only the rest need saving again. `/removals` saves none that's dated before a delivery that was found for its containers. Finding those, and accepting the other removals, is only tested.
 - **Sizes.** Each unit has the size that its legal definition gives. Reading, converting, counting and adding sizes rounds nothing, and a total is printed with exactly its value. The digits of a size are read by Stet's own decimal reader, whose word is taken.
 
 These are checked as it runs, and a request that would break one fails with 500:
@@ -72,12 +73,25 @@ These are checked as it runs, and a request that would break one fails with 500:
 
 The rest is only tested, by examples, on random days against a plain model, with simulated failures, and on two real servers:
 - The SQL, including which rules, stock, plans and events are read, which stays are saved, and voiding.
-- Saving a size or a limit as text, so that it reads back the same, and writing replies as JSON.
+- Saving a size, a limit or a plan's delivered amount so that it reads back the same, and writing replies as JSON.
 - The terms that the proofs share with the code: what's inside a location, what a period includes, which percentage a container counts for, and what it is to share a room.
 - What `/totals` and `/peaks` list, including that each amount is the right one for its row, and the reasons that are given for ruling a location out.
-- A move is recorded whatever it breaks, even beside many slow reports, and only once if it's sent again after any single failure. Copies whose clocks disagree keep records in order. Plans that race can't both have the same room.
+- A plan holds room for just what's outstanding, shows that in `/plans`, and ends when it's nothing.
+- Every GET refuses a query field that it doesn't take. A record counts a repeated container once, and names the unknown ones.
+- A move is recorded whatever it breaks, even beside many slow reports, and only once if it's sent again after any single failure. Copies whose clocks disagree keep records in order. Plans and voids that race can't both have the same room.
 - Only an officer changes a rule or voids an event, and a new rule can't start in the past. Each account has one token that works.
 
-With 100,000 containers over five years, 205 locations and 2,460 limits, a move or a suggestion took about 0.2 s, and a report on the whole history 1 to 3.5 s and 150 MB. These can still be slow:
-- The reply to an entry that's years late reads that much history, and takes about 1 s. It doesn't wait its turn as a report does, and 150 at once held up other moves for 26 s.
-- A late opening, emptying or waste entry, or a void, rewrites every stay that it changes. For fifty cans that have each been moved 1,500 times since, that took 7 s, and got 503 while other moves came every second. A late move changes few stays, and took 0.3 s.
+## Speed and limits
+slow/late_entries.py measured these, with one server and its database on four cores. The building has 205 locations, 2,460 limits and five years of containers, each of which stays for three months.
+
+| Containers | 100,000 | 300,000 |
+|-|-|-|
+| A move, even one that's years late | 0.05 s | 0.1 s |
+| A suggestion | 0.1 s | 0.3 s |
+| `/breaches` for the whole history | 1.5 s | 5 s |
+| 150 moves at once that are years late, which all got 201 | 1.4 s | 5.4 s |
+| The slowest of today's moves meanwhile | 0.7 s | 4.4 s |
+
+- Every record's reply reads all of the stock that's on site, so it's slower if more is kept. When none of those containers was ever emptied or removed, the 150 held up today's moves for 5 s with 100,000, and 26 s with 300,000. All still got 201.
+- A very late entry or a void rewrites every stay that it changes, so one that changes tens of thousands is slow. Opening fifty cans that have each been moved 1,500 times since took 7 s, and got 503 while other moves came every second. A late move changes few stays, and took 0.3 s.
+- Records go by the database's clock, so setting that back can put them in the wrong order.

@@ -39,7 +39,7 @@ claim before sites.recorded(_, _, _) inside slots.run_when_free,
   true
 }
 
-// A report, or the reply to a very late entry, may have years of history to go through.
+// A report, a void or a very late entry may have years of history to go through.
 const for_long_histories = http.Options { cpu: 10s, memory: 1 << 30 }
 
 // With a time limit of its own, a report that waits for its turn doesn't take a short request's
