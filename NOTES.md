@@ -1,16 +1,17 @@
 # Notes
 
 ## Open questions for the owner
-- **Should an emptying that's dated before its delivery be refused, as a removal is?** Today it's accepted, and so is such an opening or waste entry. The container then arrives in that condition, so where that counts for less, a wrong year hides its breaches until an officer voids the record.
+- **May a group's `class_ids` have more than 100 entries, if repeats bring it down to 100 classes?** Today it may, since "a repeat counts once". A record's 1,000 containers are counted with their repeats.
 
 ## Rules that must always hold
-1. A location that's suggested, or held for a plan, is within the limits of its cabinet, room, floor and building for the whole stay, and puts nothing beside a class that it must be kept from.
+1. A location that's suggested, or held for a plan, is within every class's and group's limit of its cabinet, room, floor and building for the whole stay, and puts nothing beside a class that it must be kept from.
 2. Room stays held for whatever part of a plan is still to come, and the same room is never promised twice.
 3. Container sizes are converted exactly before they're added. Nothing is ever rounded.
 4. A move of known containers that has really happened is always recorded, once, however often they were scanned, and even when it breaks a limit.
 5. Every time that a limit was exceeded is reported, with how long it lasted, however brief it was.
 6. A container that's on site is counted in exactly one place at a time, and at every level above that place.
-7. Only a safety officer changes the rules, and changing one never rewrites the past.
+7. Only a safety officer changes the rules, which include a group's members, and changing one never rewrites the past.
+8. A group's amount counts everything in its member classes exactly once, and nothing else. Its `parts` add up exactly to the `amount` or `peak` beside them.
 
 ## Other rules that a user would notice
 - A total that equals its limit is allowed. What leaves at noon is never added to what arrives at noon.
@@ -19,13 +20,18 @@
 - Limits on what's open and on waste take containers at their full size. The counting rule only applies to the total.
 - A class may go where it has no limit. To keep it out of a location, the officer sets a limit of 0.
 - Classes that may not share a cabinet may not both stand loose in one room or corridor either. Empties needn't be kept apart, but waste must.
-- A new rule starts now or later, and lasts until the next change to it. Of two that start together, the one entered last wins. A class's first counting rule also covers the past.
+- A new rule starts now or later, and lasts until the next change to it. Of two that start together, the one entered last wins. A class's first counting rule also covers the past, and so do a group's first members. Both are listed as from 1970.
+- A group has 1 to 100 classes of one measure, and that measure never changes. A class may be in several groups, and keeps its own counting rule, limits and separations.
+- A limit is on a class or a group. One that names both gets 400 on `group_id`, and one that names neither gets 400 on `class_id`. A null counts as left out.
+- A change of members is accepted even if it starts a breach or takes a plan's room. The plan stays, and `/forecast` shows the clash.
+- A location's totals and peaks list its classes and then its groups, each by id. So do its broken limits that start together.
+- A group's total of zero has an empty `parts`. A breach that's cut to a window has the parts from when it was first furthest over in that window.
 - Stock counts aren't entered. "The peaks between counts" are worked out from the records, between any two moments.
 - Events can be entered late, back to 1970, and in any order. They count by their `at`, and then by the order of entry. One that's dated up to five minutes ahead is taken as now, and one further ahead is refused, with an error that says to leave out `at`.
 - A container that a record lists twice counts once, and is listed once in the reply and the log. A record with unknown containers is refused whole, and its error names them. Those of a void delivery are unknown.
 - Containers can be recorded directly on a floor or in the building, but are only suggested or planned for rooms and cabinets.
 - Moving a removed container brings it back. A move that's dated before its delivery counts, and the delivery doesn't undo it.
-- A removal that's dated before the delivery of any of its containers gets 400 on `at`, which gives the one that came last, and when. One at that very time is accepted. An earlier one that's already saved counts until it's voided.
+- A removal, emptying, opening or waste entry that's dated before the delivery of any of its containers gets 400 on `at`, which gives the one that came last, and when. One at that very time is accepted. An earlier one that's already saved counts until it's voided.
 - Opening waste leaves it waste. An empty that's opened or made waste counts again, as if it had been refilled.
 - A record's reply lists all breaches from its `breaches_from` on, whatever caused them, and cuts them to that window as a report does. It covers the places where its containers have been since its `at`, however long ago, and those around them.
 - A void event stays in the log, but leaves every report. Voiding a delivery means that its containers never existed.
@@ -35,8 +41,8 @@
 - A plan holds its planned amount, less that of the deliveries that name it, whatever their size and wherever they're put. It ends when nothing is outstanding, so a short delivery holds room until the plan is canceled or its stay is over. A delivery is recorded even if it brings too much, or its plan has ended.
 - Voiding a delivery gives its amount back to its plan, even a complete one, if the enlarged plan passes a new plan's check for the rest of its stay. Any excess that came is set against it first. If the check fails, or the plan was canceled or its stay is over, the void succeeds, and that amount is never given back.
 - A plan that ended before plans had an `outstanding` stays ended.
-- A breach is cut to the report's window, and its `seconds` are rounded up. One that outlasts a change to its rule is reported once, with the `max` and `peak` from when it was furthest over.
+- A breach is cut to the report's window, and its `seconds` are rounded up. One that outlasts a change to its rule, or to its group's members, is reported once, with the `max` and `peak` from when it was furthest over.
 - Totals and peaks leave out a zero that has no limit. `/containers?location_id=` lists only what's directly in that location.
 - Reports take turns, so that they can't hold up a move. Each copy works on four requests for `/breaches` or `/peaks` at a time, and four for totals, forecasts or suggestions. One that has waited 25 s gets 503 `busy`.
 - A size or a limit is at most 1,000,000 of its unit, a percentage at most 1,000, and a request has at most 1,000 containers, counting repeats.
-- Locations and classes can't be renamed, moved or deleted. Their names are unique whatever their case, a location's within its parent.
+- Locations, classes and groups can't be renamed, moved or deleted. Their names are unique whatever their case, a location's within its parent. A group may have a class's name.
