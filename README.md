@@ -63,7 +63,7 @@ These are proved, for any rules, stock and events that are read from the databas
 - **Room.** A room or cabinet is suggested exactly when, with the goods added, it and every location around it keep all of their limits and separations at every moment of the stay. So a suggested delivery never takes sealed stock over a limit, or joins a class that it may not share a cabinet with. A plan is only saved if it passes the same check. Both are judged against the stock and the plans that were read for the stay that was asked for, which starts now unless it says otherwise. That a plan which fits is accepted is only tested.
 - **Plans.** What's outstanding is exactly what was planned less what's saved as delivered, and never less than nothing. If a delivery changes its plan, it's by its own amount. A void only enlarges a plan if what it gives back fits for the rest of the stay, beside the stock and the plans that were read. Finding a delivery's plan and amount is only tested, and so is that every delivery does count, and that a void which fits is given back.
 - **Breaches.** `/breaches` has every moment in its window when a rule was broken, rule by rule, and no other. No breach is split in two or cut short. Its peak was really reached, and is the furthest that it went over. Its `seconds` are its length, rounded up. A record's reply is the same report, from its `at` or 31 days ago until now, but which locations it covers is only tested. The forecast uses the same calculation, but which locations and times it gives it is only tested.
-- **Containers.** From a container's events, in whatever order they were entered, it's counted in exactly one place whenever it's on site, and nowhere otherwise. That place and its condition are the ones that the events give it. A new event leaves alone the stays that ended before it, so only the rest need saving again. `/removals` saves none that's dated before a delivery that was found for its containers. Finding those, and accepting the other removals, is only tested.
+- **Containers.** From a container's events, in whatever order they were entered, it's counted in exactly one place whenever it's on site, and nowhere otherwise. That place and its condition are the ones that the events give it. A new event leaves alone the stays that ended before it, so only the rest need saving again. No removal, emptying, opening or waste entry is saved that's dated before a delivery that was found for its containers. Finding those, and accepting the other entries, is only tested.
 - **Sizes.** Each unit has the size that its legal definition gives. Reading, converting, counting and adding sizes rounds nothing, and a total is printed with exactly its value. The digits of a size are read by Stet's own decimal reader, whose word is taken.
 
 These are checked as it runs, and a request that would break one fails with 500:

@@ -209,7 +209,7 @@ fn Play.handle(edit self) {
   unknown = cans.filter(can => never_came.has(can)).map(can => "{can}")
   if not unknown.is_empty() {
     expect reply.status() == 400 and reply.text_at("error").ends_with(": {unknown.join(", ")}")
-  } else if deed == :remove and cans.any(can => came_later.has(can)) {
+  } else if deed is not :move(_) and cans.any(can => came_later.has(can)) {
     expect reply.status() == 400 and reply.text_at("field") == "at"
   } else {
     @note(Happening { cans, deed, hour }, reply)

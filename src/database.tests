@@ -140,3 +140,19 @@ test "an old removal that's dated before its delivery still counts, until it's v
     expect scenes.table_of(admin.get("/containers"), "items", "id condition") == ["1 open"]
   })
 }
+
+test "an old emptying that's dated before its delivery still counts, until it's voided" {
+  old_emptying: Sql = """
+    insert into container (product, class_id, size) values ('Thinner', 1, '5 l');
+    insert into event (action, at, location_id, recorded_by)
+    values ('delivered', now(), 3, 1), ('emptied', now() - interval '1 year', null, 1);
+    insert into event_container values (1, 1), (2, 1)
+    """
+  test_db.run(main.main, Migrations.steps[..26], inserts: [old_store, old_emptying], () => {
+    admin = scenes.officer()
+    expect move_to(admin, [1], store).status() == 201
+    expect scenes.table_of(admin.get("/containers"), "items", "condition") == ["empty"]
+    expect admin.post("/events/2/void", `{"reason":"wrong year"}`).status() == 204
+    expect scenes.table_of(admin.get("/containers"), "items", "condition") == ["sealed"]
+  })
+}

@@ -84,12 +84,16 @@ fn record_waste(user: User, edit tx: Tx, new: NewEvent) -> Outcome {
 }
 
 fn record_removal(user: User, edit tx: Tx, new: NewEvent) -> Outcome {
-  // One that came before a delivery would take that container, and its breaches, out of all
-  // history.
-  claim before save(_, _, removal, removed, _) {
+  record(user, edit tx, :removed, new)
+}
+
+fn record(user: User, edit tx: Tx, action: Action, new: NewEvent) -> Outcome {
+  // One that came before a delivery would hide that container's breaches, since it would never
+  // arrive, or arrive counting for less.
+  claim before save(_, _, event, handled, _) {
     any containers.named_by returned found {
-      removed == found.map(each => each.container_id)
-        and every delivery in found { delivery.at <= removal.at }
+      handled == found.map(each => each.container_id)
+        and every delivery in found { delivery.at <= event.at }
     }
   }
 
@@ -102,12 +106,6 @@ fn record_removal(user: User, edit tx: Tx, new: NewEvent) -> Outcome {
     )
   }
 
-  save(user, edit tx, Event { action: :removed, at }, ids_of(named))
-}
-
-fn record(user: User, edit tx: Tx, action: Action, new: NewEvent) -> Outcome {
-  named = containers.named_by(edit tx, "container_ids", new.container_ids)
-  at = inputs.time_of_event(new.at, database.now(edit tx))
   save(user, edit tx, Event { action, at }, ids_of(named))
 }
 

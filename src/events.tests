@@ -138,6 +138,24 @@ test "a removal with the wrong year is refused, and its breach stays" {
   })
 }
 
+test "an emptying, an opening or a waste entry with the wrong year is refused too" {
+  with_two_rooms(ann => {
+    delivered_at = deliver(ann, 2, "30 l", solvent, store).text_at("at")
+    for path in ["/empties", "/openings", "/waste"] {
+      early = ann.post(path, `{"container_ids":[1,2],"at":"2026-03-01T09:00:00Z"}`)
+      expect early.status() == 400 and early.text_at("field") == "at"
+      expect early.text_at("error")
+        == "at: can't be before container 1 was delivered, at {delivered_at}"
+    }
+
+    expect table_of(ann.get("/breaches"), "items", "rule.peak until") == ["60 l null"]
+    on_arrival = json.object().put("container_ids", [1, 2]).put("at", delivered_at).finish()
+    for path in ["/empties", "/openings", "/waste"] {
+      expect ann.post(path, on_arrival).status() == 201
+    }
+  })
+}
+
 test "a removal may be as early as its last delivery, and a move may be earlier" {
   with_workshop(ann => {
     skip(8h)
