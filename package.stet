@@ -11,6 +11,7 @@ limits src/main.stet
 
   // The code that records an event can't read the rules, so it can't refuse one for breaking them.
   only src/limits, src/sites may use src/access.limit_changes, src/access.separation_changes
+  only src/groups, src/sites may use src/access.member_changes
   only src/plans, src/receipts, src/reports, src/suggestions may use src/sites.stet
 
   // A GET is added by reads.add, since the library's own would skip a misspelled query field.

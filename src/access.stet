@@ -87,6 +87,18 @@ pub fn counting_changes_for_officer(_: Officer) -> Writable<CountingChanges> {
   CountingChanges.rows()
 }
 
+pub type Groups {}
+Groups is tables.Shared { name = "class_group" }
+
+pub fn groups() -> sql.Rows<Groups> { Groups.rows().read_only() }
+pub fn groups_for_officer(_: Officer) -> Writable<Groups> { Groups.rows() }
+
+pub type MemberChanges {}
+MemberChanges is tables.Shared { name = "member_change" }
+
+pub fn member_changes() -> sql.Rows<MemberChanges> { MemberChanges.rows().read_only() }
+pub fn member_changes_for_officer(_: Officer) -> Writable<MemberChanges> { MemberChanges.rows() }
+
 pub type LimitChanges {}
 LimitChanges is tables.Shared { name = "limit_change" }
 

@@ -224,5 +224,36 @@ pub Migrations is db.Schema {
         """,
     ),
     db.step("delivery_names_its_plan", "alter table event add plan_id bigint references plan"),
+    db.step(
+      "create_group",
+      """
+        create table class_group (
+          id bigserial primary key,
+          name text not null,
+          name_key text not null unique,
+          measure text not null);
+        create table member_change (
+          id bigserial primary key,
+          group_id bigint not null references class_group,
+          class_ids bigint[] not null check (cardinality(class_ids) > 0),
+          starts_at timestamptz not null,
+          set_by bigint not null references account)
+        """,
+    ),
+    // They're known classes of the group's measure, each once and in order.
+    db_rules.on_insert(
+      "members_fit_their_group",
+      "member_change",
+      """
+        new.class_ids = array(
+          select class.id from class join class_group on class_group.measure = class.measure
+          where class_group.id = new.group_id and class.id = any(new.class_ids)
+          order by class.id)
+        """,
+    ).ignorable(),
+    db_rules.on_update("group_keeps_its_measure", "class_group", "new.measure = old.measure")
+      .ignorable(),
+    db_rules.on_update("member_change_is_final", "member_change", "false").ignorable(),
+    db_rules.on_delete("member_change_is_kept", "member_change", "false").ignorable(),
   ]
 }

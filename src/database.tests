@@ -90,6 +90,20 @@ test "the database refuses to edit or delete a change to a rule" {
   })
 }
 
+test "the database refuses to mix a group's measures, or to edit its past" {
+  with_workshop(_ => {
+    expect scenes.officer().post("/groups", `{"name":"Liquids","class_ids":[1]}`).status() == 201
+    for other in [solvent, scenes.aerosol, 99] {
+      expect refusal("insert into member_change values (2, 1, array[1, {other}], now(), 1)")
+        .contains("members_fit_their_group")
+    }
+
+    expect refusal("update class_group set measure = 'mass'").contains("group_keeps_its_measure")
+    expect refusal("update member_change set starts_at = now()").contains("member_change_is_final")
+    expect refusal("delete from member_change").contains("member_change_is_kept")
+  })
+}
+
 test "an upgrade ends a token that was saved for the admin, and keeps the others" {
   tokens: Sql = """
     update account set token_hash = 'a';

@@ -18,6 +18,7 @@ import ./containers
 import ./database
 import ./event_log
 import ./events
+import ./groups
 import ./limits
 import ./locations
 import ./plans
@@ -29,6 +30,9 @@ import ./suggestions
 // Nothing saves a plan, or changes how much it holds, except as these functions' claims describe.
 claim never uses plans.save_plan except [plans.add_plan]
 claim never uses plans.save_order except [plans.count_delivery, plans.give_back]
+
+// Only a new group's members are saved without change_members' claim that the past is left alone.
+claim never uses groups.save_members except [groups.add_group, groups.change_members]
 
 // Reading the building's stock takes a connection for a while, so only a few requests do it at
 // once. The exceptions are writes, which mustn't wait behind reports.
@@ -50,6 +54,7 @@ fn add_routes(edit router: http.Router<Text>) {
   accounts.add_routes(edit router)
   locations.add_routes(edit router)
   classes.add_routes(edit router)
+  groups.add_routes(edit router)
   limits.add_routes(edit router)
   containers.add_routes(edit router)
   router.with(for_long_histories, group => {

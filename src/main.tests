@@ -110,14 +110,16 @@ fn set_up_staff(name: Str) -> Customer {
   _ = member.get("/suggestions?class_id={solvent}&size=5l")
 
   // With two rows in each list, it has a second page to try.
-  for _ in 0..2 {
+  for index in 0..2 {
+    _ = scenes.post_group("{name} {index}", [solvent])
+    _ = officer().post("/group-members", `{"group_id":1,"class_ids":[1]}`)
     set_limit(store, solvent, "1000 l")
     keep_apart("cabinet")
     _ = deliver(member, 1, "5 l", solvent, store)
     _ = plan_for(member, "5 l", solvent, store, "18:00", "20:00")
   }
 
-  lists = "locations classes counting-rules limits separations containers events plans"
+  lists = "locations classes counting-rules groups group-members limits separations containers events plans"
   for list in "{lists} containers/{id}/events".words() {
     next = member.get("/{list}?limit=1").text_at("next")
     expect member.get("/{list}?after={next}").int_at("items.size") > 0
@@ -131,6 +133,8 @@ fn set_up_staff(name: Str) -> Customer {
       "POST /locations",
       "POST /classes",
       "POST /counting-rules",
+      "POST /groups",
+      "POST /group-members",
       "POST /limits",
       "POST /separations",
       "POST /events/:id/void",
@@ -140,6 +144,8 @@ fn set_up_staff(name: Str) -> Customer {
       ([member], "select * from location"),
       ([member], "select * from class"),
       ([member], "select * from counting_change"),
+      ([member], "select * from class_group"),
+      ([member], "select * from member_change"),
       ([member], "select * from limit_change"),
       ([member], "select * from separation_change"),
       ([member], "select * from event where voided_at is not null"),

@@ -47,6 +47,8 @@ const fields_taken: List<(Text, Text)> = [
   ("/locations", "after limit"),
   ("/classes", "after limit"),
   ("/counting-rules", "after limit"),
+  ("/groups", "after limit"),
+  ("/group-members", "after limit"),
   ("/limits", "location_id after limit"),
   ("/separations", "after limit"),
   ("/accounts", "after limit"),

@@ -127,6 +127,10 @@ pub fn post_event(by: TestClient, path: Str, ids: [Int], at: Str? = none) -> Rep
   by.post(path, dated(json.object().put("container_ids", ids), at))
 }
 
+pub fn post_group(name: Str, class_ids: [Int]) -> Reply {
+  officer().post("/groups", json.object().put("name", name).put("class_ids", class_ids).finish())
+}
+
 pub fn set_limit(
   location_id: Int,
   class_id: Int,

@@ -1,4 +1,5 @@
 // The officer's rules. Each has the period for which it stood unchanged.
+import json { Json }
 import sql { Row }
 import ./period { Period }
 import ./place { Level, LocationId }
@@ -11,6 +12,10 @@ pub ClassRule is Row
 pub fn ClassRule.tally(self, location_id: LocationId, scope: Scope) -> Tally {
   Tally { location_id, class_id: @class_id, scope, counting: @counting }
 }
+
+pub type GroupId = distinct Int
+pub GroupId is Json
+pub GroupId is Row
 
 pub data Limit {
   location_id: LocationId,
