@@ -1,4 +1,5 @@
 // What the building holds, what it has held, and what it's heading for.
+import format { Flat }
 import json { Json }
 import server/db
 import server/http { Request }
@@ -8,10 +9,12 @@ import ./core/incidents
 import ./core/period { Period }
 import ./core/place { LocationId }
 import ./core/quantity { Quantity }
+import ./core/rules { SubjectIds }
 import ./core/site { Reading }
-import ./core/stock { ClassId, Scope }
+import ./core/stock { Scope }
 import ./database
 import ./inputs { Time }
+import ./part_views { PartView }
 import ./reads
 import ./sites
 import ./turns
@@ -25,11 +28,12 @@ pub fn add_routes(edit router: http.Router<Text>) {
 
 data Total {
   location_id: LocationId,
-  class_id: ClassId,
+  subject: Flat<SubjectIds>,
   scope: Scope,
   at: Moment,
   amount: Text,
   most: Quantity?,
+  parts: List<PartView>??,  // A class's are left out, and not null.
 }
 
 Total is Json {
@@ -41,12 +45,14 @@ data Totals is Json { items: List<Total> }
 
 fn Total.of(reading: Reading) -> Total {
   Total {
-    location_id: reading.tally.location_id,
-    class_id: reading.tally.class_id,
-    scope: reading.tally.scope,
+    location_id: reading.sum.location_id,
+    subject: Flat(reading.sum.subject.ids()),
+    scope: reading.sum.scope,
     at: reading.peak.at,
     amount: reading.measure.show(reading.peak.amount),
     most: reading.most,
+    parts: part_views.show(reading.sum.subject, reading.parts, reading.measure)
+      .map(shown => some(shown)),
   }
 }
 

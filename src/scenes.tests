@@ -154,6 +154,18 @@ pub fn table_of(reply: Reply, list: Str, fields: Str) -> List<Text> {
   })
 }
 
+// A group's parts, as in " [1: 10 l, 2: 5 l]". A class has no such field.
+pub fn parts_in(item: json.Node) -> Text {
+  if item.at("group_id").opt_int() is none {
+    expect not item.json().contains("parts")
+    return ""
+  }
+
+  parts =
+    item.at("parts").items().map(each => "{each.at("class_id").int()}: {each.at("amount").text()}")
+  " [{parts.join(", ")}]"
+}
+
 pub fn keep_apart(level: Str) {
   body = json.object().put("class_id", solvent).put("other_class_id", aerosol).put("level", level)
   expect officer().post("/separations", body.finish()).status() == 201

@@ -7,7 +7,7 @@ import ./core/order { Order }
 import ./core/period { Period }
 import ./core/place { Location, LocationId }
 import ./core/quantity { Quantity }
-import ./core/rules { ClassRule, Limit, Rulebook, Separation }
+import ./core/rules { ClassRule, GroupRule, Limit, Rulebook, Separation }
 import ./core/site { Site }
 import ./core/stock { ClassId, Condition, Lot }
 
@@ -15,6 +15,9 @@ import ./core/stock { ClassId, Condition, Lot }
 pub fn recorded(edit tx: Tx, window: Period, without: ContainerId? = none) -> Site {
   claim if succeeds {
     (any class_rules(_, asked) returned rows { asked == window and result.book.classes == rows })
+      and (any group_rules(_, asked) returned rows {
+        asked == window and result.book.groups == rows
+      })
       and (any limits(_, asked) returned rows { asked == window and result.book.limits == rows })
       and (any separations(_, asked) returned rows {
         asked == window and result.book.separations == rows
@@ -26,6 +29,7 @@ pub fn recorded(edit tx: Tx, window: Period, without: ContainerId? = none) -> Si
 
   book = Rulebook {
     classes: class_rules(edit tx, window),
+    groups: group_rules(edit tx, window),
     limits: limits(edit tx, window),
     separations: separations(edit tx, window),
   }
@@ -102,6 +106,19 @@ fn class_rules(edit tx: Tx, window: Period) -> List<ClassRule> {
     join {access.classes()} on class.id = version.class_id
     where tstzrange(starts_at, ends_at) && tstzrange({window.from}, {window.until})
     order by class_id, starts_at
+    """)
+}
+
+fn group_rules(edit tx: Tx, window: Period) -> List<GroupRule> {
+  tx.all<GroupRule>("""
+    select version.*, class_group.measure
+    from (
+      select *, lead(starts_at) over (partition by group_id order by starts_at, id) as ends_at
+      from {access.member_changes()}
+    ) version
+    join {access.groups()} on class_group.id = version.group_id
+    where tstzrange(starts_at, ends_at) && tstzrange({window.from}, {window.until})
+    order by group_id, starts_at
     """)
 }
 

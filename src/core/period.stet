@@ -18,6 +18,8 @@ pub fn Period.covers(self, at: Moment) -> Bool { @from <= at and is_before(at, @
 // There's some time between its end and `at`.
 pub fn Period.ends_before(self, at: Moment) -> Bool { @until is some(end) and end < at }
 
+pub spec fn Period.precedes(self, other: Period) -> Bool { not is_before(other.from, @until) }
+
 pub spec fn Period.includes(self, other: Period) -> Bool {
   @from <= other.from and if @until is some(end) { not is_before(end, other.until) } else { true }
 }

@@ -3,7 +3,7 @@ import ./hours { during }
 import ./period { Period }
 import ./place { Level, Location, LocationId }
 import ./quantity { Quantity, Value }
-import ./rules { ClassRule, Limit, Rulebook, Separation }
+import ./rules { ClassRule, GroupRule, Limit, Rulebook, Separation }
 import ./site { Site }
 import ./stock { ClassId, Counting, Lot }
 
@@ -31,6 +31,7 @@ pub fn site_with(
   limits: List<Limit> = [],
   separations: List<Separation> = [],
   lots: List<Lot> = [],
+  groups: List<GroupRule> = [],
 ) -> Site {
   classes = [paint, hardener].map(class_id => {
     ClassRule { class_id, measure: :volume, counting: Counting {}, period: during(0) }
@@ -38,7 +39,7 @@ pub fn site_with(
 
   Site {
     locations: [floor, room, left, right],
-    book: Rulebook { classes, limits, separations },
+    book: Rulebook { classes, groups, limits, separations },
     lots,
   }
 }

@@ -2,31 +2,31 @@
 import ./period { Period }
 import ./place { Location }
 import ./quantity { Measure, Quantity }
-import ./rules { Rulebook }
-import ./stock { Lot, Scope, Tally }
+import ./rules { Rulebook, Subject }
+import ./stock { Lot, Scope }
+import ./sums { Part, Sum }
 import ./timeline { Peak }
 
 pub data Site { locations: List<Location>, book: Rulebook, lots: List<Lot> }
 
-// `most` is the limit that applied at the peak.
-pub data Reading { tally: Tally, measure: Measure, peak: Peak, most: Quantity? }
+// `most` is the limit that applied at the peak, and `parts` are as of then too.
+pub data Reading { sum: Sum, measure: Measure, peak: Peak, parts: List<Part>, most: Quantity? }
 
-// The highest that each class came to at every location. Zeros are left out, unless there's a
-// limit.
+// The highest that each class, and then each group, came to at every location. Zeros are left out,
+// unless there's a limit.
 pub fn Site.peaks(self, window: Period) -> List<Reading> {
+  var subjects = @book.classes.map(class => (Subject.class(class.class_id), class.measure))
+    + @book.groups.map(group => (Subject.group(group.group_id), group.measure))
+  subjects.dedup()
+  books = subjects.map(((subject, _)) => @book.about(subject))
+
   var readings = List<Reading>()
   for location in @locations {
     lots = @lots.filter(lot => lot.is_in(location.id))
-    for versions in @book.classes.chunks_by(class => class.class_id) {
+    for index, (subject, measure) in subjects {
       for scope in Scope.all {
-        peaks = versions.filter_map(class => {
-          tally = class.tally(location.id, scope)
-          peak = timeline.peak(tally.spans(lots), try class.period.overlap(window))
-          Reading { tally, measure: class.measure, peak, most: @limit_on(tally, peak.at) }
-        })
-
-        highest = peaks.max_by(reading => reading.peak.amount)
-          else panic("a class always has a counting rule")
+        sum = Sum { location_id: location.id, subject, scope }
+        highest = Reading.of(sum, measure, books[index], lots, window)
         if highest.peak.amount > 0 or highest.most is not none { readings.push(highest) }
       }
     }
@@ -35,11 +35,17 @@ pub fn Site.peaks(self, window: Period) -> List<Reading> {
   readings
 }
 
-fn Site.limit_on(self, tally: Tally, at: Moment) -> Quantity? {
-  @book.limits.first_where(limit => {
-    limit.location_id == tally.location_id
-      and limit.class_id == tally.class_id
-      and limit.scope == tally.scope
+fn Reading.of(sum: Sum, measure: Measure, book: Rulebook, lots: [Lot], window: Period) -> Reading {
+  peak = timeline.peak(sum.spans(book, lots, window), window)
+  parts = sum.parts_at([peak.at], book, lots, window)[0]
+  Reading { sum, measure, peak, parts, most: limit_on(sum, book, peak.at) }
+}
+
+fn limit_on(sum: Sum, book: Rulebook, at: Moment) -> Quantity? {
+  book.limits.first_where(limit => {
+    limit.location_id == sum.location_id
+      and sum.subject == :class(limit.class_id)
+      and limit.scope == sum.scope
       and limit.period.covers(at)
   })?.most
 }

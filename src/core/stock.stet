@@ -43,7 +43,7 @@ pub type Scope = total | open | waste
 pub Scope is Json
 pub Scope is Row
 
-// One sum that a limit can be put on.
+// One class in one location, under one counting rule.
 pub data Tally { location_id: LocationId, class_id: ClassId, scope: Scope, counting: Counting }
 
 // A class's Counting only applies to its total. A sum of what's open, or of waste, takes full

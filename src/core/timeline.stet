@@ -37,8 +37,15 @@ spec fn is_total(step: Span, spans: [Span], window: Period) -> Bool {
   }
 }
 
+pub spec fn are_in_order(pieces: [Span]) -> Bool {
+  every later in 0..pieces.size {
+    every earlier in 0..later { pieces[earlier].period.precedes(pieces[later].period) }
+  }
+}
+
 // Cuts the window wherever a span starts or ends, and returns the total in each piece, in order.
-fn steps(spans: [Span], window: Period) -> List<Span> {
+pub fn steps(spans: [Span], window: Period) -> List<Span> {
+  claim are_in_order(result)
   claim every step in result { is_total(step, spans, window) }
   claim every at: Moment {
     if window.covers(at) {
@@ -86,6 +93,13 @@ proof fn only_earlier_changes_count(changes: [Change], count: Int, at: Moment) {
   claim if every i in 0..changes.size { (changes[i].at <= at) == (i < count) } {
     changed_by(changes, at) == changes[..count].sum(change => change.by_amount)
   }
+}
+
+pub fn step_at(totals: [Span], at: Moment) -> Span {
+  proved require are_in_order(totals) and any step in totals { step.period.covers(at) }
+  claim totals.has(result) and result.period.covers(at)
+
+  totals[totals.partition_point(step => step.period.from <= at) - 1]
 }
 
 pub data Peak { at: Moment, amount: Amount }
@@ -164,6 +178,28 @@ fn join_touching(pieces: [Span]) -> List<Spell> {
 
 pub spec fn is_in_any(periods: [Period], at: Moment) -> Bool {
   any time in periods { time.covers(at) }
+}
+
+// What's left of the spans at the times in the window that are in any of these periods.
+pub fn cut_to(spans: [Span], periods: [Period], window: Period) -> List<Span> {
+  claim every at: Moment {
+    total_at(result, at)
+      == if window.covers(at) and is_in_any(periods, at) { total_at(spans, at) } else { 0 }
+  }
+
+  if spans.is_empty() { return [] }
+
+  // Periods that touch or overlap are joined, so nothing is counted twice.
+  unbroken = spells_over(periods.map(time => Span { period: time, amount: 1 }), window, 0)
+  unbroken.flat_map(spell => cut_to_one(spans, spell.period))
+}
+
+fn cut_to_one(spans: [Span], time: Period) -> List<Span> {
+  claim every at: Moment {
+    total_at(result, at) == if time.covers(at) { total_at(spans, at) } else { 0 }
+  }
+
+  spans.filter_map(span => Span { period: try span.period.overlap(time), amount: span.amount })
 }
 
 // The unbroken times in the window that are in a period from each list.
