@@ -1,10 +1,12 @@
 // Breaches, as replies show them.
+import format { Flat }
 import json { Json }
 import ./core/compliance { Breach }
 import ./core/incidents
 import ./core/period { Period }
 import ./core/place { Location, LocationId }
 import ./core/quantity { Quantity }
+import ./core/rules { SubjectIds }
 import ./core/site { Site }
 import ./core/stock { ClassId, Scope }
 
@@ -21,7 +23,7 @@ pub BreachView is Json { writes_null = true }
 pub type BrokenRule = limit(BrokenLimit) | separation(BrokenSeparation)
 pub BrokenRule is Json { tag = :member("kind") }
 
-pub data BrokenLimit { class_id: ClassId, scope: Scope, most: Quantity, peak: Text }
+pub data BrokenLimit { subject: Flat<SubjectIds>, scope: Scope, most: Quantity, peak: Text }
 pub BrokenLimit is Json { most as "max" }
 
 pub data BrokenSeparation { class_id: ClassId, other_class_id: ClassId }
@@ -30,7 +32,8 @@ pub data BrokenSeparation { class_id: ClassId, other_class_id: ClassId }
 spec fn BreachView.describes(self, breach: Breach) -> Bool {
   @location_id == breach.location_id and @from == breach.period.from and match breach.cause {
     :over_limit(excess) => @rule is :limit(shown)
-      and (shown.class_id, shown.scope, shown.most) == (excess.class_id, excess.scope, excess.most)
+      and shown.subject.value == excess.subject.ids()
+      and (shown.scope, shown.most) == (excess.scope, excess.most)
       and excess.most.unit.measure.is_shown(excess.peak, shown.peak)
     :not_apart(pair) => @rule is :separation(shown)
       and (shown.class_id, shown.other_class_id) == (pair.class_id, pair.other_class_id)
@@ -79,7 +82,7 @@ pub fn BreachView.of(breach: Breach) -> BreachView {
     seconds: breach.period.until.map(end => whole_seconds(end - breach.period.from)),
     rule: match breach.cause {
       :over_limit(excess) => :limit(BrokenLimit {
-        class_id: excess.class_id,
+        subject: Flat(excess.subject.ids()),
         scope: excess.scope,
         most: excess.most,
         peak: excess.most.unit.measure.show(excess.peak),

@@ -24,9 +24,7 @@ pub fn add_routes(edit router: http.Router<Text>) {
 pub data Class is Json, Row { id: ClassId, name: Text, measure: Measure }
 
 pub fn Class.check_measure(self, field: Str, given: Quantity) {
-  if given.unit.measure != @measure {
-    fail inputs.invalid(field, "must be a {@measure}, as its class is")
-  }
+  inputs.check_measure(field, given, @measure, :class(@id))
 }
 
 fn list_classes(_: User, paging: Paging) -> Page<Class> {

@@ -255,5 +255,14 @@ pub Migrations is db.Schema {
       .ignorable(),
     db_rules.on_update("member_change_is_final", "member_change", "false").ignorable(),
     db_rules.on_delete("member_change_is_kept", "member_change", "false").ignorable(),
+    db.step(
+      "limit_may_be_on_a_group",
+      """
+        alter table limit_change
+          alter class_id drop not null,
+          add group_id bigint references class_group,
+          add constraint limit_has_one_subject check ((class_id is null) <> (group_id is null))
+        """,
+    ),
   ]
 }

@@ -139,6 +139,16 @@ test "after an upgrade, a plan that had ended stays ended, and one that was wait
   })
 }
 
+test "after an upgrade, a limit is still on its class, and none can be on nothing" {
+  old_limit: Sql = "insert into limit_change values (1, 3, 1, 'total', '4 l', now(), 1)"
+  test_db.run(main.main, Migrations.steps[..26], inserts: [old_store, old_limit], () => {
+    expect deliver(scenes.officer(), 1, "5 l", solvent, store).json_at("breaches.0.rule")
+      == `{"kind":"limit","class_id":1,"scope":"total","max":"4 l","peak":"5 l"}`
+    expect refusal("insert into limit_change values (2, 3, null, 'total', '4 l', now(), 1)")
+      == "a value is invalid"
+  })
+}
+
 test "an old removal that's dated before its delivery still counts, until it's voided" {
   old_removal: Sql = """
     insert into container (product, class_id, size) values ('Thinner', 1, '5 l');

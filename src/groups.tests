@@ -1,4 +1,5 @@
 import keys
+import tasks
 import server/scenarios { Reply, TestClient }
 import ./scenes {
   building, deliver, delivery, ground, new_location, officer, post_group, store, table_of,
@@ -20,13 +21,23 @@ fn set_flammables(class_ids: [Int], from: Str? = none) -> Reply {
   officer().post("/group-members", body.finish())
 }
 
+fn limit_group(
+  location_id: Int,
+  most: Str?,
+  scope: Str = "total",
+  group_id: Int = flammables,
+) -> Reply {
+  body = json.object().put("location_id", location_id).put("group_id", group_id)
+  officer().post("/limits", body.put("scope", scope).put("max", most).finish())
+}
+
 fn new_class(name: Str, measure: Str) -> Int {
   body = json.object().put("name", name).put("measure", measure)
   officer().post("/classes", body.finish()).int_at("id")
 }
 
 // Runs a scene in a store with two cabinets, just after 09:00 on 8 March. Flammables are solvent
-// and paint.
+// and paint, and have been limited to 50 l in each cabinet for a week.
 fn with_flammables(scene: fn(TestClient)) {
   scenes.with_server(() => {
     expect new_location(building, "floor", "Ground") == ground
@@ -36,6 +47,7 @@ fn with_flammables(scene: fn(TestClient)) {
       == [solvent, paint, varnish]
     expect new_class("Aerosol", "mass") == aerosol
     expect post_group("Flammables", [solvent, paint]).body == `{"id":1}`
+    for cabinet in [cabinet_a, cabinet_b] { expect limit_group(cabinet, "50 l").status() == 201 }
     scenes.skip(24h * 7)
     scene(scenes.new_staff("ann"))
   })
@@ -50,6 +62,14 @@ fn refused_field(reply: Reply) -> Text {
 
 fn deliver_at(by: TestClient, size: Str, class_id: Int, at: Str) -> Reply {
   by.post("/deliveries", delivery(1, size, class_id, cabinet_a).put("at", at).finish())
+}
+
+fn suggested(by: TestClient, query: Str) -> Text {
+  table_of(by.get("/suggestions?{query}"), "suggested", "name").join(" ")
+}
+
+fn plan(by: TestClient, size: Str, class_id: Int, location_id: Int) -> Reply {
+  by.post("/plans", delivery(1, size, class_id, location_id).finish())
 }
 
 // Cabinet A's rows for a group, from /totals or /peaks.
@@ -168,5 +188,103 @@ test "new members count from their start, and the last of two that start togethe
     expect rows_in_a(ann.get("/totals?at=2027-03-09T08:59:59.999999Z"))
       == ["total 3 l [1: 1 l, 2: 2 l]"]
     expect rows_in_a(ann.get("/totals?at={march(9, "09:00")}")) == ["total 4 l [1: 1 l, 3: 3 l]"]
+  })
+}
+
+// ## Limits
+
+test "a limit is on one class or one known group, in its measure" {
+  with_flammables(ann => {
+    expect limit_group(store, "50 kg").text_at("error") == "max: must be a volume, as its group is"
+    for (ids, problem) in [
+      (`"class_id":1,"group_id":1`, "group_id: can't be sent with `class_id`"),
+      (`"group_id":2`, "group_id: isn't a group"),
+      (`"group_id":null`, "class_id: is needed"),
+      (`"class_id":null`, "class_id: is null"),
+    ] {
+      reply = officer().post("/limits", `{"location_id":3,"max":"5 l",` + ids + "}")
+      expect reply.text_at("error") == problem and refused_field(reply) == problem.cut(':').0
+    }
+
+    expect ann.get("/limits").int_at("items.size") == 2
+    expect ann.get("/limits?location_id={cabinet_b}")
+      .json_at("items.0")
+      .starts_with(`{"id":2,"location_id":5,"group_id":1,"scope":"total","max":"50 l","from":`)
+  })
+}
+
+test "an empty group is listed until its limit is lifted, which leaves other limits alone" {
+  with_flammables(ann => {
+    coatings = post_group("Coatings", [paint, varnish]).int_at("id")
+    _ = limit_group(cabinet_a, "20 l", group_id: coatings)
+    scenes.set_limit(cabinet_a, solvent, "5 l")
+    expect rows_in_a(ann.get("/totals")) == ["total 0 l []"]
+    expect limit_group(cabinet_a, none).json_at("max") == "null"
+    expect table_of(ann.get("/totals"), "items", "location_id max") == ["4 5 l", "4 20 l", "5 50 l"]
+  })
+}
+
+test "a cabinet is only suggested for what its group has room for" {
+  with_flammables(ann => {
+    _ = deliver(ann, 6, "5 l", solvent, cabinet_a)
+    expect suggested(ann, "class_id={paint}&size=20l") == "Store A B"
+    expect suggested(ann, "class_id={varnish}&size=100l") == "Store A B"
+    too_much = ann.get("/suggestions?class_id={paint}&size=20.000001l")
+    expect table_of(too_much, "ruled_out", "location.name breaches.0.rule.peak")
+      == ["A 50.000001 l"]
+  })
+}
+
+test "a plan, and what a void gives back to one, has to fit its groups' limits" {
+  with_flammables(ann => {
+    _ = limit_group(store, "70 l")
+    id = plan(ann, "40 l", solvent, cabinet_a).int_at("id")
+    refused = plan(ann, "35 l", paint, cabinet_b)
+    expect refused.status() == 409 and refused.text_at("code") == "no_room"
+    expect plan(ann, "30 l", paint, cabinet_b).status() == 201
+
+    body = delivery(1, "40 l", solvent, ground).put("plan_id", id).finish()
+    event_id = ann.post("/deliveries", body).int_at("event_id")
+    expect plan(ann, "5 l", paint, cabinet_a).status() == 201
+    expect officer().post("/events/{event_id}/void", `{"reason":"a mistake"}`).status() == 204
+    expect table_of(ann.get("/plans"), "items", "class_id outstanding") == ["2 30 l", "2 5 l"]
+    expect ann.get("/forecast").json_at("items") == "[]"
+  })
+}
+
+test "when plans for different classes race for a group's last room, one gets it" {
+  with_flammables(ann => {
+    statuses =
+      tasks.map_index(4, i => plan(ann, "30 l", [solvent, paint][i % 2], cabinet_a).status())
+    expect statuses.sorted() == [201, 409, 409, 409]
+  })
+}
+
+test "new members can start and end a breach, and one that outlasts them is reported once" {
+  with_flammables(ann => {
+    for class_id in [solvent, varnish] { _ = deliver_at(ann, "30 l", class_id, march(7, "09:00")) }
+    _ = set_flammables([solvent, paint, varnish], march(9, "09:00"))
+    _ = set_flammables([varnish, solvent, solvent], march(10, "09:00"))
+    _ = set_flammables([solvent], march(11, "09:00"))
+    expect table_of(ann.get("/group-members"), "items", "class_ids")
+      == ["[1,2]", "[1,2,3]", "[1,3]", "[1]"]
+    expect ann.get("/breaches").json_at("items") == "[]"
+    forecast = ann.get("/forecast")
+    expect table_of(forecast, "items", "seconds rule.peak") == ["172800 60 l"]
+    expect suggested(ann, "class_id={paint}&size=1l&until=2027-03-09T09:00:00Z") == "Store A B"
+    expect suggested(ann, "class_id={paint}&size=1l&until=2027-03-09T09:00:01Z") == "Store B"
+
+    scenes.skip(24h * 4)
+    expect set_flammables([paint]).status() == 201
+    expect ann.get("/breaches").body == forecast.body
+  })
+}
+
+test "plans keep their room when new members make them clash" {
+  with_flammables(ann => {
+    for class_id in [solvent, varnish] { _ = plan(ann, "30 l", class_id, cabinet_a) }
+    expect set_flammables([solvent, varnish]).status() == 201
+    expect table_of(ann.get("/plans"), "items", "outstanding") == ["30 l", "30 l"]
+    expect table_of(ann.get("/forecast"), "items", "rule.group_id rule.peak") == ["1 60 l"]
   })
 }

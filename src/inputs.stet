@@ -2,7 +2,8 @@
 import error
 import unicode
 import ./core/period { Period }
-import ./core/quantity { Quantity }
+import ./core/quantity { Measure, Quantity }
+import ./core/rules { Subject }
 
 pub type Name = Text
   where it.char_count() <= 100 and not unicode.trim(it).is_empty(), "must have 1 to 100 characters"
@@ -10,6 +11,14 @@ pub type Name = Text
 pub const max_containers = 1_000  // in one request
 pub type Count = Int where 1 <= it <= max_containers
 pub type ContainerSize = Quantity where it.value > 0, "must be more than 0"
+
+pub fn check_measure(field: Str, given: Quantity, measure: Measure, subject: Subject) {
+  if given.unit.measure == measure { return }
+  match subject {
+    :class(_) => fail invalid(field, "must be a {measure}, as its class is")
+    :group(_) => fail invalid(field, "must be a {measure}, as its group is")
+  }
+}
 
 pub const earliest = Moment.epoch()
 const year_10000 = Moment.from_seconds(253_402_300_800)

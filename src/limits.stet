@@ -1,5 +1,6 @@
 // The safety officer sets limits, and says which classes must be kept apart.
 import error
+import format { Flat }
 import json { Json }
 import sql { Row }
 import server/db { Page, Tx }
@@ -10,8 +11,10 @@ import ./access { Officer, Paging, User }
 import ./classes
 import ./core/place { Level, LocationId }
 import ./core/quantity { Quantity }
+import ./core/rules { GroupId, Subject, SubjectIds }
 import ./core/stock { ClassId, Scope }
 import ./database
+import ./groups
 import ./inputs { Time }
 import ./locations
 import ./reads
@@ -26,7 +29,7 @@ pub fn add_routes(edit router: http.Router<Text>) {
 data LimitChange {
   id: Int,
   location_id: LocationId,
-  class_id: ClassId,
+  subject: Flat<SubjectIds>,
   scope: Scope,
   most: Quantity?,
   from: Moment,
@@ -51,7 +54,8 @@ fn list_limit_changes(_: User, filter: LimitFilter, paging: Paging) -> Page<Limi
 // A null `max` lifts the limit. It has to be sent, so that forgetting it doesn't.
 data NewLimit {
   location_id: LocationId,
-  class_id: ClassId,
+  class_id: ClassId??,
+  group_id: GroupId?,
   scope: Scope = :total,
   most: Quantity??,
   from: Time?,
@@ -59,17 +63,34 @@ data NewLimit {
 
 NewLimit is Json { most as "max" }
 
+fn NewLimit.subject(self) -> Subject {
+  match (@class_id, @group_id) {
+    (some(some(id)), none) => :class(id)
+    (some(some(_)), some(_)) => fail inputs.invalid("group_id", "can't be sent with `class_id`")
+    (_, some(id)) => :group(id)
+    (some(none), none) => fail inputs.invalid("class_id", "is null")
+    (none, none) => fail inputs.invalid("class_id", "is needed")
+  }
+}
+
 fn change_limit(officer: Officer, edit tx: Tx, new: NewLimit) -> Created<LimitChange> {
+  subject = new.subject()
   location = locations.named_by(edit tx, "location_id", new.location_id)
-  class = classes.named_by(edit tx, "class_id", new.class_id)
+  measure = match subject {
+    :class(id) => classes.named_by(edit tx, "class_id", id).measure
+    :group(id) => groups.named_by(edit tx, "group_id", id).measure
+  }
+
   most = error.check_field("max", new.most, "is needed")
-  if most is some(given) { class.check_measure("max", given) }
+  if most is some(given) { inputs.check_measure("max", given, measure, subject) }
   from = inputs.not_backdated(new.from, database.now(edit tx))
 
+  ids = subject.ids()
   Created(row.required(tx.execute_one<LimitChange>("""
     insert into {access.limit_changes_for_officer(officer)}
-      (location_id, class_id, scope, most, starts_at, set_by)
-    values ({location.id}, {class.id}, {new.scope}, {most}, {from}, {access.account_id(officer.id)})
+      (location_id, class_id, group_id, scope, most, starts_at, set_by)
+    values ({location.id}, {ids.class_id}, {ids.group_id}, {new.scope}, {most}, {from},
+      {access.account_id(officer.id)})
     returning *
     """)))
 }

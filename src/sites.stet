@@ -126,13 +126,13 @@ fn limits(edit tx: Tx, window: Period) -> List<Limit> {
   tx.all<Limit>("""
     select * from (
       select *,
-        lead(starts_at) over (partition by location_id, class_id, scope order by starts_at, id)
-          as ends_at
+        lead(starts_at)
+          over (partition by location_id, class_id, group_id, scope order by starts_at, id) as ends_at
       from {access.limit_changes()}
     ) version
     where most is not null
       and tstzrange(starts_at, ends_at) && tstzrange({window.from}, {window.until})
-    order by class_id, scope, starts_at
+    order by class_id, group_id, scope, starts_at
     """)
 }
 

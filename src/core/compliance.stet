@@ -2,23 +2,24 @@
 import ./period { Period }
 import ./place { Level, Location, LocationId }
 import ./quantity { Amount, Quantity }
-import ./rules { ClassRule, Limit, Rulebook, Separation }
+import ./rules { Limit, Rulebook, Separation, Subject }
 import ./stock { ClassId, Lot, Scope, Tally }
+import ./sums { Sum }
 import ./timeline
 
 part proofs/compliance
 
 pub data Breach { location_id: LocationId, period: Period, cause: Cause }
 pub type Cause = over_limit(Excess) | not_apart(Pair)
-pub data Excess { class_id: ClassId, scope: Scope, most: Quantity, peak: Amount }
+pub data Excess { subject: Subject, scope: Scope, most: Quantity, peak: Amount }
 pub data Pair { class_id: ClassId, other_class_id: ClassId }
 
 // A limit or a separation at one location, through all of the changes to it.
-pub type Rule = limit(LocationId, ClassId, Scope) | separation(LocationId, ClassId, ClassId)
+pub type Rule = limit(LocationId, Subject, Scope) | separation(LocationId, ClassId, ClassId)
 
 pub fn Breach.rule(self) -> Rule {
   match @cause {
-    :over_limit(excess) => :limit(@location_id, excess.class_id, excess.scope)
+    :over_limit(excess) => :limit(@location_id, excess.subject, excess.scope)
     :not_apart(pair) => :separation(@location_id, pair.class_id, pair.other_class_id)
   }
 }
@@ -26,23 +27,20 @@ pub fn Breach.rule(self) -> Rule {
 // ## What it means to comply
 
 pub spec fn complies(book: Rulebook, lots: [Lot], location: Location, at: Moment) -> Bool {
-  (every limit in book.limits {
-    every class in book.classes { not is_exceeded(limit, class, lots, location, at) }
-  }) and (every separation in book.separations { not is_mixed(separation, lots, location, at) })
+  (every limit in book.limits { not is_exceeded(limit, book, lots, location, at) })
+    and (every separation in book.separations { not is_mixed(separation, lots, location, at) })
 }
 
 pub spec fn is_exceeded(
   limit: Limit,
-  class: ClassRule,
+  book: Rulebook,
   lots: [Lot],
   location: Location,
   at: Moment,
 ) -> Bool {
   limit.location_id == location.id
-    and limit.class_id == class.class_id
     and limit.period.covers(at)
-    and class.period.covers(at)
-    and stock.counted(class.tally(location.id, limit.scope), lots, at) > limit.most.amount()
+    and Sum.under(limit).amount(book, lots, at) > limit.most.amount()
 }
 
 pub spec fn is_mixed(separation: Separation, lots: [Lot], location: Location, at: Moment) -> Bool {
@@ -85,8 +83,8 @@ pub spec fn is_broken(
   at: Moment,
 ) -> Bool {
   (any limit in book.limits {
-    rule == :limit(location.id, limit.class_id, limit.scope)
-      and any class in book.classes { is_exceeded(limit, class, lots, location, at) }
+    rule == :limit(location.id, limit.subject, limit.scope)
+      and is_exceeded(limit, book, lots, location, at)
   })
     or (any separation in book.separations {
       rule == :separation(location.id, separation.class_id, separation.other_class_id)
@@ -102,22 +100,20 @@ pub spec fn is_reached(
   location: Location,
   at: Moment,
 ) -> Bool {
-  any limit in book.limits {
-    any class in book.classes { is_reached_under(excess, limit, class, lots, location, at) }
-  }
+  any limit in book.limits { is_reached_under(excess, limit, book, lots, location, at) }
 }
 
 spec fn is_reached_under(
   excess: Excess,
   limit: Limit,
-  class: ClassRule,
+  book: Rulebook,
   lots: [Lot],
   location: Location,
   at: Moment,
 ) -> Bool {
-  is_exceeded(limit, class, lots, location, at)
-    and (excess.class_id, excess.scope, excess.most) == (limit.class_id, limit.scope, limit.most)
-    and excess.peak == stock.counted(class.tally(location.id, limit.scope), lots, at)
+  is_exceeded(limit, book, lots, location, at)
+    and (excess.subject, excess.scope, excess.most) == (limit.subject, limit.scope, limit.most)
+    and excess.peak == Sum.under(limit).amount(book, lots, at)
 }
 
 // Its rule was broken for the whole of its period, and its peak was reached in that time.
@@ -157,9 +153,7 @@ spec fn has_excesses(
   location: Location,
   at: Moment,
 ) -> Bool {
-  every limit in book.limits {
-    every class in book.classes { has_excess(found, limit, class, lots, location, at) }
-  }
+  every limit in book.limits { has_excess(found, limit, book, lots, location, at) }
 }
 
 spec fn has_mixings(
@@ -175,14 +169,14 @@ spec fn has_mixings(
 spec fn has_excess(
   found: [Breach],
   limit: Limit,
-  class: ClassRule,
+  book: Rulebook,
   lots: [Lot],
   location: Location,
   at: Moment,
 ) -> Bool {
-  over_by = stock.counted(class.tally(location.id, limit.scope), lots, at) - limit.most.amount()
-  not is_exceeded(limit, class, lots, location, at)
-    or is_listed(found, :limit(location.id, limit.class_id, limit.scope), over_by, at)
+  over_by = Sum.under(limit).amount(book, lots, at) - limit.most.amount()
+  not is_exceeded(limit, book, lots, location, at)
+    or is_listed(found, :limit(location.id, limit.subject, limit.scope), over_by, at)
 }
 
 spec fn has_mixing(
@@ -242,9 +236,8 @@ pub fn breaches(book: Rulebook, lots: [Lot], location: Location, window: Period)
 fn all_excesses(book: Rulebook, lots: [Lot], location: Location, window: Period) -> List<Breach> {
   claim every at: Moment {
     in_breach(result, at)
-      == (window.covers(at) and any limit in book.limits {
-        any class in book.classes { is_exceeded(limit, class, lots, location, at) }
-      })
+      == (window.covers(at)
+        and any limit in book.limits { is_exceeded(limit, book, lots, location, at) })
   }
 
   claim every breach in result { is_real(breach, book, lots, [location]) }
@@ -252,7 +245,7 @@ fn all_excesses(book: Rulebook, lots: [Lot], location: Location, window: Period)
     if window.covers(at) { has_excesses(result, book, lots, location, at) }
   }
 
-  book.limits.flat_map(limit => excesses(limit, book.classes, lots, location, window))
+  book.limits.flat_map(limit => excesses(limit, book, lots, location, window))
 }
 
 fn all_mixings(book: Rulebook, lots: [Lot], location: Location, window: Period) -> List<Breach> {
@@ -282,77 +275,48 @@ fn lots_in(lots: [Lot], location: Location) -> List<Lot> {
   lots.filter(lot => lot.is_in(location.id))
 }
 
-fn excesses(
-  limit: Limit,
-  classes: [ClassRule],
-  lots: [Lot],
-  location: Location,
-  window: Period,
-) -> List<Breach> {
-  claim every at: Moment {
-    in_breach(result, at)
-      == (window.covers(at)
-        and any class in classes { is_exceeded(limit, class, lots, location, at) })
-  }
-
-  claim every breach in result {
-    any class in classes { is_excess_under(breach, limit, class, lots, location) }
-  }
-
-  claim every at: Moment {
-    if window.covers(at) {
-      every class in classes { has_excess(result, limit, class, lots, location, at) }
-    }
-  }
-
-  if limit.location_id != location.id { return [] }
-  classes.flat_map(class => excesses_under(limit, class, lots, location, window))
-}
-
 spec fn is_excess_under(
   breach: Breach,
   limit: Limit,
-  class: ClassRule,
+  book: Rulebook,
   lots: [Lot],
   location: Location,
 ) -> Bool {
-  breach.rule() == :limit(location.id, limit.class_id, limit.scope)
+  breach.rule() == :limit(location.id, limit.subject, limit.scope)
     and (every at: Moment {
-      if breach.period.covers(at) { is_exceeded(limit, class, lots, location, at) }
+      if breach.period.covers(at) { is_exceeded(limit, book, lots, location, at) }
     })
     and breach.cause is :over_limit(excess)
     and any at: Moment {
-      breach.period.covers(at) and is_reached_under(excess, limit, class, lots, location, at)
+      breach.period.covers(at) and is_reached_under(excess, limit, book, lots, location, at)
     }
 }
 
-fn excesses_under(
+fn excesses(
   limit: Limit,
-  class: ClassRule,
+  book: Rulebook,
   lots: [Lot],
   location: Location,
   window: Period,
 ) -> List<Breach> {
-  require limit.location_id == location.id
   claim every at: Moment {
-    in_breach(result, at) == (window.covers(at) and is_exceeded(limit, class, lots, location, at))
+    in_breach(result, at) == (window.covers(at) and is_exceeded(limit, book, lots, location, at))
   }
 
-  claim every breach in result { is_excess_under(breach, limit, class, lots, location) }
+  claim every breach in result { is_excess_under(breach, limit, book, lots, location) }
 
   claim every at: Moment {
-    if window.covers(at) { has_excess(result, limit, class, lots, location, at) }
+    if window.covers(at) { has_excess(result, limit, book, lots, location, at) }
   }
 
-  if limit.class_id != class.class_id { return [] }
-  in_force = limit.period.overlap(class.period) else return []
-  checked = in_force.overlap(window) else return []
-  spans = class.tally(location.id, limit.scope).spans(lots)
+  if limit.location_id != location.id { return [] }
+  checked = limit.period.overlap(window) else return []
+  spans = Sum.under(limit).spans(book, lots, checked)
   timeline.spells_over(spans, checked, limit.most.amount()).map(spell => Breach {
     location_id: location.id,
     period: spell.period,
     cause: :over_limit(Excess {
-      class_id: limit.class_id,
+      subject: limit.subject,
       scope: limit.scope,
       most: limit.most,
       peak: spell.peak,

@@ -18,7 +18,13 @@ test "a room is over its limit though each of its cabinets is within its own" {
     ],
   )
 
-  excess = Excess { class_id: paint, scope: :total, most: liters(15), peak: liters(16).amount() }
+  excess = Excess {
+    subject: :class(paint),
+    scope: :total,
+    most: liters(15),
+    peak: liters(16).amount(),
+  }
+
   expect breaches(building.book, building.lots, room, during(0))
     == [Breach { location_id: room.id, period: during(3, 5), cause: :over_limit(excess) }]
   expect times_in_breach(building, left).is_empty()

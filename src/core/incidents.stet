@@ -2,9 +2,9 @@
 import ./compliance { Breach, Cause, Rule }
 import ./period { Period }
 import ./place { Location }
-import ./rules { ClassRule, Limit }
+import ./rules { Limit }
 import ./site { Site }
-import ./stock
+import ./sums { Sum }
 
 part proofs/incidents
 
@@ -191,19 +191,15 @@ pub proof fn never_played_down(
   index: Size,
   location: Location,
   limit: Limit,
-  class: ClassRule,
   at: Moment,
 ) {
   require is_report(found, building, locations, window) and index < found.size
-  require locations.has(location)
-    and building.book.limits.has(limit)
-    and building.book.classes.has(class)
-  require found[index].rule() == :limit(location.id, limit.class_id, limit.scope)
+  require locations.has(location) and building.book.limits.has(limit)
+  require found[index].rule() == :limit(location.id, limit.subject, limit.scope)
     and found[index].period.covers(at)
-  require compliance.is_exceeded(limit, class, building.lots, location, at)
+  require compliance.is_exceeded(limit, building.book, building.lots, location, at)
   claim found[index].cause is :over_limit(excess)
-    and stock.counted(class.tally(location.id, limit.scope), building.lots, at)
-        - limit.most.amount()
+    and Sum.under(limit).amount(building.book, building.lots, at) - limit.most.amount()
       <= excess.peak - excess.most.amount()
 
   prove compliance.in_breach(found, at)

@@ -5,7 +5,7 @@ import ./samples { can, left, liters, paint, paint_limit, right, site_with }
 
 fn over(location: Location, most: Value, peak: Value, time: Period) -> Breach {
   excess = Excess {
-    class_id: paint,
+    subject: :class(paint),
     scope: :total,
     most: liters(most),
     peak: liters(peak).amount(),

@@ -99,7 +99,7 @@ pub proof fn never_overfills(
   require building.book.classes.has(class)
     and class.class_id == load.class_id
     and class.period.covers(at)
-  require building.book.limits.has(limit) and limit.class_id == load.class_id
+  require building.book.limits.has(limit) and limit.subject == :class(load.class_id)
   require limit.scope == :total and limit.period.covers(at)
   require limit.location_id == location.id or location.inside.has(limit.location_id)
   claim sealed_under(limit, building.lots, at) + load.bulk.amount() <= limit.most.amount()
@@ -112,7 +112,7 @@ spec fn sealed_under(limit: Limit, lots: [Lot], at: Moment) -> Int {
   lots.sum(lot => {
     is_there = lot.location_id == limit.location_id or lot.inside.has(limit.location_id)
     if is_there
-        and lot.class_id == limit.class_id
+        and limit.subject == :class(lot.class_id)
         and lot.condition == :sealed
         and lot.period.covers(at) {
       lot.bulk.units * 100

@@ -24,9 +24,10 @@ pub GroupRule is Row
 // What's added up, and may be limited.
 pub type Subject = class(ClassId) | group(GroupId)
 
-// A reply has just one of these.
+// A row or a reply has just one of these.
 pub data SubjectIds { class_id: ClassId? = none, group_id: GroupId? = none }
 pub SubjectIds is Json
+pub SubjectIds is Row
 
 pub fn Subject.ids(self) -> SubjectIds {
   match self {
@@ -35,9 +36,20 @@ pub fn Subject.ids(self) -> SubjectIds {
   }
 }
 
+pub Subject is StandIn {
+  fn stand_in(self) -> SubjectIds { @ids() }
+  fn from_stand_in(take ids: SubjectIds) -> Subject? {
+    match (ids.class_id, ids.group_id) {
+      (some(id), none) => :class(id)
+      (none, some(id)) => :group(id)
+      else => none
+    }
+  }
+}
+
 pub data Limit {
   location_id: LocationId,
-  class_id: ClassId,
+  subject: Subject,
   scope: Scope,
   most: Quantity,
   period: Period,
@@ -86,7 +98,7 @@ pub fn Rulebook.about(self, subject: Subject) -> Rulebook {
   Rulebook {
     classes: @classes.filter(class => not @times_including(subject, class).is_empty()),
     groups: @groups.filter(group => subject == :group(group.group_id)),
-    limits: @limits.filter(limit => subject == :class(limit.class_id)),
+    limits: @limits.filter(limit => limit.subject == subject),
     separations: [],
   }
 }

@@ -60,7 +60,7 @@ pub fn can(class_id: ClassId, size: Value, location: Location, time: Period) -> 
 pub fn paint_limit(most: Value, location: Location, time: Period) -> Limit {
   Limit {
     location_id: location.id,
-    class_id: paint,
+    subject: :class(paint),
     scope: :total,
     most: liters(most),
     period: time,

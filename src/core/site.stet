@@ -38,14 +38,6 @@ pub fn Site.peaks(self, window: Period) -> List<Reading> {
 fn Reading.of(sum: Sum, measure: Measure, book: Rulebook, lots: [Lot], window: Period) -> Reading {
   peak = timeline.peak(sum.spans(book, lots, window), window)
   parts = sum.parts_at([peak.at], book, lots, window)[0]
-  Reading { sum, measure, peak, parts, most: limit_on(sum, book, peak.at) }
-}
-
-fn limit_on(sum: Sum, book: Rulebook, at: Moment) -> Quantity? {
-  book.limits.first_where(limit => {
-    limit.location_id == sum.location_id
-      and sum.subject == :class(limit.class_id)
-      and limit.scope == sum.scope
-      and limit.period.covers(at)
-  })?.most
+  limit = book.limits.first_where(each => Sum.under(each) == sum and each.period.covers(peak.at))
+  Reading { sum, measure, peak, parts, most: limit?.most }
 }

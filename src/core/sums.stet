@@ -2,12 +2,16 @@
 import ./period { Period }
 import ./place { LocationId }
 import ./quantity { Amount }
-import ./rules { ClassRule, Rulebook, Subject }
+import ./rules { ClassRule, Limit, Rulebook, Subject }
 import ./stock { ClassId, Lot, Scope }
 import ./timeline { Span }
 
 // One sum that a limit can be put on.
 pub data Sum { location_id: LocationId, subject: Subject, scope: Scope }
+
+pub fn Sum.under(limit: Limit) -> Sum {
+  Sum { location_id: limit.location_id, subject: limit.subject, scope: limit.scope }
+}
 
 pub data Part { class_id: ClassId, amount: Amount }
 
