@@ -9,6 +9,7 @@ import ./core/quantity { Quantity }
 import ./core/rules { SubjectIds }
 import ./core/site { Site }
 import ./core/stock { ClassId, Scope }
+import ./part_views { PartView }
 
 pub data BreachView {
   location_id: LocationId,
@@ -23,18 +24,26 @@ pub BreachView is Json { writes_null = true }
 pub type BrokenRule = limit(BrokenLimit) | separation(BrokenSeparation)
 pub BrokenRule is Json { tag = :member("kind") }
 
-pub data BrokenLimit { subject: Flat<SubjectIds>, scope: Scope, most: Quantity, peak: Text }
+pub data BrokenLimit {
+  subject: Flat<SubjectIds>,
+  scope: Scope,
+  most: Quantity,
+  peak: Text,
+  parts: List<PartView>?,
+}
+
 pub BrokenLimit is Json { most as "max" }
 
 pub data BrokenSeparation { class_id: ClassId, other_class_id: ClassId }
 
-// It has the breach's place, start, rule and peak.
+// It has the breach's place, start, rule, peak and parts.
 spec fn BreachView.describes(self, breach: Breach) -> Bool {
   @location_id == breach.location_id and @from == breach.period.from and match breach.cause {
     :over_limit(excess) => @rule is :limit(shown)
       and shown.subject.value == excess.subject.ids()
       and (shown.scope, shown.most) == (excess.scope, excess.most)
-      and excess.most.unit.measure.is_shown(excess.peak, shown.peak)
+      and excess.most.unit.measure.is_shown(excess.peak.amount, shown.peak)
+      and part_views.are_shown(shown.parts, excess.subject, excess.parts, excess.most.unit.measure)
     :not_apart(pair) => @rule is :separation(shown)
       and (shown.class_id, shown.other_class_id) == (pair.class_id, pair.other_class_id)
   }
@@ -85,7 +94,8 @@ pub fn BreachView.of(breach: Breach) -> BreachView {
         subject: Flat(excess.subject.ids()),
         scope: excess.scope,
         most: excess.most,
-        peak: excess.most.unit.measure.show(excess.peak),
+        peak: excess.most.unit.measure.show(excess.peak.amount),
+        parts: part_views.show(excess.subject, excess.parts, excess.most.unit.measure),
       })
       :not_apart(pair) => :separation(BrokenSeparation {
         class_id: pair.class_id,

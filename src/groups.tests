@@ -83,6 +83,13 @@ fn rows_in_a(reply: Reply, group_id: Int = flammables) -> List<Text> {
   })
 }
 
+fn broken_in(reply: Reply, list: Str = "items") -> List<Text> {
+  json.parse(reply.json_at(list)).root().items().map(item => {
+    rule = item.at("rule")
+    "{rule.at("scope").text()} {rule.at("peak").text()}{scenes.parts_in(rule)}"
+  })
+}
+
 // ## Groups and their members
 
 test "a group has a name of its own, and known classes of one measure" {
@@ -149,13 +156,19 @@ test "a group's total follows the classes', with `group_id` and its parts" {
   })
 }
 
-test "each member counts by its own rule" {
+test "each member counts by its own rule, and keeps its own limits" {
   with_flammables(ann => {
+    _ = limit_group(cabinet_a, "15 l", "open")
     _ = officer().post("/counting-rules", `{"class_id":2,"counting":{"open_percent":50}}`)
     for class_id in [solvent, paint] { _ = deliver(ann, 1, "10 l", class_id, cabinet_a) }
     _ = scenes.post_event(ann, "/openings", [1, 2])
     expect rows_in_a(ann.get("/totals"))
       == ["total 15 l [1: 10 l, 2: 5 l]", "open 20 l [1: 10 l, 2: 10 l]"]
+    expect broken_in(ann.get("/breaches")) == ["open 20 l [1: 10 l, 2: 10 l]"]
+
+    scenes.set_limit(cabinet_a, solvent, "5 l")
+    expect ann.get("/breaches").json_at("items.1.rule")
+      == `{"kind":"limit","class_id":1,"scope":"total","max":"5 l","peak":"10 l"}`
   })
 }
 
@@ -166,11 +179,14 @@ test "a group's peak is at one moment, and a new group has its old peaks" {
     _ = ann.post("/removals", json.object().put("container_ids", [1]).put("at", noon).finish())
     _ = deliver_at(ann, "30 l", paint, noon)
     expect rows_in_a(ann.get("/peaks")) == ["total 40 l [1: 40 l]"]
+    expect broken_in(ann.get("/breaches")).is_empty()
     expect ann.get("/peaks")
       .contains(`{"location_id":4,"group_id":1,"scope":"total","at":"` + morning)
 
     _ = deliver_at(ann, "15 l", paint, march(7, "11:00"))
     expect rows_in_a(ann.get("/peaks")) == ["total 55 l [1: 40 l, 2: 15 l]"]
+    expect broken_in(ann.get("/breaches")) == ["total 55 l [1: 40 l, 2: 15 l]"]
+    expect ann.get("/breaches").int_at("items.0.seconds") == 3_600
 
     coatings = post_group("Coatings", [paint, varnish]).int_at("id")
     expect rows_in_a(ann.get("/peaks"), coatings) == ["total 45 l [2: 45 l]"]
@@ -232,6 +248,8 @@ test "a cabinet is only suggested for what its group has room for" {
     too_much = ann.get("/suggestions?class_id={paint}&size=20.000001l")
     expect table_of(too_much, "ruled_out", "location.name breaches.0.rule.peak")
       == ["A 50.000001 l"]
+    expect broken_in(too_much, "ruled_out.0.breaches")
+      == ["total 50.000001 l [1: 30 l, 2: 20.000001 l]"]
   })
 }
 
@@ -286,5 +304,57 @@ test "plans keep their room when new members make them clash" {
     expect set_flammables([solvent, varnish]).status() == 201
     expect table_of(ann.get("/plans"), "items", "outstanding") == ["30 l", "30 l"]
     expect table_of(ann.get("/forecast"), "items", "rule.group_id rule.peak") == ["1 60 l"]
+  })
+}
+
+// ## Broken rules
+
+test "a delivery that overfills a group is told what's there" {
+  with_flammables(ann => {
+    _ = deliver(ann, 6, "5 l", solvent, cabinet_a)
+    reply = deliver(ann, 6, "1 us_gal", paint, cabinet_a)
+    expect reply.status() == 201 and reply.int_at("breaches.size") == 1
+    expect reply.json_at("breaches.0.rule")
+      == `{"kind":"limit","group_id":1,"scope":"total","max":"50 l","peak":"52.712470704 l",`
+        + `"parts":[{"class_id":1,"amount":"30 l"},{"class_id":2,"amount":"22.712470704 l"}]}`
+  })
+}
+
+test "a class counts in each of its groups" {
+  with_flammables(ann => {
+    coatings = post_group("Coatings", [paint, varnish]).int_at("id")
+    _ = limit_group(cabinet_a, "20 l", group_id: coatings)
+    _ = deliver(ann, 1, "30 l", solvent, cabinet_a)
+    expect table_of(
+      deliver(ann, 1, "25 l", paint, cabinet_a),
+      "breaches",
+      "rule.group_id rule.peak",
+    ) == ["{flammables} 55 l", "{coatings} 25 l"]
+    expect table_of(ann.get("/containers/2/suggestions"), "suggested", "name") == ["Store", "B"]
+
+    moved_at = scenes.move_to(ann, [2], cabinet_b).text_at("at")
+    expect table_of(ann.get("/breaches"), "items", "until") == [moved_at, moved_at]
+  })
+}
+
+test "a breach has the parts from when it was first furthest over, in the report's window" {
+  with_flammables(ann => {
+    for (size, class_id, clock) in [
+      ("51 l", solvent, "09:00"),
+      ("9 l", paint, "10:00"),
+      ("51 l", paint, "11:00"),
+    ] {
+      _ = deliver_at(ann, size, class_id, march(7, clock))
+    }
+
+    _ = ann.post("/removals", `{"container_ids":[1],"at":"2027-03-07T11:00:00Z"}`)
+
+    // This is a higher total, but no further over.
+    _ = limit_group(cabinet_a, "55 l")
+    _ = deliver(ann, 1, "5 l", solvent, cabinet_a)
+    expect broken_in(ann.get("/breaches")) == ["total 60 l [1: 51 l, 2: 9 l]"]
+    expect broken_in(ann.get("/breaches?from={march(7, "11:00")}")) == ["total 60 l [2: 60 l]"]
+    expect broken_in(ann.get("/breaches?until={march(7, "10:00")}")) == ["total 51 l [1: 51 l]"]
+    expect broken_in(ann.get("/forecast")) == ["total 65 l [1: 5 l, 2: 60 l]"]
   })
 }

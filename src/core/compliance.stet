@@ -1,17 +1,17 @@
 // When a location breaks the officer's rules.
 import ./period { Period }
 import ./place { Level, Location, LocationId }
-import ./quantity { Amount, Quantity }
+import ./quantity { Quantity }
 import ./rules { Limit, Rulebook, Separation, Subject }
 import ./stock { ClassId, Lot, Scope, Tally }
-import ./sums { Sum }
-import ./timeline
+import ./sums { Part, Sum }
+import ./timeline { Peak, Spell }
 
 part proofs/compliance
 
 pub data Breach { location_id: LocationId, period: Period, cause: Cause }
 pub type Cause = over_limit(Excess) | not_apart(Pair)
-pub data Excess { subject: Subject, scope: Scope, most: Quantity, peak: Amount }
+pub data Excess { subject: Subject, scope: Scope, most: Quantity, peak: Peak, parts: List<Part> }
 pub data Pair { class_id: ClassId, other_class_id: ClassId }
 
 // A limit or a separation at one location, through all of the changes to it.
@@ -92,15 +92,9 @@ pub spec fn is_broken(
     })
 }
 
-// At this moment, the limit was the excess's `most`, and the total was its `peak`.
-pub spec fn is_reached(
-  excess: Excess,
-  book: Rulebook,
-  lots: [Lot],
-  location: Location,
-  at: Moment,
-) -> Bool {
-  any limit in book.limits { is_reached_under(excess, limit, book, lots, location, at) }
+// At its peak, the limit was the excess's `most`, and the total had that amount and those parts.
+pub spec fn is_reached(excess: Excess, book: Rulebook, lots: [Lot], location: Location) -> Bool {
+  any limit in book.limits { is_reached_under(excess, limit, book, lots, location) }
 }
 
 spec fn is_reached_under(
@@ -109,11 +103,11 @@ spec fn is_reached_under(
   book: Rulebook,
   lots: [Lot],
   location: Location,
-  at: Moment,
 ) -> Bool {
-  is_exceeded(limit, book, lots, location, at)
+  is_exceeded(limit, book, lots, location, excess.peak.at)
     and (excess.subject, excess.scope, excess.most) == (limit.subject, limit.scope, limit.most)
-    and excess.peak == Sum.under(limit).amount(book, lots, at)
+    and excess.peak.amount == Sum.under(limit).amount(book, lots, excess.peak.at)
+    and Sum.under(limit).has_parts(excess.parts, book, lots, excess.peak.at)
 }
 
 // Its rule was broken for the whole of its period, and its peak was reached in that time.
@@ -125,17 +119,17 @@ pub spec fn is_real(breach: Breach, book: Rulebook, lots: [Lot], locations: [Loc
   })
     and if breach.cause is :over_limit(excess) {
       any location in locations {
-        location.id == breach.location_id and any at: Moment {
-          breach.period.covers(at) and is_reached(excess, book, lots, location, at)
-        }
+        location.id == breach.location_id
+          and breach.period.covers(excess.peak.at)
+          and is_reached(excess, book, lots, location)
       }
     } else {
       true
     }
 }
 
-// Each rule that's broken at this moment has a breach in the list, whose peak is at least as far
-// over.
+// Each rule that's broken at this moment has a breach in the list, whose peak is further over, or
+// as far and no later.
 pub spec fn misses_nothing(
   found: [Breach],
   book: Rulebook,
@@ -197,12 +191,15 @@ spec fn has_mixing(
 
 pub spec fn is_listed(found: [Breach], rule: Rule, over_by: Int, at: Moment) -> Bool {
   any breach in found {
-    breach.rule() == rule and breach.period.covers(at) and breach.cause.over_by() >= over_by
+    breach.rule() == rule and breach.period.covers(at) and breach.cause.tops(over_by, at)
   }
 }
 
-pub spec fn Cause.over_by(self) -> Int {
-  if self is :over_limit(excess) { excess.peak - excess.most.amount() } else { 0 }
+pub spec fn Excess.over_by(self) -> Int { @peak.amount - @most.amount() }
+
+pub spec fn Cause.tops(self, over_by: Int, at: Moment) -> Bool {
+  :over_limit(excess) = self else return over_by <= 0
+  excess.over_by() > over_by or (excess.over_by() == over_by and excess.peak.at <= at)
 }
 
 // ## Finding the breaches
@@ -287,9 +284,8 @@ spec fn is_excess_under(
       if breach.period.covers(at) { is_exceeded(limit, book, lots, location, at) }
     })
     and breach.cause is :over_limit(excess)
-    and any at: Moment {
-      breach.period.covers(at) and is_reached_under(excess, limit, book, lots, location, at)
-    }
+    and breach.period.covers(excess.peak.at)
+    and is_reached_under(excess, limit, book, lots, location)
 }
 
 fn excesses(
@@ -311,17 +307,24 @@ fn excesses(
 
   if limit.location_id != location.id { return [] }
   checked = limit.period.overlap(window) else return []
-  spans = Sum.under(limit).spans(book, lots, checked)
-  timeline.spells_over(spans, checked, limit.most.amount()).map(spell => Breach {
-    location_id: location.id,
+  sum = Sum.under(limit)
+  spells = timeline.spells_over(sum.spans(book, lots, checked), checked, limit.most.amount())
+  parts = sum.parts_at(spells.map(spell => spell.peak.at), book, lots, checked)
+  List.filled_by(spells.size, index => Breach.of(limit, spells[index], parts[index]))
+}
+
+fn Breach.of(limit: Limit, spell: Spell, take parts: List<Part>) -> Breach {
+  Breach {
+    location_id: limit.location_id,
     period: spell.period,
     cause: :over_limit(Excess {
       subject: limit.subject,
       scope: limit.scope,
       most: limit.most,
       peak: spell.peak,
+      parts,
     }),
-  })
+  }
 }
 
 fn mixings(

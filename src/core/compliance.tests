@@ -22,7 +22,8 @@ test "a room is over its limit though each of its cabinets is within its own" {
     subject: :class(paint),
     scope: :total,
     most: liters(15),
-    peak: liters(16).amount(),
+    peak: Peak { at: hours.hour(3), amount: liters(16).amount() },
+    parts: [],
   }
 
   expect breaches(building.book, building.lots, room, during(0))

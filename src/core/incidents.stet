@@ -90,7 +90,11 @@ pub fn at_locations(building: Site, locations: [Location], window: Period) -> Li
 spec fn is_part_of(piece: Breach, breach: Breach) -> Bool {
   piece.rule() == breach.rule()
     and breach.period.includes(piece.period)
-    and piece.cause.over_by() <= breach.cause.over_by()
+    and if piece.cause is :over_limit(excess) {
+      breach.cause.tops(excess.over_by(), excess.peak.at)
+    } else {
+      true
+    }
 }
 
 spec fn is_made_of(breach: Breach, pieces: [Breach]) -> Bool {
@@ -158,10 +162,12 @@ fn extended(breach: Breach, piece: Breach) -> Breach {
   }
 }
 
+// Of two peaks that are equally far over, the earlier counts as the worse.
 fn is_worse(cause: Cause, than: Cause) -> Bool {
-  cause is :over_limit(one)
-    and than is :over_limit(other)
-    and one.peak - one.most.amount() > other.peak - other.most.amount()
+  :over_limit(one) = cause else return false
+  :over_limit(other) = than else return false
+  further_by = (one.peak.amount - one.most.amount()) - (other.peak.amount - other.most.amount())
+  further_by > 0 or (further_by == 0 and one.peak.at < other.peak.at)
 }
 
 // ## The harm that a report rules out
@@ -200,7 +206,7 @@ pub proof fn never_played_down(
   require compliance.is_exceeded(limit, building.book, building.lots, location, at)
   claim found[index].cause is :over_limit(excess)
     and Sum.under(limit).amount(building.book, building.lots, at) - limit.most.amount()
-      <= excess.peak - excess.most.amount()
+      <= excess.peak.amount - excess.most.amount()
 
   prove compliance.in_breach(found, at)
   prove compliance.misses_nothing(found, building.book, building.lots, location, at)

@@ -2,13 +2,21 @@ import ./compliance { Excess }
 import ./hours { during }
 import ./quantity { Value }
 import ./samples { can, left, liters, paint, paint_limit, right, site_with }
+import ./timeline { Peak }
 
-fn over(location: Location, most: Value, peak: Value, time: Period) -> Breach {
+fn over(
+  location: Location,
+  most: Value,
+  peak: Value,
+  time: Period,
+  peak_at: Moment? = none,
+) -> Breach {
   excess = Excess {
     subject: :class(paint),
     scope: :total,
     most: liters(most),
-    peak: liters(peak).amount(),
+    peak: Peak { at: peak_at else time.from, amount: liters(peak).amount() },
+    parts: [],
   }
 
   Breach { location_id: location.id, period: time, cause: :over_limit(excess) }
@@ -24,7 +32,8 @@ test "a breach that outlasts changes to its limit is one, and shows when it was 
     lots: [can(paint, 10, left, during(1)), can(paint, 10, left, during(4, 6))],
   )
 
-  expect at_locations(building, building.locations, during(0)) == [over(left, 2, 10, during(1, 6))]
+  expect at_locations(building, building.locations, during(0))
+    == [over(left, 2, 10, during(1, 6), peak_at: hours.hour(2))]
 }
 
 test "a microsecond within the limit makes it two breaches, and so does another location" {

@@ -104,6 +104,13 @@ pub fn step_at(totals: [Span], at: Moment) -> Span {
 
 pub data Peak { at: Moment, amount: Amount }
 
+// It's higher than a total at that moment, or as high and no later.
+pub spec fn Peak.tops(self, total: Int, at: Moment) -> Bool {
+  @amount > total or (@amount == total and @at <= at)
+}
+
+fn Span.peak(self) -> Peak { Peak { at: @period.from, amount: @amount } }
+
 // The highest total in the window, and when it was first reached.
 pub fn peak(spans: [Span], window: Period) -> Peak {
   claim window.covers(result.at) and result.amount == total_at(spans, result.at)
@@ -113,11 +120,11 @@ pub fn peak(spans: [Span], window: Period) -> Peak {
 
   totals = steps(spans, window)
   highest = totals.max_by(step => step.amount) else panic("a window has at least one step")
-  Peak { at: highest.period.from, amount: highest.amount }
+  highest.peak()
 }
 
 // An unbroken time over a limit, and the highest total in it.
-pub data Spell { period: Period, peak: Amount }
+pub data Spell { period: Period, peak: Peak }
 
 pub fn spells_over(spans: [Span], window: Period, most: Amount) -> List<Spell> {
   claim every at: Moment {
@@ -125,17 +132,15 @@ pub fn spells_over(spans: [Span], window: Period, most: Amount) -> List<Spell> {
       == (window.covers(at) and total_at(spans, at) > most)
   }
 
-  // Each peak was reached during its spell, and no higher total goes unmentioned.
+  // Each peak was reached during its spell, and no higher or earlier one goes unmentioned.
   claim every spell in result {
-    any at: Moment {
-      spell.period.covers(at) and total_at(spans, at) == spell.peak
-    }
+    spell.period.covers(spell.peak.at) and total_at(spans, spell.peak.at) == spell.peak.amount
   }
 
   claim every at: Moment {
     if window.covers(at) and total_at(spans, at) > most {
       any spell in result {
-        spell.period.covers(at) and total_at(spans, at) <= spell.peak
+        spell.period.covers(at) and spell.peak.tops(total_at(spans, at), at)
       }
     }
   }
@@ -151,13 +156,13 @@ fn join_touching(pieces: [Span]) -> List<Spell> {
 
   claim every spell in result {
     any piece in pieces {
-      spell.period.includes(piece.period) and piece.amount == spell.peak
+      spell.period.includes(piece.period) and spell.peak == piece.peak()
     }
   }
 
   claim every piece in pieces {
     any spell in result {
-      spell.period.includes(piece.period) and piece.amount <= spell.peak
+      spell.period.includes(piece.period) and spell.peak.tops(piece.amount, piece.period.from)
     }
   }
 
@@ -166,10 +171,10 @@ fn join_touching(pieces: [Span]) -> List<Spell> {
     if spells.last() is some(last) and last.period.until == piece.period.from {
       spells[spells.size - 1] = Spell {
         period: Period { from: last.period.from, until: piece.period.until },
-        peak: max(last.peak, piece.amount),
+        peak: if piece.amount > last.peak.amount { piece.peak() } else { last.peak },
       }
     } else {
-      spells.push(Spell { period: piece.period, peak: piece.amount })
+      spells.push(Spell { period: piece.period, peak: piece.peak() })
     }
   }
 

@@ -6,8 +6,10 @@ fn span(amount: Int, from: Int, until: Int? = none) -> Span {
 
 test "a spell lasts for as long as the total is over the limit, and being at it is allowed" {
   spans = [span(10, 0), span(5, 2, 6), span(1, 3, 4), span(2, 7)]
-  expect spells_over(spans, during(0), 10)
-    == [Spell { period: during(2, 6), peak: 16 }, Spell { period: during(7), peak: 12 }]
+  expect spells_over(spans, during(0), 10) == [
+    Spell { period: during(2, 6), peak: Peak { at: hour(3), amount: 16 } },
+    Spell { period: during(7), peak: Peak { at: hour(7), amount: 12 } },
+  ]
 }
 
 test "what leaves as something else arrives is never added to it" {
@@ -31,10 +33,14 @@ test "spells and peaks agree with adding up each hour" (
 
     if total > highest.amount { highest = Peak { at: hour(now), amount: total } }
     if total > most {
-      var spell = Spell { period: during(now, now + 1), peak: total }
+      var spell = Spell {
+        period: during(now, now + 1),
+        peak: Peak { at: hour(now), amount: total },
+      }
+
       if was_over and expected.pop() is some(earlier) {
         spell.period.from = earlier.period.from
-        spell.peak = max(spell.peak, earlier.peak)
+        if earlier.peak.amount >= total { spell.peak = earlier.peak }
       }
 
       expected.push(spell)
