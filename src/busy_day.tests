@@ -3,9 +3,10 @@ import json
 import random { Rng }
 import server/scenarios { Reply, TestClient }
 import ./model {
-  Apart, Booking, Cap, Day, Deed, Goods, Happening, Kind, Level, Measured, Recount, clock,
+  Apart, Booking, Cap, Day, Deed, Goods, Grouping, Happening, Kind, Level, Measured, Recount,
+  Subject, clock,
 }
-import ./scenes { officer, table_of, today_at }
+import ./scenes { officer, parts_in, table_of, today_at }
 
 type Play {
   rng: Rng,
@@ -14,10 +15,14 @@ type Play {
   plans: List<(Int, Int)> = [],  // The id and class of each that was ever made.
 }
 
-pub type Work = everything | mostly_plans
+pub table Work   | rule_changes: Int {
+  without_groups | 6
+  with_groups    | 3
+  mostly_plans   | 1
+}
 
 // Rules can only start later, so each round enters some, lets time pass, and then keeps staff busy.
-pub fn play(seed: u64, staff: TestClient, work: Work = :everything) {
+pub fn play(seed: u64, staff: TestClient, work: Work = :without_groups) {
   expect scenes.new_location(scenes.building, "floor", "Upstairs") == model.upstairs
   expect scenes.new_location(model.upstairs, "room", "Attic") == model.attic
   expect officer().post("/classes", `{"name":"Hardener","measure":"volume"}`).int_at("id")
@@ -26,11 +31,12 @@ pub fn play(seed: u64, staff: TestClient, work: Work = :everything) {
   var game = Play { rng: random.new(seed), staff }
   if work == :mostly_plans { game.make_room_scarce() }
   for _ in 0..3 {
-    for _ in 0..if work == :everything { 6 } else { 1 } { game.change_a_rule() }
+    for _ in 0..work.rule_changes { game.change_a_rule() }
+    if work == :with_groups { game.change_groups() }
     scenes.skip(2h)
     game.day.now += 2
     for _ in 0..18 {
-      if work == :everything { game.act() } else { game.act_on_plans() }
+      if work == :mostly_plans { game.act_on_plans() } else { game.act() }
     }
 
     game.compare_reports()
@@ -75,6 +81,14 @@ fn Play.some_goods(edit self, class: Int) -> Goods {
   Goods { class, size, count: 1 + @rng.below(2) }
 }
 
+// They have the measure of `like`, are in any order, and may be repeated.
+fn Play.some_members(edit self, like: Int) -> List<Int> {
+  alike = model.classes.filter(class => (class == scenes.aerosol) == (like == scenes.aerosol))
+  List.filled_by(2 + @rng.below(2), _ => @one_of(alike))
+}
+
+fn Play.future_hour(edit self) -> Int { @day.now + @one_of([1, 1, 2, 2, 3, 5]) }
+
 fn Play.past_hour(edit self) -> Int { @day.now - @rng.below(5) }
 
 fn Play.some_stay(edit self) -> (Int, Int) {
@@ -87,20 +101,39 @@ fn time_of(hour: Int) -> Text { today_at(clock(hour)) }
 // ## The officer
 
 fn Play.change_a_rule(edit self) {
-  hour = @day.now + @one_of([1, 1, 2, 2, 3, 5])
+  hour = @future_hour()
   class = @one_of(model.classes)
   match @rng.below(4) {
     0 => @recount(class, hour)
     1 => @keep_apart(class, hour)
-    else => @limit(class, hour)
+    else => @limit(:class(class), hour)
   }
 }
 
-fn post_rule(path: Str, class: Int, hour: Int, take body: json.Writer) {
-  expect officer()
-      .post(path, body.put("class_id", class).put("from", time_of(hour)).finish())
-      .status()
-    == 201
+fn post_rule(path: Str, subject: Subject, hour: Int, take body: json.Writer) {
+  named = match subject {
+    :class(class) => body.put("class_id", class)
+    :group(group) => body.put("group_id", group)
+  }
+
+  expect officer().post(path, named.put("from", time_of(hour)).finish()).status() == 201
+}
+
+// A new group has a past already. Any group may then get other members, and limits.
+fn Play.change_groups(edit self) {
+  members = @some_members(@one_of([scenes.solvent, scenes.solvent, scenes.solvent, scenes.aerosol]))
+  added = scenes.post_group("From {@day.now}", members).int_at("id")
+  @day.groupings.push(Grouping { group: added, members })
+  for _ in 0..6 {
+    (group, hour) = (@one_of(@day.groups()), @future_hour())
+    if @one_in(2) { @regroup(group, hour) } else { @limit(:group(group), hour) }
+  }
+}
+
+fn Play.regroup(edit self, group: Int, hour: Int) {
+  members = @some_members(@day.class_like(:group(group)))
+  post_rule("/group-members", :group(group), hour, json.object().put("class_ids", members))
+  @day.groupings.push(Grouping { group, members, hour })
 }
 
 fn Play.recount(edit self, class: Int, hour: Int) {
@@ -109,7 +142,7 @@ fn Play.recount(edit self, class: Int, hour: Int) {
   empty = @one_of([0, 1, 100])
   counting =
     json.object().put("open_percent", open).put("waste_percent", waste).put("empty_percent", empty)
-  post_rule("/counting-rules", class, hour, json.object().object("counting", counting))
+  post_rule("/counting-rules", :class(class), hour, json.object().object("counting", counting))
   @day.recounts.push(Recount { class, open, waste, empty, hour })
 }
 
@@ -118,15 +151,15 @@ fn Play.keep_apart(edit self, class: Int, hour: Int) {
   level = @one_of<Level?>([none, :cabinet, :cabinet, :room, :room, :floor, :building])
   post_rule(
     "/separations",
-    class,
+    :class(class),
     hour,
     json.object().put("other_class_id", other).put("level", level?.name),
   )
   @day.aparts.push(Apart { class, other, level, hour })
 }
 
-fn Play.limit(edit self, class: Int, hour: Int) {
-  var cap = Cap { place: @one_of(model.places), class, kind: :total, most: none, hour }
+fn Play.limit(edit self, on: Subject, hour: Int) {
+  var cap = Cap { place: @one_of(model.places), on, kind: :total, most: none, hour }
 
   // It's often a change to an earlier limit, or differs from one only in its scope.
   if not @day.caps.is_empty() and @one_in(2) {
@@ -135,15 +168,16 @@ fn Play.limit(edit self, class: Int, hour: Int) {
 
   if @one_in(2) { cap.kind = @one_of(Kind.all) }
 
-  nothing = Measured { text: if cap.class == scenes.aerosol { "0kg" } else { "0l" }, nanos: 0 }
-  if not @one_in(6) { cap.most = @one_of(model.sizes_of(cap.class) + [nothing]) }
+  class = @day.class_like(cap.on)
+  nothing = Measured { text: if class == scenes.aerosol { "0kg" } else { "0l" }, nanos: 0 }
+  if not @one_in(6) { cap.most = @one_of(model.sizes_of(class) + [nothing]) }
   @set_cap(cap)
 }
 
 fn Play.make_room_scarce(edit self) {
   most = Measured { text: "5l", nanos: 5_000_000_000 }
   for place in [scenes.store, scenes.spray_room, model.upstairs] {
-    @set_cap(Cap { place, class: scenes.solvent, kind: :total, most, hour: @day.now + 1 })
+    @set_cap(Cap { place, on: :class(scenes.solvent), kind: :total, most, hour: @day.now + 1 })
   }
 }
 
@@ -152,7 +186,7 @@ fn Play.set_cap(edit self, cap: Cap) {
     .put("location_id", cap.place)
     .put("scope", cap.kind.name)
     .put("max", cap.most?.text)
-  post_rule("/limits", cap.class, cap.hour, body)
+  post_rule("/limits", cap.on, cap.hour, body)
   @day.caps.push(cap)
 }
 
@@ -312,10 +346,16 @@ fn clock_in(moment: json.Node) -> Text { moment.opt_text().map(text => copy text
 
 fn max_in(item: json.Node) -> Text { (item.at("max").opt_text() else "null").replace(" ", "") }
 
+fn subject_in(item: json.Node) -> Text {
+  group = item.at("group_id").opt_int() else return "{item.at("class_id").int()}"
+  expect item.at("class_id").opt_int() is none
+  "group {group}"
+}
+
 fn totals_in(reply: Reply) -> List<Text> {
   json.parse(reply.body).at("items").items().map(item => {
-    tally = "{item.at("location_id").int()} {item.at("class_id").int()} {item.at("scope").text()}"
-    "{tally} {item.at("amount").text()} {clock_in(item.at("at"))} {max_in(item)}"
+    tally = "{item.at("location_id").int()} {subject_in(item)} {item.at("scope").text()}"
+    "{tally} {item.at("amount").text()}{parts_in(item)} {clock_in(item.at("at"))} {max_in(item)}"
   })
 }
 
@@ -323,7 +363,7 @@ fn breaches_in(reply: Reply, list: Str) -> List<Text> {
   lines = json.parse(reply.body).at(list).items().map(item => {
     rule = item.at("rule")
     detail = if rule.at("kind").text() == "limit" {
-      "{rule.at("scope").text()} {max_in(rule)} {rule.at("peak").text()}"
+      "{rule.at("scope").text()} {max_in(rule)} {rule.at("peak").text()}{parts_in(rule)}"
     } else {
       "{rule.at("other_class_id").int()}"
     }
@@ -334,7 +374,7 @@ fn breaches_in(reply: Reply, list: Str) -> List<Text> {
     }
 
     hours = "{clock_in(item.at("from"))}-{clock_in(item.at("until"))}"
-    "{item.at("location_id").int()} {rule.at("class_id").int()} {detail} {hours}"
+    "{item.at("location_id").int()} {subject_in(rule)} {detail} {hours}"
   })
 
   lines.sorted()

@@ -56,6 +56,11 @@ test "a busy day agrees with a plain model" (seed: u64) {
   with_workshop(ann => busy_day.play(seed, ann))
 }
 
+test "a day with groups that change agrees with the model" (seed: u64) {
+  set_time_limit(10m)
+  with_workshop(ann => busy_day.play(seed, ann, :with_groups))
+}
+
 test "a day of part deliveries and voids agrees with the model" (seed: u64) {
   set_time_limit(10m)
   with_workshop(ann => busy_day.play(seed, ann, :mostly_plans))
@@ -113,6 +118,7 @@ fn set_up_staff(name: Str) -> Customer {
   for index in 0..2 {
     _ = scenes.post_group("{name} {index}", [solvent])
     _ = officer().post("/group-members", `{"group_id":1,"class_ids":[1]}`)
+    _ = officer().post("/limits", `{"location_id":3,"group_id":1,"max":"1000 l"}`)
     set_limit(store, solvent, "1000 l")
     keep_apart("cabinet")
     _ = deliver(member, 1, "5 l", solvent, store)

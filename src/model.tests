@@ -71,11 +71,13 @@ fn shown(class: Int, amount: Int) -> Text {
 pub type Kind = total | open | waste
 pub type State = sealed | open | waste | empty
 pub type Deed = deliver(Int) | move(Int) | remove | open | empty | discard
+pub type Subject = class(Int) | group(Int)
 
 pub data Goods { class: Int, size: Measured, count: Int = 1, state: State = :sealed }
-pub data Cap { place: Int, class: Int, kind: Kind, most: Measured?, hour: Int }
+pub data Cap { place: Int, on: Subject, kind: Kind, most: Measured?, hour: Int }
 pub data Recount { class: Int, open: Int = 100, waste: Int = 100, empty: Int = 0, hour: Int = 0 }
 pub data Apart { class: Int, other: Int, level: Level?, hour: Int }
+pub data Grouping { group: Int, members: List<Int>, hour: Int = 0 }
 pub data Happening { cans: List<Int>, deed: Deed, hour: Int, is_void: Bool = false }
 
 pub data Booking {
@@ -101,12 +103,37 @@ pub data Day {
   caps: List<Cap> = [],
   recounts: List<Recount> = [],
   aparts: List<Apart> = [],
+  groupings: List<Grouping> = [],
   cans: Map<Int, Goods> = Map(),
   happenings: Map<Int, Happening> = Map(),
   bookings: Map<Int, Booking> = Map(),
 }
 
+fn Subject.label(self) -> Text {
+  match self {
+    :class(class) => "{class}"
+    :group(group) => "group {group}"
+  }
+}
+
+pub fn Day.groups(self) -> List<Int> { Set.of(@groupings.map(each => each.group)).keys() }
+
+fn Day.subjects(self) -> List<Subject> {
+  classes.map(class => Subject.class(class)) + @groups().map(group => Subject.group(group))
+}
+
+// A class that has the same measure.
+pub fn Day.class_like(self, subject: Subject) -> Int { @members(subject, first_hour)[0] }
+
 // ## One hour
+
+fn Day.members(self, subject: Subject, hour: Int) -> List<Int> {
+  if subject is :class(class) { return [class] }
+  groupings = @groupings
+    .filter(each => subject == :group(each.group) and each.hour <= hour)
+    .sorted_by(each => each.hour)
+  classes.filter(class => groupings[groupings.size - 1].members.has(class))
+}
 
 pub data Placed { goods: Goods, place: Int }
 
@@ -156,9 +183,31 @@ fn Day.total(self, stock: [Placed], place: Int, class: Int, kind: Kind, hour: In
   })
 }
 
-fn Day.cap(self, place: Int, class: Int, kind: Kind, hour: Int) -> Measured? {
+data Figure { amount: Int, text: Text }
+
+// A group's amount is the sum of its members', which are shown after it.
+fn Day.figure(
+  self,
+  stock: [Placed],
+  place: Int,
+  subject: Subject,
+  kind: Kind,
+  hour: Int,
+) -> Figure {
+  var amount = 0, parts = List<Text>()
+  for class in @members(subject, hour) {
+    total = @total(stock, place, class, kind, hour)
+    amount += total
+    if total > 0 { parts.push("{class}: {shown(class, total)}") }
+  }
+
+  text = shown(@class_like(subject), amount)
+  Figure { amount, text: if subject is :group(_) { "{text} [{parts.join(", ")}]" } else { text } }
+}
+
+fn Day.cap(self, place: Int, subject: Subject, kind: Kind, hour: Int) -> Measured? {
   caps = @caps.filter(
-    each => (each.place, each.class, each.kind) == (place, class, kind) and each.hour <= hour
+    each => (each.place, each.on, each.kind) == (place, subject, kind) and each.hour <= hour
   )
   (try caps.sorted_by(each => each.hour).last()).most
 }
@@ -182,17 +231,24 @@ data Fault { place: Int, rule: Text, over_by: Int = 0, detail: Text = "" }
 fn Day.faults(self, stock: [Placed], hour: Int) -> List<Fault> {
   var found = List<Fault>()
   for place in places {
-    for class in classes {
+    for subject in @subjects() {
       for kind in Kind.all {
-        most = @cap(place, class, kind, hour) else continue
-        total = @total(stock, place, class, kind, hour)
-        over_by = total - most.nanos * 100
-        detail = " {most.text} {shown(class, total)}"
+        most = @cap(place, subject, kind, hour) else continue
+        total = @figure(stock, place, subject, kind, hour)
+        over_by = total.amount - most.nanos * 100
+        detail = " {most.text} {total.text}"
         if over_by > 0 {
-          found.push(Fault { place, rule: "{place} {class} {kind.name}", over_by, detail })
+          found.push(Fault {
+            place,
+            rule: "{place} {subject.label()} {kind.name}",
+            over_by,
+            detail,
+          })
         }
       }
+    }
 
+    for class in classes {
       for other in class + 1..=hardener {
         if @is_mixed(stock, place, class, other, hour) {
           found.push(Fault { place, rule: "{place} {class} {other}" })
@@ -258,18 +314,18 @@ pub fn Day.peaks(self, from: Int, until: Int) -> List<Text> {
   stocks = List.filled_by(until - from, index => (from + index, @stock(from + index)))
   var lines = List<Text>()
   for place in places {
-    for class in classes {
+    for subject in @subjects() {
       for kind in Kind.all {
-        var peak = 0, reached = from
+        var peak = @figure(stocks[0].1, place, subject, kind, from), reached = from
         for (hour, stock) in stocks {
-          total = @total(stock, place, class, kind, hour)
-          if total > peak { (peak, reached) = (total, hour) }
+          total = @figure(stock, place, subject, kind, hour)
+          if total.amount > peak.amount { (peak, reached) = (total, hour) }
         }
 
-        most = @cap(place, class, kind, reached)
-        if peak == 0 and most is none { continue }
+        most = @cap(place, subject, kind, reached)
+        if peak.amount == 0 and most is none { continue }
         lines.push(
-          "{place} {class} {kind.name} {shown(class, peak)} {clock(reached)} {most?.text else "null"}"
+          "{place} {subject.label()} {kind.name} {peak.text} {clock(reached)} {most?.text else "null"}"
         )
       }
     }
