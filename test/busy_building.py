@@ -189,6 +189,35 @@ def the_largest_mistakes_are_named(cabinet):
         assert (status, reply["field"]) == (400, field), reply
 
 
+def liters(amount):
+    return Fraction(amount.removesuffix(" l"))
+
+
+def the_largest_group_adds_up(cabinets):
+    classes = [post("/classes", name=f"Member {n}", measure="volume")["id"] for n in range(100)]
+    group = post("/groups", name="é" * 100, class_ids=classes[:1])["id"]
+    assert post("/group-members", group_id=group, class_ids=classes[::-1] * 100)["class_ids"] == classes
+    post("/limits", location_id=1, group_id=group, max="50 l")
+
+    # Each plan is for another class and another cabinet.
+    places = [dict(product="Paint", class_id=each, location_id=cabinet) for each, cabinet in zip(classes, cabinets)]
+    statuses = at_once(lambda place: send("/plans", {**place, "size": "10 l"})[0], places[:32])
+    assert sorted(statuses) == [201] * 5 + [409] * 27, statuses
+
+    replies = [post("/deliveries", **place, size="1000000 imp_gal", count=100) for place in places]
+    each = 10**8 * LITERS["imp_gal"]
+    totals = get("/totals")["items"] + get("/peaks")["items"]
+    breaches = replies[-1]["breaches"] + get("/breaches")["items"]
+    rows = [row for row in totals if row["location_id"] == 1] + [breach["rule"] for breach in breaches]
+    parts = [[(part["class_id"], liters(part["amount"])) for part in row["parts"]] for row in rows if "parts" in row]
+    assert parts == [[(class_id, each) for class_id in classes]] * 4
+
+    refused = get(f"/suggestions?class_id={classes[0]}&size=1l")["ruled_out"][0]["breaches"]
+    for (breach,), more in [(get("/forecast")["items"], 50), (refused, 51)]:
+        rule = breach["rule"]
+        assert liters(rule["peak"]) == sum(liters(part["amount"]) for part in rule["parts"]) == 100 * each + more
+
+
 def racing_late_entries_are_all_recorded(class_id, cabinets, seeds):
     """Each batch overlaps the others, and changes different stays of the containers that they share."""
     goods = dict(product="Paint", class_id=class_id, size="1 l", count=6)
@@ -269,6 +298,7 @@ def main():
         for first in range(0, 2000, 100):
             racing_late_entries_are_all_recorded(classes[3], cabinets, range(first, first + 100))
         a_long_history_can_be_corrected(classes[3], cabinets)
+        the_largest_group_adds_up(cabinets)
 
 
 if __name__ == "__main__":
