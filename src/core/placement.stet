@@ -1,11 +1,12 @@
 // Where there's room for something.
 import ./compliance { Breach }
 import ./period { Period }
-import ./place { Location }
+import ./place { Location, LocationId }
 import ./quantity { Bulk }
-import ./rules { ClassRule, Limit, Separation }
+import ./rules { ClassRule, GroupRule, Limit, Rulebook, Separation }
 import ./site { Site }
 import ./stock { ClassId, Condition, Lot }
+import ./sums { Sum }
 
 // Containers that need somewhere to stay.
 pub data Load { class_id: ClassId, condition: Condition, bulk: Bulk, period: Period }
@@ -102,17 +103,18 @@ pub proof fn never_overfills(
   require building.book.limits.has(limit) and limit.subject == :class(load.class_id)
   require limit.scope == :total and limit.period.covers(at)
   require limit.location_id == location.id or location.inside.has(limit.location_id)
-  claim sealed_under(limit, building.lots, at) + load.bulk.amount() <= limit.most.amount()
+  claim sealed_in(limit.location_id, [load.class_id], building.lots, at) + load.bulk.amount()
+    <= limit.most.amount()
 
   spec tally = class.tally(limit.location_id, :total)
   prove stock.counted(tally, building.lots + [load.put_in(location)], at) <= limit.most.amount()
 }
 
-spec fn sealed_under(limit: Limit, lots: [Lot], at: Moment) -> Int {
+spec fn sealed_in(location_id: LocationId, class_ids: [ClassId], lots: [Lot], at: Moment) -> Int {
   lots.sum(lot => {
-    is_there = lot.location_id == limit.location_id or lot.inside.has(limit.location_id)
+    is_there = lot.location_id == location_id or lot.inside.has(location_id)
     if is_there
-        and limit.subject == :class(lot.class_id)
+        and class_ids.has(lot.class_id)
         and lot.condition == :sealed
         and lot.period.covers(at) {
       lot.bulk.units * 100
@@ -120,6 +122,52 @@ spec fn sealed_under(limit: Limit, lots: [Lot], at: Moment) -> Int {
       0
     }
   })
+}
+
+// Nor does it take a group's sealed stock over a limit, whichever of its members is there already.
+pub proof fn never_overfills_a_group(
+  building: Site,
+  load: Load,
+  location: Location,
+  limit: Limit,
+  group: GroupRule,
+  at: Moment,
+) {
+  require fits(building, load, location) and load.period.covers(at)
+  require building.book.groups.has(group) and group.period.covers(at)
+  require are_counted(group, building.book, at)
+  require building.book.limits.has(limit) and limit.subject == :group(group.group_id)
+  require limit.scope == :total and limit.period.covers(at)
+  require limit.location_id == location.id or location.inside.has(limit.location_id)
+  claim sealed_in(limit.location_id, group.class_ids, building.lots + [load.put_in(location)], at)
+    <= limit.most.amount()
+
+  sealed_stock_counts(limit, group, building.book, building.lots + [load.put_in(location)], at)
+}
+
+spec fn are_counted(group: GroupRule, book: Rulebook, at: Moment) -> Bool {
+  every id in group.class_ids {
+    any class in book.classes { class.class_id == id and class.period.covers(at) }
+  }
+}
+
+proof fn sealed_stock_counts(
+  limit: Limit,
+  group: GroupRule,
+  book: Rulebook,
+  lots: [Lot],
+  at: Moment,
+) {
+  require book.groups.has(group) and group.period.covers(at) and are_counted(group, book, at)
+  require limit.subject == :group(group.group_id) and limit.scope == :total
+  claim sealed_in(limit.location_id, group.class_ids, lots, at)
+    <= Sum.under(limit).amount(book, lots, at)
+
+  if lots.last() is some(last) {
+    sealed_stock_counts(limit, group, book, lots[..lots.size - 1], at)
+    sums.counts_each_lot_once(Sum.under(limit), book, lots[..lots.size - 1], last, at)
+    prove lots == lots[..lots.size - 1] + [last]
+  }
 }
 
 // Nothing is sent to a cabinet that holds a class that it may not share one with.

@@ -23,6 +23,8 @@ pub spec fn Sum.amount(self, book: Rulebook, lots: [Lot], at: Moment) -> Int {
 }
 
 spec fn Sum.share(self, class: ClassRule, book: Rulebook, lots: [Lot], at: Moment) -> Int {
+  claim result >= 0
+
   if class.period.covers(at) and book.includes(@subject, class.class_id, at) {
     stock.counted(class.tally(@location_id, @scope), lots, at)
   } else {
@@ -89,14 +91,51 @@ pub fn Sum.parts_at(
     steps: timeline.steps(@spans_of(class, book, lots, window), window),
   })
 
-  moments.map(at => parts_of(members, at))
-}
-
-fn parts_of(members: [Member], at: Moment) -> List<Part> {
-  members
-    .map(member => Part {
+  moments.map(at => {
+    shares = members.map(member => Part {
       class_id: member.class_id,
       amount: timeline.step_at(member.steps, at).amount,
     })
-    .filter(each => each.amount > 0)
+
+    proof shares_make_parts(self, shares, book, lots, at)
+    shares.filter(each => each.amount > 0)
+  })
+}
+
+proof fn shares_make_parts(sum: Sum, shares: [Part], book: Rulebook, lots: [Lot], at: Moment) {
+  require shares.size == book.classes.size
+  require every index, class in book.classes {
+    shares[index].class_id == class.class_id
+      and shares[index].amount == sum.share(class, book, lots, at)
+  }
+
+  require sum.subject is :group(_)
+  claim sum.has_parts(shares.filter(each => each.amount > 0), book, lots, at)
+
+  prove every each in shares { each.amount >= 0 }
+  prove shares.filter(each => each.amount > 0).sum(each => each.amount)
+    == shares.sum(each => each.amount)
+  prove shares.sum(each => each.amount) == sum.amount(book, lots, at)
+}
+
+// ## The harm that a sum rules out
+
+// Each lot adds to a group exactly what it adds to its own class if that's a member, and otherwise
+// nothing, however many groups or lists of members have that class.
+pub proof fn counts_each_lot_once(sum: Sum, book: Rulebook, lots: [Lot], lot: Lot, at: Moment) {
+  spec own = Sum { ..sum, subject: :class(lot.class_id) }
+  claim sum.amount(book, [], at) == 0
+  claim sum.amount(book, lots + [lot], at) - sum.amount(book, lots, at)
+    == if book.includes(sum.subject, lot.class_id, at) { own.amount(book, [lot], at) } else { 0 }
+}
+
+// A class that has one counting rule at a time is counted by just that rule.
+pub proof fn counts_by_its_rule(sum: Sum, book: Rulebook, index: Size, lots: [Lot], at: Moment) {
+  require index < book.classes.size
+  require every other, class in book.classes {
+    (sum.subject == :class(class.class_id) and class.period.covers(at)) == (other == index)
+  }
+
+  claim sum.amount(book, lots, at)
+    == stock.counted(book.classes[index].tally(sum.location_id, sum.scope), lots, at)
 }

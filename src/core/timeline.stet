@@ -115,7 +115,7 @@ fn Span.peak(self) -> Peak { Peak { at: @period.from, amount: @amount } }
 pub fn peak(spans: [Span], window: Period) -> Peak {
   claim window.covers(result.at) and result.amount == total_at(spans, result.at)
   claim every at: Moment {
-    if window.covers(at) { total_at(spans, at) <= result.amount }
+    if window.covers(at) { result.tops(total_at(spans, at), at) }
   }
 
   totals = steps(spans, window)
@@ -126,7 +126,14 @@ pub fn peak(spans: [Span], window: Period) -> Peak {
 // An unbroken time over a limit, and the highest total in it.
 pub data Spell { period: Period, peak: Peak }
 
+spec fn never_overlap(spells: [Spell]) -> Bool {
+  every later in 0..spells.size {
+    every earlier in 0..later { spells[earlier].period.precedes(spells[later].period) }
+  }
+}
+
 pub fn spells_over(spans: [Span], window: Period, most: Amount) -> List<Spell> {
+  claim never_overlap(result)
   claim every at: Moment {
     (any spell in result { spell.period.covers(at) })
       == (window.covers(at) and total_at(spans, at) > most)
@@ -149,6 +156,7 @@ pub fn spells_over(spans: [Span], window: Period, most: Amount) -> List<Spell> {
 }
 
 fn join_touching(pieces: [Span]) -> List<Spell> {
+  claim if are_in_order(pieces) { never_overlap(result) }
   claim every at: Moment {
     (any spell in result { spell.period.covers(at) })
       == (any piece in pieces { piece.period.covers(at) })
@@ -194,9 +202,33 @@ pub fn cut_to(spans: [Span], periods: [Period], window: Period) -> List<Span> {
 
   if spans.is_empty() { return [] }
 
-  // Periods that touch or overlap are joined, so nothing is counted twice.
-  unbroken = spells_over(periods.map(time => Span { period: time, amount: 1 }), window, 0)
-  unbroken.flat_map(spell => cut_to_one(spans, spell.period))
+  unbroken = union(periods, window)
+  var cut = List<Span>()
+  for index, spell in unbroken {
+    invariant every at: Moment {
+      total_at(cut, at)
+        == if any done in 0..index { unbroken[done].period.covers(at) } {
+          total_at(spans, at)
+        } else {
+          0
+        }
+    }
+
+    cut.append(cut_to_one(spans, spell.period))
+  }
+
+  cut
+}
+
+// Joins periods that touch or overlap, so that no moment is in two.
+fn union(periods: [Period], window: Period) -> List<Spell> {
+  claim never_overlap(result)
+  claim every at: Moment {
+    (any spell in result { spell.period.covers(at) })
+      == (window.covers(at) and is_in_any(periods, at))
+  }
+
+  spells_over(periods.map(time => Span { period: time, amount: 1 }), window, 0)
 }
 
 fn cut_to_one(spans: [Span], time: Period) -> List<Span> {

@@ -2,10 +2,14 @@
 part of compliance
 
 spec fn look_the_same(here: [Lot], lots: [Lot], location: Location) -> Bool {
-  (every tally: Tally {
-    every at: Moment {
-      if tally.location_id == location.id {
-        stock.counted(tally, here, at) == stock.counted(tally, lots, at)
+  (every sum: Sum {
+    every book: Rulebook {
+      every at: Moment {
+        if sum.location_id == location.id {
+          sum.amount(book, here, at) == sum.amount(book, lots, at) and every parts: List<Part> {
+            sum.has_parts(parts, book, here, at) == sum.has_parts(parts, book, lots, at)
+          }
+        }
       }
     }
   })
