@@ -44,6 +44,15 @@ Total is Json {
 data Totals is Json { items: List<Total> }
 
 fn Total.of(reading: Reading) -> Total {
+  claim reading.measure.is_shown(reading.peak.amount, result.amount)
+  claim part_views.are_shown(
+    result.parts else none,
+    reading.sum.subject,
+    reading.parts,
+    reading.measure,
+  )
+
+  parts = part_views.show(reading.sum.subject, reading.parts, reading.measure)
   Total {
     location_id: reading.sum.location_id,
     subject: Flat(reading.sum.subject.ids()),
@@ -51,8 +60,7 @@ fn Total.of(reading: Reading) -> Total {
     at: reading.peak.at,
     amount: reading.measure.show(reading.peak.amount),
     most: reading.most,
-    parts: part_views.show(reading.sum.subject, reading.parts, reading.measure)
-      .map(shown => some(shown)),
+    parts: parts.map(shown => some(shown)),
   }
 }
 

@@ -12,9 +12,15 @@ pub data Site { locations: List<Location>, book: Rulebook, lots: List<Lot> }
 // `most` is the limit that applied at the peak, and `parts` are as of then too.
 pub data Reading { sum: Sum, measure: Measure, peak: Peak, parts: List<Part>, most: Quantity? }
 
+spec fn Reading.adds_up(self) -> Bool {
+  @sum.subject is :class(_) or @parts.sum(each => each.amount) == @peak.amount
+}
+
 // The highest that each class, and then each group, came to at every location. Zeros are left out,
 // unless there's a limit.
 pub fn Site.peaks(self, window: Period) -> List<Reading> {
+  claim every reading in result { reading.adds_up() }
+
   var subjects = @book.classes.map(class => (Subject.class(class.class_id), class.measure))
     + @book.groups.map(group => (Subject.group(group.group_id), group.measure))
   subjects.dedup()
@@ -36,6 +42,8 @@ pub fn Site.peaks(self, window: Period) -> List<Reading> {
 }
 
 fn Reading.of(sum: Sum, measure: Measure, book: Rulebook, lots: [Lot], window: Period) -> Reading {
+  claim result.adds_up()
+
   peak = timeline.peak(sum.spans(book, lots, window), window)
   parts = sum.parts_at([peak.at], book, lots, window)[0]
   limit = book.limits.first_where(each => Sum.under(each) == sum and each.period.covers(peak.at))
