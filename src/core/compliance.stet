@@ -226,7 +226,6 @@ pub fn breaches(book: Rulebook, lots: [Lot], location: Location, window: Period)
   mixed = all_mixings(book, here, location, window)
 
   proof real_among_all(over + mixed, book, here, lots, location)
-  proof listed_among_all(over, mixed, book, here, lots, location)
   over + mixed
 }
 

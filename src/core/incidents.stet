@@ -208,7 +208,6 @@ pub proof fn never_played_down(
     and Sum.under(limit).amount(building.book, building.lots, at) - limit.most.amount()
       <= excess.peak.amount - excess.most.amount()
 
-  prove compliance.in_breach(found, at)
   prove compliance.misses_nothing(found, building.book, building.lots, location, at)
   prove every other in 0..found.size {
     other == index

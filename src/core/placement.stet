@@ -165,8 +165,9 @@ proof fn sealed_stock_counts(
 
   if lots.last() is some(last) {
     sealed_stock_counts(limit, group, book, lots[..lots.size - 1], at)
+
+    // The last lot adds to the group what it adds to its class, which is all of it if it's sealed.
     sums.counts_each_lot_once(Sum.under(limit), book, lots[..lots.size - 1], last, at)
-    prove lots == lots[..lots.size - 1] + [last]
   }
 }
 

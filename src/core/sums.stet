@@ -111,11 +111,6 @@ proof fn shares_make_parts(sum: Sum, shares: [Part], book: Rulebook, lots: [Lot]
 
   require sum.subject is :group(_)
   claim sum.has_parts(shares.filter(each => each.amount > 0), book, lots, at)
-
-  prove every each in shares { each.amount >= 0 }
-  prove shares.filter(each => each.amount > 0).sum(each => each.amount)
-    == shares.sum(each => each.amount)
-  prove shares.sum(each => each.amount) == sum.amount(book, lots, at)
 }
 
 // ## The harm that a sum rules out

@@ -31,20 +31,3 @@ proof fn real_among_all(
   require every breach in found { is_real(breach, book, here, [location]) }
   claim every breach in found { is_real(breach, book, lots, [location]) }
 }
-
-proof fn listed_among_all(
-  over: [Breach],
-  mixed: [Breach],
-  book: Rulebook,
-  here: [Lot],
-  lots: [Lot],
-  location: Location,
-) {
-  require look_the_same(here, lots, location)
-  claim every at: Moment {
-    if has_excesses(over, book, here, location, at)
-        and has_mixings(mixed, book, here, location, at) {
-      misses_nothing(over + mixed, book, lots, location, at)
-    }
-  }
-}
