@@ -1,6 +1,6 @@
 # How Much One Room Holds
 
-An HTTP service, on Postgres, that checks deliveries and moves of paints and solvents against a building's storage limits. The safety officer enters the limits and the classes to keep apart, and staff record what happens to each container. It totals each class in every cabinet, room and floor, finds room for planned deliveries, and reports when limits were exceeded and for how long.
+An HTTP service, on Postgres, that checks deliveries and moves of paints and solvents against a building's storage limits. The safety officer enters the limits, on a class or a group of classes, and the classes to keep apart, and staff record what happens to each container. It totals each class and group in every cabinet, room and floor, finds room for planned deliveries, and reports when limits were exceeded and for how long.
 
 ## Running it
 Build it with `stet build`. Give it a database, and a token of at least 16 bytes for the first officer:
@@ -32,7 +32,9 @@ Send a bearer token and JSON. Fields in brackets are optional, and times are RFC
 | `/locations` | parent_id, level, name | The level is `floor`, `room` or `cabinet`. |
 | `/classes` | name, measure, [counting] | The measure is `volume` or `mass`. |
 | `/counting-rules` | class_id, counting, [from] | How much of its size a container adds to the total. The default is `{"open_percent":100,"waste_percent":100,"empty_percent":0}`. |
-| `/limits` | location_id, class_id, max, [scope, from] | The scope is `total` (the default), `open` or `waste`. A null max lifts the limit. |
+| `/groups` | name, class_ids | From 1 to 100 classes of one measure, which are added up together. These first members also cover the past. |
+| `/group-members` | group_id, class_ids, [from] | Replaces the members with others of the same measure. |
+| `/limits` | location_id, class_id or group_id, max, [scope, from] | The scope is `total` (the default), `open` or `waste`. A null max lifts the limit. |
 | `/separations` | class_id, other_class_id, level, [from] | The two may not share a `cabinet`, `room`, `floor` or `building`. A null level lifts the rule. |
 | `/events/:id/void` | reason | Stops a mistaken record from counting. |
 
@@ -45,7 +47,7 @@ Send a bearer token and JSON. Fields in brackets are optional, and times are RFC
 
 | Anyone signed in gets | With | |
 |-|-|-|
-| `/totals` | [at] | Each class at every location, in liters or kilograms, beside its limit. |
+| `/totals` | [at] | Each class and group at every location, in liters or kilograms, beside its limit. |
 | `/peaks` | [from, until] | The highest of each total, and when it was first reached. |
 | `/breaches` | [from, until] | Each past breach, with its `seconds`. Its `until` is null if it's still going on. |
 | `/forecast` | | The breaches to come, if all stock stays and every plan arrives. |
@@ -54,28 +56,31 @@ Send a bearer token and JSON. Fields in brackets are optional, and times are RFC
 | `/containers` | [location_id, class_id, condition] | Those on site. |
 | `/events`, `/containers/:id/events` | [from], for the first | What was recorded, and by whom. |
 | `/plans` | | Those that hold room, with the amount that's `outstanding`. `size` and `count` are as planned. |
-| `/locations`, `/classes`, `/counting-rules`, `/limits`, `/separations` | [location_id], for `/limits` | The last three list every change. An officer also gets `/accounts`. |
+| `/locations`, `/classes`, `/groups`, `/counting-rules`, `/group-members`, `/limits`, `/separations` | [location_id], for `/limits` | The last four list every change. An officer also gets `/accounts`. |
 
 The lists in the last four rows come 100 at a time, or fewer with `limit`. Pass a reply's `next` as `after` for more, beside the same filters.
 
+A group's limit, total, peak or broken rule has `group_id` in place of `class_id`. The last three also have `parts`, with the `class_id` and `amount` of each member that counts for more than zero, by ascending class. They're as of the row's `at`, or the first moment when the reported breach was furthest over.
+
 ## What's proved, and what's tested
 These are proved, for any rules, stock and events that are read from the database:
-- **Room.** A room or cabinet is suggested exactly when, with the goods added, it and every location around it keep all of their limits and separations at every moment of the stay. So a suggested delivery never takes sealed stock over a limit, or joins a class that it may not share a cabinet with. A plan is only saved if it passes the same check. Both are judged against the stock and the plans that were read for the stay that was asked for, which starts now unless it says otherwise. That a plan which fits is accepted is only tested.
+- **Room.** A room or cabinet is suggested exactly when, with the goods added, it and every location around it keep all of their separations and their limits, on classes and on groups, at every moment of the stay. So a suggested delivery never takes a class's or a group's sealed stock over a limit, or joins a class that it may not share a cabinet with. A plan is only saved if it passes the same check. Both are judged against the stock and the plans that were read for the stay that was asked for, which starts now unless it says otherwise. That a plan which fits is accepted is only tested.
 - **Plans.** What's outstanding is exactly what was planned less what's saved as delivered, and never less than nothing. If a delivery changes its plan, it's by its own amount. A void only enlarges a plan if what it gives back fits for the rest of the stay, beside the stock and the plans that were read. Finding a delivery's plan and amount is only tested, and so is that every delivery does count, and that a void which fits is given back.
 - **Breaches.** `/breaches` has every moment in its window when a rule was broken, rule by rule, and no other. No breach is split in two or cut short. Its peak was really reached, and is the furthest that it went over. Its `seconds` are its length, rounded up. A record's reply is the same report, from its `at` or 31 days ago until now, but which locations it covers is only tested. The forecast uses the same calculation, but which locations and times it gives it is only tested.
+- **Groups.** Each container adds to a group exactly what it adds to its own class, while that class is a member, and otherwise nothing. The `parts` of a total, a peak or a breach in a report add up exactly to its amount. A breach's are just the members that counted for more than zero when it was first furthest over, with their amounts then. Their order is only tested, and so are the parts of a location that's ruled out. A change of members never starts before now.
 - **Containers.** From a container's events, in whatever order they were entered, it's counted in exactly one place whenever it's on site, and nowhere otherwise. That place and its condition are the ones that the events give it. A new event leaves alone the stays that ended before it, so only the rest need saving again. No removal, emptying, opening or waste entry is saved that's dated before a delivery that was found for its containers. Finding those, and accepting the other entries, is only tested.
 - **Sizes.** Each unit has the size that its legal definition gives. Reading, converting, counting and adding sizes rounds nothing, and a total is printed with exactly its value. The digits of a size are read by Stet's own decimal reader, whose word is taken.
 
 These are checked as it runs, and a request that would break one fails with 500:
 - A location isn't judged unless every location around it was read too.
-- The database refuses two stays of one container that overlap, a location that doesn't list all those around it, and a class with no counting rule for some time.
-- It also refuses to edit or delete a change to a rule, or to move or delete a location.
+- The database refuses two stays of one container that overlap, a location that doesn't list all those around it, a class with no counting rule for some time, and a group's members that are repeated, unknown or of another measure.
+- It also refuses to edit or delete a change to a rule or to a group's members, to change a group's measure, or to move or delete a location.
 
 The rest is only tested, by examples, on random days against a plain model, with simulated failures, and on two real servers:
-- The SQL, including which rules, stock, plans and events are read, which stays are saved, and voiding.
+- The SQL, including which rules, stock, plans and events are read, that a class has one counting rule at a time and a group one list of members, which stays are saved, and voiding.
 - Saving a size, a limit or a plan's delivered amount so that it reads back the same, and writing replies as JSON.
-- The terms that the proofs share with the code: what's inside a location, what a period includes, which percentage a container counts for, and what it is to share a room.
-- What `/totals` and `/peaks` list, including that each amount is the right one for its row, and the reasons that are given for ruling a location out.
+- The terms that the proofs share with the code: what's inside a location, what a period includes, which percentage a container counts for, which sum a limit is on, whether a reply calls that a class or a group, and what it is to share a room.
+- What `/totals` and `/peaks` list, including that each amount and part is the right one for its row, and the reasons that are given for ruling a location out.
 - A plan holds room for just what's outstanding, shows that in `/plans`, and ends when it's nothing.
 - Every GET refuses a query field that it doesn't take. A record counts a repeated container once, and names the unknown ones.
 - A move is recorded whatever it breaks, even beside many slow reports, and only once if it's sent again after any single failure. Copies whose clocks disagree keep records in order. Plans and voids that race can't both have the same room.
@@ -93,5 +98,6 @@ slow/late_entries.py measured these, with one server and its database on four co
 | The slowest of today's moves meanwhile | 0.7 s | 4.4 s |
 
 - Every record's reply reads all of the stock that's on site, so it's slower if more is kept. When none of those containers was ever emptied or removed, the 150 held up today's moves for 5 s with 100,000, and 26 s with 300,000. All still got 201.
+- A group's cost grows with its members. With 100,000 containers, slow/large_groups.py found that each group of 100 classes that's limited everywhere adds 0.1 s to a suggestion, 1.6 s to `/peaks` for the whole history, 1.2 s to `/breaches` with 24,000 of its own, and nothing that shows to a move. Five such groups and 300,000 containers had too many breaches for one reply, which got 507, so ask for a shorter window.
 - A very late entry or a void rewrites every stay that it changes, so one that changes tens of thousands is slow. Opening fifty cans that have each been moved 1,500 times since took 7 s, and got 503 while other moves came every second. A late move changes few stays, and took 0.3 s.
 - Records go by the database's clock, so setting that back can put them in the wrong order.
