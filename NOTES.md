@@ -1,7 +1,7 @@
 # Notes
 
 ## Open questions for the owner
-- **May a group's `class_ids` have more than 100 entries, if repeats bring it down to 100 classes?** Today it may, since "a repeat counts once". A record's 1,000 containers are counted with their repeats.
+- **Should new dates be refused when there's no room for them?** The ticket names no such refusal, but rules 1 and 2 need one. Today they get 409 `no_room`, as a new plan would. That goes for the whole new stay, so a plan that has already lost its room can only be shortened to dates that avoid the clash.
 
 ## Rules that must always hold
 1. A location that's suggested, or held for a plan, is within every class's and group's limit of its cabinet, room, floor and building for the whole stay, and puts nothing beside a class that it must be kept from.
@@ -12,6 +12,7 @@
 6. A container that's on site is counted in exactly one place at a time, and at every level above that place.
 7. Only a safety officer changes the rules, which include a group's members, and changing one never rewrites the past.
 8. A group's amount counts everything in its member classes exactly once, and nothing else. Its `parts` add up exactly to the `amount` or `peak` beside them.
+9. New dates change nothing else about a plan, and the deliveries that named it still belong to it. If they're refused, the plan is exactly as it was.
 
 ## Other rules that a user would notice
 - A total that equals its limit is allowed. What leaves at noon is never added to what arrives at noon.
@@ -21,7 +22,7 @@
 - A class may go where it has no limit. To keep it out of a location, the officer sets a limit of 0.
 - Classes that may not share a cabinet may not both stand loose in one room or corridor either. Empties needn't be kept apart, but waste must.
 - A new rule starts now or later, and lasts until the next change to it. Of two that start together, the one entered last wins. A class's first counting rule also covers the past, and so do a group's first members. Both are listed as from 1970.
-- A group has 1 to 100 classes of one measure, and that measure never changes. A class may be in several groups, and keeps its own counting rule, limits and separations.
+- A group has 1 to 100 classes, counted after repeats are dropped. They're of one measure, which never changes. A class may be in several groups, and keeps its own counting rule, limits and separations.
 - A limit is on a class or a group. One that names both gets 400 on `group_id`, and one that names neither gets 400 on `class_id`. A null counts as left out.
 - A change of members is accepted even if it starts a breach or takes a plan's room. The plan stays, and `/forecast` shows the clash.
 - A location's totals and peaks list its classes and then its groups, each by id. So do its broken limits that start together.
@@ -40,6 +41,7 @@
 - A plan is checked and counted as sealed, even if its cans would count for more once they're open. It holds room even if it's late.
 - A plan holds its planned amount, less that of the deliveries that name it, whatever their size and wherever they're put. It ends when nothing is outstanding, so a short delivery holds room until the plan is canceled or its stay is over. A delivery is recorded even if it brings too much, or its plan has ended.
 - Voiding a delivery gives its amount back to its plan, even a complete one, if the enlarged plan passes a new plan's check for the rest of its stay. Any excess that came is set against it first. If the check fails, or the plan was canceled or its stay is over, the void succeeds, and that amount is never given back.
+- New dates have to pass a new plan's check, for what's outstanding and with the plan's old stay left out. A plan that gets them after its stay ran out doesn't regain what was voided meanwhile.
 - A plan that ended before plans had an `outstanding` stays ended.
 - A breach is cut to the report's window, and its `seconds` are rounded up. One that outlasts a change to its rule, or to its group's members, is reported once, with the `max` and `peak` from when it was furthest over.
 - Totals and peaks leave out a zero that has no limit. `/containers?location_id=` lists only what's directly in that location.
