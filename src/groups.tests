@@ -122,6 +122,13 @@ test "only an officer changes a group's members, and never its measure or its pa
   })
 }
 
+test "a group's 100 classes are counted after repeats are dropped" {
+  with_flammables(ann => {
+    expect post_group("Solvents", List.filled(101, solvent)).status() == 201
+    expect ann.get("/group-members").json_at("items.1.class_ids") == "[1]"
+  })
+}
+
 test "every change of members is listed, with each class once and in order" {
   with_flammables(ann => {
     changed = set_flammables([varnish, solvent, solvent], march(10, "09:00"))
