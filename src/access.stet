@@ -8,6 +8,7 @@ import sql { Row }
 import server/auth
 import server/http { SignedIn }
 import server/owned
+import server/row_ids
 import server/tables
 
 // ## Callers
@@ -138,5 +139,10 @@ pub fn stays() -> Writable<Stays> { Stays.rows() }
 
 pub type Plans {}
 Plans is tables.Shared { name = "plan" }
+
+pub Plans is row_ids.Table {
+  Key = Int
+  fn column() -> row_ids.Column { Plans.whole().ids_in("id") }
+}
 
 pub fn plans() -> Writable<Plans> { Plans.rows() }

@@ -38,6 +38,7 @@ claim never uses groups.save_members except [groups.add_group, groups.change_mem
 // once. The exceptions are writes, which mustn't wait behind reports.
 claim before sites.recorded(_, _, _) inside slots.run_when_free,
     plans.add_plan,
+    plans.change_dates,
     plans.give_back,
     receipts.receipt {
   true

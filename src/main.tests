@@ -1,3 +1,4 @@
+import json
 import tasks
 import server/access_test { Customer }
 import server/db
@@ -122,7 +123,8 @@ fn set_up_staff(name: Str) -> Customer {
     set_limit(store, solvent, "1000 l")
     keep_apart("cabinet")
     _ = deliver(member, 1, "5 l", solvent, store)
-    _ = plan_for(member, "5 l", solvent, store, "18:00", "20:00")
+    plan_id = plan_for(member, "5 l", solvent, store, "18:00", "20:00").int_at("id")
+    _ = member.post("/plans/{plan_id}/dates", json.object().put("from", today_at("19:00")).finish())
   }
 
   lists = "locations classes counting-rules groups group-members limits separations containers events plans"

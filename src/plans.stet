@@ -5,14 +5,16 @@ import sql { Row }
 import server/db { Page, Tx }
 import server/http { Created }
 import server/row
+import server/row_ids { Id }
 import server/verbs { Verbs }
-import ./access { Paging, User }
+import ./access { Paging, Plans, User }
 import ./classes
 import ./core/order { Order }
 import ./core/period { Period }
 import ./core/place { Location, LocationId }
 import ./core/placement { Load }
 import ./core/quantity { Bulk, Measure, Quantity }
+import ./core/site { Site }
 import ./core/stock { ClassId }
 import ./database
 import ./inputs { ContainerSize, Count, Name, Time }
@@ -23,6 +25,7 @@ import ./sites
 pub fn add_routes(edit router: http.Router<Text>) {
   reads.add(edit router, "GET /plans", list_plans)
   router.change("POST /plans", add_plan)
+  router.change("POST /plans/:id/dates", change_dates)
   router.change("DELETE /plans/:id", cancel_plan)
 }
 
@@ -50,8 +53,10 @@ fn all_plans() -> sql.Rows<Plan> {
   "select plan.*, measure from {access.plans()} join {access.classes()} on class.id = class_id"
 }
 
+fn find_plan(edit tx: Tx, id: Int) -> Plan? { tx.find<Plan>(all_plans(), id) }
+
 data PlanView {
-  id: Int,
+  id: Id<Plans>,
   product: Text,
   class_id: ClassId,
   size: Quantity,
@@ -67,7 +72,7 @@ PlanView is Json { writes_null = true }
 
 fn PlanView.of(plan: Plan) -> PlanView {
   PlanView {
-    id: plan.id,
+    id: Id<Plans>(plan.id),
     product: plan.product,
     class_id: plan.class_id,
     size: plan.order.size,
@@ -104,8 +109,11 @@ data Added is Json, Row { id: Int }
 fn add_plan(user: User, edit tx: Tx, new: NewPlan) -> Created<Added> {
   // It fits beside all of the stock and the other plans, as they were read for its whole stay.
   claim before save_plan(_, _, _, held, held_in) {
-    any sites.expected(_, window, without) returned building {
-      window == held.period and without is none and placement.fits(building, held, held_in)
+    any sites.expected(_, window, without, without_plan) returned building {
+      window == held.period
+        and without is none
+        and without_plan is none
+        and placement.fits(building, held, held_in)
     }
   }
 
@@ -138,14 +146,17 @@ fn add_plan(user: User, edit tx: Tx, new: NewPlan) -> Created<Added> {
     period: stay,
   }
 
-  if placement.obstacles(sites.expected(edit tx, stay), load, location).first() is some(breach) {
+  check_room(sites.expected(edit tx, stay), load, location)
+  Created(save_plan(user, edit tx, new, load, location))
+}
+
+fn check_room(building: Site, load: Load, location: Location) {
+  if placement.obstacles(building, load, location).first() is some(breach) {
     fail error.conflict(
       "location {Int(breach.location_id)} would break a rule from {breach.period.from}",
       code: "no_room",
     )
   }
-
-  Created(save_plan(user, edit tx, new, load, location))
 }
 
 fn save_plan(user: User, edit tx: Tx, new: NewPlan, load: Load, location: Location) -> Added {
@@ -165,9 +176,37 @@ fn cancel_plan(_: User, edit tx: Tx, id: Int) {
     """)
 }
 
-// ## Deliveries that name a plan
+// ## New dates
 
-fn find_plan(edit tx: Tx, id: Int) -> Plan? { tx.find<Plan>(all_plans(), id) }
+data NewDates is Json { from: Time?, until: Time? }
+
+// New dates promise room, as a new plan does. The plan's old stay is left out of that check, or it
+// would be in its own way.
+fn change_dates(_: User, edit tx: Tx, id: Int, new: NewDates) -> PlanView {
+  plan = error.found(find_plan(edit tx, id))
+  if plan.status != :waiting { fail error.not_found() }
+
+  stay = inputs.planned_stay(new.from, new.until, database.now(edit tx))
+  load = Load {
+    class_id: plan.class_id,
+    condition: :sealed,
+    bulk: plan.order.outstanding(),
+    period: stay,
+  }
+
+  location = locations.named_by(edit tx, "location_id", plan.location_id)
+  check_room(sites.expected(edit tx, stay, without_plan: id), load, location)
+  save_dates(edit tx, id, stay)
+  PlanView.of(Plan { ..plan, period: stay })
+}
+
+fn save_dates(edit tx: Tx, id: Int, stay: Period) {
+  tx.must_change(
+    "update {access.plans()} set starts_at = {stay.from}, ends_at = {stay.until} where id = {id}"
+  )
+}
+
+// ## Deliveries that name a plan
 
 fn Plan.has_ended_for_good(self) -> Bool { @status is :canceled | :delivered }
 
@@ -215,7 +254,7 @@ fn has_room(edit tx: Tx, plan: Plan, extra: Bulk) -> Bool {
   claim if succeeds and result {
     any placement.obstacles(building, tried, tried_in) returned _ {
       placement.fits(building, tried, tried_in)
-        and sites.was_expected(building, tried.period, none)
+        and sites.was_expected(building, tried.period, none, none)
         and (tried.class_id, tried.bulk) == (plan.class_id, extra)
         and tried.condition == :sealed
         and (any database.now(_) returned now {

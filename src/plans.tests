@@ -212,3 +212,170 @@ test "when a void and a new plan race for the same room, one gets it" {
     expect (status, still_to_come(ann).join(", ")) is (201, "30 l, 20 l") | (409, "50 l")
   })
 }
+
+// ## New dates
+
+const cabinet_a = 4
+
+// So many days after the scene starts.
+fn day(number: Int) -> Text { "2027-03-{(1 + number).zero_pad(2)}T09:00:00.000Z" }
+
+// Runs a scene in a store with one cabinet, which may hold 50 l of solvent.
+fn with_one_cabinet(scene: fn(TestClient)) {
+  scenes.with_server(() => {
+    expect scenes.new_location(scenes.building, "floor", "Ground") == ground
+    expect scenes.new_location(ground, "room", "Store") == store
+    expect scenes.new_location(store, "cabinet", "A") == cabinet_a
+    expect scenes.officer().post("/classes", `{"name":"Solvent","measure":"volume"}`).int_at("id")
+      == solvent
+    set_limit(cabinet_a, solvent, "50 l")
+    scene(scenes.new_staff("ann"))
+  })
+}
+
+// The plan is the officer's, for eight cans in cabinet A.
+fn plan_40_liters(from: Str?, until: Str? = none) -> Int {
+  body = delivery(8, "5 l", solvent, cabinet_a).put("from", from).put("until", until)
+  scenes.officer().post("/plans", body.finish()).int_at("id")
+}
+
+fn give_dates(by: TestClient, id: Int, from: Str, until: Str? = none) -> Reply {
+  by.post("/plans/{id}/dates", json.object().put("from", from).put("until", until).finish())
+}
+
+fn ask_for_room(by: TestClient, size: Str, stay: Str) -> Reply {
+  by.get("/suggestions?class_id={solvent}&size={size}&{stay}")
+}
+
+test "new dates free a plan's old stay, and hold its new one" {
+  with_one_cabinet(ann => {
+    id = plan_40_liters(day(1), day(10))
+    before = ann.get("/plans").json_at("items.0")
+    changed = give_dates(ann, id, day(3), day(12))
+    expect changed.status() == 200
+    expect changed.int_at("id") == id and changed.text_at("outstanding") == "40 l"
+    expect changed.body == before.replace(day(1), day(3)).replace(day(10), day(12))
+    expect ann.get("/plans").json_at("items") == "[{changed.body}]"
+
+    last_day = "from={day(11)}&until={day(12)}"
+    for (size, stay) in [("50l", "until={day(3)}"), ("50l", "from={day(12)}"), ("10l", last_day)] {
+      expect table_of(ask_for_room(ann, size, stay), "suggested", "name").has("A")
+    }
+
+    expect table_of(
+      ask_for_room(ann, "11l", last_day),
+      "ruled_out",
+      "location.name breaches.0.rule.peak",
+    ) == ["A 51 l"]
+  })
+}
+
+test "a new stay starts now and has no end, unless it says otherwise" {
+  with_one_cabinet(ann => {
+    id = plan_40_liters(day(5), day(10))
+    skip(1h)
+    changed = ann.post("/plans/{id}/dates", `{}`)
+    expect changed.status() == 200 and changed.text_at("from").starts_with("2027-03-01T10:00:0")
+    expect changed.json_at("until") == "null" and changed.int_at("planned_by") == access.admin_id
+    expect ann.get("/plans").json_at("items") == "[{changed.body}]"
+    for path in ["/events", "/containers"] { expect ann.get(path).int_at("items.size") == 0 }
+  })
+}
+
+test "a plan with new dates keeps its deliveries, and gets no more dates once it's complete" {
+  with_one_cabinet(ann => {
+    id = plan_40_liters(day(1))
+    first = deliver_for(ann, id, 3, "5 l", cabinet_a)
+    changed = give_dates(ann, id, day(4))
+    expect changed.status() == 200
+    expect changed.int_at("count") == 8 and changed.text_at("outstanding") == "25 l"
+
+    void(first)
+    expect table_of(ann.get("/plans"), "items", "outstanding from") == ["40 l {day(4)}"]
+    _ = deliver_for(ann, id, 8, "5 l", cabinet_a)
+    expect still_to_come(ann).is_empty() and give_dates(ann, id, day(5)).status() == 404
+  })
+}
+
+test "a plan whose stay ran out comes back with new dates" {
+  with_one_cabinet(ann => {
+    id = plan_40_liters(none, "{Clock.now() + 2s}")
+    skip(3s)
+    expect still_to_come(ann).is_empty()
+    expect give_dates(ann, id, day(1), day(2)).status() == 200
+    expect still_to_come(ann) == ["40 l"]
+  })
+}
+
+test "new dates that are refused leave the plan as it was" {
+  with_one_cabinet(ann => {
+    id = plan_40_liters(day(1), day(10))
+    before = ann.get("/plans").body
+    backdated = give_dates(ann, id, "2027-02-28T09:00:00Z")
+    expect backdated.status() == 400 and backdated.text_at("field") == "from"
+    empty = give_dates(ann, id, day(3), day(3))
+    expect empty.status() == 400 and empty.text_at("field") == "until"
+    expect ann.post("/plans/{id}/dates", `{"until":"2027-02-28T09:00:00Z"}`).text_at("field")
+      == "until"
+    expect give_dates(scenarios.anonymous(), id, day(3)).status() == 401
+    expect give_dates(ann, 999, day(3)).status() == 404
+    expect ann.get("/plans").body == before
+
+    expect ann.delete("/plans/{id}").status() == 204
+    expect give_dates(ann, id, day(3)).status() == 404 and still_to_come(ann).is_empty()
+  })
+}
+
+test "new dates that are sent again get their first reply, and don't undo later ones" {
+  with_one_cabinet(ann => {
+    id = plan_40_liters(day(1))
+    retrying = ann.with_header("idempotency-key", "first")
+    first = give_dates(retrying, id, day(3))
+    expect give_dates(ann.with_header("idempotency-key", "second"), id, day(5)).status() == 200
+    again = give_dates(retrying, id, day(3))
+    expect again.status() == 200 and again.body == first.body
+    expect table_of(ann.get("/plans"), "items", "from") == [day(5)]
+  })
+}
+
+test "new dates can't take room that has been promised to another plan" {
+  with_one_cabinet(ann => {
+    id = plan_40_liters(day(1), day(5))
+    later = plan_40_liters(day(10), day(12))
+    before = ann.get("/plans").body
+    for refused in [
+      give_dates(ann, id, day(1), day(11)),
+      give_dates(ann, id, day(1)),
+      give_dates(ann, later, day(4), day(12)),
+    ] {
+      expect refused.status() == 409 and refused.text_at("code") == "no_room"
+    }
+
+    expect ann.get("/plans").body == before
+    expect give_dates(ann, id, day(1), day(10)).status() == 200
+    expect give_dates(ann, id, day(12)).status() == 200
+    expect ann.get("/forecast").int_at("items.size") == 0
+  })
+}
+
+test "a plan that ran out needs room again, and doesn't regain what was voided meanwhile" {
+  with_one_cabinet(ann => {
+    id = plan_40_liters(none, today_at("10:00"))
+    first = deliver_for(ann, id, 3, "5 l", cabinet_a)
+    skip(2h)
+    void(first)
+    _ = plan_40_liters(day(1), day(3))
+    expect give_dates(ann, id, day(2)).status() == 409 and still_to_come(ann) == ["40 l"]
+    expect give_dates(ann, id, day(3)).status() == 200 and still_to_come(ann) == ["25 l", "40 l"]
+  })
+}
+
+test "a plan that has lost its room can only be shortened to dates that avoid the clash" {
+  with_one_cabinet(ann => {
+    id = plan_40_liters(today_at("10:00"))
+    set_limit(ground, solvent, "39 l", from: "15:00")
+    expect give_dates(ann, id, today_at("10:00"), today_at("16:00")).status() == 409
+    expect give_dates(ann, id, today_at("10:00"), today_at("15:00")).status() == 200
+    expect ann.get("/forecast").int_at("items.size") == 0
+  })
+}

@@ -44,28 +44,38 @@ pub fn recorded(edit tx: Tx, window: Period, without: ContainerId? = none) -> Si
 }
 
 // What has to be allowed for: that all of today's stock stays, and every planned delivery comes.
-pub fn expected(edit tx: Tx, window: Period, without: ContainerId? = none) -> Site {
+pub fn expected(
+  edit tx: Tx,
+  window: Period,
+  without: ContainerId? = none,
+  without_plan: Int? = none,
+) -> Site {
   claim if succeeds {
     any recorded(_, asked, left_out) returned today {
       asked == window
         and left_out == without
         and result.locations == today.locations
         and result.book == today.book
-        and any planned_lots(_, during) returned planned {
-          during == window and result.lots == today.lots + planned
+        and any planned_lots(_, during, plan_left_out) returned planned {
+          during == window and plan_left_out == without_plan and result.lots == today.lots + planned
         }
     }
   }
 
   var building = recorded(edit tx, window, without)
-  building.lots += planned_lots(edit tx, window)
+  building.lots += planned_lots(edit tx, window, without_plan)
   building
 }
 
 // For a handler's claims: this is the very site that `expected` gave it for this window.
-pub spec fn was_expected(building: Site, window: Period, without: ContainerId?) -> Bool {
-  any expected(_, asked, left_out) returned loaded {
-    loaded == building and asked == window and left_out == without
+pub spec fn was_expected(
+  building: Site,
+  window: Period,
+  without: ContainerId?,
+  without_plan: Int?,
+) -> Bool {
+  any expected(_, asked, left_out, plan_left_out) returned loaded {
+    loaded == building and asked == window and left_out == without and plan_left_out == without_plan
   }
 }
 
@@ -77,11 +87,12 @@ data PlannedLot is Row {
   period: Period,
 }
 
-fn planned_lots(edit tx: Tx, window: Period) -> List<Lot> {
+fn planned_lots(edit tx: Tx, window: Period, without: Int?) -> List<Lot> {
   rows = tx.all<PlannedLot>("""
     select location_id, inside, class_id, size, count, delivered, starts_at, ends_at
     from {access.plans()} join {access.locations()} on location.id = plan.location_id
     where status = 'waiting'
+      and plan.id is distinct from {without}
       and tstzrange(starts_at, ends_at) && tstzrange({window.from}, {window.until})
     """)
   rows.map(row => Lot {

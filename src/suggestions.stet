@@ -38,7 +38,7 @@ spec fn Stay.is_asked_for(self, period: Period) -> Bool {
 
 fn suggest_for_delivery(_: User, request: Request, goods: Goods, stay: Stay) -> Suggestions {
   claim before suggest(building, tried) {
-    sites.was_expected(building, tried.period, none)
+    sites.was_expected(building, tried.period, none, none)
       and stay.is_asked_for(tried.period)
       and (tried.class_id, tried.bulk) == (goods.class_id, goods.size.times(goods.count))
       and tried.condition == :sealed
@@ -78,7 +78,7 @@ fn on_site(edit tx: Tx, id: ContainerId) -> Moving {
 
 fn suggest_for_move(_: User, request: Request, id: ContainerId, stay: Stay) -> Suggestions {
   claim before suggest(building, tried) {
-    sites.was_expected(building, tried.period, id)
+    sites.was_expected(building, tried.period, id, none)
       and stay.is_asked_for(tried.period)
       and any on_site(_, asked) returned found {
         asked == id
