@@ -35,7 +35,7 @@ pub fn play(seed: u64, staff: TestClient, work: Work = :without_groups) {
     if work == :with_groups { game.change_groups() }
     scenes.skip(2h)
     game.day.now += 2
-    for _ in 0..18 {
+    for _ in 0..23 {
       if work == :mostly_plans { game.act_on_plans() } else { game.act() }
     }
 
@@ -44,12 +44,13 @@ pub fn play(seed: u64, staff: TestClient, work: Work = :without_groups) {
 }
 
 fn Play.act(edit self) {
-  match @rng.below(16) {
+  match @rng.below(18) {
     0..=2 => @deliver(if not @plans.is_empty() and @one_in(3) { @one_of(@plans) } else { none })
     3..=7 => @handle()
     8 => if not @day.happenings.is_empty() { @void(@one_of(@day.happenings.keys())) }
     9 => @cancel()
     10 | 11 => @ask_about_a_move()
+    12 | 13 => @change_dates()
     else => @plan(@one_of(model.classes))
   }
 }
@@ -59,11 +60,12 @@ fn Play.act_on_plans(edit self) {
   if @plans.is_empty() { return @plan(scenes.solvent) }
   plan = @one_of(copy @plans.last_items(3))
   arrivals = @day.bookings[plan.0].arrivals.keys()
-  match @rng.below(12) {
+  match @rng.below(15) {
     0..=2 => @plan(scenes.solvent)
     3 => @cancel()
     4 => @handle()
     5..=8 if not arrivals.is_empty() => @void(@one_of(arrivals))
+    9..=11 => @change_dates()
     else => @deliver(plan)
   }
 
@@ -282,6 +284,15 @@ fn Play.cancel(edit self) {
   expect @staff.delete("/plans/{id}").status() == if was_waiting { 204 } else { 404 }
 }
 
+fn Play.change_dates(edit self) {
+  if @plans.is_empty() { return }
+  (id, _) = @one_of(@plans)
+  (from, until) = @some_stay()
+  reply = @staff.post("/plans/{id}/dates", json.encode(Map.of_pairs(@stay_fields(from, until))))
+  expect reply.status() == @day.rebook(id, from, until)
+  @compare_plans()
+}
+
 fn Play.ask_about_a_move(edit self) {
   if @day.cans.is_empty() { return }
   can = @one_of(@day.cans.keys())
@@ -334,7 +345,12 @@ fn Play.compare_reports(edit self) {
 }
 
 fn Play.compare_plans(self) {
-  expect table_of(@staff.get("/plans"), "items", "id count outstanding") == @day.plans()
+  listed = json.parse(@staff.get("/plans").body).at("items").items().map(item => {
+    hours = "{clock_in(item.at("from"))}-{clock_in(item.at("until"))}"
+    "{item.at("id").int()} {item.at("count").int()} {item.at("outstanding").text()} {hours}"
+  })
+
+  expect listed == @day.plans()
 }
 
 fn suggested_by(reply: Reply) -> List<Int> {

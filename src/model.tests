@@ -357,8 +357,22 @@ pub fn Day.plans(self) -> List<Text> {
   @bookings.filter_map((id, booking) => {
     if booking.until <= @now { return none }
     rest = try booking.rest()
-    "{id} {booking.goods.count} {shown(rest.class, rest.nanos() * 100)}"
+    hours =
+      "{clock(booking.from)}-{if booking.until == no_end { "" } else { clock(booking.until) }}"
+    "{id} {booking.goods.count} {shown(rest.class, rest.nanos() * 100)} {hours}"
   })
+}
+
+// A booking gets new hours if it could be canceled, and the rest booked for them. Returns the
+// reply's status.
+pub fn Day.rebook(edit self, id: Int, from: Int, until: Int) -> Int {
+  rest = @bookings[id].rest() else return 404
+  var others = copy self
+  others.bookings[id].is_canceled = true
+  if not others.room_for(rest, from, until).has(@bookings[id].place) { return 409 }
+
+  @bookings[id] = Booking { ..@bookings[id], from, until }
+  200
 }
 
 // A delivery's booking gets it back, if a new booking for all of the rest would be accepted.
