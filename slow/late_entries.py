@@ -78,6 +78,7 @@ def main(count):
         show("a suggestion", "/suggestions?class_id=1&size=5l")
         show("all breaches", "/breaches")
         plan = show("a plan", "/plans", goods)
+        show("its new dates", f"/plans/{plan['id']}/dates", {})
         delivery = show("its delivery", "/deliveries", {**goods, "plan_id": plan["id"]})
         show("voiding that", f"/events/{delivery['event_id']}/void", {"reason": "a mistake"})
 

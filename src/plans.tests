@@ -379,3 +379,30 @@ test "a plan that has lost its room can only be shortened to dates that avoid th
     expect ann.get("/forecast").int_at("items.size") == 0
   })
 }
+
+test "when new dates and a new plan race for the same room, one gets it" {
+  with_one_cabinet(ann => {
+    ids = [plan_40_liters(day(1), day(2)), plan_40_liters(day(2), day(3))]
+    new_plan = delivery(8, "5 l", solvent, cabinet_a).put("from", day(5)).finish()
+    statuses = tasks.map_index(3, i => {
+      reply = if i < 2 { give_dates(ann, ids[i], day(5)) } else { ann.post("/plans", new_plan) }
+      reply.status()
+    })
+
+    expect statuses is [200, 409, 409] | [409, 200, 409] | [409, 409, 201]
+    expect ann.get("/forecast").int_at("items.size") == 0
+  })
+}
+
+test "when a plan's new dates race its void, it doesn't outgrow their room" {
+  with_one_cabinet(ann => {
+    id = plan_40_liters(day(1), day(2))
+    _ = plan_40_liters(day(5))
+    first = deliver_for(ann, id, 6, "5 l", store)
+    (_, status) = simulate(
+      only: [],
+      () => tasks.all(() => void(first), () => give_dates(ann, id, day(5)).status()),
+    )
+    expect (status, still_to_come(ann).join(", ")) is (200, "10 l, 40 l") | (409, "40 l, 40 l")
+  })
+}

@@ -170,6 +170,27 @@ def racing_voids_and_plans_never_share_room(class_id, cabinet, elsewhere):
     assert outstanding(class_id) == 20
 
 
+def racing_dates_never_share_room(class_id, cabinet, elsewhere):
+    post("/limits", location_id=cabinet, class_id=class_id, max="50 l")
+    goods = dict(product="Thinner", class_id=class_id, size="1 l")
+
+    def during(year):
+        return {"from": f"{year}-01-01T00:00:00Z", "until": f"{year + 1}-01-01T00:00:00Z"}
+
+    plans = [post("/plans", **goods, count=10, location_id=cabinet, **during(3001 + n))["id"] for n in range(16)]
+    statuses = at_once(lambda plan: send(f"/plans/{plan}/dates", during(3000))[0], plans)
+    assert sorted(statuses) == [200] * 5 + [409] * 11, statuses
+
+    # These all change the same row, and none may undo another.
+    def deliver_or_postpone(n):
+        if n % 2:
+            return post("/deliveries", **goods, location_id=elsewhere, plan_id=plans[0])
+        assert send(f"/plans/{plans[0]}/dates", during(4000 + n))[0] == 200
+
+    at_once(deliver_or_postpone, range(16))
+    assert outstanding(class_id) == 160 - 8
+
+
 def the_largest_plan_is_counted_exactly(class_id, cabinet):
     goods = dict(product="Paint", class_id=class_id, size="1000000 imp_gal", count=1000, location_id=cabinet)
     plan = post("/plans", **goods)["id"]
@@ -177,6 +198,9 @@ def the_largest_plan_is_counted_exactly(class_id, cabinet):
     whole = post("/deliveries", **goods, plan_id=plan)
     assert outstanding(class_id) == 0
     void(whole["event_id"])
+    last_moment = {"from": "9999-12-31T23:59:59.999998Z", "until": "9999-12-31T23:59:59.999999Z"}
+    status, changed = send(f"/plans/{plan}/dates", last_moment)
+    assert status == 200 and last_moment.items() <= changed.items() and changed in get("/plans")["items"], changed
     assert outstanding(class_id) == 10**9 * LITERS["imp_gal"] - LITERS["us_fl_oz"] / 10**6
 
 
@@ -293,6 +317,7 @@ def main():
         the_largest_requests_work(classes[2], cabinets)
         scarce, unlimited = [post("/classes", name=name, measure="volume")["id"] for name in ["Scarce", "Unlimited"]]
         racing_voids_and_plans_never_share_room(scarce, *cabinets[:2])
+        racing_dates_never_share_room(post("/classes", name="Late", measure="volume")["id"], *cabinets[:2])
         the_largest_plan_is_counted_exactly(unlimited, cabinets[0])
         the_largest_mistakes_are_named(cabinets[0])
         for first in range(0, 2000, 100):
