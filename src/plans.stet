@@ -183,6 +183,38 @@ data NewDates is Json { from: Time?, until: Time? }
 // New dates promise room, as a new plan does. The plan's old stay is left out of that check, or it
 // would be in its own way.
 fn change_dates(_: User, edit tx: Tx, id: Int, new: NewDates) -> PlanView {
+  // All that's still to come fits for the whole new stay, beside the stock and every other plan.
+  claim before save_dates(_, saved_id, held) {
+    saved_id == id and any check_room(building, tried, tried_in) returned _ {
+      placement.fits(building, tried, tried_in)
+        and sites.was_expected(building, held, none, id)
+        and (tried.period, tried.condition) == (held, :sealed)
+        and any find_plan(_, asked) returned some(found) {
+          asked == id
+            and (tried.class_id, tried.bulk.units) == (found.class_id, found.order.to_come())
+            and any locations.named_by(_, _, location_id) returned named {
+              location_id == found.location_id and named == tried_in
+            }
+        }
+    }
+  }
+
+  // The stay is the one that was asked for, and doesn't start in the past.
+  claim before save_dates(_, _, held) {
+    any database.now(_) returned now {
+      inputs.is_stay_asked_for(held, new.from, new.until, now) and held.from >= now
+    }
+  }
+
+  // Only a waiting plan gets new dates, and the reply has those that were saved.
+  claim before save_dates(_, _, _) {
+    any find_plan(_, asked) returned some(found) { asked == id and found.status == :waiting }
+  }
+
+  claim if succeeds {
+    any save_dates(_, _, held) returned _ { (result.from, result.until) == (held.from, held.until) }
+  }
+
   plan = error.found(find_plan(edit tx, id))
   if plan.status != :waiting { fail error.not_found() }
 
