@@ -44,6 +44,7 @@ Send a bearer token and JSON. Fields in brackets are optional, and times are RFC
 | `/moves` | container_ids, location_id, [at] | |
 | `/openings`, `/empties`, `/waste`, `/removals` | container_ids, [at] | A removal takes them out of the building. |
 | `/plans` | product, class_id, size, location_id, [count, from, until] | Holds the room, or gets 409 `no_room`. Each delivery that names it takes its own amount off what's held. `DELETE /plans/:id` cancels it. |
+| `/plans/:id/dates` | [from, until] | Replaces the plan's stay, even one that has run out, and replies with the plan. The stay starts now and has no end, unless they say otherwise. It gets 409 `no_room` if what's outstanding doesn't fit for all of it, and 404 if the plan was canceled or has all been delivered. |
 
 | Anyone signed in gets | With | |
 |-|-|-|
@@ -66,6 +67,7 @@ A group's limit, total, peak or broken rule has `group_id` in place of `class_id
 These are proved, for any rules, stock and events that are read from the database:
 - **Room.** A room or cabinet is suggested exactly when, with the goods added, it and every location around it keep all of their separations and their limits, on classes and on groups, at every moment of the stay. So a suggested delivery never takes a class's or a group's sealed stock over a limit, or joins a class that it may not share a cabinet with. A plan is only saved if it passes the same check. Both are judged against the stock and the plans that were read for the stay that was asked for, which starts now unless it says otherwise. That a plan which fits is accepted is only tested.
 - **Plans.** What's outstanding is exactly what was planned less what's saved as delivered, and never less than nothing. If a delivery changes its plan, it's by its own amount. A void only enlarges a plan if what it gives back fits for the rest of the stay, beside the stock and the plans that were read. Finding a delivery's plan and amount is only tested, and so is that every delivery does count, and that a void which fits is given back.
+- **New dates.** They're only saved for a plan that's still waiting, and only if all that's outstanding passes a new plan's check for the whole new stay, beside the stock and the other plans that were read. That stay is the one that was asked for, never starts before now, and is the one in the reply. That dates which fit are accepted is only tested, and so is that they change nothing else, that a refusal changes nothing, and that the SQL leaves just that plan out of the check.
 - **Breaches.** `/breaches` has every moment in its window when a rule was broken, rule by rule, and no other. No breach is split in two or cut short. Its peak was really reached, and is the furthest that it went over. Its `seconds` are its length, rounded up. A record's reply is the same report, from its `at` or 31 days ago until now, but which locations it covers is only tested. The forecast uses the same calculation, but which locations and times it gives it is only tested.
 - **Groups.** Each container adds to a group exactly what it adds to its own class, while that class is a member, and otherwise nothing. The `parts` of a total, a peak or a breach in a report add up exactly to its amount. A breach's are just the members that counted for more than zero when it was first furthest over, with their amounts then. Their order is only tested, and so are the parts of a location that's ruled out. A change of members never starts before now.
 - **Containers.** From a container's events, in whatever order they were entered, it's counted in exactly one place whenever it's on site, and nowhere otherwise. That place and its condition are the ones that the events give it. A new event leaves alone the stays that ended before it, so only the rest need saving again. No removal, emptying, opening or waste entry is saved that's dated before a delivery that was found for its containers. Finding those, and accepting the other entries, is only tested.
@@ -83,7 +85,7 @@ The rest is only tested, by examples, on random days against a plain model, with
 - What `/totals` and `/peaks` list, including that each amount and part is the right one for its row, and the reasons that are given for ruling a location out.
 - A plan holds room for just what's outstanding, shows that in `/plans`, and ends when it's nothing.
 - Every GET refuses a query field that it doesn't take. A record counts a repeated container once, and names the unknown ones.
-- A move is recorded whatever it breaks, even beside many slow reports, and only once if it's sent again after any single failure. Copies whose clocks disagree keep records in order. Plans and voids that race can't both have the same room.
+- A move is recorded whatever it breaks, even beside many slow reports, and only once if it's sent again after any single failure. Copies whose clocks disagree keep records in order. Plans, new dates and voids that race can't share the same room.
 - Only an officer changes a rule or voids an event, and a new rule can't start in the past. Each account has one token that works.
 
 ## Speed and limits
@@ -93,6 +95,7 @@ slow/late_entries.py measured these, with one server and its database on four co
 |-|-|-|
 | A move, even one that's years late | 0.05 s | 0.1 s |
 | A suggestion | 0.1 s | 0.3 s |
+| New dates for a plan | 0.02 s | 0.05 s |
 | `/breaches` for the whole history | 1.5 s | 5 s |
 | 150 moves at once that are years late, which all got 201 | 1.4 s | 5.4 s |
 | The slowest of today's moves meanwhile | 0.7 s | 4.4 s |
