@@ -64,25 +64,28 @@ The lists in the last four rows come 100 at a time, or fewer with `limit`. Pass 
 A group's limit, total, peak or broken rule has `group_id` in place of `class_id`. The last three also have `parts`, with the `class_id` and `amount` of each member that counts for more than zero, by ascending class. They're as of the row's `at`, or the first moment when the reported breach was furthest over.
 
 ## What's proved, and what's tested
-These are proved, for any rules, stock and events that are read from the database:
-- **Room.** A room or cabinet is suggested exactly when, with the goods added, it and every location around it keep all of their separations and their limits, on classes and on groups, at every moment of the stay. So a suggested delivery never takes a class's or a group's sealed stock over a limit, or joins a class that it may not share a cabinet with. A plan is only saved if it passes the same check. Both are judged against the stock and the plans that were read for the stay that was asked for, which starts now unless it says otherwise. That a plan which fits is accepted is only tested.
-- **Plans.** What's outstanding is exactly what was planned less what's saved as delivered, and never less than nothing. If a delivery changes its plan, it's by its own amount. A void only enlarges a plan if what it gives back fits for the rest of the stay, beside the stock and the plans that were read. Finding a delivery's plan and amount is only tested, and so is that every delivery does count, and that a void which fits is given back.
-- **New dates.** They're only saved for a plan that's still waiting, and only if all that's outstanding passes a new plan's check for the whole new stay, beside the stock and the other plans that were read. That stay is the one that was asked for, never starts before now, and is the one in the reply. That dates which fit are accepted is only tested, and so is that they change nothing else, that a refusal changes nothing, and that the SQL leaves just that plan out of the check.
-- **Breaches.** `/breaches` has every moment in its window when a rule was broken, rule by rule, and no other. No breach is split in two or cut short. Its peak was really reached, and is the furthest that it went over. Its `seconds` are its length, rounded up. A record's reply is the same report, from its `at` or 31 days ago until now, but which locations it covers is only tested. The forecast uses the same calculation, but which locations and times it gives it is only tested.
-- **Groups.** Each container adds to a group exactly what it adds to its own class, while that class is a member, and otherwise nothing. The `parts` of a total, a peak or a breach in a report add up exactly to its amount. A breach's are just the members that counted for more than zero when it was first furthest over, with their amounts then. Their order is only tested, and so are the parts of a location that's ruled out. A change of members never starts before now.
-- **Containers.** From a container's events, in whatever order they were entered, it's counted in exactly one place whenever it's on site, and nowhere otherwise. That place and its condition are the ones that the events give it. A new event leaves alone the stays that ended before it, so only the rest need saving again. No removal, emptying, opening or waste entry is saved that's dated before a delivery that was found for its containers. Finding those, and accepting the other entries, is only tested.
-- **Sizes.** Each unit has the size that its legal definition gives. Reading, converting, counting and adding sizes rounds nothing, and a total is printed with exactly its value. The digits of a size are read by Stet's own decimal reader, whose word is taken.
+These are proved, for any rules, stock, plans and events that are read from the database:
+- **Room.** Goods *fit* a room or cabinet if, with them added, it and every location around it keep all of their limits and separations for the whole stay that was asked for. It's suggested exactly when they fit, and a plan is only saved if they do. So a suggested delivery never takes a class's or a group's sealed stock over a limit, or joins a class that it may not share a cabinet with.
+- **Plans.** What's outstanding is what was planned less what the plan has counted as delivered, and never less than nothing. If a delivery changes that, it takes off its own amount. A void only gives an amount back if it fits for the rest of the stay. Finding a delivery's plan and amount is only tested, and so is that every delivery is counted, including any excess.
+- **New dates.** They're only saved if all that's outstanding fits for the whole new stay, and never for a plan that's marked as canceled or delivered. They're the dates that were asked for, never start in the past, and are the ones in the reply. That they change nothing else is only tested, and so is that a refusal changes nothing.
+- **Breaches.** `/breaches` has every moment in its window when a rule was broken, rule by rule, and no other. Within that window, no breach is split in two or cut short. Its peak was really reached, and is the furthest that it went over. Its `seconds` are its length, rounded up. A record's reply finds the same breaches, from its `at` or 31 days ago until now, but which locations it covers is only tested, and so are the `until` and `seconds` that it shows.
+- **Groups.** Each container adds to a group exactly what it adds to its own class, while that class is a member, and otherwise nothing. In `/totals`, `/peaks` and `/breaches`, the `parts` add up exactly to the amount beside them. A breach's parts are the members that counted for more than zero when it was first furthest over, with their amounts then. A change of members never starts in the past.
+- **Containers.** Whatever order its events were entered in, a container is counted in exactly one place whenever it's on site, and nowhere otherwise. That place and its condition are the ones that the events give it. The check on a removal, emptying, opening or waste entry lets none through that's dated before its containers' deliveries. Finding those deliveries is only tested, and so is that all four routes make the check. A move has no such check.
+- **Sizes.** Each unit has the size that its legal definition gives. Reading, converting, counting and adding sizes rounds nothing, and a total is printed with exactly its value. Stet's own decimal reader is trusted to read a size's digits.
 
 These are checked as it runs, and a request that would break one fails with 500:
 - A location isn't judged unless every location around it was read too.
-- The database refuses two stays of one container that overlap, a location that doesn't list all those around it, a class with no counting rule for some time, and a group's members that are repeated, unknown or of another measure.
+- The database refuses to have a container in two places at once. It refuses a location that doesn't list all those around it, a class with no counting rule for some time, and a group's members that are repeated, unknown or of another measure.
 - It also refuses to edit or delete a change to a rule or to a group's members, to change a group's measure, or to move or delete a location.
 
 The rest is only tested, by examples, on random days against a plain model, with simulated failures, and on two real servers:
-- The SQL, including which rules, stock, plans and events are read, that a class has one counting rule at a time and a group one list of members, which stays are saved, and voiding.
+- A plan or new dates that fit are accepted, and so is an entry that's rightly dated. A voided delivery that fits is given back to its plan.
+- The SQL. That includes which rules, stock, plans and events are read, leaving a plan out of the check on its own new dates, saving where each container has been, and voiding. It also includes that a class has one counting rule at a time, and a group one list of members.
 - Saving a size, a limit or a plan's delivered amount so that it reads back the same, and writing replies as JSON.
-- The terms that the proofs share with the code: what's inside a location, what a period includes, which percentage a container counts for, which sum a limit is on, whether a reply calls that a class or a group, and what it is to share a room.
-- What `/totals` and `/peaks` list, including that each amount and part is the right one for its row, and the reasons that are given for ruling a location out.
+- The terms that the proofs share with the code: what's inside a location, what a period includes, which percentage a container counts for, which sum a limit is on, whether a reply calls that a class or a group, whether a unit is a volume or a mass, and what it is to share a room.
+- `/forecast`, including that it counts the plans.
+- What `/totals` and `/peaks` list, including that each amount and part is the right one for its row.
+- The order of a group's parts, and the reasons and parts that are given for ruling a location out.
 - A plan holds room for just what's outstanding, shows that in `/plans`, and ends when it's nothing.
 - Every GET refuses a query field that it doesn't take. A record counts a repeated container once, and names the unknown ones.
 - A move is recorded whatever it breaks, even beside many slow reports, and only once if it's sent again after any single failure. Copies whose clocks disagree keep records in order. Plans, new dates and voids that race can't share the same room.
