@@ -2,8 +2,8 @@ import keys
 import server/scenarios
 import server/test_db
 import ./scenes {
-  deliver, move_to, officer, post_event, red_cabinet, set_limit, solvent, store, table_of,
-  with_workshop,
+  cabinet_a, cabinet_b, deliver, move_to, officer, post_event, red_cabinet, set_limit, solvent,
+  store, table_of, with_two_cabinets, with_workshop,
 }
 
 with scenarios
@@ -38,6 +38,40 @@ test "a void delivery's containers never existed, even if they were moved" {
     expect officer().post("/events/{id}/void", mistake).status() == 204
     expect ann.get("/peaks").int_at("items.size") == 0
     expect move_to(ann, [1], store).text_at("field") == "container_ids"
+  })
+}
+
+test "voiding a delivery names the other records that it undoes" {
+  with_two_cabinets(ann => {
+    set_limit(cabinet_b, solvent, "20 l")
+    for count in [9, 1] { _ = deliver(ann, count, "5 l", solvent, cabinet_a) }
+    _ = move_to(ann, [1, 2, 3, 4, 5, 6, 7, 8, 10], cabinet_b)
+    for (path, can) in [("/openings", 1), ("/empties", 1), ("/openings", 10)] {
+      _ = post_event(ann, path, [can])
+    }
+
+    emptying = officer().post("/events/5/void", mistake)
+    expect emptying.status() == 200 and emptying.body == `{"undone":[],"plan":null}`
+    delivery = officer().post("/events/1/void", mistake)
+    expect delivery.status() == 200 and delivery.body == `{"undone":[3,4],"plan":null}`
+    expect table_of(ann.get("/containers"), "items", "id location_id") == ["10 {cabinet_b}"]
+    expect officer().post("/events/1/void", mistake).text_at("code") == "already_void"
+  })
+}
+
+test "voiding a delivery shows its plan, and a retry gets the same reply" {
+  with_two_cabinets(ann => {
+    cans = scenes.delivery(8, "5 l", solvent, cabinet_a)
+    id = ann.post("/plans", cans.finish()).int_at("id")
+    _ = ann.post("/deliveries", cans.put("plan_id", id).finish())
+    _ = move_to(ann, [1], cabinet_b)
+
+    retrying = officer().with_header("idempotency-key", "k")
+    first = retrying.post("/events/1/void", mistake)
+    expect first.status() == 200 and first.json_at("undone") == "[2]"
+    expect first.json_at("plan") == ann.get("/plans").json_at("items.0")
+    expect ann.delete("/plans/{id}").status() == 204
+    expect retrying.post("/events/1/void", mistake).body == first.body
   })
 }
 

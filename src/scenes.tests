@@ -82,6 +82,25 @@ pub fn with_two_rooms(scene: fn(TestClient)) {
   })
 }
 
+pub const cabinet_a = 4
+pub const cabinet_b = 5
+pub const paint = 2
+
+// Runs a scene in a store with two cabinets, of which A may hold 50 l of solvent.
+pub fn with_two_cabinets(scene: fn(TestClient)) {
+  with_server(() => {
+    expect new_location(building, "floor", "Ground") == ground
+    expect new_location(ground, "room", "Store") == store
+    expect new_location(store, "cabinet", "A") == cabinet_a
+    expect new_location(store, "cabinet", "B") == cabinet_b
+    expect officer().post("/classes", `{"name":"Solvent","measure":"volume"}`).int_at("id")
+      == solvent
+    expect officer().post("/classes", `{"name":"Paint","measure":"volume"}`).int_at("id") == paint
+    set_limit(cabinet_a, solvent, "50 l")
+    scene(new_staff("ann"))
+  })
+}
+
 pub fn delivery(count: Int, size: Str, class_id: Int, location_id: Int) -> json.Writer {
   json.object()
     .put("product", "Thinner")
