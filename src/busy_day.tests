@@ -193,9 +193,23 @@ fn Play.set_cap(edit self, cap: Cap) {
 }
 
 fn Play.void(edit self, id: Int) {
-  expect officer().post("/events/{id}/void", `{"reason":"a mistake"}`).status()
-    == if @day.happenings[id].is_void { 409 } else { 204 }
+  reply = officer().post("/events/{id}/void", `{"reason":"a mistake"}`)
+  expect reply.status() == if @day.happenings[id].is_void { 409 } else { 200 }
+  if @day.happenings[id].is_void { return }
+
+  before = copy @day
   @day.void(id)
+
+  // No other record stops counting, for any of its cans, unless the reply names it.
+  undone = before.happenings.keys()
+    .filter(other => other != id and @day.cans_counted(other) != before.cans_counted(other))
+  expect reply.json_at("undone") == json.encode(undone.sorted())
+
+  listed = json.parse(@staff.get("/plans").body).at("items").items().filter_map(item => {
+    if item.at("id").int() == before.booking_of(id) { item.json() } else { none }
+  })
+
+  expect reply.json_at("plan") == (listed.first() else "null")
 }
 
 // ## Staff

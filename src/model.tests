@@ -375,12 +375,23 @@ pub fn Day.rebook(edit self, id: Int, from: Int, until: Int) -> Int {
   200
 }
 
+// The cans that a record counts for.
+pub fn Day.cans_counted(self, event: Int) -> List<Int> {
+  if @happenings[event].is_void { return [] }
+  deliveries = @happenings.values().filter(each => each.deed is :deliver(_) and not each.is_void)
+  @happenings[event].cans.filter(can => deliveries.any(each => each.cans.has(can)))
+}
+
+pub fn Day.booking_of(self, event: Int) -> Int? {
+  copy @bookings.keys().first_where(each => @bookings[each].arrivals.has(event))
+}
+
 // A delivery's booking gets it back, if a new booking for all of the rest would be accepted.
 pub fn Day.void(edit self, event: Int) {
   if @happenings[event].is_void { return }
   @happenings[event].is_void = true
 
-  id = copy @bookings.keys().first_where(each => @bookings[each].arrivals.has(event)) else return
+  id = @booking_of(event) else return
   if @bookings[id].until <= @now { return }
 
   var enlarged = @bookings[id], others = copy self
