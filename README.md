@@ -36,7 +36,7 @@ Send a bearer token and JSON. Fields in brackets are optional, and times are RFC
 | `/group-members` | group_id, class_ids, [from] | Replaces the members with others of the same measure. |
 | `/limits` | location_id, class_id or group_id, max, [scope, from] | The scope is `total` (the default), `open` or `waste`. A null max lifts the limit. |
 | `/separations` | class_id, other_class_id, level, [from] | The two may not share a `cabinet`, `room`, `floor` or `building`. A null level lifts the rule. |
-| `/events/:id/void` | reason | Stops a mistaken record from counting. |
+| `/events/:id/void` | reason | Stops a mistaken record from counting. For a delivery, the reply's `undone` has the ids of the other records that name its containers and aren't void, so enter those again for the corrected ones. Its `plan` is the delivery's plan as `/plans` now lists it, or null. |
 
 | Anyone signed in posts to | With | |
 |-|-|-|

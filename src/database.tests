@@ -135,7 +135,7 @@ test "after an upgrade, a plan that had ended stays ended, and one that was wait
       body = scenes.delivery(1, "5 l", solvent, store).put("plan_id", id).finish()
       event_id = admin.post("/deliveries", body).int_at("event_id")
       expect scenes.table_of(admin.get("/plans"), "items", "id") == ["3"]
-      expect admin.post("/events/{event_id}/void", `{"reason":"a mistake"}`).status() == 204
+      expect admin.post("/events/{event_id}/void", `{"reason":"a mistake"}`).status() == 200
     }
   })
 }
@@ -161,7 +161,7 @@ test "an old removal that's dated before its delivery still counts, until it's v
     admin = scenes.officer()
     expect scenes.post_event(admin, "/openings", [1]).status() == 201
     expect admin.get("/peaks").int_at("items.size") == 0
-    expect admin.post("/events/2/void", `{"reason":"wrong year"}`).status() == 204
+    expect admin.post("/events/2/void", `{"reason":"wrong year"}`).status() == 200
     expect scenes.table_of(admin.get("/containers"), "items", "id condition") == ["1 open"]
   })
 }
@@ -177,7 +177,7 @@ test "an old emptying that's dated before its delivery still counts, until it's 
     admin = scenes.officer()
     expect move_to(admin, [1], store).status() == 201
     expect scenes.table_of(admin.get("/containers"), "items", "condition") == ["empty"]
-    expect admin.post("/events/2/void", `{"reason":"wrong year"}`).status() == 204
+    expect admin.post("/events/2/void", `{"reason":"wrong year"}`).status() == 200
     expect scenes.table_of(admin.get("/containers"), "items", "condition") == ["sealed"]
   })
 }

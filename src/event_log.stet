@@ -12,7 +12,7 @@ import ./core/history { Action, ContainerId }
 import ./core/place { LocationId }
 import ./core/quantity { Quantity }
 import ./inputs { Time }
-import ./plans
+import ./plans { PlanView }
 import ./reads
 
 pub fn add_routes(edit router: http.Router<Text>) {
@@ -65,7 +65,10 @@ fn list_container_events(_: User, id: ContainerId, paging: Paging) -> Page<Entry
 type Reason = Text where 1 <= it.char_count() <= 1_000
 data Voiding is Json { reason: Reason }
 
-fn void_event(officer: Officer, edit tx: Tx, id: Int, voiding: Voiding) {
+data Voided { undone: List<Int>, plan: PlanView? }
+Voided is Json { writes_null = true }
+
+fn void_event(officer: Officer, edit tx: Tx, id: Int, voiding: Voiding) -> Voided {
   entry = error.found(tx.find<Entry>(entries(), id))
   if entry.voided_at is not none { fail error.conflict(code: "already_void") }
 
@@ -77,9 +80,22 @@ fn void_event(officer: Officer, edit tx: Tx, id: Int, voiding: Voiding) {
 
   // A void delivery also takes away the stays from any move that's dated before it.
   containers.rebuild_stays(edit tx, entry.container_ids, since: inputs.earliest)
-  if planned_delivery(edit tx, id) is some(delivery) {
-    plans.give_back(edit tx, delivery.plan_id, delivery.size.times(delivery.count))
-  }
+  if entry.action != :delivered { return Voided { undone: [], plan: none } }
+
+  undone = standing_records(edit tx, entry.container_ids)
+  delivery = planned_delivery(edit tx, id) else return Voided { undone, plan: none }
+  plans.give_back(edit tx, delivery.plan_id, delivery.size.times(delivery.count))
+  Voided { undone, plan: plans.as_listed(edit tx, delivery.plan_id) }
+}
+
+// The ids of those that name any of these containers, and aren't void.
+fn standing_records(edit tx: Tx, ids: [ContainerId]) -> List<Int> {
+  tx.all<Int>("""
+    select distinct event_id
+    from {access.event_containers()} join {access.events()} on event.id = event_id
+    where container_id = any({ids}) and voided_at is null
+    order by event_id
+    """)
 }
 
 data PlannedDelivery is Row { plan_id: Int, size: Quantity, count: Size }

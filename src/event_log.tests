@@ -19,7 +19,7 @@ test "an officer voids a move that never happened, and the log keeps it" {
     expect ann.post(path, mistake).status() == 403
     expect ann.get("/breaches").int_at("items.size") == 1
 
-    expect officer().post(path, mistake).status() == 204
+    expect officer().post(path, mistake).status() == 200
     expect officer().post(path, mistake).text_at("code") == "already_void"
     expect officer().post("/events/99/void", mistake).status() == 404
     expect ann.get("/breaches").int_at("items.size") == 0
@@ -35,7 +35,7 @@ test "a void delivery's containers never existed, even if they were moved" {
   with_workshop(ann => {
     id = deliver(ann, 1, "500 l", solvent, store).int_at("event_id")
     _ = move_to(ann, [1], red_cabinet)
-    expect officer().post("/events/{id}/void", mistake).status() == 204
+    expect officer().post("/events/{id}/void", mistake).status() == 200
     expect ann.get("/peaks").int_at("items.size") == 0
     expect move_to(ann, [1], store).text_at("field") == "container_ids"
   })
@@ -95,7 +95,7 @@ test "only an officer voids an event, whatever it is and whoever recorded it" {
       expect scenarios.anonymous().post(path, mistake).status() == 401
       expect saved_history() == before
 
-      expect deputy.post(path, mistake).status() == 204
+      expect deputy.post(path, mistake).status() == 200
       voided = saved_history()
       expect voided != before
       expect ann.post(path, `{"reason":"another"}`).status() == 403

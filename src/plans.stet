@@ -55,7 +55,7 @@ fn all_plans() -> sql.Rows<Plan> {
 
 fn find_plan(edit tx: Tx, id: Int) -> Plan? { tx.find<Plan>(all_plans(), id) }
 
-data PlanView {
+pub data PlanView {
   id: Id<Plans>,
   product: Text,
   class_id: ClassId,
@@ -68,7 +68,7 @@ data PlanView {
   planned_by: Int,
 }
 
-PlanView is Json { writes_null = true }
+pub PlanView is Json { writes_null = true }
 
 fn PlanView.of(plan: Plan) -> PlanView {
   PlanView {
@@ -85,10 +85,17 @@ fn PlanView.of(plan: Plan) -> PlanView {
   }
 }
 
+fn listed_plans() -> sql.Rows<Plan> {
+  all_plans().where("status = 'waiting' and (ends_at is null or ends_at > now())")
+}
+
 fn list_plans(_: User, paging: Paging) -> Page<PlanView> {
-  holding = all_plans().where("status = 'waiting' and (ends_at is null or ends_at > now())")
-  page = db.page<Plan>(holding, "id", paging.page())
+  page = db.page<Plan>(listed_plans(), "id", paging.page())
   Page { items: page.items.map(PlanView.of), next: page.next }
+}
+
+pub fn as_listed(edit tx: Tx, id: Int) -> PlanView? {
+  tx.find<Plan>(listed_plans(), id).map(PlanView.of)
 }
 
 data NewPlan {

@@ -96,7 +96,7 @@ fn deliver_for(by: TestClient, plan_id: Int, count: Int, size: Str, location_id:
 
 fn void(record: Reply) {
   path = "/events/{record.int_at("event_id")}/void"
-  expect scenes.officer().post(path, `{"reason":"a mistake"}`).status() == 204
+  expect scenes.officer().post(path, `{"reason":"a mistake"}`).status() == 200
 }
 
 fn still_to_come(by: TestClient) -> List<Text> {

@@ -146,7 +146,8 @@ def the_largest_requests_work(class_id, cabinets):
 
 def void(event_id):
     status, reply = send(f"/events/{event_id}/void", {"reason": "a mistake"})
-    assert status == 204, (event_id, status, reply)
+    assert status == 200, (event_id, status, reply)
+    return reply
 
 
 def outstanding(class_id):
@@ -293,7 +294,7 @@ def a_long_history_can_be_corrected(class_id, cabinets):
     for path, condition in [("/openings", "open"), ("/empties", "empty"), ("/waste", "waste"), ("/removals", "waste")]:
         post(path, container_ids=ids, at="2020-01-01T02:00:00Z")
         assert len(get(f"/containers?class_id={class_id}&condition={condition}")["items"]) == 50
-    void(delivery["event_id"])
+    assert len(void(delivery["event_id"])["undone"]) == 1500 + 5
     assert get(f"/containers?class_id={class_id}")["items"] == []
 
 
