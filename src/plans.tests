@@ -2,8 +2,9 @@ import keys
 import tasks
 import server/scenarios { Reply, TestClient }
 import ./scenes {
-  aerosol, deliver, delivery, ground, keep_apart, plan_for, red_cabinet, set_limit, shop, skip,
-  solvent, spray_room, store, table_of, today_at, with_two_rooms, with_workshop, yellow_cabinet,
+  aerosol, cabinet_a, cabinet_b, deliver, delivery, ground, keep_apart, plan_for, red_cabinet,
+  set_limit, shop, skip, solvent, spray_room, store, table_of, today_at, with_two_cabinets,
+  with_two_rooms, with_workshop, yellow_cabinet,
 }
 
 with scenarios
@@ -94,9 +95,13 @@ fn deliver_for(by: TestClient, plan_id: Int, count: Int, size: Str, location_id:
   reply
 }
 
-fn void(record: Reply) {
+fn void(record: Reply) { _ = reply_to_void(record) }
+
+fn reply_to_void(record: Reply) -> Reply {
   path = "/events/{record.int_at("event_id")}/void"
-  expect scenes.officer().post(path, `{"reason":"a mistake"}`).status() == 200
+  reply = scenes.officer().post(path, `{"reason":"a mistake"}`)
+  expect reply.status() == 200
+  reply
 }
 
 fn still_to_come(by: TestClient) -> List<Text> {
@@ -215,23 +220,8 @@ test "when a void and a new plan race for the same room, one gets it" {
 
 // ## New dates
 
-const cabinet_a = 4
-
 // So many days after the scene starts.
 fn day(number: Int) -> Text { "2027-03-{(1 + number).zero_pad(2)}T09:00:00.000Z" }
-
-// Runs a scene in a store with one cabinet, which may hold 50 l of solvent.
-fn with_one_cabinet(scene: fn(TestClient)) {
-  scenes.with_server(() => {
-    expect scenes.new_location(scenes.building, "floor", "Ground") == ground
-    expect scenes.new_location(ground, "room", "Store") == store
-    expect scenes.new_location(store, "cabinet", "A") == cabinet_a
-    expect scenes.officer().post("/classes", `{"name":"Solvent","measure":"volume"}`).int_at("id")
-      == solvent
-    set_limit(cabinet_a, solvent, "50 l")
-    scene(scenes.new_staff("ann"))
-  })
-}
 
 // The plan is the officer's, for eight cans in cabinet A.
 fn plan_40_liters(from: Str?, until: Str? = none) -> Int {
@@ -248,7 +238,7 @@ fn ask_for_room(by: TestClient, size: Str, stay: Str) -> Reply {
 }
 
 test "new dates free a plan's old stay, and hold its new one" {
-  with_one_cabinet(ann => {
+  with_two_cabinets(ann => {
     id = plan_40_liters(day(1), day(10))
     before = ann.get("/plans").json_at("items.0")
     changed = give_dates(ann, id, day(3), day(12))
@@ -271,7 +261,7 @@ test "new dates free a plan's old stay, and hold its new one" {
 }
 
 test "a new stay starts now and has no end, unless it says otherwise" {
-  with_one_cabinet(ann => {
+  with_two_cabinets(ann => {
     id = plan_40_liters(day(5), day(10))
     skip(1h)
     changed = ann.post("/plans/{id}/dates", `{}`)
@@ -283,7 +273,7 @@ test "a new stay starts now and has no end, unless it says otherwise" {
 }
 
 test "a plan with new dates keeps its deliveries, and gets no more dates once it's complete" {
-  with_one_cabinet(ann => {
+  with_two_cabinets(ann => {
     id = plan_40_liters(day(1))
     first = deliver_for(ann, id, 3, "5 l", cabinet_a)
     changed = give_dates(ann, id, day(4))
@@ -298,7 +288,7 @@ test "a plan with new dates keeps its deliveries, and gets no more dates once it
 }
 
 test "a plan whose stay ran out comes back with new dates" {
-  with_one_cabinet(ann => {
+  with_two_cabinets(ann => {
     id = plan_40_liters(none, "{Clock.now() + 2s}")
     skip(3s)
     expect still_to_come(ann).is_empty()
@@ -308,7 +298,7 @@ test "a plan whose stay ran out comes back with new dates" {
 }
 
 test "new dates that are refused leave the plan as it was" {
-  with_one_cabinet(ann => {
+  with_two_cabinets(ann => {
     id = plan_40_liters(day(1), day(10))
     before = ann.get("/plans").body
     backdated = give_dates(ann, id, "2027-02-28T09:00:00Z")
@@ -327,7 +317,7 @@ test "new dates that are refused leave the plan as it was" {
 }
 
 test "new dates that are sent again get their first reply, and don't undo later ones" {
-  with_one_cabinet(ann => {
+  with_two_cabinets(ann => {
     id = plan_40_liters(day(1))
     retrying = ann.with_header("idempotency-key", "first")
     first = give_dates(retrying, id, day(3))
@@ -339,7 +329,7 @@ test "new dates that are sent again get their first reply, and don't undo later 
 }
 
 test "new dates can't take room that has been promised to another plan" {
-  with_one_cabinet(ann => {
+  with_two_cabinets(ann => {
     id = plan_40_liters(day(1), day(5))
     later = plan_40_liters(day(10), day(12))
     before = ann.get("/plans").body
@@ -359,7 +349,7 @@ test "new dates can't take room that has been promised to another plan" {
 }
 
 test "a plan that ran out needs room again, and doesn't regain what was voided meanwhile" {
-  with_one_cabinet(ann => {
+  with_two_cabinets(ann => {
     id = plan_40_liters(none, today_at("10:00"))
     first = deliver_for(ann, id, 3, "5 l", cabinet_a)
     skip(2h)
@@ -371,7 +361,7 @@ test "a plan that ran out needs room again, and doesn't regain what was voided m
 }
 
 test "a plan that has lost its room can only be shortened to dates that avoid the clash" {
-  with_one_cabinet(ann => {
+  with_two_cabinets(ann => {
     id = plan_40_liters(today_at("10:00"))
     set_limit(ground, solvent, "39 l", from: "15:00")
     expect give_dates(ann, id, today_at("10:00"), today_at("16:00")).status() == 409
@@ -381,7 +371,7 @@ test "a plan that has lost its room can only be shortened to dates that avoid th
 }
 
 test "when new dates and a new plan race for the same room, one gets it" {
-  with_one_cabinet(ann => {
+  with_two_cabinets(ann => {
     ids = [plan_40_liters(day(1), day(2)), plan_40_liters(day(2), day(3))]
     new_plan = delivery(8, "5 l", solvent, cabinet_a).put("from", day(5)).finish()
     statuses = tasks.map_index(3, i => {
@@ -395,7 +385,7 @@ test "when new dates and a new plan race for the same room, one gets it" {
 }
 
 test "when a plan's new dates race its void, it doesn't outgrow their room" {
-  with_one_cabinet(ann => {
+  with_two_cabinets(ann => {
     id = plan_40_liters(day(1), day(2))
     _ = plan_40_liters(day(5))
     first = deliver_for(ann, id, 6, "5 l", store)
@@ -404,5 +394,114 @@ test "when a plan's new dates race its void, it doesn't outgrow their room" {
       () => tasks.all(() => void(first), () => give_dates(ann, id, day(5)).status()),
     )
     expect (status, still_to_come(ann).join(", ")) is (200, "10 l, 40 l") | (409, "40 l, 40 l")
+  })
+}
+
+// ## What's outstanding, and what's held
+
+fn amounts_of(plan: json.Node) -> Text {
+  "{plan.at("outstanding").text()}, {plan.at("held").text()} held"
+}
+
+fn amounts_in(reply: Reply) -> Text {
+  expect reply.status() == 200
+  amounts_of(json.parse(reply.body).root())
+}
+
+fn listed_amounts(by: TestClient) -> List<Text> {
+  json.parse(by.get("/plans").body).at("items").items().map(amounts_of)
+}
+
+fn is_a_suggested(by: TestClient, size: Str) -> Bool {
+  table_of(by.get("/suggestions?class_id={solvent}&size={size}"), "suggested", "name").has("A")
+}
+
+test "a late delivery that's voided doesn't count against its plan" {
+  is_entered_again = each(true, false)
+  with_two_cabinets(ann => {
+    id = plan_40_liters(none, "{Clock.now() + 2s}")
+    skip(3s)
+    expect reply_to_void(deliver_for(ann, id, 4, "5 l", cabinet_b)).json_at("plan") == "null"
+    if is_entered_again { _ = deliver_for(ann, id, 4, "5 l", cabinet_a) }
+    expect amounts_in(give_dates(ann, id, day(1), day(10)))
+      == if is_entered_again { "20 l, 20 l held" } else { "40 l, 40 l held" }
+  })
+}
+
+test "a plan that a void found no room for is listed, and can be given dates or canceled" {
+  is_canceled = each(false, true)
+  with_two_cabinets(ann => {
+    id = plan_40_liters(day(1))
+    whole = deliver_for(ann, id, 8, "5 l", cabinet_a)
+    set_limit(scenes.building, scenes.paint, "10 l")
+    drum = deliver(ann, 1, "15 l", scenes.paint, store).int_at("container_ids.0")
+    shown = reply_to_void(whole).json_at("plan")
+    expect ann.get("/plans").json_at("items") == "[{shown}]"
+    expect listed_amounts(ann) == ["40 l, 0 l held"]
+
+    _ = scenes.post_event(ann, "/removals", [drum])
+    expect is_a_suggested(ann, "50l")
+    if is_canceled {
+      expect ann.delete("/plans/{id}").status() == 204 and listed_amounts(ann).is_empty()
+    } else {
+      expect amounts_in(give_dates(ann, id, day(1))) == "40 l, 40 l held"
+      expect is_a_suggested(ann, "10l") and not is_a_suggested(ann, "11l")
+    }
+  })
+}
+
+test "the forecast counts what a plan couldn't hold, and deliveries use that up first" {
+  with_two_cabinets(ann => {
+    id = plan_40_liters(day(1))
+    first = deliver_for(ann, id, 4, "5 l", cabinet_b)
+    second_plan = delivery(6, "5 l", solvent, cabinet_a).put("from", day(1))
+    expect ann.post("/plans", second_plan.finish()).status() == 201
+    void(first)
+    expect table_of(ann.get("/forecast"), "items", "location_id from rule.peak")
+      == ["{cabinet_a} {day(1)} 70 l"]
+    expect listed_amounts(ann) == ["40 l, 20 l held", "30 l, 30 l held"]
+
+    before = ann.get("/plans").body
+    refused = give_dates(ann, id, day(2))
+    expect refused.status() == 409 and refused.text_at("code") == "no_room"
+    expect ann.get("/plans").body == before
+
+    _ = deliver_for(ann, id, 4, "5 l", cabinet_b)
+    expect listed_amounts(ann)[0] == "20 l, 20 l held"
+    expect ann.get("/forecast").int_at("items.size") == 0
+    _ = deliver_for(ann, id, 1, "5 l", cabinet_b)
+    expect listed_amounts(ann)[0] == "15 l, 15 l held"
+  })
+}
+
+test "two voids give a plan everything back, in either order" {
+  first = each(0, 1)
+  with_two_cabinets(ann => {
+    id = plan_40_liters(day(1))
+    parts = [8, 4].map(count => deliver_for(ann, id, count, "5 l", cabinet_b))
+    other = plan_40_liters(day(1))
+    expect (reply_to_void(parts[first]).json_at("plan") == "null") == (first == 1)
+    if first == 0 {
+      expect listed_amounts(ann) == ["20 l, 0 l held", "40 l, 40 l held"]
+    }
+
+    expect ann.delete("/plans/{other}").status() == 204
+    void(parts[1 - first])
+    expect listed_amounts(ann) == ["40 l, 40 l held"]
+  })
+}
+
+test "a plan that holds nothing keeps no other class out, but the forecast shows them together" {
+  with_two_cabinets(ann => {
+    apart = `{"class_id":1,"other_class_id":2,"level":"cabinet"}`
+    expect scenes.officer().post("/separations", apart).status() == 201
+    whole = deliver_for(ann, plan_40_liters(day(1)), 8, "5 l", cabinet_b)
+    paint_plan = delivery(1, "5 l", scenes.paint, cabinet_a).finish()
+    expect ann.post("/plans", paint_plan).status() == 201
+    void(whole)
+    expect table_of(ann.get("/forecast"), "items", "location_id from rule.kind")
+      == ["{cabinet_a} {day(1)} separation"]
+    expect listed_amounts(ann) == ["40 l, 0 l held", "5 l, 5 l held"]
+    expect ann.post("/plans", paint_plan).status() == 201
   })
 }
