@@ -221,7 +221,7 @@ fn Play.deliver(edit self, plan: (Int, Int)?) {
   hour = @past_hour()
   body = scenes.delivery(goods.count, goods.size.text, class, place)
   reply = @staff.post("/deliveries", body.put("at", time_of(hour)).put("plan_id", plan?.0).finish())
-  if plan is some((id, _)) { @day.bookings[id].arrivals[reply.int_at("event_id")] = goods }
+  if plan is some((id, _)) { @day.bookings[id].receive(reply.int_at("event_id"), goods) }
   cans = json.decode<List<Int>>(reply.json_at("container_ids"))
   expect cans.size == goods.count
   for can in cans { @day.cans[can] = Goods { ..copy goods, count: 1 } }
@@ -286,7 +286,7 @@ fn Play.plan(edit self, class: Int) {
   reply = @staff.post("/plans", body.finish())
   expect reply.status() == if room.has(place) { 201 } else { 409 }
   if not room.has(place) { return }
-  @day.bookings[reply.int_at("id")] = Booking { goods, place, from, until }
+  @day.bookings[reply.int_at("id")] = Booking { goods, place, from, until, held: goods.nanos() }
   @plans.push((reply.int_at("id"), class))
 }
 
@@ -361,7 +361,8 @@ fn Play.compare_reports(edit self) {
 fn Play.compare_plans(self) {
   listed = json.parse(@staff.get("/plans").body).at("items").items().map(item => {
     hours = "{clock_in(item.at("from"))}-{clock_in(item.at("until"))}"
-    "{item.at("id").int()} {item.at("count").int()} {item.at("outstanding").text()} {hours}"
+    amounts = "{item.at("outstanding").text()} {item.at("held").text()}"
+    "{item.at("id").int()} {item.at("count").int()} {amounts} {hours}"
   })
 
   expect listed == @day.plans()

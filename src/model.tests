@@ -85,17 +85,27 @@ pub data Booking {
   place: Int,
   from: Int,
   until: Int,
-  arrivals: Map<Int, Goods> = Map(),  // The deliveries that count against it, by their events' ids.
+  held: Int,                          // In nanos.
+  arrivals: Map<Int, Goods> = Map(),  // The deliveries that name it and aren't void, by their ids.
   is_canceled: Bool = false,
 }
 
-fn Goods.nanos(self) -> Int { @size.nanos * @count }
+pub fn Goods.nanos(self) -> Int { @size.nanos * @count }
 
-// What's still to come, as if it were all in one can.
-pub fn Booking.rest(self) -> Goods? {
-  nanos = @goods.nanos() - @arrivals.values().sum(each => each.nanos())
+// Some of its goods, as if they were all in one can.
+fn Booking.portion(self, nanos: Int) -> Goods? {
   if @is_canceled or nanos <= 0 { return none }
-  Goods { class: @goods.class, size: Measured { text: "the rest", nanos } }
+  Goods { class: @goods.class, size: Measured { text: "a portion", nanos } }
+}
+
+// What's still to come.
+pub fn Booking.rest(self) -> Goods? {
+  @portion(@goods.nanos() - @arrivals.values().sum(each => each.nanos()))
+}
+
+pub fn Booking.receive(edit self, event: Int, goods: Goods) {
+  @arrivals[event] = goods
+  @held = min(@held, @rest()?.nanos() else 0)
 }
 
 pub data Day {
@@ -161,10 +171,10 @@ pub fn Day.can_at(self, can: Int, hour: Int) -> Placed? {
 
 fn Day.stock(self, hour: Int) -> List<Placed> { @cans.keys().filter_map(can => @can_at(can, hour)) }
 
-fn Day.booked(self, hour: Int) -> List<Placed> {
+fn Day.booked(self, hour: Int, counted: fn(Booking) -> Goods?) -> List<Placed> {
   @bookings.values()
     .filter(booking => booking.from <= hour < booking.until)
-    .filter_map(booking => Placed { goods: try booking.rest(), place: booking.place })
+    .filter_map(booking => Placed { goods: try counted(booking), place: booking.place })
 }
 
 fn Day.total(self, stock: [Placed], place: Int, class: Int, kind: Kind, hour: Int) -> Int {
@@ -307,7 +317,9 @@ pub fn Day.breaches_after(self, happening: Happening) -> List<Text> {
 }
 
 pub fn Day.forecast(self) -> List<Text> {
-  runs(@now, no_end, no_end, hour => @faults(@stock(hour) + @booked(hour), hour))
+  runs(@now, no_end, no_end, hour => {
+    @faults(@stock(hour) + @booked(hour, booking => booking.rest()), hour)
+  })
 }
 
 pub fn Day.peaks(self, from: Int, until: Int) -> List<Text> {
@@ -343,7 +355,7 @@ pub fn Day.room_for_can(self, can: Int, from: Int, until: Int) -> List<Int>? {
 pub fn Day.room_for(self, goods: Goods, from: Int, until: Int) -> List<Int> {
   var left = copy storage[..]
   for hour in from..until {
-    expected = @stock(hour) + @booked(hour)
+    expected = @stock(hour) + @booked(hour, booking => booking.portion(booking.held))
     left.retain(place => {
       not @faults(expected + [Placed { goods, place }], hour)
         .any(fault => path_to(place).has(fault.place))
@@ -359,7 +371,8 @@ pub fn Day.plans(self) -> List<Text> {
     rest = try booking.rest()
     hours =
       "{clock(booking.from)}-{if booking.until == no_end { "" } else { clock(booking.until) }}"
-    "{id} {booking.goods.count} {shown(rest.class, rest.nanos() * 100)} {hours}"
+    amounts = [rest.nanos(), booking.held].map(nanos => shown(rest.class, nanos * 100))
+    "{id} {booking.goods.count} {amounts.join(" ")} {hours}"
   })
 }
 
@@ -371,7 +384,7 @@ pub fn Day.rebook(edit self, id: Int, from: Int, until: Int) -> Int {
   others.bookings[id].is_canceled = true
   if not others.room_for(rest, from, until).has(@bookings[id].place) { return 409 }
 
-  @bookings[id] = Booking { ..@bookings[id], from, until }
+  @bookings[id] = Booking { ..@bookings[id], from, until, held: rest.nanos() }
   200
 }
 
@@ -386,21 +399,19 @@ pub fn Day.booking_of(self, event: Int) -> Int? {
   copy @bookings.keys().first_where(each => @bookings[each].arrivals.has(event))
 }
 
-// A delivery's booking gets it back, if a new booking for all of the rest would be accepted.
+// A delivery's booking gets it back, and holds all of the rest if a new booking for that would be
+// accepted.
 pub fn Day.void(edit self, event: Int) {
-  if @happenings[event].is_void { return }
   @happenings[event].is_void = true
 
   id = @booking_of(event) else return
-  if @bookings[id].until <= @now { return }
+  _ = @bookings[id].arrivals.swap_remove(event)
 
-  var enlarged = @bookings[id], others = copy self
-  _ = enlarged.arrivals.swap_remove(event)
-  _ = others.bookings.swap_remove(id)
-  if enlarged.rest() is some(rest)
-      and not others.room_for(rest, max(enlarged.from, @now), enlarged.until).has(enlarged.place) {
-    return
+  var others = copy self
+  booking = others.bookings.swap_remove(id) else return
+  if booking.rest() is some(rest)
+      and booking.until > @now
+      and others.room_for(rest, max(booking.from, @now), booking.until).has(booking.place) {
+    @bookings[id].held = rest.nanos()
   }
-
-  @bookings[id] = enlarged
 }

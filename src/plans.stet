@@ -249,8 +249,20 @@ fn save_dates(edit tx: Tx, id: Int, stay: Period) {
 
 fn Plan.has_ended_for_good(self) -> Bool { @status is :canceled | :delivered }
 
+// Unless the plan had ended for good, what it counts as delivered was changed by exactly this much.
+spec fn was_counted(id: Int, change: Int) -> Bool {
+  any find_plan(_, asked) returned some(found) {
+    asked == id
+      and (found.status is :canceled | :delivered or any save_order(_, saved_id, saved) returned _ {
+        saved_id == id and saved.delivered.units == found.order.delivered.units + change
+      })
+  }
+}
+
 // Goods may turn up for a plan that has already ended, so that's no reason to refuse them.
 pub fn count_delivery(edit tx: Tx, id: Int, class_id: ClassId, brought: Bulk) {
+  claim if succeeds { was_counted(id, brought.units) }
+
   // The plan gives up the room for what came, and no more.
   claim before save_order(_, saved_id, saved) {
     saved_id == id and any find_plan(_, asked) returned some(found) {
@@ -267,6 +279,9 @@ pub fn count_delivery(edit tx: Tx, id: Int, class_id: ClassId, brought: Bulk) {
 
 // Call this once a void delivery has left the stock, or it would be in its own plan's way.
 pub fn give_back(edit tx: Tx, id: Int, brought: Bulk) {
+  // A void delivery never counts against its plan, whether or not there's room for it.
+  claim if succeeds { was_counted(id, -brought.units) }
+
   // Whatever the plan gains fits, for the rest of its stay, beside the stock and all that's held.
   claim before save_order(_, saved_id, saved) {
     saved_id == id and any find_plan(_, asked) returned some(found) {
