@@ -1,18 +1,19 @@
 # Notes
 
 ## Open questions for the owner
-- **Should new dates be refused when there's no room for them?** The ticket names no such refusal, but rules 1 and 2 need one. Today they get 409 `no_room`, as a new plan would. That goes for the whole new stay, so a plan that has already lost its room can only be shortened to dates that avoid the clash.
+None.
 
 ## Rules that must always hold
 1. A location that's suggested, or held for a plan, is within every class's and group's limit of its cabinet, room, floor and building for the whole stay, and puts nothing beside a class that it must be kept from.
-2. Room stays held for whatever part of a plan is still to come, and the same room is never promised twice.
+2. Room stays held for whatever part of a plan is still to come, except where a void couldn't give it back, and then the plan shows it. The same room is never promised twice.
 3. Container sizes are converted exactly before they're added. Nothing is ever rounded.
 4. A move of known containers that has really happened is always recorded, once, however often they were scanned, and even when it breaks a limit.
 5. Every time that a limit was exceeded is reported, with how long it lasted, however brief it was.
 6. A container that's on site is counted in exactly one place at a time, and at every level above that place.
 7. Only a safety officer changes the rules, which include a group's members, and changing one never rewrites the past.
 8. A group's amount counts everything in its member classes exactly once, and nothing else. Its `parts` add up exactly to the `amount` or `peak` beside them.
-9. New dates change nothing else about a plan, and the deliveries that named it still belong to it. If they're refused, the plan is exactly as it was.
+9. New dates hold all that's outstanding and change nothing else about a plan, and the deliveries that named it still belong to it. If they're refused, the plan is exactly as it was.
+10. A void delivery never counts against its plan, whatever the order of the voids.
 
 ## Other rules that a user would notice
 - A total that equals its limit is allowed. What leaves at noon is never added to what arrives at noon.
@@ -39,10 +40,12 @@
 - A suggestion supposes that all of today's stock stays, even if it came under a plan with an end.
 - A location is only suggested if every rule of its cabinet, room, floor and building holds, whatever the class.
 - A plan is checked and counted as sealed, even if its cans would count for more once they're open. It holds room even if it's late.
-- A plan holds its planned amount, less that of the deliveries that name it, whatever their size and wherever they're put. It ends when nothing is outstanding, so a short delivery holds room until the plan is canceled or its stay is over. A delivery is recorded even if it brings too much, or its plan has ended.
-- Voiding a delivery gives its amount back to its plan, even a complete one, if the enlarged plan passes a new plan's check for the rest of its stay. Any excess that came is set against it first. If the check fails, or the plan was canceled or its stay is over, the void succeeds, and that amount is never given back.
-- New dates have to pass a new plan's check, for what's outstanding and with the plan's old stay left out. A plan that gets them after its stay ran out doesn't regain what was voided meanwhile.
-- A plan that ended before plans had an `outstanding` stays ended.
+- A plan's `outstanding` is its planned amount, less that of the deliveries that name it and aren't void, whatever their size and wherever they're put. It ends when nothing is outstanding, so a short delivery leaves it waiting until it's canceled or its stay is over. A delivery is recorded even if it brings too much, or its plan has ended.
+- After a delivery, `held` is the lesser of what it was and `outstanding`.
+- After its delivery is voided, a plan holds all that's outstanding if that passes a new plan's check for the rest of its stay. If it doesn't, or the stay is over, `held` is unchanged. The void succeeds either way, and brings back a complete plan, but not a canceled one.
+- Room that comes free isn't given to a plan that's short of it, until it gets new dates or another void. A plan that holds nothing keeps no other class away.
+- New dates have to pass a new plan's check, for what's outstanding and with the plan's old stay left out. That goes for the whole new stay, even a shorter one.
+- A plan that ended before plans had an `outstanding` stays ended. What a void didn't give back before they had a `held` still counts as delivered.
 - A breach is cut to the report's window, and its `seconds` are rounded up. One that outlasts a change to its rule, or to its group's members, is reported once, with the `max` and `peak` from when it was furthest over.
 - Totals and peaks leave out a zero that has no limit. `/containers?location_id=` lists only what's directly in that location.
 - Reports take turns, so that they can't hold up a move. Each copy works on four requests for `/breaches` or `/peaks` at a time, and four for totals, forecasts or suggestions. One that has waited 25 s gets 503 `busy`.

@@ -43,20 +43,20 @@ Send a bearer token and JSON. Fields in brackets are optional, and times are RFC
 | `/deliveries` | product, class_id, size, location_id, [count, at, plan_id] | Each of these six replies with the containers' ids, and any `breaches` since `breaches_from`. That's its `at`, or 31 days ago if that's later. |
 | `/moves` | container_ids, location_id, [at] | |
 | `/openings`, `/empties`, `/waste`, `/removals` | container_ids, [at] | A removal takes them out of the building. |
-| `/plans` | product, class_id, size, location_id, [count, from, until] | Holds the room, or gets 409 `no_room`. Each delivery that names it takes its own amount off what's held. `DELETE /plans/:id` cancels it. |
-| `/plans/:id/dates` | [from, until] | Replaces the plan's stay, even one that has run out, and replies with the plan. The stay starts now and has no end, unless they say otherwise. It gets 409 `no_room` if what's outstanding doesn't fit for all of it, and 404 if the plan was canceled or has all been delivered. |
+| `/plans` | product, class_id, size, location_id, [count, from, until] | Holds the room, or gets 409 `no_room`. Each delivery that names it takes its own amount off what's outstanding, unless it's voided. `DELETE /plans/:id` cancels it. |
+| `/plans/:id/dates` | [from, until] | Replaces the plan's stay, even one that has run out, holds all that's outstanding, and replies with the plan. The stay starts now and has no end, unless they say otherwise. It gets 409 `no_room` if what's outstanding doesn't fit for all of it, and 404 if the plan was canceled or has all been delivered. |
 
 | Anyone signed in gets | With | |
 |-|-|-|
 | `/totals` | [at] | Each class and group at every location, in liters or kilograms, beside its limit. |
 | `/peaks` | [from, until] | The highest of each total, and when it was first reached. |
 | `/breaches` | [from, until] | Each past breach, with its `seconds`. Its `until` is null if it's still going on. |
-| `/forecast` | | The breaches to come, if all stock stays and every plan arrives. |
-| `/suggestions` | class_id, size, [count, from, until] | The rooms and cabinets where a delivery fits, and why the others don't. |
+| `/forecast` | | The breaches to come, if all stock stays and all that's outstanding arrives, whether or not it's held. |
+| `/suggestions` | class_id, size, [count, from, until] | The rooms and cabinets where a delivery fits beside the stock and what plans hold, and why the others don't. |
 | `/containers/:id/suggestions` | [from, until] | The same, to check a move before it's made. |
 | `/containers` | [location_id, class_id, condition] | Those on site. |
 | `/events`, `/containers/:id/events` | [from], for the first | What was recorded, and by whom. |
-| `/plans` | | Those that hold room, with the amount that's `outstanding`. `size` and `count` are as planned. |
+| `/plans` | | Those with something `outstanding`, until their stay ends. `held` is how much of that has room kept for it. It's only less after a void that found no room, and new dates ask for it again. `size` and `count` are as planned. |
 | `/locations`, `/classes`, `/groups`, `/counting-rules`, `/group-members`, `/limits`, `/separations` | [location_id], for `/limits` | The last four list every change. An officer also gets `/accounts`. |
 
 The lists in the last four rows come 100 at a time, or fewer with `limit`. Pass a reply's `next` as `after` for more, beside the same filters.

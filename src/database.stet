@@ -264,5 +264,10 @@ pub Migrations is db.Schema {
           add constraint limit_has_one_subject check ((class_id is null) <> (group_id is null))
         """,
     ),
+    // It's a quantity.Bulk, or null if the plan holds all that's outstanding.
+    db.step(
+      "plan_may_hold_less",
+      "alter table plan add most_held numeric(39) check (most_held >= 0)",
+    ),
   ]
 }

@@ -140,6 +140,25 @@ test "after an upgrade, a plan that had ended stays ended, and one that was wait
   })
 }
 
+test "after an upgrade, a plan holds what's outstanding, and a void that finds no room adds nothing" {
+  // Its one delivery was of 5 l.
+  old_plan: Sql = """
+    insert into plan (product, class_id, size, count, location_id, starts_at, delivered, planned_by)
+    values ('Thinner', 1, '5 l', 3, 3, now(), 5e19, 1);
+    insert into container (product, class_id, size) values ('Thinner', 1, '5 l');
+    insert into event (action, at, location_id, plan_id, recorded_by)
+    values ('delivered', now(), 2, 1, 1);
+    insert into event_container values (1, 1)
+    """
+  test_db.run(main.main, Migrations.steps[..32], inserts: [old_store, old_plan], () => {
+    admin = scenes.officer()
+    expect scenes.table_of(admin.get("/plans"), "items", "outstanding held") == ["10 l 10 l"]
+    scenes.set_limit(store, solvent, "10 l")
+    expect admin.post("/events/1/void", `{"reason":"a mistake"}`).status() == 200
+    expect scenes.table_of(admin.get("/plans"), "items", "outstanding held") == ["15 l 10 l"]
+  })
+}
+
 test "after an upgrade, a limit is still on its class, and none can be on nothing" {
   old_limit: Sql = "insert into limit_change values (1, 3, 1, 'total', '4 l', now(), 1)"
   test_db.run(main.main, Migrations.steps[..26], inserts: [old_store, old_limit], () => {

@@ -272,8 +272,9 @@ test "a plan, and what a void gives back to one, has to fit its groups' limits" 
     event_id = ann.post("/deliveries", body).int_at("event_id")
     expect plan(ann, "5 l", paint, cabinet_a).status() == 201
     expect officer().post("/events/{event_id}/void", `{"reason":"a mistake"}`).status() == 200
-    expect table_of(ann.get("/plans"), "items", "class_id outstanding") == ["2 30 l", "2 5 l"]
-    expect ann.get("/forecast").json_at("items") == "[]"
+    expect table_of(ann.get("/plans"), "items", "class_id outstanding held")
+      == ["1 40 l 0 l", "2 30 l 30 l", "2 5 l 5 l"]
+    expect table_of(ann.get("/forecast"), "items", "location_id rule.peak") == ["{store} 75 l"]
   })
 }
 

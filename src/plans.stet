@@ -1,4 +1,5 @@
 // A plan holds room for what's still to come of a delivery, until it's canceled or its stay ends.
+// Only a void that finds no room leaves it holding less.
 import error
 import json { Json }
 import sql { Row }
@@ -62,6 +63,7 @@ pub data PlanView {
   size: Quantity,
   count: Int,
   outstanding: Text,
+  held: Text,
   location_id: LocationId,
   from: Moment,
   until: Moment?,
@@ -71,6 +73,9 @@ pub data PlanView {
 pub PlanView is Json { writes_null = true }
 
 fn PlanView.of(plan: Plan) -> PlanView {
+  claim plan.measure.is_shown(plan.order.outstanding().amount(), result.outstanding)
+  claim plan.measure.is_shown(plan.order.held().amount(), result.held)
+
   PlanView {
     id: Id<Plans>(plan.id),
     product: plan.product,
@@ -78,6 +83,7 @@ fn PlanView.of(plan: Plan) -> PlanView {
     size: plan.order.size,
     count: plan.order.count,
     outstanding: plan.measure.show(plan.order.outstanding().amount()),
+    held: plan.measure.show(plan.order.held().amount()),
     location_id: plan.location_id,
     from: plan.period.from,
     until: plan.period.until,
@@ -236,13 +242,14 @@ fn change_dates(_: User, edit tx: Tx, id: Int, new: NewDates) -> PlanView {
   location = locations.named_by(edit tx, "location_id", plan.location_id)
   check_room(sites.expected(edit tx, stay, without_plan: id), load, location)
   save_dates(edit tx, id, stay)
-  PlanView.of(Plan { ..plan, period: stay })
+  PlanView.of(Plan { ..plan, order: plan.order.held_in_full(), period: stay })
 }
 
 fn save_dates(edit tx: Tx, id: Int, stay: Period) {
-  tx.must_change(
-    "update {access.plans()} set starts_at = {stay.from}, ends_at = {stay.until} where id = {id}"
-  )
+  tx.must_change("""
+    update {access.plans()} set starts_at = {stay.from}, ends_at = {stay.until}, most_held = null
+    where id = {id}
+    """)
 }
 
 // ## Deliveries that name a plan
@@ -266,7 +273,9 @@ pub fn count_delivery(edit tx: Tx, id: Int, class_id: ClassId, brought: Bulk) {
   // The plan gives up the room for what came, and no more.
   claim before save_order(_, saved_id, saved) {
     saved_id == id and any find_plan(_, asked) returned some(found) {
-      asked == id and saved.to_come() == max(found.order.to_come() - brought.units, 0)
+      asked == id
+        and saved.to_come() == max(found.order.to_come() - brought.units, 0)
+        and saved.room_kept() == min(found.order.room_kept(), saved.to_come())
     }
   }
 
@@ -282,34 +291,43 @@ pub fn give_back(edit tx: Tx, id: Int, brought: Bulk) {
   // A void delivery never counts against its plan, whether or not there's room for it.
   claim if succeeds { was_counted(id, -brought.units) }
 
-  // Whatever the plan gains fits, for the rest of its stay, beside the stock and all that's held.
+  // The plan holds what it did, or else all that's to come, and then that fits for the rest of its
+  // stay.
   claim before save_order(_, saved_id, saved) {
     saved_id == id and any find_plan(_, asked) returned some(found) {
       asked == id
         and saved.delivered.units == found.order.delivered.units - brought.units
-        and (saved.to_come() == found.order.to_come()
-          or any has_room(_, checked, more) returned true {
-            checked == found and saved.to_come() == found.order.to_come() + more.units
+        and (saved.room_kept() == found.order.room_kept()
+          or any has_room(_, checked, wanted) returned true {
+            checked == found
+              and saved.room_kept() == wanted.units
+              and wanted.units == saved.to_come()
           })
     }
+  }
+
+  // It's only left short if room was looked for, and refused.
+  claim before save_order(_, _, saved) {
+    saved.room_kept() == saved.to_come()
+      or any has_room(_, _, wanted) returned false { wanted.units == saved.to_come() }
   }
 
   plan = find_plan(edit tx, id) else panic("a delivery's plan is never deleted")
   if plan.has_ended_for_good() { return }
 
-  enlarged = plan.order.after_void(brought)
-  extra = Bulk { units: enlarged.outstanding().units - plan.order.outstanding().units }
-  if extra.units == 0 or has_room(edit tx, plan, extra) { save_order(edit tx, id, enlarged) }
+  voided = plan.order.after_void(brought)
+  wanted = voided.outstanding()
+  holds_all = wanted.units == 0 or has_room(edit tx, plan, wanted)
+  save_order(edit tx, id, if holds_all { voided.held_in_full() } else { voided })
 }
 
-// A new plan's check, for the rest of this one's stay. What it holds already is among what's
-// expected.
-fn has_room(edit tx: Tx, plan: Plan, extra: Bulk) -> Bool {
+// A new plan's check, for the rest of this one's stay. What it holds already is left out.
+fn has_room(edit tx: Tx, plan: Plan, wanted: Bulk) -> Bool {
   claim if succeeds and result {
     any placement.obstacles(building, tried, tried_in) returned _ {
       placement.fits(building, tried, tried_in)
-        and sites.was_expected(building, tried.period, none, none)
-        and (tried.class_id, tried.bulk) == (plan.class_id, extra)
+        and sites.was_expected(building, tried.period, none, plan.id)
+        and (tried.class_id, tried.bulk) == (plan.class_id, wanted)
         and tried.condition == :sealed
         and (any database.now(_) returned now {
           tried.period.from == max(plan.period.from, now)
@@ -322,14 +340,17 @@ fn has_room(edit tx: Tx, plan: Plan, extra: Bulk) -> Bool {
   }
 
   rest = plan.period.overlap(Period { from: database.now(edit tx) }) else return false
-  load = Load { class_id: plan.class_id, condition: :sealed, bulk: extra, period: rest }
+  load = Load { class_id: plan.class_id, condition: :sealed, bulk: wanted, period: rest }
   location = locations.named_by(edit tx, "location_id", plan.location_id)
-  placement.obstacles(sites.expected(edit tx, rest), load, location).is_empty()
+  others = sites.expected(edit tx, rest, without_plan: plan.id)
+  placement.obstacles(others, load, location).is_empty()
 }
 
 fn save_order(edit tx: Tx, id: Int, saved: Order) {
   status: Status = if saved.outstanding().units > 0 { :waiting } else { :complete }
-  tx.must_change(
-    "update {access.plans()} set delivered = {saved.delivered}, status = {status} where id = {id}"
-  )
+  tx.must_change("""
+    update {access.plans()}
+    set delivered = {saved.delivered}, most_held = {saved.most_held}, status = {status}
+    where id = {id}
+    """)
 }

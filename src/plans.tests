@@ -108,6 +108,19 @@ fn still_to_come(by: TestClient) -> List<Text> {
   table_of(by.get("/plans"), "items", "outstanding")
 }
 
+fn amounts_of(plan: json.Node) -> Text {
+  "{plan.at("outstanding").text()}, {plan.at("held").text()} held"
+}
+
+fn amounts_in(reply: Reply) -> Text {
+  expect reply.status() == 200
+  amounts_of(json.parse(reply.body).root())
+}
+
+fn listed_amounts(by: TestClient) -> List<Text> {
+  json.parse(by.get("/plans").body).at("items").items().map(amounts_of)
+}
+
 test "a plan holds room for exactly what hasn't come yet" {
   with_two_rooms(ann => {
     id = plan_cans(ann, 10).int_at("id")
@@ -157,13 +170,15 @@ test "a void doesn't give a plan room that has been promised to another" {
     first = deliver_for(ann, id, 4, "5 l", shop)
     other = plan_cans(ann, 4).int_at("id")
     void(first)
-    expect still_to_come(ann) == ["30 l", "20 l"]
-    expect ann.get("/forecast").int_at("items.size") == 0
+    expect listed_amounts(ann) == ["50 l, 30 l held", "20 l, 20 l held"]
+    expect table_of(ann.get("/forecast"), "items", "rule.peak") == ["70 l"]
 
-    // A later void only gives back its own amount.
+    // Room that comes free isn't held until another void asks for it.
     expect ann.delete("/plans/{other}").status() == 204
-    void(deliver_for(ann, id, 1, "5 l", shop))
-    expect still_to_come(ann) == ["30 l"]
+    second = deliver_for(ann, id, 1, "5 l", shop)
+    expect listed_amounts(ann) == ["45 l, 30 l held"]
+    void(second)
+    expect listed_amounts(ann) == ["50 l, 50 l held"]
   })
 }
 
@@ -183,11 +198,11 @@ test "what came on top of a complete plan counts against it, until that's voided
 
 test "a void checks its plan for the rest of its stay, and for no other time" {
   (wait, no_room, expected) = each(
-    (0h, 11, "50 l"),
-    (0h, 15, ""),
-    (5h, 12, "50 l"),
-    (5h, 15, ""),
-    (5h, 16, "50 l"),
+    (0h, 11, "50 l, 50 l held"),
+    (0h, 15, "50 l, 0 l held"),
+    (5h, 12, "50 l, 50 l held"),
+    (5h, 15, "50 l, 0 l held"),
+    (5h, 16, "50 l, 50 l held"),
     (8h, 20, ""),
   )
   with_two_rooms(ann => {
@@ -197,7 +212,7 @@ test "a void checks its plan for the rest of its stay, and for no other time" {
     set_limit(store, solvent, "50 l", from: "{no_room + 1}:00")
     skip(wait)
     void(whole)
-    expect still_to_come(ann).join(" ") == expected
+    expect listed_amounts(ann).join(" ") == expected
   })
 }
 
@@ -214,7 +229,8 @@ test "when a void and a new plan race for the same room, one gets it" {
     first = deliver_for(ann, plan_cans(ann, 10).int_at("id"), 4, "5 l", shop)
     (_, status) =
       simulate(only: [], () => tasks.all(() => void(first), () => plan_cans(ann, 4).status()))
-    expect (status, still_to_come(ann).join(", ")) is (201, "30 l, 20 l") | (409, "50 l")
+    expect (status, listed_amounts(ann).join("; ")) is (201, "50 l, 30 l held; 20 l, 20 l held")
+      | (409, "50 l, 50 l held")
   })
 }
 
@@ -348,7 +364,7 @@ test "new dates can't take room that has been promised to another plan" {
   })
 }
 
-test "a plan that ran out needs room again, and doesn't regain what was voided meanwhile" {
+test "a plan that ran out needs room again, including for what was voided meanwhile" {
   with_two_cabinets(ann => {
     id = plan_40_liters(none, today_at("10:00"))
     first = deliver_for(ann, id, 3, "5 l", cabinet_a)
@@ -356,7 +372,8 @@ test "a plan that ran out needs room again, and doesn't regain what was voided m
     void(first)
     _ = plan_40_liters(day(1), day(3))
     expect give_dates(ann, id, day(2)).status() == 409 and still_to_come(ann) == ["40 l"]
-    expect give_dates(ann, id, day(3)).status() == 200 and still_to_come(ann) == ["25 l", "40 l"]
+    expect give_dates(ann, id, day(3)).status() == 200
+    expect listed_amounts(ann) == ["40 l, 40 l held", "40 l, 40 l held"]
   })
 }
 
@@ -393,24 +410,13 @@ test "when a plan's new dates race its void, it doesn't outgrow their room" {
       only: [],
       () => tasks.all(() => void(first), () => give_dates(ann, id, day(5)).status()),
     )
-    expect (status, still_to_come(ann).join(", ")) is (200, "10 l, 40 l") | (409, "40 l, 40 l")
+    expect status is 200 | 409
+    expect listed_amounts(ann)
+      == [if status == 200 { "40 l, 10 l held" } else { "40 l, 40 l held" }, "40 l, 40 l held"]
   })
 }
 
 // ## What's outstanding, and what's held
-
-fn amounts_of(plan: json.Node) -> Text {
-  "{plan.at("outstanding").text()}, {plan.at("held").text()} held"
-}
-
-fn amounts_in(reply: Reply) -> Text {
-  expect reply.status() == 200
-  amounts_of(json.parse(reply.body).root())
-}
-
-fn listed_amounts(by: TestClient) -> List<Text> {
-  json.parse(by.get("/plans").body).at("items").items().map(amounts_of)
-}
 
 fn is_a_suggested(by: TestClient, size: Str) -> Bool {
   table_of(by.get("/suggestions?class_id={solvent}&size={size}"), "suggested", "name").has("A")

@@ -128,11 +128,12 @@ fn list_breaches(_: User, request: Request, asked: Window) -> Breaches {
   })
 }
 
-// A plan fitted when it was made, but a later delivery, move or rule may have taken its room.
+// A plan fitted when it was made, but a later delivery, move or rule may have taken its room, or a
+// void may have found none.
 fn list_expected_breaches(_: User, request: Request) -> Breaches {
   turns.wait_for(:stock, () => {
     window = Period { from: database.read_now() }
-    expected = db.snapshot(tx => sites.expected(edit tx, window))
+    expected = db.snapshot(tx => sites.forecast(edit tx, window))
     request.compute(() => {
       Breaches {
         items: incidents.at_locations(expected, expected.locations, window).map(BreachView.of),

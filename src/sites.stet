@@ -6,7 +6,7 @@ import ./core/history { ContainerId }
 import ./core/order { Order }
 import ./core/period { Period }
 import ./core/place { Location, LocationId }
-import ./core/quantity { Quantity }
+import ./core/quantity { Bulk, Quantity }
 import ./core/rules { ClassRule, GroupRule, Limit, Rulebook, Separation }
 import ./core/site { Site }
 import ./core/stock { ClassId, Condition, Lot }
@@ -43,7 +43,7 @@ pub fn recorded(edit tx: Tx, window: Period, without: ContainerId? = none) -> Si
   }
 }
 
-// What has to be allowed for: that all of today's stock stays, and every planned delivery comes.
+// What has to be allowed for: that all of today's stock stays, and every plan fills what it holds.
 pub fn expected(
   edit tx: Tx,
   window: Period,
@@ -56,14 +56,22 @@ pub fn expected(
         and left_out == without
         and result.locations == today.locations
         and result.book == today.book
-        and any planned_lots(_, during, plan_left_out) returned planned {
+        and any held_lots(_, during, plan_left_out) returned planned {
           during == window and plan_left_out == without_plan and result.lots == today.lots + planned
         }
     }
   }
 
   var building = recorded(edit tx, window, without)
-  building.lots += planned_lots(edit tx, window, without_plan)
+  building.lots += held_lots(edit tx, window, without_plan)
+  building
+}
+
+// The same, if all that's outstanding comes, whether or not there's room held for it.
+pub fn forecast(edit tx: Tx, window: Period) -> Site {
+  var building = recorded(edit tx, window)
+  building.lots += planned_lots(edit tx, window, none)
+    .map(row => row.lot_of(row.order.outstanding()))
   building
 }
 
@@ -87,22 +95,32 @@ data PlannedLot is Row {
   period: Period,
 }
 
-fn planned_lots(edit tx: Tx, window: Period, without: Int?) -> List<Lot> {
-  rows = tx.all<PlannedLot>("""
-    select location_id, inside, class_id, size, count, delivered, starts_at, ends_at
+fn PlannedLot.lot_of(self, bulk: Bulk) -> Lot {
+  Lot {
+    location_id: @location_id,
+    inside: @inside,
+    class_id: @class_id,
+    condition: :sealed,
+    bulk,
+    period: @period,
+  }
+}
+
+fn planned_lots(edit tx: Tx, window: Period, without: Int?) -> List<PlannedLot> {
+  tx.all<PlannedLot>("""
+    select location_id, inside, class_id, size, count, delivered, most_held, starts_at, ends_at
     from {access.plans()} join {access.locations()} on location.id = plan.location_id
     where status = 'waiting'
       and plan.id is distinct from {without}
       and tstzrange(starts_at, ends_at) && tstzrange({window.from}, {window.until})
     """)
-  rows.map(row => Lot {
-    location_id: row.location_id,
-    inside: row.inside,
-    class_id: row.class_id,
-    condition: :sealed,
-    bulk: row.order.outstanding(),
-    period: row.period,
-  })
+}
+
+// A plan that holds nothing is left out, since even a lot of size zero keeps other classes away.
+fn held_lots(edit tx: Tx, window: Period, without: Int?) -> List<Lot> {
+  planned_lots(edit tx, window, without)
+    .map(row => row.lot_of(row.order.held()))
+    .filter(lot => lot.bulk.units > 0)
 }
 
 // A rule ends where the next change to it starts. Of two that start together, the later entry wins,

@@ -150,9 +150,15 @@ def void(event_id):
     return reply
 
 
-def outstanding(class_id):
+def planned(class_id, amount):
     plans = [plan for plan in get("/plans")["items"] if plan["class_id"] == class_id]
-    return sum(Fraction(plan["outstanding"].removesuffix(" l")) for plan in plans)
+    return sum(Fraction(plan[amount].removesuffix(" l")) for plan in plans)
+
+
+def outstanding(class_id):
+    """For plans that hold all of it."""
+    assert planned(class_id, "held") == planned(class_id, "outstanding")
+    return planned(class_id, "outstanding")
 
 
 def racing_voids_and_plans_never_share_room(class_id, cabinet, elsewhere):
@@ -165,10 +171,23 @@ def racing_voids_and_plans_never_share_room(class_id, cabinet, elsewhere):
     def ask_for_a_liter(n):
         if n % 2:
             return void(parts[n // 2]["event_id"])
-        assert send("/plans", {**goods, "location_id": cabinet})[0] in (201, 409)
+        status = send("/plans", {**goods, "location_id": cabinet})[0]
+        assert status in (201, 409)
+        return status
 
-    at_once(ask_for_a_liter, range(32))
-    assert outstanding(class_id) == 20
+    new_plans = at_once(ask_for_a_liter, range(32)).count(201)
+    assert planned(class_id, "outstanding") == 20 + new_plans
+
+    # A void holds all that's outstanding or nothing more, so some room may be left.
+    spare = 20 - planned(class_id, "held")
+    assert spare >= 0
+    assert [ask_for_a_liter(0) for _ in range(int(spare) + 1)] == [201] * int(spare) + [409]
+    assert planned(class_id, "held") == 20
+
+    coming = planned(class_id, "outstanding")
+    assert [liters(clash["rule"]["peak"]) for clash in get("/forecast")["items"]] == ([coming] if coming > 20 else [])
+    post("/deliveries", **goods, count=20, location_id=elsewhere, plan_id=plan)
+    assert get("/forecast")["items"] == []
 
 
 def racing_dates_never_share_room(class_id, cabinet, elsewhere):
