@@ -23,3 +23,25 @@ test "a class starts with a counting rule, and a later one can't be backdated" {
       == `{"open_percent":100,"waste_percent":100,"empty_percent":0}`
   })
 }
+
+test "a counting rule that leaves out a percentage is refused, but a new class may leave any out" {
+  scenes.with_two_cabinets(ann => {
+    doubled = `{"class_id":1,"counting":{"open_percent":200,"waste_percent":100,"empty_percent":0}}`
+    expect officer().post("/counting-rules", doubled).status() == 201
+    _ = scenes.deliver(ann, 8, "5 l", scenes.solvent, scenes.cabinet_a)
+    _ = scenes.post_event(ann, "/openings", [1, 2, 3])
+
+    before = ann.get("/counting-rules").body
+    for partial in [`{"waste_percent":100,"empty_percent":10}`, `{}`] {
+      refused = officer().post("/counting-rules", `{"class_id":1,"counting":` + partial + "}")
+      expect scenes.table_of(ann.get("/breaches"), "items", "rule.peak until") == ["55 l null"]
+      expect refused.status() == 400 and refused.text_at("field") == "counting.open_percent"
+      expect ann.get("/counting-rules").body == before
+    }
+
+    glue = `{"name":"Glue","measure":"mass","counting":{"open_percent":200}}`
+    expect officer().post("/classes", glue).status() == 201
+    expect ann.get("/counting-rules").json_at("items.3.counting")
+      == `{"open_percent":200,"waste_percent":100,"empty_percent":0}`
+  })
+}
