@@ -45,3 +45,35 @@ test "only an officer changes a rule, and nobody backdates one" {
     expect ann.post("/locations", `{"parent_id":1,"level":"floor","name":"Top"}`).status() == 403
   })
 }
+
+// `from` and `scope` are optional, since they only say which rule is changed, and when.
+test "no change to a rule fills in a field that was left out" {
+  (path, body, fields) = each(
+    ("/limits", `{*}`, `"location_id":3 "class_id":1 "max":"5l"`),
+    ("/separations", `{*}`, `"class_id":1 "other_class_id":2 "level":"room"`),
+    ("/group-members", `{*}`, `"group_id":1 "class_ids":[1]`),
+    (
+      "/counting-rules",
+      `{*}`,
+      `"class_id":1 "counting":{"open_percent":1,"waste_percent":2,"empty_percent":3}`,
+    ),
+    (
+      "/counting-rules",
+      `{"class_id":1,"counting":{*}}`,
+      `"open_percent":1 "waste_percent":2 "empty_percent":3`,
+    ),
+  )
+  with_workshop(ann => {
+    _ = scenes.post_group("Liquids", [1])
+    before = ann.get(path).body
+    for left_out in fields.words() {
+      others = fields.words().filter(field => field != left_out)
+      refused = officer().post(path, body.replace("*", others.join(",")))
+      name = left_out.cut(':').0.replace(`"`, "")
+      expect refused.status() == 400 and refused.text_at("field").trim_prefix("counting.") == name
+    }
+
+    expect ann.get(path).body == before
+    expect officer().post(path, body.replace("*", fields.replace(" ", ","))).status() == 201
+  })
+}
