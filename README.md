@@ -30,8 +30,8 @@ Send a bearer token and JSON. Fields in brackets are optional, and times are RFC
 | `/accounts` | name, role | The role is `staff` or `officer`. |
 | `/accounts/:id/token` | | Returns a new token, and ends the last. Account 1 is refused, since its token is ADMIN_TOKEN. |
 | `/locations` | parent_id, level, name | The level is `floor`, `room` or `cabinet`. |
-| `/classes` | name, measure, [counting] | The measure is `volume` or `mass`. |
-| `/counting-rules` | class_id, counting, [from] | How much of its size a container adds to the total. The default is `{"open_percent":100,"waste_percent":100,"empty_percent":0}`. |
+| `/classes` | name, measure, [counting] | The measure is `volume` or `mass`. Whatever `counting` leaves out is taken from `{"open_percent":100,"waste_percent":100,"empty_percent":0}`. |
+| `/counting-rules` | class_id, counting, [from] | How much of its size a container adds to the total. It needs all three percentages. |
 | `/groups` | name, class_ids | From 1 to 100 classes of one measure, which are added up together. These first members also cover the past. |
 | `/group-members` | group_id, class_ids, [from] | Replaces the members with others of the same measure. |
 | `/limits` | location_id, class_id or group_id, max, [scope, from] | The scope is `total` (the default), `open` or `waste`. A null max lifts the limit. |

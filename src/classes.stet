@@ -8,7 +8,7 @@ import server/http { Created }
 import server/row
 import server/verbs { Verbs }
 import ./access { Officer, Paging, User }
-import ./core/quantity { Measure, Quantity }
+import ./core/quantity { Measure, Percent, Quantity }
 import ./core/stock { ClassId, Counting }
 import ./database
 import ./inputs { Name, Time }
@@ -36,7 +36,22 @@ pub fn named_by(edit tx: Tx, field: Str, id: ClassId) -> Class {
   error.check_field(field, tx.find<Class>(access.classes(), id), "isn't a class")
 }
 
-data NewClass is Json { name: Name, measure: Measure, counting: Counting = Counting {} }
+// Only a new class has defaults. In a later rule, they'd reset what the officer had chosen.
+data FirstCounting {
+  open_percent: Percent = 100,
+  waste_percent: Percent = 100,
+  empty_percent: Percent = 0,
+}
+
+fn FirstCounting.rule(self) -> Counting {
+  Counting {
+    open_percent: @open_percent,
+    waste_percent: @waste_percent,
+    empty_percent: @empty_percent,
+  }
+}
+
+data NewClass is Json { name: Name, measure: Measure, counting: FirstCounting = FirstCounting {} }
 data Added is Json, Row { id: ClassId }
 
 fn add_class(officer: Officer, edit tx: Tx, new: NewClass) -> Created<Added> {
@@ -48,7 +63,7 @@ fn add_class(officer: Officer, edit tx: Tx, new: NewClass) -> Created<Added> {
     else fail error.conflict(code: "name_taken")
 
   // The first rule has always applied, so that a delivery of any date can be counted.
-  _ = save_counting(officer, edit tx, added.id, new.counting, inputs.earliest)
+  _ = save_counting(officer, edit tx, added.id, new.counting.rule(), inputs.earliest)
   Created(added)
 }
 

@@ -12,7 +12,8 @@ test "a class starts with a counting rule, and a later one can't be backdated" {
     expect officer().get("/classes").json_at("items")
       == `[{"id":1,"name":"Paint","measure":"volume"}]`
 
-    halved = `{"class_id":1,"counting":{"open_percent":50},"from":"2027-04-01T00:00:00Z"}`
+    halved = `{"class_id":1,"counting":{"open_percent":50,"waste_percent":100,"empty_percent":0},`
+      + `"from":"2027-04-01T00:00:00Z"}`
     expect officer().post("/counting-rules", halved).status() == 201
     expect officer().post("/counting-rules", halved.replace("04", "02")).text_at("field") == "from"
     expect officer().post("/counting-rules", halved.replace("50", "-1")).status() == 400

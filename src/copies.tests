@@ -41,7 +41,10 @@ test "records, rules, plans and reports all keep one time, whichever copy they g
       for (path, fields) in [
         ("/limits", `"location_id":3,"max":"` + most + `"`),
         ("/separations", `"other_class_id":2,"level":"` + level + `"`),
-        ("/counting-rules", `"counting":{"open_percent":` + "{percent}}"),
+        (
+          "/counting-rules",
+          `"counting":{"waste_percent":100,"empty_percent":0,"open_percent":` + "{percent}}",
+        ),
       ] {
         changed = officer().with_host(copy_name).post(path, `{"class_id":1,` + fields + "}")
         expect changed.text_at("from").starts_with("2027-03-01T09:00:0")

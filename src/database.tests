@@ -77,7 +77,8 @@ test "the database refuses to edit or delete a change to a rule" {
   with_workshop(_ => {
     scenes.set_limit(store, solvent, "5 l")
     scenes.keep_apart("room")
-    expect scenes.officer().post("/counting-rules", `{"class_id":1,"counting":{}}`).status() == 201
+    rule = `{"class_id":1,"counting":{"open_percent":100,"waste_percent":100,"empty_percent":0}}`
+    expect scenes.officer().post("/counting-rules", rule).status() == 201
 
     expect refusal("update limit_change set most = null").contains("limit_change_is_final")
     expect refusal("delete from limit_change").contains("limit_change_is_kept")

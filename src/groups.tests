@@ -166,7 +166,8 @@ test "a group's total follows the classes', with `group_id` and its parts" {
 test "each member counts by its own rule, and keeps its own limits" {
   with_flammables(ann => {
     _ = limit_group(cabinet_a, "15 l", "open")
-    _ = officer().post("/counting-rules", `{"class_id":2,"counting":{"open_percent":50}}`)
+    halved = `{"class_id":2,"counting":{"open_percent":50,"waste_percent":100,"empty_percent":0}}`
+    _ = officer().post("/counting-rules", halved)
     for class_id in [solvent, paint] { _ = deliver(ann, 1, "10 l", class_id, cabinet_a) }
     _ = scenes.post_event(ann, "/openings", [1, 2])
     expect rows_in_a(ann.get("/totals"))

@@ -29,11 +29,12 @@ test "two classes have one separation, whichever is named first" {
 }
 
 test "only an officer changes a rule, and nobody backdates one" {
+  counting = `{"open_percent":100,"waste_percent":100,"empty_percent":0}`
   with_workshop(ann => {
     for (path, body) in [
       ("/limits", `{"location_id":3,"class_id":1,"max":"5 l","from":null}`),
       ("/separations", `{"class_id":2,"other_class_id":1,"level":"room","from":null}`),
-      ("/counting-rules", `{"class_id":1,"counting":{},"from":null}`),
+      ("/counting-rules", `{"class_id":1,"counting":` + counting + `,"from":null}`),
     ] {
       expect ann.post(path, body).status() == 403
       expect officer().post(path, body.replace("null", `"2027-03-01T08:59:00Z"`)).text_at("field")

@@ -129,7 +129,7 @@ def the_largest_requests_work(class_id, cabinets):
     goods = dict(product="é" * 100, class_id=class_id, size="1000000 imp_gal", count=1000)
     ids = post("/deliveries", **goods, location_id=cabinets[0], at="1970-01-01T00:00:00Z")["container_ids"]
     assert len(post("/moves", container_ids=ids, location_id=cabinets[1])["breaches"]) == 3
-    post("/counting-rules", class_id=class_id, counting={"open_percent": 1000})
+    post("/counting-rules", class_id=class_id, counting=dict(open_percent=1000, waste_percent=100, empty_percent=0))
     post("/openings", container_ids=ids)
     assert building_total(class_id) == 10**10 * LITERS["imp_gal"]
 

@@ -33,8 +33,9 @@ pub fn site_with(
   lots: List<Lot> = [],
   groups: List<GroupRule> = [],
 ) -> Site {
+  counting = Counting { open_percent: 100, waste_percent: 100, empty_percent: 0 }
   classes = [paint, hardener].map(class_id => {
-    ClassRule { class_id, measure: :volume, counting: Counting {}, period: during(0) }
+    ClassRule { class_id, measure: :volume, counting, period: during(0) }
   })
 
   Site {

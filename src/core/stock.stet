@@ -15,12 +15,7 @@ pub Condition is Json
 pub Condition is Row
 
 // How much of its size a container adds to its class's total, once it's no longer sealed.
-pub data Counting {
-  open_percent: Percent = 100,
-  waste_percent: Percent = 100,
-  empty_percent: Percent = 0,
-}
-
+pub data Counting { open_percent: Percent, waste_percent: Percent, empty_percent: Percent }
 pub Counting is Json
 pub Counting is Row
 

@@ -16,7 +16,7 @@ test "a tally counts its own class, inside its own location, by its scope" {
     location_id: room,
     class_id: paint,
     scope: :total,
-    counting: Counting { open_percent: 50 },
+    counting: Counting { open_percent: 50, waste_percent: 100, empty_percent: 0 },
   }
 
   expect Measure.volume.show(tally.spans([lot])[0].amount) == "7.5 l"
