@@ -1,6 +1,9 @@
 import keys
 import server/scenarios { Reply, TestClient }
-import ./scenes { delivery, skip, solvent, store, table_of, with_two_rooms }
+import ./scenes {
+  cabinet_a, cabinet_b, delivery, move_to, post_event, skip, solvent, store, table_of,
+  with_two_rooms,
+}
 
 with scenarios
 with Keys, keys.KeyChecks = scenes.server_keys()
@@ -59,5 +62,44 @@ test "a late reply leaves out an old breach, but not a place that its containers
     late = ann.post("/openings", `{"container_ids":[1],"at":"2027-04-02T00:00:00Z"}`)
     expect table_of(late, "breaches", "from") == ["2027-06-01T00:00:00.000Z"]
     expect ann.get("/breaches").int_at("items.size") == 2
+  })
+}
+
+fn out_of_order(reply: Reply) -> Text {
+  expect reply.status() == 201
+  reply.json_at("out_of_order")
+}
+
+fn move_at(by: TestClient, ids: [Int], location_id: Int, at: Str) -> Reply {
+  body = json.object().put("container_ids", ids).put("location_id", location_id).put("at", at)
+  by.post("/moves", body.finish())
+}
+
+test "a move or a removal names its containers that were delivered, moved or removed later" {
+  scenes.with_two_cabinets(ann => {
+    drums = delivery(2, "30 l", solvent, cabinet_b).put("at", "2027-02-28T09:00:00Z")
+    expect out_of_order(ann.post("/deliveries", drums.finish())) == "[]"
+    to_store = move_to(ann, [1], store)
+    expect out_of_order(to_store) == "[]"
+
+    expect out_of_order(move_to(ann, [2, 1], cabinet_a, "08:59")) == "[1]"
+    expect table_of(ann.get("/containers"), "items", "id location_id")
+      == ["1 {store}", "2 {cabinet_a}"]
+    expect out_of_order(post_event(ann, "/openings", [1, 2], "08:00")) == "[]"
+    expect out_of_order(move_at(ann, [1], cabinet_b, to_store.text_at("at"))) == "[]"
+    expect out_of_order(post_event(ann, "/removals", [2], "08:50")) == "[2]"
+    expect out_of_order(move_at(ann, [2, 1], store, "2026-03-01T09:00:00Z")) == "[1,2]"
+  })
+}
+
+test "a retried move is compared with the records that stand by then" {
+  scenes.with_two_cabinets(ann => {
+    _ = scenes.deliver(ann, 1, "5 l", solvent, store)
+    retrying = ann.with_header("idempotency-key", "k")
+    expect out_of_order(move_to(retrying, [1, 1], cabinet_a)) == "[]"
+    later = move_to(ann, [1], cabinet_b).int_at("event_id")
+    expect out_of_order(move_to(retrying, [1, 1], cabinet_a)) == "[1]"
+    expect scenes.officer().post("/events/{later}/void", `{"reason":"a mistake"}`).status() == 200
+    expect out_of_order(move_to(retrying, [1, 1], cabinet_a)) == "[]"
   })
 }
