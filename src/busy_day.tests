@@ -271,6 +271,16 @@ fn Play.note(edit self, happening: Happening, reply: Reply) {
   expect reply.json_at("container_ids") == json.encode(happening.cans)
   @day.happenings[reply.int_at("event_id")] = happening
   expect breaches_in(reply, "breaches") == @day.breaches_after(happening)
+
+  warned = json.decode<List<Int>>(reply.json_at("out_of_order"))
+  expect warned == @day.out_of_order(happening)
+
+  // Any can that it doesn't warn of is now just where it was put.
+  for can in happening.cans.filter(each => not warned.has(each)) {
+    place = @day.can_at(can, @day.now)?.place
+    if happening.deed is :move(to) { expect place == to }
+    if happening.deed is :remove { expect place is none }
+  }
 }
 
 fn Play.plan(edit self, class: Int) {

@@ -316,6 +316,17 @@ pub fn Day.breaches_after(self, happening: Happening) -> List<Text> {
   )
 }
 
+// The cans that a move or a removal wasn't the last to place.
+pub fn Day.out_of_order(self, happening: Happening) -> List<Int> {
+  if happening.deed is not :move(_) | :remove { return [] }
+  later = @happenings.values().filter(
+    each => each.hour > happening.hour
+      and not each.is_void
+      and each.deed is :deliver(_) | :move(_) | :remove
+  )
+  happening.cans.filter(can => later.any(each => each.cans.has(can))).sorted()
+}
+
 pub fn Day.forecast(self) -> List<Text> {
   runs(@now, no_end, no_end, hour => {
     @faults(@stock(hour) + @booked(hour, booking => booking.rest()), hour)
