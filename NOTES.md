@@ -36,6 +36,7 @@ None.
 - A removal, emptying, opening or waste entry that's dated before the delivery of any of its containers gets 400 on `at`, which gives the one that came last, and when. One at that very time is accepted. An earlier one that's already saved counts until it's voided.
 - Opening waste leaves it waste. An empty that's opened or made waste counts again, as if it had been refilled.
 - A record's reply lists all breaches from its `breaches_from` on, whatever caused them, and cuts them to that window as a report does. It covers the places where its containers have been since its `at`, however long ago, and those around them.
+- A move or a removal that's `out_of_order` still counts at its `at`. Like `breaches`, that list is worked out once the record is saved, and again for a retry, so it may name a container that someone else has moved since.
 - A void event stays in the log, but leaves every report. Voiding a delivery means that its containers never existed. The records in its `undone` aren't void, and still count for their other containers. A void that's retried with its key gets its first reply.
 - A suggestion supposes that all of today's stock stays, even if it came under a plan with an end.
 - A location is only suggested if every rule of its cabinet, room, floor and building holds, whatever the class.

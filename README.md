@@ -61,6 +61,8 @@ Send a bearer token and JSON. Fields in brackets are optional, and times are RFC
 
 The lists in the last four rows come 100 at a time, or fewer with `limit`. Pass a reply's `next` as `after` for more, beside the same filters.
 
+A record's reply also has `out_of_order`. For a move or a removal, that lists those of its containers with a delivery, move or removal that's dated later and isn't void. For the other records it's empty. The record counts at its `at` anyway, so check that, and have an officer void it if it's wrong. Other wrong dates go unnoticed, unless they're refused as being in the future or before a delivery.
+
 A group's limit, total, peak or broken rule has `group_id` in place of `class_id`. The last three also have `parts`, with the `class_id` and `amount` of each member that counts for more than zero, by ascending class. They're as of the row's `at`, or the first moment when the reported breach was furthest over.
 
 ## What's proved, and what's tested

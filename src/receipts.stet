@@ -18,6 +18,7 @@ pub data Receipt {
   event_id: Int,
   at: Moment,
   container_ids: List<ContainerId>,
+  out_of_order: List<ContainerId>,
   breaches_from: Moment,
   breaches: List<BreachView>,  // From then on, wherever its containers have been since the event.
 }
@@ -64,7 +65,23 @@ pub fn receipt(_: User, edit tx: Tx, saved: Saved) -> Created<Receipt>? {
     event_id: saved.event_id,
     at: saved.at,
     container_ids: saved.container_ids,
+    out_of_order: placed_later(edit tx, saved.event_id),
     breaches_from: window.from,
     breaches: breach_views.report(recorded, checked, window, now),
   })
+}
+
+// The containers of a move or a removal that were delivered, moved or removed after it. That may
+// mean that its date is wrong.
+fn placed_later(edit tx: Tx, event_id: Int) -> List<ContainerId> {
+  tx.all<ContainerId>("""
+    select own.container_id
+    from {access.events()} join {access.event_containers()} own on own.event_id = event.id
+    where event.id = {event_id} and event.action in ('moved', 'removed') and exists (
+      select 1
+      from {access.event_containers()} link join {access.events()} later on later.id = link.event_id
+      where link.container_id = own.container_id and later.at > event.at
+        and later.action in ('delivered', 'moved', 'removed') and later.voided_at is null)
+    order by own.container_id
+    """)
 }

@@ -129,6 +129,7 @@ def the_largest_requests_work(class_id, cabinets):
     goods = dict(product="é" * 100, class_id=class_id, size="1000000 imp_gal", count=1000)
     ids = post("/deliveries", **goods, location_id=cabinets[0], at="1970-01-01T00:00:00Z")["container_ids"]
     assert len(post("/moves", container_ids=ids, location_id=cabinets[1])["breaches"]) == 3
+    assert post("/moves", container_ids=ids, location_id=cabinets[0], at="1970-01-01T00:00:00Z")["out_of_order"] == ids
     post("/counting-rules", class_id=class_id, counting=dict(open_percent=1000, waste_percent=100, empty_percent=0))
     post("/openings", container_ids=ids)
     assert building_total(class_id) == 10**10 * LITERS["imp_gal"]
@@ -305,7 +306,8 @@ def well_used_trolley(class_id, cabinets):
 def a_long_history_can_be_corrected(class_id, cabinets):
     delivery = well_used_trolley(class_id, cabinets)
     ids = delivery["container_ids"]
-    post("/moves", container_ids=ids, location_id=cabinets[2], at="2020-01-01T01:00:00Z")
+    late = post("/moves", container_ids=ids[::-1], location_id=cabinets[2], at="2020-01-01T01:00:00Z")
+    assert late["out_of_order"] == ids
     void(post("/moves", container_ids=ids, location_id=cabinets[2])["event_id"])
     assert len(get(f"/containers?class_id={class_id}&location_id={cabinets[0]}")["items"]) == 50
 
