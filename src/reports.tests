@@ -1,8 +1,9 @@
 import keys
-import server/scenarios
+import server/scenarios { Reply }
 import ./scenes {
-  aerosol, building, deliver, ground, keep_apart, move_to, officer, post_event, red_cabinet,
-  set_limit, skip, solvent, spray_room, store, table_of, today_at, with_workshop, yellow_cabinet,
+  aerosol, building, cabinet_a, deliver, ground, keep_apart, move_to, officer, post_event,
+  red_cabinet, set_limit, skip, solvent, spray_room, store, table_of, today_at, with_workshop,
+  yellow_cabinet,
 }
 
 with scenarios
@@ -142,5 +143,27 @@ test "a breach of a microsecond is reported, and as lasting a second" {
     _ = ann.post("/removals", `{"container_ids":[1],"at":"2027-03-01T10:00:00.000001Z"}`)
     expect table_of(ann.get("/breaches"), "items", "until seconds")
       == ["2027-03-01T10:00:00.000001Z 1"]
+  })
+}
+
+fn figures_at(location_id: Int, reply: Reply) -> List<Text> {
+  table_of(reply, "items", "location_id amount max over_limit")
+    .filter_map(row => copy row.strip_prefix("{location_id} "))
+}
+
+test "a peak is over its limit if a lower one started after it was reached" {
+  scenes.with_two_cabinets(ann => {
+    set_limit(cabinet_a, solvent, "100 l")
+    _ = deliver(ann, 2, "30 l", solvent, cabinet_a)
+    set_limit(cabinet_a, solvent, "50 l")
+    expect figures_at(cabinet_a, ann.get("/peaks")) == ["60 l 100 l true"]
+    expect figures_at(store, ann.get("/peaks")) == ["60 l null false"]
+    lowered_at = ann.get("/limits").text_at("items.2.from")
+    expect figures_at(cabinet_a, ann.get("/peaks?until={lowered_at}")) == ["60 l 100 l false"]
+    expect figures_at(cabinet_a, ann.get("/totals")) == ["60 l 50 l true"]
+
+    _ = move_to(ann, [1], scenes.cabinet_b)
+    expect figures_at(cabinet_a, ann.get("/totals")) == ["30 l 50 l false"]
+    expect figures_at(cabinet_a, ann.get("/peaks")) == ["60 l 100 l true"]
   })
 }
