@@ -352,8 +352,11 @@ fn Play.compare_reports(edit self) {
   from = @past_hour() - 1
   until = from + 1 + @rng.below(end - from)
   window = "from={time_of(from)}&until={time_of(until)}"
-  expect breaches_in(@staff.get("/breaches?{window}"), "items") == @day.breaches(from, until)
-  expect totals_in(@staff.get("/peaks?{window}")) == @day.peaks(from, until)
+  (peaks, breaches) = (@staff.get("/peaks?{window}"), @staff.get("/breaches?{window}"))
+  expect breaches_in(breaches, "items") == @day.breaches(from, until)
+  expect totals_in(peaks) == @day.peaks(from, until)
+  expect_same_limits_broken(peaks, breaches)
+  expect_same_limits_broken(@staff.get("/peaks"), @staff.get("/breaches"))
 
   expect breaches_in(@staff.get("/forecast"), "items") == @day.forecast()
   @compare_plans()
@@ -393,11 +396,26 @@ fn subject_in(item: json.Node) -> Text {
   "group {group}"
 }
 
+// `figures` is a total, or a breach's rule.
+fn sum_in(item: json.Node, figures: json.Node) -> Text {
+  "{item.at("location_id").int()} {subject_in(figures)} {figures.at("scope").text()}"
+}
+
 fn totals_in(reply: Reply) -> List<Text> {
   json.parse(reply.body).at("items").items().map(item => {
-    tally = "{item.at("location_id").int()} {subject_in(item)} {item.at("scope").text()}"
-    "{tally} {item.at("amount").text()}{parts_in(item)} {clock_in(item.at("at"))} {max_in(item)}"
+    peak = "{item.at("amount").text()}{parts_in(item)} {clock_in(item.at("at"))}"
+    "{sum_in(item, item)} {peak} {max_in(item)} {item.at("over_limit").bool()}"
   })
+}
+
+fn expect_same_limits_broken(peaks: Reply, breaches: Reply) {
+  over = json.parse(peaks.body).at("items").items().filter(item => item.at("over_limit").bool())
+  broken = json.parse(breaches.body)
+    .at("items")
+    .items()
+    .filter(item => item.at("rule").at("kind").text() == "limit")
+  expect Set.of(over.map(item => sum_in(item, item)))
+    == Set.of(broken.map(item => sum_in(item, item.at("rule"))))
 }
 
 fn breaches_in(reply: Reply, list: Str) -> List<Text> {

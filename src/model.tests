@@ -335,6 +335,7 @@ pub fn Day.forecast(self) -> List<Text> {
 
 pub fn Day.peaks(self, from: Int, until: Int) -> List<Text> {
   stocks = List.filled_by(until - from, index => (from + index, @stock(from + index)))
+  faults = stocks.flat_map(((hour, stock)) => @faults(stock, hour))
   var lines = List<Text>()
   for place in places {
     for subject in @subjects() {
@@ -347,9 +348,9 @@ pub fn Day.peaks(self, from: Int, until: Int) -> List<Text> {
 
         most = @cap(place, subject, kind, reached)
         if peak.amount == 0 and most is none { continue }
-        lines.push(
-          "{place} {subject.label()} {kind.name} {peak.text} {clock(reached)} {most?.text else "null"}"
-        )
+        rule = "{place} {subject.label()} {kind.name}"
+        is_over = faults.any(fault => fault.rule == rule)
+        lines.push("{rule} {peak.text} {clock(reached)} {most?.text else "null"} {is_over}")
       }
     }
   }
