@@ -14,6 +14,7 @@ None.
 8. A group's amount counts everything in its member classes exactly once, and nothing else. Its `parts` add up exactly to the `amount` or `peak` beside them.
 9. New dates hold all that's outstanding and change nothing else about a plan, and the deliveries that named it still belong to it. If they're refused, the plan is exactly as it was.
 10. A void delivery never counts against its plan, whatever the order of the voids.
+11. A row of `/peaks` is `over_limit` exactly when `/breaches` has a breach of that limit in the same window.
 
 ## Other rules that a user would notice
 - A total that equals its limit is allowed. What leaves at noon is never added to what arrives at noon.

@@ -48,8 +48,8 @@ Send a bearer token and JSON. Fields in brackets are optional, and times are RFC
 
 | Anyone signed in gets | With | |
 |-|-|-|
-| `/totals` | [at] | Each class and group at every location, in liters or kilograms, beside its limit. |
-| `/peaks` | [from, until] | The highest of each total, and when it was first reached. |
+| `/totals` | [at] | Each class and group at every location, in liters or kilograms, beside its limit and whether it's `over_limit`. |
+| `/peaks` | [from, until] | The highest of each total, and when it was first reached. `max` is the limit at that `at`. `over_limit` says whether the total was above the limit then in force at any moment of the window. |
 | `/breaches` | [from, until] | Each past breach, with its `seconds`. Its `until` is null if it's still going on. |
 | `/forecast` | | The breaches to come, if all stock stays and all that's outstanding arrives, whether or not it's held. |
 | `/suggestions` | class_id, size, [count, from, until] | The rooms and cabinets where a delivery fits beside the stock and what plans hold, and why the others don't. |

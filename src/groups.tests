@@ -154,7 +154,8 @@ test "a group's total follows the classes', with `group_id` and its parts" {
   with_flammables(ann => {
     for class_id in [varnish, paint] { _ = deliver(ann, 1, "1 us_gal", class_id, building) }
     totals = ann.get("/totals?at={march(8, "10:00")}")
-    figures = `"scope":"total","at":"2027-03-08T10:00:00.000Z","amount":"3.785411784 l","max":null`
+    figures = `"scope":"total","at":"2027-03-08T10:00:00.000Z","amount":"3.785411784 l",`
+      + `"max":null,"over_limit":false`
     expect totals.json_at("items.0") == `{"location_id":1,"class_id":2,` + figures + "}"
     expect totals.json_at("items.2")
       == `{"location_id":1,"group_id":1,`

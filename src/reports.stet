@@ -33,6 +33,7 @@ data Total {
   at: Moment,
   amount: Text,
   most: Quantity?,
+  over_limit: Bool,
   parts: List<PartView>??,  // A class's are left out, and not null.
 }
 
@@ -60,6 +61,7 @@ fn Total.of(reading: Reading) -> Total {
     at: reading.peak.at,
     amount: reading.measure.show(reading.peak.amount),
     most: reading.most,
+    over_limit: reading.is_over_limit,
     parts: parts.map(shown => some(shown)),
   }
 }

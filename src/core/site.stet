@@ -5,12 +5,20 @@ import ./quantity { Measure, Quantity }
 import ./rules { Rulebook, Subject }
 import ./stock { Lot, Scope }
 import ./sums { Part, Sum }
-import ./timeline { Peak }
+import ./timeline { Peak, Span }
 
 pub data Site { locations: List<Location>, book: Rulebook, lots: List<Lot> }
 
-// `most` is the limit that applied at the peak, and `parts` are as of then too.
-pub data Reading { sum: Sum, measure: Measure, peak: Peak, parts: List<Part>, most: Quantity? }
+// `most` is the limit that applied at the peak, and `parts` are as of then too. `is_over_limit`
+// is about the whole window, since a lower limit may have stood at some other time.
+pub data Reading {
+  sum: Sum,
+  measure: Measure,
+  peak: Peak,
+  parts: List<Part>,
+  most: Quantity?,
+  is_over_limit: Bool,
+}
 
 spec fn Reading.adds_up(self) -> Bool {
   @sum.subject is :class(_) or @parts.sum(each => each.amount) == @peak.amount
@@ -44,8 +52,19 @@ pub fn Site.peaks(self, window: Period) -> List<Reading> {
 fn Reading.of(sum: Sum, measure: Measure, book: Rulebook, lots: [Lot], window: Period) -> Reading {
   claim result.adds_up()
 
-  peak = timeline.peak(sum.spans(book, lots, window), window)
+  spans = sum.spans(book, lots, window)
+  peak = timeline.peak(spans, window)
   parts = sum.parts_at([peak.at], book, lots, window)[0]
-  limit = book.limits.first_where(each => Sum.under(each) == sum and each.period.covers(peak.at))
-  Reading { sum, measure, peak, parts, most: limit?.most }
+  limits = book.limits.filter(each => Sum.under(each) == sum)
+  below_peak = limits
+    .map(each => Span { period: each.period, amount: each.most.amount() })
+    .filter(ceiling => ceiling.amount < peak.amount)
+  Reading {
+    sum,
+    measure,
+    peak,
+    parts,
+    most: limits.first_where(each => each.period.covers(peak.at))?.most,
+    is_over_limit: timeline.is_ever_over(spans, window, below_peak),
+  }
 }

@@ -123,6 +123,18 @@ pub fn peak(spans: [Span], window: Period) -> Peak {
   highest.peak()
 }
 
+// Whether the total is ever above the amount of one of the ceilings, during that one's period. A
+// limit may change every day, so this adds up the spans just once for all of them.
+pub fn is_ever_over(spans: [Span], window: Period, ceilings: [Span]) -> Bool {
+  if ceilings.is_empty() { return false }
+  totals = steps(spans, window)
+  ceilings.any(ceiling => totals.any(step => step.is_over(ceiling)))
+}
+
+fn Span.is_over(self, ceiling: Span) -> Bool {
+  @amount > ceiling.amount and @period.overlap(ceiling.period) is not none
+}
+
 // An unbroken time over a limit, and the highest total in it.
 pub data Spell { period: Period, peak: Peak }
 
