@@ -46,6 +46,7 @@ data Totals is Json { items: List<Total> }
 
 fn Total.of(reading: Reading) -> Total {
   claim reading.measure.is_shown(reading.peak.amount, result.amount)
+  claim result.over_limit == reading.is_over_limit
   claim part_views.are_shown(
     result.parts else none,
     reading.sum.subject,

@@ -215,3 +215,18 @@ pub proof fn never_played_down(
       or not found[other].period.covers(at)
   }
 }
+
+// Nor can a peak look safe beside a report: a sum was over its limit exactly if there's a breach of
+// that.
+pub proof fn agrees_with_peaks(
+  found: [Breach],
+  building: Site,
+  window: Period,
+  location: Location,
+  sum: Sum,
+) {
+  require is_report(found, building, building.locations, window)
+  require building.locations.has(location) and sum.location_id == location.id
+  claim sum.was_over_limit(building.book, building.lots, window)
+    == any breach in found { breach.rule() == :limit(location.id, sum.subject, sum.scope) }
+}

@@ -28,6 +28,9 @@ spec fn Reading.adds_up(self) -> Bool {
 // unless there's a limit.
 pub fn Site.peaks(self, window: Period) -> List<Reading> {
   claim every reading in result { reading.adds_up() }
+  claim every reading in result {
+    reading.is_over_limit == reading.sum.was_over_limit(@book, @lots, window)
+  }
 
   var subjects = @book.classes.map(class => (Subject.class(class.class_id), class.measure))
     + @book.groups.map(group => (Subject.group(group.group_id), group.measure))
@@ -41,6 +44,9 @@ pub fn Site.peaks(self, window: Period) -> List<Reading> {
       for scope in Scope.all {
         sum = Sum { location_id: location.id, subject, scope }
         highest = Reading.of(sum, measure, books[index], lots, window)
+        proof needs_nothing_else(sum, @book, @lots, window)
+        prove books[index] == @book.about(subject)
+        prove highest.is_over_limit == sum.was_over_limit(@book, @lots, window)
         if highest.peak.amount > 0 or highest.most is not none { readings.push(highest) }
       }
     }
@@ -51,6 +57,7 @@ pub fn Site.peaks(self, window: Period) -> List<Reading> {
 
 fn Reading.of(sum: Sum, measure: Measure, book: Rulebook, lots: [Lot], window: Period) -> Reading {
   claim result.adds_up()
+  claim result.sum == sum and result.is_over_limit == sum.was_over_limit(book, lots, window)
 
   spans = sum.spans(book, lots, window)
   peak = timeline.peak(spans, window)
@@ -67,4 +74,14 @@ fn Reading.of(sum: Sum, measure: Measure, book: Rulebook, lots: [Lot], window: P
     most: limits.first_where(each => each.period.covers(peak.at))?.most,
     is_over_limit: timeline.is_ever_over(spans, window, below_peak),
   }
+}
+
+// A sum only depends on its own subject's rules, and its own location's lots.
+proof fn needs_nothing_else(sum: Sum, book: Rulebook, lots: [Lot], window: Period) {
+  spec own = book.about(sum.subject)
+  spec here = lots.filter(lot => lot.is_in(sum.location_id))
+  claim sum.was_over_limit(own, here, window) == sum.was_over_limit(book, lots, window)
+
+  prove every at: Moment { sum.amount(own, here, at) == sum.amount(own, lots, at) }
+  prove every at: Moment { sum.amount(own, lots, at) == sum.amount(book, lots, at) }
 }

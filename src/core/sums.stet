@@ -47,6 +47,17 @@ pub spec fn Sum.has_parts(self, parts: [Part], book: Rulebook, lots: [Lot], at: 
     }
 }
 
+// At some moment of the window, it was above the limit that was then in force.
+pub spec fn Sum.was_over_limit(self, book: Rulebook, lots: [Lot], window: Period) -> Bool {
+  any limit in book.limits {
+    Sum.under(limit) == self and any at: Moment {
+      window.covers(at)
+        and limit.period.covers(at)
+        and @amount(book, lots, at) > limit.most.amount()
+    }
+  }
+}
+
 // ## Working it out
 
 pub fn Sum.spans(self, book: Rulebook, lots: [Lot], window: Period) -> List<Span> {

@@ -126,12 +126,22 @@ pub fn peak(spans: [Span], window: Period) -> Peak {
 // Whether the total is ever above the amount of one of the ceilings, during that one's period. A
 // limit may change every day, so this adds up the spans just once for all of them.
 pub fn is_ever_over(spans: [Span], window: Period, ceilings: [Span]) -> Bool {
+  claim result == any ceiling in ceilings {
+    any at: Moment {
+      window.covers(at) and ceiling.period.covers(at) and total_at(spans, at) > ceiling.amount
+    }
+  }
+
   if ceilings.is_empty() { return false }
   totals = steps(spans, window)
   ceilings.any(ceiling => totals.any(step => step.is_over(ceiling)))
 }
 
 fn Span.is_over(self, ceiling: Span) -> Bool {
+  claim result
+    == (@amount > ceiling.amount
+      and any at: Moment { @period.covers(at) and ceiling.period.covers(at) })
+
   @amount > ceiling.amount and @period.overlap(ceiling.period) is not none
 }
 
