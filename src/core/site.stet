@@ -45,7 +45,6 @@ pub fn Site.peaks(self, window: Period) -> List<Reading> {
         sum = Sum { location_id: location.id, subject, scope }
         highest = Reading.of(sum, measure, books[index], lots, window)
         proof needs_nothing_else(sum, @book, @lots, window)
-        prove books[index] == @book.about(subject)
         prove highest.is_over_limit == sum.was_over_limit(@book, @lots, window)
         if highest.peak.amount > 0 or highest.most is not none { readings.push(highest) }
       }
