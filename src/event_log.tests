@@ -59,6 +59,24 @@ test "voiding a delivery names the other records that it undoes" {
   })
 }
 
+test "a void needs a reason of up to 1,000 characters, and what it undid can be voided too" {
+  with_two_cabinets(ann => {
+    _ = deliver(ann, 1, "5 l", solvent, cabinet_a)
+    _ = move_to(ann, [1], cabinet_b)
+    for reason in ["", "é".repeat(1_001)] {
+      refused = officer().post("/events/1/void", json.object().put("reason", reason).finish())
+      expect refused.status() == 400 and refused.text_at("field") == "reason"
+    }
+
+    longest = json.object().put("reason", "é".repeat(1_000)).finish()
+    delivery = officer().post("/events/1/void", longest)
+    expect delivery.status() == 200 and delivery.json_at("undone") == "[2]"
+    move = officer().post("/events/2/void", mistake)
+    expect move.status() == 200 and move.body == `{"undone":[],"plan":null}`
+    expect ann.get("/containers").int_at("items.size") == 0
+  })
+}
+
 test "voiding a delivery shows its plan, and a retry gets the same reply" {
   with_two_cabinets(ann => {
     cans = scenes.delivery(8, "5 l", solvent, cabinet_a)

@@ -64,6 +64,20 @@ test "a container is moved, opened, emptied, filled with waste and taken away" {
   })
 }
 
+test "a removed can that's opened stays off site, and is open when a move brings it back" {
+  with_workshop(ann => {
+    _ = deliver(ann, 1, "5 l", solvent, yellow_cabinet)
+    _ = post_event(ann, "/removals", [1])
+    opened_at = post_event(ann, "/openings", [1]).text_at("at")
+    expect ann.get("/containers").int_at("items.size") == 0
+
+    _ = move_to(ann, [1], red_cabinet)
+    expect table_of(ann.get("/containers"), "items", "location_id condition")
+      == ["{red_cabinet} open"]
+    expect table_of(ann.get("/events?from={opened_at}"), "items", "id") == ["3", "4"]
+  })
+}
+
 test "a can that's scanned twice is moved once, and unknown ones are named" {
   with_two_rooms(ann => {
     _ = deliver(ann, 2, "5 l", solvent, store)

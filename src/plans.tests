@@ -313,6 +313,16 @@ test "a plan whose stay ran out comes back with new dates" {
   })
 }
 
+test "a plan whose stay ran out can be canceled, and then gets no new dates" {
+  with_two_cabinets(ann => {
+    id = plan_40_liters(none, "{Clock.now() + 2s}")
+    skip(3s)
+    expect still_to_come(ann).is_empty()
+    expect ann.delete("/plans/{id}").status() == 204
+    expect give_dates(ann, id, day(1)).status() == 404
+  })
+}
+
 test "new dates that are refused leave the plan as it was" {
   with_two_cabinets(ann => {
     id = plan_40_liters(day(1), day(10))
@@ -329,6 +339,39 @@ test "new dates that are refused leave the plan as it was" {
 
     expect ann.delete("/plans/{id}").status() == 204
     expect give_dates(ann, id, day(3)).status() == 404 and still_to_come(ann).is_empty()
+  })
+}
+
+test "a new plan and new dates are refused in the same words, however far off the clash is" {
+  with_two_cabinets(ann => {
+    id = plan_40_liters(day(1), day(2))
+    limit = `{"location_id":3,"class_id":1,"max":"30 l","from":"2100-01-01T00:00:00Z"}`
+    expect scenes.officer().post("/limits", limit).status() == 201
+    another =
+      ann.post("/plans", delivery(8, "5 l", solvent, cabinet_a).put("from", day(3)).finish())
+    for refused in [another, give_dates(ann, id, day(3))] {
+      expect refused.status() == 409 and refused.text_at("code") == "no_room"
+      expect refused.text_at("error")
+        == "location {store} would break a rule from 2100-01-01T00:00:00.000Z"
+    }
+  })
+}
+
+test "a plan is refused for its size, then its location, then its dates, and last for want of room" {
+  with_two_cabinets(ann => {
+    yesterday = "2027-02-28T09:00:00Z"
+    for (size, location_id, field) in [
+      ("60 kg", ground, "size"),
+      ("60 l", ground, "location_id"),
+      ("60 l", cabinet_a, "from"),
+    ] {
+      refused =
+        ann.post("/plans", delivery(1, size, solvent, location_id).put("from", yesterday).finish())
+      expect refused.status() == 400 and refused.text_at("field") == field
+    }
+
+    expect ann.post("/plans", delivery(1, "60 l", solvent, cabinet_a).finish()).status() == 409
+    expect give_dates(ann, 999, yesterday).status() == 404
   })
 }
 
@@ -509,5 +552,21 @@ test "a plan that holds nothing keeps no other class out, but the forecast shows
       == ["{cabinet_a} {day(1)} separation"]
     expect listed_amounts(ann) == ["40 l, 0 l held", "5 l, 5 l held"]
     expect ann.post("/plans", paint_plan).status() == 201
+  })
+}
+
+test "a plan that goes by mass is left short by exactly what a void found no room for" {
+  with_workshop(ann => {
+    set_limit(cabinet_a, aerosol, "3 lb")
+    id = ann.post("/plans", delivery(4, "12 oz", aerosol, cabinet_a).finish()).int_at("id")
+    first =
+      ann.post("/deliveries", delivery(1, "400 g", aerosol, cabinet_b).put("plan_id", id).finish())
+    expect ann.post("/plans", delivery(1, "400 g", aerosol, cabinet_a).finish()).status() == 201
+
+    voided = reply_to_void(first)
+    expect voided.text_at("plan.outstanding") == "1.36077711 kg"
+    expect voided.text_at("plan.held") == "0.96077711 kg"
+    expect table_of(ann.get("/forecast"), "items", "location_id rule.max rule.peak until seconds")
+      == ["{cabinet_a} 3 lb 1.76077711 kg null null"]
   })
 }

@@ -167,3 +167,13 @@ test "a peak is over its limit if a lower one started after it was reached" {
     expect figures_at(cabinet_a, ann.get("/peaks")) == ["60 l 100 l true"]
   })
 }
+
+test "a peak from before any limit has no `max`, and is over the limit that came later" {
+  scenes.with_two_cabinets(ann => {
+    drums = scenes.delivery(2, "30 l", solvent, cabinet_a).put("at", "2027-02-28T09:00:00Z")
+    _ = ann.post("/deliveries", drums.finish())
+    expect figures_at(cabinet_a, ann.get("/peaks")) == ["60 l null true"]
+    expect table_of(ann.get("/breaches"), "items", "from")
+      == [ann.get("/limits").text_at("items.0.from")]
+  })
+}
