@@ -29,7 +29,7 @@ import ./suggestions
 
 // Nothing saves a plan, or changes what it holds or when, except as these functions' claims say.
 claim never uses plans.save_plan except [plans.add_plan]
-claim never uses plans.save_dates except [plans.change_dates]
+claim never uses plans.save_dates_and_hold_all except [plans.change_dates]
 claim never uses plans.save_order except [plans.count_delivery, plans.give_back]
 
 // Only a new group's members are saved without change_members' claim that the past is left alone.

@@ -10,12 +10,12 @@ import server/row_ids { Id }
 import server/verbs { Verbs }
 import ./access { Paging, Plans, User }
 import ./classes
+import ./core/compliance { Breach }
 import ./core/order { Order }
 import ./core/period { Period }
-import ./core/place { Location, LocationId }
+import ./core/place { LocationId }
 import ./core/placement { Load }
 import ./core/quantity { Bulk, Measure, Quantity }
-import ./core/site { Site }
 import ./core/stock { ClassId }
 import ./database
 import ./inputs { ContainerSize, Count, Name, Time }
@@ -104,6 +104,55 @@ pub fn as_listed(edit tx: Tx, id: Int) -> PlanView? {
   tx.find<Plan>(listed_plans(), id).map(PlanView.of)
 }
 
+// ## The check for room
+
+// What a plan asks to have room for. Its goods are always judged as sealed.
+data Need { class_id: ClassId, bulk: Bulk, location_id: LocationId }
+
+fn Plan.need(self) -> Need {
+  Need { class_id: @class_id, bulk: @order.outstanding(), location_id: @location_id }
+}
+
+// This much of a class was found to fit in that location, sealed, beside all of the stock and what
+// the plans other than `own_id` hold, as they were read for the whole stay.
+spec fn found_room(
+  class_id: ClassId,
+  units: Int,
+  location_id: LocationId,
+  stay: Period,
+  own_id: Int?,
+) -> Bool {
+  any placement.obstacles(building, load, location) returned _ {
+    placement.fits(building, load, location)
+      and sites.was_expected(building, stay, none, own_id)
+      and (load.class_id, load.condition, load.period) == (class_id, :sealed, stay)
+      and load.bulk.units == units
+      and building.locations.has(location)
+      and location.id == location_id
+  }
+}
+
+// A plan that's saved already passes its `own_id`, or what it holds would be in its own way.
+// Transactions are serializable, so of two plans that race for the same room, one sees the other.
+fn obstacles(edit tx: Tx, need: Need, stay: Period, own_id: Int?) -> List<Breach> {
+  building = sites.expected(edit tx, stay, without_plan: own_id)
+  location = building.locations.first_where(each => each.id == need.location_id)
+    else panic("a location is never deleted")
+  load = Load { class_id: need.class_id, condition: :sealed, bulk: need.bulk, period: stay }
+  placement.obstacles(building, load, location)
+}
+
+fn check_room(edit tx: Tx, need: Need, stay: Period, own_id: Int?) {
+  if obstacles(edit tx, need, stay, own_id).first() is some(breach) {
+    fail error.conflict(
+      "location {Int(breach.location_id)} would break a rule from {breach.period.from}",
+      code: "no_room",
+    )
+  }
+}
+
+// ## Adding and canceling a plan
+
 data NewPlan {
   product: Name,
   class_id: ClassId,
@@ -118,29 +167,17 @@ NewPlan is Json
 
 data Added is Json, Row { id: Int }
 
-// Transactions are serializable, so of two plans that race for the same room, one sees the other.
 fn add_plan(user: User, edit tx: Tx, new: NewPlan) -> Created<Added> {
-  // It fits beside all of the stock and the other plans, as they were read for its whole stay.
-  claim before save_plan(_, _, _, held, held_in) {
-    any sites.expected(_, window, without, without_plan) returned building {
-      window == held.period
-        and without is none
-        and without_plan is none
-        and placement.fits(building, held, held_in)
-    }
+  // It fits for its whole stay.
+  claim before save_plan(_, _, _, saved_stay) {
+    found_room(new.class_id, new.size.times(new.count).units, new.location_id, saved_stay, none)
   }
 
-  // What's checked and held is what was asked for.
-  claim before save_plan(_, _, asked, held, held_in) {
-    asked == new
-      and (held.class_id, held.bulk) == (new.class_id, new.size.times(new.count))
-      and held.condition == :sealed
-      and (any database.now(_) returned now {
-        inputs.is_stay_asked_for(held.period, new.from, new.until, now)
-      })
-      and any locations.named_by(_, _, id) returned named {
-        id == new.location_id and named == held_in
-      }
+  // What's saved is what was asked for.
+  claim before save_plan(_, _, saved, saved_stay) {
+    saved == new and any database.now(_) returned now {
+      inputs.is_stay_asked_for(saved_stay, new.from, new.until, now)
+    }
   }
 
   claim if succeeds { save_plan returned _ }
@@ -152,32 +189,22 @@ fn add_plan(user: User, edit tx: Tx, new: NewPlan) -> Created<Added> {
   }
 
   stay = inputs.planned_stay(new.from, new.until, database.now(edit tx))
-  load = Load {
+  need = Need {
     class_id: new.class_id,
-    condition: :sealed,
     bulk: new.size.times(new.count),
-    period: stay,
+    location_id: new.location_id,
   }
 
-  check_room(sites.expected(edit tx, stay), load, location)
-  Created(save_plan(user, edit tx, new, load, location))
+  check_room(edit tx, need, stay, own_id: none)
+  Created(save_plan(user, edit tx, new, stay))
 }
 
-fn check_room(building: Site, load: Load, location: Location) {
-  if placement.obstacles(building, load, location).first() is some(breach) {
-    fail error.conflict(
-      "location {Int(breach.location_id)} would break a rule from {breach.period.from}",
-      code: "no_room",
-    )
-  }
-}
-
-fn save_plan(user: User, edit tx: Tx, new: NewPlan, load: Load, location: Location) -> Added {
+fn save_plan(user: User, edit tx: Tx, new: NewPlan, stay: Period) -> Added {
   row.required(tx.execute_one<Added>("""
     insert into {access.plans()}
       (product, class_id, size, count, location_id, starts_at, ends_at, planned_by)
-    values ({new.product}, {load.class_id}, {new.size}, {new.count}, {location.id},
-      {load.period.from}, {load.period.until}, {access.account_id(user.id)})
+    values ({new.product}, {new.class_id}, {new.size}, {new.count}, {new.location_id},
+      {stay.from}, {stay.until}, {access.account_id(user.id)})
     returning id
     """))
 }
@@ -193,59 +220,44 @@ fn cancel_plan(_: User, edit tx: Tx, id: Int) {
 
 data NewDates is Json { from: Time?, until: Time? }
 
-// New dates promise room, as a new plan does. The plan's old stay is left out of that check, or it
-// would be in its own way.
+// New dates promise room, as a new plan does.
 fn change_dates(_: User, edit tx: Tx, id: Int, new: NewDates) -> PlanView {
-  // All that's still to come fits for the whole new stay, beside the stock and every other plan.
-  claim before save_dates(_, saved_id, held) {
-    saved_id == id and any check_room(building, tried, tried_in) returned _ {
-      placement.fits(building, tried, tried_in)
-        and sites.was_expected(building, held, none, id)
-        and (tried.period, tried.condition) == (held, :sealed)
-        and any find_plan(_, asked) returned some(found) {
-          asked == id
-            and (tried.class_id, tried.bulk.units) == (found.class_id, found.order.to_come())
-            and any locations.named_by(_, _, location_id) returned named {
-              location_id == found.location_id and named == tried_in
-            }
-        }
+  // All that's still to come fits for the whole new stay.
+  claim before save_dates_and_hold_all(_, saved_id, saved_stay) {
+    saved_id == id and any find_plan(_, asked) returned some(found) {
+      asked == id
+        and found_room(found.class_id, found.order.to_come(), found.location_id, saved_stay, id)
     }
   }
 
   // The stay is the one that was asked for, and doesn't start in the past.
-  claim before save_dates(_, _, held) {
+  claim before save_dates_and_hold_all(_, _, saved_stay) {
     any database.now(_) returned now {
-      inputs.is_stay_asked_for(held, new.from, new.until, now) and held.from >= now
+      inputs.is_stay_asked_for(saved_stay, new.from, new.until, now) and saved_stay.from >= now
     }
   }
 
   // Only a waiting plan gets new dates, and the reply has those that were saved.
-  claim before save_dates(_, _, _) {
+  claim before save_dates_and_hold_all(_, _, _) {
     any find_plan(_, asked) returned some(found) { asked == id and found.status == :waiting }
   }
 
   claim if succeeds {
-    any save_dates(_, _, held) returned _ { (result.from, result.until) == (held.from, held.until) }
+    any save_dates_and_hold_all(_, _, saved_stay) returned _ {
+      (result.from, result.until) == (saved_stay.from, saved_stay.until)
+    }
   }
 
   plan = error.found(find_plan(edit tx, id))
   if plan.status != :waiting { fail error.not_found() }
 
   stay = inputs.planned_stay(new.from, new.until, database.now(edit tx))
-  load = Load {
-    class_id: plan.class_id,
-    condition: :sealed,
-    bulk: plan.order.outstanding(),
-    period: stay,
-  }
-
-  location = locations.named_by(edit tx, "location_id", plan.location_id)
-  check_room(sites.expected(edit tx, stay, without_plan: id), load, location)
-  save_dates(edit tx, id, stay)
+  check_room(edit tx, plan.need(), stay, own_id: id)
+  save_dates_and_hold_all(edit tx, id, stay)
   PlanView.of(Plan { ..plan, order: plan.order.held_in_full(), period: stay })
 }
 
-fn save_dates(edit tx: Tx, id: Int, stay: Period) {
+fn save_dates_and_hold_all(edit tx: Tx, id: Int, stay: Period) {
   tx.must_change("""
     update {access.plans()} set starts_at = {stay.from}, ends_at = {stay.until}, most_held = null
     where id = {id}
@@ -298,52 +310,39 @@ pub fn give_back(edit tx: Tx, id: Int, brought: Bulk) {
       asked == id
         and saved.delivered.units == found.order.delivered.units - brought.units
         and (saved.room_kept() == found.order.room_kept()
-          or any has_room(_, checked, wanted) returned true {
-            checked == found
-              and saved.room_kept() == wanted.units
-              and wanted.units == saved.to_come()
-          })
+          or (saved.room_kept() == saved.to_come() and any has_room(_, checked) returned true {
+            checked == Plan { ..found, order: checked.order }
+              and checked.order.to_come() == saved.to_come()
+          }))
     }
   }
 
   // It's only left short if room was looked for, and refused.
   claim before save_order(_, _, saved) {
     saved.room_kept() == saved.to_come()
-      or any has_room(_, _, wanted) returned false { wanted.units == saved.to_come() }
+      or any has_room(_, checked) returned false { checked.order.to_come() == saved.to_come() }
   }
 
-  plan = find_plan(edit tx, id) else panic("a delivery's plan is never deleted")
+  var plan = find_plan(edit tx, id) else panic("a delivery's plan is never deleted")
   if plan.has_ended_for_good() { return }
 
-  voided = plan.order.after_void(brought)
-  wanted = voided.outstanding()
-  holds_all = wanted.units == 0 or has_room(edit tx, plan, wanted)
-  save_order(edit tx, id, if holds_all { voided.held_in_full() } else { voided })
+  plan.order = plan.order.after_void(brought)
+  holds_all = plan.order.outstanding().units == 0 or has_room(edit tx, plan)
+  save_order(edit tx, id, if holds_all { plan.order.held_in_full() } else { plan.order })
 }
 
-// A new plan's check, for the rest of this one's stay. What it holds already is left out.
-fn has_room(edit tx: Tx, plan: Plan, wanted: Bulk) -> Bool {
+// Whether all that's outstanding fits for the rest of the plan's stay.
+fn has_room(edit tx: Tx, plan: Plan) -> Bool {
   claim if succeeds and result {
-    any placement.obstacles(building, tried, tried_in) returned _ {
-      placement.fits(building, tried, tried_in)
-        and sites.was_expected(building, tried.period, none, plan.id)
-        and (tried.class_id, tried.bulk) == (plan.class_id, wanted)
-        and tried.condition == :sealed
-        and (any database.now(_) returned now {
-          tried.period.from == max(plan.period.from, now)
-            and tried.period.until == plan.period.until
-        })
-        and any locations.named_by(_, _, id) returned named {
-          id == plan.location_id and named == tried_in
-        }
+    any obstacles(_, _, stay, _) returned _ {
+      found_room(plan.class_id, plan.order.to_come(), plan.location_id, stay, plan.id)
+        and stay.until == plan.period.until
+        and any database.now(_) returned now { stay.from == max(plan.period.from, now) }
     }
   }
 
   rest = plan.period.overlap(Period { from: database.now(edit tx) }) else return false
-  load = Load { class_id: plan.class_id, condition: :sealed, bulk: wanted, period: rest }
-  location = locations.named_by(edit tx, "location_id", plan.location_id)
-  others = sites.expected(edit tx, rest, without_plan: plan.id)
-  placement.obstacles(others, load, location).is_empty()
+  obstacles(edit tx, plan.need(), rest, own_id: plan.id).is_empty()
 }
 
 fn save_order(edit tx: Tx, id: Int, saved: Order) {
