@@ -30,13 +30,15 @@ pub fn add_routes(edit router: http.Router<Text>) {
   router.change("DELETE /plans/:id", cancel_plan)
 }
 
+// Only old rows are `closed_by_old_build`. That build ended a plan at its first delivery, and
+// didn't count what came, so no void can bring one back.
 type Status =
   | waiting
   | complete  // Nothing is outstanding, unless a delivery is voided.
   | canceled
-  | delivered  // It was ended for good, by a build that didn't count its deliveries.
+  | closed_by_old_build
 
-Status is Row
+Status is Row { closed_by_old_build as "delivered" }
 
 data Plan is Row {
   id: Int,
@@ -266,15 +268,16 @@ fn save_dates_and_hold_all(edit tx: Tx, id: Int, stay: Period) {
 
 // ## Deliveries that name a plan
 
-fn Plan.has_ended_for_good(self) -> Bool { @status is :canceled | :delivered }
+fn Plan.has_ended_for_good(self) -> Bool { @status is :canceled | :closed_by_old_build }
 
 // Unless the plan had ended for good, what it counts as delivered was changed by exactly this much.
 spec fn was_counted(id: Int, change: Int) -> Bool {
   any find_plan(_, asked) returned some(found) {
     asked == id
-      and (found.status is :canceled | :delivered or any save_order(_, saved_id, saved) returned _ {
-        saved_id == id and saved.delivered.units == found.order.delivered.units + change
-      })
+      and (found.status is :canceled | :closed_by_old_build
+        or any save_order(_, saved_id, saved) returned _ {
+          saved_id == id and saved.delivered.units == found.order.delivered.units + change
+        })
   }
 }
 
