@@ -6,7 +6,7 @@ import ./model {
   Apart, Booking, Cap, Day, Deed, Goods, Grouping, Happening, Kind, Level, Measured, Recount,
   Subject, clock,
 }
-import ./scenes { officer, parts_in, table_of, today_at }
+import ./scenes { deliver, keep_apart, officer, parts_in, table_of, today_at }
 
 type Play {
   rng: Rng,
@@ -25,8 +25,6 @@ pub table Work   | rule_changes: Int {
 pub fn play(seed: u64, staff: TestClient, work: Work = :without_groups) {
   expect scenes.new_location(scenes.building, "floor", "Upstairs") == model.upstairs
   expect scenes.new_location(model.upstairs, "room", "Attic") == model.attic
-  expect officer().post("/classes", `{"name":"Hardener","measure":"volume"}`).int_at("id")
-    == model.hardener
 
   var game = Play { rng: random.new(seed), staff }
   if work == :mostly_plans { game.make_room_scarce() }

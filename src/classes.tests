@@ -26,7 +26,7 @@ test "a class starts with a counting rule, and a later one can't be backdated" {
 }
 
 test "a counting rule that leaves out a percentage is refused, but a new class may leave any out" {
-  scenes.with_two_cabinets(ann => {
+  scenes.with_limited_cabinet(ann => {
     doubled = `{"class_id":1,"counting":{"open_percent":200,"waste_percent":100,"empty_percent":0}}`
     expect officer().post("/counting-rules", doubled).status() == 201
     _ = scenes.deliver(ann, 8, "5 l", scenes.solvent, scenes.cabinet_a)
@@ -42,7 +42,7 @@ test "a counting rule that leaves out a percentage is refused, but a new class m
 
     glue = `{"name":"Glue","measure":"mass","counting":{"open_percent":200}}`
     expect officer().post("/classes", glue).status() == 201
-    expect ann.get("/counting-rules").json_at("items.3.counting")
+    expect ann.get("/counting-rules").json_at("items.5.counting")
       == `{"open_percent":200,"waste_percent":100,"empty_percent":0}`
   })
 }

@@ -3,8 +3,8 @@ import keys
 import server/scenarios { TestClient }
 import server/test_db
 import ./scenes {
-  deliver, move_to, officer, plan_for, post_event, red_cabinet, solvent, spray_room, store,
-  table_of, today_at, with_workshop, yellow_cabinet,
+  cabinet_a, cabinet_b, deliver, move_to, officer, plan_for, post_event, solvent, spray_room, store,
+  table_of, today_at, with_workshop,
 }
 
 with scenarios
@@ -22,9 +22,9 @@ test "a move counts, though the last one went to a copy whose clock is ahead" {
   with_workshop(ann => {
     start_other_copy(2s)
     _ = deliver(ann, 1, "5 l", solvent, store)
-    expect move_to(ann.with_host("other"), [1], yellow_cabinet).status() == 201
-    expect move_to(ann, [1], red_cabinet).status() == 201
-    expect ann.get("/containers").int_at("items.0.location_id") == red_cabinet
+    expect move_to(ann.with_host("other"), [1], cabinet_a).status() == 201
+    expect move_to(ann, [1], cabinet_b).status() == 201
+    expect ann.get("/containers").int_at("items.0.location_id") == cabinet_b
   })
 }
 

@@ -3,7 +3,7 @@ import sql
 import server/scenarios
 import server/test_db
 import ./main
-import ./scenes { deliver, move_to, red_cabinet, skip, solvent, store, with_workshop }
+import ./scenes { cabinet_b, deliver, ground, move_to, skip, solvent, store, with_workshop }
 
 with scenarios
 with Keys, keys.KeyChecks = scenes.server_keys()
@@ -21,7 +21,7 @@ test "the database refuses a stay that overlaps another, however that is" {
   with_workshop(ann => {
     skip(8h)
     _ = deliver(ann, 1, "5 l", solvent, store, "10:00")
-    _ = move_to(ann, [1], red_cabinet, "12:00")
+    _ = move_to(ann, [1], cabinet_b, "12:00")
     for (from, until) in [("09:00", "10:01"), ("10:30", "11:00"), ("13:00", "14:00")] {
       expect add_stay(from, until).contains("stays_never_overlap")
     }
@@ -38,7 +38,7 @@ test "the database takes a stay exactly if it fits in a gap between the others" 
     skip(10h)
     _ = deliver(ann, 1, "5 l", solvent, store, "11:00")
     _ = scenes.post_event(ann, "/removals", [1], "13:00")
-    _ = move_to(ann, [1], red_cabinet, "15:00")
+    _ = move_to(ann, [1], cabinet_b, "15:00")
     _ = move_to(ann, [1], store, "17:00")
     for from in [10, 12, 13, 14, 16, 18] {
       for until in from + 1..=19 {
@@ -87,7 +87,8 @@ test "the database refuses to edit or delete a change to a rule" {
     expect refusal("delete from separation_change").contains("separation_change_is_kept")
     expect refusal("update counting_change set open_percent = 0")
       .contains("counting_change_is_final")
-    expect refusal("delete from counting_change where id = 3").contains("counting_change_is_kept")
+    expect refusal("delete from counting_change where starts_at > to_timestamp(0)")
+      .contains("counting_change_is_kept")
   })
 }
 

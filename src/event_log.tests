@@ -2,8 +2,8 @@ import keys
 import server/scenarios
 import server/test_db
 import ./scenes {
-  cabinet_a, cabinet_b, deliver, move_to, officer, post_event, red_cabinet, set_limit, solvent,
-  store, table_of, with_two_cabinets, with_workshop,
+  cabinet_a, cabinet_b, deliver, move_to, officer, post_event, set_limit, solvent, store, table_of,
+  with_limited_cabinet, with_workshop,
 }
 
 with scenarios
@@ -13,9 +13,9 @@ const mistake: Str = `{"reason":"wrong label scanned"}`
 
 test "an officer voids a move that never happened, and the log keeps it" {
   with_workshop(ann => {
-    set_limit(red_cabinet, solvent, "1 l")
+    set_limit(cabinet_b, solvent, "1 l")
     _ = deliver(ann, 2, "5 l", solvent, store)
-    path = "/events/{move_to(ann, [2], red_cabinet).int_at("event_id")}/void"
+    path = "/events/{move_to(ann, [2], cabinet_b).int_at("event_id")}/void"
     expect ann.post(path, mistake).status() == 403
     expect ann.get("/breaches").int_at("items.size") == 1
 
@@ -34,7 +34,7 @@ test "an officer voids a move that never happened, and the log keeps it" {
 test "a void delivery's containers never existed, even if they were moved" {
   with_workshop(ann => {
     id = deliver(ann, 1, "500 l", solvent, store).int_at("event_id")
-    _ = move_to(ann, [1], red_cabinet)
+    _ = move_to(ann, [1], cabinet_b)
     expect officer().post("/events/{id}/void", mistake).status() == 200
     expect ann.get("/peaks").int_at("items.size") == 0
     expect move_to(ann, [1], store).text_at("field") == "container_ids"
@@ -42,7 +42,7 @@ test "a void delivery's containers never existed, even if they were moved" {
 }
 
 test "voiding a delivery names the other records that it undoes" {
-  with_two_cabinets(ann => {
+  with_limited_cabinet(ann => {
     set_limit(cabinet_b, solvent, "20 l")
     for count in [9, 1] { _ = deliver(ann, count, "5 l", solvent, cabinet_a) }
     _ = move_to(ann, [1, 2, 3, 4, 5, 6, 7, 8, 10], cabinet_b)
@@ -60,7 +60,7 @@ test "voiding a delivery names the other records that it undoes" {
 }
 
 test "a void needs a reason of up to 1,000 characters, and what it undid can be voided too" {
-  with_two_cabinets(ann => {
+  with_limited_cabinet(ann => {
     _ = deliver(ann, 1, "5 l", solvent, cabinet_a)
     _ = move_to(ann, [1], cabinet_b)
     for reason in ["", "é".repeat(1_001)] {
@@ -78,7 +78,7 @@ test "a void needs a reason of up to 1,000 characters, and what it undid can be 
 }
 
 test "voiding a delivery shows its plan, and a retry gets the same reply" {
-  with_two_cabinets(ann => {
+  with_limited_cabinet(ann => {
     cans = scenes.delivery(8, "5 l", solvent, cabinet_a)
     id = ann.post("/plans", cans.finish()).int_at("id")
     _ = ann.post("/deliveries", cans.put("plan_id", id).finish())
@@ -102,7 +102,7 @@ fn saved_history() -> List<List<Text?>> {
 test "only an officer voids an event, whatever it is and whoever recorded it" {
   with_workshop(ann => {
     _ = deliver(ann, 1, "5 l", solvent, store)
-    _ = move_to(ann, [1], red_cabinet)
+    _ = move_to(ann, [1], cabinet_b)
     for path in ["/openings", "/empties", "/waste", "/removals"] { _ = post_event(ann, path, [1]) }
 
     (bo, deputy) = (scenes.new_staff("bo"), scenes.new_account("cy", "officer"))

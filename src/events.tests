@@ -3,9 +3,9 @@ import sim { FaultKind }
 import tasks
 import server/scenarios { becomes_true }
 import ./scenes {
-  aerosol, deliver, delivery, ground, keep_apart, move_to, post_event, red_cabinet, set_limit, shop,
-  skip, solvent, spray_room, store, table_of, today_at, with_two_rooms, with_workshop,
-  yellow_cabinet,
+  aerosol, cabinet_a, cabinet_b, deliver, delivery, ground, keep_apart, move_to, post_event,
+  set_limit, skip, solvent, spray_room, store, table_of, today_at, with_limited_rooms,
+  with_workshop,
 }
 
 with scenarios
@@ -14,10 +14,10 @@ with Keys, keys.KeyChecks = scenes.server_keys()
 test "a delivery brings in sealed containers, each with a number" {
   with_workshop(ann => {
     expect deliver(ann, 2, "5 l", solvent, store).json_at("container_ids") == "[1,2]"
-    expect deliver(ann, 1, "12 oz", aerosol, yellow_cabinet).status() == 201
+    expect deliver(ann, 1, "12 oz", aerosol, cabinet_a).status() == 201
     expect ann.get("/containers?location_id={store}").int_at("items.size") == 2
     expect ann.get("/containers?class_id={aerosol}").json_at("items.0")
-      == `{"id":3,"product":"Thinner","class_id":2,"size":"12 oz","location_id":4,"condition":"sealed"}`
+      == `{"id":3,"product":"Thinner","class_id":4,"size":"12 oz","location_id":4,"condition":"sealed"}`
   })
 }
 
@@ -49,11 +49,10 @@ test "a retry doesn't deliver twice, even if a reply is lost" {
 test "a container is moved, opened, emptied, filled with waste and taken away" {
   with_workshop(ann => {
     _ = deliver(ann, 1, "5 l", solvent, store)
-    expect move_to(ann, [1], red_cabinet).status() == 201
+    expect move_to(ann, [1], cabinet_b).status() == 201
     for (path, condition) in [("/openings", "open"), ("/empties", "empty"), ("/waste", "waste")] {
       expect post_event(ann, path, [1]).status() == 201
-      expect ann.get("/containers?condition={condition}").int_at("items.0.location_id")
-        == red_cabinet
+      expect ann.get("/containers?condition={condition}").int_at("items.0.location_id") == cabinet_b
     }
 
     expect post_event(ann, "/removals", [1]).status() == 201
@@ -65,42 +64,43 @@ test "a container is moved, opened, emptied, filled with waste and taken away" {
 }
 
 test "a removed can that's opened stays off site, and is open when a move brings it back" {
-  with_workshop(ann => {
-    _ = deliver(ann, 1, "5 l", solvent, yellow_cabinet)
+  scenes.with_limited_cabinet(ann => {
+    _ = deliver(ann, 1, "5 l", solvent, cabinet_a)
     _ = post_event(ann, "/removals", [1])
     opened_at = post_event(ann, "/openings", [1]).text_at("at")
     expect ann.get("/containers").int_at("items.size") == 0
 
-    _ = move_to(ann, [1], red_cabinet)
+    _ = move_to(ann, [1], cabinet_b)
     expect table_of(ann.get("/containers"), "items", "location_id condition")
-      == ["{red_cabinet} open"]
+      == ["{cabinet_b} open"]
     expect table_of(ann.get("/events?from={opened_at}"), "items", "id") == ["3", "4"]
   })
 }
 
 test "a can that's scanned twice is moved once, and unknown ones are named" {
-  with_two_rooms(ann => {
+  with_limited_rooms(ann => {
     _ = deliver(ann, 2, "5 l", solvent, store)
-    moved = ann.post("/moves?source=scanner", `{"container_ids":[1,2,1],"location_id":4}`)
+    moved = ann.post("/moves?source=scanner", `{"container_ids":[1,2,1],"location_id":6}`)
     expect moved.status() == 201 and moved.json_at("container_ids") == "[1,2]"
     expect ann.get("/events").json_at("items.1.container_ids") == "[1,2]"
-    expect table_of(ann.get("/totals"), "items", "location_id amount").has("{shop} 10 l")
+    expect table_of(ann.get("/totals"), "items", "location_id amount").has("{spray_room} 10 l")
 
     refused = move_to(ann, [1, 998, 999], store)
     expect refused.status() == 400 and refused.text_at("field") == "container_ids"
     expect refused.text_at("error") == "container_ids: has unknown containers: 998, 999"
-    expect table_of(ann.get("/containers"), "items", "location_id") == ["{shop}", "{shop}"]
+    expect table_of(ann.get("/containers"), "items", "location_id")
+      == ["{spray_room}", "{spray_room}"]
   })
 }
 
 test "a record has up to 1,000 ids as they're sent, and its error can name them all" {
-  with_two_rooms(ann => {
+  with_limited_rooms(ann => {
     _ = deliver(ann, 1, "5 l", solvent, store)
-    expect move_to(ann, List.filled(1_001, 1), shop).text_at("field") == "container_ids"
-    expect move_to(ann, List.filled(1_000, 1), shop).json_at("container_ids") == "[1]"
+    expect move_to(ann, List.filled(1_001, 1), spray_room).text_at("field") == "container_ids"
+    expect move_to(ann, List.filled(1_000, 1), spray_room).json_at("container_ids") == "[1]"
 
     unknown = List.filled_by(1_000, index => Int.min_value() + index)
-    expect move_to(ann, unknown, shop)
+    expect move_to(ann, unknown, spray_room)
       .text_at("error")
       .ends_with(unknown.map(id => "{id}").join(", "))
   })
@@ -110,9 +110,9 @@ test "a move that's entered late doesn't undo a later one" {
   with_workshop(ann => {
     skip(8h)
     _ = deliver(ann, 1, "5 l", solvent, store, "10:00")
-    _ = move_to(ann, [1], red_cabinet, "12:00")
-    expect move_to(ann, [1], yellow_cabinet, "11:00").status() == 201
-    expect ann.get("/containers").int_at("items.0.location_id") == red_cabinet
+    _ = move_to(ann, [1], cabinet_b, "12:00")
+    expect move_to(ann, [1], cabinet_a, "11:00").status() == 201
+    expect ann.get("/containers").int_at("items.0.location_id") == cabinet_b
     expect ann.get("/containers/1/events").text_at("items.1.at") == today_at("11:00")
   })
 }
@@ -120,21 +120,21 @@ test "a move that's entered late doesn't undo a later one" {
 test "a move from a clock that's a little fast is recorded as happening now" {
   with_workshop(ann => {
     _ = deliver(ann, 1, "5 l", solvent, store)
-    expect move_to(ann, [1], red_cabinet, "09:04").text_at("at") < today_at("09:01")
+    expect move_to(ann, [1], cabinet_b, "09:04").text_at("at") < today_at("09:01")
   })
 }
 
 test "a move from a clock that's over five minutes fast is refused, and told what to do" {
   with_workshop(ann => {
     _ = deliver(ann, 1, "5 l", solvent, store)
-    refused = move_to(ann, [1], red_cabinet, "09:06")
+    refused = move_to(ann, [1], cabinet_b, "09:06")
     expect refused.status() == 400 and refused.text_at("field") == "at"
     expect refused.text_at("error").ends_with("leave out `at` to record it as of now")
   })
 }
 
 test "a removal with the wrong year is refused, and its breach stays" {
-  with_two_rooms(ann => {
+  with_limited_rooms(ann => {
     delivered_at = deliver(ann, 2, "30 l", solvent, store).text_at("at")
     early = ann.post("/removals", `{"container_ids":[1,2],"at":"2026-03-01T09:00:00Z"}`)
     expect table_of(ann.get("/breaches"), "items", "location_id rule.peak until")
@@ -153,7 +153,7 @@ test "a removal with the wrong year is refused, and its breach stays" {
 }
 
 test "an emptying, an opening or a waste entry with the wrong year is refused too" {
-  with_two_rooms(ann => {
+  with_limited_rooms(ann => {
     delivered_at = deliver(ann, 2, "30 l", solvent, store).text_at("at")
     for path in ["/empties", "/openings", "/waste"] {
       early = ann.post(path, `{"container_ids":[1,2],"at":"2026-03-01T09:00:00Z"}`)
@@ -192,13 +192,13 @@ test "when people handle one container at once, nothing that they record is lost
       if i == 0 {
         post_event(ann, "/openings", [1]).status()
       } else {
-        move_to(ann, [1], red_cabinet).status()
+        move_to(ann, [1], cabinet_b).status()
       }
     })
 
     expect statuses.all(status => status == 201)
     expect ann.get("/containers/1/events").int_at("items.size") == 5
-    expect ann.get("/containers?condition=open").int_at("items.0.location_id") == red_cabinet
+    expect ann.get("/containers?condition=open").int_at("items.0.location_id") == cabinet_b
   })
 }
 
@@ -208,7 +208,7 @@ test "when people bring back a removed container at once, every move is recorded
     skip(8h)
     _ = deliver(ann, 1, "5 l", solvent, store, "10:00")
     _ = post_event(ann, "/removals", [1], "11:00")
-    places = [red_cabinet, yellow_cabinet, spray_room]
+    places = [cabinet_b, cabinet_a, spray_room]
     statuses = simulate(
       only: [],
       () => tasks.map_index(3, i => move_to(ann, [1], places[i], "{12 + i}:00").status()),
@@ -226,44 +226,44 @@ test "when people bring back a removed container at once, every move is recorded
 test "a move that breaks every rule is recorded, and its reply says which" {
   with_workshop(ann => {
     keep_apart("cabinet")
-    for location in [red_cabinet, store, ground] { set_limit(location, solvent, "5 l") }
-    expect deliver(ann, 1, "400 g", aerosol, red_cabinet).int_at("breaches.size") == 0
+    for location in [cabinet_b, store, ground] { set_limit(location, solvent, "5 l") }
+    expect deliver(ann, 1, "400 g", aerosol, cabinet_b).int_at("breaches.size") == 0
     expect table_of(deliver(ann, 1, "20 l", solvent, spray_room), "breaches", "location_id")
       == ["{ground}"]
 
-    moved = move_to(ann, [2], red_cabinet)
+    moved = move_to(ann, [2], cabinet_b)
     expect moved.status() == 201
     expect table_of(moved, "breaches", "location_id rule.kind until") == [
       "{ground} limit null",
       "{store} limit null",
-      "{red_cabinet} limit null",
-      "{red_cabinet} separation null",
+      "{cabinet_b} limit null",
+      "{cabinet_b} separation null",
     ]
-    expect ann.get("/containers?location_id={red_cabinet}").int_at("items.size") == 2
+    expect ann.get("/containers?location_id={cabinet_b}").int_at("items.size") == 2
   })
 }
 
 test "a late entry's reply shows the breach that it brings to light" {
   with_workshop(ann => {
-    set_limit(yellow_cabinet, solvent, "1 l")
+    set_limit(cabinet_a, solvent, "1 l")
     skip(8h)
     _ = deliver(ann, 1, "5 l", solvent, store, "10:00")
-    _ = move_to(ann, [1], red_cabinet, "12:00")
-    expect table_of(move_to(ann, [1], yellow_cabinet, "11:00"), "breaches", "seconds") == ["3600"]
+    _ = move_to(ann, [1], cabinet_b, "12:00")
+    expect table_of(move_to(ann, [1], cabinet_a, "11:00"), "breaches", "seconds") == ["3600"]
   })
 }
 
 // A simulation only tries about 150 faults, so the tests below share the kinds between them.
 fn expect_one_move_despite(only: [FaultKind] = FaultKind.all, except: [FaultKind] = []) {
   with_workshop(ann => {
-    set_limit(red_cabinet, solvent, "1 l")
+    set_limit(cabinet_b, solvent, "1 l")
     _ = deliver(ann, 1, "5 l", solvent, store)
     retrying = ann.with_header("idempotency-key", "k")
-    _ = simulate(only: only, except: except, () => move_to(retrying, [1], red_cabinet))
-    expect becomes_true(1m, () => move_to(retrying, [1], red_cabinet).end is :status(201))
+    _ = simulate(only: only, except: except, () => move_to(retrying, [1], cabinet_b))
+    expect becomes_true(1m, () => move_to(retrying, [1], cabinet_b).end is :status(201))
     expect table_of(ann.get("/containers/1/events"), "items", "action") == ["delivered", "moved"]
-    expect ann.get("/containers").int_at("items.0.location_id") == red_cabinet
-    expect table_of(ann.get("/breaches"), "items", "location_id rule.peak") == ["{red_cabinet} 5 l"]
+    expect ann.get("/containers").int_at("items.0.location_id") == cabinet_b
+    expect table_of(ann.get("/breaches"), "items", "location_id rule.peak") == ["{cabinet_b} 5 l"]
   })
 }
 

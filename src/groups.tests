@@ -2,18 +2,13 @@ import keys
 import tasks
 import server/scenarios { Reply, TestClient }
 import ./scenes {
-  building, deliver, delivery, ground, new_location, officer, post_group, store, table_of,
+  aerosol, building, cabinet_a, cabinet_b, deliver, delivery, ground, new_class, officer, paint,
+  post_group, solvent, store, table_of, varnish, with_store,
 }
 
 with scenarios
 with Keys, keys.KeyChecks = scenes.server_keys()
 
-const cabinet_a = 4
-const cabinet_b = 5
-const solvent = 1
-const paint = 2
-const varnish = 3
-const aerosol = 4
 const flammables = 1
 
 fn set_flammables(class_ids: [Int], from: Str? = none) -> Reply {
@@ -31,25 +26,14 @@ fn limit_group(
   officer().post("/limits", body.put("scope", scope).put("max", most).finish())
 }
 
-fn new_class(name: Str, measure: Str) -> Int {
-  body = json.object().put("name", name).put("measure", measure)
-  officer().post("/classes", body.finish()).int_at("id")
-}
-
 // Runs a scene in a store with two cabinets, just after 09:00 on 8 March. Flammables are solvent
 // and paint, and have been limited to 50 l in each cabinet for a week.
 fn with_flammables(scene: fn(TestClient)) {
-  scenes.with_server(() => {
-    expect new_location(building, "floor", "Ground") == ground
-    expect new_location(ground, "room", "Store") == store
-    expect ["A", "B"].map(name => new_location(store, "cabinet", name)) == [cabinet_a, cabinet_b]
-    expect ["Solvent", "Paint", "Varnish"].map(name => new_class(name, "volume"))
-      == [solvent, paint, varnish]
-    expect new_class("Aerosol", "mass") == aerosol
+  with_store(ann => {
     expect post_group("Flammables", [solvent, paint]).body == `{"id":1}`
     for cabinet in [cabinet_a, cabinet_b] { expect limit_group(cabinet, "50 l").status() == 201 }
     scenes.skip(24h * 7)
-    scene(scenes.new_staff("ann"))
+    scene(ann)
   })
 }
 

@@ -1,6 +1,6 @@
 import keys
 import server/scenarios
-import ./scenes { new_location, building, officer, post_location, with_server }
+import ./scenes { building, new_location, officer, post_location, with_server }
 
 with scenarios
 with Keys, keys.KeyChecks = scenes.server_keys()

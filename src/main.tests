@@ -7,7 +7,7 @@ import server/test_db
 import ./busy_day
 import ./scenes {
   deliver, keep_apart, move_to, new_location, new_staff, officer, plan_for, post_event, set_limit,
-  skip, solvent, spray_room, store, table_of, today_at, with_server, with_workshop,
+  solvent, spray_room, store, today_at, with_server, with_workshop,
 }
 
 with scenarios

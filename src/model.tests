@@ -1,25 +1,15 @@
 // A slow, plain version of one day in the workshop, in whole hours. It uses nothing of the
 // server's, and gives its answers as lines of text, to compare with a reply's.
-import ./scenes { building, ground, red_cabinet, spray_room, store, yellow_cabinet }
+import ./scenes { building, cabinet_a, cabinet_b, deliver, ground, spray_room, store }
 
-// The workshop gets a second floor, with one room, and a third class.
+// The workshop gets a second floor, with one room.
 pub const upstairs = 7
 pub const attic = 8
-pub const hardener = 3
 
-pub const places = [
-  building,
-  ground,
-  store,
-  yellow_cabinet,
-  red_cabinet,
-  spray_room,
-  upstairs,
-  attic,
-]
+pub const places = [building, ground, store, cabinet_a, cabinet_b, spray_room, upstairs, attic]
 
-pub const storage = [store, yellow_cabinet, red_cabinet, spray_room, attic]
-pub const classes = [scenes.solvent, scenes.aerosol, hardener]
+pub const storage = [store, cabinet_a, cabinet_b, spray_room, attic]
+pub const classes = [scenes.solvent, scenes.paint, scenes.aerosol]
 
 // Nothing happens before the first hour, and nothing changes from the hour before `no_end` on.
 pub const first_hour = 6
@@ -259,7 +249,7 @@ fn Day.faults(self, stock: [Placed], hour: Int) -> List<Fault> {
     }
 
     for class in classes {
-      for other in class + 1..=hardener {
+      for other in classes.filter(each => each > class) {
         if @is_mixed(stock, place, class, other, hour) {
           found.push(Fault { place, rule: "{place} {class} {other}" })
         }

@@ -2,9 +2,9 @@ import keys
 import tasks
 import server/scenarios { Reply, TestClient }
 import ./scenes {
-  aerosol, cabinet_a, cabinet_b, deliver, delivery, ground, keep_apart, plan_for, red_cabinet,
-  set_limit, shop, skip, solvent, spray_room, store, table_of, today_at, with_two_cabinets,
-  with_two_rooms, with_workshop, yellow_cabinet,
+  aerosol, cabinet_a, cabinet_b, deliver, delivery, ground, keep_apart, plan_for, set_limit, skip,
+  solvent, spray_room, store, table_of, today_at, with_limited_cabinet, with_limited_rooms,
+  with_workshop,
 }
 
 with scenarios
@@ -13,11 +13,11 @@ with Keys, keys.KeyChecks = scenes.server_keys()
 test "a plan holds its room for its stay, until it's canceled" {
   with_workshop(ann => {
     set_limit(store, solvent, "10 l")
-    id = plan_for(ann, "10 l", solvent, red_cabinet, "12:00", "14:00").int_at("id")
+    id = plan_for(ann, "10 l", solvent, cabinet_b, "12:00", "14:00").int_at("id")
     expect plan_for(ann, "1 l", solvent, store, "10:00", "16:00").text_at("code") == "no_room"
     expect table_of(ann.get("/suggestions?class_id=1&size=1l"), "suggested", "name")
       == ["Spray room"]
-    expect plan_for(ann, "9 l", solvent, red_cabinet, "14:00", "15:00").status() == 201
+    expect plan_for(ann, "9 l", solvent, cabinet_b, "14:00", "15:00").status() == 201
     expect ann.get("/totals").text_at("items.0.amount") == "0 l"
 
     expect ann.delete("/plans/{id}").status() == 204 and ann.delete("/plans/{id}").status() == 404
@@ -33,7 +33,7 @@ test "a plan holds its room for its stay, until it's canceled" {
 test "when plans in different places race for a floor's last room, one gets it" {
   with_workshop(ann => {
     set_limit(ground, solvent, "10 l")
-    places = [store, red_cabinet, yellow_cabinet, spray_room]
+    places = [store, cabinet_b, cabinet_a, spray_room]
     statuses =
       tasks.map_index(4, i => plan_for(ann, "6 l", solvent, places[i], "12:00", "14:00").status())
     expect statuses.sorted() == [201, 409, 409, 409]
@@ -44,8 +44,7 @@ test "when classes that must be apart race for a cabinet, one gets it" {
   with_workshop(ann => {
     keep_apart("cabinet")
     statuses = tasks.map_index(2, i => {
-      plan_for(ann, ["1 l", "1 kg"][i], [solvent, aerosol][i], red_cabinet, "12:00", "14:00")
-        .status()
+      plan_for(ann, ["1 l", "1 kg"][i], [solvent, aerosol][i], cabinet_b, "12:00", "14:00").status()
     })
 
     expect statuses.sorted() == [201, 409]
@@ -122,7 +121,7 @@ fn listed_amounts(by: TestClient) -> List<Text> {
 }
 
 test "a plan holds room for exactly what hasn't come yet" {
-  with_two_rooms(ann => {
+  with_limited_rooms(ann => {
     id = plan_cans(ann, 10).int_at("id")
     _ = deliver_for(ann, id, 4, "5 l", store)
     another = plan_cans(ann, 1)
@@ -140,11 +139,11 @@ test "a plan holds room for exactly what hasn't come yet" {
 }
 
 test "canceling a plan frees the rest, and no delivery or void brings it back" {
-  with_two_rooms(ann => {
+  with_limited_rooms(ann => {
     id = plan_cans(ann, 10).int_at("id")
     first = deliver_for(ann, id, 4, "5 l", store)
     expect ann.delete("/plans/{id}").status() == 204
-    for (size, rooms) in [("30l", "Store Shop"), ("30.000001l", "Shop")] {
+    for (size, rooms) in [("30l", "Store A B Spray room"), ("30.000001l", "Spray room")] {
       expect table_of(ann.get("/suggestions?class_id=1&size={size}"), "suggested", "name").join(" ")
         == rooms
     }
@@ -158,16 +157,16 @@ test "canceling a plan frees the rest, and no delivery or void brings it back" {
 
 test "voiding the delivery that completed a plan brings back what was planned, and no more" {
   count = each(10, 12)
-  with_two_rooms(ann => {
+  with_limited_rooms(ann => {
     void(deliver_for(ann, plan_cans(ann, 10).int_at("id"), count, "5 l", store))
     expect still_to_come(ann) == ["50 l"]
   })
 }
 
 test "a void doesn't give a plan room that has been promised to another" {
-  with_two_rooms(ann => {
+  with_limited_rooms(ann => {
     id = plan_cans(ann, 10).int_at("id")
-    first = deliver_for(ann, id, 4, "5 l", shop)
+    first = deliver_for(ann, id, 4, "5 l", spray_room)
     other = plan_cans(ann, 4).int_at("id")
     void(first)
     expect listed_amounts(ann) == ["50 l, 30 l held", "20 l, 20 l held"]
@@ -175,7 +174,7 @@ test "a void doesn't give a plan room that has been promised to another" {
 
     // Room that comes free isn't held until another void asks for it.
     expect ann.delete("/plans/{other}").status() == 204
-    second = deliver_for(ann, id, 1, "5 l", shop)
+    second = deliver_for(ann, id, 1, "5 l", spray_room)
     expect listed_amounts(ann) == ["45 l, 30 l held"]
     void(second)
     expect listed_amounts(ann) == ["50 l, 50 l held"]
@@ -183,7 +182,7 @@ test "a void doesn't give a plan room that has been promised to another" {
 }
 
 test "what came on top of a complete plan counts against it, until that's voided too" {
-  with_two_rooms(ann => {
+  with_limited_rooms(ann => {
     id = plan_cans(ann, 10).int_at("id")
     whole = deliver_for(ann, id, 10, "5 l", store)
     _ = deliver_for(ann, id, 1, "5 l", store)
@@ -205,9 +204,9 @@ test "a void checks its plan for the rest of its stay, and for no other time" {
     (5h, 16, "50 l, 50 l held"),
     (8h, 20, ""),
   )
-  with_two_rooms(ann => {
+  with_limited_rooms(ann => {
     id = plan_for(ann, "50 l", solvent, store, "12:00", "16:00").int_at("id")
-    whole = deliver_for(ann, id, 10, "5 l", shop)
+    whole = deliver_for(ann, id, 10, "5 l", spray_room)
     set_limit(store, solvent, "49 l", from: "{no_room}:00")
     set_limit(store, solvent, "50 l", from: "{no_room + 1}:00")
     skip(wait)
@@ -217,7 +216,7 @@ test "a void checks its plan for the rest of its stay, and for no other time" {
 }
 
 test "parts of a delivery that are entered at once all count against their plan" {
-  with_two_rooms(ann => {
+  with_limited_rooms(ann => {
     id = plan_cans(ann, 10).int_at("id")
     _ = tasks.map_index(4, _ => deliver_for(ann, id, 2, "5 l", store))
     expect still_to_come(ann) == ["10 l"]
@@ -225,8 +224,8 @@ test "parts of a delivery that are entered at once all count against their plan"
 }
 
 test "when a void and a new plan race for the same room, one gets it" {
-  with_two_rooms(ann => {
-    first = deliver_for(ann, plan_cans(ann, 10).int_at("id"), 4, "5 l", shop)
+  with_limited_rooms(ann => {
+    first = deliver_for(ann, plan_cans(ann, 10).int_at("id"), 4, "5 l", spray_room)
     (_, status) =
       simulate(only: [], () => tasks.all(() => void(first), () => plan_cans(ann, 4).status()))
     expect (status, listed_amounts(ann).join("; ")) is (201, "50 l, 30 l held; 20 l, 20 l held")
@@ -254,7 +253,7 @@ fn ask_for_room(by: TestClient, size: Str, stay: Str) -> Reply {
 }
 
 test "new dates free a plan's old stay, and hold its new one" {
-  with_two_cabinets(ann => {
+  with_limited_cabinet(ann => {
     id = plan_40_liters(day(1), day(10))
     before = ann.get("/plans").json_at("items.0")
     changed = give_dates(ann, id, day(3), day(12))
@@ -277,7 +276,7 @@ test "new dates free a plan's old stay, and hold its new one" {
 }
 
 test "a new stay starts now and has no end, unless it says otherwise" {
-  with_two_cabinets(ann => {
+  with_limited_cabinet(ann => {
     id = plan_40_liters(day(5), day(10))
     skip(1h)
     changed = ann.post("/plans/{id}/dates", `{}`)
@@ -289,7 +288,7 @@ test "a new stay starts now and has no end, unless it says otherwise" {
 }
 
 test "a plan with new dates keeps its deliveries, and gets no more dates once it's complete" {
-  with_two_cabinets(ann => {
+  with_limited_cabinet(ann => {
     id = plan_40_liters(day(1))
     first = deliver_for(ann, id, 3, "5 l", cabinet_a)
     changed = give_dates(ann, id, day(4))
@@ -304,7 +303,7 @@ test "a plan with new dates keeps its deliveries, and gets no more dates once it
 }
 
 test "a plan whose stay ran out comes back with new dates" {
-  with_two_cabinets(ann => {
+  with_limited_cabinet(ann => {
     id = plan_40_liters(none, "{Clock.now() + 2s}")
     skip(3s)
     expect still_to_come(ann).is_empty()
@@ -314,7 +313,7 @@ test "a plan whose stay ran out comes back with new dates" {
 }
 
 test "a plan whose stay ran out can be canceled, and then gets no new dates" {
-  with_two_cabinets(ann => {
+  with_limited_cabinet(ann => {
     id = plan_40_liters(none, "{Clock.now() + 2s}")
     skip(3s)
     expect still_to_come(ann).is_empty()
@@ -324,7 +323,7 @@ test "a plan whose stay ran out can be canceled, and then gets no new dates" {
 }
 
 test "new dates that are refused leave the plan as it was" {
-  with_two_cabinets(ann => {
+  with_limited_cabinet(ann => {
     id = plan_40_liters(day(1), day(10))
     before = ann.get("/plans").body
     backdated = give_dates(ann, id, "2027-02-28T09:00:00Z")
@@ -343,7 +342,7 @@ test "new dates that are refused leave the plan as it was" {
 }
 
 test "a new plan and new dates are refused in the same words, however far off the clash is" {
-  with_two_cabinets(ann => {
+  with_limited_cabinet(ann => {
     id = plan_40_liters(day(1), day(2))
     limit = `{"location_id":3,"class_id":1,"max":"30 l","from":"2100-01-01T00:00:00Z"}`
     expect scenes.officer().post("/limits", limit).status() == 201
@@ -358,7 +357,7 @@ test "a new plan and new dates are refused in the same words, however far off th
 }
 
 test "a plan is refused for its size, then its location, then its dates, and last for want of room" {
-  with_two_cabinets(ann => {
+  with_limited_cabinet(ann => {
     yesterday = "2027-02-28T09:00:00Z"
     for (size, location_id, field) in [
       ("60 kg", ground, "size"),
@@ -376,7 +375,7 @@ test "a plan is refused for its size, then its location, then its dates, and las
 }
 
 test "new dates that are sent again get their first reply, and don't undo later ones" {
-  with_two_cabinets(ann => {
+  with_limited_cabinet(ann => {
     id = plan_40_liters(day(1))
     retrying = ann.with_header("idempotency-key", "first")
     first = give_dates(retrying, id, day(3))
@@ -388,7 +387,7 @@ test "new dates that are sent again get their first reply, and don't undo later 
 }
 
 test "new dates can't take room that has been promised to another plan" {
-  with_two_cabinets(ann => {
+  with_limited_cabinet(ann => {
     id = plan_40_liters(day(1), day(5))
     later = plan_40_liters(day(10), day(12))
     before = ann.get("/plans").body
@@ -408,7 +407,7 @@ test "new dates can't take room that has been promised to another plan" {
 }
 
 test "a plan that ran out needs room again, including for what was voided meanwhile" {
-  with_two_cabinets(ann => {
+  with_limited_cabinet(ann => {
     id = plan_40_liters(none, today_at("10:00"))
     first = deliver_for(ann, id, 3, "5 l", cabinet_a)
     skip(2h)
@@ -421,7 +420,7 @@ test "a plan that ran out needs room again, including for what was voided meanwh
 }
 
 test "a plan that has lost its room can only be shortened to dates that avoid the clash" {
-  with_two_cabinets(ann => {
+  with_limited_cabinet(ann => {
     id = plan_40_liters(today_at("10:00"))
     set_limit(ground, solvent, "39 l", from: "15:00")
     expect give_dates(ann, id, today_at("10:00"), today_at("16:00")).status() == 409
@@ -431,7 +430,7 @@ test "a plan that has lost its room can only be shortened to dates that avoid th
 }
 
 test "when new dates and a new plan race for the same room, one gets it" {
-  with_two_cabinets(ann => {
+  with_limited_cabinet(ann => {
     ids = [plan_40_liters(day(1), day(2)), plan_40_liters(day(2), day(3))]
     new_plan = delivery(8, "5 l", solvent, cabinet_a).put("from", day(5)).finish()
     statuses = tasks.map_index(3, i => {
@@ -445,7 +444,7 @@ test "when new dates and a new plan race for the same room, one gets it" {
 }
 
 test "when a plan's new dates race its void, it doesn't outgrow their room" {
-  with_two_cabinets(ann => {
+  with_limited_cabinet(ann => {
     id = plan_40_liters(day(1), day(2))
     _ = plan_40_liters(day(5))
     first = deliver_for(ann, id, 6, "5 l", store)
@@ -467,7 +466,7 @@ fn is_a_suggested(by: TestClient, size: Str) -> Bool {
 
 test "a late delivery that's voided doesn't count against its plan" {
   is_entered_again = each(true, false)
-  with_two_cabinets(ann => {
+  with_limited_cabinet(ann => {
     id = plan_40_liters(none, "{Clock.now() + 2s}")
     skip(3s)
     expect reply_to_void(deliver_for(ann, id, 4, "5 l", cabinet_b)).json_at("plan") == "null"
@@ -479,7 +478,7 @@ test "a late delivery that's voided doesn't count against its plan" {
 
 test "a plan that a void found no room for is listed, and can be given dates or canceled" {
   is_canceled = each(false, true)
-  with_two_cabinets(ann => {
+  with_limited_cabinet(ann => {
     id = plan_40_liters(day(1))
     whole = deliver_for(ann, id, 8, "5 l", cabinet_a)
     set_limit(scenes.building, scenes.paint, "10 l")
@@ -500,7 +499,7 @@ test "a plan that a void found no room for is listed, and can be given dates or 
 }
 
 test "the forecast counts what a plan couldn't hold, and deliveries use that up first" {
-  with_two_cabinets(ann => {
+  with_limited_cabinet(ann => {
     id = plan_40_liters(day(1))
     first = deliver_for(ann, id, 4, "5 l", cabinet_b)
     second_plan = delivery(6, "5 l", solvent, cabinet_a).put("from", day(1))
@@ -525,7 +524,7 @@ test "the forecast counts what a plan couldn't hold, and deliveries use that up 
 
 test "two voids give a plan everything back, in either order" {
   first = each(0, 1)
-  with_two_cabinets(ann => {
+  with_limited_cabinet(ann => {
     id = plan_40_liters(day(1))
     parts = [8, 4].map(count => deliver_for(ann, id, count, "5 l", cabinet_b))
     other = plan_40_liters(day(1))
@@ -541,7 +540,7 @@ test "two voids give a plan everything back, in either order" {
 }
 
 test "a plan that holds nothing keeps no other class out, but the forecast shows them together" {
-  with_two_cabinets(ann => {
+  with_limited_cabinet(ann => {
     apart = `{"class_id":1,"other_class_id":2,"level":"cabinet"}`
     expect scenes.officer().post("/separations", apart).status() == 201
     whole = deliver_for(ann, plan_40_liters(day(1)), 8, "5 l", cabinet_b)
@@ -556,7 +555,7 @@ test "a plan that holds nothing keeps no other class out, but the forecast shows
 }
 
 test "a plan that goes by mass is left short by exactly what a void found no room for" {
-  with_workshop(ann => {
+  with_limited_cabinet(ann => {
     set_limit(cabinet_a, aerosol, "3 lb")
     id = ann.post("/plans", delivery(4, "12 oz", aerosol, cabinet_a).finish()).int_at("id")
     first =

@@ -1,12 +1,12 @@
 import keys
 import server/scenarios
-import ./scenes { deliver, officer, shop, solvent, store, table_of, with_two_rooms }
+import ./scenes { deliver, solvent, store, table_of, with_limited_rooms }
 
 with scenarios
 with Keys, keys.KeyChecks = scenes.server_keys()
 
 test "a misspelled query field is refused, and not taken for one that's left out" {
-  with_two_rooms(ann => {
+  with_limited_rooms(ann => {
     for (path, field) in [
       ("/suggestions?class_id=1&size=5l&counts=200", "counts"),
       ("/suggestions?clas_id=1&size=5l", "clas_id"),
@@ -23,9 +23,9 @@ test "a misspelled query field is refused, and not taken for one that's left out
 }
 
 test "a list's next page keeps its filters, and a write ignores its query" {
-  with_two_rooms(ann => {
+  with_limited_rooms(ann => {
     _ = deliver(ann, 102, "1 ml", solvent, store)
-    expect ann.post("/moves?source=scanner", `{"container_ids":[101],"location_id":4}`).status()
+    expect ann.post("/moves?source=scanner", `{"container_ids":[101],"location_id":6}`).status()
       == 201
     path = "/containers?location_id={store}&class_id={solvent}&condition=sealed"
     expect table_of(ann.get("{path}&after={ann.get(path).text_at("next")}"), "items", "id")
@@ -55,7 +55,7 @@ const fields_taken: List<(Text, Text)> = [
 ]
 
 test "every GET takes its own fields, and refuses any other by its name" {
-  with_two_rooms(ann => {
+  with_limited_rooms(ann => {
     _ = deliver(ann, 1, "5 l", solvent, store)
     for (path, names) in fields_taken {
       from = scenes.today_at(if path.ends_with("suggestions") { "10:00" } else { "08:00" })

@@ -2,7 +2,7 @@ import keys
 import server/scenarios { Reply, TestClient }
 import ./scenes {
   cabinet_a, cabinet_b, delivery, move_to, post_event, skip, solvent, store, table_of,
-  with_two_rooms,
+  with_limited_rooms,
 }
 
 with scenarios
@@ -10,7 +10,7 @@ with Keys, keys.KeyChecks = scenes.server_keys()
 
 // It's then just after 09:00 on 2027-06-09, and 31 days before that is 2027-05-09.
 fn after_100_days(scene: fn(TestClient)) {
-  with_two_rooms(ann => {
+  with_limited_rooms(ann => {
     skip(24h * 100)
     scene(ann)
   })
@@ -39,7 +39,7 @@ test "every kind of record's reply says where its breaches start" {
     _ = overfill_store(ann, "2020-01-01T00:00:00Z")
     for path in ["/moves", "/openings", "/empties", "/waste", "/removals"] {
       body = `{"container_ids":[1],"at":null`
-        + if path == "/moves" { `,"location_id":4}` } else { "}" }
+        + if path == "/moves" { `,"location_id":6}` } else { "}" }
       current = ann.post(path, body)
       expect current.text_at("breaches_from") == current.text_at("at")
       for (at, start) in [
@@ -76,7 +76,7 @@ fn move_at(by: TestClient, ids: [Int], location_id: Int, at: Str) -> Reply {
 }
 
 test "a move or a removal names its containers that were delivered, moved or removed later" {
-  scenes.with_two_cabinets(ann => {
+  scenes.with_limited_cabinet(ann => {
     drums = delivery(2, "30 l", solvent, cabinet_b).put("at", "2027-02-28T09:00:00Z")
     expect out_of_order(ann.post("/deliveries", drums.finish())) == "[]"
     to_store = move_to(ann, [1], store)
@@ -93,7 +93,7 @@ test "a move or a removal names its containers that were delivered, moved or rem
 }
 
 test "a retried move is compared with the records that stand by then" {
-  scenes.with_two_cabinets(ann => {
+  scenes.with_limited_cabinet(ann => {
     _ = scenes.deliver(ann, 1, "5 l", solvent, store)
     retrying = ann.with_header("idempotency-key", "k")
     expect out_of_order(move_to(retrying, [1, 1], cabinet_a)) == "[]"

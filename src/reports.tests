@@ -1,9 +1,8 @@
 import keys
 import server/scenarios { Reply }
 import ./scenes {
-  aerosol, building, cabinet_a, deliver, ground, keep_apart, move_to, officer, post_event,
-  red_cabinet, set_limit, skip, solvent, spray_room, store, table_of, today_at, with_workshop,
-  yellow_cabinet,
+  aerosol, building, cabinet_a, cabinet_b, deliver, ground, keep_apart, move_to, officer,
+  post_event, set_limit, skip, solvent, spray_room, store, table_of, today_at, with_workshop,
 }
 
 with scenarios
@@ -11,8 +10,8 @@ with Keys, keys.KeyChecks = scenes.server_keys()
 
 test "each class is totaled exactly, at every level" {
   with_workshop(ann => {
-    set_limit(red_cabinet, solvent, "10 us_gal")
-    _ = deliver(ann, 2, "1 us_gal", solvent, yellow_cabinet)
+    set_limit(cabinet_b, solvent, "10 us_gal")
+    _ = deliver(ann, 2, "1 us_gal", solvent, cabinet_a)
     _ = deliver(ann, 1, "500 ml", solvent, store)
     _ = deliver(ann, 3, "400 g", aerosol, spray_room)
     expect table_of(ann.get("/totals"), "items", "location_id class_id amount max") == [
@@ -21,8 +20,8 @@ test "each class is totaled exactly, at every level" {
       "{ground} {solvent} 8.070823568 l null",
       "{ground} {aerosol} 1.2 kg null",
       "{store} {solvent} 8.070823568 l null",
-      "{yellow_cabinet} {solvent} 7.570823568 l null",
-      "{red_cabinet} {solvent} 0 l 10 us_gal",
+      "{cabinet_a} {solvent} 7.570823568 l null",
+      "{cabinet_b} {solvent} 0 l 10 us_gal",
       "{spray_room} {aerosol} 1.2 kg null",
     ]
   })
@@ -76,8 +75,8 @@ test "a breach is reported with its start, its end and its peak" {
   with_workshop(ann => {
     set_limit(store, solvent, "20 l")
     skip(8h)
-    _ = deliver(ann, 4, "5 l", solvent, yellow_cabinet, "10:00")
-    _ = deliver(ann, 1, "1 us_fl_oz", solvent, red_cabinet, "11:00")
+    _ = deliver(ann, 4, "5 l", solvent, cabinet_a, "10:00")
+    _ = deliver(ann, 1, "1 us_fl_oz", solvent, cabinet_b, "11:00")
     _ = deliver(ann, 1, "1 l", solvent, store, "11:10")
     _ = post_event(ann, "/empties", [1], "12:30")
 
@@ -111,7 +110,7 @@ test "open containers and waste have limits of their own, and a breach may still
     set_limit(store, solvent, "5 l", "open")
     set_limit(ground, solvent, "0 l", "waste")
     skip(8h)
-    _ = deliver(ann, 9, "5 l", solvent, red_cabinet, "10:00")
+    _ = deliver(ann, 9, "5 l", solvent, cabinet_b, "10:00")
     _ = post_event(ann, "/openings", [1, 2], "11:00")
     _ = post_event(ann, "/waste", [2], "16:00")
 
@@ -125,11 +124,11 @@ test "open containers and waste have limits of their own, and a breach may still
 test "classes that were together are reported until their separation is lifted" {
   with_workshop(ann => {
     keep_apart("room")
-    lifted = `{"class_id":2,"other_class_id":1,"level":null,"from":"2027-03-01T14:00:00Z"}`
+    lifted = `{"class_id":4,"other_class_id":1,"level":null,"from":"2027-03-01T14:00:00Z"}`
     expect officer().post("/separations", lifted).status() == 201
     skip(8h)
-    _ = deliver(ann, 1, "5 l", solvent, red_cabinet, "10:00")
-    _ = deliver(ann, 1, "400 g", aerosol, yellow_cabinet, "13:00")
+    _ = deliver(ann, 1, "5 l", solvent, cabinet_b, "10:00")
+    _ = deliver(ann, 1, "400 g", aerosol, cabinet_a, "13:00")
     expect table_of(ann.get("/breaches"), "items", "location_id rule.kind seconds")
       == ["{store} separation 3600"]
   })
@@ -152,7 +151,7 @@ fn figures_at(location_id: Int, reply: Reply) -> List<Text> {
 }
 
 test "a peak is over its limit if a lower one started after it was reached" {
-  scenes.with_two_cabinets(ann => {
+  scenes.with_limited_cabinet(ann => {
     set_limit(cabinet_a, solvent, "100 l")
     _ = deliver(ann, 2, "30 l", solvent, cabinet_a)
     set_limit(cabinet_a, solvent, "50 l")
@@ -162,14 +161,14 @@ test "a peak is over its limit if a lower one started after it was reached" {
     expect figures_at(cabinet_a, ann.get("/peaks?until={lowered_at}")) == ["60 l 100 l false"]
     expect figures_at(cabinet_a, ann.get("/totals")) == ["60 l 50 l true"]
 
-    _ = move_to(ann, [1], scenes.cabinet_b)
+    _ = move_to(ann, [1], cabinet_b)
     expect figures_at(cabinet_a, ann.get("/totals")) == ["30 l 50 l false"]
     expect figures_at(cabinet_a, ann.get("/peaks")) == ["60 l 100 l true"]
   })
 }
 
 test "a peak from before any limit has no `max`, and is over the limit that came later" {
-  scenes.with_two_cabinets(ann => {
+  scenes.with_limited_cabinet(ann => {
     drums = scenes.delivery(2, "30 l", solvent, cabinet_a).put("at", "2027-02-28T09:00:00Z")
     _ = ann.post("/deliveries", drums.finish())
     expect figures_at(cabinet_a, ann.get("/peaks")) == ["60 l null true"]

@@ -31,8 +31,6 @@ pub fn new_account(name: Str, role: Str) -> TestClient {
   with_token(name, officer().post("/accounts/{id}/token", "").text_at("token"))
 }
 
-pub const building = 1
-
 pub fn post_location(parent_id: Int, level: Str, name: Str) -> Reply {
   body = json.object().put("parent_id", parent_id).put("level", level).put("name", name)
   officer().post("/locations", body.finish())
@@ -42,62 +40,60 @@ pub fn new_location(parent_id: Int, level: Str, name: Str) -> Int {
   post_location(parent_id, level, name).int_at("id")
 }
 
-// The ids in `with_workshop`. Both rooms are on the ground floor, and both cabinets are in the
-// store.
+pub fn new_class(name: Str, measure: Str) -> Int {
+  body = json.object().put("name", name).put("measure", measure)
+  officer().post("/classes", body.finish()).int_at("id")
+}
+
+// An id means the same in every scene. Both rooms are on the ground floor, and both cabinets are in
+// the store.
+pub const building = 1
 pub const ground = 2
 pub const store = 3
-pub const yellow_cabinet = 4
-pub const red_cabinet = 5
-pub const spray_room = 6
-pub const solvent = 1
-pub const aerosol = 2
-
-// Runs a scene in a small building that has no rules yet, and passes it a member of staff.
-pub fn with_workshop(scene: fn(TestClient)) {
-  with_server(() => {
-    expect new_location(building, "floor", "Ground") == ground
-    expect new_location(ground, "room", "Store") == store
-    expect new_location(store, "cabinet", "Yellow") == yellow_cabinet
-    expect new_location(store, "cabinet", "Red") == red_cabinet
-    expect new_location(ground, "room", "Spray room") == spray_room
-    expect officer().post("/classes", `{"name":"Solvent","measure":"volume"}`).int_at("id")
-      == solvent
-    expect officer().post("/classes", `{"name":"Aerosol","measure":"mass"}`).int_at("id") == aerosol
-    scene(new_staff("ann"))
-  })
-}
-
-pub const shop = 4
-
-// Runs a scene on one floor with just the store and the shop, which may each hold 50 l of solvent.
-pub fn with_two_rooms(scene: fn(TestClient)) {
-  with_server(() => {
-    expect new_location(building, "floor", "Ground") == ground
-    expect new_location(ground, "room", "Store") == store
-    expect new_location(ground, "room", "Shop") == shop
-    expect officer().post("/classes", `{"name":"Solvent","measure":"volume"}`).int_at("id")
-      == solvent
-    for room in [store, shop] { set_limit(room, solvent, "50 l") }
-    scene(new_staff("ann"))
-  })
-}
-
 pub const cabinet_a = 4
 pub const cabinet_b = 5
-pub const paint = 2
+pub const spray_room = 6
 
-// Runs a scene in a store with two cabinets, of which A may hold 50 l of solvent.
-pub fn with_two_cabinets(scene: fn(TestClient)) {
+pub const solvent = 1
+pub const paint = 2
+pub const varnish = 3
+pub const aerosol = 4
+
+// Runs a scene in a building that has no rules yet, and whose only room is the store. It passes the
+// scene a member of staff.
+pub fn with_store(scene: fn(TestClient)) {
   with_server(() => {
     expect new_location(building, "floor", "Ground") == ground
     expect new_location(ground, "room", "Store") == store
-    expect new_location(store, "cabinet", "A") == cabinet_a
-    expect new_location(store, "cabinet", "B") == cabinet_b
-    expect officer().post("/classes", `{"name":"Solvent","measure":"volume"}`).int_at("id")
-      == solvent
-    expect officer().post("/classes", `{"name":"Paint","measure":"volume"}`).int_at("id") == paint
-    set_limit(cabinet_a, solvent, "50 l")
+    expect ["A", "B"].map(name => new_location(store, "cabinet", name)) == [cabinet_a, cabinet_b]
+    expect ["Solvent", "Paint", "Varnish"].map(name => new_class(name, "volume"))
+      == [solvent, paint, varnish]
+    expect new_class("Aerosol", "mass") == aerosol
     scene(new_staff("ann"))
+  })
+}
+
+// The same, where cabinet A may hold 50 l of solvent.
+pub fn with_limited_cabinet(scene: fn(TestClient)) {
+  with_store(ann => {
+    set_limit(cabinet_a, solvent, "50 l")
+    scene(ann)
+  })
+}
+
+// The store and the spray room, with no rules.
+pub fn with_workshop(scene: fn(TestClient)) {
+  with_store(ann => {
+    expect new_location(ground, "room", "Spray room") == spray_room
+    scene(ann)
+  })
+}
+
+// The same, where each room may hold 50 l of solvent.
+pub fn with_limited_rooms(scene: fn(TestClient)) {
+  with_workshop(ann => {
+    for room in [store, spray_room] { set_limit(room, solvent, "50 l") }
+    scene(ann)
   })
 }
 
