@@ -6,7 +6,7 @@ import ./model {
   Apart, Booking, Cap, Day, Deed, Goods, Grouping, Happening, Kind, Level, Measured, Recount,
   Subject, clock,
 }
-import ./scenes { deliver, keep_apart, officer, parts_in, table_of, today_at }
+import ./scenes { day, deliver, keep_apart, officer, parts_in, table_of }
 
 type Play {
   rng: Rng,
@@ -96,7 +96,7 @@ fn Play.some_stay(edit self) -> (Int, Int) {
   (from, if @one_in(3) { model.no_end } else { from + 1 + @rng.below(3) })
 }
 
-fn time_of(hour: Int) -> Text { today_at(clock(hour)) }
+fn time_of(hour: Int) -> Text { day(0, clock(hour)) }
 
 // ## The officer
 
@@ -243,9 +243,9 @@ fn Play.handle(edit self) {
   ])
 
   reply = if deed is :move(_) {
-    scenes.move_to(@staff, scanned, place, clock(hour))
+    scenes.move_to(@staff, scanned, place, time_of(hour))
   } else {
-    scenes.post_event(@staff, path, scanned, clock(hour))
+    scenes.post_event(@staff, path, scanned, time_of(hour))
   }
 
   never_came = @day.happenings.values()

@@ -2,7 +2,7 @@ import keys
 import server/db
 import server/scenarios { TestClient }
 import server/test_db
-import ./scenes { deliver, move_to, officer, post_event, skip, solvent, store, with_workshop }
+import ./scenes { day, deliver, move_to, officer, post_event, skip, solvent, store, with_workshop }
 
 with scenarios
 with Keys, keys.KeyChecks = scenes.server_keys()
@@ -14,11 +14,11 @@ type Steps = List<Step> where it.size <= 12
 
 fn Step.send(self, by: TestClient) {
   _ = match self {
-    :move(place, hour) => move_to(by, [1], place, "{hour}:00")
-    :open(hour) => post_event(by, "/openings", [1], "{hour}:00")
-    :empty(hour) => post_event(by, "/empties", [1], "{hour}:00")
-    :discard(hour) => post_event(by, "/waste", [1], "{hour}:00")
-    :remove(hour) => post_event(by, "/removals", [1], "{hour}:00")
+    :move(place, hour) => move_to(by, [1], place, day(0, "{hour}:00"))
+    :open(hour) => post_event(by, "/openings", [1], day(0, "{hour}:00"))
+    :empty(hour) => post_event(by, "/empties", [1], day(0, "{hour}:00"))
+    :discard(hour) => post_event(by, "/waste", [1], day(0, "{hour}:00"))
+    :remove(hour) => post_event(by, "/removals", [1], day(0, "{hour}:00"))
     :void(n) => officer().post("/events/{n % 8}/void", `{"reason":"a mistake"}`)
   }
 }
@@ -43,7 +43,7 @@ test "each record or void leaves the right stays, and only writes those that it 
   set_time_limit(5m)
   with_workshop(ann => {
     skip(8h)
-    _ = deliver(ann, 1, "5 l", solvent, store, "11:00")
+    _ = deliver(ann, 1, "5 l", solvent, store, day(0, "11:00"))
     var before = saved_and_recorded().0
     for step in steps {
       step.send(ann)

@@ -3,8 +3,8 @@ import keys
 import server/scenarios { TestClient }
 import server/test_db
 import ./scenes {
-  cabinet_a, cabinet_b, deliver, move_to, officer, plan_for, post_event, solvent, spray_room, store,
-  table_of, today_at, with_workshop,
+  cabinet_a, cabinet_b, day, deliver, move_to, officer, plan_for, post_event, solvent, spray_room,
+  store, table_of, with_workshop,
 }
 
 with scenarios
@@ -66,12 +66,13 @@ test "records, rules, plans and reports all keep one time, whichever copy they g
       }
 
       for path in ["/suggestions?class_id=1&size=1l&", "/containers/1/suggestions?"] {
-        expect table_of(client.get("{path}from={today_at("09:01")}"), "suggested", "name")
+        expect table_of(client.get("{path}from={day(0, "09:01")}"), "suggested", "name")
           == ["Spray room"]
-        expect client.get("{path}from={today_at("08:59")}").text_at("field") == "from"
+        expect client.get("{path}from={day(0, "08:59")}").text_at("field") == "from"
       }
 
-      id = plan_for(client, "1 l", solvent, spray_room, "09:01", "09:02").int_at("id")
+      id = plan_for(client, "1 l", solvent, spray_room, day(0, "09:01"), day(0, "09:02"))
+        .int_at("id")
       expect table_of(client.get("/plans"), "items", "id").has("{id}")
     }
   })

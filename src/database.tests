@@ -3,7 +3,7 @@ import sql
 import server/scenarios
 import server/test_db
 import ./main
-import ./scenes { cabinet_b, deliver, ground, move_to, skip, solvent, store, with_workshop }
+import ./scenes { cabinet_b, day, deliver, ground, move_to, skip, solvent, store, with_workshop }
 
 with scenarios
 with Keys, keys.KeyChecks = scenes.server_keys()
@@ -20,8 +20,8 @@ fn refusal(statement: Sql) -> Text {
 test "the database refuses a stay that overlaps another, however that is" {
   with_workshop(ann => {
     skip(8h)
-    _ = deliver(ann, 1, "5 l", solvent, store, "10:00")
-    _ = move_to(ann, [1], cabinet_b, "12:00")
+    _ = deliver(ann, 1, "5 l", solvent, store, day(0, "10:00"))
+    _ = move_to(ann, [1], cabinet_b, day(0, "12:00"))
     for (from, until) in [("09:00", "10:01"), ("10:30", "11:00"), ("13:00", "14:00")] {
       expect add_stay(from, until).contains("stays_never_overlap")
     }
@@ -36,10 +36,10 @@ test "the database takes a stay exactly if it fits in a gap between the others" 
   set_time_limit(5m)
   with_workshop(ann => {
     skip(10h)
-    _ = deliver(ann, 1, "5 l", solvent, store, "11:00")
-    _ = scenes.post_event(ann, "/removals", [1], "13:00")
-    _ = move_to(ann, [1], cabinet_b, "15:00")
-    _ = move_to(ann, [1], store, "17:00")
+    _ = deliver(ann, 1, "5 l", solvent, store, day(0, "11:00"))
+    _ = scenes.post_event(ann, "/removals", [1], day(0, "13:00"))
+    _ = move_to(ann, [1], cabinet_b, day(0, "15:00"))
+    _ = move_to(ann, [1], store, day(0, "17:00"))
     for from in [10, 12, 13, 14, 16, 18] {
       for until in from + 1..=19 {
         fits = until <= 11 or (13 <= from and until <= 15)
@@ -55,7 +55,7 @@ fn add_stay(from: Str, until: Str) -> Text {
   refusal("""
     insert into stay
     values (1, 1, 'sealed',
-      {scenes.today_at(from)}::timestamptz, {scenes.today_at(until)}::timestamptz)
+      {day(0, from)}::timestamptz, {day(0, until)}::timestamptz)
     """)
 }
 

@@ -3,9 +3,8 @@ import sim { FaultKind }
 import tasks
 import server/scenarios { becomes_true }
 import ./scenes {
-  aerosol, cabinet_a, cabinet_b, deliver, delivery, ground, keep_apart, move_to, post_event,
-  set_limit, skip, solvent, spray_room, store, table_of, today_at, with_limited_rooms,
-  with_workshop,
+  aerosol, cabinet_a, cabinet_b, day, deliver, ground, keep_apart, move_to, post_event, set_limit,
+  skip, solvent, spray_room, store, table_of, with_limited_rooms, with_workshop,
 }
 
 with scenarios
@@ -29,8 +28,7 @@ test "a delivery that can't have happened is refused" {
     expect deliver(ann, 1, "5 l", 99, store).text_at("field") == "class_id"
     expect deliver(ann, 1, "5 l", solvent, 99).text_at("field") == "location_id"
     for at in ["2027-03-01T09:10:00Z", "1969-12-31T23:59:59Z"] {
-      body = delivery(1, "5 l", solvent, store).put("at", at).finish()
-      expect ann.post("/deliveries", body).text_at("field") == "at"
+      expect deliver(ann, 1, "5 l", solvent, store, at).text_at("field") == "at"
     }
 
     expect ann.get("/containers").int_at("items.size") == 0
@@ -109,25 +107,25 @@ test "a record has up to 1,000 ids as they're sent, and its error can name them 
 test "a move that's entered late doesn't undo a later one" {
   with_workshop(ann => {
     skip(8h)
-    _ = deliver(ann, 1, "5 l", solvent, store, "10:00")
-    _ = move_to(ann, [1], cabinet_b, "12:00")
-    expect move_to(ann, [1], cabinet_a, "11:00").status() == 201
+    _ = deliver(ann, 1, "5 l", solvent, store, day(0, "10:00"))
+    _ = move_to(ann, [1], cabinet_b, day(0, "12:00"))
+    expect move_to(ann, [1], cabinet_a, day(0, "11:00")).status() == 201
     expect ann.get("/containers").int_at("items.0.location_id") == cabinet_b
-    expect ann.get("/containers/1/events").text_at("items.1.at") == today_at("11:00")
+    expect ann.get("/containers/1/events").text_at("items.1.at") == day(0, "11:00")
   })
 }
 
 test "a move from a clock that's a little fast is recorded as happening now" {
   with_workshop(ann => {
     _ = deliver(ann, 1, "5 l", solvent, store)
-    expect move_to(ann, [1], cabinet_b, "09:04").text_at("at") < today_at("09:01")
+    expect move_to(ann, [1], cabinet_b, day(0, "09:04")).text_at("at") < day(0, "09:01")
   })
 }
 
 test "a move from a clock that's over five minutes fast is refused, and told what to do" {
   with_workshop(ann => {
     _ = deliver(ann, 1, "5 l", solvent, store)
-    refused = move_to(ann, [1], cabinet_b, "09:06")
+    refused = move_to(ann, [1], cabinet_b, day(0, "09:06"))
     expect refused.status() == 400 and refused.text_at("field") == "at"
     expect refused.text_at("error").ends_with("leave out `at` to record it as of now")
   })
@@ -136,7 +134,7 @@ test "a move from a clock that's over five minutes fast is refused, and told wha
 test "a removal with the wrong year is refused, and its breach stays" {
   with_limited_rooms(ann => {
     delivered_at = deliver(ann, 2, "30 l", solvent, store).text_at("at")
-    early = ann.post("/removals", `{"container_ids":[1,2],"at":"2026-03-01T09:00:00Z"}`)
+    early = post_event(ann, "/removals", [1, 2], day(-365))
     expect table_of(ann.get("/breaches"), "items", "location_id rule.peak until")
       == ["{store} 60 l null"]
     expect early.status() == 400 and early.text_at("field") == "at"
@@ -156,16 +154,15 @@ test "an emptying, an opening or a waste entry with the wrong year is refused to
   with_limited_rooms(ann => {
     delivered_at = deliver(ann, 2, "30 l", solvent, store).text_at("at")
     for path in ["/empties", "/openings", "/waste"] {
-      early = ann.post(path, `{"container_ids":[1,2],"at":"2026-03-01T09:00:00Z"}`)
+      early = post_event(ann, path, [1, 2], day(-365))
       expect early.status() == 400 and early.text_at("field") == "at"
       expect early.text_at("error")
         == "at: can't be before container 1 was delivered, at {delivered_at}"
     }
 
     expect table_of(ann.get("/breaches"), "items", "rule.peak until") == ["60 l null"]
-    on_arrival = json.object().put("container_ids", [1, 2]).put("at", delivered_at).finish()
     for path in ["/empties", "/openings", "/waste"] {
-      expect ann.post(path, on_arrival).status() == 201
+      expect post_event(ann, path, [1, 2], delivered_at).status() == 201
     }
   })
 }
@@ -173,14 +170,14 @@ test "an emptying, an opening or a waste entry with the wrong year is refused to
 test "a removal may be as early as its last delivery, and a move may be earlier" {
   with_workshop(ann => {
     skip(8h)
-    for at in ["10:00", "12:00", "11:00"] { _ = deliver(ann, 1, "5 l", solvent, store, at) }
-    expect move_to(ann, [2], spray_room, "09:30").status() == 201
-    expect table_of(ann.get("/totals?at={today_at("09:30")}"), "items", "location_id amount")
+    for at in ["10:00", "12:00", "11:00"] { _ = deliver(ann, 1, "5 l", solvent, store, day(0, at)) }
+    expect move_to(ann, [2], spray_room, day(0, "09:30")).status() == 201
+    expect table_of(ann.get("/totals?at={day(0, "09:30")}"), "items", "location_id amount")
       .has("{spray_room} 5 l")
 
-    early = ann.post("/removals", `{"container_ids":[1,2,3],"at":"2027-03-01T11:59:59.999999Z"}`)
-    expect early.contains("container 2 was delivered, at {today_at("12:00")}")
-    expect post_event(ann, "/removals", [1, 2, 3], "12:00").status() == 201
+    early = post_event(ann, "/removals", [1, 2, 3], "2027-03-01T11:59:59.999999Z")
+    expect early.contains("container 2 was delivered, at {day(0, "12:00")}")
+    expect post_event(ann, "/removals", [1, 2, 3], day(0, "12:00")).status() == 201
     expect ann.get("/containers").int_at("items.size") == 0
   })
 }
@@ -206,18 +203,18 @@ test "when people handle one container at once, nothing that they record is lost
 test "when people bring back a removed container at once, every move is recorded" {
   with_workshop(ann => {
     skip(8h)
-    _ = deliver(ann, 1, "5 l", solvent, store, "10:00")
-    _ = post_event(ann, "/removals", [1], "11:00")
+    _ = deliver(ann, 1, "5 l", solvent, store, day(0, "10:00"))
+    _ = post_event(ann, "/removals", [1], day(0, "11:00"))
     places = [cabinet_b, cabinet_a, spray_room]
     statuses = simulate(
       only: [],
-      () => tasks.map_index(3, i => move_to(ann, [1], places[i], "{12 + i}:00").status()),
+      () => tasks.map_index(3, i => move_to(ann, [1], places[i], day(0, "{12 + i}:00")).status()),
     )
 
     expect statuses == [201, 201, 201]
     for i, place in places {
       totals =
-        table_of(ann.get("/totals?at={today_at("{12 + i}:30")}"), "items", "location_id amount")
+        table_of(ann.get("/totals?at={day(0, "{12 + i}:30")}"), "items", "location_id amount")
       expect totals.first() == "1 5 l" and totals.last() == "{place} 5 l"
     }
   })
@@ -247,9 +244,10 @@ test "a late entry's reply shows the breach that it brings to light" {
   with_workshop(ann => {
     set_limit(cabinet_a, solvent, "1 l")
     skip(8h)
-    _ = deliver(ann, 1, "5 l", solvent, store, "10:00")
-    _ = move_to(ann, [1], cabinet_b, "12:00")
-    expect table_of(move_to(ann, [1], cabinet_a, "11:00"), "breaches", "seconds") == ["3600"]
+    _ = deliver(ann, 1, "5 l", solvent, store, day(0, "10:00"))
+    _ = move_to(ann, [1], cabinet_b, day(0, "12:00"))
+    expect table_of(move_to(ann, [1], cabinet_a, day(0, "11:00")), "breaches", "seconds")
+      == ["3600"]
   })
 }
 

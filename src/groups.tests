@@ -2,8 +2,8 @@ import keys
 import tasks
 import server/scenarios { Reply, TestClient }
 import ./scenes {
-  aerosol, building, cabinet_a, cabinet_b, deliver, delivery, ground, new_class, officer, paint,
-  post_group, solvent, store, table_of, varnish, with_store,
+  aerosol, building, cabinet_a, cabinet_b, day, deliver, delivery, ground, new_class, officer,
+  paint, post_event, post_group, solvent, store, table_of, varnish, with_store,
 }
 
 with scenarios
@@ -26,8 +26,8 @@ fn limit_group(
   officer().post("/limits", body.put("scope", scope).put("max", most).finish())
 }
 
-// Runs a scene in a store with two cabinets, just after 09:00 on 8 March. Flammables are solvent
-// and paint, and have been limited to 50 l in each cabinet for a week.
+// Runs a scene in the store, just after 09:00 on day 7. Flammables are solvent and paint, and have
+// been limited to 50 l in each cabinet for a week.
 fn with_flammables(scene: fn(TestClient)) {
   with_store(ann => {
     expect post_group("Flammables", [solvent, paint]).body == `{"id":1}`
@@ -37,15 +37,9 @@ fn with_flammables(scene: fn(TestClient)) {
   })
 }
 
-fn march(day: Int, clock: Str) -> Text { "2027-03-{day.zero_pad(2)}T{clock}:00.000Z" }
-
 fn refused_field(reply: Reply) -> Text {
   expect reply.status() == 400
   reply.text_at("field")
-}
-
-fn deliver_at(by: TestClient, size: Str, class_id: Int, at: Str) -> Reply {
-  by.post("/deliveries", delivery(1, size, class_id, cabinet_a).put("at", at).finish())
 }
 
 fn suggested(by: TestClient, query: Str) -> Text {
@@ -96,7 +90,7 @@ test "a group has a name of its own, and known classes of one measure" {
 test "only an officer changes a group's members, and never its measure or its past" {
   with_flammables(ann => {
     expect refused_field(set_flammables([aerosol])) == "class_ids"
-    expect refused_field(set_flammables([paint], march(7, "09:00"))) == "from"
+    expect refused_field(set_flammables([paint], day(6))) == "from"
     expect refused_field(officer().post("/group-members", `{"group_id":2,"class_ids":[1]}`))
       == "group_id"
     expect ann.post("/groups", `{"name":"Others","class_ids":[1]}`).status() == 403
@@ -115,10 +109,10 @@ test "a group's 100 classes are counted after repeats are dropped" {
 
 test "every change of members is listed, with each class once and in order" {
   with_flammables(ann => {
-    changed = set_flammables([varnish, solvent, solvent], march(10, "09:00"))
+    changed = set_flammables([varnish, solvent, solvent], day(9))
     expect changed.status() == 201 and changed.body == ann.get("/group-members").json_at("items.1")
     expect table_of(ann.get("/group-members"), "items", "class_ids from")
-      == ["[1,2] 1970-01-01T00:00:00.000Z", "[1,3] {march(10, "09:00")}"]
+      == ["[1,2] 1970-01-01T00:00:00.000Z", "[1,3] {day(9)}"]
   })
 }
 
@@ -137,7 +131,7 @@ test "a group has up to 100 classes, not counting repeats" {
 test "a group's total follows the classes', with `group_id` and its parts" {
   with_flammables(ann => {
     for class_id in [varnish, paint] { _ = deliver(ann, 1, "1 us_gal", class_id, building) }
-    totals = ann.get("/totals?at={march(8, "10:00")}")
+    totals = ann.get("/totals?at={day(7, "10:00")}")
     figures = `"scope":"total","at":"2027-03-08T10:00:00.000Z","amount":"3.785411784 l",`
       + `"max":null,"over_limit":false`
     expect totals.json_at("items.0") == `{"location_id":1,"class_id":2,` + figures + "}"
@@ -154,7 +148,7 @@ test "each member counts by its own rule, and keeps its own limits" {
     halved = `{"class_id":2,"counting":{"open_percent":50,"waste_percent":100,"empty_percent":0}}`
     _ = officer().post("/counting-rules", halved)
     for class_id in [solvent, paint] { _ = deliver(ann, 1, "10 l", class_id, cabinet_a) }
-    _ = scenes.post_event(ann, "/openings", [1, 2])
+    _ = post_event(ann, "/openings", [1, 2])
     expect rows_in_a(ann.get("/totals"))
       == ["total 15 l [1: 10 l, 2: 5 l]", "open 20 l [1: 10 l, 2: 10 l]"]
     expect broken_in(ann.get("/breaches")) == ["open 20 l [1: 10 l, 2: 10 l]"]
@@ -167,16 +161,16 @@ test "each member counts by its own rule, and keeps its own limits" {
 
 test "a group's peak is at one moment, and a new group has its old peaks" {
   with_flammables(ann => {
-    (morning, noon) = (march(7, "09:00"), march(7, "12:00"))
-    _ = deliver_at(ann, "40 l", solvent, morning)
-    _ = ann.post("/removals", json.object().put("container_ids", [1]).put("at", noon).finish())
-    _ = deliver_at(ann, "30 l", paint, noon)
+    (morning, noon) = (day(6), day(6, "12:00"))
+    _ = deliver(ann, 1, "40 l", solvent, cabinet_a, morning)
+    _ = post_event(ann, "/removals", [1], noon)
+    _ = deliver(ann, 1, "30 l", paint, cabinet_a, noon)
     expect rows_in_a(ann.get("/peaks")) == ["total 40 l [1: 40 l]"]
     expect broken_in(ann.get("/breaches")).is_empty()
     expect ann.get("/peaks")
       .contains(`{"location_id":4,"group_id":1,"scope":"total","at":"` + morning)
 
-    _ = deliver_at(ann, "15 l", paint, march(7, "11:00"))
+    _ = deliver(ann, 1, "15 l", paint, cabinet_a, day(6, "11:00"))
     expect rows_in_a(ann.get("/peaks")) == ["total 55 l [1: 40 l, 2: 15 l]"]
     expect broken_in(ann.get("/breaches")) == ["total 55 l [1: 40 l, 2: 15 l]"]
     expect ann.get("/breaches").int_at("items.0.seconds") == 3_600
@@ -190,13 +184,13 @@ test "a group's peak is at one moment, and a new group has its old peaks" {
 test "new members count from their start, and the last of two that start together wins" {
   with_flammables(ann => {
     for class_id in [solvent, paint, varnish] {
-      _ = deliver_at(ann, "{class_id} l", class_id, march(7, "09:00"))
+      _ = deliver(ann, 1, "{class_id} l", class_id, cabinet_a, day(6))
     }
 
-    for class_id in [paint, varnish] { _ = set_flammables([solvent, class_id], march(9, "09:00")) }
+    for class_id in [paint, varnish] { _ = set_flammables([solvent, class_id], day(8)) }
     expect rows_in_a(ann.get("/totals?at=2027-03-09T08:59:59.999999Z"))
       == ["total 3 l [1: 1 l, 2: 2 l]"]
-    expect rows_in_a(ann.get("/totals?at={march(9, "09:00")}")) == ["total 4 l [1: 1 l, 3: 3 l]"]
+    expect rows_in_a(ann.get("/totals?at={day(8)}")) == ["total 4 l [1: 1 l, 3: 3 l]"]
   })
 }
 
@@ -274,10 +268,10 @@ test "when plans for different classes race for a group's last room, one gets it
 
 test "new members can start and end a breach, and one that outlasts them is reported once" {
   with_flammables(ann => {
-    for class_id in [solvent, varnish] { _ = deliver_at(ann, "30 l", class_id, march(7, "09:00")) }
-    _ = set_flammables([solvent, paint, varnish], march(9, "09:00"))
-    _ = set_flammables([varnish, solvent, solvent], march(10, "09:00"))
-    _ = set_flammables([solvent], march(11, "09:00"))
+    for class_id in [solvent, varnish] { _ = deliver(ann, 1, "30 l", class_id, cabinet_a, day(6)) }
+    _ = set_flammables([solvent, paint, varnish], day(8))
+    _ = set_flammables([varnish, solvent, solvent], day(9))
+    _ = set_flammables([solvent], day(10))
     expect table_of(ann.get("/group-members"), "items", "class_ids")
       == ["[1,2]", "[1,2,3]", "[1,3]", "[1]"]
     expect ann.get("/breaches").json_at("items") == "[]"
@@ -338,17 +332,17 @@ test "a breach has the parts from when it was first furthest over, in the report
       ("9 l", paint, "10:00"),
       ("51 l", paint, "11:00"),
     ] {
-      _ = deliver_at(ann, size, class_id, march(7, clock))
+      _ = deliver(ann, 1, size, class_id, cabinet_a, day(6, clock))
     }
 
-    _ = ann.post("/removals", `{"container_ids":[1],"at":"2027-03-07T11:00:00Z"}`)
+    _ = post_event(ann, "/removals", [1], day(6, "11:00"))
 
     // This is a higher total, but no further over.
     _ = limit_group(cabinet_a, "55 l")
     _ = deliver(ann, 1, "5 l", solvent, cabinet_a)
     expect broken_in(ann.get("/breaches")) == ["total 60 l [1: 51 l, 2: 9 l]"]
-    expect broken_in(ann.get("/breaches?from={march(7, "11:00")}")) == ["total 60 l [2: 60 l]"]
-    expect broken_in(ann.get("/breaches?until={march(7, "10:00")}")) == ["total 51 l [1: 51 l]"]
+    expect broken_in(ann.get("/breaches?from={day(6, "11:00")}")) == ["total 60 l [2: 60 l]"]
+    expect broken_in(ann.get("/breaches?until={day(6, "10:00")}")) == ["total 51 l [1: 51 l]"]
     expect broken_in(ann.get("/forecast")) == ["total 65 l [1: 5 l, 2: 60 l]"]
   })
 }

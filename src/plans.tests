@@ -2,8 +2,8 @@ import keys
 import tasks
 import server/scenarios { Reply, TestClient }
 import ./scenes {
-  aerosol, cabinet_a, cabinet_b, deliver, delivery, ground, keep_apart, plan_for, set_limit, skip,
-  solvent, spray_room, store, table_of, today_at, with_limited_cabinet, with_limited_rooms,
+  aerosol, cabinet_a, cabinet_b, day, deliver, delivery, ground, keep_apart, plan_for, set_limit,
+  skip, solvent, spray_room, store, table_of, with_limited_cabinet, with_limited_rooms,
   with_workshop,
 }
 
@@ -13,20 +13,24 @@ with Keys, keys.KeyChecks = scenes.server_keys()
 test "a plan holds its room for its stay, until it's canceled" {
   with_workshop(ann => {
     set_limit(store, solvent, "10 l")
-    id = plan_for(ann, "10 l", solvent, cabinet_b, "12:00", "14:00").int_at("id")
-    expect plan_for(ann, "1 l", solvent, store, "10:00", "16:00").text_at("code") == "no_room"
+    id = plan_for(ann, "10 l", solvent, cabinet_b, day(0, "12:00"), day(0, "14:00")).int_at("id")
+    expect plan_for(ann, "1 l", solvent, store, day(0, "10:00"), day(0, "16:00")).text_at("code")
+      == "no_room"
     expect table_of(ann.get("/suggestions?class_id=1&size=1l"), "suggested", "name")
       == ["Spray room"]
-    expect plan_for(ann, "9 l", solvent, cabinet_b, "14:00", "15:00").status() == 201
+    expect plan_for(ann, "9 l", solvent, cabinet_b, day(0, "14:00"), day(0, "15:00")).status()
+      == 201
     expect ann.get("/totals").text_at("items.0.amount") == "0 l"
 
     expect ann.delete("/plans/{id}").status() == 204 and ann.delete("/plans/{id}").status() == 404
-    expect plan_for(ann, "1 l", solvent, store, "10:00", "16:00").status() == 201
-    expect plan_for(ann, "1 l", solvent, ground, "10:00", "16:00").text_at("field") == "location_id"
-    expect plan_for(ann, "1 l", solvent, store, "10:00", "10:00").text_at("field") == "until"
+    expect plan_for(ann, "1 l", solvent, store, day(0, "10:00"), day(0, "16:00")).status() == 201
+    expect plan_for(ann, "1 l", solvent, ground, day(0, "10:00"), day(0, "16:00")).text_at("field")
+      == "location_id"
+    expect plan_for(ann, "1 l", solvent, store, day(0, "10:00"), day(0, "10:00")).text_at("field")
+      == "until"
 
     skip(6h)
-    expect table_of(ann.get("/plans"), "items", "size until") == ["1 l {today_at("16:00")}"]
+    expect table_of(ann.get("/plans"), "items", "size until") == ["1 l {day(0, "16:00")}"]
   })
 }
 
@@ -34,8 +38,10 @@ test "when plans in different places race for a floor's last room, one gets it" 
   with_workshop(ann => {
     set_limit(ground, solvent, "10 l")
     places = [store, cabinet_b, cabinet_a, spray_room]
-    statuses =
-      tasks.map_index(4, i => plan_for(ann, "6 l", solvent, places[i], "12:00", "14:00").status())
+    statuses = tasks.map_index(
+      4,
+      i => plan_for(ann, "6 l", solvent, places[i], day(0, "12:00"), day(0, "14:00")).status(),
+    )
     expect statuses.sorted() == [201, 409, 409, 409]
   })
 }
@@ -44,7 +50,14 @@ test "when classes that must be apart race for a cabinet, one gets it" {
   with_workshop(ann => {
     keep_apart("cabinet")
     statuses = tasks.map_index(2, i => {
-      plan_for(ann, ["1 l", "1 kg"][i], [solvent, aerosol][i], cabinet_b, "12:00", "14:00").status()
+      plan_for(
+        ann,
+        ["1 l", "1 kg"][i],
+        [solvent, aerosol][i],
+        cabinet_b,
+        day(0, "12:00"),
+        day(0, "14:00"),
+      ).status()
     })
 
     expect statuses.sorted() == [201, 409]
@@ -54,7 +67,7 @@ test "when classes that must be apart race for a cabinet, one gets it" {
 test "a delivery takes over from its plan, and isn't counted twice" {
   with_workshop(ann => {
     set_limit(store, solvent, "10 l")
-    id = plan_for(ann, "6 l", solvent, store, "10:00", "14:00").int_at("id")
+    id = plan_for(ann, "6 l", solvent, store, day(0, "10:00"), day(0, "14:00")).int_at("id")
     wrong = delivery(1, "6 kg", aerosol, store).put("plan_id", id).finish()
     expect ann.post("/deliveries", wrong).text_at("field") == "plan_id"
     expect ann.post("/deliveries", delivery(1, "6 l", solvent, store).put("plan_id", id).finish())
@@ -62,19 +75,19 @@ test "a delivery takes over from its plan, and isn't counted twice" {
       == 201
 
     expect ann.get("/plans").int_at("items.size") == 0
-    expect plan_for(ann, "4 l", solvent, store, "10:00", "14:00").status() == 201
-    expect plan_for(ann, "5 l", solvent, store, "15:00", "16:00").status() == 409
+    expect plan_for(ann, "4 l", solvent, store, day(0, "10:00"), day(0, "14:00")).status() == 201
+    expect plan_for(ann, "5 l", solvent, store, day(0, "15:00"), day(0, "16:00")).status() == 409
   })
 }
 
 test "a delivery that takes a plan's room is recorded, and the forecast shows the clash" {
   with_workshop(ann => {
     set_limit(store, solvent, "10 l")
-    _ = plan_for(ann, "6 l", solvent, store, "12:00", "14:00")
+    _ = plan_for(ann, "6 l", solvent, store, day(0, "12:00"), day(0, "14:00"))
     expect ann.get("/forecast").int_at("items.size") == 0
     expect deliver(ann, 1, "5 l", solvent, store).int_at("breaches.size") == 0
     expect table_of(ann.get("/forecast"), "items", "from seconds rule.peak")
-      == ["{today_at("12:00")} 7200 11 l"]
+      == ["{day(0, "12:00")} 7200 11 l"]
 
     // The planned goods never came, so nothing was ever over.
     skip(8h)
@@ -205,10 +218,10 @@ test "a void checks its plan for the rest of its stay, and for no other time" {
     (8h, 20, ""),
   )
   with_limited_rooms(ann => {
-    id = plan_for(ann, "50 l", solvent, store, "12:00", "16:00").int_at("id")
+    id = plan_for(ann, "50 l", solvent, store, day(0, "12:00"), day(0, "16:00")).int_at("id")
     whole = deliver_for(ann, id, 10, "5 l", spray_room)
-    set_limit(store, solvent, "49 l", from: "{no_room}:00")
-    set_limit(store, solvent, "50 l", from: "{no_room + 1}:00")
+    set_limit(store, solvent, "49 l", from: day(0, "{no_room}:00"))
+    set_limit(store, solvent, "50 l", from: day(0, "{no_room + 1}:00"))
     skip(wait)
     void(whole)
     expect listed_amounts(ann).join(" ") == expected
@@ -234,9 +247,6 @@ test "when a void and a new plan race for the same room, one gets it" {
 }
 
 // ## New dates
-
-// So many days after the scene starts.
-fn day(number: Int) -> Text { "2027-03-{(1 + number).zero_pad(2)}T09:00:00.000Z" }
 
 // The plan is the officer's, for eight cans in cabinet A.
 fn plan_40_liters(from: Str?, until: Str? = none) -> Int {
@@ -326,7 +336,7 @@ test "new dates that are refused leave the plan as it was" {
   with_limited_cabinet(ann => {
     id = plan_40_liters(day(1), day(10))
     before = ann.get("/plans").body
-    backdated = give_dates(ann, id, "2027-02-28T09:00:00Z")
+    backdated = give_dates(ann, id, day(-1))
     expect backdated.status() == 400 and backdated.text_at("field") == "from"
     empty = give_dates(ann, id, day(3), day(3))
     expect empty.status() == 400 and empty.text_at("field") == "until"
@@ -344,8 +354,7 @@ test "new dates that are refused leave the plan as it was" {
 test "a new plan and new dates are refused in the same words, however far off the clash is" {
   with_limited_cabinet(ann => {
     id = plan_40_liters(day(1), day(2))
-    limit = `{"location_id":3,"class_id":1,"max":"30 l","from":"2100-01-01T00:00:00Z"}`
-    expect scenes.officer().post("/limits", limit).status() == 201
+    set_limit(store, solvent, "30 l", from: "2100-01-01T00:00:00Z")
     another =
       ann.post("/plans", delivery(8, "5 l", solvent, cabinet_a).put("from", day(3)).finish())
     for refused in [another, give_dates(ann, id, day(3))] {
@@ -358,7 +367,7 @@ test "a new plan and new dates are refused in the same words, however far off th
 
 test "a plan is refused for its size, then its location, then its dates, and last for want of room" {
   with_limited_cabinet(ann => {
-    yesterday = "2027-02-28T09:00:00Z"
+    yesterday = day(-1)
     for (size, location_id, field) in [
       ("60 kg", ground, "size"),
       ("60 l", ground, "location_id"),
@@ -408,7 +417,7 @@ test "new dates can't take room that has been promised to another plan" {
 
 test "a plan that ran out needs room again, including for what was voided meanwhile" {
   with_limited_cabinet(ann => {
-    id = plan_40_liters(none, today_at("10:00"))
+    id = plan_40_liters(none, day(0, "10:00"))
     first = deliver_for(ann, id, 3, "5 l", cabinet_a)
     skip(2h)
     void(first)
@@ -421,10 +430,10 @@ test "a plan that ran out needs room again, including for what was voided meanwh
 
 test "a plan that has lost its room can only be shortened to dates that avoid the clash" {
   with_limited_cabinet(ann => {
-    id = plan_40_liters(today_at("10:00"))
-    set_limit(ground, solvent, "39 l", from: "15:00")
-    expect give_dates(ann, id, today_at("10:00"), today_at("16:00")).status() == 409
-    expect give_dates(ann, id, today_at("10:00"), today_at("15:00")).status() == 200
+    id = plan_40_liters(day(0, "10:00"))
+    set_limit(ground, solvent, "39 l", from: day(0, "15:00"))
+    expect give_dates(ann, id, day(0, "10:00"), day(0, "16:00")).status() == 409
+    expect give_dates(ann, id, day(0, "10:00"), day(0, "15:00")).status() == 200
     expect ann.get("/forecast").int_at("items.size") == 0
   })
 }

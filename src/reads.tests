@@ -58,7 +58,7 @@ test "every GET takes its own fields, and refuses any other by its name" {
   with_limited_rooms(ann => {
     _ = deliver(ann, 1, "5 l", solvent, store)
     for (path, names) in fields_taken {
-      from = scenes.today_at(if path.ends_with("suggestions") { "10:00" } else { "08:00" })
+      from = scenes.day(0, if path.ends_with("suggestions") { "10:00" } else { "08:00" })
       pairs = """
         at={from} from={from} until=2030-01-01T00:00:00Z class_id=1 size=5l count=2 location_id=3
         condition=open after= limit=5 id=1 Count=2 count[]=2 counts= counts paging=1 größe=5l

@@ -1,8 +1,8 @@
 import keys
 import server/scenarios { Reply }
 import ./scenes {
-  aerosol, building, cabinet_a, cabinet_b, deliver, ground, keep_apart, move_to, officer,
-  post_event, set_limit, skip, solvent, spray_room, store, table_of, today_at, with_workshop,
+  aerosol, building, cabinet_a, cabinet_b, day, deliver, ground, keep_apart, move_to, officer,
+  post_event, set_limit, skip, solvent, spray_room, store, table_of, with_workshop,
 }
 
 with scenarios
@@ -40,8 +40,8 @@ test "open containers, waste and empties count by the rule of the time" {
 
     expect table_of(ann.get("/totals"), "items", "scope amount")
       == ["total 35.1 l", "open 10 l", "waste 10 l"]
-    expect ann.get("/totals?at={today_at("10:00")}").text_at("items.0.amount") == "30 l"
-    expect ann.get("/peaks?from={today_at("10:00")}").text_at("items.0.amount") == "35.1 l"
+    expect ann.get("/totals?at={day(0, "10:00")}").text_at("items.0.amount") == "30 l"
+    expect ann.get("/peaks?from={day(0, "10:00")}").text_at("items.0.amount") == "35.1 l"
     expect ann.get("/peaks").text_at("items.0.amount") == "40 l"  // They all came sealed.
   })
 }
@@ -49,12 +49,12 @@ test "open containers, waste and empties count by the rule of the time" {
 test "a peak shows between two counts that both miss it" {
   with_workshop(ann => {
     skip(8h)
-    _ = deliver(ann, 1, "20 l", solvent, store, "09:30")
-    _ = deliver(ann, 1, "200 l", solvent, spray_room, "09:30")
-    _ = move_to(ann, [2], store, "12:00")
-    _ = move_to(ann, [2], spray_room, "12:01")
+    _ = deliver(ann, 1, "20 l", solvent, store, day(0, "09:30"))
+    _ = deliver(ann, 1, "200 l", solvent, spray_room, day(0, "09:30"))
+    _ = move_to(ann, [2], store, day(0, "12:00"))
+    _ = move_to(ann, [2], spray_room, day(0, "12:01"))
 
-    (morning, evening) = (today_at("10:00"), today_at("16:00"))
+    (morning, evening) = (day(0, "10:00"), day(0, "16:00"))
     for at in [morning, evening] {
       expect table_of(ann.get("/totals?at={at}"), "items", "location_id amount").has("{store} 20 l")
     }
@@ -63,11 +63,11 @@ test "a peak shows between two counts that both miss it" {
     expect table_of(peaks, "items", "location_id amount at") == [
       "{building} 220 l {morning}",
       "{ground} 220 l {morning}",
-      "{store} 220 l {today_at("12:00")}",
+      "{store} 220 l {day(0, "12:00")}",
       "{spray_room} 200 l {morning}",
     ]
     expect ann.get("/peaks?from={evening}&until={morning}").text_at("field") == "until"
-    expect ann.get("/peaks?from={today_at("23:00")}").text_at("field") == "from"
+    expect ann.get("/peaks?from={day(0, "23:00")}").text_at("field") == "from"
   })
 }
 
@@ -75,33 +75,33 @@ test "a breach is reported with its start, its end and its peak" {
   with_workshop(ann => {
     set_limit(store, solvent, "20 l")
     skip(8h)
-    _ = deliver(ann, 4, "5 l", solvent, cabinet_a, "10:00")
-    _ = deliver(ann, 1, "1 us_fl_oz", solvent, cabinet_b, "11:00")
-    _ = deliver(ann, 1, "1 l", solvent, store, "11:10")
-    _ = post_event(ann, "/empties", [1], "12:30")
+    _ = deliver(ann, 4, "5 l", solvent, cabinet_a, day(0, "10:00"))
+    _ = deliver(ann, 1, "1 us_fl_oz", solvent, cabinet_b, day(0, "11:00"))
+    _ = deliver(ann, 1, "1 l", solvent, store, day(0, "11:10"))
+    _ = post_event(ann, "/empties", [1], day(0, "12:30"))
 
     expect ann.get("/breaches").json_at("items")
       == `[{"location_id":3,"from":"2027-03-01T11:00:00.000Z","until":"2027-03-01T12:30:00.000Z",`
         + `"seconds":5400,"rule":{"kind":"limit","class_id":1,"scope":"total","max":"20 l",`
         + `"peak":"21.0295735295625 l"}}]`
-    expect table_of(ann.get("/breaches?from={today_at("12:00")}"), "items", "seconds") == ["1800"]
-    expect ann.get("/breaches?until={today_at("11:00")}").int_at("items.size") == 0
+    expect table_of(ann.get("/breaches?from={day(0, "12:00")}"), "items", "seconds") == ["1800"]
+    expect ann.get("/breaches?until={day(0, "11:00")}").int_at("items.size") == 0
   })
 }
 
 test "changing a limit leaves the past as it was" {
   with_workshop(ann => {
-    set_limit(store, solvent, "20 l", from: "12:00")
-    set_limit(store, solvent, "25 l", from: "11:00")
-    set_limit(store, solvent, "1 l", from: "13:00")
-    set_limit(store, solvent, "30 l", from: "13:00")  // This replaces the line above.
+    set_limit(store, solvent, "20 l", from: day(0, "12:00"))
+    set_limit(store, solvent, "25 l", from: day(0, "11:00"))
+    set_limit(store, solvent, "1 l", from: day(0, "13:00"))
+    set_limit(store, solvent, "30 l", from: day(0, "13:00"))  // This replaces the line above.
     _ = deliver(ann, 1, "30 l", solvent, store)
     skip(8h)
     expect officer().post("/limits", `{"location_id":3,"class_id":1,"max":null}`).status() == 201
     _ = deliver(ann, 1, "30 l", solvent, store)
 
     expect table_of(ann.get("/breaches"), "items", "from until rule.max")
-      == ["{today_at("11:00")} {today_at("13:00")} 20 l"]
+      == ["{day(0, "11:00")} {day(0, "13:00")} 20 l"]
   })
 }
 
@@ -110,13 +110,13 @@ test "open containers and waste have limits of their own, and a breach may still
     set_limit(store, solvent, "5 l", "open")
     set_limit(ground, solvent, "0 l", "waste")
     skip(8h)
-    _ = deliver(ann, 9, "5 l", solvent, cabinet_b, "10:00")
-    _ = post_event(ann, "/openings", [1, 2], "11:00")
-    _ = post_event(ann, "/waste", [2], "16:00")
+    _ = deliver(ann, 9, "5 l", solvent, cabinet_b, day(0, "10:00"))
+    _ = post_event(ann, "/openings", [1, 2], day(0, "11:00"))
+    _ = post_event(ann, "/waste", [2], day(0, "16:00"))
 
     report = ann.get("/breaches")
     expect table_of(report, "items", "location_id rule.scope rule.peak until")
-      == ["{store} open 10 l {today_at("16:00")}", "{ground} waste 5 l null"]
+      == ["{store} open 10 l {day(0, "16:00")}", "{ground} waste 5 l null"]
     expect report.int_at("items.1.seconds") / 60 == 60
   })
 }
@@ -127,8 +127,8 @@ test "classes that were together are reported until their separation is lifted" 
     lifted = `{"class_id":4,"other_class_id":1,"level":null,"from":"2027-03-01T14:00:00Z"}`
     expect officer().post("/separations", lifted).status() == 201
     skip(8h)
-    _ = deliver(ann, 1, "5 l", solvent, cabinet_b, "10:00")
-    _ = deliver(ann, 1, "400 g", aerosol, cabinet_a, "13:00")
+    _ = deliver(ann, 1, "5 l", solvent, cabinet_b, day(0, "10:00"))
+    _ = deliver(ann, 1, "400 g", aerosol, cabinet_a, day(0, "13:00"))
     expect table_of(ann.get("/breaches"), "items", "location_id rule.kind seconds")
       == ["{store} separation 3600"]
   })
@@ -138,8 +138,8 @@ test "a breach of a microsecond is reported, and as lasting a second" {
   with_workshop(ann => {
     set_limit(store, solvent, "1 l")
     skip(8h)
-    _ = deliver(ann, 1, "5 l", solvent, store, "10:00")
-    _ = ann.post("/removals", `{"container_ids":[1],"at":"2027-03-01T10:00:00.000001Z"}`)
+    _ = deliver(ann, 1, "5 l", solvent, store, day(0, "10:00"))
+    _ = post_event(ann, "/removals", [1], "2027-03-01T10:00:00.000001Z")
     expect table_of(ann.get("/breaches"), "items", "until seconds")
       == ["2027-03-01T10:00:00.000001Z 1"]
   })
@@ -169,8 +169,7 @@ test "a peak is over its limit if a lower one started after it was reached" {
 
 test "a peak from before any limit has no `max`, and is over the limit that came later" {
   scenes.with_limited_cabinet(ann => {
-    drums = scenes.delivery(2, "30 l", solvent, cabinet_a).put("at", "2027-02-28T09:00:00Z")
-    _ = ann.post("/deliveries", drums.finish())
+    _ = deliver(ann, 2, "30 l", solvent, cabinet_a, day(-1))
     expect figures_at(cabinet_a, ann.get("/peaks")) == ["60 l null true"]
     expect table_of(ann.get("/breaches"), "items", "from")
       == [ann.get("/limits").text_at("items.0.from")]

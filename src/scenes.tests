@@ -2,6 +2,7 @@
 // simulated network and a clock that starts just after 09:00 UTC on 2027-03-01.
 import json
 import keys { FakeKeys }
+import time
 import server/db { Schema }
 import server/scenarios { Reply, TestClient, as_user, kill, start, wait }
 import server/test_db
@@ -117,18 +118,21 @@ pub fn deliver(
   by.post("/deliveries", dated(delivery(count, size, class_id, location_id), at))
 }
 
-// A time on the scene's first day, given as "10:30", in the form that replies have.
-pub fn today_at(clock: Str) -> Text { "2027-03-01T{clock}:00.000Z" }
+// A time of day, so many days after the scene starts, in the form that replies have.
+pub fn day(number: Int, clock: Str = "09:00") -> Text {
+  on_first_day = time.parse("2027-03-01T{clock}:00Z") else panic("a clock is written as 10:30")
+  "{on_first_day + 24h * number}"
+}
 
 // Time passes quickest while the server is off.
-pub fn skip(time: Duration) {
+pub fn skip(length: Duration) {
   kill()
-  wait(time)
+  wait(length)
   start([])
 }
 
 fn dated(take body: json.Writer, at: Str?) -> Text {
-  if at is some(clock) { body.put("at", today_at(clock)).finish() } else { body.finish() }
+  if at is some(given) { body.put("at", given).finish() } else { body.finish() }
 }
 
 pub fn move_to(by: TestClient, ids: [Int], location_id: Int, at: Str? = none) -> Reply {
@@ -158,7 +162,7 @@ pub fn set_limit(
     .put("class_id", class_id)
     .put("scope", scope)
     .put("max", most)
-  if from is some(clock) { body = body.put("from", today_at(clock)) }
+  if from is some(given) { body = body.put("from", given) }
   expect officer().post("/limits", body.finish()).status() == 201
 }
 
@@ -194,8 +198,6 @@ pub fn plan_for(
   from: Str,
   until: Str,
 ) -> Reply {
-  body = delivery(1, size, class_id, location_id)
-    .put("from", today_at(from))
-    .put("until", today_at(until))
+  body = delivery(1, size, class_id, location_id).put("from", from).put("until", until)
   by.post("/plans", body.finish())
 }

@@ -1,8 +1,8 @@
 import keys
 import server/scenarios
 import ./scenes {
-  aerosol, cabinet_a, deliver, ground, keep_apart, post_event, set_limit, solvent, spray_room,
-  store, table_of, today_at, with_workshop,
+  aerosol, cabinet_a, day, deliver, ground, keep_apart, post_event, set_limit, solvent, spray_room,
+  store, table_of, with_workshop,
 }
 
 with scenarios
@@ -12,7 +12,7 @@ test "a suggestion lists where a delivery fits, and why it doesn't elsewhere" {
   with_workshop(ann => {
     keep_apart("cabinet")
     set_limit(cabinet_a, solvent, "7.57 l")
-    set_limit(spray_room, solvent, "0 l", from: "15:00")
+    set_limit(spray_room, solvent, "0 l", from: day(0, "15:00"))
     _ = deliver(ann, 1, "400 g", aerosol, store)
 
     path = "/suggestions?class_id={solvent}&size=1us_gal&count=2"
@@ -20,10 +20,10 @@ test "a suggestion lists where a delivery fits, and why it doesn't elsewhere" {
     expect table_of(reply, "suggested", "name") == ["B"]
     expect table_of(reply, "ruled_out", "location.name breaches.0.rule.kind")
       == ["Store separation", "A limit", "Spray room limit"]
-    expect table_of(ann.get("{path}&until={today_at("15:00")}"), "suggested", "name")
+    expect table_of(ann.get("{path}&until={day(0, "15:00")}"), "suggested", "name")
       == ["B", "Spray room"]
 
-    expect ann.get("{path}&from={today_at("08:00")}").text_at("field") == "from"
+    expect ann.get("{path}&from={day(0, "08:00")}").text_at("field") == "from"
     expect ann.get(path.replace("us_gal", "kg")).text_at("field") == "size"
   })
 }
