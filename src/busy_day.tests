@@ -6,7 +6,7 @@ import ./model {
   Apart, Booking, Cap, Day, Deed, Goods, Grouping, Happening, Kind, Level, Measured, Recount,
   Subject, clock,
 }
-import ./scenes { day, deliver, keep_apart, officer, parts_in, table_of }
+import ./scenes { day, deliver, keep_apart, officer, parts_in, table_of, void }
 
 type Play {
   rng: Rng,
@@ -140,9 +140,7 @@ fn Play.recount(edit self, class: Int, hour: Int) {
   open = @one_of([0, 50, 200])
   waste = @one_of([0, 100, 133])
   empty = @one_of([0, 1, 100])
-  counting =
-    json.object().put("open_percent", open).put("waste_percent", waste).put("empty_percent", empty)
-  post_rule("/counting-rules", :class(class), hour, json.object().object("counting", counting))
+  expect scenes.post_counting(officer(), class, open, waste, empty, time_of(hour)).status() == 201
   @day.recounts.push(Recount { class, open, waste, empty, hour })
 }
 
@@ -191,7 +189,7 @@ fn Play.set_cap(edit self, cap: Cap) {
 }
 
 fn Play.void(edit self, id: Int) {
-  reply = officer().post("/events/{id}/void", `{"reason":"a mistake"}`)
+  reply = void(officer(), id)
   expect reply.status() == if @day.happenings[id].is_void { 409 } else { 200 }
   if @day.happenings[id].is_void { return }
 

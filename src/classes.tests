@@ -1,6 +1,6 @@
 import keys
 import server/scenarios
-import ./scenes { officer, with_server }
+import ./scenes { day, officer, post_counting, with_server }
 
 with scenarios
 with Keys, keys.KeyChecks = scenes.server_keys()
@@ -12,11 +12,9 @@ test "a class starts with a counting rule, and a later one can't be backdated" {
     expect officer().get("/classes").json_at("items")
       == `[{"id":1,"name":"Paint","measure":"volume"}]`
 
-    halved = `{"class_id":1,"counting":{"open_percent":50,"waste_percent":100,"empty_percent":0},`
-      + `"from":"2027-04-01T00:00:00Z"}`
-    expect officer().post("/counting-rules", halved).status() == 201
-    expect officer().post("/counting-rules", halved.replace("04", "02")).text_at("field") == "from"
-    expect officer().post("/counting-rules", halved.replace("50", "-1")).status() == 400
+    expect post_counting(officer(), 1, open: 50, from: day(31)).status() == 201
+    expect post_counting(officer(), 1, open: 50, from: day(-28)).text_at("field") == "from"
+    expect post_counting(officer(), 1, open: -1, from: day(31)).status() == 400
 
     rules = officer().get("/counting-rules")
     expect rules.int_at("items.size") == 2 and rules.int_at("items.1.counting.open_percent") == 50
@@ -27,8 +25,7 @@ test "a class starts with a counting rule, and a later one can't be backdated" {
 
 test "a counting rule that leaves out a percentage is refused, but a new class may leave any out" {
   scenes.with_limited_cabinet(ann => {
-    doubled = `{"class_id":1,"counting":{"open_percent":200,"waste_percent":100,"empty_percent":0}}`
-    expect officer().post("/counting-rules", doubled).status() == 201
+    expect post_counting(officer(), scenes.solvent, open: 200).status() == 201
     _ = scenes.deliver(ann, 8, "5 l", scenes.solvent, scenes.cabinet_a)
     _ = scenes.post_event(ann, "/openings", [1, 2, 3])
 

@@ -2,7 +2,9 @@ import keys
 import server/db
 import server/scenarios { TestClient }
 import server/test_db
-import ./scenes { day, deliver, move_to, officer, post_event, skip, solvent, store, with_workshop }
+import ./scenes {
+  day, deliver, move_to, officer, post_event, skip, solvent, store, void, with_workshop,
+}
 
 with scenarios
 with Keys, keys.KeyChecks = scenes.server_keys()
@@ -19,7 +21,7 @@ fn Step.send(self, by: TestClient) {
     :empty(hour) => post_event(by, "/empties", [1], day(0, "{hour}:00"))
     :discard(hour) => post_event(by, "/waste", [1], day(0, "{hour}:00"))
     :remove(hour) => post_event(by, "/removals", [1], day(0, "{hour}:00"))
-    :void(n) => officer().post("/events/{n % 8}/void", `{"reason":"a mistake"}`)
+    :void(n) => void(officer(), n % 8)
   }
 }
 

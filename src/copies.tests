@@ -3,8 +3,8 @@ import keys
 import server/scenarios { TestClient }
 import server/test_db
 import ./scenes {
-  cabinet_a, cabinet_b, day, deliver, move_to, officer, plan_for, post_event, solvent, spray_room,
-  store, table_of, with_workshop,
+  cabinet_a, cabinet_b, day, deliver, move_to, officer, plan_for, post_counting, post_event,
+  solvent, spray_room, store, table_of, with_workshop,
 }
 
 with scenarios
@@ -38,15 +38,12 @@ test "records, rules, plans and reports all keep one time, whichever copy they g
       (one, "9 l", "room", 50),
       (two, "5 l", "cabinet", 200),
     ] {
-      for (path, fields) in [
-        ("/limits", `"location_id":3,"max":"` + most + `"`),
-        ("/separations", `"other_class_id":2,"level":"` + level + `"`),
-        (
-          "/counting-rules",
-          `"counting":{"waste_percent":100,"empty_percent":0,"open_percent":` + "{percent}}",
-        ),
+      admin = officer().with_host(copy_name)
+      for changed in [
+        admin.post("/limits", `{"class_id":1,"location_id":3,"max":"` + most + `"}`),
+        admin.post("/separations", `{"class_id":1,"other_class_id":2,"level":"` + level + `"}`),
+        post_counting(admin, solvent, open: percent),
       ] {
-        changed = officer().with_host(copy_name).post(path, `{"class_id":1,` + fields + "}")
         expect changed.text_at("from").starts_with("2027-03-01T09:00:0")
       }
     }

@@ -3,7 +3,10 @@ import sql
 import server/scenarios
 import server/test_db
 import ./main
-import ./scenes { cabinet_b, day, deliver, ground, move_to, skip, solvent, store, with_workshop }
+import ./scenes {
+  cabinet_b, day, deliver, ground, move_to, officer, post_counting, skip, solvent, store, void,
+  with_workshop,
+}
 
 with scenarios
 with Keys, keys.KeyChecks = scenes.server_keys()
@@ -77,8 +80,7 @@ test "the database refuses to edit or delete a change to a rule" {
   with_workshop(_ => {
     scenes.set_limit(store, solvent, "5 l")
     scenes.keep_apart("room")
-    rule = `{"class_id":1,"counting":{"open_percent":100,"waste_percent":100,"empty_percent":0}}`
-    expect scenes.officer().post("/counting-rules", rule).status() == 201
+    expect post_counting(officer(), solvent).status() == 201
 
     expect refusal("update limit_change set most = null").contains("limit_change_is_final")
     expect refusal("delete from limit_change").contains("limit_change_is_kept")
@@ -94,7 +96,7 @@ test "the database refuses to edit or delete a change to a rule" {
 
 test "the database refuses to mix a group's measures, or to edit its past" {
   with_workshop(_ => {
-    expect scenes.officer().post("/groups", `{"name":"Liquids","class_ids":[1]}`).status() == 201
+    expect officer().post("/groups", `{"name":"Liquids","class_ids":[1]}`).status() == 201
     for other in [solvent, scenes.aerosol, 99] {
       expect refusal("insert into member_change values (2, 1, array[1, {other}], now(), 1)")
         .contains("members_fit_their_group")
@@ -112,7 +114,7 @@ test "an upgrade ends a token that was saved for the admin, and keeps the others
     insert into account (name, role, token_hash) values ('ann', 'staff', 'b')
     """
   test_db.run(main.main, Migrations.steps[..23], inserts: [tokens], () => {
-    expect scenes.officer().get("/accounts").int_at("items.size") == 2
+    expect officer().get("/accounts").int_at("items.size") == 2
     expect test_db.rows("select name from account where token_hash is not null") == [["ann"]]
   })
 }
@@ -130,14 +132,14 @@ test "after an upgrade, a plan that had ended stays ended, and one that was wait
     select 'Thinner', 1, '5 us_gal', 2, 3, now(), unnest(array['delivered', 'canceled', 'waiting']), 1
     """
   test_db.run(main.main, Migrations.steps[..24], inserts: [old_store, old_plans], () => {
-    admin = scenes.officer()
+    admin = officer()
     for id in 1..=3 {
       expect admin.post("/plans/{id}/dates", `{}`).status() == if id == 3 { 200 } else { 404 }
       expect scenes.table_of(admin.get("/plans"), "items", "id outstanding") == ["3 37.85411784 l"]
       body = scenes.delivery(1, "5 l", solvent, store).put("plan_id", id).finish()
       event_id = admin.post("/deliveries", body).int_at("event_id")
       expect scenes.table_of(admin.get("/plans"), "items", "id") == ["3"]
-      expect admin.post("/events/{event_id}/void", `{"reason":"a mistake"}`).status() == 200
+      expect void(admin, event_id).status() == 200
     }
   })
 }
@@ -153,10 +155,10 @@ test "after an upgrade, a plan holds what's outstanding, and a void that finds n
     insert into event_container values (1, 1)
     """
   test_db.run(main.main, Migrations.steps[..32], inserts: [old_store, old_plan], () => {
-    admin = scenes.officer()
+    admin = officer()
     expect scenes.table_of(admin.get("/plans"), "items", "outstanding held") == ["10 l 10 l"]
     scenes.set_limit(store, solvent, "10 l")
-    expect admin.post("/events/1/void", `{"reason":"a mistake"}`).status() == 200
+    expect void(admin, 1).status() == 200
     expect scenes.table_of(admin.get("/plans"), "items", "outstanding held") == ["15 l 10 l"]
   })
 }
@@ -164,7 +166,7 @@ test "after an upgrade, a plan holds what's outstanding, and a void that finds n
 test "after an upgrade, a limit is still on its class, and none can be on nothing" {
   old_limit: Sql = "insert into limit_change values (1, 3, 1, 'total', '4 l', now(), 1)"
   test_db.run(main.main, Migrations.steps[..26], inserts: [old_store, old_limit], () => {
-    expect deliver(scenes.officer(), 1, "5 l", solvent, store).json_at("breaches.0.rule")
+    expect deliver(officer(), 1, "5 l", solvent, store).json_at("breaches.0.rule")
       == `{"kind":"limit","class_id":1,"scope":"total","max":"4 l","peak":"5 l"}`
     expect refusal("insert into limit_change values (2, 3, null, 'total', '4 l', now(), 1)")
       == "a value is invalid"
@@ -179,10 +181,10 @@ test "an old removal that's dated before its delivery still counts, until it's v
     insert into event_container values (1, 1), (2, 1)
     """
   test_db.run(main.main, Migrations.steps[..24], inserts: [old_store, old_removal], () => {
-    admin = scenes.officer()
+    admin = officer()
     expect scenes.post_event(admin, "/openings", [1]).status() == 201
     expect admin.get("/peaks").int_at("items.size") == 0
-    expect admin.post("/events/2/void", `{"reason":"wrong year"}`).status() == 200
+    expect void(admin, 2).status() == 200
     expect scenes.table_of(admin.get("/containers"), "items", "id condition") == ["1 open"]
   })
 }
@@ -195,10 +197,10 @@ test "an old emptying that's dated before its delivery still counts, until it's 
     insert into event_container values (1, 1), (2, 1)
     """
   test_db.run(main.main, Migrations.steps[..26], inserts: [old_store, old_emptying], () => {
-    admin = scenes.officer()
+    admin = officer()
     expect move_to(admin, [1], store).status() == 201
     expect scenes.table_of(admin.get("/containers"), "items", "condition") == ["empty"]
-    expect admin.post("/events/2/void", `{"reason":"wrong year"}`).status() == 200
+    expect void(admin, 2).status() == 200
     expect scenes.table_of(admin.get("/containers"), "items", "condition") == ["sealed"]
   })
 }

@@ -3,25 +3,23 @@ import server/scenarios
 import server/test_db
 import ./scenes {
   cabinet_a, cabinet_b, deliver, move_to, officer, post_event, set_limit, solvent, store, table_of,
-  with_limited_cabinet, with_workshop,
+  void, with_limited_cabinet, with_workshop,
 }
 
 with scenarios
 with Keys, keys.KeyChecks = scenes.server_keys()
 
-const mistake: Str = `{"reason":"wrong label scanned"}`
-
 test "an officer voids a move that never happened, and the log keeps it" {
   with_workshop(ann => {
     set_limit(cabinet_b, solvent, "1 l")
     _ = deliver(ann, 2, "5 l", solvent, store)
-    path = "/events/{move_to(ann, [2], cabinet_b).int_at("event_id")}/void"
-    expect ann.post(path, mistake).status() == 403
+    id = move_to(ann, [2], cabinet_b).int_at("event_id")
+    expect void(ann, id).status() == 403
     expect ann.get("/breaches").int_at("items.size") == 1
 
-    expect officer().post(path, mistake).status() == 200
-    expect officer().post(path, mistake).text_at("code") == "already_void"
-    expect officer().post("/events/99/void", mistake).status() == 404
+    expect void(officer(), id, "wrong label scanned").status() == 200
+    expect void(officer(), id).text_at("code") == "already_void"
+    expect void(officer(), 99).status() == 404
     expect ann.get("/breaches").int_at("items.size") == 0
     expect ann.get("/containers?location_id={store}").int_at("items.size") == 2
 
@@ -35,7 +33,7 @@ test "a void delivery's containers never existed, even if they were moved" {
   with_workshop(ann => {
     id = deliver(ann, 1, "500 l", solvent, store).int_at("event_id")
     _ = move_to(ann, [1], cabinet_b)
-    expect officer().post("/events/{id}/void", mistake).status() == 200
+    expect void(officer(), id).status() == 200
     expect ann.get("/peaks").int_at("items.size") == 0
     expect move_to(ann, [1], store).text_at("field") == "container_ids"
   })
@@ -50,12 +48,12 @@ test "voiding a delivery names the other records that it undoes" {
       _ = post_event(ann, path, [can])
     }
 
-    emptying = officer().post("/events/5/void", mistake)
+    emptying = void(officer(), 5)
     expect emptying.status() == 200 and emptying.body == `{"undone":[],"plan":null}`
-    delivery = officer().post("/events/1/void", mistake)
+    delivery = void(officer(), 1)
     expect delivery.status() == 200 and delivery.body == `{"undone":[3,4],"plan":null}`
     expect table_of(ann.get("/containers"), "items", "id location_id") == ["10 {cabinet_b}"]
-    expect officer().post("/events/1/void", mistake).text_at("code") == "already_void"
+    expect void(officer(), 1).text_at("code") == "already_void"
   })
 }
 
@@ -64,14 +62,13 @@ test "a void needs a reason of up to 1,000 characters, and what it undid can be 
     _ = deliver(ann, 1, "5 l", solvent, cabinet_a)
     _ = move_to(ann, [1], cabinet_b)
     for reason in ["", "é".repeat(1_001)] {
-      refused = officer().post("/events/1/void", json.object().put("reason", reason).finish())
+      refused = void(officer(), 1, reason)
       expect refused.status() == 400 and refused.text_at("field") == "reason"
     }
 
-    longest = json.object().put("reason", "é".repeat(1_000)).finish()
-    delivery = officer().post("/events/1/void", longest)
+    delivery = void(officer(), 1, "é".repeat(1_000))
     expect delivery.status() == 200 and delivery.json_at("undone") == "[2]"
-    move = officer().post("/events/2/void", mistake)
+    move = void(officer(), 2)
     expect move.status() == 200 and move.body == `{"undone":[],"plan":null}`
     expect ann.get("/containers").int_at("items.size") == 0
   })
@@ -85,11 +82,11 @@ test "voiding a delivery shows its plan, and a retry gets the same reply" {
     _ = move_to(ann, [1], cabinet_b)
 
     retrying = officer().with_header("idempotency-key", "k")
-    first = retrying.post("/events/1/void", mistake)
+    first = void(retrying, 1)
     expect first.status() == 200 and first.json_at("undone") == "[2]"
     expect first.json_at("plan") == ann.get("/plans").json_at("items.0")
     expect ann.delete("/plans/{id}").status() == 204
-    expect retrying.post("/events/1/void", mistake).body == first.body
+    expect void(retrying, 1).body == first.body
   })
 }
 
@@ -108,16 +105,15 @@ test "only an officer voids an event, whatever it is and whoever recorded it" {
     (bo, deputy) = (scenes.new_staff("bo"), scenes.new_account("cy", "officer"))
     for id in reverse 1..7 {
       before = saved_history()
-      path = "/events/{id}/void"
-      expect ann.post(path, mistake).status() == 403 and bo.post(path, mistake).status() == 403
-      expect scenarios.anonymous().post(path, mistake).status() == 401
+      expect void(ann, id).status() == 403 and void(bo, id).status() == 403
+      expect void(scenarios.anonymous(), id).status() == 401
       expect saved_history() == before
 
-      expect deputy.post(path, mistake).status() == 200
+      expect void(deputy, id).status() == 200
       voided = saved_history()
       expect voided != before
-      expect ann.post(path, `{"reason":"another"}`).status() == 403
-      expect officer().post(path, `{"reason":"another"}`).status() == 409
+      expect void(ann, id, "another").status() == 403
+      expect void(officer(), id, "another").status() == 409
       expect saved_history() == voided
     }
 

@@ -3,7 +3,7 @@ import tasks
 import server/scenarios { Reply, TestClient }
 import ./scenes {
   aerosol, building, cabinet_a, cabinet_b, day, deliver, delivery, ground, new_class, officer,
-  paint, post_event, post_group, solvent, store, table_of, varnish, with_store,
+  paint, post_counting, post_event, post_group, solvent, store, table_of, varnish, void, with_store,
 }
 
 with scenarios
@@ -145,8 +145,7 @@ test "a group's total follows the classes', with `group_id` and its parts" {
 test "each member counts by its own rule, and keeps its own limits" {
   with_flammables(ann => {
     _ = limit_group(cabinet_a, "15 l", "open")
-    halved = `{"class_id":2,"counting":{"open_percent":50,"waste_percent":100,"empty_percent":0}}`
-    _ = officer().post("/counting-rules", halved)
+    _ = post_counting(officer(), paint, open: 50)
     for class_id in [solvent, paint] { _ = deliver(ann, 1, "10 l", class_id, cabinet_a) }
     _ = post_event(ann, "/openings", [1, 2])
     expect rows_in_a(ann.get("/totals"))
@@ -251,7 +250,7 @@ test "a plan, and what a void gives back to one, has to fit its groups' limits" 
     body = delivery(1, "40 l", solvent, ground).put("plan_id", id).finish()
     event_id = ann.post("/deliveries", body).int_at("event_id")
     expect plan(ann, "5 l", paint, cabinet_a).status() == 201
-    expect officer().post("/events/{event_id}/void", `{"reason":"a mistake"}`).status() == 200
+    expect void(officer(), event_id).status() == 200
     expect table_of(ann.get("/plans"), "items", "class_id outstanding held")
       == ["1 40 l 0 l", "2 30 l 30 l", "2 5 l 5 l"]
     expect table_of(ann.get("/forecast"), "items", "location_id rule.peak") == ["{store} 75 l"]

@@ -1,6 +1,6 @@
 import keys
 import server/scenarios
-import ./scenes { officer, with_workshop }
+import ./scenes { day, officer, post_counting, solvent, with_workshop }
 
 with scenarios
 with Keys, keys.KeyChecks = scenes.server_keys()
@@ -29,18 +29,20 @@ test "two classes have one separation, whichever is named first" {
 }
 
 test "only an officer changes a rule, and nobody backdates one" {
-  counting = `{"open_percent":100,"waste_percent":100,"empty_percent":0}`
   with_workshop(ann => {
     for (path, body) in [
       ("/limits", `{"location_id":3,"class_id":1,"max":"5 l","from":null}`),
       ("/separations", `{"class_id":2,"other_class_id":1,"level":"room","from":null}`),
-      ("/counting-rules", `{"class_id":1,"counting":` + counting + `,"from":null}`),
     ] {
       expect ann.post(path, body).status() == 403
       expect officer().post(path, body.replace("null", `"2027-03-01T08:59:00Z"`)).text_at("field")
         == "from"
       expect officer().post(path, body).status() == 201
     }
+
+    expect post_counting(ann, solvent).status() == 403
+    expect post_counting(officer(), solvent, from: day(0, "08:59")).text_at("field") == "from"
+    expect post_counting(officer(), solvent).status() == 201
 
     expect ann.post("/classes", `{"name":"Glue","measure":"mass"}`).status() == 403
     expect ann.post("/locations", `{"parent_id":1,"level":"floor","name":"Top"}`).status() == 403

@@ -7,7 +7,7 @@ import server/test_db
 import ./busy_day
 import ./scenes {
   day, deliver, keep_apart, move_to, new_location, new_staff, officer, plan_for, post_event,
-  set_limit, solvent, spray_room, store, with_server, with_workshop,
+  set_limit, solvent, spray_room, store, void, with_server, with_workshop,
 }
 
 with scenarios
@@ -111,7 +111,7 @@ fn set_up_staff(name: Str) -> Customer {
   id = deliver(member, 1, "5 l", solvent, store).int_at("container_ids.0")
   room = new_location(new_location(scenes.building, "floor", name), "room", name)
   mistake = move_to(member, [id], new_location(room, "cabinet", name)).int_at("event_id")
-  _ = officer().post("/events/{mistake}/void", `{"reason":"wrong can"}`)
+  _ = void(officer(), mistake)
   for path in ["/openings", "/empties", "/waste"] { _ = post_event(member, path, [id]) }
   _ = member.get("/suggestions?class_id={solvent}&size=5l")
 

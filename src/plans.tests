@@ -3,7 +3,7 @@ import tasks
 import server/scenarios { Reply, TestClient }
 import ./scenes {
   aerosol, cabinet_a, cabinet_b, day, deliver, delivery, ground, keep_apart, plan_for, set_limit,
-  skip, solvent, spray_room, store, table_of, with_limited_cabinet, with_limited_rooms,
+  skip, solvent, spray_room, store, table_of, void, with_limited_cabinet, with_limited_rooms,
   with_workshop,
 }
 
@@ -107,11 +107,8 @@ fn deliver_for(by: TestClient, plan_id: Int, count: Int, size: Str, location_id:
   reply
 }
 
-fn void(record: Reply) { _ = reply_to_void(record) }
-
-fn reply_to_void(record: Reply) -> Reply {
-  path = "/events/{record.int_at("event_id")}/void"
-  reply = scenes.officer().post(path, `{"reason":"a mistake"}`)
+fn void_record(record: Reply) -> Reply {
+  reply = void(scenes.officer(), record.int_at("event_id"))
   expect reply.status() == 200
   reply
 }
@@ -161,9 +158,9 @@ test "canceling a plan frees the rest, and no delivery or void brings it back" {
         == rooms
     }
 
-    void(first)
+    _ = void_record(first)
     expect still_to_come(ann).is_empty()
-    void(deliver_for(ann, id, 10, "5 l", store))
+    _ = void_record(deliver_for(ann, id, 10, "5 l", store))
     expect still_to_come(ann).is_empty()
   })
 }
@@ -171,7 +168,7 @@ test "canceling a plan frees the rest, and no delivery or void brings it back" {
 test "voiding the delivery that completed a plan brings back what was planned, and no more" {
   count = each(10, 12)
   with_limited_rooms(ann => {
-    void(deliver_for(ann, plan_cans(ann, 10).int_at("id"), count, "5 l", store))
+    _ = void_record(deliver_for(ann, plan_cans(ann, 10).int_at("id"), count, "5 l", store))
     expect still_to_come(ann) == ["50 l"]
   })
 }
@@ -181,7 +178,7 @@ test "a void doesn't give a plan room that has been promised to another" {
     id = plan_cans(ann, 10).int_at("id")
     first = deliver_for(ann, id, 4, "5 l", spray_room)
     other = plan_cans(ann, 4).int_at("id")
-    void(first)
+    _ = void_record(first)
     expect listed_amounts(ann) == ["50 l, 30 l held", "20 l, 20 l held"]
     expect table_of(ann.get("/forecast"), "items", "rule.peak") == ["70 l"]
 
@@ -189,7 +186,7 @@ test "a void doesn't give a plan room that has been promised to another" {
     expect ann.delete("/plans/{other}").status() == 204
     second = deliver_for(ann, id, 1, "5 l", spray_room)
     expect listed_amounts(ann) == ["45 l, 30 l held"]
-    void(second)
+    _ = void_record(second)
     expect listed_amounts(ann) == ["50 l, 50 l held"]
   })
 }
@@ -201,9 +198,9 @@ test "what came on top of a complete plan counts against it, until that's voided
     _ = deliver_for(ann, id, 1, "5 l", store)
 
     // The store is still overfull, but this void asks for no room.
-    void(deliver_for(ann, id, 2, "5 l", store))
+    _ = void_record(deliver_for(ann, id, 2, "5 l", store))
     expect still_to_come(ann).is_empty()
-    void(whole)
+    _ = void_record(whole)
     expect still_to_come(ann) == ["45 l"]
   })
 }
@@ -223,7 +220,7 @@ test "a void checks its plan for the rest of its stay, and for no other time" {
     set_limit(store, solvent, "49 l", from: day(0, "{no_room}:00"))
     set_limit(store, solvent, "50 l", from: day(0, "{no_room + 1}:00"))
     skip(wait)
-    void(whole)
+    _ = void_record(whole)
     expect listed_amounts(ann).join(" ") == expected
   })
 }
@@ -239,8 +236,10 @@ test "parts of a delivery that are entered at once all count against their plan"
 test "when a void and a new plan race for the same room, one gets it" {
   with_limited_rooms(ann => {
     first = deliver_for(ann, plan_cans(ann, 10).int_at("id"), 4, "5 l", spray_room)
-    (_, status) =
-      simulate(only: [], () => tasks.all(() => void(first), () => plan_cans(ann, 4).status()))
+    (_, status) = simulate(
+      only: [],
+      () => tasks.all(() => void_record(first), () => plan_cans(ann, 4).status()),
+    )
     expect (status, listed_amounts(ann).join("; ")) is (201, "50 l, 30 l held; 20 l, 20 l held")
       | (409, "50 l, 50 l held")
   })
@@ -305,7 +304,7 @@ test "a plan with new dates keeps its deliveries, and gets no more dates once it
     expect changed.status() == 200
     expect changed.int_at("count") == 8 and changed.text_at("outstanding") == "25 l"
 
-    void(first)
+    _ = void_record(first)
     expect table_of(ann.get("/plans"), "items", "outstanding from") == ["40 l {day(4)}"]
     _ = deliver_for(ann, id, 8, "5 l", cabinet_a)
     expect still_to_come(ann).is_empty() and give_dates(ann, id, day(5)).status() == 404
@@ -420,7 +419,7 @@ test "a plan that ran out needs room again, including for what was voided meanwh
     id = plan_40_liters(none, day(0, "10:00"))
     first = deliver_for(ann, id, 3, "5 l", cabinet_a)
     skip(2h)
-    void(first)
+    _ = void_record(first)
     _ = plan_40_liters(day(1), day(3))
     expect give_dates(ann, id, day(2)).status() == 409 and still_to_come(ann) == ["40 l"]
     expect give_dates(ann, id, day(3)).status() == 200
@@ -459,7 +458,7 @@ test "when a plan's new dates race its void, it doesn't outgrow their room" {
     first = deliver_for(ann, id, 6, "5 l", store)
     (_, status) = simulate(
       only: [],
-      () => tasks.all(() => void(first), () => give_dates(ann, id, day(5)).status()),
+      () => tasks.all(() => void_record(first), () => give_dates(ann, id, day(5)).status()),
     )
     expect status is 200 | 409
     expect listed_amounts(ann)
@@ -478,7 +477,7 @@ test "a late delivery that's voided doesn't count against its plan" {
   with_limited_cabinet(ann => {
     id = plan_40_liters(none, "{Clock.now() + 2s}")
     skip(3s)
-    expect reply_to_void(deliver_for(ann, id, 4, "5 l", cabinet_b)).json_at("plan") == "null"
+    expect void_record(deliver_for(ann, id, 4, "5 l", cabinet_b)).json_at("plan") == "null"
     if is_entered_again { _ = deliver_for(ann, id, 4, "5 l", cabinet_a) }
     expect amounts_in(give_dates(ann, id, day(1), day(10)))
       == if is_entered_again { "20 l, 20 l held" } else { "40 l, 40 l held" }
@@ -492,7 +491,7 @@ test "a plan that a void found no room for is listed, and can be given dates or 
     whole = deliver_for(ann, id, 8, "5 l", cabinet_a)
     set_limit(scenes.building, scenes.paint, "10 l")
     drum = deliver(ann, 1, "15 l", scenes.paint, store).int_at("container_ids.0")
-    shown = reply_to_void(whole).json_at("plan")
+    shown = void_record(whole).json_at("plan")
     expect ann.get("/plans").json_at("items") == "[{shown}]"
     expect listed_amounts(ann) == ["40 l, 0 l held"]
 
@@ -513,7 +512,7 @@ test "the forecast counts what a plan couldn't hold, and deliveries use that up 
     first = deliver_for(ann, id, 4, "5 l", cabinet_b)
     second_plan = delivery(6, "5 l", solvent, cabinet_a).put("from", day(1))
     expect ann.post("/plans", second_plan.finish()).status() == 201
-    void(first)
+    _ = void_record(first)
     expect table_of(ann.get("/forecast"), "items", "location_id from rule.peak")
       == ["{cabinet_a} {day(1)} 70 l"]
     expect listed_amounts(ann) == ["40 l, 20 l held", "30 l, 30 l held"]
@@ -537,13 +536,13 @@ test "two voids give a plan everything back, in either order" {
     id = plan_40_liters(day(1))
     parts = [8, 4].map(count => deliver_for(ann, id, count, "5 l", cabinet_b))
     other = plan_40_liters(day(1))
-    expect (reply_to_void(parts[first]).json_at("plan") == "null") == (first == 1)
+    expect (void_record(parts[first]).json_at("plan") == "null") == (first == 1)
     if first == 0 {
       expect listed_amounts(ann) == ["20 l, 0 l held", "40 l, 40 l held"]
     }
 
     expect ann.delete("/plans/{other}").status() == 204
-    void(parts[1 - first])
+    _ = void_record(parts[1 - first])
     expect listed_amounts(ann) == ["40 l, 40 l held"]
   })
 }
@@ -555,7 +554,7 @@ test "a plan that holds nothing keeps no other class out, but the forecast shows
     whole = deliver_for(ann, plan_40_liters(day(1)), 8, "5 l", cabinet_b)
     paint_plan = delivery(1, "5 l", scenes.paint, cabinet_a).finish()
     expect ann.post("/plans", paint_plan).status() == 201
-    void(whole)
+    _ = void_record(whole)
     expect table_of(ann.get("/forecast"), "items", "location_id from rule.kind")
       == ["{cabinet_a} {day(1)} separation"]
     expect listed_amounts(ann) == ["40 l, 0 l held", "5 l, 5 l held"]
@@ -571,7 +570,7 @@ test "a plan that goes by mass is left short by exactly what a void found no roo
       ann.post("/deliveries", delivery(1, "400 g", aerosol, cabinet_b).put("plan_id", id).finish())
     expect ann.post("/plans", delivery(1, "400 g", aerosol, cabinet_a).finish()).status() == 201
 
-    voided = reply_to_void(first)
+    voided = void_record(first)
     expect voided.text_at("plan.outstanding") == "1.36077711 kg"
     expect voided.text_at("plan.held") == "0.96077711 kg"
     expect table_of(ann.get("/forecast"), "items", "location_id rule.max rule.peak until seconds")

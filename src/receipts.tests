@@ -1,7 +1,7 @@
 import keys
 import server/scenarios { Reply, TestClient }
 import ./scenes {
-  cabinet_a, cabinet_b, day, deliver, move_to, post_event, skip, solvent, store, table_of,
+  cabinet_a, cabinet_b, day, deliver, move_to, post_event, skip, solvent, store, table_of, void,
   with_limited_rooms,
 }
 
@@ -89,7 +89,7 @@ test "a retried move is compared with the records that stand by then" {
     expect out_of_order(move_to(retrying, [1, 1], cabinet_a)) == "[]"
     later = move_to(ann, [1], cabinet_b).int_at("event_id")
     expect out_of_order(move_to(retrying, [1, 1], cabinet_a)) == "[1]"
-    expect scenes.officer().post("/events/{later}/void", `{"reason":"a mistake"}`).status() == 200
+    expect void(scenes.officer(), later).status() == 200
     expect out_of_order(move_to(retrying, [1, 1], cabinet_a)) == "[]"
   })
 }

@@ -2,7 +2,7 @@ import keys
 import server/scenarios { Reply }
 import ./scenes {
   aerosol, building, cabinet_a, cabinet_b, day, deliver, ground, keep_apart, move_to, officer,
-  post_event, set_limit, skip, solvent, spray_room, store, table_of, with_workshop,
+  post_counting, post_event, set_limit, skip, solvent, spray_room, store, table_of, with_workshop,
 }
 
 with scenarios
@@ -35,8 +35,7 @@ test "open containers, waste and empties count by the rule of the time" {
     }
 
     skip(2h)
-    counting = `{"class_id":1,"counting":{"open_percent":200,"waste_percent":50,"empty_percent":1}}`
-    expect officer().post("/counting-rules", counting).status() == 201
+    expect post_counting(officer(), solvent, open: 200, waste: 50, empty: 1).status() == 201
 
     expect table_of(ann.get("/totals"), "items", "scope amount")
       == ["total 35.1 l", "open 10 l", "waste 10 l"]

@@ -1,6 +1,6 @@
 // Steps that the scenes share. A scene runs the real server beside an empty database, on a
 // simulated network and a clock that starts just after 09:00 UTC on 2027-03-01.
-import json
+import json { Json }
 import keys { FakeKeys }
 import time
 import server/db { Schema }
@@ -115,7 +115,10 @@ pub fn deliver(
   location_id: Int,
   at: Str? = none,
 ) -> Reply {
-  by.post("/deliveries", dated(delivery(count, size, class_id, location_id), at))
+  by.post(
+    "/deliveries",
+    put_if_given(delivery(count, size, class_id, location_id), "at", at).finish(),
+  )
 }
 
 // A time of day, so many days after the scene starts, in the form that replies have.
@@ -131,19 +134,21 @@ pub fn skip(length: Duration) {
   start([])
 }
 
-fn dated(take body: json.Writer, at: Str?) -> Text {
-  if at is some(given) { body.put("at", given).finish() } else { body.finish() }
+fn put_if_given<T: Json>(take body: json.Writer, name: Str, value: T?) -> json.Writer {
+  if value is some(given) { body.put(name, given) } else { body }
 }
 
 pub fn move_to(by: TestClient, ids: [Int], location_id: Int, at: Str? = none) -> Reply {
-  by.post(
-    "/moves",
-    dated(json.object().put("container_ids", ids).put("location_id", location_id), at),
-  )
+  body = json.object().put("container_ids", ids).put("location_id", location_id)
+  by.post("/moves", put_if_given(body, "at", at).finish())
 }
 
 pub fn post_event(by: TestClient, path: Str, ids: [Int], at: Str? = none) -> Reply {
-  by.post(path, dated(json.object().put("container_ids", ids), at))
+  by.post(path, put_if_given(json.object().put("container_ids", ids), "at", at).finish())
+}
+
+pub fn void(by: TestClient, event_id: Int, reason: Str = "a mistake") -> Reply {
+  by.post("/events/{event_id}/void", json.object().put("reason", reason).finish())
 }
 
 pub fn post_group(name: Str, class_ids: [Int]) -> Reply {
@@ -157,13 +162,27 @@ pub fn set_limit(
   scope: Str = "total",
   from: Str? = none,
 ) {
-  var body = json.object()
+  body = json.object()
     .put("location_id", location_id)
     .put("class_id", class_id)
     .put("scope", scope)
     .put("max", most)
-  if from is some(given) { body = body.put("from", given) }
-  expect officer().post("/limits", body.finish()).status() == 201
+  expect officer().post("/limits", put_if_given(body, "from", from).finish()).status() == 201
+}
+
+// The percentages default to a new class's, and all three are always sent.
+pub fn post_counting(
+  by: TestClient,
+  class_id: Int,
+  open: Int = 100,
+  waste: Int = 100,
+  empty: Int = 0,
+  from: Str? = none,
+) -> Reply {
+  counting =
+    json.object().put("open_percent", open).put("waste_percent", waste).put("empty_percent", empty)
+  body = json.object().put("class_id", class_id).object("counting", counting)
+  by.post("/counting-rules", body.put("from", from).finish())
 }
 
 // A line for each item of one of the reply's lists, with the values of some of its fields.
