@@ -6,7 +6,7 @@ import ./model {
   Apart, Booking, Cap, Day, Deed, Goods, Grouping, Happening, Kind, Level, Measured, Recount,
   Subject, clock,
 }
-import ./scenes { day, deliver, keep_apart, officer, parts_in, table_of, void }
+import ./scenes { day, deliver, keep_apart, officer, parts_in, plan, table_of, void }
 
 type Play {
   rng: Rng,

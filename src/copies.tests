@@ -3,8 +3,8 @@ import keys
 import server/scenarios { TestClient }
 import server/test_db
 import ./scenes {
-  cabinet_a, cabinet_b, day, deliver, move_to, officer, plan_for, post_counting, post_event,
-  solvent, spray_room, store, table_of, with_workshop,
+  cabinet_a, cabinet_b, day, deliver, move_to, officer, plan, post_counting, post_event, solvent,
+  spray_room, store, table_of, with_workshop,
 }
 
 with scenarios
@@ -68,7 +68,7 @@ test "records, rules, plans and reports all keep one time, whichever copy they g
         expect client.get("{path}from={day(0, "08:59")}").text_at("field") == "from"
       }
 
-      id = plan_for(client, "1 l", solvent, spray_room, day(0, "09:01"), day(0, "09:02"))
+      id = plan(client, 1, "1 l", solvent, spray_room, day(0, "09:01"), day(0, "09:02"))
         .int_at("id")
       expect table_of(client.get("/plans"), "items", "id").has("{id}")
     }

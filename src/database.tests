@@ -136,8 +136,7 @@ test "after an upgrade, a plan that had ended stays ended, and one that was wait
     for id in 1..=3 {
       expect admin.post("/plans/{id}/dates", `{}`).status() == if id == 3 { 200 } else { 404 }
       expect scenes.table_of(admin.get("/plans"), "items", "id outstanding") == ["3 37.85411784 l"]
-      body = scenes.delivery(1, "5 l", solvent, store).put("plan_id", id).finish()
-      event_id = admin.post("/deliveries", body).int_at("event_id")
+      event_id = deliver(admin, 1, "5 l", solvent, store, plan_id: id).int_at("event_id")
       expect scenes.table_of(admin.get("/plans"), "items", "id") == ["3"]
       expect void(admin, event_id).status() == 200
     }

@@ -2,8 +2,8 @@ import keys
 import server/scenarios
 import server/test_db
 import ./scenes {
-  cabinet_a, cabinet_b, deliver, move_to, officer, post_event, set_limit, solvent, store, table_of,
-  void, with_limited_cabinet, with_workshop,
+  cabinet_a, cabinet_b, deliver, move_to, officer, plan, post_event, set_limit, solvent, store,
+  table_of, void, with_limited_cabinet, with_workshop,
 }
 
 with scenarios
@@ -76,9 +76,8 @@ test "a void needs a reason of up to 1,000 characters, and what it undid can be 
 
 test "voiding a delivery shows its plan, and a retry gets the same reply" {
   with_limited_cabinet(ann => {
-    cans = scenes.delivery(8, "5 l", solvent, cabinet_a)
-    id = ann.post("/plans", cans.finish()).int_at("id")
-    _ = ann.post("/deliveries", cans.put("plan_id", id).finish())
+    id = plan(ann, 8, "5 l", solvent, cabinet_a).int_at("id")
+    _ = deliver(ann, 8, "5 l", solvent, cabinet_a, plan_id: id)
     _ = move_to(ann, [1], cabinet_b)
 
     retrying = officer().with_header("idempotency-key", "k")

@@ -2,8 +2,8 @@ import keys
 import tasks
 import server/scenarios { Reply, TestClient }
 import ./scenes {
-  aerosol, building, cabinet_a, cabinet_b, day, deliver, delivery, ground, new_class, officer,
-  paint, post_counting, post_event, post_group, solvent, store, table_of, varnish, void, with_store,
+  aerosol, building, cabinet_a, cabinet_b, day, deliver, ground, new_class, officer, paint, plan,
+  post_counting, post_event, post_group, solvent, store, table_of, varnish, void, with_store,
 }
 
 with scenarios
@@ -44,10 +44,6 @@ fn refused_field(reply: Reply) -> Text {
 
 fn suggested(by: TestClient, query: Str) -> Text {
   table_of(by.get("/suggestions?{query}"), "suggested", "name").join(" ")
-}
-
-fn plan(by: TestClient, size: Str, class_id: Int, location_id: Int) -> Reply {
-  by.post("/plans", delivery(1, size, class_id, location_id).finish())
 }
 
 // Cabinet A's rows for a group, from /totals or /peaks.
@@ -242,14 +238,13 @@ test "a cabinet is only suggested for what its group has room for" {
 test "a plan, and what a void gives back to one, has to fit its groups' limits" {
   with_flammables(ann => {
     _ = limit_group(store, "70 l")
-    id = plan(ann, "40 l", solvent, cabinet_a).int_at("id")
-    refused = plan(ann, "35 l", paint, cabinet_b)
+    id = plan(ann, 1, "40 l", solvent, cabinet_a).int_at("id")
+    refused = plan(ann, 1, "35 l", paint, cabinet_b)
     expect refused.status() == 409 and refused.text_at("code") == "no_room"
-    expect plan(ann, "30 l", paint, cabinet_b).status() == 201
+    expect plan(ann, 1, "30 l", paint, cabinet_b).status() == 201
 
-    body = delivery(1, "40 l", solvent, ground).put("plan_id", id).finish()
-    event_id = ann.post("/deliveries", body).int_at("event_id")
-    expect plan(ann, "5 l", paint, cabinet_a).status() == 201
+    event_id = deliver(ann, 1, "40 l", solvent, ground, plan_id: id).int_at("event_id")
+    expect plan(ann, 1, "5 l", paint, cabinet_a).status() == 201
     expect void(officer(), event_id).status() == 200
     expect table_of(ann.get("/plans"), "items", "class_id outstanding held")
       == ["1 40 l 0 l", "2 30 l 30 l", "2 5 l 5 l"]
@@ -260,7 +255,7 @@ test "a plan, and what a void gives back to one, has to fit its groups' limits" 
 test "when plans for different classes race for a group's last room, one gets it" {
   with_flammables(ann => {
     statuses =
-      tasks.map_index(4, i => plan(ann, "30 l", [solvent, paint][i % 2], cabinet_a).status())
+      tasks.map_index(4, i => plan(ann, 1, "30 l", [solvent, paint][i % 2], cabinet_a).status())
     expect statuses.sorted() == [201, 409, 409, 409]
   })
 }
@@ -287,7 +282,7 @@ test "new members can start and end a breach, and one that outlasts them is repo
 
 test "plans keep their room when new members make them clash" {
   with_flammables(ann => {
-    for class_id in [solvent, varnish] { _ = plan(ann, "30 l", class_id, cabinet_a) }
+    for class_id in [solvent, varnish] { _ = plan(ann, 1, "30 l", class_id, cabinet_a) }
     expect set_flammables([solvent, varnish]).status() == 201
     expect table_of(ann.get("/plans"), "items", "outstanding") == ["30 l", "30 l"]
     expect table_of(ann.get("/forecast"), "items", "rule.group_id rule.peak") == ["1 60 l"]

@@ -6,8 +6,8 @@ import server/scenarios { TestClient, anonymous }
 import server/test_db
 import ./busy_day
 import ./scenes {
-  day, deliver, keep_apart, move_to, new_location, new_staff, officer, plan_for, post_event,
-  set_limit, solvent, spray_room, store, void, with_server, with_workshop,
+  day, deliver, keep_apart, move_to, new_location, new_staff, officer, plan, post_event, set_limit,
+  solvent, spray_room, store, void, with_server, with_workshop,
 }
 
 with scenarios
@@ -123,7 +123,7 @@ fn set_up_staff(name: Str) -> Customer {
     set_limit(store, solvent, "1000 l")
     keep_apart("cabinet")
     _ = deliver(member, 1, "5 l", solvent, store)
-    plan_id = plan_for(member, "5 l", solvent, store, day(0, "18:00"), day(0, "20:00")).int_at("id")
+    plan_id = plan(member, 1, "5 l", solvent, store, day(0, "18:00"), day(0, "20:00")).int_at("id")
     _ = member.post("/plans/{plan_id}/dates", json.object().put("from", day(0, "19:00")).finish())
   }
 

@@ -2,7 +2,7 @@ import keys
 import tasks
 import server/scenarios { Reply, TestClient }
 import ./scenes {
-  aerosol, cabinet_a, cabinet_b, day, deliver, delivery, ground, keep_apart, plan_for, set_limit,
+  aerosol, cabinet_a, cabinet_b, day, deliver, ground, keep_apart, officer, paint, plan, set_limit,
   skip, solvent, spray_room, store, table_of, void, with_limited_cabinet, with_limited_rooms,
   with_workshop,
 }
@@ -11,26 +11,23 @@ with scenarios
 with Keys, keys.KeyChecks = scenes.server_keys()
 
 test "a plan holds its room for its stay, until it's canceled" {
+  (ten, noon, two, four) = (day(0, "10:00"), day(0, "12:00"), day(0, "14:00"), day(0, "16:00"))
   with_workshop(ann => {
     set_limit(store, solvent, "10 l")
-    id = plan_for(ann, "10 l", solvent, cabinet_b, day(0, "12:00"), day(0, "14:00")).int_at("id")
-    expect plan_for(ann, "1 l", solvent, store, day(0, "10:00"), day(0, "16:00")).text_at("code")
-      == "no_room"
+    id = plan(ann, 1, "10 l", solvent, cabinet_b, noon, two).int_at("id")
+    expect plan(ann, 1, "1 l", solvent, store, ten, four).text_at("code") == "no_room"
     expect table_of(ann.get("/suggestions?class_id=1&size=1l"), "suggested", "name")
       == ["Spray room"]
-    expect plan_for(ann, "9 l", solvent, cabinet_b, day(0, "14:00"), day(0, "15:00")).status()
-      == 201
+    expect plan(ann, 1, "9 l", solvent, cabinet_b, two, day(0, "15:00")).status() == 201
     expect ann.get("/totals").text_at("items.0.amount") == "0 l"
 
     expect ann.delete("/plans/{id}").status() == 204 and ann.delete("/plans/{id}").status() == 404
-    expect plan_for(ann, "1 l", solvent, store, day(0, "10:00"), day(0, "16:00")).status() == 201
-    expect plan_for(ann, "1 l", solvent, ground, day(0, "10:00"), day(0, "16:00")).text_at("field")
-      == "location_id"
-    expect plan_for(ann, "1 l", solvent, store, day(0, "10:00"), day(0, "10:00")).text_at("field")
-      == "until"
+    expect plan(ann, 1, "1 l", solvent, store, ten, four).status() == 201
+    expect plan(ann, 1, "1 l", solvent, ground, ten, four).text_at("field") == "location_id"
+    expect plan(ann, 1, "1 l", solvent, store, ten, ten).text_at("field") == "until"
 
     skip(6h)
-    expect table_of(ann.get("/plans"), "items", "size until") == ["1 l {day(0, "16:00")}"]
+    expect table_of(ann.get("/plans"), "items", "size until") == ["1 l {four}"]
   })
 }
 
@@ -40,7 +37,7 @@ test "when plans in different places race for a floor's last room, one gets it" 
     places = [store, cabinet_b, cabinet_a, spray_room]
     statuses = tasks.map_index(
       4,
-      i => plan_for(ann, "6 l", solvent, places[i], day(0, "12:00"), day(0, "14:00")).status(),
+      i => plan(ann, 1, "6 l", solvent, places[i], day(0, "12:00"), day(0, "14:00")).status(),
     )
     expect statuses.sorted() == [201, 409, 409, 409]
   })
@@ -50,8 +47,9 @@ test "when classes that must be apart race for a cabinet, one gets it" {
   with_workshop(ann => {
     keep_apart("cabinet")
     statuses = tasks.map_index(2, i => {
-      plan_for(
+      plan(
         ann,
+        1,
         ["1 l", "1 kg"][i],
         [solvent, aerosol][i],
         cabinet_b,
@@ -67,23 +65,20 @@ test "when classes that must be apart race for a cabinet, one gets it" {
 test "a delivery takes over from its plan, and isn't counted twice" {
   with_workshop(ann => {
     set_limit(store, solvent, "10 l")
-    id = plan_for(ann, "6 l", solvent, store, day(0, "10:00"), day(0, "14:00")).int_at("id")
-    wrong = delivery(1, "6 kg", aerosol, store).put("plan_id", id).finish()
-    expect ann.post("/deliveries", wrong).text_at("field") == "plan_id"
-    expect ann.post("/deliveries", delivery(1, "6 l", solvent, store).put("plan_id", id).finish())
-        .status()
-      == 201
+    id = plan(ann, 1, "6 l", solvent, store, day(0, "10:00"), day(0, "14:00")).int_at("id")
+    expect deliver(ann, 1, "6 kg", aerosol, store, plan_id: id).text_at("field") == "plan_id"
+    expect deliver(ann, 1, "6 l", solvent, store, plan_id: id).status() == 201
 
     expect ann.get("/plans").int_at("items.size") == 0
-    expect plan_for(ann, "4 l", solvent, store, day(0, "10:00"), day(0, "14:00")).status() == 201
-    expect plan_for(ann, "5 l", solvent, store, day(0, "15:00"), day(0, "16:00")).status() == 409
+    expect plan(ann, 1, "4 l", solvent, store, day(0, "10:00"), day(0, "14:00")).status() == 201
+    expect plan(ann, 1, "5 l", solvent, store, day(0, "15:00"), day(0, "16:00")).status() == 409
   })
 }
 
 test "a delivery that takes a plan's room is recorded, and the forecast shows the clash" {
   with_workshop(ann => {
     set_limit(store, solvent, "10 l")
-    _ = plan_for(ann, "6 l", solvent, store, day(0, "12:00"), day(0, "14:00"))
+    _ = plan(ann, 1, "6 l", solvent, store, day(0, "12:00"), day(0, "14:00"))
     expect ann.get("/forecast").int_at("items.size") == 0
     expect deliver(ann, 1, "5 l", solvent, store).int_at("breaches.size") == 0
     expect table_of(ann.get("/forecast"), "items", "from seconds rule.peak")
@@ -95,20 +90,14 @@ test "a delivery that takes a plan's room is recorded, and the forecast shows th
   })
 }
 
-// The plan is for the store, from now, with no end.
-fn plan_cans(by: TestClient, count: Int) -> Reply {
-  by.post("/plans", delivery(count, "5 l", solvent, store).finish())
-}
-
 fn deliver_for(by: TestClient, plan_id: Int, count: Int, size: Str, location_id: Int) -> Reply {
-  body = delivery(count, size, solvent, location_id).put("plan_id", plan_id)
-  reply = by.post("/deliveries", body.finish())
+  reply = deliver(by, count, size, solvent, location_id, plan_id: plan_id)
   expect reply.status() == 201
   reply
 }
 
 fn void_record(record: Reply) -> Reply {
-  reply = void(scenes.officer(), record.int_at("event_id"))
+  reply = void(officer(), record.int_at("event_id"))
   expect reply.status() == 200
   reply
 }
@@ -117,8 +106,8 @@ fn still_to_come(by: TestClient) -> List<Text> {
   table_of(by.get("/plans"), "items", "outstanding")
 }
 
-fn amounts_of(plan: json.Node) -> Text {
-  "{plan.at("outstanding").text()}, {plan.at("held").text()} held"
+fn amounts_of(shown: json.Node) -> Text {
+  "{shown.at("outstanding").text()}, {shown.at("held").text()} held"
 }
 
 fn amounts_in(reply: Reply) -> Text {
@@ -132,9 +121,9 @@ fn listed_amounts(by: TestClient) -> List<Text> {
 
 test "a plan holds room for exactly what hasn't come yet" {
   with_limited_rooms(ann => {
-    id = plan_cans(ann, 10).int_at("id")
+    id = plan(ann, 10, "5 l", solvent, store).int_at("id")
     _ = deliver_for(ann, id, 4, "5 l", store)
-    another = plan_cans(ann, 1)
+    another = plan(ann, 1, "5 l", solvent, store)
     expect another.status() == 409 and another.text_at("code") == "no_room"
     expect table_of(ann.get("/plans"), "items", "outstanding size count") == ["30 l 5 l 10"]
     expect ann.get("/forecast").int_at("items.size") == 0
@@ -150,7 +139,7 @@ test "a plan holds room for exactly what hasn't come yet" {
 
 test "canceling a plan frees the rest, and no delivery or void brings it back" {
   with_limited_rooms(ann => {
-    id = plan_cans(ann, 10).int_at("id")
+    id = plan(ann, 10, "5 l", solvent, store).int_at("id")
     first = deliver_for(ann, id, 4, "5 l", store)
     expect ann.delete("/plans/{id}").status() == 204
     for (size, rooms) in [("30l", "Store A B Spray room"), ("30.000001l", "Spray room")] {
@@ -168,16 +157,18 @@ test "canceling a plan frees the rest, and no delivery or void brings it back" {
 test "voiding the delivery that completed a plan brings back what was planned, and no more" {
   count = each(10, 12)
   with_limited_rooms(ann => {
-    _ = void_record(deliver_for(ann, plan_cans(ann, 10).int_at("id"), count, "5 l", store))
+    _ = void_record(
+      deliver_for(ann, plan(ann, 10, "5 l", solvent, store).int_at("id"), count, "5 l", store)
+    )
     expect still_to_come(ann) == ["50 l"]
   })
 }
 
 test "a void doesn't give a plan room that has been promised to another" {
   with_limited_rooms(ann => {
-    id = plan_cans(ann, 10).int_at("id")
+    id = plan(ann, 10, "5 l", solvent, store).int_at("id")
     first = deliver_for(ann, id, 4, "5 l", spray_room)
-    other = plan_cans(ann, 4).int_at("id")
+    other = plan(ann, 4, "5 l", solvent, store).int_at("id")
     _ = void_record(first)
     expect listed_amounts(ann) == ["50 l, 30 l held", "20 l, 20 l held"]
     expect table_of(ann.get("/forecast"), "items", "rule.peak") == ["70 l"]
@@ -193,7 +184,7 @@ test "a void doesn't give a plan room that has been promised to another" {
 
 test "what came on top of a complete plan counts against it, until that's voided too" {
   with_limited_rooms(ann => {
-    id = plan_cans(ann, 10).int_at("id")
+    id = plan(ann, 10, "5 l", solvent, store).int_at("id")
     whole = deliver_for(ann, id, 10, "5 l", store)
     _ = deliver_for(ann, id, 1, "5 l", store)
 
@@ -215,7 +206,7 @@ test "a void checks its plan for the rest of its stay, and for no other time" {
     (8h, 20, ""),
   )
   with_limited_rooms(ann => {
-    id = plan_for(ann, "50 l", solvent, store, day(0, "12:00"), day(0, "16:00")).int_at("id")
+    id = plan(ann, 1, "50 l", solvent, store, day(0, "12:00"), day(0, "16:00")).int_at("id")
     whole = deliver_for(ann, id, 10, "5 l", spray_room)
     set_limit(store, solvent, "49 l", from: day(0, "{no_room}:00"))
     set_limit(store, solvent, "50 l", from: day(0, "{no_room + 1}:00"))
@@ -227,7 +218,7 @@ test "a void checks its plan for the rest of its stay, and for no other time" {
 
 test "parts of a delivery that are entered at once all count against their plan" {
   with_limited_rooms(ann => {
-    id = plan_cans(ann, 10).int_at("id")
+    id = plan(ann, 10, "5 l", solvent, store).int_at("id")
     _ = tasks.map_index(4, _ => deliver_for(ann, id, 2, "5 l", store))
     expect still_to_come(ann) == ["10 l"]
   })
@@ -235,10 +226,11 @@ test "parts of a delivery that are entered at once all count against their plan"
 
 test "when a void and a new plan race for the same room, one gets it" {
   with_limited_rooms(ann => {
-    first = deliver_for(ann, plan_cans(ann, 10).int_at("id"), 4, "5 l", spray_room)
+    first =
+      deliver_for(ann, plan(ann, 10, "5 l", solvent, store).int_at("id"), 4, "5 l", spray_room)
     (_, status) = simulate(
       only: [],
-      () => tasks.all(() => void_record(first), () => plan_cans(ann, 4).status()),
+      () => tasks.all(() => void_record(first), () => plan(ann, 4, "5 l", solvent, store).status()),
     )
     expect (status, listed_amounts(ann).join("; ")) is (201, "50 l, 30 l held; 20 l, 20 l held")
       | (409, "50 l, 50 l held")
@@ -246,12 +238,6 @@ test "when a void and a new plan race for the same room, one gets it" {
 }
 
 // ## New dates
-
-// The plan is the officer's, for eight cans in cabinet A.
-fn plan_40_liters(from: Str?, until: Str? = none) -> Int {
-  body = delivery(8, "5 l", solvent, cabinet_a).put("from", from).put("until", until)
-  scenes.officer().post("/plans", body.finish()).int_at("id")
-}
 
 fn give_dates(by: TestClient, id: Int, from: Str, until: Str? = none) -> Reply {
   by.post("/plans/{id}/dates", json.object().put("from", from).put("until", until).finish())
@@ -263,7 +249,7 @@ fn ask_for_room(by: TestClient, size: Str, stay: Str) -> Reply {
 
 test "new dates free a plan's old stay, and hold its new one" {
   with_limited_cabinet(ann => {
-    id = plan_40_liters(day(1), day(10))
+    id = plan(officer(), 8, "5 l", solvent, cabinet_a, day(1), day(10)).int_at("id")
     before = ann.get("/plans").json_at("items.0")
     changed = give_dates(ann, id, day(3), day(12))
     expect changed.status() == 200
@@ -286,7 +272,7 @@ test "new dates free a plan's old stay, and hold its new one" {
 
 test "a new stay starts now and has no end, unless it says otherwise" {
   with_limited_cabinet(ann => {
-    id = plan_40_liters(day(5), day(10))
+    id = plan(officer(), 8, "5 l", solvent, cabinet_a, day(5), day(10)).int_at("id")
     skip(1h)
     changed = ann.post("/plans/{id}/dates", `{}`)
     expect changed.status() == 200 and changed.text_at("from").starts_with("2027-03-01T10:00:0")
@@ -298,7 +284,7 @@ test "a new stay starts now and has no end, unless it says otherwise" {
 
 test "a plan with new dates keeps its deliveries, and gets no more dates once it's complete" {
   with_limited_cabinet(ann => {
-    id = plan_40_liters(day(1))
+    id = plan(officer(), 8, "5 l", solvent, cabinet_a, day(1)).int_at("id")
     first = deliver_for(ann, id, 3, "5 l", cabinet_a)
     changed = give_dates(ann, id, day(4))
     expect changed.status() == 200
@@ -313,7 +299,7 @@ test "a plan with new dates keeps its deliveries, and gets no more dates once it
 
 test "a plan whose stay ran out comes back with new dates" {
   with_limited_cabinet(ann => {
-    id = plan_40_liters(none, "{Clock.now() + 2s}")
+    id = plan(officer(), 8, "5 l", solvent, cabinet_a, until: "{Clock.now() + 2s}").int_at("id")
     skip(3s)
     expect still_to_come(ann).is_empty()
     expect give_dates(ann, id, day(1), day(2)).status() == 200
@@ -323,7 +309,7 @@ test "a plan whose stay ran out comes back with new dates" {
 
 test "a plan whose stay ran out can be canceled, and then gets no new dates" {
   with_limited_cabinet(ann => {
-    id = plan_40_liters(none, "{Clock.now() + 2s}")
+    id = plan(officer(), 8, "5 l", solvent, cabinet_a, until: "{Clock.now() + 2s}").int_at("id")
     skip(3s)
     expect still_to_come(ann).is_empty()
     expect ann.delete("/plans/{id}").status() == 204
@@ -333,7 +319,7 @@ test "a plan whose stay ran out can be canceled, and then gets no new dates" {
 
 test "new dates that are refused leave the plan as it was" {
   with_limited_cabinet(ann => {
-    id = plan_40_liters(day(1), day(10))
+    id = plan(officer(), 8, "5 l", solvent, cabinet_a, day(1), day(10)).int_at("id")
     before = ann.get("/plans").body
     backdated = give_dates(ann, id, day(-1))
     expect backdated.status() == 400 and backdated.text_at("field") == "from"
@@ -352,10 +338,9 @@ test "new dates that are refused leave the plan as it was" {
 
 test "a new plan and new dates are refused in the same words, however far off the clash is" {
   with_limited_cabinet(ann => {
-    id = plan_40_liters(day(1), day(2))
+    id = plan(officer(), 8, "5 l", solvent, cabinet_a, day(1), day(2)).int_at("id")
     set_limit(store, solvent, "30 l", from: "2100-01-01T00:00:00Z")
-    another =
-      ann.post("/plans", delivery(8, "5 l", solvent, cabinet_a).put("from", day(3)).finish())
+    another = plan(ann, 8, "5 l", solvent, cabinet_a, day(3))
     for refused in [another, give_dates(ann, id, day(3))] {
       expect refused.status() == 409 and refused.text_at("code") == "no_room"
       expect refused.text_at("error")
@@ -366,25 +351,23 @@ test "a new plan and new dates are refused in the same words, however far off th
 
 test "a plan is refused for its size, then its location, then its dates, and last for want of room" {
   with_limited_cabinet(ann => {
-    yesterday = day(-1)
     for (size, location_id, field) in [
       ("60 kg", ground, "size"),
       ("60 l", ground, "location_id"),
       ("60 l", cabinet_a, "from"),
     ] {
-      refused =
-        ann.post("/plans", delivery(1, size, solvent, location_id).put("from", yesterday).finish())
+      refused = plan(ann, 1, size, solvent, location_id, day(-1))
       expect refused.status() == 400 and refused.text_at("field") == field
     }
 
-    expect ann.post("/plans", delivery(1, "60 l", solvent, cabinet_a).finish()).status() == 409
-    expect give_dates(ann, 999, yesterday).status() == 404
+    expect plan(ann, 1, "60 l", solvent, cabinet_a).status() == 409
+    expect give_dates(ann, 999, day(-1)).status() == 404
   })
 }
 
 test "new dates that are sent again get their first reply, and don't undo later ones" {
   with_limited_cabinet(ann => {
-    id = plan_40_liters(day(1))
+    id = plan(officer(), 8, "5 l", solvent, cabinet_a, day(1)).int_at("id")
     retrying = ann.with_header("idempotency-key", "first")
     first = give_dates(retrying, id, day(3))
     expect give_dates(ann.with_header("idempotency-key", "second"), id, day(5)).status() == 200
@@ -396,8 +379,8 @@ test "new dates that are sent again get their first reply, and don't undo later 
 
 test "new dates can't take room that has been promised to another plan" {
   with_limited_cabinet(ann => {
-    id = plan_40_liters(day(1), day(5))
-    later = plan_40_liters(day(10), day(12))
+    id = plan(officer(), 8, "5 l", solvent, cabinet_a, day(1), day(5)).int_at("id")
+    later = plan(officer(), 8, "5 l", solvent, cabinet_a, day(10), day(12)).int_at("id")
     before = ann.get("/plans").body
     for refused in [
       give_dates(ann, id, day(1), day(11)),
@@ -416,11 +399,11 @@ test "new dates can't take room that has been promised to another plan" {
 
 test "a plan that ran out needs room again, including for what was voided meanwhile" {
   with_limited_cabinet(ann => {
-    id = plan_40_liters(none, day(0, "10:00"))
+    id = plan(officer(), 8, "5 l", solvent, cabinet_a, until: day(0, "10:00")).int_at("id")
     first = deliver_for(ann, id, 3, "5 l", cabinet_a)
     skip(2h)
     _ = void_record(first)
-    _ = plan_40_liters(day(1), day(3))
+    expect plan(officer(), 8, "5 l", solvent, cabinet_a, day(1), day(3)).status() == 201
     expect give_dates(ann, id, day(2)).status() == 409 and still_to_come(ann) == ["40 l"]
     expect give_dates(ann, id, day(3)).status() == 200
     expect listed_amounts(ann) == ["40 l, 40 l held", "40 l, 40 l held"]
@@ -429,7 +412,7 @@ test "a plan that ran out needs room again, including for what was voided meanwh
 
 test "a plan that has lost its room can only be shortened to dates that avoid the clash" {
   with_limited_cabinet(ann => {
-    id = plan_40_liters(day(0, "10:00"))
+    id = plan(officer(), 8, "5 l", solvent, cabinet_a, day(0, "10:00")).int_at("id")
     set_limit(ground, solvent, "39 l", from: day(0, "15:00"))
     expect give_dates(ann, id, day(0, "10:00"), day(0, "16:00")).status() == 409
     expect give_dates(ann, id, day(0, "10:00"), day(0, "15:00")).status() == 200
@@ -439,10 +422,17 @@ test "a plan that has lost its room can only be shortened to dates that avoid th
 
 test "when new dates and a new plan race for the same room, one gets it" {
   with_limited_cabinet(ann => {
-    ids = [plan_40_liters(day(1), day(2)), plan_40_liters(day(2), day(3))]
-    new_plan = delivery(8, "5 l", solvent, cabinet_a).put("from", day(5)).finish()
+    ids = [1, 2].map(n => {
+      plan(officer(), 8, "5 l", solvent, cabinet_a, day(n), day(n + 1)).int_at("id")
+    })
+
     statuses = tasks.map_index(3, i => {
-      reply = if i < 2 { give_dates(ann, ids[i], day(5)) } else { ann.post("/plans", new_plan) }
+      reply = if i < 2 {
+        give_dates(ann, ids[i], day(5))
+      } else {
+        plan(ann, 8, "5 l", solvent, cabinet_a, day(5))
+      }
+
       reply.status()
     })
 
@@ -453,8 +443,8 @@ test "when new dates and a new plan race for the same room, one gets it" {
 
 test "when a plan's new dates race its void, it doesn't outgrow their room" {
   with_limited_cabinet(ann => {
-    id = plan_40_liters(day(1), day(2))
-    _ = plan_40_liters(day(5))
+    id = plan(officer(), 8, "5 l", solvent, cabinet_a, day(1), day(2)).int_at("id")
+    expect plan(officer(), 8, "5 l", solvent, cabinet_a, day(5)).status() == 201
     first = deliver_for(ann, id, 6, "5 l", store)
     (_, status) = simulate(
       only: [],
@@ -475,7 +465,7 @@ fn is_a_suggested(by: TestClient, size: Str) -> Bool {
 test "a late delivery that's voided doesn't count against its plan" {
   is_entered_again = each(true, false)
   with_limited_cabinet(ann => {
-    id = plan_40_liters(none, "{Clock.now() + 2s}")
+    id = plan(officer(), 8, "5 l", solvent, cabinet_a, until: "{Clock.now() + 2s}").int_at("id")
     skip(3s)
     expect void_record(deliver_for(ann, id, 4, "5 l", cabinet_b)).json_at("plan") == "null"
     if is_entered_again { _ = deliver_for(ann, id, 4, "5 l", cabinet_a) }
@@ -487,10 +477,10 @@ test "a late delivery that's voided doesn't count against its plan" {
 test "a plan that a void found no room for is listed, and can be given dates or canceled" {
   is_canceled = each(false, true)
   with_limited_cabinet(ann => {
-    id = plan_40_liters(day(1))
+    id = plan(officer(), 8, "5 l", solvent, cabinet_a, day(1)).int_at("id")
     whole = deliver_for(ann, id, 8, "5 l", cabinet_a)
-    set_limit(scenes.building, scenes.paint, "10 l")
-    drum = deliver(ann, 1, "15 l", scenes.paint, store).int_at("container_ids.0")
+    set_limit(scenes.building, paint, "10 l")
+    drum = deliver(ann, 1, "15 l", paint, store).int_at("container_ids.0")
     shown = void_record(whole).json_at("plan")
     expect ann.get("/plans").json_at("items") == "[{shown}]"
     expect listed_amounts(ann) == ["40 l, 0 l held"]
@@ -508,10 +498,9 @@ test "a plan that a void found no room for is listed, and can be given dates or 
 
 test "the forecast counts what a plan couldn't hold, and deliveries use that up first" {
   with_limited_cabinet(ann => {
-    id = plan_40_liters(day(1))
+    id = plan(officer(), 8, "5 l", solvent, cabinet_a, day(1)).int_at("id")
     first = deliver_for(ann, id, 4, "5 l", cabinet_b)
-    second_plan = delivery(6, "5 l", solvent, cabinet_a).put("from", day(1))
-    expect ann.post("/plans", second_plan.finish()).status() == 201
+    expect plan(ann, 6, "5 l", solvent, cabinet_a, day(1)).status() == 201
     _ = void_record(first)
     expect table_of(ann.get("/forecast"), "items", "location_id from rule.peak")
       == ["{cabinet_a} {day(1)} 70 l"]
@@ -533,9 +522,9 @@ test "the forecast counts what a plan couldn't hold, and deliveries use that up 
 test "two voids give a plan everything back, in either order" {
   first = each(0, 1)
   with_limited_cabinet(ann => {
-    id = plan_40_liters(day(1))
+    id = plan(officer(), 8, "5 l", solvent, cabinet_a, day(1)).int_at("id")
     parts = [8, 4].map(count => deliver_for(ann, id, count, "5 l", cabinet_b))
-    other = plan_40_liters(day(1))
+    other = plan(officer(), 8, "5 l", solvent, cabinet_a, day(1)).int_at("id")
     expect (void_record(parts[first]).json_at("plan") == "null") == (first == 1)
     if first == 0 {
       expect listed_amounts(ann) == ["20 l, 0 l held", "40 l, 40 l held"]
@@ -550,25 +539,29 @@ test "two voids give a plan everything back, in either order" {
 test "a plan that holds nothing keeps no other class out, but the forecast shows them together" {
   with_limited_cabinet(ann => {
     apart = `{"class_id":1,"other_class_id":2,"level":"cabinet"}`
-    expect scenes.officer().post("/separations", apart).status() == 201
-    whole = deliver_for(ann, plan_40_liters(day(1)), 8, "5 l", cabinet_b)
-    paint_plan = delivery(1, "5 l", scenes.paint, cabinet_a).finish()
-    expect ann.post("/plans", paint_plan).status() == 201
+    expect officer().post("/separations", apart).status() == 201
+    whole = deliver_for(
+      ann,
+      plan(officer(), 8, "5 l", solvent, cabinet_a, day(1)).int_at("id"),
+      8,
+      "5 l",
+      cabinet_b,
+    )
+    expect plan(ann, 1, "5 l", paint, cabinet_a).status() == 201
     _ = void_record(whole)
     expect table_of(ann.get("/forecast"), "items", "location_id from rule.kind")
       == ["{cabinet_a} {day(1)} separation"]
     expect listed_amounts(ann) == ["40 l, 0 l held", "5 l, 5 l held"]
-    expect ann.post("/plans", paint_plan).status() == 201
+    expect plan(ann, 1, "5 l", paint, cabinet_a).status() == 201
   })
 }
 
 test "a plan that goes by mass is left short by exactly what a void found no room for" {
   with_limited_cabinet(ann => {
     set_limit(cabinet_a, aerosol, "3 lb")
-    id = ann.post("/plans", delivery(4, "12 oz", aerosol, cabinet_a).finish()).int_at("id")
-    first =
-      ann.post("/deliveries", delivery(1, "400 g", aerosol, cabinet_b).put("plan_id", id).finish())
-    expect ann.post("/plans", delivery(1, "400 g", aerosol, cabinet_a).finish()).status() == 201
+    id = plan(ann, 4, "12 oz", aerosol, cabinet_a).int_at("id")
+    first = deliver(ann, 1, "400 g", aerosol, cabinet_b, plan_id: id)
+    expect plan(ann, 1, "400 g", aerosol, cabinet_a).status() == 201
 
     voided = void_record(first)
     expect voided.text_at("plan.outstanding") == "1.36077711 kg"

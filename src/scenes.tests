@@ -114,11 +114,23 @@ pub fn deliver(
   class_id: Int,
   location_id: Int,
   at: Str? = none,
+  plan_id: Int? = none,
 ) -> Reply {
-  by.post(
-    "/deliveries",
-    put_if_given(delivery(count, size, class_id, location_id), "at", at).finish(),
-  )
+  body = put_if_given(delivery(count, size, class_id, location_id), "at", at)
+  by.post("/deliveries", put_if_given(body, "plan_id", plan_id).finish())
+}
+
+pub fn plan(
+  by: TestClient,
+  count: Int,
+  size: Str,
+  class_id: Int,
+  location_id: Int,
+  from: Str? = none,
+  until: Str? = none,
+) -> Reply {
+  body = delivery(count, size, class_id, location_id).put("from", from).put("until", until)
+  by.post("/plans", body.finish())
 }
 
 // A time of day, so many days after the scene starts, in the form that replies have.
@@ -207,16 +219,4 @@ pub fn parts_in(item: json.Node) -> Text {
 pub fn keep_apart(level: Str) {
   body = json.object().put("class_id", solvent).put("other_class_id", aerosol).put("level", level)
   expect officer().post("/separations", body.finish()).status() == 201
-}
-
-pub fn plan_for(
-  by: TestClient,
-  size: Str,
-  class_id: Int,
-  location_id: Int,
-  from: Str,
-  until: Str,
-) -> Reply {
-  body = delivery(1, size, class_id, location_id).put("from", from).put("until", until)
-  by.post("/plans", body.finish())
 }
