@@ -10,6 +10,49 @@ import ./scenes {
 with scenarios
 with Keys, keys.KeyChecks = scenes.server_keys()
 
+fn deliver_for(by: TestClient, plan_id: Int, count: Int, size: Str, location_id: Int) -> Reply {
+  reply = deliver(by, count, size, solvent, location_id, plan_id: plan_id)
+  expect reply.status() == 201
+  reply
+}
+
+fn void_record(record: Reply) -> Reply {
+  reply = void(officer(), record.int_at("event_id"))
+  expect reply.status() == 200
+  reply
+}
+
+fn still_to_come(by: TestClient) -> List<Text> {
+  table_of(by.get("/plans"), "items", "outstanding")
+}
+
+fn amounts_of(shown: json.Node) -> Text {
+  "{shown.at("outstanding").text()}, {shown.at("held").text()} held"
+}
+
+fn amounts_in(reply: Reply) -> Text {
+  expect reply.status() == 200
+  amounts_of(json.parse(reply.body).root())
+}
+
+fn listed_amounts(by: TestClient) -> List<Text> {
+  json.parse(by.get("/plans").body).at("items").items().map(amounts_of)
+}
+
+fn give_dates(by: TestClient, id: Int, from: Str, until: Str? = none) -> Reply {
+  by.post("/plans/{id}/dates", json.object().put("from", from).put("until", until).finish())
+}
+
+fn ask_for_room(by: TestClient, size: Str, stay: Str) -> Reply {
+  by.get("/suggestions?class_id={solvent}&size={size}&{stay}")
+}
+
+fn is_a_suggested(by: TestClient, size: Str) -> Bool {
+  table_of(by.get("/suggestions?class_id={solvent}&size={size}"), "suggested", "name").has("A")
+}
+
+// ## New plans
+
 test "a plan holds its room for its stay, until it's canceled" {
   (ten, noon, two, four) = (day(0, "10:00"), day(0, "12:00"), day(0, "14:00"), day(0, "16:00"))
   with_workshop(ann => {
@@ -28,6 +71,22 @@ test "a plan holds its room for its stay, until it's canceled" {
 
     skip(6h)
     expect table_of(ann.get("/plans"), "items", "size until") == ["1 l {four}"]
+  })
+}
+
+test "a plan is refused for its size, then its location, then its dates, and last for want of room" {
+  with_limited_cabinet(ann => {
+    for (size, location_id, field) in [
+      ("60 kg", ground, "size"),
+      ("60 l", ground, "location_id"),
+      ("60 l", cabinet_a, "from"),
+    ] {
+      refused = plan(ann, 1, size, solvent, location_id, day(-1))
+      expect refused.status() == 400 and refused.text_at("field") == field
+    }
+
+    expect plan(ann, 1, "60 l", solvent, cabinet_a).status() == 409
+    expect give_dates(ann, 999, day(-1)).status() == 404
   })
 }
 
@@ -62,6 +121,8 @@ test "when classes that must be apart race for a cabinet, one gets it" {
   })
 }
 
+// ## Deliveries
+
 test "a delivery takes over from its plan, and isn't counted twice" {
   with_workshop(ann => {
     set_limit(store, solvent, "10 l")
@@ -90,35 +151,6 @@ test "a delivery that takes a plan's room is recorded, and the forecast shows th
   })
 }
 
-fn deliver_for(by: TestClient, plan_id: Int, count: Int, size: Str, location_id: Int) -> Reply {
-  reply = deliver(by, count, size, solvent, location_id, plan_id: plan_id)
-  expect reply.status() == 201
-  reply
-}
-
-fn void_record(record: Reply) -> Reply {
-  reply = void(officer(), record.int_at("event_id"))
-  expect reply.status() == 200
-  reply
-}
-
-fn still_to_come(by: TestClient) -> List<Text> {
-  table_of(by.get("/plans"), "items", "outstanding")
-}
-
-fn amounts_of(shown: json.Node) -> Text {
-  "{shown.at("outstanding").text()}, {shown.at("held").text()} held"
-}
-
-fn amounts_in(reply: Reply) -> Text {
-  expect reply.status() == 200
-  amounts_of(json.parse(reply.body).root())
-}
-
-fn listed_amounts(by: TestClient) -> List<Text> {
-  json.parse(by.get("/plans").body).at("items").items().map(amounts_of)
-}
-
 test "a plan holds room for exactly what hasn't come yet" {
   with_limited_rooms(ann => {
     id = plan(ann, 10, "5 l", solvent, store).int_at("id")
@@ -137,85 +169,6 @@ test "a plan holds room for exactly what hasn't come yet" {
   })
 }
 
-test "canceling a plan frees the rest, and no delivery or void brings it back" {
-  with_limited_rooms(ann => {
-    id = plan(ann, 10, "5 l", solvent, store).int_at("id")
-    first = deliver_for(ann, id, 4, "5 l", store)
-    expect ann.delete("/plans/{id}").status() == 204
-    for (size, rooms) in [("30l", "Store A B Spray room"), ("30.000001l", "Spray room")] {
-      expect table_of(ann.get("/suggestions?class_id=1&size={size}"), "suggested", "name").join(" ")
-        == rooms
-    }
-
-    _ = void_record(first)
-    expect still_to_come(ann).is_empty()
-    _ = void_record(deliver_for(ann, id, 10, "5 l", store))
-    expect still_to_come(ann).is_empty()
-  })
-}
-
-test "voiding the delivery that completed a plan brings back what was planned, and no more" {
-  count = each(10, 12)
-  with_limited_rooms(ann => {
-    _ = void_record(
-      deliver_for(ann, plan(ann, 10, "5 l", solvent, store).int_at("id"), count, "5 l", store)
-    )
-    expect still_to_come(ann) == ["50 l"]
-  })
-}
-
-test "a void doesn't give a plan room that has been promised to another" {
-  with_limited_rooms(ann => {
-    id = plan(ann, 10, "5 l", solvent, store).int_at("id")
-    first = deliver_for(ann, id, 4, "5 l", spray_room)
-    other = plan(ann, 4, "5 l", solvent, store).int_at("id")
-    _ = void_record(first)
-    expect listed_amounts(ann) == ["50 l, 30 l held", "20 l, 20 l held"]
-    expect table_of(ann.get("/forecast"), "items", "rule.peak") == ["70 l"]
-
-    // Room that comes free isn't held until another void asks for it.
-    expect ann.delete("/plans/{other}").status() == 204
-    second = deliver_for(ann, id, 1, "5 l", spray_room)
-    expect listed_amounts(ann) == ["45 l, 30 l held"]
-    _ = void_record(second)
-    expect listed_amounts(ann) == ["50 l, 50 l held"]
-  })
-}
-
-test "what came on top of a complete plan counts against it, until that's voided too" {
-  with_limited_rooms(ann => {
-    id = plan(ann, 10, "5 l", solvent, store).int_at("id")
-    whole = deliver_for(ann, id, 10, "5 l", store)
-    _ = deliver_for(ann, id, 1, "5 l", store)
-
-    // The store is still overfull, but this void asks for no room.
-    _ = void_record(deliver_for(ann, id, 2, "5 l", store))
-    expect still_to_come(ann).is_empty()
-    _ = void_record(whole)
-    expect still_to_come(ann) == ["45 l"]
-  })
-}
-
-test "a void checks its plan for the rest of its stay, and for no other time" {
-  (wait, no_room, expected) = each(
-    (0h, 11, "50 l, 50 l held"),
-    (0h, 15, "50 l, 0 l held"),
-    (5h, 12, "50 l, 50 l held"),
-    (5h, 15, "50 l, 0 l held"),
-    (5h, 16, "50 l, 50 l held"),
-    (8h, 20, ""),
-  )
-  with_limited_rooms(ann => {
-    id = plan(ann, 1, "50 l", solvent, store, day(0, "12:00"), day(0, "16:00")).int_at("id")
-    whole = deliver_for(ann, id, 10, "5 l", spray_room)
-    set_limit(store, solvent, "49 l", from: day(0, "{no_room}:00"))
-    set_limit(store, solvent, "50 l", from: day(0, "{no_room + 1}:00"))
-    skip(wait)
-    _ = void_record(whole)
-    expect listed_amounts(ann).join(" ") == expected
-  })
-}
-
 test "parts of a delivery that are entered at once all count against their plan" {
   with_limited_rooms(ann => {
     id = plan(ann, 10, "5 l", solvent, store).int_at("id")
@@ -224,28 +177,7 @@ test "parts of a delivery that are entered at once all count against their plan"
   })
 }
 
-test "when a void and a new plan race for the same room, one gets it" {
-  with_limited_rooms(ann => {
-    first =
-      deliver_for(ann, plan(ann, 10, "5 l", solvent, store).int_at("id"), 4, "5 l", spray_room)
-    (_, status) = simulate(
-      only: [],
-      () => tasks.all(() => void_record(first), () => plan(ann, 4, "5 l", solvent, store).status()),
-    )
-    expect (status, listed_amounts(ann).join("; ")) is (201, "50 l, 30 l held; 20 l, 20 l held")
-      | (409, "50 l, 50 l held")
-  })
-}
-
 // ## New dates
-
-fn give_dates(by: TestClient, id: Int, from: Str, until: Str? = none) -> Reply {
-  by.post("/plans/{id}/dates", json.object().put("from", from).put("until", until).finish())
-}
-
-fn ask_for_room(by: TestClient, size: Str, stay: Str) -> Reply {
-  by.get("/suggestions?class_id={solvent}&size={size}&{stay}")
-}
 
 test "new dates free a plan's old stay, and hold its new one" {
   with_limited_cabinet(ann => {
@@ -349,22 +281,6 @@ test "a new plan and new dates are refused in the same words, however far off th
   })
 }
 
-test "a plan is refused for its size, then its location, then its dates, and last for want of room" {
-  with_limited_cabinet(ann => {
-    for (size, location_id, field) in [
-      ("60 kg", ground, "size"),
-      ("60 l", ground, "location_id"),
-      ("60 l", cabinet_a, "from"),
-    ] {
-      refused = plan(ann, 1, size, solvent, location_id, day(-1))
-      expect refused.status() == 400 and refused.text_at("field") == field
-    }
-
-    expect plan(ann, 1, "60 l", solvent, cabinet_a).status() == 409
-    expect give_dates(ann, 999, day(-1)).status() == 404
-  })
-}
-
 test "new dates that are sent again get their first reply, and don't undo later ones" {
   with_limited_cabinet(ann => {
     id = plan(officer(), 8, "5 l", solvent, cabinet_a, day(1)).int_at("id")
@@ -394,19 +310,6 @@ test "new dates can't take room that has been promised to another plan" {
     expect give_dates(ann, id, day(1), day(10)).status() == 200
     expect give_dates(ann, id, day(12)).status() == 200
     expect ann.get("/forecast").int_at("items.size") == 0
-  })
-}
-
-test "a plan that ran out needs room again, including for what was voided meanwhile" {
-  with_limited_cabinet(ann => {
-    id = plan(officer(), 8, "5 l", solvent, cabinet_a, until: day(0, "10:00")).int_at("id")
-    first = deliver_for(ann, id, 3, "5 l", cabinet_a)
-    skip(2h)
-    _ = void_record(first)
-    expect plan(officer(), 8, "5 l", solvent, cabinet_a, day(1), day(3)).status() == 201
-    expect give_dates(ann, id, day(2)).status() == 409 and still_to_come(ann) == ["40 l"]
-    expect give_dates(ann, id, day(3)).status() == 200
-    expect listed_amounts(ann) == ["40 l, 40 l held", "40 l, 40 l held"]
   })
 }
 
@@ -441,25 +344,98 @@ test "when new dates and a new plan race for the same room, one gets it" {
   })
 }
 
-test "when a plan's new dates race its void, it doesn't outgrow their room" {
-  with_limited_cabinet(ann => {
-    id = plan(officer(), 8, "5 l", solvent, cabinet_a, day(1), day(2)).int_at("id")
-    expect plan(officer(), 8, "5 l", solvent, cabinet_a, day(5)).status() == 201
-    first = deliver_for(ann, id, 6, "5 l", store)
-    (_, status) = simulate(
-      only: [],
-      () => tasks.all(() => void_record(first), () => give_dates(ann, id, day(5)).status()),
-    )
-    expect status is 200 | 409
-    expect listed_amounts(ann)
-      == [if status == 200 { "40 l, 10 l held" } else { "40 l, 40 l held" }, "40 l, 40 l held"]
+// ## Voids
+
+test "canceling a plan frees the rest, and no delivery or void brings it back" {
+  with_limited_rooms(ann => {
+    id = plan(ann, 10, "5 l", solvent, store).int_at("id")
+    first = deliver_for(ann, id, 4, "5 l", store)
+    expect ann.delete("/plans/{id}").status() == 204
+    for (size, rooms) in [("30l", "Store A B Spray room"), ("30.000001l", "Spray room")] {
+      expect table_of(ann.get("/suggestions?class_id=1&size={size}"), "suggested", "name").join(" ")
+        == rooms
+    }
+
+    _ = void_record(first)
+    expect still_to_come(ann).is_empty()
+    _ = void_record(deliver_for(ann, id, 10, "5 l", store))
+    expect still_to_come(ann).is_empty()
   })
 }
 
-// ## What's outstanding, and what's held
+test "voiding the delivery that completed a plan brings back what was planned, and no more" {
+  count = each(10, 12)
+  with_limited_rooms(ann => {
+    _ = void_record(
+      deliver_for(ann, plan(ann, 10, "5 l", solvent, store).int_at("id"), count, "5 l", store)
+    )
+    expect still_to_come(ann) == ["50 l"]
+  })
+}
 
-fn is_a_suggested(by: TestClient, size: Str) -> Bool {
-  table_of(by.get("/suggestions?class_id={solvent}&size={size}"), "suggested", "name").has("A")
+test "a void doesn't give a plan room that has been promised to another" {
+  with_limited_rooms(ann => {
+    id = plan(ann, 10, "5 l", solvent, store).int_at("id")
+    first = deliver_for(ann, id, 4, "5 l", spray_room)
+    other = plan(ann, 4, "5 l", solvent, store).int_at("id")
+    _ = void_record(first)
+    expect listed_amounts(ann) == ["50 l, 30 l held", "20 l, 20 l held"]
+    expect table_of(ann.get("/forecast"), "items", "rule.peak") == ["70 l"]
+
+    // Room that comes free isn't held until another void asks for it.
+    expect ann.delete("/plans/{other}").status() == 204
+    second = deliver_for(ann, id, 1, "5 l", spray_room)
+    expect listed_amounts(ann) == ["45 l, 30 l held"]
+    _ = void_record(second)
+    expect listed_amounts(ann) == ["50 l, 50 l held"]
+  })
+}
+
+test "what came on top of a complete plan counts against it, until that's voided too" {
+  with_limited_rooms(ann => {
+    id = plan(ann, 10, "5 l", solvent, store).int_at("id")
+    whole = deliver_for(ann, id, 10, "5 l", store)
+    _ = deliver_for(ann, id, 1, "5 l", store)
+
+    // The store is still overfull, but this void asks for no room.
+    _ = void_record(deliver_for(ann, id, 2, "5 l", store))
+    expect still_to_come(ann).is_empty()
+    _ = void_record(whole)
+    expect still_to_come(ann) == ["45 l"]
+  })
+}
+
+test "a void checks its plan for the rest of its stay, and for no other time" {
+  (wait, no_room, expected) = each(
+    (0h, 11, "50 l, 50 l held"),
+    (0h, 15, "50 l, 0 l held"),
+    (5h, 12, "50 l, 50 l held"),
+    (5h, 15, "50 l, 0 l held"),
+    (5h, 16, "50 l, 50 l held"),
+    (8h, 20, ""),
+  )
+  with_limited_rooms(ann => {
+    id = plan(ann, 1, "50 l", solvent, store, day(0, "12:00"), day(0, "16:00")).int_at("id")
+    whole = deliver_for(ann, id, 10, "5 l", spray_room)
+    set_limit(store, solvent, "49 l", from: day(0, "{no_room}:00"))
+    set_limit(store, solvent, "50 l", from: day(0, "{no_room + 1}:00"))
+    skip(wait)
+    _ = void_record(whole)
+    expect listed_amounts(ann).join(" ") == expected
+  })
+}
+
+test "a plan that ran out needs room again, including for what was voided meanwhile" {
+  with_limited_cabinet(ann => {
+    id = plan(officer(), 8, "5 l", solvent, cabinet_a, until: day(0, "10:00")).int_at("id")
+    first = deliver_for(ann, id, 3, "5 l", cabinet_a)
+    skip(2h)
+    _ = void_record(first)
+    expect plan(officer(), 8, "5 l", solvent, cabinet_a, day(1), day(3)).status() == 201
+    expect give_dates(ann, id, day(2)).status() == 409 and still_to_come(ann) == ["40 l"]
+    expect give_dates(ann, id, day(3)).status() == 200
+    expect listed_amounts(ann) == ["40 l, 40 l held", "40 l, 40 l held"]
+  })
 }
 
 test "a late delivery that's voided doesn't count against its plan" {
@@ -568,5 +544,33 @@ test "a plan that goes by mass is left short by exactly what a void found no roo
     expect voided.text_at("plan.held") == "0.96077711 kg"
     expect table_of(ann.get("/forecast"), "items", "location_id rule.max rule.peak until seconds")
       == ["{cabinet_a} 3 lb 1.76077711 kg null null"]
+  })
+}
+
+test "when a void and a new plan race for the same room, one gets it" {
+  with_limited_rooms(ann => {
+    first =
+      deliver_for(ann, plan(ann, 10, "5 l", solvent, store).int_at("id"), 4, "5 l", spray_room)
+    (_, status) = simulate(
+      only: [],
+      () => tasks.all(() => void_record(first), () => plan(ann, 4, "5 l", solvent, store).status()),
+    )
+    expect (status, listed_amounts(ann).join("; ")) is (201, "50 l, 30 l held; 20 l, 20 l held")
+      | (409, "50 l, 50 l held")
+  })
+}
+
+test "when a plan's new dates race its void, it doesn't outgrow their room" {
+  with_limited_cabinet(ann => {
+    id = plan(officer(), 8, "5 l", solvent, cabinet_a, day(1), day(2)).int_at("id")
+    expect plan(officer(), 8, "5 l", solvent, cabinet_a, day(5)).status() == 201
+    first = deliver_for(ann, id, 6, "5 l", store)
+    (_, status) = simulate(
+      only: [],
+      () => tasks.all(() => void_record(first), () => give_dates(ann, id, day(5)).status()),
+    )
+    expect status is 200 | 409
+    expect listed_amounts(ann)
+      == [if status == 200 { "40 l, 10 l held" } else { "40 l, 40 l held" }, "40 l, 40 l held"]
   })
 }
