@@ -96,13 +96,6 @@ test "only an officer changes a group's members, and never its measure or its pa
   })
 }
 
-test "a group's 100 classes are counted after repeats are dropped" {
-  with_flammables(ann => {
-    expect post_group("Solvents", List.filled(101, solvent)).status() == 201
-    expect ann.get("/group-members").json_at("items.1.class_ids") == "[1]"
-  })
-}
-
 test "every change of members is listed, with each class once and in order" {
   with_flammables(ann => {
     changed = set_flammables([varnish, solvent, solvent], day(9))
@@ -113,7 +106,10 @@ test "every change of members is listed, with each class once and in order" {
 }
 
 test "a group has up to 100 classes, not counting repeats" {
-  with_flammables(_ => {
+  with_flammables(ann => {
+    expect post_group("Solvents", List.filled(101, solvent)).status() == 201
+    expect ann.get("/group-members").json_at("items.1.class_ids") == "[1]"
+
     added = List.filled_by(98, index => new_class("Class {index}", "volume"))
     most = [solvent, paint] + added
     expect set_flammables(most + most).json_at("class_ids") == json.encode(most)
