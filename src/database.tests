@@ -4,20 +4,31 @@ import server/scenarios
 import server/test_db
 import ./main
 import ./scenes {
-  cabinet_b, day, deliver, ground, move_to, officer, post_counting, skip, solvent, store, void,
-  with_workshop,
+  cabinet_b, day, deliver, ground, move_to, officer, post_counting, skip, solvent, store, table_of,
+  void, with_workshop,
 }
 
 with scenarios
 with Keys, keys.KeyChecks = scenes.server_keys()
 
-// Sends a statement that no route would, and returns why the database refused it.
-fn refusal(statement: Sql) -> Text {
+// Sends a statement that no route would.
+fn execute(statement: Sql) {
   with db.Pool = db.new_pool(), db.Db = test_db.of_scene() {
-    db.transaction(tx => tx.execute(db.unchecked(statement))) catch e { return "{e}" }
+    db.transaction(tx => tx.execute(db.unchecked(statement)))
   }
+}
 
-  "it was saved"
+// Why the database refuses the statement.
+fn refusal(statement: Sql) -> Text {
+  execute(statement) catch e { return "{e}" }
+  panic("the database should have refused this statement")
+}
+
+fn new_stay(from: Str, until: Str) -> Sql {
+  """
+    insert into stay
+    values (1, 1, 'sealed', {day(0, from)}::timestamptz, {day(0, until)}::timestamptz)
+    """
 }
 
 test "the database refuses a stay that overlaps another, however that is" {
@@ -26,12 +37,12 @@ test "the database refuses a stay that overlaps another, however that is" {
     _ = deliver(ann, 1, "5 l", solvent, store, day(0, "10:00"))
     _ = move_to(ann, [1], cabinet_b, day(0, "12:00"))
     for (from, until) in [("09:00", "10:01"), ("10:30", "11:00"), ("13:00", "14:00")] {
-      expect add_stay(from, until).contains("stays_never_overlap")
+      expect refusal(new_stay(from, until)).contains("stays_never_overlap_neighbors")
     }
 
     expect refusal("update stay set ends_at = now() where ends_at is not null")
       .contains("stay_is_never_edited")
-    expect add_stay("09:00", "10:00") == "it was saved"
+    execute(new_stay("09:00", "10:00"))
   })
 }
 
@@ -45,21 +56,17 @@ test "the database takes a stay exactly if it fits in a gap between the others" 
     _ = move_to(ann, [1], store, day(0, "17:00"))
     for from in [10, 12, 13, 14, 16, 18] {
       for until in from + 1..=19 {
+        stay = new_stay("{from}:00", "{until}:00")
         fits = until <= 11 or (13 <= from and until <= 15)
-        expect add_stay("{from}:00", "{until}:00")
-          .contains(if fits { "it was saved" } else { "stays_never_overlap" })
-        _ = refusal("delete from stay where location_id = 1")
+        if fits {
+          execute(stay)
+          execute("delete from stay where location_id = 1")
+        } else {
+          expect refusal(stay).contains("stays_never_overlap_neighbors")
+        }
       }
     }
   })
-}
-
-fn add_stay(from: Str, until: Str) -> Text {
-  refusal("""
-    insert into stay
-    values (1, 1, 'sealed',
-      {day(0, from)}::timestamptz, {day(0, until)}::timestamptz)
-    """)
 }
 
 test "the database refuses what would let a limit go unchecked" {
@@ -108,12 +115,23 @@ test "the database refuses to mix a group's measures, or to edit its past" {
   })
 }
 
+// ## Upgrades
+
+// Runs a scene on a database that got these rows just before some migration, and was then upgraded
+// by the server. A step's name can't be read, so it's found by a piece of its statement.
+fn upgraded_from(before: Str, rows: [Sql], scene: fn()) {
+  first_missing = Migrations.steps.find_where(
+    step => step.statement().text_if_constant() is some(text) and text.contains(before)
+  ) else panic("no migration has this text")
+  test_db.run(main.main, Migrations.steps[..first_missing], inserts: rows, scene)
+}
+
 test "an upgrade ends a token that was saved for the admin, and keeps the others" {
   tokens: Sql = """
     update account set token_hash = 'a';
     insert into account (name, role, token_hash) values ('ann', 'staff', 'b')
     """
-  test_db.run(main.main, Migrations.steps[..23], inserts: [tokens], () => {
+  upgraded_from(before: "admin_has_no_saved_token", rows: [tokens], () => {
     expect officer().get("/accounts").int_at("items.size") == 2
     expect test_db.rows("select name from account where token_hash is not null") == [["ann"]]
   })
@@ -131,13 +149,13 @@ test "after an upgrade, a plan that had ended stays ended, and one that was wait
     insert into plan (product, class_id, size, count, location_id, starts_at, status, planned_by)
     select 'Thinner', 1, '5 us_gal', 2, 3, now(), unnest(array['delivered', 'canceled', 'waiting']), 1
     """
-  test_db.run(main.main, Migrations.steps[..24], inserts: [old_store, old_plans], () => {
+  upgraded_from(before: "add delivered", rows: [old_store, old_plans], () => {
     admin = officer()
     for id in 1..=3 {
       expect admin.post("/plans/{id}/dates", `{}`).status() == if id == 3 { 200 } else { 404 }
-      expect scenes.table_of(admin.get("/plans"), "items", "id outstanding") == ["3 37.85411784 l"]
+      expect table_of(admin.get("/plans"), "items", "id outstanding") == ["3 37.85411784 l"]
       event_id = deliver(admin, 1, "5 l", solvent, store, plan_id: id).int_at("event_id")
-      expect scenes.table_of(admin.get("/plans"), "items", "id") == ["3"]
+      expect table_of(admin.get("/plans"), "items", "id") == ["3"]
       expect void(admin, event_id).status() == 200
     }
   })
@@ -153,18 +171,18 @@ test "after an upgrade, a plan holds what's outstanding, and a void that finds n
     values ('delivered', now(), 2, 1, 1);
     insert into event_container values (1, 1)
     """
-  test_db.run(main.main, Migrations.steps[..32], inserts: [old_store, old_plan], () => {
+  upgraded_from(before: "add most_held", rows: [old_store, old_plan], () => {
     admin = officer()
-    expect scenes.table_of(admin.get("/plans"), "items", "outstanding held") == ["10 l 10 l"]
+    expect table_of(admin.get("/plans"), "items", "outstanding held") == ["10 l 10 l"]
     scenes.set_limit(store, solvent, "10 l")
     expect void(admin, 1).status() == 200
-    expect scenes.table_of(admin.get("/plans"), "items", "outstanding held") == ["15 l 10 l"]
+    expect table_of(admin.get("/plans"), "items", "outstanding held") == ["15 l 10 l"]
   })
 }
 
 test "after an upgrade, a limit is still on its class, and none can be on nothing" {
   old_limit: Sql = "insert into limit_change values (1, 3, 1, 'total', '4 l', now(), 1)"
-  test_db.run(main.main, Migrations.steps[..26], inserts: [old_store, old_limit], () => {
+  upgraded_from(before: "create table class_group", rows: [old_store, old_limit], () => {
     expect deliver(officer(), 1, "5 l", solvent, store).json_at("breaches.0.rule")
       == `{"kind":"limit","class_id":1,"scope":"total","max":"4 l","peak":"5 l"}`
     expect refusal("insert into limit_change values (2, 3, null, 'total', '4 l', now(), 1)")
@@ -179,12 +197,12 @@ test "an old removal that's dated before its delivery still counts, until it's v
     values ('delivered', now(), 3, 1), ('removed', now() - interval '1 year', null, 1);
     insert into event_container values (1, 1), (2, 1)
     """
-  test_db.run(main.main, Migrations.steps[..24], inserts: [old_store, old_removal], () => {
+  upgraded_from(before: "add delivered", rows: [old_store, old_removal], () => {
     admin = officer()
     expect scenes.post_event(admin, "/openings", [1]).status() == 201
     expect admin.get("/peaks").int_at("items.size") == 0
     expect void(admin, 2).status() == 200
-    expect scenes.table_of(admin.get("/containers"), "items", "id condition") == ["1 open"]
+    expect table_of(admin.get("/containers"), "items", "id condition") == ["1 open"]
   })
 }
 
@@ -195,11 +213,11 @@ test "an old emptying that's dated before its delivery still counts, until it's 
     values ('delivered', now(), 3, 1), ('emptied', now() - interval '1 year', null, 1);
     insert into event_container values (1, 1), (2, 1)
     """
-  test_db.run(main.main, Migrations.steps[..26], inserts: [old_store, old_emptying], () => {
+  upgraded_from(before: "create table class_group", rows: [old_store, old_emptying], () => {
     admin = officer()
     expect move_to(admin, [1], store).status() == 201
-    expect scenes.table_of(admin.get("/containers"), "items", "condition") == ["empty"]
+    expect table_of(admin.get("/containers"), "items", "condition") == ["empty"]
     expect void(admin, 2).status() == 200
-    expect scenes.table_of(admin.get("/containers"), "items", "condition") == ["sealed"]
+    expect table_of(admin.get("/containers"), "items", "condition") == ["sealed"]
   })
 }
