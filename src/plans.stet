@@ -126,7 +126,7 @@ spec fn found_room(
 ) -> Bool {
   any placement.obstacles(building, load, location) returned _ {
     placement.fits(building, load, location)
-      and sites.was_expected(building, stay, none, own_id)
+      and sites.was_read_with_held_room(building, stay, none, own_id)
       and (load.class_id, load.condition, load.period) == (class_id, :sealed, stay)
       and load.bulk.units == units
       and building.locations.has(location)
@@ -137,7 +137,7 @@ spec fn found_room(
 // A plan that's saved already passes its `own_id`, or what it holds would be in its own way.
 // Transactions are serializable, so of two plans that race for the same room, one sees the other.
 fn obstacles(edit tx: Tx, need: Need, stay: Period, own_id: Int?) -> List<Breach> {
-  building = sites.expected(edit tx, stay, without_plan: own_id)
+  building = sites.with_plans(edit tx, stay, :held, without_plan: own_id)
   location = building.locations.first_where(each => each.id == need.location_id)
     else panic("a location is never deleted")
   load = Load { class_id: need.class_id, condition: :sealed, bulk: need.bulk, period: stay }

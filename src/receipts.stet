@@ -42,8 +42,8 @@ pub fn receipt(_: User, edit tx: Tx, saved: Saved) -> Created<Receipt>? {
     result is some(reply) and any breach_views.report(building, _, during, _) returned found {
       reply.value.breaches == found
         and reply.value.breaches_from == during.from
-        and any sites.recorded(_, read_for, without) returned loaded {
-          loaded == building and read_for == during and without is none
+        and any sites.recorded(_, read_for, without_container) returned loaded {
+          loaded == building and read_for == during and without_container is none
         }
     }
   }

@@ -23,7 +23,7 @@ pub fn add_routes(edit router: http.Router<Text>) {
   reads.add(edit router, "GET /totals", list_totals)
   reads.add(edit router, "GET /peaks", list_peaks)
   reads.add(edit router, "GET /breaches", list_breaches)
-  reads.add(edit router, "GET /forecast", list_expected_breaches)
+  reads.add(edit router, "GET /forecast", list_forecast)
 }
 
 data Total {
@@ -112,8 +112,8 @@ fn list_breaches(_: User, request: Request, asked: Window) -> Breaches {
       and (any Window.up_to(given, end) returned cut {
         given == asked and end == as_of and cut == during
       })
-      and any sites.recorded(_, read_for, without) returned loaded {
-        loaded == building and read_for == during and without is none
+      and any sites.recorded(_, read_for, without_container) returned loaded {
+        loaded == building and read_for == during and without_container is none
       }
   }
 
@@ -133,13 +133,13 @@ fn list_breaches(_: User, request: Request, asked: Window) -> Breaches {
 
 // A plan fitted when it was made, but a later delivery, move or rule may have taken its room, or a
 // void may have found none.
-fn list_expected_breaches(_: User, request: Request) -> Breaches {
+fn list_forecast(_: User, request: Request) -> Breaches {
   turns.wait_for(:stock, () => {
     window = Period { from: database.read_now() }
-    expected = db.snapshot(tx => sites.forecast(edit tx, window))
+    forecast = db.snapshot(tx => sites.with_plans(edit tx, window, :outstanding))
     request.compute(() => {
       Breaches {
-        items: incidents.at_locations(expected, expected.locations, window).map(BreachView.of),
+        items: incidents.at_locations(forecast, forecast.locations, window).map(BreachView.of),
       }
     })
   })

@@ -12,7 +12,7 @@ import ./core/site { Site }
 import ./core/stock { ClassId, Condition, Lot }
 
 // What was recorded. Whatever is on site now has no end.
-pub fn recorded(edit tx: Tx, window: Period, without: ContainerId? = none) -> Site {
+pub fn recorded(edit tx: Tx, window: Period, without_container: ContainerId? = none) -> Site {
   claim if succeeds {
     (any class_rules(_, asked) returned rows { asked == window and result.book.classes == rows })
       and (any group_rules(_, asked) returned rows {
@@ -23,7 +23,7 @@ pub fn recorded(edit tx: Tx, window: Period, without: ContainerId? = none) -> Si
         asked == window and result.book.separations == rows
       })
       and any stored_lots(_, asked, left_out, _) returned rows {
-        asked == window and left_out == without and result.lots == rows
+        asked == window and left_out == without_container and result.lots == rows
       }
   }
 
@@ -39,55 +39,55 @@ pub fn recorded(edit tx: Tx, window: Period, without: ContainerId? = none) -> Si
   Site {
     locations: tx.all<Location>("select * from {access.locations()} order by id"),
     book,
-    lots: stored_lots(edit tx, window, without, with_empties),
+    lots: stored_lots(edit tx, window, without_container, with_empties),
   }
 }
 
-// What has to be allowed for: that all of today's stock stays, and every plan fills what it holds.
-pub fn expected(
+// How much of each plan is counted. Room is judged by what's held, and the forecast by all that's
+// outstanding.
+pub type PlanAmount = held | outstanding
+
+// What there would be if all of today's stock stayed, and that amount of every plan came.
+pub fn with_plans(
   edit tx: Tx,
   window: Period,
-  without: ContainerId? = none,
+  amount: PlanAmount,
+  without_container: ContainerId? = none,
   without_plan: Int? = none,
 ) -> Site {
   claim if succeeds {
-    any recorded(_, asked, left_out) returned today {
-      asked == window
-        and left_out == without
+    any recorded(_, asked, container_id) returned today {
+      (asked, container_id) == (window, without_container)
         and result.locations == today.locations
         and result.book == today.book
-        and any held_lots(_, during, plan_left_out) returned planned {
-          during == window and plan_left_out == without_plan and result.lots == today.lots + planned
+        and any planned_lots(_, during, counted, plan_id) returned planned {
+          (during, counted, plan_id) == (window, amount, without_plan)
+            and result.lots == today.lots + planned
         }
     }
   }
 
-  var building = recorded(edit tx, window, without)
-  building.lots += held_lots(edit tx, window, without_plan)
+  var building = recorded(edit tx, window, without_container)
+  building.lots += planned_lots(edit tx, window, amount, without_plan)
   building
 }
 
-// The same, if all that's outstanding comes, whether or not there's room held for it.
-pub fn forecast(edit tx: Tx, window: Period) -> Site {
-  var building = recorded(edit tx, window)
-  building.lots += planned_lots(edit tx, window, none)
-    .map(row => row.lot_of(row.order.outstanding()))
-  building
-}
-
-// For a handler's claims: this is the very site that `expected` gave it for this window.
-pub spec fn was_expected(
+// For a handler's claims: this is the very site that it read for this window, with what plans hold.
+pub spec fn was_read_with_held_room(
   building: Site,
   window: Period,
-  without: ContainerId?,
+  without_container: ContainerId?,
   without_plan: Int?,
 ) -> Bool {
-  any expected(_, asked, left_out, plan_left_out) returned loaded {
-    loaded == building and asked == window and left_out == without and plan_left_out == without_plan
+  any with_plans(_, asked, amount, container_id, plan_id) returned loaded {
+    (loaded, asked, amount) == (building, window, :held)
+      and (container_id, plan_id) == (without_container, without_plan)
   }
 }
 
-data PlannedLot is Row {
+// ## Plans
+
+data WaitingPlan is Row {
   location_id: LocationId,
   inside: List<LocationId>,
   class_id: ClassId,
@@ -95,7 +95,7 @@ data PlannedLot is Row {
   period: Period,
 }
 
-fn PlannedLot.lot_of(self, bulk: Bulk) -> Lot {
+fn WaitingPlan.lot_of(self, bulk: Bulk) -> Lot {
   Lot {
     location_id: @location_id,
     inside: @inside,
@@ -106,22 +106,24 @@ fn PlannedLot.lot_of(self, bulk: Bulk) -> Lot {
   }
 }
 
-fn planned_lots(edit tx: Tx, window: Period, without: Int?) -> List<PlannedLot> {
-  tx.all<PlannedLot>("""
+fn planned_lots(edit tx: Tx, window: Period, amount: PlanAmount, without_plan: Int?) -> List<Lot> {
+  plans = tx.all<WaitingPlan>("""
     select location_id, inside, class_id, size, count, delivered, most_held, starts_at, ends_at
     from {access.plans()} join {access.locations()} on location.id = plan.location_id
     where status = 'waiting'
-      and plan.id is distinct from {without}
+      and plan.id is distinct from {without_plan}
       and tstzrange(starts_at, ends_at) && tstzrange({window.from}, {window.until})
     """)
+
+  match amount {
+    // A plan that holds nothing is left out, since even a lot of size zero keeps other classes
+    // away.
+    :held => plans.map(plan => plan.lot_of(plan.order.held())).filter(lot => lot.bulk.units > 0)
+    :outstanding => plans.map(plan => plan.lot_of(plan.order.outstanding()))
+  }
 }
 
-// A plan that holds nothing is left out, since even a lot of size zero keeps other classes away.
-fn held_lots(edit tx: Tx, window: Period, without: Int?) -> List<Lot> {
-  planned_lots(edit tx, window, without)
-    .map(row => row.lot_of(row.order.held()))
-    .filter(lot => lot.bulk.units > 0)
-}
+// ## Rules
 
 // A rule ends where the next change to it starts. Of two that start together, the later entry wins,
 // since the other is left with an empty range, which overlaps nothing.
@@ -178,6 +180,8 @@ fn separations(edit tx: Tx, window: Period) -> List<Separation> {
     """)
 }
 
+// ## Stock
+
 data StoredLot is Row {
   location_id: LocationId,
   inside: List<LocationId>,
@@ -191,7 +195,7 @@ data StoredLot is Row {
 fn stored_lots(
   edit tx: Tx,
   window: Period,
-  without: ContainerId?,
+  without_container: ContainerId?,
   with_empties: Bool,
 ) -> List<Lot> {
   rows = tx.all<StoredLot>("""
@@ -203,7 +207,7 @@ fn stored_lots(
       from {access.stays()} join {access.containers()} on container.id = container_id
       where (ends_at is null or ends_at > {window.from})
         and starts_at < coalesce({window.until}::timestamptz, 'infinity')
-        and container_id is distinct from {without}
+        and container_id is distinct from {without_container}
         and (condition <> 'empty' or {with_empties})
       group by 1, 2, 3, 4, 5, 6
     ) lot

@@ -38,7 +38,7 @@ spec fn Stay.is_asked_for(self, period: Period) -> Bool {
 
 fn suggest_for_delivery(_: User, request: Request, goods: Goods, stay: Stay) -> Suggestions {
   claim before suggest(building, tried) {
-    sites.was_expected(building, tried.period, none, none)
+    sites.was_read_with_held_room(building, tried.period, none, none)
       and stay.is_asked_for(tried.period)
       and (tried.class_id, tried.bulk) == (goods.class_id, goods.size.times(goods.count))
       and tried.condition == :sealed
@@ -50,9 +50,9 @@ fn suggest_for_delivery(_: User, request: Request, goods: Goods, stay: Stay) -> 
 
   turns.wait_for(:stock, () => {
     window = inputs.planned_stay(stay.from, stay.until, database.read_now())
-    expected = db.snapshot(tx => {
+    promised = db.snapshot(tx => {
       classes.named_by(edit tx, "class_id", goods.class_id).check_measure("size", goods.size)
-      sites.expected(edit tx, window)
+      sites.with_plans(edit tx, window, :held)
     })
 
     load = Load {
@@ -62,7 +62,7 @@ fn suggest_for_delivery(_: User, request: Request, goods: Goods, stay: Stay) -> 
       period: window,
     }
 
-    request.compute(() => suggest(expected, load))
+    request.compute(() => suggest(promised, load))
   })
 }
 
@@ -78,7 +78,7 @@ fn on_site(edit tx: Tx, id: ContainerId) -> Moving {
 
 fn suggest_for_move(_: User, request: Request, id: ContainerId, stay: Stay) -> Suggestions {
   claim before suggest(building, tried) {
-    sites.was_expected(building, tried.period, id, none)
+    sites.was_read_with_held_room(building, tried.period, id, none)
       and stay.is_asked_for(tried.period)
       and any on_site(_, asked) returned found {
         asked == id
@@ -93,8 +93,9 @@ fn suggest_for_move(_: User, request: Request, id: ContainerId, stay: Stay) -> S
 
   turns.wait_for(:stock, () => {
     window = inputs.planned_stay(stay.from, stay.until, database.read_now())
-    (moving, expected) =
-      db.snapshot(tx => (on_site(edit tx, id), sites.expected(edit tx, window, without: id)))
+    (moving, promised) = db.snapshot(
+      tx => (on_site(edit tx, id), sites.with_plans(edit tx, window, :held, without_container: id))
+    )
 
     load = Load {
       class_id: moving.class_id,
@@ -103,7 +104,7 @@ fn suggest_for_move(_: User, request: Request, id: ContainerId, stay: Stay) -> S
       period: window,
     }
 
-    request.compute(() => suggest(expected, load))
+    request.compute(() => suggest(promised, load))
   })
 }
 
