@@ -85,6 +85,11 @@ pub spec fn was_read_with_held_room(
   }
 }
 
+// The row's period has some moment in the window.
+fn overlaps(window: Period) -> sql.Fragment<Period> {
+  "tstzrange(starts_at, ends_at) && tstzrange({window.from}, {window.until})"
+}
+
 // ## Plans
 
 data WaitingPlan is Row {
@@ -112,7 +117,7 @@ fn planned_lots(edit tx: Tx, window: Period, amount: PlanAmount, without_plan: I
     from {access.plans()} join {access.locations()} on location.id = plan.location_id
     where status = 'waiting'
       and plan.id is distinct from {without_plan}
-      and tstzrange(starts_at, ends_at) && tstzrange({window.from}, {window.until})
+      and {overlaps(window)}
     """)
 
   match amount {
@@ -126,16 +131,19 @@ fn planned_lots(edit tx: Tx, window: Period, amount: PlanAmount, without_plan: I
 // ## Rules
 
 // A rule ends where the next change to it starts. Of two that start together, the later entry wins,
-// since the other is left with an empty range, which overlaps nothing.
+// since the other is left with an empty range, which overlaps nothing. Each query says which
+// changes are to the `same_rule`.
+const end_of_rule: Sql = "lead(starts_at) over (same_rule order by starts_at, id) as ends_at"
+
 fn class_rules(edit tx: Tx, window: Period) -> List<ClassRule> {
   tx.all<ClassRule>("""
     select version.*, class.measure
     from (
-      select *, lead(starts_at) over (partition by class_id order by starts_at, id) as ends_at
-      from {access.counting_changes()}
+      select *, {end_of_rule} from {access.counting_changes()}
+      window same_rule as (partition by class_id)
     ) version
     join {access.classes()} on class.id = version.class_id
-    where tstzrange(starts_at, ends_at) && tstzrange({window.from}, {window.until})
+    where {overlaps(window)}
     order by class_id, starts_at
     """)
 }
@@ -144,11 +152,11 @@ fn group_rules(edit tx: Tx, window: Period) -> List<GroupRule> {
   tx.all<GroupRule>("""
     select version.*, class_group.measure
     from (
-      select *, lead(starts_at) over (partition by group_id order by starts_at, id) as ends_at
-      from {access.member_changes()}
+      select *, {end_of_rule} from {access.member_changes()}
+      window same_rule as (partition by group_id)
     ) version
     join {access.groups()} on class_group.id = version.group_id
-    where tstzrange(starts_at, ends_at) && tstzrange({window.from}, {window.until})
+    where {overlaps(window)}
     order by group_id, starts_at
     """)
 }
@@ -156,13 +164,10 @@ fn group_rules(edit tx: Tx, window: Period) -> List<GroupRule> {
 fn limits(edit tx: Tx, window: Period) -> List<Limit> {
   tx.all<Limit>("""
     select * from (
-      select *,
-        lead(starts_at)
-          over (partition by location_id, class_id, group_id, scope order by starts_at, id) as ends_at
-      from {access.limit_changes()}
+      select *, {end_of_rule} from {access.limit_changes()}
+      window same_rule as (partition by location_id, class_id, group_id, scope)
     ) version
-    where most is not null
-      and tstzrange(starts_at, ends_at) && tstzrange({window.from}, {window.until})
+    where most is not null and {overlaps(window)}
     order by class_id, group_id, scope, starts_at
     """)
 }
@@ -170,12 +175,10 @@ fn limits(edit tx: Tx, window: Period) -> List<Limit> {
 fn separations(edit tx: Tx, window: Period) -> List<Separation> {
   tx.all<Separation>("""
     select * from (
-      select *,
-        lead(starts_at) over (partition by class_id, other_class_id order by starts_at, id) as ends_at
-      from {access.separation_changes()}
+      select *, {end_of_rule} from {access.separation_changes()}
+      window same_rule as (partition by class_id, other_class_id)
     ) version
-    where level is not null
-      and tstzrange(starts_at, ends_at) && tstzrange({window.from}, {window.until})
+    where level is not null and {overlaps(window)}
     order by class_id, other_class_id, starts_at
     """)
 }
