@@ -80,22 +80,29 @@ fn void_event(officer: Officer, edit tx: Tx, id: Int, voiding: Voiding) -> Voide
 
   // A void delivery also takes away the stays from any move that's dated before it.
   containers.rebuild_stays(edit tx, entry.container_ids, since: inputs.earliest)
-  if entry.action != :delivered { return Voided { undone: [], plan: none } }
-
-  undone = standing_records(edit tx, entry.container_ids)
-  delivery = planned_delivery(edit tx, id) else return Voided { undone, plan: none }
-  plans.give_back(edit tx, delivery.plan_id, delivery.size.times(delivery.count))
-  Voided { undone, plan: plans.as_listed(edit tx, delivery.plan_id) }
+  Voided { undone: undone_with(edit tx, entry), plan: give_back_to_plan(edit tx, entry) }
 }
 
-// The ids of those that name any of these containers, and aren't void.
-fn standing_records(edit tx: Tx, ids: [ContainerId]) -> List<Int> {
+// A void delivery's containers never existed, so the other records of them stop counting too.
+// Returns the ids of those that aren't void already.
+fn undone_with(edit tx: Tx, voided: Entry) -> List<Int> {
+  if voided.action != :delivered { return [] }
   tx.all<Int>("""
     select distinct event_id
     from {access.event_containers()} join {access.events()} on event.id = event_id
-    where container_id = any({ids}) and voided_at is null
+    where container_id = any({voided.container_ids})
+      and event_id <> {voided.id} and voided_at is null
     order by event_id
     """)
+}
+
+// If it's a delivery that named a plan, this takes it off that plan, which it returns if it's
+// listed.
+fn give_back_to_plan(edit tx: Tx, voided: Entry) -> PlanView? {
+  if voided.action != :delivered { return none }
+  delivery = try planned_delivery(edit tx, voided.id)
+  plans.give_back(edit tx, delivery.plan_id, delivery.size.times(delivery.count))
+  plans.as_listed(edit tx, delivery.plan_id)
 }
 
 data PlannedDelivery is Row { plan_id: Int, size: Quantity, count: Size }
