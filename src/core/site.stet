@@ -5,7 +5,7 @@ import ./quantity { Measure, Quantity }
 import ./rules { Rulebook, Subject }
 import ./stock { Lot, Scope }
 import ./sums { Part, Sum }
-import ./timeline { Peak, Span }
+import ./timeline { Ceiling, Peak }
 
 pub data Site { locations: List<Location>, book: Rulebook, lots: List<Lot> }
 
@@ -62,9 +62,12 @@ fn Reading.of(sum: Sum, measure: Measure, book: Rulebook, lots: [Lot], window: P
   peak = timeline.peak(spans, window)
   parts = sum.parts_at([peak.at], book, lots, window)[0]
   limits = book.limits.filter(each => Sum.under(each) == sum)
+
+  // Only a limit that's below the peak can have been exceeded. Leaving out the rest is just for
+  // speed: there's usually none left, and then the spans aren't added up again.
   below_peak = limits
-    .map(each => Span { period: each.period, amount: each.most.amount() })
-    .filter(ceiling => ceiling.amount < peak.amount)
+    .map(each => Ceiling { period: each.period, most: each.most.amount() })
+    .filter(ceiling => ceiling.most < peak.amount)
   Reading {
     sum,
     measure,

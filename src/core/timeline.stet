@@ -123,12 +123,14 @@ pub fn peak(spans: [Span], window: Period) -> Peak {
   highest.peak()
 }
 
-// Whether the total is ever above the amount of one of the ceilings, during that one's period. A
-// limit may change every day, so this adds up the spans just once for all of them.
-pub fn is_ever_over(spans: [Span], window: Period, ceilings: [Span]) -> Bool {
+// The most that the total may be during a period.
+pub data Ceiling { period: Period, most: Amount }
+
+// A limit may change every day, so this adds up the spans just once for all of the ceilings.
+pub fn is_ever_over(spans: [Span], window: Period, ceilings: [Ceiling]) -> Bool {
   claim result == any ceiling in ceilings {
     any at: Moment {
-      window.covers(at) and ceiling.period.covers(at) and total_at(spans, at) > ceiling.amount
+      window.covers(at) and ceiling.period.covers(at) and total_at(spans, at) > ceiling.most
     }
   }
 
@@ -137,12 +139,12 @@ pub fn is_ever_over(spans: [Span], window: Period, ceilings: [Span]) -> Bool {
   ceilings.any(ceiling => totals.any(step => step.is_over(ceiling)))
 }
 
-fn Span.is_over(self, ceiling: Span) -> Bool {
+fn Span.is_over(self, ceiling: Ceiling) -> Bool {
   claim result
-    == (@amount > ceiling.amount
+    == (@amount > ceiling.most
       and any at: Moment { @period.covers(at) and ceiling.period.covers(at) })
 
-  @amount > ceiling.amount and @period.overlap(ceiling.period) is not none
+  @amount > ceiling.most and @period.overlap(ceiling.period) is not none
 }
 
 // An unbroken time over a limit, and the highest total in it.
