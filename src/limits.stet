@@ -52,6 +52,10 @@ fn list_limit_changes(_: User, filter: LimitFilter, paging: Paging) -> Page<Limi
 }
 
 // A null `max` lifts the limit. It has to be sent, so that forgetting it doesn't.
+//
+// A null `class_id` or `group_id` names nothing. A limit that names neither is refused on
+// `class_id`, in the words that any required field gets. Those tell a null from a field that was
+// left out, which is why only that id is doubly optional.
 data NewLimit {
   location_id: LocationId,
   class_id: ClassId??,
