@@ -69,27 +69,33 @@ fn record_move(user: User, edit tx: Tx, new: NewMove) -> Outcome {
   save(user, edit tx, Event { action: :moved, at, location_id: location.id }, ids_of(named))
 }
 
-data NewEvent is Json { container_ids: Selection, at: Time? }
+// An opening, an emptying, a waste entry or a removal.
+data NewWithoutLocation is Json { container_ids: Selection, at: Time? }
 
-fn record_opening(user: User, edit tx: Tx, new: NewEvent) -> Outcome {
-  record(user, edit tx, :opened, new)
+fn record_opening(user: User, edit tx: Tx, new: NewWithoutLocation) -> Outcome {
+  record_without_location(user, edit tx, :opened, new)
 }
 
-fn record_empty(user: User, edit tx: Tx, new: NewEvent) -> Outcome {
-  record(user, edit tx, :emptied, new)
+fn record_empty(user: User, edit tx: Tx, new: NewWithoutLocation) -> Outcome {
+  record_without_location(user, edit tx, :emptied, new)
 }
 
-fn record_waste(user: User, edit tx: Tx, new: NewEvent) -> Outcome {
-  record(user, edit tx, :made_waste, new)
+fn record_waste(user: User, edit tx: Tx, new: NewWithoutLocation) -> Outcome {
+  record_without_location(user, edit tx, :made_waste, new)
 }
 
-fn record_removal(user: User, edit tx: Tx, new: NewEvent) -> Outcome {
-  record(user, edit tx, :removed, new)
+fn record_removal(user: User, edit tx: Tx, new: NewWithoutLocation) -> Outcome {
+  record_without_location(user, edit tx, :removed, new)
 }
 
-fn record(user: User, edit tx: Tx, action: Action, new: NewEvent) -> Outcome {
+fn record_without_location(
+  user: User,
+  edit tx: Tx,
+  action: Action,
+  new: NewWithoutLocation,
+) -> Outcome {
   // One that came before a delivery would hide that container's breaches, since it would never
-  // arrive, or arrive counting for less.
+  // arrive, or arrive counting for less. A move has no such check, since it's always recorded.
   claim before save(_, _, event, handled, _) {
     any containers.named_by returned found {
       handled == found.map(each => each.container_id)
