@@ -6,9 +6,10 @@
 """
 import os
 import sys
-from contextlib import ExitStack
+from pathlib import Path
 
-from late_entries import PORTS, add_five_years, add_inside, post, show, sql, start
+sys.path.append(str(Path(__file__).resolve().parent.parent / "test"))
+from harness import add_class, add_old_building, post, servers, show, sql
 
 
 def add_group(name, classes, cabinet_limit):
@@ -33,13 +34,9 @@ def time_requests(container, cabinet):
 
 def main(count):
     os.chdir(os.environ["DATA"])
-    del PORTS[1:]
-    with ExitStack() as cleanup:
-        start(PORTS[0], cleanup)
-        cabinets = add_inside(add_inside(add_inside([1], "floor", 4), "room", 10), "cabinet", 4)
-        classes = [post("/classes", name=f"Class {n}", measure="volume")["id"] for n in range(4)]
-        add_five_years(count, cabinets)
-        classes += [post("/classes", name=f"Class {n}", measure="volume")["id"] for n in range(4, 100)]
+    with servers(1):
+        cabinets, classes = add_old_building(count)
+        classes += [add_class(f"Class {n}") for n in range(4, 100)]
         sql("update container set class_id = id % 101 % 100 + 1; analyze container")
 
         print("no groups")

@@ -1,48 +1,13 @@
 #!/usr/bin/env python3
 """Runs two copies of the built server on one database, with a large building and many callers."""
-import json
-import os
 import random
-import subprocess
-import time
-import urllib.error
-import urllib.request
-from concurrent.futures import ThreadPoolExecutor
-from contextlib import ExitStack
 from fractions import Fraction
 
-TOKEN = "the-admin-token-for-this-script"
-PORTS = [int(os.environ["PORT"]), int(os.environ["PORT"]) + 1]
-LITERS = {"l": Fraction(1), "us_fl_oz": Fraction("3.785411784") / 128, "imp_gal": Fraction("4.54609")}
+from harness import add_building, add_class, at_once, get, liters, post, send, servers, sql, void
 
+LITERS_PER = {"l": Fraction(1), "us_fl_oz": Fraction("3.785411784") / 128, "imp_gal": Fraction("4.54609")}
 
-def send(path, body=None):
-    request = urllib.request.Request(
-        f"http://127.0.0.1:{random.choice(PORTS)}{path}",
-        data=None if body is None else json.dumps(body).encode(),
-        headers={"authorization": f"Bearer {TOKEN}", "content-type": "application/json"},
-    )
-    try:
-        with urllib.request.urlopen(request, timeout=60) as reply:
-            return reply.status, json.loads(reply.read() or "null")
-    except urllib.error.HTTPError as refusal:
-        return refusal.code, json.load(refusal)
-
-
-def get(path):
-    status, reply = send(path)
-    assert status == 200, (path, status, reply)
-    return reply
-
-
-def post(path, **body):
-    status, reply = send(path, body)
-    assert status == 201, (path, status, reply)
-    return reply
-
-
-def sql(statements):
-    return subprocess.check_output(["psql", os.environ["DATABASE_URL"], "-Atqc", statements], text=True)
+# ## Helpers
 
 
 def count_deadlocks():
@@ -54,42 +19,51 @@ def no_deadlocks_since(count):
     assert count_deadlocks() == count, "two requests locked rows in different orders"
 
 
-def at_once(call, items):
-    with ThreadPoolExecutor(16) as pool:
-        return list(pool.map(call, items))
-
-
-def start(port, cleanup):
-    log = cleanup.enter_context(open(f"{port}.log", "w"))
-    settings = {**os.environ, "PORT": str(port), "ADMIN_TOKEN": TOKEN}
-    server = cleanup.enter_context(subprocess.Popen([os.environ["PROGRAM"]], env=settings, stderr=log))
-    cleanup.callback(server.terminate)
-    for _ in range(300):
-        try:
-            return urllib.request.urlopen(f"http://127.0.0.1:{port}/healthz", timeout=5).close()
-        except OSError:
-            time.sleep(0.1)
-    raise AssertionError("the server didn't start")
-
-
-def add_inside(parents, level, count):
-    return [
-        post("/locations", parent_id=parent, level=level, name=f"{level} {n}")["id"]
-        for parent in parents
-        for n in range(count)
-    ]
-
-
 def building_total(class_id):
     for total in get("/totals")["items"]:
         if (total["location_id"], total["class_id"], total["scope"]) == (1, class_id, "total"):
-            return Fraction(total["amount"].removesuffix(" l"))
+            return liters(total["amount"])
+
+
+def planned(class_id, amount):
+    plans = [plan for plan in get("/plans")["items"] if plan["class_id"] == class_id]
+    return sum(liters(plan[amount]) for plan in plans)
+
+
+def outstanding(class_id):
+    """For plans that hold all of it."""
+    assert planned(class_id, "held") == planned(class_id, "outstanding")
+    return planned(class_id, "outstanding")
+
+
+def well_used_trolley(class_id, cabinets):
+    """Fifty cans, moved twice a day for two years. Sending each move would take minutes."""
+    goods = dict(product="Paint", class_id=class_id, size="1 l", count=50)
+    delivery = post("/deliveries", **goods, location_id=cabinets[0], at="2020-01-01T00:00:00Z")
+    first, ids = delivery["event_id"], delivery["container_ids"]
+    history = f"""
+        insert into event (action, at, location_id, recorded_by)
+        select 'moved', timestamptz '2020-01-01Z' + n * interval '12h', (array{cabinets[:2]})[n % 2 + 1], 1
+        from generate_series(1, 1500) n;
+        insert into event_container select id, unnest(array{ids}) from event where id > {first};
+        alter table stay disable trigger user;
+        delete from stay where container_id = any(array{ids});
+        insert into stay
+        select unnest(array{ids}), location_id, 'sealed', at, lead(at) over (order by at)
+        from event where id >= {first};
+        alter table stay enable trigger user;
+        analyze event, event_container, stay"""
+    sql(history)
+    return delivery
+
+
+# ## Checks
 
 
 def mixed_units_add_up_exactly(class_id, cabinets):
     draw = random.Random(1)
     loads = [
-        (f"{draw.randint(1, 20)}.{draw.randrange(10**6):06}", draw.choice(list(LITERS)), cabinet)
+        (f"{draw.randint(1, 20)}.{draw.randrange(10**6):06}", draw.choice(list(LITERS_PER)), cabinet)
         for cabinet in cabinets * 2
     ]
 
@@ -99,7 +73,7 @@ def mixed_units_add_up_exactly(class_id, cabinets):
         return post("/deliveries", **goods, location_id=cabinet)["container_ids"][0]
 
     containers = at_once(deliver, loads)
-    assert building_total(class_id) == sum(10 * Fraction(value) * LITERS[unit] for value, unit, _ in loads)
+    assert building_total(class_id) == sum(10 * Fraction(value) * LITERS_PER[unit] for value, unit, _ in loads)
     return containers
 
 
@@ -132,7 +106,7 @@ def the_largest_requests_work(class_id, cabinets):
     assert post("/moves", container_ids=ids, location_id=cabinets[0], at="1970-01-01T00:00:00Z")["out_of_order"] == ids
     post("/counting-rules", class_id=class_id, counting=dict(open_percent=1000, waste_percent=100, empty_percent=0))
     post("/openings", container_ids=ids)
-    assert building_total(class_id) == 10**10 * LITERS["imp_gal"]
+    assert building_total(class_id) == 10**10 * LITERS_PER["imp_gal"]
 
     end = "9999-12-31T23:59:59.999999Z"
     assert get(f"/suggestions?class_id={class_id}&size=1000000imp_gal&count=1000&until={end}")["suggested"] == []
@@ -143,23 +117,6 @@ def the_largest_requests_work(class_id, cabinets):
     for path in ["/waste", "/empties", "/removals"]:
         post(path, container_ids=ids)
     assert get("/forecast")["items"] == []
-
-
-def void(event_id):
-    status, reply = send(f"/events/{event_id}/void", {"reason": "a mistake"})
-    assert status == 200, (event_id, status, reply)
-    return reply
-
-
-def planned(class_id, amount):
-    plans = [plan for plan in get("/plans")["items"] if plan["class_id"] == class_id]
-    return sum(Fraction(plan[amount].removesuffix(" l")) for plan in plans)
-
-
-def outstanding(class_id):
-    """For plans that hold all of it."""
-    assert planned(class_id, "held") == planned(class_id, "outstanding")
-    return planned(class_id, "outstanding")
 
 
 def racing_voids_and_plans_never_share_room(class_id, cabinet, elsewhere):
@@ -222,7 +179,7 @@ def the_largest_plan_is_counted_exactly(class_id, cabinet):
     last_moment = {"from": "9999-12-31T23:59:59.999998Z", "until": "9999-12-31T23:59:59.999999Z"}
     status, changed = send(f"/plans/{plan}/dates", last_moment)
     assert status == 200 and last_moment.items() <= changed.items() and changed in get("/plans")["items"], changed
-    assert outstanding(class_id) == 10**9 * LITERS["imp_gal"] - LITERS["us_fl_oz"] / 10**6
+    assert outstanding(class_id) == 10**9 * LITERS_PER["imp_gal"] - LITERS_PER["us_fl_oz"] / 10**6
 
 
 def the_largest_mistakes_are_named(cabinet):
@@ -234,12 +191,8 @@ def the_largest_mistakes_are_named(cabinet):
         assert (status, reply["field"]) == (400, field), reply
 
 
-def liters(amount):
-    return Fraction(amount.removesuffix(" l"))
-
-
 def the_largest_group_adds_up(cabinets):
-    classes = [post("/classes", name=f"Member {n}", measure="volume")["id"] for n in range(100)]
+    classes = [add_class(f"Member {n}") for n in range(100)]
     group = post("/groups", name="é" * 100, class_ids=classes[:1])["id"]
     assert post("/group-members", group_id=group, class_ids=classes[::-1] * 100)["class_ids"] == classes
     post("/limits", location_id=1, group_id=group, max="50 l")
@@ -250,7 +203,7 @@ def the_largest_group_adds_up(cabinets):
     assert sorted(statuses) == [201] * 5 + [409] * 27, statuses
 
     replies = [post("/deliveries", **place, size="1000000 imp_gal", count=100) for place in places]
-    each = 10**8 * LITERS["imp_gal"]
+    each = 10**8 * LITERS_PER["imp_gal"]
     totals = get("/totals")["items"] + get("/peaks")["items"]
     breaches = replies[-1]["breaches"] + get("/breaches")["items"]
     rows = [row for row in totals if row["location_id"] == 1] + [breach["rule"] for breach in breaches]
@@ -282,27 +235,6 @@ def racing_late_entries_are_all_recorded(class_id, cabinets, seeds):
     post("/removals", container_ids=ids)
 
 
-def well_used_trolley(class_id, cabinets):
-    """Fifty cans, moved twice a day for two years. Sending each move would take minutes."""
-    goods = dict(product="Paint", class_id=class_id, size="1 l", count=50)
-    delivery = post("/deliveries", **goods, location_id=cabinets[0], at="2020-01-01T00:00:00Z")
-    first, ids = delivery["event_id"], delivery["container_ids"]
-    history = f"""
-        insert into event (action, at, location_id, recorded_by)
-        select 'moved', timestamptz '2020-01-01Z' + n * interval '12h', (array{cabinets[:2]})[n % 2 + 1], 1
-        from generate_series(1, 1500) n;
-        insert into event_container select id, unnest(array{ids}) from event where id > {first};
-        alter table stay disable trigger user;
-        delete from stay where container_id = any(array{ids});
-        insert into stay
-        select unnest(array{ids}), location_id, 'sealed', at, lead(at) over (order by at)
-        from event where id >= {first};
-        alter table stay enable trigger user;
-        analyze event, event_container, stay"""
-    sql(history)
-    return delivery
-
-
 def a_long_history_can_be_corrected(class_id, cabinets):
     delivery = well_used_trolley(class_id, cabinets)
     ids = delivery["container_ids"]
@@ -319,33 +251,36 @@ def a_long_history_can_be_corrected(class_id, cabinets):
     assert get(f"/containers?class_id={class_id}")["items"] == []
 
 
-def main():
-    with ExitStack() as cleanup:
-        cleanup.callback(no_deadlocks_since, count_deadlocks())  # This runs once the servers have stopped.
-        for port in PORTS:
-            start(port, cleanup)
-        floors = add_inside([1], "floor", 4)
-        rooms = add_inside(floors, "room", 10)
-        cabinets = add_inside(rooms, "cabinet", 4)
-        classes = [post("/classes", name=f"Class {n}", measure="volume")["id"] for n in range(4)]
-        for class_id in classes:
-            for location in floors + rooms + cabinets:
-                post("/limits", location_id=location, class_id=class_id, max="1000000 l")
+def check_everything():
+    floors, rooms, cabinets = add_building()
+    classes = [add_class(f"Class {n}") for n in range(4)]
+    for class_id in classes:
+        for location in floors + rooms + cabinets:
+            post("/limits", location_id=location, class_id=class_id, max="1000000 l")
 
-        containers = mixed_units_add_up_exactly(classes[0], cabinets)
-        racing_moves_are_all_recorded(containers[0], cabinets[:64])
-        racing_returns_are_all_recorded(classes[0], containers[1:21], cabinets[:8])
-        racing_plans_never_share_room(classes[1], cabinets[:32])
-        the_largest_requests_work(classes[2], cabinets)
-        scarce, unlimited = [post("/classes", name=name, measure="volume")["id"] for name in ["Scarce", "Unlimited"]]
-        racing_voids_and_plans_never_share_room(scarce, *cabinets[:2])
-        racing_dates_never_share_room(post("/classes", name="Late", measure="volume")["id"], *cabinets[:2])
-        the_largest_plan_is_counted_exactly(unlimited, cabinets[0])
-        the_largest_mistakes_are_named(cabinets[0])
-        for first in range(0, 2000, 100):
-            racing_late_entries_are_all_recorded(classes[3], cabinets, range(first, first + 100))
-        a_long_history_can_be_corrected(classes[3], cabinets)
-        the_largest_group_adds_up(cabinets)
+    containers = mixed_units_add_up_exactly(classes[0], cabinets)
+    racing_moves_are_all_recorded(containers[0], cabinets[:64])
+    racing_returns_are_all_recorded(classes[0], containers[1:21], cabinets[:8])
+    racing_plans_never_share_room(classes[1], cabinets[:32])
+    the_largest_requests_work(classes[2], cabinets)
+    scarce, unlimited = [add_class(name) for name in ["Scarce", "Unlimited"]]
+    racing_voids_and_plans_never_share_room(scarce, *cabinets[:2])
+    racing_dates_never_share_room(add_class("Late"), *cabinets[:2])
+    the_largest_plan_is_counted_exactly(unlimited, cabinets[0])
+    the_largest_mistakes_are_named(cabinets[0])
+    for first in range(0, 2000, 100):
+        racing_late_entries_are_all_recorded(classes[3], cabinets, range(first, first + 100))
+    a_long_history_can_be_corrected(classes[3], cabinets)
+    the_largest_group_adds_up(cabinets)
+
+
+def main():
+    deadlocks = count_deadlocks()
+    try:
+        with servers(2):
+            check_everything()
+    finally:
+        no_deadlocks_since(deadlocks)
 
 
 if __name__ == "__main__":
