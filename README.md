@@ -147,35 +147,63 @@ The lists in the last four rows come 100 at a time, or fewer with `limit`. Pass 
 
 A group's limit, total, peak or broken rule has `group_id` in place of `class_id`. The last three also have `parts`, with the `class_id` and `amount` of each member that counts for more than zero, by ascending class. They're as of the row's `at`, or the first moment when the reported breach was furthest over.
 
-## What's proved, and what's tested
-These are proved, for any rules, stock, plans and events that are read from the database:
+## What's proved
+`stet prove --thorough` proves these, for any rules, stock, plans and records that are read from the database. No proof covers the SQL that reads and saves them.
 - **Room.** Goods *fit* a room or cabinet if, with them added, it and every location around it keep all of their limits and separations for the whole stay that was asked for. It's suggested exactly when they fit, and a plan is only saved if they do. So a suggested delivery never takes a class's or a group's sealed stock over a limit, or joins a class that it may not share a cabinet with.
-- **Plans.** What's outstanding is what was planned less what the plan has counted as delivered, and never less than nothing. Unless it's marked as canceled or delivered, a plan counts a delivery in full, and a void takes all of that off again, whether or not there's room. After a delivery, it holds the lesser of what it held and what's outstanding. After a void it holds what it did, or else all that's outstanding, but only if that fits for the rest of the stay. Both amounts are shown exactly. Finding a delivery's plan and amount is only tested, and so is that the plan is told of every delivery and void.
-- **New dates.** They're only saved if all that's outstanding fits for the whole new stay, and never for a plan that's marked as canceled or delivered. They're the dates that were asked for, never start in the past, and are the ones in the reply. That they then hold it all, and change nothing else, is only tested, and so is that a refusal changes nothing.
-- **Breaches.** `/breaches` has every moment in its window when a rule was broken, rule by rule, and no other. Within that window, no breach is split in two or cut short. Its peak was really reached, and is the furthest that it went over. Its `seconds` are its length, rounded up. A record's reply finds the same breaches, from its `at` or 31 days ago until now, but which locations it covers is only tested, and so are the `until` and `seconds` that it shows.
-- **Peaks.** A row of `/peaks` or `/totals` is `over_limit` exactly when its total was above the limit then in force at some moment of the window. That's exactly when a report on the same rules, stock and window has a breach of that limit. That `/peaks` reads the same ones as `/breaches` is only tested.
+- **Plans.** What's outstanding is what was planned less what the plan has counted as delivered, and never less than nothing. A plan that's told of a delivery counts it in full, and one that's told of its void takes all of that off again, whether or not there's room. That leaves out a plan that has *ended for good*, because it was canceled, or was closed by an old build that didn't count deliveries. After a delivery, a plan holds the lesser of what it held and what's outstanding. After a void it holds what it did, or else all that's outstanding, but only if that fits for the rest of the stay. Both amounts are shown exactly.
+- **New dates.** They're only saved if all that's outstanding fits for the whole new stay, and never for a plan that's marked as complete or has ended for good. They're the dates that were asked for, never start in the past, and are the ones in the reply.
+- **Breaches.** `/breaches` has every moment in its window when a rule was broken, rule by rule, and no other. Within that window, no breach is split in two or cut short. Its peak was really reached, and is the furthest that it went over. Its `seconds` are its length, rounded up. A record's reply finds the same breaches in the locations that it covers, from its `at` or 31 days ago until now.
+- **Peaks.** A row of `/peaks` or `/totals` is `over_limit` exactly when its total was above the limit then in force at some moment of the window. That's exactly when a report on the same rules, stock and window has a breach of that limit.
 - **Groups.** Each container adds to a group exactly what it adds to its own class, while that class is a member, and otherwise nothing. In `/totals`, `/peaks` and `/breaches`, the `parts` add up exactly to the amount beside them. A breach's parts are the members that counted for more than zero when it was first furthest over, with their amounts then. A change of members never starts in the past.
-- **Containers.** Whatever order its events were entered in, a container is counted in exactly one place whenever it's on site, and nowhere otherwise. That place and its condition are the ones that the events give it. The check on a removal, emptying, opening or waste entry lets none through that's dated before its containers' deliveries. Finding those deliveries is only tested, and so is that all four routes make the check. A move has no such check.
+- **Containers.** Whatever order its records were entered in, a container is counted in exactly one place whenever it's on site, and nowhere otherwise. That place and its condition are the ones that the records give it. The check on a removal, emptying, opening or waste entry lets none through that's dated before the deliveries that were found for its containers. A move has no such check.
 - **Sizes.** Each unit has the size that its legal definition gives. Reading, converting, counting and adding sizes rounds nothing, and a total is printed with exactly its value. Stet's own decimal reader is trusted to read a size's digits.
 
-These are checked as it runs, and a request that would break one fails with 500:
+## What's checked as it runs
+A request that would break one of these fails with 500:
 - A location isn't judged unless every location around it was read too.
 - The database refuses to have a container in two places at once. It refuses a location that doesn't list all those around it, a class with no counting rule for some time, and a group's members that are repeated, unknown or of another measure.
 - It also refuses to edit or delete a change to a rule or to a group's members, to change a group's measure, or to move or delete a location.
 
-The rest is only tested, by examples, on random days against a plain model, with simulated failures, and on two real servers:
-- A plan or new dates that fit are accepted, and so is an entry that's rightly dated. After a void, a plan that fits holds all that's outstanding.
-- The SQL. That includes which rules, stock, plans and events are read, leaving a plan out of the check on its own new dates, saving where each container has been, and voiding. It also includes that a class has one counting rule at a time, and a group one list of members.
-- Saving a size, a limit or a plan's delivered or held amount so that it reads back the same, and writing replies as JSON.
-- The terms that the proofs share with the code: what's inside a location, what a period includes, which percentage a container counts for, which sum a limit is on, whether a reply calls that a class or a group, whether a unit is a volume or a mass, and what it is to share a room.
-- `/forecast`, including that it counts all that's outstanding.
-- What `/totals` and `/peaks` list, including that each amount and part is the right one for its row.
-- The order of a group's parts, and the reasons and parts that are given for ruling a location out.
-- Suggestions and checks for room count just what other plans hold. A new plan holds it all, is in `/plans` even if it comes to hold nothing, and ends when nothing is outstanding.
-- A void's `undone` and `plan`, and a record's `out_of_order`. A change to a rule that leaves out a percentage, or another field that it needs, is refused.
-- Every GET refuses a query field that it doesn't take. A record counts a repeated container once, and names the unknown ones.
-- A move is recorded whatever it breaks, even beside many slow reports, and only once if it's sent again after any single failure. Copies whose clocks disagree keep records in order. Plans, new dates and voids that race can't share the same room.
-- Only an officer changes a rule or voids an event, and a new rule can't start in the past. Each account has one token that works.
+## What's only tested
+`stet test --thorough --scripts` tests the rest by examples, on random days against a plain model, with simulated failures, and on two real servers.
+
+**Suggestions, plans and the forecast**
+- A plan or new dates that fit are accepted.
+- Suggestions and checks for room count just what other plans hold, and leave a plan out of the check on itself.
+- A new plan holds all of its amount, is in `/plans` even if it comes to hold nothing, and ends when nothing is outstanding.
+- The right plan is told of every delivery and void, and of the right amount. After a void, a plan that fits holds all that's outstanding.
+- New dates hold all that's outstanding and change nothing else, and a refusal changes nothing.
+- `/forecast` lists the right breaches, and counts all that's outstanding.
+
+**Records and voids**
+- A move is recorded whatever it breaks, and any other record is accepted if it's rightly dated.
+- All four routes for removals, empties, openings and waste check the date, and find the right deliveries to check it against.
+- A record counts a repeated container once, and names the unknown ones.
+- A record's reply covers the right locations, and shows the right `until`, `seconds` and `out_of_order`.
+- A void record stops counting, and the void's reply has the right `undone` and `plan`.
+
+**Reports and replies**
+- `/totals` and `/peaks` list the right rows, and each amount and part is the right one for its row.
+- `/peaks` reads the same rules, stock and window as `/breaches`.
+- A group's parts are in order, and a suggestion gives the right reasons and parts for ruling a location out.
+- Replies are written correctly as JSON, and every GET refuses a query field that it doesn't take.
+
+**Rules and accounts**
+- Only an officer changes a rule or voids a record, and a new rule can't start in the past.
+- A change to a rule is refused if it leaves out a percentage, or another field that it needs.
+- A class has one counting rule at a time, and a group has one list of members.
+- Each account has one token that works.
+
+**The database, races and failures**
+- The SQL reads the right rules, stock, plans and records, and saves the right rows, including where each container has been.
+- A size, a limit, and a plan's delivered or held amount read back as they were saved.
+- A move is recorded even beside many slow reports, and only once if it's sent again with its key after any single failure.
+- Copies whose clocks disagree keep records in order.
+- Plans, new dates and voids that race can't share the same room.
+
+**The terms that the proofs share with the code**
+- The proofs take the code's word for what's inside a location, what a period includes, and what it is to share a room.
+- They also take its word for which percentage a container counts for, which sum a limit is on, whether a reply calls that a class or a group, and whether a unit is a volume or a mass.
 
 ## Known limits
 - An `Idempotency-Key` lasts a day. A delivery that's sent again after that counts twice.
