@@ -31,17 +31,16 @@
 ### Records and voids
 - Records can be entered late, back to 1970, and in any order. They count by their `at`, and then by the order of entry. One that's dated up to five minutes ahead is taken as now, and one further ahead is refused, with an error that says to leave out `at`.
 - A record with unknown containers is refused whole, and its error names them.
-- Containers can be recorded directly on a floor or in the building, but are only suggested or planned for rooms and cabinets.
+- Containers can be recorded directly on a floor or in the building.
 - Moving a removed container brings it back. A move that's dated before its delivery counts, and the delivery doesn't undo it.
 - A removal, emptying, opening or waste entry that's dated before the delivery of any of its containers gets 400 on `at`, which gives the one that came last, and when. One at that very time is accepted.
 - Opening waste leaves it waste. An empty that's opened or made waste counts again, as if it had been refilled. A removed container that's opened stays off site, and is open if it comes back.
 - A record's reply lists breaches whatever caused them, and cuts them to its window as a report does. It covers the places where its containers have been since its `at`, however long ago, and those around them.
 - A reply's `breaches` and `out_of_order` are worked out once the record is saved, and again for a retry, so they may show what someone else has done since. A void that's retried with its key gets its first reply.
-- A void needs a `reason` of 1 to 1,000 characters. The void record stays in the log, but leaves every report. The containers of a void delivery never existed, so they're unknown to later records. The records in its `undone` aren't void, and still count for their other containers.
+- A void needs a `reason` of 1 to 1,000 characters. The containers of a void delivery never existed, so they're unknown to later records. The records in its `undone` aren't void, and still count for their other containers.
 
 ### Suggestions and plans
 - A suggestion supposes that all of today's stock stays, even if it came under a plan with an end.
-- A location is only suggested if every rule of its cabinet, room, floor and building holds, whatever the class.
 - A plan is checked and counted as sealed, even if its cans would count for more once they're open. It holds room even if it's late.
 - A plan's `outstanding` is its planned amount, less that of the deliveries that name it and aren't void, whatever their size and wherever they're put. Its `held` follows that:
   - After a delivery, `held` is the lesser of what it was and `outstanding`.
@@ -52,7 +51,7 @@
 
 ### Reports
 - Stock counts aren't entered. "The peaks between counts" are worked out from the records, between any two moments.
-- A breach is cut to the report's window, and its `seconds` are rounded up. One that outlasts a change to its rule, or to its group's members, is reported once. Its `max`, `peak` and `parts` are from when it was first furthest over in that window.
+- A breach is cut to the report's window. One that outlasts a change to its rule, or to its group's members, is reported once. Its `max`, `peak` and `parts` are from when it was first furthest over in that window.
 - A location's totals and peaks list its classes and then its groups, each by id. So do its broken limits that start together.
 - Totals and peaks leave out a zero that has no limit, and a group's zero has an empty `parts`.
 - `/containers?location_id=` lists only what's directly in that location.
